@@ -1,0 +1,97 @@
+// Checks a response against what a step expects, and finds values in it.
+//
+// A mismatch is described by the script's own words, and never by the page's or by a filled
+// placeholder, since those may hold a token or a customer's details.
+import html
+import json { Json }
+import web
+import ./forms
+import ./templates { Template, Value, Values }
+
+pub data Page { status: u16, headers: web.Headers = web.Headers {}, body: Text }
+
+pub type Status = u16 where 200 <= it <= 599
+
+// A page passes if it has all of these.
+pub data Check is Json {
+  status: Status? = none,
+  contains: List<Template> = [],
+  lacks: List<Template> = [],
+  json: Map<Text, Template> = Map(),    // by a path such as accounts.0.name
+  fields: Map<Text, Template> = Map(),  // by a form field's name
+}
+
+// An error page or a sign-in form can have any status and lack any text, so only a check that
+// looks for something shows that the right page came.
+pub fn Check.looks_for_content(self) -> Bool {
+  @contains.any(wanted => not "{wanted}".is_blank())
+    or not @json.is_empty()
+    or not @fields.is_empty()
+}
+
+pub fn Check.names(self) -> List<Text> {
+  (@contains + @lacks + @json.values() + @fields.values()).flat_map(template => template.names())
+}
+
+// Describes the first way in which the page differs, or returns none if it passes.
+pub fn Check.mismatch(self, page: Page, values: Values) -> Text? {
+  if @status is some(status) and page.status != status {
+    return "expected status {status}, got {page.status}"
+  }
+
+  for wanted in @contains {
+    if not page.shows(wanted.fill(values)) { return "the page lacks \"{wanted}\"" }
+  }
+
+  for unwanted in @lacks {
+    if page.shows(unwanted.fill(values)) { return "the page has \"{unwanted}\"" }
+  }
+
+  for path, wanted in @json {
+    found = page.json_value(path) else return "the response has no JSON at {path}"
+    if found.as_text() != wanted.fill(values) { return "{path} isn't \"{wanted}\"" }
+  }
+
+  for name, wanted in @fields {
+    found = forms.field_value(page.body, name) else return "the page has no field {name}"
+    if found.as_text() != wanted.fill(values) { return "the field {name} isn't \"{wanted}\"" }
+  }
+
+  none
+}
+
+fn Page.shows(self, text: Str) -> Bool {
+  @body.contains(text) or html.unescape(@body).contains(text)
+}
+
+// Where in a response a value is found.
+pub type Source = json(Text) | field(Text) | header(Text) | between(Text, Text)
+
+pub Source is Json
+
+pub fn Page.find(self, source: Source) -> Value? {
+  match source {
+    :json(path) => @json_value(path)
+    :field(name) => forms.field_value(@body, name)
+    :header(name) => Value.text(try @headers.get(name))
+    :between(opening, closing) => {
+      (_, some(rest)) = @body.cut_text(opening) else return none
+      (inside, some(_)) = rest.cut_text(closing) else return none
+      Value.text(inside)
+    }
+  }
+}
+
+fn Page.json_value(self, path: Str) -> Value? {
+  document = json.parse(@body) catch _ { return none }
+  var node = document.root()
+  for key in path.split('.') {
+    node = if node.value() is :list(_) { node.item(try key.to_int()) } else { node.at(key) }
+  }
+
+  match node.value() {
+    :missing => none
+    :text(text) => Value.text(text)
+    else => Value.json(node.json())
+  }
+}

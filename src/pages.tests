@@ -1,0 +1,44 @@
+fn mismatch(check_json: Str, body: Str) -> Text? {
+  values: Values = Map.of_pairs([("name", Value.text("O'Neil"))])
+  json.decode<Check>(check_json).mismatch(Page { status: 200, body }, values)
+}
+
+test "a page passes if it has all that the check asks" {
+  expect mismatch(`{"status":200,"contains":["Hi {{name}}"],"lacks":["Error"]}`, "Hi O&#39;Neil")
+    is none
+  expect mismatch(`{"json":{"a.1.b":"{{name}}","on":"true"}}`, `{"a":[0,{"b":"O'Neil"}],"on":true}`)
+    is none
+  expect mismatch(`{"fields":{"who":"{{name}}"}}`, `<input name=who value="O'Neil">`) is none
+}
+
+test "a mismatch is described without any value" {
+  expect mismatch(`{"status":302,"contains":["x"]}`, "") == "expected status 302, got 200"
+  expect mismatch(`{"contains":["Hi {{name}}"]}`, "Hi") == `the page lacks "Hi {{name}}"`
+  expect mismatch(`{"lacks":["{{name}}"]}`, "O'Neil") == `the page has "{{name}}"`
+  expect mismatch(`{"json":{"a":"{{name}}"}}`, `{"a":"Bo"}`) == `a isn't "{{name}}"`
+  expect mismatch(`{"json":{"a":""}}`, each("<html>", "\{}", "[1]"))
+    == "the response has no JSON at a"
+  expect mismatch(`{"fields":{"a":"x"}}`, "<input name=a>") == `the field a isn't "x"`
+  expect mismatch(`{"fields":{"a":""}}`, "") == "the page has no field a"
+}
+
+test "values are found in JSON, headers and text" {
+  page = Page {
+    status: 200,
+    headers: web.Headers.of([("X-Token", "t1")]),
+    body: `{"list":[1.50,null],"7":"seven"}`,
+  }
+
+  expect page.find(:json("list.0")) == :json("1.50")
+  expect page.find(:json("list.1")) == :json("null")
+  expect page.find(:json("7")) == :text("seven")
+  expect page.find(:json(each("list.2", "list.-1", "list.x", "7.0", ""))) is none
+  expect page.find(:header("x-token")) == :text("t1")
+  expect page.find(:between("[", ",")) == :text("1.50")
+  expect page.find(:between("]", "[")) is none
+}
+
+test "no body makes a search panic" (body: Text, name: Text) {
+  page = Page { status: 200, body }
+  _ = page.find(each(Source.json(name), Source.field(name), Source.between(name, name)))
+}
