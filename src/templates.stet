@@ -85,10 +85,6 @@ fn look_up(values: Values, name: Str) -> Value {
   values.get(name) else panic("a script is only run if each of its placeholders will have a value")
 }
 
-// A JSON document whose strings are templates.
-pub type JsonTemplate = json.Tree
-  where json_names(it) is not none, `has a string with an unfinished {{placeholder}}`
-
 // Returns the placeholders in a document's strings, or none if one of those isn't a template.
 pub fn json_names(tree: json.Tree) -> List<Text>? {
   var names = List<Text>()
@@ -106,7 +102,7 @@ pub fn json_names(tree: json.Tree) -> List<Text>? {
 pub fn fill_json(tree: json.Tree, values: Values) -> Text {
   match tree {
     :text(text) => {
-      template = Template.read(text) else panic("a JsonTemplate's strings are templates")
+      template = Template.read(text) else panic("a step's JSON only has templates")
       if template.whole_value(values) is some(:json(written)) { return written }
       json.quote(template.fill(values))
     }

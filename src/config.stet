@@ -1,0 +1,35 @@
+// The operator's patrol.json.
+import json { Json }
+import system
+import ./scripts { Journey, Name, Period, SignIn, Step }
+import ./templates { Value, Values }
+
+// With a count of 1, stopping one attempt short would leave none.
+pub type LockoutCount = Int where it >= 2
+
+pub data User is Json { name: Name, tags: List<Text> = [], values: Map<Text, Text> = Map() }
+
+pub fn User.suits(self, journey: Journey) -> Bool {
+  claim result == every tag in journey.needs { @tags.has(tag) }
+
+  journey.needs.all(tag => @tags.has(tag))
+}
+
+// The values that a script starts with. The password isn't one of them.
+pub fn User.own_values(self) -> Values {
+  var own: Values = Map.of_pairs([("user", Value.text(@name))])
+  for name, value in @values { own[name] = Value.text(value) }
+  own
+}
+
+pub data Config is Json {
+  site: system.Setting,
+  lockout_count: LockoutCount,
+  request_timeout: Period = Period.of(10s),
+  settle: Period = Period.of(30s),  // how long the site may still act on an unanswered request
+  retry_cleanup_every: Period = Period.of(5m),
+  users: List<User>,
+  sign_in: SignIn,
+  sign_out: List<Step> = [],
+  journeys: List<Journey>,
+}
