@@ -4,7 +4,9 @@
 import cli
 import io
 import settings
+import system
 import ./config { Config }
+import ./mistakes
 
 // Walks scripted journeys through a site with a pool of test users.
 type Command =
@@ -25,6 +27,10 @@ fn load_config() -> Config {
 fn main() -> u8 {
   _command = cli.read<Command>("patrol") catch e { return cli.report(e) }
   plan = load_config() catch e { return io.report(2, "patrol: {e}") }
+  found = mistakes.find(plan)
+  for mistake in found { _ = io.report(2, "patrol: {system.unquoted_line(mistake)}") }
+  if not found.is_empty() { return 2 }
+
   Console.print(
     "{plan.journeys.size.with_noun("journey", "journeys")} and {plan.users.size.with_noun("user", "users")}, with no mistakes"
   )

@@ -45,3 +45,47 @@ test "a config that can't be read is refused" {
     expect run.exit_code == 2 and run.stderr.contains(mistake.message)
   })
 }
+
+// Each is a text in the example, what replaces it, and part of the message.
+const unsafe_edits: List<(Text, Text, Text)> = [
+  (`"bob"`, `"Ann"`, "two users are named Ann"),
+  (`"balance"`, `"language"`, "two journeys are named language"),
+  (`"name": "bob"`, `"name": "bob", "values": {"user": "ann"}`, "a value can't be named user"),
+  (`"capture": { "id"`, `"capture": { "user"`, "a value can't be named user"),
+  (`"needs": ["mobile"]`, `"needs": ["business"]`, "no user has the tags"),
+  (`"user": "{{user}}"`, `"user": "ann"`, "against the wrong user"),
+  (`{{password}}`, `hunter2`, "submit has to have"),
+  (`"contains": ["Welcome, {{user}}"]`, `"status": 200`, "to show that it worked"),
+  (`"Welcome, {{user}}"`, `""`, "to show that it worked"),
+  (`Welcome, {{user}}`, `{{password}}`, "can have the password"),
+  (`"language": "cy", "csrf"`, `"language": "{{password}}", "csrf"`, "can have the password"),
+  (`"path": "/logout"`, `"path": "/login?a", "form": {"u": "{{user}}"}`, "looks like a sign-in"),
+  (`{{id}}`, `{{account}}`, "account has no value yet"),
+  (`"path": "/logout"`, `"path": "/logout/{{language}}"`, "language has no value yet"),
+  (`"remember": ["language"]`, `"remember": []`, "language has no value yet"),
+  (`"/api/accounts"`, `"api/accounts"`, "a path has to start with /"),
+  (`"list accounts"`, `"list accounts", "method": "POST"`, "so it needs a cleanup"),
+  (`"list accounts"`, `"list accounts", "changes": true`, "so it needs a cleanup"),
+  (`"choose Welsh"`, `"choose Welsh", "changes": false`, "no step changes anything"),
+  (`"open preferences"`, `"open preferences", "changes": true`, "before the first change"),
+  (`"read the language"`, `"read", "method": "POST"`, "confirm can't change anything"),
+  (
+    `"read the language"`,
+    `"read", "capture": {"language": {"field": "x"}}`,
+    "would lose the value",
+  ),
+  (`"fields": { "language": "{{language}}" }`, `"lacks": ["Welsh"]`, "confirm has to expect"),
+  (`{ "language": "{{language}}" }`, `{ "language": "{{csrf}}" }`, "if it's remembered"),
+  (`"sign out"`, `"sign out", "spoiled_if": {"x": {"status": 401}}`, "spoiled_if is only for"),
+  (`{ "status": 401 }`, `{}`, "every page would count as wrong password"),
+]
+
+test "a config that isn't safe to run is refused" {
+  with_example(() => {
+    for (original, replacement, message) in unsafe_edits {
+      run = check_with(original, replacement)
+      expect run.stderr.contains(message)
+      expect run.exit_code == 2
+    }
+  })
+}

@@ -60,11 +60,13 @@ pub fn Template.names(self) -> List<Text> {
   names
 }
 
-// Returns the value, if this template is one placeholder and nothing else.
-pub fn Template.whole_value(self, values: Values) -> Value? {
+// Returns the name, if this template is one placeholder and nothing else.
+pub fn Template.whole_name(self) -> Str? {
   ["", name, ""] = @pieces else return none
-  look_up(values, name)
+  name
 }
+
+pub fn Template.whole_value(self, values: Values) -> Value? { look_up(values, try @whole_name()) }
 
 pub fn Template.fill(self, values: Values) -> Text { @fill_escaped(values, text => copy text) }
 
