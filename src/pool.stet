@@ -1,0 +1,49 @@
+// Chooses a test user for a journey.
+import json { Json }
+import ./accounts { Account }
+
+// An account is kept even if its user leaves the config, since it may come back.
+pub type Pool { pub readonly accounts: Map<Text, Account> = Map() }
+
+pub Pool is Json
+
+pub fn Pool.new() -> Pool { Pool {} }
+
+pub fn Pool.account(self, user: Str) -> Account { @accounts.get(user) else Account.new() }
+
+pub fn Pool.edit_account<R: Owned, E>(
+  edit self,
+  user: Str,
+  change: fn(edit Account) -> R fails E,
+) -> R {
+  change(edit @accounts.get_or_insert(user, Account.new()))
+}
+
+// Lends the candidate who has rested longest, of those who are ready.
+pub fn Pool.lend(
+  edit self,
+  candidates: [Text],
+  journey: Str,
+  lockout_count: Int,
+  now: Moment,
+) -> Text? {
+  claim (result is none)
+    == every user in candidates { not (old self).account(user).is_ready(lockout_count) }
+  claim if result is some(user) {
+    candidates.has(user)
+      and (old self).account(user).is_ready(lockout_count)
+      and @account(user).holder == journey
+  }
+
+  // No journey loses its user to this one.
+  claim every other: Text {
+    if result != other or (old self).account(other).holder is not none {
+      identical(@account(other), (old self).account(other))
+    }
+  }
+
+  ready = candidates.filter(user => @account(user).is_ready(lockout_count))
+  chosen = copy try ready.min_by(user => @account(user).lent_at)
+  @accounts.get_or_insert(chosen, Account.new()).lend(journey, now)
+  chosen
+}
