@@ -30,6 +30,8 @@ pub type Method = get | head | post | put | patch | delete
 
 pub Method is Json { casing = :upper }
 
+pub fn Method.only_reads(self) -> Bool { self is :get | :head }
+
 pub data Step {
   name: Name,
   method: Method = :get,
@@ -43,7 +45,7 @@ pub data Step {
   spoiled_if: Map<Name, Check> = Map(),  // by what each check shows to be wrong with the user
 }
   where form is none or json is none, "can't have both a form and json",
-    (form is none and json is none) or method is not (:get | :head),
+    (form is none and json is none) or not method.only_reads(),
     "can't have a body, since it's a GET or a HEAD",
     headers.keys().all(header => is_allowed_header(header)), "has a header that can't be set",
     not (json is some(tree) and templates.json_names(tree) is none),
@@ -55,7 +57,7 @@ fn is_allowed_header(name: Str) -> Bool {
   web.is_valid_token(name) and name.lower_ascii() is not ("host" | "cookie" | "connection")
 }
 
-pub fn Step.makes_change(self) -> Bool { @changes else (@method is not (:get | :head)) }
+pub fn Step.makes_change(self) -> Bool { @changes else (not @method.only_reads()) }
 
 pub fn Step.body_names(self) -> List<Text> {
   if @form is some(fields) { return fields.values().flat_map(field => field.names()) }

@@ -1,0 +1,187 @@
+// One user's visit to the site: its cookies, the values that it has captured, and its requests.
+import tasks
+import url
+import web
+import ./cookies { Jar }
+import ./pages { Page }
+import ./scripts { Step }
+import ./templates { Values }
+
+const max_redirects = 20  // This is where browsers give up.
+
+pub data Site { address: web.Site, request_timeout: Duration, settle: Duration }
+
+// A step that broke. `is_spoiled` means that the page matched one of the step's `spoiled_if`
+// checks.
+pub data Break { step: Text, reason: Text, is_spoiled: Bool = false }
+
+pub type Session {
+  site: Site,
+  jar: Jar,
+  pub values: Values,
+  pub deadline: MonotonicTime? = none,
+  address: Text,  // of the latest page, which links and redirects are relative to
+  pub readonly is_unsettled: Bool = false,  // the site may still act on a request that has ended
+}
+
+pub fn Session.new(take site: Site, take values: Values) -> Session {
+  address = site.origin()
+  Session { site, jar: Jar.new(), values, address }
+}
+
+fn Site.origin(self) -> Text {
+  home = @address.address_of("/") else panic("a site has an address")
+  home.trim_suffix("/")
+}
+
+pub fn Session.run_all(edit self, steps: [Step]) {
+  for step in steps { @run(step) }
+}
+
+// Fails with a Break unless the step passes. Only the request's body can see `secrets`.
+pub fn Session.run(edit self, step: Step, secrets: Values = Map()) {
+  page = @load(step, secrets)
+  for reason, check in step.spoiled_if {
+    if check.mismatch(page, @values) is none {
+      fail Break { step: step.name, reason, is_spoiled: true }
+    }
+  }
+
+  if step.expected.status is none and not (200 <= page.status <= 299) {
+    fail broken(step, "got status {page.status}")
+  }
+
+  if step.expected.mismatch(page, @values) is some(reason) { fail broken(step, reason) }
+  for name, source in step.capture {
+    @values[name] = page.find(source) else fail broken(step, "found no value for {name}")
+  }
+}
+
+fn broken(step: Step, reason: Str) -> Break { Break { step: step.name, reason } }
+
+pub fn Session.check_time(self, step: Step) {
+  if @time_left() <= 0s { fail broken(step, "the journey timed out") }
+}
+
+fn Session.time_left(self) -> Duration {
+  if @deadline is some(deadline) { deadline - Clock.monotonic() } else { forever }
+}
+
+// Waits until the site can no longer act on any request that this session has sent.
+pub fn Session.settle(edit self) {
+  if @is_unsettled { wait_out(@site.settle) }
+  @is_unsettled = false
+}
+
+pub fn wait_out(delay: Duration) { _ = tasks.uncanceled(forever, () => tasks.sleep(delay)) }
+
+// Sends the step's request and follows its redirects, unless a redirect is what it expects.
+fn Session.load(edit self, step: Step, secrets: Values) -> Page {
+  // A redirect never repeats a request's body, which would be a second sign-in.
+  claim Session.send_first.calls.size <= 1
+
+  var response = @send_first(step, secrets), redirects = 0
+  expects_redirect = step.expected.status is some(300..=399)
+  while not expects_redirect and response.status is 301 | 302 | 303 | 307 | 308 {
+    if response.status >= 307 and redirects == 0 and not step.method.only_reads() {
+      fail broken(step, "status {response.status} asks for the request again, which isn't safe")
+    }
+
+    if redirects == max_redirects { fail broken(step, "too many redirects") }
+    redirects += 1
+    location = response.header("location") else fail broken(step, "a redirect has no location")
+    response = @send(step, @resolve(step, location), "GET", :empty)
+  }
+
+  Page { status: response.status, headers: response.headers, body: response.lossy_text() }
+}
+
+fn Session.send_first(edit self, step: Step, secrets: Values) -> web.Response {
+  address = if step.path.whole_value(@values) is some(link) {
+    @resolve(step, link.as_text())
+  } else {
+    path = step.path.fill_escaped(@values, text => text.percent_encode())
+    url.repair(@site.origin() + path) else fail broken(step, "its path isn't valid")
+  }
+
+  var values = copy @values
+  for name, secret in secrets { values[name] = secret }
+
+  method = step.method.name.upper_ascii()
+  if step.form is some(fields) {
+    form = encode_form(fields, values)
+    @send(step, address, method, :bytes("application/x-www-form-urlencoded", form))
+  } else if step.json is some(tree) {
+    @send(step, address, method, :bytes("application/json", templates.fill_json(tree, values)))
+  } else {
+    @send(step, address, method, :empty)
+  }
+}
+
+fn encode_form(fields: Map<Text, templates.Template>, values: Values) -> Text {
+  var form = ""
+  for name, field in fields {
+    if field.whole_value(values) is some(:unchecked) { continue }
+    url.add_param(edit form, name, field.fill(values))
+  }
+
+  form
+}
+
+fn Session.resolve(self, step: Step, link: Str) -> Text {
+  repaired = url.repair(link.cut('#').0) else fail broken(step, "it was given an invalid address")
+  url.resolve(@address, repaired) else fail broken(step, "it was given an invalid address")
+}
+
+fn Session.send(edit self, step: Step, address: Str, method: Str, body: web.Body) -> web.Response {
+  @check_time(step)
+  target = @site.address.path_to(address) else fail broken(step, "it was sent away from the site")
+  path = Str(target).cut('?').0
+
+  var headers = step.headers.map((name, value) => (copy name, value.fill(@values)))
+  if @jar.header(path, Clock.now()) is some(cookie) { headers.push(("cookie", cookie)) }
+
+  // A kept connection that the site has just closed would cost the user a sign-in attempt.
+  headers.push(("connection", "close"))
+
+  request = web.Request {
+    method,
+    headers: headers.map(header => (header.0[..], header.1[..])),
+    body,
+    effect: :once,
+    timeout: min(@site.request_timeout, @time_left()),
+    decompress: true,
+    credential_headers: web.allow_credential_headers(),
+  }
+
+  outcome = web.Client { site: @site.address }.send(target, request)
+  if may_act_later(outcome) and (step.makes_change() or not step.method.only_reads()) {
+    @is_unsettled = true
+  }
+
+  :response(response) = outcome else {
+    @check_time(step)
+    fail broken(step, describe(outcome))
+  }
+
+  @address = address
+  for header in response.headers.all("set-cookie") { @jar.store(header, path, Clock.now()) }
+  response
+}
+
+// A gateway can give up on a request that the site behind it is still working on.
+fn may_act_later(outcome: web.SendResult) -> Bool {
+  match outcome {
+    :response(response) => response.status is 202 | 408 | 499..=599
+    :not_sent(_) | :invalid(_) => false
+    :too_large(_, _) | :truncated(_, _) | :lost(_) | :timed_out | :canceled(_) => true
+  }
+}
+
+fn describe(outcome: web.SendResult) -> Text {
+  match outcome {
+    :timed_out => "no answer in time"
+    :invalid(_) => "its path or headers can't be sent"  // The library's reason may quote a value.
+    else => outcome.describe()
+  }
+}

@@ -1,0 +1,89 @@
+import json
+import ./templates { Value }
+
+fn new_session() -> Session {
+  site = Site { address: web.site("https://bank.example"), request_timeout: 5s, settle: 30s }
+  Session(site, Map.of_pairs([("user", Value.text("a/b c")), ("alerts", Value.unchecked)]))
+}
+
+fn reply(status: u16, headers: [(Str, Str)] = [], body: Str = "") -> web.SendResult {
+  :response(web.Response { status, headers: web.Headers.of(headers), body: body.bytes })
+}
+
+data Visit { session: Session, http: web.FakeHttp, broke: Break? }
+
+fn visit(steps_json: Str, take replies: List<web.SendResult>) -> Visit {
+  steps = json.decode<List<Step>>(steps_json)
+  var http = web.FakeHttp { replies }, session = new_session(), broke: Break? = none
+  with Http = edit http {
+    session.run_all(steps) catch e { broke = e }
+  }
+
+  Visit { session, http, broke }
+}
+
+test "values and cookies pass from one response into later requests" {
+  steps = `
+    [{"name":"a","path":"/a/{{user}}","capture":{"t":{"json":"t"},"next":{"header":"link"}}},
+    {"name":"b","method":"POST","path":"{{next}}","headers":{"Authorization":"Bearer {{t}}"},
+     "form":{"t":"{{t}}","alerts":"{{alerts}}"}}]
+    `
+  first = reply(200, [("set-cookie", "s=1; Path=/"), ("link", "save?x=1#top")], `{"t":"x&y"}`)
+  Visit { http, broke, .. } = visit(steps, [first, reply(204)])
+
+  expect broke is none
+  expect http.sent.map(sent => copy sent.url)
+    == ["https://bank.example/a/a%2Fb%20c", "https://bank.example/a/save?x=1"]
+  expect http.sent[1].header("cookie") == "s=1"
+  expect http.sent[1].header("authorization") == "Bearer x&y"
+  expect http.sent[1].body == "t=x%26y".bytes
+}
+
+const post = `[{"name":"a","method":"POST","path":"/a","json":{"u":"{{user}}"}}]`
+
+test "a redirect is followed with its cookies, and without the body" {
+  moved = reply(each(301, 302, 303), [("location", "/"), ("set-cookie", "s=1")])
+  Visit { http, broke, .. } = visit(post, [moved, reply(200)])
+  expect broke is none and http.sent.size == 2
+  expect http.sent[1].method == "GET" and http.sent[1].body.is_empty()
+  expect http.sent[1].header("cookie") == "s=1"
+}
+
+test "a write is never repeated, and no request leaves the site" {
+  moved = each(
+    reply(307, [("location", "/b")]),
+    reply(308, [("location", "/b")]),
+    reply(302, [("location", "https://bank.example.evil.example/")]),
+    reply(302, [("location", "//evil.example/")]),
+    reply(302, [("location", "http://bank.example/")]),
+    reply(302),
+  )
+  Visit { http, broke, .. } = visit(post, [moved, reply(200)])
+  expect broke is not none and http.sent.size == 1
+}
+
+test "a redirect can be expected, and a loop of them ends" {
+  moved = reply(302, [("location", "/a")])
+  expect visit(`[{"name":"a","path":"/a","expect":{"status":302}}]`, [moved]).broke is none
+  expect visit(post, List.filled(30, moved)).broke?.reason == "too many redirects"
+}
+
+test "the first broken step ends the script" {
+  steps = `
+    [{"name":"a","path":"/a","spoiled_if":{"frozen":{"contains":["ice"]}},"capture":{"t":{"field":"t"}}},
+    {"name":"b","path":"/b"}]
+    `
+  expect visit(steps, [reply(500)]).broke == Break { step: "a", reason: "got status 500" }
+  expect visit(steps, [:timed_out]).broke == Break { step: "a", reason: "no answer in time" }
+  expect visit(steps, [reply(200)]).broke == Break { step: "a", reason: "found no value for t" }
+  expect visit(steps, [reply(403, body: "ice")]).broke
+    == Break { step: "a", reason: "frozen", is_spoiled: true }
+}
+
+test "a write that may still take effect leaves the session unsettled" {
+  doubtful =
+    each(reply(202), reply(504), web.SendResult.timed_out, web.SendResult.lost(:no_response))
+  expect visit(post, [doubtful]).session.is_unsettled
+  expect not visit(`[{"name":"a","path":"/a"}]`, [doubtful]).session.is_unsettled
+  expect not visit(post, [each(reply(200), reply(401))]).session.is_unsettled
+}
