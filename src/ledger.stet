@@ -1,0 +1,94 @@
+// The patrol's memory, in ledger.json. Each change is on the disk before its call returns, and
+// nothing is kept beside it, so a crash loses nothing and other commands can run at the same time.
+import io
+import json { Json }
+import tasks
+import ./accounts { Account, Debt }
+import ./pool { Pool }
+
+pub data Saved { pool: Pool = Pool.new() }
+
+pub Saved is Json { is_saved = true }
+
+pub type Ledger { folder: Path, lockout_count: Int }
+
+// The right to act as a user. It can't be copied, and only the pool's lending makes one.
+pub unique type Loan { pub readonly user: Text }
+
+const user_returned = tasks.Notify.new()
+
+pub fn Ledger.new(folder: Path, lockout_count: Int) -> Ledger { Ledger { folder, lockout_count } }
+
+// Keeps a second patrol out, which would take the first one's loans for abandoned.
+pub fn Ledger.lock_for_patrol(self) -> io.Lock {
+  io.make_private_folders(@folder)
+  io.lock("{@folder}/patrol.lock", 0s)
+}
+
+// A damaged ledger is a failure, since starting afresh would forget the failed sign-ins.
+pub fn Ledger.read(self) -> Saved {
+  contents = tasks.uncanceled(
+    forever,
+    () => io.read("{@folder}/ledger.json"),
+  ) catch io.Error { reason: :missing, .. } {
+    return Saved {}
+  }
+
+  json.decode_saved<Saved>(contents)
+}
+
+// A stop signal doesn't interrupt this, so its caller always learns what was saved.
+fn Ledger.change<R: Owned, E>(self, apply: fn(edit Saved) -> R fails E) -> R {
+  tasks.uncanceled(forever, () => {
+    _lock = io.lock("{@folder}/ledger.lock")
+    var saved = @read()
+    answer = apply(edit saved)
+    io.save_private("{@folder}/ledger.json", json.encode(saved))
+    answer
+  })
+}
+
+fn Ledger.change_account<R: Owned, E>(self, user: Str, apply: fn(edit Account) -> R fails E) -> R {
+  @change(saved => saved.pool.edit_account(user, apply))
+}
+
+// Waits for one of the candidates. Returns none if the task is canceled, or if none of them is
+// ready and none is out on loan.
+pub fn Ledger.borrow(self, candidates: [Text], journey: Str) -> Loan? {
+  loop {
+    known = @read().pool
+    if candidates.any(user => known.account(user).is_ready(@lockout_count)) {
+      now = Clock.now()
+      lent = @change(saved => saved.pool.lend(candidates, journey, @lockout_count, now))
+      if lent is some(user) { return Loan { user } }
+    } else {
+      if candidates.all(user => known.account(user).holder is none) { return none }
+
+      // Another process may restore a user, and that wakes nobody.
+      _ = user_returned.wait(1s)
+      if tasks.is_canceled() { return none }
+    }
+  }
+}
+
+pub fn Ledger.give_back(self, take loan: Loan) {
+  @change_account(loan.user, account => account.give_back())
+  user_returned.wake_all()
+}
+
+// Returns true once the attempt is on the disk as a failure, or false if the user has none left.
+pub fn Ledger.begin_sign_in(self, loan: Loan) -> Bool {
+  @change_account(loan.user, account => account.begin_sign_in(@lockout_count))
+}
+
+pub fn Ledger.confirm_sign_in(self, loan: Loan) {
+  @change_account(loan.user, account => account.confirm_sign_in())
+}
+
+pub fn Ledger.owe(self, loan: Loan, debt: Debt) {
+  @change_account(loan.user, account => account.owe(debt))
+}
+
+pub fn Ledger.confirm_cleanup(self, loan: Loan) {
+  @change_account(loan.user, account => account.confirm_cleanup())
+}
