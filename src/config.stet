@@ -33,3 +33,13 @@ pub data Config is Json {
   sign_out: List<Step> = [],
   journeys: List<Journey>,
 }
+
+pub fn Config.user(self, name: Str) -> read User? { @users.first_where(user => user.name == name) }
+
+pub fn Config.users_for(self, journey: Journey) -> List<Text> {
+  claim every name in result {
+    any user in @users { user.name == name and user.suits(journey) }
+  }
+
+  @users.filter(user => user.suits(journey)).map(user => copy user.name)
+}

@@ -1,38 +1,110 @@
 // patrol COMMAND FOLDER
 //
-// Walks scripted journeys through a site with a pool of test users. FOLDER holds patrol.json.
+// Walks scripted journeys through a site with a pool of test users. FOLDER holds the operator's
+// patrol.json and passwords.json, and the patrol keeps what it knows in FOLDER/state.
 import cli
+import client
 import io
+import json
 import settings
 import system
+import web
 import ./config { Config }
+import ./ledger { Ledger }
 import ./mistakes
+import ./rounds
+import ./sessions { Site }
+import ./signing_in { Passwords }
+import ./walks { Patrol }
 
 // Walks scripted journeys through a site with a pool of test users.
 type Command =
-  | check(folder: cli.File)  // look for mistakes in FOLDER/patrol.json
+  | check(folder: cli.File)  // look for mistakes in patrol.json and passwords.json
+  | once(folder: cli.File)   // walk each journey once
 
 Command is cli.Cli
 
+// The operator has to mend these before the command can start.
+data Refusal { reasons: List<Text> }
+
+fn refusal(reason: Str) -> Refusal { Refusal { reasons: [reason] } }
+
 fn Command.folder(self) -> Path {
   match self {
-    :check(folder) => folder.path()
+    :check(folder) | :once(folder) => folder.path()
   }
 }
 
 fn load_config() -> Config {
-  settings.load(() => settings.read_json<Config>("{cli.given<Command>().folder()}/patrol.json"))
+  plan =
+    settings.load(() => settings.read_json<Config>("{cli.given<Command>().folder()}/patrol.json"))
+  reasons = mistakes.find(plan)
+  if not reasons.is_empty() { fail Refusal { reasons } }
+  plan
+}
+
+fn load_site(plan: Config) -> Site {
+  invalid = refusal("site has to be an address with no path, such as https://bank.example")
+  address = settings.parse_url(plan.site) else fail invalid
+  if Str(address).trim_suffix("/").count("/") > 2 or Str(address).contains("?") { fail invalid }
+
+  Site {
+    address: web.origin_site(address) catch _ { fail invalid },
+    request_timeout: plan.request_timeout.length,
+    settle: plan.settle.length,
+  }
+}
+
+fn load_patrol(folder: Path) -> Patrol {
+  plan = load_config()
+  passwords = Passwords.load("{folder}/passwords.json")
+  for user in plan.users {
+    if not passwords.has(user.name) { fail refusal("passwords.json has none for {user.name}") }
+  }
+
+  Patrol {
+    site: load_site(plan),
+    passwords,
+    book: Ledger("{folder}/state", plan.lockout_count),
+    plan,
+  }
+}
+
+fn check(patrol: Patrol) -> u8 {
+  journeys = patrol.plan.journeys.size.with_noun("journey", "journeys")
+  users = patrol.plan.users.size.with_noun("user", "users")
+  Console.print("{journeys} and {users}, with no mistakes")
+  0
+}
+
+fn walk_once(patrol: Patrol) -> u8 {
+  _lock = patrol.book.lock_for_patrol() catch io.Error { reason: :busy, .. } {
+    fail refusal("another patrol is using this folder")
+  }
+
+  with Http = client.new_pool(quiet: true) { rounds.walk_each(patrol) }
+  0
+}
+
+fn run(command: Command) -> u8 {
+  match command {
+    :check(folder) => check(load_patrol(folder.path()))
+    :once(folder) => walk_once(load_patrol(folder.path()))
+  }
 }
 
 fn main() -> u8 {
-  _command = cli.read<Command>("patrol") catch e { return cli.report(e) }
-  plan = load_config() catch e { return io.report(2, "patrol: {e}") }
-  found = mistakes.find(plan)
-  for mistake in found { _ = io.report(2, "patrol: {system.unquoted_line(mistake)}") }
-  if not found.is_empty() { return 2 }
-
-  Console.print(
-    "{plan.journeys.size.with_noun("journey", "journeys")} and {plan.users.size.with_noun("user", "users")}, with no mistakes"
-  )
-  0
+  command = cli.read<Command>("patrol") catch e { return cli.report(e) }
+  run(command) catch failure {
+    match failure {
+      Refusal(refused) => {
+        for reason in refused.reasons { _ = io.report(2, "patrol: {system.unquoted_line(reason)}") }
+        2
+      }
+      cli.Error(e) => cli.report(e)
+      settings.Invalid(invalid) => io.report(2, "patrol: {invalid}")
+      io.Error(e) => io.report(3, "patrol: {e}")
+      json.Error(e) => io.report(3, "patrol: state/ledger.json is damaged: {e}")
+    }
+  }
 }

@@ -1,25 +1,15 @@
 // These tests run the real main on a simulated machine.
 import server/scenarios { CommandResult, run_command, write_file }
+import ./bank { replace_first }
 
 with scenarios
 
-const example: [u8] = embed "../example/patrol.json"
-
-// Returns the example's config, with its first `original` replaced.
-fn example_with(original: Str, replacement: Str) -> Text {
-  text = example.utf8() else panic("the example is text")
-  (before, some(after)) = text.cut_text(original) else panic("the example lacks that text")
-  before + replacement + after
-}
-
 fn check_with(original: Str, replacement: Str) -> CommandResult {
-  write_file("bank/patrol.json", example_with(original, replacement))
+  write_file("bank/patrol.json", replace_first(bank.example(), original, replacement))
   run_command("check bank")
 }
 
-fn with_example(scene: fn()) {
-  scenarios.run(main, autostart: false, files: [("bank/patrol.json", example)], scene)
-}
+fn with_example(scene: fn()) { bank.with_config(bank.example(), scene) }
 
 test "the example has no mistakes" {
   with_example(() => {
@@ -52,6 +42,7 @@ const unsafe_edits: List<(Text, Text, Text)> = [
   (`"balance"`, `"language"`, "two journeys are named language"),
   (`"name": "bob"`, `"name": "bob", "values": {"user": "ann"}`, "a value can't be named user"),
   (`"capture": { "id"`, `"capture": { "user"`, "a value can't be named user"),
+  (`"name": "cy"`, `"name": "cy", "values": {"id": "7"}`, "id is one of the user's own values"),
   (`"needs": ["mobile"]`, `"needs": ["business"]`, "no user has the tags"),
   (`"user": "{{user}}"`, `"user": "ann"`, "against the wrong user"),
   (`{{password}}`, `hunter2`, "submit has to have"),
@@ -87,5 +78,14 @@ test "a config that isn't safe to run is refused" {
       expect run.stderr.contains(message)
       expect run.exit_code == 2
     }
+  })
+}
+
+test "the site has to be an origin, and each user needs a password" {
+  with_example(() => {
+    expect check_with("http://", "ftp://").stderr.contains("site has to be")
+    expect check_with(`",`, `/shop",`).stderr.contains("site has to be")
+    expect check_with(`"bob"`, `"dee"`)
+      == CommandResult { exit_code: 2, stderr: "patrol: passwords.json has none for dee\n" }
   })
 }

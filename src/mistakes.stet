@@ -92,6 +92,15 @@ fn Review.journey(edit self, plan: Config, journey: Journey) {
     @demand(before_change is none, "{place}: it changes something, so it needs a cleanup")
   }
 
+  for step in plan.sign_in.steps() + later_steps {
+    for name, _ in step.capture {
+      @demand(
+        not own.has(name),
+        "{place}, step {step.name}: {name} is one of the user's own values",
+      )
+    }
+  }
+
   for step in later_steps {
     @demand(
       not (sends_user(step) and route(step) == route(plan.sign_in.submit)),
@@ -126,7 +135,7 @@ fn Review.cleanup(edit self, place: Str, cleanup: Cleanup, own: Set<Text>, signe
   for step in cleanup.undo + cleanup.confirm {
     for name, _ in step.capture {
       @demand(
-        not remembered.has(name) and not own.has(name),
+        not remembered.has(name),
         "{place}, step {step.name}: capturing {name} would lose the value to go back to",
       )
     }

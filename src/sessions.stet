@@ -15,6 +15,10 @@ pub data Site { address: web.Site, request_timeout: Duration, settle: Duration }
 // checks.
 pub data Break { step: Text, reason: Text, is_spoiled: Bool = false }
 
+pub Break is Shown {
+  fn text(self) -> Text { "at \"{@step}\": {@reason}" }
+}
+
 pub type Session {
   site: Site,
   jar: Jar,

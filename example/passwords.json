@@ -1,0 +1,1 @@
+{ "ann": "ann-secret", "bob": "bob-secret", "cy": "cy-secret" }

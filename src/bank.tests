@@ -1,0 +1,146 @@
+// A fake of the bank that example/patrol.json describes. It checks the patrol's rules at each call.
+import url
+import server/scenarios { FakeResponse, PeerRequest, Peers, peer_address, set_peer_deadline }
+import ./main
+
+const example_file: [u8] = embed "../example/patrol.json"
+const passwords_file: [u8] = embed "../example/passwords.json"
+
+// Each customer has their own, so that putting back the wrong one shows.
+table usual_language(user: Str) -> Str {
+  "ann" => "en"
+  "bob" => "fr"
+  else  => "de"
+}
+
+pub data Customer {
+  password: Text,
+  language: Text,
+  refusals: Int = 0,
+  session: Text? = none,  // the latest
+}
+
+// What goes wrong with the calls whose method, path and body start with `call`.
+pub data Trouble {
+  call: Text,
+  status: Int? = none,       // to answer with, where 0 hangs up
+  delay: Duration = 0s,      // before the answer
+  is_ignored: Bool = false,  // the work isn't done
+}
+
+pub shared data Bank {
+  customers: Map<Text, Customer> = Map.of(
+    ["ann", "bob", "cy"],
+    user => (copy user, Customer { password: "{user}-secret", language: usual_language(user) }),
+  ),
+  sessions: Map<Text, Text> = Map(),
+  sign_ins: List<Text> = [],  // the user of each attempt
+  troubles: List<Trouble> = [],
+}
+
+pub fn Bank.is_clean(self) -> Bool {
+  @customers.all((user, customer) => customer.language == usual_language(user))
+}
+
+pub fn Bank.attempts_by(self, user: Str) -> Int { @sign_ins.count(name => name == user) }
+
+pub Bank is Peers {
+  fn respond(edit self, request: PeerRequest) -> FakeResponse {
+    call = "{request.route[0]} /{request.route[1..].join("/")} {request.body}"
+    trouble = copy @troubles.first_where(each_one => call.starts_with(each_one.call))
+      else return @serve(request)
+    response = if trouble.is_ignored { FakeResponse {} } else { @serve(request) }
+    answer = if trouble.status is some(status) { FakeResponse { status } } else { response }
+    FakeResponse { ..answer, delay_ms: trouble.delay.ms() }
+  }
+}
+
+fn field(request: PeerRequest, name: Str) -> Text { url.find_param(request.body, name) else "" }
+
+fn redirect(path: Str) -> FakeResponse {
+  FakeResponse { status: 303, headers: [("location", path)] }
+}
+
+fn Bank.serve(edit self, request: PeerRequest) -> FakeResponse {
+  match request.route {
+    ["GET", "login"] => return FakeResponse { body: `<input name="csrf" value="csrf-guest">` }
+    ["POST", "login"] => return @sign_in(request)
+    else => {}
+  }
+
+  cookie = request.header("cookie") else ""
+  user = copy @sessions.get(cookie) else return redirect("/login")
+  edit customer = @customers.get(user) else panic("a session has a customer")
+  is_latest = customer.session == cookie
+
+  // Nothing is changed in one session while another has the user.
+  expect is_latest or request.route[0] == "GET"
+
+  match request.route {
+    ["GET", "home"] => FakeResponse { body: "Welcome, {user}" }
+    ["GET", "preferences"] => FakeResponse {
+      body: "<input name=csrf value=csrf-{cookie}><input name=language value={customer.language}>",
+    }
+    ["POST", "preferences"] if field(request, "csrf") == "csrf-{cookie}" => {
+      language = field(request, "language")
+
+      // No journey finds another's change, and each undo puts back the right language.
+      expect usual_language(user) == if language == "cy" { customer.language } else { language }
+      customer.language = language
+      redirect("/preferences")
+    }
+    ["GET", "api", "accounts"] => {
+      expect not is_latest or customer.language == usual_language(user)
+      FakeResponse { body: `{"accounts":[{"id":71}]}` }
+    }
+    ["GET", "api", "accounts", "71"] => FakeResponse { body: "\{\"owner\":\"{user}\"\}" }
+    ["POST", "logout"] => {
+      @sessions.swap_remove(cookie)
+      FakeResponse { status: 204 }
+    }
+    else => FakeResponse { status: 400 }
+  }
+}
+
+fn Bank.sign_in(edit self, request: PeerRequest) -> FakeResponse {
+  expect field(request, "csrf") == "csrf-guest"
+  user = field(request, "user")
+  @sign_ins.push(user)
+  edit customer = @customers.get(user) else panic("only test users sign in")
+  if field(request, "password") != customer.password {
+    customer.refusals += 1
+    expect customer.refusals < 3  // Nobody is ever locked out.
+    return FakeResponse { status: 401 }
+  }
+
+  cookie = "session=token-{@sign_ins.size}"
+  customer.refusals = 0
+  customer.session = cookie
+  @sessions[cookie] = user
+  FakeResponse { status: 303, headers: [("location", "/home"), ("set-cookie", "{cookie}; Path=/")] }
+}
+
+pub fn replace_first(text: Str, original: Str, replacement: Str) -> Text {
+  (before, some(after)) = text.cut_text(original) else panic("the config lacks that text")
+  before + replacement + after
+}
+
+pub fn example() -> Text {
+  text = example_file.utf8() else panic("the example is text")
+  replace_first(text, "http://127.0.0.1:8642", peer_address("bank"))
+}
+
+// The example with only its first journey, and only the first `user_count` users suited to it.
+pub fn language_only(user_count: Int) -> Text {
+  (first, _) = example().cut_text(",\n    \{\n      \"name\": \"balance\"")
+  var text = replace_first("{first}]\}", `"needs": ["online"]`, `"needs": ["chosen"]`)
+  for _ in 0..user_count { text = replace_first(text, `["online"`, `["chosen"`) }
+  text
+}
+
+// Runs a scene on a machine that has this config in the folder bank.
+pub fn with_config(config: Str, scene: fn()) {
+  set_peer_deadline("bank", 30s)
+  files: [(Str, [u8])] = [("bank/patrol.json", config), ("bank/passwords.json", passwords_file)]
+  scenarios.run(main.main, autostart: false, files: files, scene)
+}

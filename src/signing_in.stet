@@ -1,0 +1,48 @@
+// The only module that can read a password, so every sign-in goes through its count.
+import settings
+import ./ledger { Ledger, Loan }
+import ./scripts { SignIn, Step }
+import ./sessions { Session }
+import ./templates { Value }
+
+pub type Passwords { by_user: Map<Text, Text> }
+
+pub fn Passwords.load(file: Path) -> Passwords {
+  Passwords { by_user: settings.json_file<Map<Text, Text>>(file) }
+}
+
+pub fn Passwords.has(self, user: Str) -> Bool { @by_user.has(user) }
+
+// Fails with a Break unless the site shows that the user is signed in.
+pub fn sign_in(
+  edit session: Session,
+  script: SignIn,
+  passwords: Passwords,
+  book: Ledger,
+  loan: Loan,
+) {
+  // The password is sent at most once, and only after the attempt was saved as a failure.
+  claim send_password.calls.size <= 1
+  claim before send_password(_, _, _, sender) {
+    any Ledger.begin_sign_in(_, counted) returned true { counted.user == sender }
+  }
+
+  // The count is only cleared once the password's step and all that follow it have passed.
+  claim before Ledger.confirm_sign_in(_, _) {
+    send_password returned _
+      and last Session.run_all(_, steps) returned _
+      and identical(steps, script.after)
+  }
+
+  session.run_all(script.before)
+  session.check_time(script.submit)
+  if not book.begin_sign_in(loan) { panic("a user is only lent with an attempt left") }
+  send_password(edit session, script.submit, passwords, loan.user)
+  session.run_all(script.after)
+  book.confirm_sign_in(loan)
+}
+
+fn send_password(edit session: Session, submit: Step, passwords: Passwords, user: Str) {
+  password = passwords.by_user.get(user) else panic("the patrol only starts with every password")
+  session.run(submit, secrets: Map.of_pairs([("password", Value.text(password))]))
+}

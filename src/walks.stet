@@ -1,0 +1,120 @@
+// One journey with one user, from signing in to giving the user back.
+import tasks
+import ./accounts { Debt }
+import ./config { Config }
+import ./ledger { Ledger, Loan }
+import ./scripts { Cleanup, Journey }
+import ./sessions { Break, Session, Site }
+import ./signing_in { Passwords }
+import ./templates { Values }
+
+pub data Patrol { plan: Config, site: Site, passwords: Passwords, book: Ledger }
+
+// Returns the first step that broke. It only fails if the ledger does, and then keeps the loan open
+// for the next patrol to recover.
+pub fn Patrol.walk(self, journey: Journey, take loan: Loan) -> Break? {
+  @in_session(loan, (session, held) => @follow(edit session, journey, held))
+}
+
+// Does some work as the user, and gives the user back. A stop signal waits for this, since cutting
+// it short would waste a sign-in attempt or leave a change behind.
+fn Patrol.in_session<E>(
+  self,
+  take loan: Loan,
+  work: fn(edit Session, Loan) -> Break? fails E,
+) -> Break? {
+  user = @plan.user(loan.user) else panic("only the config's users are lent")
+  var session = Session(@site, user.own_values())
+  broke = tasks.uncanceled(forever, () => work(edit session, loan))
+
+  // A request that arrived late would otherwise land in the user's next journey.
+  session.settle()
+  @book.give_back(loan)
+  broke
+}
+
+fn Patrol.follow(self, edit session: Session, journey: Journey, loan: Loan) -> Break? {
+  session.deadline = Clock.monotonic() + journey.timeout.length
+  @sign_in(edit session, loan) catch Break(refusal) { return refusal }
+
+  var debt: Debt? = none
+  in_journey = break_in(() => @take_steps(edit session, journey, loan, edit debt))
+
+  // However the journey ended, what follows gets all the time that it needs.
+  session.deadline = none
+  in_cleanup = if debt is some(owed) {
+    @clean_up(edit session, cleanup_of(journey), owed, loan)
+  } else {
+    none
+  }
+
+  in_sign_out = break_in(() => session.run_all(@plan.sign_out))
+  in_journey else in_cleanup else in_sign_out
+}
+
+fn break_in<E>(steps: fn() fails Break | E) -> Break? fails E {
+  steps() catch Break(broke) { return broke }
+  none
+}
+
+fn cleanup_of(journey: Journey) -> read Cleanup {
+  journey.cleanup else panic("a journey that changes something has a cleanup")
+}
+
+fn Patrol.sign_in(self, edit session: Session, loan: Loan) {
+  signing_in.sign_in(edit session, @plan.sign_in, @passwords, @book, loan)
+}
+
+// Sets `debt` once something may have been changed.
+fn Patrol.take_steps(self, edit session: Session, journey: Journey, loan: Loan, edit debt: Debt?) {
+  proved require debt is none
+
+  // Nothing is changed until the ledger has what's needed to undo it.
+  claim before Session.run(_, step, _) { not step.makes_change() or Ledger.owe returned _ }
+
+  for step in journey.steps {
+    if step.makes_change() and debt is none {
+      session.check_time(step)
+      owed = Debt { journey: journey.name, remembered: remember(journey, session.values) }
+      @book.owe(loan, owed)
+      debt = owed
+    }
+
+    session.run(step)
+  }
+}
+
+fn remember(journey: Journey, values: Values) -> Values {
+  Map.of(cleanup_of(journey).remember, name => {
+    value = values.get(name) else panic("what's remembered is captured before the first change")
+    (copy name, copy value)
+  })
+}
+
+// Returns the first step that broke. The debt stays in the ledger unless `confirm` passes.
+fn Patrol.clean_up(
+  self,
+  edit session: Session,
+  cleanup: Cleanup,
+  debt: Debt,
+  loan: Loan,
+) -> Break? {
+  claim before Ledger.confirm_cleanup(_, _) {
+    last Session.run_all(_, steps) returned _ and identical(steps, cleanup.confirm)
+  }
+
+  // A change that timed out could otherwise arrive after its undo.
+  session.settle()
+  for name, value in debt.remembered { session.values[name] = value }
+  in_undo = break_in(() => session.run_all(cleanup.undo))
+
+  session.settle()
+  session.run_all(cleanup.confirm) catch in_confirm {
+    broke = in_undo else in_confirm
+    @book.owe(loan, Debt { ..debt, problem: "{broke}" })
+    return broke
+  }
+
+  @book.confirm_cleanup(loan)
+  in_undo
+}
