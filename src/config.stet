@@ -1,7 +1,8 @@
 // The operator's patrol.json.
 import json { Json }
 import system
-import ./scripts { Journey, Name, Period, SignIn, Step }
+import ./accounts { Debt }
+import ./scripts { Cleanup, Journey, Name, Period, SignIn, Step }
 import ./templates { Value, Values }
 
 // With a count of 1, stopping one attempt short would leave none.
@@ -42,4 +43,12 @@ pub fn Config.users_for(self, journey: Journey) -> List<Text> {
   }
 
   @users.filter(user => user.suits(journey)).map(user => copy user.name)
+}
+
+// Returns none if the config has changed since the debt was saved, and can't undo it now.
+pub fn Config.cleanup_for(self, user: Str, debt: Debt) -> Cleanup? {
+  journey = try @journeys.first_where(journey => journey.name == debt.journey)
+  cleanup = try journey.cleanup
+  fits = @users_for(journey).has(user) and cleanup.remember.all(name => debt.remembered.has(name))
+  if fits { cleanup } else { none }
 }

@@ -71,6 +71,21 @@ pub fn Ledger.borrow(self, candidates: [Text], journey: Str) -> Loan? {
   }
 }
 
+// Returns none unless the user has a change left behind, is free and may sign in.
+pub fn Ledger.borrow_for_cleanup(self, user: Str) -> (Loan, Debt)? {
+  debt = try @change_account(user, account => account.lend_for_cleanup(@lockout_count))
+  (Loan { user }, debt)
+}
+
+// Ends the loans of a patrol that was killed. Their debts and failed sign-ins stay.
+pub fn Ledger.end_abandoned_loans(self) {
+  @change(
+    saved => for user in saved.pool.accounts.keys() {
+      saved.pool.edit_account(user, account => account.give_back())
+    }
+  )
+}
+
 pub fn Ledger.give_back(self, take loan: Loan) {
   @change_account(loan.user, account => account.give_back())
   user_returned.wake_all()
@@ -91,4 +106,8 @@ pub fn Ledger.owe(self, loan: Loan, debt: Debt) {
 
 pub fn Ledger.confirm_cleanup(self, loan: Loan) {
   @change_account(loan.user, account => account.confirm_cleanup())
+}
+
+pub fn Ledger.set_aside(self, user: Str, reason: Str) {
+  @change_account(user, account => account.set_aside(reason))
 }

@@ -16,21 +16,43 @@ pub fn Patrol.walk(self, journey: Journey, take loan: Loan) -> Break? {
   @in_session(loan, (session, held) => @follow(edit session, journey, held))
 }
 
+// Tries a cleanup again, in a new session. Returns whether it was confirmed.
+pub fn Patrol.retry_cleanup(self, take loan: Loan, debt: Debt) -> Bool {
+  @in_session(loan, (session, held) => {
+    cleanup = @plan.cleanup_for(held.user, debt) else {
+      @book.owe(held, Debt { ..debt, problem: "patrol.json no longer has a cleanup that fits" })
+      return false
+    }
+
+    @sign_in(edit session, held) catch Break(refusal) {
+      @book.owe(held, Debt { ..debt, problem: "{refusal}" })
+      if refusal.is_spoiled { @book.set_aside(held.user, "{refusal}") }
+      return false
+    }
+
+    is_confirmed = @clean_up(edit session, cleanup, debt, held).is_confirmed
+
+    // The journeys report on signing out, so a failure here needs no report of its own.
+    _ = break_in(() => session.run_all(@plan.sign_out))
+    is_confirmed
+  })
+}
+
 // Does some work as the user, and gives the user back. A stop signal waits for this, since cutting
 // it short would waste a sign-in attempt or leave a change behind.
-fn Patrol.in_session<E>(
+fn Patrol.in_session<R: Owned, E>(
   self,
   take loan: Loan,
-  work: fn(edit Session, Loan) -> Break? fails E,
-) -> Break? {
+  work: fn(edit Session, Loan) -> R fails E,
+) -> R {
   user = @plan.user(loan.user) else panic("only the config's users are lent")
   var session = Session(@site, user.own_values())
-  broke = tasks.uncanceled(forever, () => work(edit session, loan))
+  answer = tasks.uncanceled(forever, () => work(edit session, loan))
 
   // A request that arrived late would otherwise land in the user's next journey.
   session.settle()
   @book.give_back(loan)
-  broke
+  answer
 }
 
 fn Patrol.follow(self, edit session: Session, journey: Journey, loan: Loan) -> Break? {
@@ -43,7 +65,7 @@ fn Patrol.follow(self, edit session: Session, journey: Journey, loan: Loan) -> B
   // However the journey ended, what follows gets all the time that it needs.
   session.deadline = none
   in_cleanup = if debt is some(owed) {
-    @clean_up(edit session, cleanup_of(journey), owed, loan)
+    @clean_up(edit session, cleanup_of(journey), owed, loan).broke
   } else {
     none
   }
@@ -91,14 +113,16 @@ fn remember(journey: Journey, values: Values) -> Values {
   })
 }
 
-// Returns the first step that broke. The debt stays in the ledger unless `confirm` passes.
+data Cleaning { is_confirmed: Bool, broke: Break? }
+
+// The debt stays in the ledger unless `confirm` passes.
 fn Patrol.clean_up(
   self,
   edit session: Session,
   cleanup: Cleanup,
   debt: Debt,
   loan: Loan,
-) -> Break? {
+) -> Cleaning {
   claim before Ledger.confirm_cleanup(_, _) {
     last Session.run_all(_, steps) returned _ and identical(steps, cleanup.confirm)
   }
@@ -112,9 +136,9 @@ fn Patrol.clean_up(
   session.run_all(cleanup.confirm) catch in_confirm {
     broke = in_undo else in_confirm
     @book.owe(loan, Debt { ..debt, problem: "{broke}" })
-    return broke
+    return Cleaning { is_confirmed: false, broke }
   }
 
   @book.confirm_cleanup(loan)
-  in_undo
+  Cleaning { is_confirmed: true, broke: in_undo }
 }

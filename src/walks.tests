@@ -1,5 +1,7 @@
 // These tests run the real main against the fake bank, one round at a time.
-import server/scenarios { Behavior, Peers, run_command, set_peer_behavior }
+import server/scenarios {
+  Behavior, Peers, becomes_true, run_command, set_peer_behavior, start_command, wait, write_file,
+}
 import ./bank { Bank, Trouble, language_only, replace_first, with_config }
 
 with scenarios, Peers = Bank {}
@@ -30,6 +32,10 @@ test "a user isn't used again if the site only pretends to undo a change" {
     Peers.troubles = [Trouble { call: "POST /preferences language=en", is_ignored: true }]
     expect once().contains(`at "read the language": the field language isn't "{{language}}"`)
     expect once().contains("language: no user")
+
+    Peers.troubles = []
+    output = once()
+    expect output.contains("cleanup for ann confirmed") and output.contains("passed as ann")
   })
 }
 
@@ -81,5 +87,78 @@ test "an outage that hides the sign-in page costs no attempts" {
 
     Peers.troubles = []
     expect once().contains("language: passed as ann")
+  })
+}
+
+fn kill_after_the_change() {
+  Peers.troubles = [Trouble { call: "POST /preferences", delay: 5s }]
+  patrol = start_command("once bank")
+  expect becomes_true(5s, () => not Peers.is_clean())
+  patrol.signal(:kill)
+  expect patrol.wait_for_exit(1s) == 137
+  Peers.troubles = []
+}
+
+test "the next patrol undoes the change of one that was killed" {
+  with_config(language_only(1), () => {
+    kill_after_the_change()
+    output = once()
+    expect output.contains("cleanup for ann confirmed") and output.contains("passed as ann")
+    expect Peers.is_clean()
+  })
+}
+
+test "cleanups stop one short of the lockout count too" {
+  with_config(language_only(1), () => {
+    kill_after_the_change()
+    Peers.troubles = [Trouble { call: "POST /login", status: 0 }]
+    for _ in 0..4 { expect once().contains("language: no user") }
+    expect Peers.attempts_by("ann") == 1 + 2
+  })
+}
+
+test "a user stays out of use if its cleanup has left the config" {
+  with_config(language_only(1), () => {
+    kill_after_the_change()
+    write_file("bank/patrol.json", replace_first(language_only(1), `"language"`, `"renamed"`))
+    expect once().contains("renamed: no user")
+    expect Peers.attempts_by("ann") == 1
+  })
+}
+
+test "a change that reaches the site after its error is still undone" {
+  with_config(language_only(1), () => {
+    set_peer_behavior("bank", Behavior { path: "/preferences", response: :slow(8s) })
+    patrol = start_command("once bank")
+    wait(4s)
+    set_peer_behavior("bank", Behavior { path: "/preferences", response: :late(25s) })
+    wait(8s)
+    set_peer_behavior("bank", Behavior { path: "/preferences" })
+
+    expect becomes_true(1m, () => not Peers.is_clean())
+    expect patrol.wait_for_exit(2m) is not none
+    expect patrol.stdout().contains(`at "choose Welsh": got status 500`)
+    expect Peers.is_clean()
+  })
+}
+
+test "whatever fails, the next patrol leaves the user clean" {
+  set_time_limit(120s)
+  with_config(language_only(1), () => {
+    _ = simulate(() => once())
+    _ = once()
+    wait(1m)
+    expect Peers.is_clean()
+  })
+}
+
+test "whatever fails, a wrong password never locks the user out" {
+  set_time_limit(120s)
+  with_config(replace_first(language_only(1), `"status": 401`, `"status": 418`), () => {
+    write_file("bank/passwords.json", `{"ann":"wrong","bob":"","cy":""}`)
+    simulate(() => for _ in 0..2 { _ = once() })
+    for _ in 0..3 { _ = once() }
+    wait(1m)
+    expect Peers.attempts_by("ann") <= 2
   })
 }
