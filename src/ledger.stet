@@ -4,9 +4,10 @@ import io
 import json { Json }
 import tasks
 import ./accounts { Account, Debt }
-import ./pool { Pool }
+import ./pool { Pool, Preference }
+import ./results { History, Result }
 
-pub data Saved { pool: Pool = Pool.new() }
+pub data Saved { pool: Pool = Pool.new(), histories: Map<Text, History> = Map() }
 
 pub Saved is Json { is_saved = true }
 
@@ -54,12 +55,17 @@ fn Ledger.change_account<R: Owned, E>(self, user: Str, apply: fn(edit Account) -
 
 // Waits for one of the candidates. Returns none if the task is canceled, or if none of them is
 // ready and none is out on loan.
-pub fn Ledger.borrow(self, candidates: [Text], journey: Str) -> Loan? {
+pub fn Ledger.borrow(
+  self,
+  candidates: [Text],
+  journey: Str,
+  preference: Preference = :longest_rested,
+) -> Loan? {
   loop {
     known = @read().pool
     if candidates.any(user => known.account(user).is_ready(@lockout_count)) {
       now = Clock.now()
-      lent = @change(saved => saved.pool.lend(candidates, journey, @lockout_count, now))
+      lent = @change(saved => saved.pool.lend(candidates, journey, @lockout_count, now, preference))
       if lent is some(user) { return Loan { user } }
     } else {
       if candidates.all(user => known.account(user).holder is none) { return none }
@@ -110,4 +116,8 @@ pub fn Ledger.confirm_cleanup(self, loan: Loan) {
 
 pub fn Ledger.set_aside(self, user: Str, reason: Str) {
   @change_account(user, account => account.set_aside(reason))
+}
+
+pub fn Ledger.record(self, journey: Str, newest: Result) {
+  @change(saved => saved.histories.get_or_insert(journey, History { latest: newest }).add(newest))
 }

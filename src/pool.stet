@@ -19,13 +19,24 @@ pub fn Pool.edit_account<R: Owned, E>(
   change(edit @accounts.get_or_insert(user, Account.new()))
 }
 
-// Lends the candidate who has rested longest, of those who are ready.
+// Users normally take turns. For a second opinion, the best is the one who signed in most lately.
+pub type Preference = longest_rested | most_trusted
+
+fn rank(account: Account, preference: Preference) -> (Int, Int) {
+  match preference {
+    :longest_rested => (0, account.lent_at.ms())
+    :most_trusted => (account.failed_sign_ins, -account.lent_at.ms())
+  }
+}
+
+// Lends one of the candidates who are ready.
 pub fn Pool.lend(
   edit self,
   candidates: [Text],
   journey: Str,
   lockout_count: Int,
   now: Moment,
+  preference: Preference = :longest_rested,
 ) -> Text? {
   claim (result is none)
     == every user in candidates { not (old self).account(user).is_ready(lockout_count) }
@@ -43,7 +54,7 @@ pub fn Pool.lend(
   }
 
   ready = candidates.filter(user => @account(user).is_ready(lockout_count))
-  chosen = copy try ready.min_by(user => @account(user).lent_at)
+  chosen = copy try ready.min_by(user => rank(@account(user), preference))
   @accounts.get_or_insert(chosen, Account.new()).lend(journey, now)
   chosen
 }

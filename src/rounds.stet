@@ -1,5 +1,9 @@
 // Finds a user for each journey, walks it, and says how it went.
+import io
+import printf
 import tasks
+import ./pool { Preference }
+import ./results { Outcome, Result }
 import ./scripts { Journey }
 import ./walks { Patrol }
 
@@ -9,15 +13,42 @@ pub fn walk_each(patrol: Patrol) {
   _ = tasks.map(patrol.plan.journeys, journey => walk_round(patrol, journey))
 }
 
+// After a spoiled user, a second walk finds out how the site itself is.
 fn walk_round(patrol: Patrol, journey: Journey) {
-  loan = patrol.book.borrow(patrol.plan.users_for(journey), journey.name)
-    else return Console.print("{journey.name}: no user")
+  candidates = patrol.plan.users_for(journey)
+  first = walk_with_one_of(patrol, journey, candidates, :longest_rested) else return
+  :spoiled_user(suspect, _) = first else return record(patrol, journey, first)
+
+  others = candidates.filter(user => user != suspect)
+  second = walk_with_one_of(patrol, journey, others, :most_trusted) else return
+  if second is :no_user { return record(patrol, journey, first) }
+  for outcome in results.weigh(first, second) { record(patrol, journey, outcome) }
+}
+
+// Returns none if the patrol was stopped while it waited for a user.
+fn walk_with_one_of(
+  patrol: Patrol,
+  journey: Journey,
+  candidates: [Text],
+  preference: Preference,
+) -> Outcome? {
+  loan = patrol.book.borrow(candidates, journey.name, preference)
+    else return if tasks.is_canceled() { none } else { Outcome.no_user }
   user = copy loan.user
-  if patrol.walk(journey, loan) is some(broke) {
-    Console.print("{journey.name}: as {user}, {broke}")
-  } else {
-    Console.print("{journey.name}: passed as {user}")
-  }
+  results.outcome_of(user, patrol.walk(journey, loan))
+}
+
+fn record(patrol: Patrol, journey: Journey, outcome: Outcome) {
+  if outcome is :spoiled_user(user, broke) { patrol.book.set_aside(user, "{broke}") }
+  newest = Result { at: Clock.now(), outcome }
+  patrol.book.record(journey.name, newest)
+  announce(journey.name, newest.describe())
+}
+
+// Unlike a print, this doesn't hold up the other journeys while nobody is reading.
+fn announce(journey: Str, news: Str) {
+  line = printf.replace_control_chars("{Clock.now()} {journey}: {news}")
+  as_cleanup(() => io.write_stdout("{line}\n"))
 }
 
 // Finishes what the last patrol left undone.
@@ -41,6 +72,6 @@ fn retry_cleanups(patrol: Patrol) {
   _ = tasks.map(waiting, user => {
     (loan, debt) = patrol.book.borrow_for_cleanup(user.name) else return
     verdict = if patrol.retry_cleanup(loan, debt) { "confirmed" } else { "still not confirmed" }
-    Console.print("{debt.journey}: cleanup for {user.name} {verdict}")
+    announce(debt.journey, "cleanup for {user.name} {verdict}")
   })
 }

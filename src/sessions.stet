@@ -1,4 +1,5 @@
 // One user's visit to the site: its cookies, the values that it has captured, and its requests.
+import json { Json }
 import tasks
 import url
 import web
@@ -14,6 +15,8 @@ pub data Site { address: web.Site, request_timeout: Duration, settle: Duration }
 // A step that broke. `is_spoiled` means that the page matched one of the step's `spoiled_if`
 // checks.
 pub data Break { step: Text, reason: Text, is_spoiled: Bool = false }
+
+pub Break is Json
 
 pub Break is Shown {
   fn text(self) -> Text { "at \"{@step}\": {@reason}" }

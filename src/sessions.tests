@@ -1,4 +1,3 @@
-import json
 import ./templates { Value }
 
 fn new_session() -> Session {

@@ -31,7 +31,7 @@ test "a user isn't used again if the site only pretends to undo a change" {
   with_config(language_only(1), () => {
     Peers.troubles = [Trouble { call: "POST /preferences language=en", is_ignored: true }]
     expect once().contains(`at "read the language": the field language isn't "{{language}}"`)
-    expect once().contains("language: no user")
+    expect once().contains("language: NO USER")
 
     Peers.troubles = []
     output = once()
@@ -62,7 +62,7 @@ test "sign-ins that aren't seen to succeed stop one short of the lockout count" 
       ),
     ]
     for _ in 0..2 { expect once().contains(`at "send the password"`) }
-    expect once().contains("language: no user")
+    expect once().contains("language: NO USER")
     expect Peers.attempts_by("ann") == 2
   })
 }
@@ -112,7 +112,7 @@ test "cleanups stop one short of the lockout count too" {
   with_config(language_only(1), () => {
     kill_after_the_change()
     Peers.troubles = [Trouble { call: "POST /login", status: 0 }]
-    for _ in 0..4 { expect once().contains("language: no user") }
+    for _ in 0..4 { expect once().contains("language: NO USER") }
     expect Peers.attempts_by("ann") == 1 + 2
   })
 }
@@ -121,7 +121,7 @@ test "a user stays out of use if its cleanup has left the config" {
   with_config(language_only(1), () => {
     kill_after_the_change()
     write_file("bank/patrol.json", replace_first(language_only(1), `"language"`, `"renamed"`))
-    expect once().contains("renamed: no user")
+    expect once().contains("renamed: NO USER")
     expect Peers.attempts_by("ann") == 1
   })
 }

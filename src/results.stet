@@ -1,0 +1,67 @@
+// How each walk went, and who is to blame.
+import json { Json }
+import ./sessions { Break }
+
+pub type Outcome =
+  | passed(user: Text)
+  | site_failure(user: Text, Break)
+  | spoiled_user(user: Text, Break)
+  | all_turned_away(first: Text, second: Text, Break)
+  | no_user
+
+pub fn outcome_of(user: Str, broke: Break?) -> Outcome {
+  found = broke else return :passed(user)
+  if found.is_spoiled { :spoiled_user(user, found) } else { :site_failure(user, found) }
+}
+
+// A site that refuses everyone looks like a spoiled user, until a second is refused in the same
+// way. Returns what to record for two walks, of which the second followed a spoiled user's.
+pub fn weigh(first: Outcome, second: Outcome) -> List<Outcome> {
+  if first is :spoiled_user(user, refusal)
+      and second is :spoiled_user(other, again)
+      and refusal == again {
+    [:all_turned_away(user, other, refusal)]
+  } else {
+    [first, second]
+  }
+}
+
+pub table Outcome.blames_site(self) -> Bool {
+  :site_failure(_, _) or :all_turned_away(_, _, _) => true
+  :passed(_) or :spoiled_user(_, _) or :no_user    => false
+}
+
+pub data Result { at: Moment, outcome: Outcome }
+
+pub fn Result.describe(self) -> Text {
+  match @outcome {
+    :passed(user) => "passed as {user}"
+    :site_failure(user, broke) => "SITE FAILURE as {user}, {broke}"
+    :spoiled_user(user, broke) => "SPOILED USER {user}, {broke}"
+    :all_turned_away(first, second, broke) => "SITE FAILURE as both {first} and {second}, {broke}"
+    :no_user => "NO USER is fit for it"
+  }
+}
+
+pub data History {
+  latest: Result,
+  latest_site_failure: Result? = none,
+  passes: Size = 0,
+  site_failures: Size = 0,
+  spoiled_users: Size = 0,
+  without_user: Size = 0,
+}
+
+pub History is Json
+
+pub fn History.add(edit self, take newest: Result) {
+  match newest.outcome {
+    :passed(_) => @passes += 1
+    :site_failure(_, _) | :all_turned_away(_, _, _) => @site_failures += 1
+    :spoiled_user(_, _) => @spoiled_users += 1
+    :no_user => @without_user += 1
+  }
+
+  if newest.outcome.blames_site() { @latest_site_failure = newest }
+  @latest = newest
+}
