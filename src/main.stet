@@ -12,6 +12,7 @@ import web
 import ./config { Config }
 import ./ledger { Ledger }
 import ./mistakes
+import ./report
 import ./rounds
 import ./sessions { Site }
 import ./signing_in { Passwords }
@@ -19,8 +20,9 @@ import ./walks { Patrol }
 
 // Walks scripted journeys through a site with a pool of test users.
 type Command =
-  | check(folder: cli.File)  // look for mistakes in patrol.json and passwords.json
-  | once(folder: cli.File)   // walk each journey once
+  | check(folder: cli.File)   // look for mistakes in patrol.json and passwords.json
+  | once(folder: cli.File)    // walk each journey once, and then report
+  | report(folder: cli.File)  // say how the site and the test users are
 
 Command is cli.Cli
 
@@ -31,7 +33,7 @@ fn refusal(reason: Str) -> Refusal { Refusal { reasons: [reason] } }
 
 fn Command.folder(self) -> Path {
   match self {
-    :check(folder) | :once(folder) => folder.path()
+    :check(folder) | :once(folder) | :report(folder) => folder.path()
   }
 }
 
@@ -55,6 +57,10 @@ fn load_site(plan: Config) -> Site {
   }
 }
 
+fn open_ledger(folder: Path, plan: Config) -> Ledger {
+  Ledger("{folder}/state", plan.lockout_count)
+}
+
 fn load_patrol(folder: Path) -> Patrol {
   plan = load_config()
   passwords = Passwords.load("{folder}/passwords.json")
@@ -62,12 +68,7 @@ fn load_patrol(folder: Path) -> Patrol {
     if not passwords.has(user.name) { fail refusal("passwords.json has none for {user.name}") }
   }
 
-  Patrol {
-    site: load_site(plan),
-    passwords,
-    book: Ledger("{folder}/state", plan.lockout_count),
-    plan,
-  }
+  Patrol { site: load_site(plan), passwords, book: open_ledger(folder, plan), plan }
 }
 
 fn check(patrol: Patrol) -> u8 {
@@ -83,13 +84,24 @@ fn walk_once(patrol: Patrol) -> u8 {
   }
 
   with Http = client.new_pool(quiet: true) { rounds.walk_each(patrol) }
-  0
+  print_report(patrol.plan, patrol.book)
+}
+
+fn print_report(plan: Config, book: Ledger) -> u8 {
+  saved = book.read()
+  now = Clock.now()
+  io.write_stdout(report.text(plan, saved, now))
+  report.health(plan, saved, now).exit_code
 }
 
 fn run(command: Command) -> u8 {
   match command {
     :check(folder) => check(load_patrol(folder.path()))
     :once(folder) => walk_once(load_patrol(folder.path()))
+    :report(folder) => {
+      plan = load_config()
+      print_report(plan, open_ledger(folder.path(), plan))
+    }
   }
 }
 

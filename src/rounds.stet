@@ -2,6 +2,7 @@
 import io
 import printf
 import tasks
+import time
 import ./pool { Preference }
 import ./results { Outcome, Result }
 import ./scripts { Journey }
@@ -47,7 +48,7 @@ fn record(patrol: Patrol, journey: Journey, outcome: Outcome) {
 
 // Unlike a print, this doesn't hold up the other journeys while nobody is reading.
 fn announce(journey: Str, news: Str) {
-  line = printf.replace_control_chars("{Clock.now()} {journey}: {news}")
+  line = printf.replace_control_chars("{time.format_ms(Clock.now())} {journey}: {news}")
   as_cleanup(() => io.write_stdout("{line}\n"))
 }
 

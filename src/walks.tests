@@ -6,7 +6,8 @@ import ./bank { Bank, Trouble, language_only, replace_first, with_config }
 
 with scenarios, Peers = Bank {}
 
-fn once() -> Text { run_command("once bank").stdout }
+// Leaves out the report, which repeats earlier failures.
+fn once() -> Text { run_command("once bank").stdout.cut_text("Journeys\n").0 }
 
 test "each journey gets a suitable user, and leaves it clean and signed out" {
   with_config(bank.example(), () => {

@@ -1,0 +1,127 @@
+// Says how the site and the test users are, from the ledger.
+import printf
+import time
+import ./accounts { Account }
+import ./config { Config }
+import ./ledger { Saved }
+import ./results { History, Result }
+import ./scripts { Journey }
+
+pub table Health  | exit_code: u8 | summary: Str {
+  well            | 0             | "All is well."
+  site_failing    | 1             | "The site is failing."
+  needs_attention | 4             | "No site failure is known, but the patrol needs attention."
+}
+
+pub fn health(plan: Config, saved: Saved, now: Moment) -> Health {
+  // All is never said to be well unless each journey's latest walk passed.
+  claim if result is :well {
+    every journey in plan.journeys {
+      saved.histories.get(journey.name) is some(history) and history.latest.outcome is :passed(_)
+    }
+  }
+
+  if plan.journeys.any(journey => is_failing(saved.histories.get(journey.name))) {
+    return :site_failing
+  }
+
+  is_covered = plan.journeys.all(journey => {
+    history = saved.histories.get(journey.name) else return false
+    history.latest.outcome is :passed(_) and not is_overdue(plan, journey, history.latest, now)
+  })
+
+  is_pool_sound = listed_users(plan, saved).all(user => {
+    troubles(saved.pool.account(user), plan.lockout_count).is_empty()
+  })
+
+  if is_covered and is_pool_sound { :well } else { :needs_attention }
+}
+
+fn is_failing(history: read History?) -> Bool {
+  history is some(known) and known.latest.outcome.blames_site()
+}
+
+// An old pass says nothing about the site today. This allows for two slow rounds.
+fn is_overdue(plan: Config, journey: Journey, latest: Result, now: Moment) -> Bool {
+  now - latest.at > (journey.every.length + journey.timeout.length + plan.settle.length) * 2
+}
+
+// A user who has left the config is still listed while a change of ours is left behind.
+fn listed_users(plan: Config, saved: Saved) -> List<Text> {
+  var users = Set.of(plan.users.map(user => copy user.name))
+  for user, account in saved.pool.accounts {
+    if account.debt is not none { users.add(user) }
+  }
+
+  users.keys()
+}
+
+// A user on loan has a counted sign-in or a debt as a matter of course, so those aren't troubles.
+fn troubles(account: Account, lockout_count: Int) -> List<Text> {
+  var found = List<Text>()
+  if account.spoiled is some(reason) { found.push("SPOILED, {reason}") }
+  if account.debt is some(debt) {
+    if debt.problem is some(problem) {
+      found.push("NOT CLEANED UP after {debt.journey}, {problem}")
+    } else if account.holder is none {
+      found.push("NOT CLEANED UP after {debt.journey}")
+    }
+  }
+
+  if account.holder is none and not account.has_attempt_left(lockout_count) {
+    found.push("OUT OF SIGN-IN ATTEMPTS")
+  }
+
+  found
+}
+
+pub fn text(plan: Config, saved: Saved, now: Moment) -> Text {
+  var lines: List<Text> = ["Journeys"]
+  for journey in plan.journeys {
+    if saved.histories.get(journey.name) is some(history) {
+      lines += journey_lines(plan, journey, history, now)
+    } else {
+      lines.push("  {journey.name}: not walked yet")
+    }
+  }
+
+  lines.push("Users")
+  for user in listed_users(plan, saved) {
+    lines.push("  {user}: {user_line(saved.pool.account(user), plan.lockout_count)}")
+  }
+
+  lines.push(health(plan, saved, now).summary)
+  lines.map(line => "{printf.replace_control_chars(line)}\n").join("")
+}
+
+fn journey_lines(plan: Config, journey: Journey, history: History, now: Moment) -> List<Text> {
+  latest = history.latest
+  warning = if is_overdue(plan, journey, latest, now) { ", and the next is OVERDUE" } else { "" }
+  totals = [
+    "{history.passes} passed",
+    history.site_failures.with_noun("site failure", "site failures"),
+    history.spoiled_users.with_noun("spoiled user", "spoiled users"),
+    "{history.without_user} without a user",
+  ]
+  var lines: List<Text> = [
+    "  {journey.name}: {latest.describe()}",
+    "    last result at {time.format_ms(latest.at)}{warning}",
+    "    so far: {totals.join(", ")}",
+  ]
+  if history.latest_site_failure is some(failure) and not latest.outcome.blames_site() {
+    lines.push("    earlier, at {time.format_ms(failure.at)}: {failure.describe()}")
+  }
+
+  lines
+}
+
+fn user_line(account: Account, lockout_count: Int) -> Text {
+  var facts = troubles(account, lockout_count)
+  if account.holder is some(journey) { facts.push("in use by {journey}") }
+  if facts.is_empty() { facts.push("ready") }
+  if account.failed_sign_ins > 0 {
+    facts.push("{account.failed_sign_ins} of {lockout_count - 1} sign-in attempts used")
+  }
+
+  facts.join("; ")
+}

@@ -1,0 +1,93 @@
+// These tests run the real main against the fake bank, and read its report.
+import server/scenarios {
+  CommandResult, Peers, checkpoint, count_writes_containing, run_command, wait, write_file,
+}
+import ./bank { Bank, Trouble, language_only, with_config }
+
+with scenarios, Peers = Bank {}
+
+fn report_now() -> CommandResult { run_command("report bank") }
+
+fn without_times(report: Str) -> Text {
+  report.split(' ')
+    .map(word => {
+      if word.starts_with("2027-") { "TIME{word[24..]}" } else { copy word }
+    })
+    .join(" ")
+}
+
+test "the report keeps site failures and spoiled users apart" {
+  with_config(language_only(3), () => {
+    Peers.customers["ann"].password = "changed"
+    expect run_command("once bank").exit_code == 4
+    Peers.troubles = [
+      Trouble { call: "POST /preferences language=de", status: 500, is_ignored: true },
+    ]
+    expect run_command("once bank").exit_code == 1
+    expect report_now().stdout.ends_with("The site is failing.\n")
+    expect run_command("once bank").exit_code == 4
+
+    expected = """
+      Journeys
+        language: passed as bob
+          last result at TIME
+          so far: 2 passed, 1 site failure, 1 spoiled user, 0 without a user
+          earlier, at TIME: SITE FAILURE as cy, at "put the language back": got status 500
+      Users
+        ann: SPOILED, at "send the password": wrong password; 1 of 2 sign-in attempts used
+        bob: ready
+        cy: NOT CLEANED UP after language, at "put the language back": got status 500
+      No site failure is known, but the patrol needs attention.
+      """
+    expect without_times(report_now().stdout) == "{expected}\n"
+  })
+}
+
+test "all is only well while the passes are recent" {
+  with_config(bank.example(), () => {
+    expect report_now().exit_code == 4 and report_now().stdout.contains("balance: not walked yet")
+    expect run_command("once bank").exit_code == 0
+    expect report_now().exit_code == 0
+
+    wait(4m)
+    expect report_now().exit_code == 4 and report_now().stdout.count("OVERDUE") == 1
+  })
+}
+
+test "a user whose sign-ins went unanswered is out of attempts, and isn't called spoiled" {
+  with_config(language_only(1), () => {
+    Peers.troubles = [Trouble { call: "POST /login", status: 0 }]
+    for _ in 0..2 { expect run_command("once bank").exit_code == 1 }
+    expect report_now().stdout
+      .contains("ann: OUT OF SIGN-IN ATTEMPTS; 2 of 2 sign-in attempts used")
+  })
+}
+
+test "a damaged ledger stops the patrol before it sends anything" {
+  with_config(bank.example(), () => {
+    write_file("bank/state/ledger.json", "\{")
+    run = run_command(each("once bank", "report bank"))
+    expect run.exit_code == 3 and run.stderr.contains("is damaged") and Peers.sign_ins.is_empty()
+  })
+}
+
+test "passwords and cookies go to the site and nowhere else" {
+  with_config(bank.example(), () => {
+    since = checkpoint()
+    var printed = ""
+    for call in ["none", "POST /login", "GET /home", "POST /preferences"] {
+      Peers.troubles = [Trouble { call, status: each(0, 500) }]
+      run = run_command("once bank")
+      printed += run.stdout + run.stderr
+    }
+
+    write_file("bank/passwords.json", `{"ann": ann-secret}`)
+    printed += run_command("check bank").stderr
+    for secret in ["ann-secret", "token-"] {
+      expect since.places_reached(secret) == [:peer("bank")] and not printed.contains(secret)
+    }
+
+    expect count_writes_containing("cy-secret") == 0 and count_writes_containing("token-") == 0
+    expect count_writes_containing("remembered") > 0
+  })
+}
