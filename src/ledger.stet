@@ -61,7 +61,7 @@ pub fn Ledger.borrow(
   journey: Str,
   preference: Preference = :longest_rested,
 ) -> Loan? {
-  loop {
+  while not tasks.is_canceled() {
     known = @read().pool
     if candidates.any(user => known.account(user).is_ready(@lockout_count)) {
       now = Clock.now()
@@ -72,9 +72,10 @@ pub fn Ledger.borrow(
 
       // Another process may restore a user, and that wakes nobody.
       _ = user_returned.wait(1s)
-      if tasks.is_canceled() { return none }
     }
   }
+
+  none
 }
 
 // Returns none unless the user has a change left behind, is free and may sign in.

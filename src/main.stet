@@ -7,6 +7,7 @@ import client
 import io
 import json
 import settings
+import sockets
 import system
 import web
 import ./config { Config }
@@ -21,6 +22,7 @@ import ./walks { Patrol }
 // Walks scripted journeys through a site with a pool of test users.
 type Command =
   | check(folder: cli.File)   // look for mistakes in patrol.json and passwords.json
+  | run(folder: cli.File)     // walk the journeys on their timetable, until stopped
   | once(folder: cli.File)    // walk each journey once, and then report
   | report(folder: cli.File)  // say how the site and the test users are
 
@@ -33,7 +35,7 @@ fn refusal(reason: Str) -> Refusal { Refusal { reasons: [reason] } }
 
 fn Command.folder(self) -> Path {
   match self {
-    :check(folder) | :once(folder) | :report(folder) => folder.path()
+    :check(folder) | :run(folder) | :once(folder) | :report(folder) => folder.path()
   }
 }
 
@@ -78,13 +80,14 @@ fn check(patrol: Patrol) -> u8 {
   0
 }
 
-fn walk_once(patrol: Patrol) -> u8 {
+// A stop signal cancels the work, and the walks that have begun still finish and clean up.
+fn on_duty<E>(patrol: Patrol, work: fn(Patrol) fails E) {
   _lock = patrol.book.lock_for_patrol() catch io.Error { reason: :busy, .. } {
     fail refusal("another patrol is using this folder")
   }
 
-  with Http = client.new_pool(quiet: true) { rounds.walk_each(patrol) }
-  print_report(patrol.plan, patrol.book)
+  (_, received) = sockets.until_signal([:int, :term, :hup], forever, () => work(patrol))
+  if received is some(signal) { Signals.exit_with_signal(signal) }
 }
 
 fn print_report(plan: Config, book: Ledger) -> u8 {
@@ -97,7 +100,15 @@ fn print_report(plan: Config, book: Ledger) -> u8 {
 fn run(command: Command) -> u8 {
   match command {
     :check(folder) => check(load_patrol(folder.path()))
-    :once(folder) => walk_once(load_patrol(folder.path()))
+    :run(folder) => {
+      on_duty(load_patrol(folder.path()), patrol => rounds.keep_walking(patrol))
+      0
+    }
+    :once(folder) => {
+      patrol = load_patrol(folder.path())
+      on_duty(patrol, same => rounds.walk_each(same))
+      print_report(patrol.plan, patrol.book)
+    }
     :report(folder) => {
       plan = load_config()
       print_report(plan, open_ledger(folder.path(), plan))
@@ -105,9 +116,14 @@ fn run(command: Command) -> u8 {
   }
 }
 
+// The HTTP client would log each failed call, which the results already show.
+fn run_quietly(command: Command) -> u8 {
+  with Http = client.new_pool(quiet: true) { run(command) }
+}
+
 fn main() -> u8 {
   command = cli.read<Command>("patrol") catch e { return cli.report(e) }
-  run(command) catch failure {
+  run_quietly(command) catch failure {
     match failure {
       Refusal(refused) => {
         for reason in refused.reasons { _ = io.report(2, "patrol: {system.unquoted_line(reason)}") }

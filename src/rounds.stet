@@ -1,4 +1,4 @@
-// Finds a user for each journey, walks it, and says how it went.
+// Keeps the timetable: finds a user for each journey that's due, walks it, and says how it went.
 import io
 import printf
 import tasks
@@ -12,6 +12,34 @@ import ./walks { Patrol }
 pub fn walk_each(patrol: Patrol) {
   recover(patrol)
   _ = tasks.map(patrol.plan.journeys, journey => walk_round(patrol, journey))
+}
+
+// Runs until it's canceled, or the ledger fails.
+pub fn keep_walking(patrol: Patrol) {
+  recover(patrol)
+  _ = tasks.all(
+    () => tasks.map(patrol.plan.journeys, journey => keep_to_timetable(patrol, journey)),
+    () => while tasks.sleep(patrol.plan.retry_cleanup_every.length) is :woke {
+      retry_cleanups(patrol)
+    },
+  )
+}
+
+fn keep_to_timetable(patrol: Patrol, journey: Journey) {
+  start = Clock.monotonic()
+  loop {
+    walk_round(patrol, journey)
+    pause = time_to_next_turn(Clock.monotonic() - start, journey.every.length)
+    if tasks.sleep(pause) is not :woke { return }
+  }
+}
+
+// Turns don't drift, and those that a slow round missed are skipped.
+fn time_to_next_turn(elapsed: Duration, period: Duration) -> Duration {
+  require period > 0s
+  claim 0s < result <= period
+
+  period - (elapsed - elapsed.round_down(period))
 }
 
 // After a spoiled user, a second walk finds out how the site itself is.

@@ -1,5 +1,8 @@
 // These tests run the real main against the fake bank, and look at who gets the blame.
-import server/scenarios { Peers, run_command, write_file }
+import server/scenarios {
+  CommandResult, HostProcess, Peers, becomes_true, power_loss, run_command, set_disk_fault,
+  set_peer, start_command, wait, write_file,
+}
 import ./bank { Bank, Trouble, language_only, replace_first, with_config }
 
 with scenarios, Peers = Bank {}
@@ -58,5 +61,108 @@ test "a broken site spoils nobody" {
     for _ in 0..3 {
       expect once() == [`language: SITE FAILURE as ann, at "open preferences": got status 500`]
     }
+  })
+}
+
+expect time_to_next_turn(0s, 1m) == 1m
+expect time_to_next_turn(7s, 1m) == 53s
+expect time_to_next_turn(150s, 1m) == 30s
+
+fn stop(patrol: HostProcess) {
+  patrol.signal(:term)
+  expect patrol.wait_for_exit(5m) == 143
+}
+
+test "each journey keeps to its own timetable" {
+  with_config(bank.example(), () => {
+    patrol = start_command("run bank")
+    wait(5m + 30s)
+    expect run_command("report bank").exit_code == 0
+    expect run_command(each("run bank", "once bank"))
+      == CommandResult { exit_code: 2, stderr: "patrol: another patrol is using this folder\n" }
+
+    stop(patrol)
+    expect patrol.stdout().count("language: passed") == 6
+    expect patrol.stdout().count("balance: passed") == 2
+  })
+}
+
+test "a slow journey doesn't hold up the others" {
+  with_config(replace_first(bank.example(), `"settle": "30s"`, `"request_timeout": "1m"`), () => {
+    Peers.troubles = [Trouble { call: "GET /api/accounts", delay: 50s }]
+    patrol = start_command("run bank")
+    wait(5s)
+    expect news(patrol.stdout()) == ["language: passed as ann"]
+    stop(patrol)
+  })
+}
+
+test "a cleanup that failed is tried again, and its user goes back to work" {
+  with_config(language_only(1), () => {
+    Peers.troubles = [Trouble { call: "POST /preferences language=en", is_ignored: true }]
+    patrol = start_command("run bank")
+    wait(90s)
+    Peers.troubles = []
+    wait(5m)
+    stop(patrol)
+
+    lines = news(patrol.stdout())
+    expect lines[1] == "language: NO USER is fit for it"
+    expect lines.has("language: cleanup for ann confirmed")
+    expect lines.last() == "language: passed as ann" and Peers.is_clean()
+  })
+}
+
+test "a stop signal waits for the cleanup" {
+  with_config(language_only(1), () => {
+    Peers.troubles = [Trouble { call: "POST /preferences language=cy", delay: 15s }]
+    patrol = start_command(each("run bank", "once bank"))
+    expect becomes_true(5s, () => not Peers.is_clean())
+    stop(patrol)
+    expect Peers.is_clean() and run_command("report bank").stdout.contains("ann: ready\n")
+  })
+}
+
+test "nothing is sent while the ledger can't be saved" {
+  with_config(language_only(1), () => {
+    patrol = start_command("run bank")
+    wait(30s)
+    set_disk_fault(:full)
+    expect patrol.wait_for_exit(1m) == 3 and Peers.sign_ins.size == 1
+  })
+}
+
+// Both journeys want cy, and the fake bank checks that they never share it or find it changed.
+fn one_user_for_both() -> Text {
+  replace_first(bank.example(), `"needs": ["online"]`, `"needs": ["mobile"]`)
+}
+
+test "journeys that need the same user take turns, in any order" {
+  set_time_limit(120s)
+  with_config(one_user_for_both(), () => {
+    lines = simulate(only: [], () => once())
+    expect lines.sorted() == ["balance: passed as cy", "language: passed as cy"]
+  })
+}
+
+test "the rules hold on a flaky site, through a kill and a power loss" (percent: u8, pause: u8) {
+  set_time_limit(120s)
+  with_config(replace_first(one_user_for_both(), `"1m"`, `"20s"`), () => {
+    set_peer("bank", :flaky(Int(percent) % 40))
+    first = start_command("run bank")
+    wait(Duration.from_seconds(pause))
+    first.signal(:kill)
+    _ = first.wait_for_exit(1s)
+
+    _ = start_command("run bank")
+    wait(2m)
+    power_loss()
+
+    // A user can only be left changed if it has no attempts left to clean up with.
+    set_peer("bank", :ok)
+    output = run_command("once bank").stdout
+    wait(1m)
+    expect Peers.is_clean()
+      or (output.contains("NOT CLEANED UP") and output.contains("OUT OF SIGN-IN"))
   })
 }
