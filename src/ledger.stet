@@ -122,3 +122,20 @@ pub fn Ledger.set_aside(self, user: Str, reason: Str) {
 pub fn Ledger.record(self, journey: Str, newest: Result) {
   @change(saved => saved.histories.get_or_insert(journey, History { latest: newest }).add(newest))
 }
+
+pub data OnLoan { user: Text, journey: Text }
+
+// Takes the operator's word that the users are mended. Changes none of them if any is on loan,
+// since a sign-in that's under way has to stay counted.
+pub fn Ledger.restore(self, users: [Text], are_cleaned: Bool) {
+  io.make_private_folders(@folder)
+  @change(
+    saved => for user in users {
+      saved.pool.edit_account(user, account => {
+        if account.holder is some(journey) { fail OnLoan { user, journey } }
+        account.restore()
+        if are_cleaned { account.confirm_cleanup() }
+      })
+    }
+  )
+}

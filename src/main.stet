@@ -21,10 +21,17 @@ import ./walks { Patrol }
 
 // Walks scripted journeys through a site with a pool of test users.
 type Command =
-  | check(folder: cli.File)   // look for mistakes in patrol.json and passwords.json
-  | run(folder: cli.File)     // walk the journeys on their timetable, until stopped
-  | once(folder: cli.File)    // walk each journey once, and then report
+  | check(folder: cli.File)  // look for mistakes in patrol.json and passwords.json
+  | run(folder: cli.File)  // walk the journeys on their timetable, until stopped
+  | once(folder: cli.File)  // walk each journey once, and then report
   | report(folder: cli.File)  // say how the site and the test users are
+  | restore(folder: cli.File, users: Users, Restore)  // take back users that you've mended
+
+type Users = List<Text> where it.size > 0
+
+data Restore is cli.Cli {
+  cleaned: Bool,  // you've also undone the changes that the patrol couldn't
+}
 
 Command is cli.Cli
 
@@ -35,7 +42,8 @@ fn refusal(reason: Str) -> Refusal { Refusal { reasons: [reason] } }
 
 fn Command.folder(self) -> Path {
   match self {
-    :check(folder) | :run(folder) | :once(folder) | :report(folder) => folder.path()
+    :check(folder) | :run(folder) | :once(folder) | :report(folder) | :restore(folder, _, _) =>
+      folder.path()
   }
 }
 
@@ -97,6 +105,26 @@ fn print_report(plan: Config, book: Ledger) -> u8 {
   report.health(plan, saved, now).exit_code
 }
 
+fn restore(folder: Path, users: [Text], are_cleaned: Bool) -> u8 {
+  plan = load_config()
+  book = open_ledger(folder, plan)
+  known = book.read().pool
+  for user in users {
+    if plan.user(user) is none and not known.accounts.has(user) {
+      fail refusal("no user is named {user}")
+    }
+  }
+
+  book.restore(users, are_cleaned) catch ledger.OnLoan(loan) {
+    fail refusal(
+      "{loan.user} is in use by {loan.journey}, so try again once a patrol has given it back"
+    )
+  }
+
+  Console.print("restored {users.size.with_noun("user", "users")}")
+  0
+}
+
 fn run(command: Command) -> u8 {
   match command {
     :check(folder) => check(load_patrol(folder.path()))
@@ -113,6 +141,7 @@ fn run(command: Command) -> u8 {
       plan = load_config()
       print_report(plan, open_ledger(folder.path(), plan))
     }
+    :restore(folder, users, options) => restore(folder.path(), users, options.cleaned)
   }
 }
 

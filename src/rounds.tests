@@ -166,3 +166,42 @@ test "the rules hold on a flaky site, through a kill and a power loss" (percent:
       or (output.contains("NOT CLEANED UP") and output.contains("OUT OF SIGN-IN"))
   })
 }
+
+test "a running patrol takes back a user that has been restored" {
+  with_config(language_only(1), () => {
+    Peers.customers["ann"].password = "changed"
+    patrol = start_command("run bank")
+    wait(90s)
+    Peers.customers["ann"].password = "ann-secret"
+    expect run_command("restore bank ann") == CommandResult { stdout: "restored 1 user\n" }
+    wait(1m)
+    stop(patrol)
+    expect news(patrol.stdout())[1..]
+      == ["language: NO USER is fit for it", "language: passed as ann"]
+  })
+}
+
+test "a restored user still needs its cleanup, unless the operator has done that" {
+  with_config(language_only(1), () => {
+    Peers.troubles = [Trouble { call: "POST /preferences language=en", is_ignored: true }]
+    _ = once()
+    expect run_command("restore bank ann").exit_code == 0
+    expect run_command("report bank").stdout.contains("ann: NOT CLEANED UP")
+    expect run_command("restore bank ann --cleaned").exit_code == 0
+    expect run_command("report bank").stdout.contains("ann: ready\n")
+  })
+}
+
+test "nobody is restored if one of the users is unknown or in use" {
+  with_config(language_only(2), () => {
+    Peers.customers["ann"].password = "changed"
+    Peers.troubles = [Trouble { call: "POST /login user=bob", delay: 5s }]
+    expect once()[0].contains("SPOILED USER ann")
+    patrol = start_command("once bank")
+    wait(1s)
+    expect run_command("restore bank ann bob").stderr.contains("bob is in use by language")
+    expect run_command("restore bank ann dee")
+      == CommandResult { exit_code: 2, stderr: "patrol: no user is named dee\n" }
+    expect patrol.wait_for_exit(1m) == 4 and patrol.stdout().contains("ann: SPOILED")
+  })
+}
