@@ -3,7 +3,7 @@ import tasks
 import ./accounts { Debt }
 import ./config { Config }
 import ./ledger { Ledger, Loan }
-import ./scripts { Cleanup, Journey }
+import ./scripts { Cleanup, Journey, Step }
 import ./sessions { Break, Session, Site }
 import ./signing_in { Passwords }
 import ./templates { Values }
@@ -127,10 +127,8 @@ fn Patrol.clean_up(
     last Session.run_all(_, steps) returned _ and identical(steps, cleanup.confirm)
   }
 
-  // A change that timed out could otherwise arrive after its undo.
-  session.settle()
   for name, value in debt.remembered { session.values[name] = value }
-  in_undo = break_in(() => session.run_all(cleanup.undo))
+  in_undo = undo(edit session, cleanup.undo)
 
   session.settle()
   session.run_all(cleanup.confirm) catch in_confirm {
@@ -141,4 +139,27 @@ fn Patrol.clean_up(
 
   @book.confirm_cleanup(loan)
   Cleaning { is_confirmed: true, broke: in_undo }
+}
+
+// Goes on past a step that breaks, which may be for a change that was never made, and only skips
+// the steps that need its values. Returns the first that broke.
+fn undo(edit session: Session, steps: [Step]) -> Break? {
+  var first_break: Break? = none, missing = Set<Text>()
+  for step in steps {
+    if (step.body_names() + step.other_names()).any(name => missing.has(name)) {
+      missing.extend(step.capture.keys())
+      continue
+    }
+
+    // A change that timed out could otherwise arrive after its undo.
+    session.settle()
+    if break_in(() => session.run(step)) is some(broke) {
+      first_break = first_break else broke
+      missing.extend(step.capture.keys())
+    } else {
+      missing.retain(name => not step.capture.has(name))
+    }
+  }
+
+  first_break
 }

@@ -1,6 +1,7 @@
 // These tests run the real main against the fake bank, one round at a time.
 import server/scenarios {
-  Behavior, Peers, becomes_true, run_command, set_peer_behavior, start_command, wait, write_file,
+  Behavior, Peers, becomes_true, checkpoint, run_command, set_peer_behavior, start_command, wait,
+  write_file,
 }
 import ./bank { Bank, Trouble, language_only, replace_first, with_config }
 
@@ -48,6 +49,22 @@ test "the first broken step is reported, though the cleanup breaks too" {
     // Nothing was changed, and the cleanup confirmed that.
     Peers.troubles = []
     expect once().contains("language: passed as ann")
+  })
+}
+
+test "an undo that has nothing to undo doesn't stop the others" {
+  undo_payee = `
+    "undo": [
+      { "name": "find the payee", "path": "/payees", "capture": { "payee": { "json": "id" } } },
+      { "name": "remove the payee", "method": "DELETE", "path": "/payees/{{payee}}" },
+    `
+  with_config(replace_first(language_only(1), `"undo": [`, undo_payee), () => {
+    since = checkpoint()
+    for _ in 0..2 {
+      expect once().contains(`as ann, at "find the payee": got status 400`)
+    }
+
+    expect Peers.is_clean() and since.outgoing_calls("DELETE").is_empty()
   })
 }
 
