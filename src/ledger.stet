@@ -2,6 +2,7 @@
 // nothing is kept beside it, so a crash loses nothing and other commands can run at the same time.
 import io
 import json { Json }
+import semaphore
 import tasks
 import ./accounts { Account, Debt }
 import ./pool { Pool, Preference }
@@ -15,6 +16,9 @@ pub type Ledger { folder: Path, lockout_count: Int }
 
 // The right to act as a user. It can't be copied, and only the pool's lending makes one.
 pub unique type Loan { pub readonly user: Text }
+
+// The file's lock serves its waiters in any order, so this process's tasks queue here first.
+pub shared port Turns = semaphore.Semaphore
 
 const user_returned = tasks.Notify.new()
 
@@ -41,17 +45,26 @@ pub fn Ledger.read(self) -> Saved {
 // A stop signal doesn't interrupt this, so its caller always learns what was saved.
 fn Ledger.change<R: Owned, E>(self, apply: fn(edit Saved) -> R fails E) -> R {
   tasks.uncanceled(forever, () => {
-    _lock = io.lock("{@folder}/ledger.lock")
-    var saved = @read()
-    answer = apply(edit saved)
-    io.save_private("{@folder}/ledger.json", json.encode(saved))
-    answer
+    semaphore.with_permit(Turns, () => @change_now(apply)) catch tasks.CancelReason(_) {
+      panic("nothing cancels this wait")
+    }
   })
+}
+
+// Saves nothing if `apply` fails.
+fn Ledger.change_now<R: Owned, E>(self, apply: fn(edit Saved) -> R fails E) -> R {
+  _lock = io.lock("{@folder}/ledger.lock")
+  var saved = @read()
+  answer = apply(edit saved)
+  io.save_private("{@folder}/ledger.json", json.encode(saved))
+  answer
 }
 
 fn Ledger.change_account<R: Owned, E>(self, user: Str, apply: fn(edit Account) -> R fails E) -> R {
   @change(saved => saved.pool.edit_account(user, apply))
 }
+
+data NoneReady { is_any_on_loan: Bool }
 
 // Waits for one of the candidates. Returns none if the task is canceled, or if none of them is
 // ready and none is out on loan.
@@ -62,17 +75,20 @@ pub fn Ledger.borrow(
   preference: Preference = :longest_rested,
 ) -> Loan? {
   while not tasks.is_canceled() {
-    known = @read().pool
-    if candidates.any(user => known.account(user).is_ready(@lockout_count)) {
-      now = Clock.now()
-      lent = @change(saved => saved.pool.lend(candidates, journey, @lockout_count, now, preference))
-      if lent is some(user) { return Loan { user } }
-    } else {
-      if candidates.all(user => known.account(user).holder is none) { return none }
+    user = @change(saved => {
+      saved.pool.lend(candidates, journey, @lockout_count, Clock.now(), preference) else {
+        is_any_on_loan = candidates.any(name => saved.pool.account(name).holder is not none)
+        fail NoneReady { is_any_on_loan }
+      }
+    }) catch NoneReady(shortage) {
+      if not shortage.is_any_on_loan { return none }
 
       // Another process may restore a user, and that wakes nobody.
       _ = user_returned.wait(1s)
+      continue
     }
+
+    return Loan { user }
   }
 
   none

@@ -1,6 +1,6 @@
 import system { FakeDisk }
 
-with Fs, Disk, FileInfo, FileControl = FakeDisk.new()
+with Fs, Disk, FileInfo, FileControl = FakeDisk.new(), Turns = semaphore.Semaphore.new(1)
 
 fn new_ledger() -> Ledger {
   io.make_folders("state")

@@ -6,6 +6,7 @@ import cli
 import client
 import io
 import json
+import semaphore
 import settings
 import sockets
 import system
@@ -145,14 +146,16 @@ fn run(command: Command) -> u8 {
   }
 }
 
-// The HTTP client would log each failed call, which the results already show.
-fn run_quietly(command: Command) -> u8 {
-  with Http = client.new_pool(quiet: true) { run(command) }
+fn run_with_providers(command: Command) -> u8 {
+  // The HTTP client would log each failed call, which the results already show.
+  with Http = client.new_pool(quiet: true), ledger.Turns = semaphore.Semaphore.new(1) {
+    run(command)
+  }
 }
 
 fn main() -> u8 {
   command = cli.read<Command>("patrol") catch e { return cli.report(e) }
-  run_quietly(command) catch failure {
+  run_with_providers(command) catch failure {
     match failure {
       Refusal(refused) => {
         for reason in refused.reasons { _ = io.report(2, "patrol: {system.unquoted_line(reason)}") }
