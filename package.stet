@@ -5,3 +5,5 @@ limits src/main.stet
   may connect to config
   may read $1/patrol.json, $1/passwords.json
   may edit $1/state
+  only src/signing_in may use src/ledger.Ledger.confirm_sign_in
+  only src/walks may use src/ledger.Ledger.confirm_cleanup

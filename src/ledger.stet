@@ -116,6 +116,9 @@ pub fn Ledger.give_back(self, take loan: Loan) {
 
 // Returns true once the attempt is on the disk as a failure, or false if the user has none left.
 pub fn Ledger.begin_sign_in(self, loan: Loan) -> Bool {
+  claim if succeeds { io.save_private returned _ }
+  claim if succeeds and result { Account.begin_sign_in returned true }
+
   @change_account(loan.user, account => account.begin_sign_in(@lockout_count))
 }
 
