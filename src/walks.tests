@@ -1,7 +1,7 @@
 // These tests run the real main against the fake bank, one round at a time.
 import server/scenarios {
-  Behavior, Peers, becomes_true, checkpoint, run_command, set_peer_behavior, start_command, wait,
-  write_file,
+  Behavior, Peers, becomes_true, checkpoint, consistently, run_command, set_peer_behavior,
+  start_command, wait, write_file,
 }
 import ./bank { Bank, Trouble, language_only, replace_first, with_config }
 
@@ -157,6 +157,17 @@ test "a change that reaches the site after its error is still undone" {
     expect patrol.wait_for_exit(2m) is not none
     expect patrol.stdout().contains(`at "choose Welsh": got status 500`)
     expect Peers.is_clean()
+  })
+}
+
+test "an undo that may be late isn't confirmed until the site has settled" {
+  with_config(language_only(1), () => {
+    Peers.troubles = [Trouble { call: "POST /preferences language=en", status: 504 }]
+    patrol = start_command("once bank")
+    wait(1s)
+    since = checkpoint()
+    expect consistently(28s, () => since.outgoing_calls("GET").is_empty())
+    expect patrol.wait_for_exit(5s) == 1 and patrol.stdout().contains("ann: ready\n")
   })
 }
 
