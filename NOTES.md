@@ -9,6 +9,10 @@
   If the site acts later than that, a change could outlive its cleanup.
 - **Does anyone else sign in as the test users?** The patrol supposes not. It can't count their
   failures.
+- **Who is to blame when the site turns a user away?** The patrol walks the journey again with a
+  second user. If that one is turned away at the same step for the same reason, it's a site failure
+  and neither is set aside. Otherwise, or with no second user, the first is spoiled. So two users
+  whose passwords expire together can look like a site failure.
 
 ## Rules that must always hold
 1. The patrol never locks a test user out. It stops one attempt short of the lockout count, and a
@@ -19,3 +23,27 @@
 5. The report names the first step that broke, and doesn't blame the site for a spoiled user, or a
    user for a broken site.
 6. Passwords and session cookies go to the site and nowhere else.
+
+## Other rules
+- Every journey is first walked as the patrol starts. One never overlaps itself, and the turns that
+  it misses are skipped.
+- A journey takes the suitable user who has rested longest. It waits while one is on loan, and
+  otherwise its result is "no user".
+- `timeout` covers signing in and the journey's steps. A cleanup and signing out have only
+  `request_timeout`.
+- After a write gets no answer, a 202, a 408, a 499 or a 5xx, the patrol waits for `settle` before
+  it undoes, confirms or gives back the user. It also waits as it starts, if the last patrol was
+  killed with a user on loan.
+- `undo` goes on past a step that breaks, and skips the steps that need that one's values.
+- A step that breaks in a journey's cleanup or in signing out is a site failure too. A retried
+  cleanup isn't counted among the journey's results.
+- A user who is turned away while signing in for a retried cleanup is spoiled, with no second opinion.
+- A cleanup isn't retried if its journey has left the config, no longer suits the user or needs a
+  value that wasn't remembered.
+- A 307 or 308 in answer to a write breaks the step, and so does a redirect to another origin.
+- A result is overdue after twice the sum of `every`, `timeout` and `settle`.
+- A broken step is described in the script's words, and never with a value from the site.
+  Remembered values are saved in the state, which only its owner can read.
+- The state knows a user by its exact name, and keeps its count if it leaves the config.
+- A user who is on loan can't be restored.
+- If the state can't be saved, or the output is lost, the patrol starts no more walks and exits.
