@@ -24,6 +24,8 @@ const user_returned = tasks.Notify.new()
 
 pub fn Ledger.new(folder: Path, lockout_count: Int) -> Ledger { Ledger { folder, lockout_count } }
 
+pub fn Ledger.file(self) -> Path { "{@folder}/ledger.json" }
+
 // Keeps a second patrol out, which would take the first one's loans for abandoned.
 pub fn Ledger.lock_for_patrol(self) -> io.Lock {
   io.make_private_folders(@folder)
@@ -34,7 +36,7 @@ pub fn Ledger.lock_for_patrol(self) -> io.Lock {
 pub fn Ledger.read(self) -> Saved {
   contents = tasks.uncanceled(
     forever,
-    () => io.read("{@folder}/ledger.json"),
+    () => io.read(@file()),
   ) catch io.Error { reason: :missing, .. } {
     return Saved {}
   }
@@ -56,7 +58,7 @@ fn Ledger.change_now<R: Owned, E>(self, apply: fn(edit Saved) -> R fails E) -> R
   _lock = io.lock("{@folder}/ledger.lock")
   var saved = @read()
   answer = apply(edit saved)
-  io.save_private("{@folder}/ledger.json", json.encode(saved))
+  io.save_private(@file(), json.encode(saved))
   answer
 }
 

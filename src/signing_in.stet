@@ -1,4 +1,5 @@
 // The only module that can read a password, so every sign-in goes through its count.
+import io
 import settings
 import ./ledger { Ledger, Loan }
 import ./scripts { SignIn, Step }
@@ -36,7 +37,9 @@ pub fn sign_in(
 
   session.run_all(script.before)
   session.check_time(script.submit)
-  if not book.begin_sign_in(loan) { panic("a user is only lent with an attempt left") }
+
+  // A user is only lent with an attempt left, so one without means that someone edited the file.
+  if not book.begin_sign_in(loan) { fail io.error(book.file(), :changed) }
   send_password(edit session, script.submit, passwords, loan.user)
   session.run_all(script.after)
   book.confirm_sign_in(loan)

@@ -85,6 +85,17 @@ test "sign-ins that aren't seen to succeed stop one short of the lockout count" 
   })
 }
 
+test "the password isn't sent if the ledger loses its last attempt during a walk" {
+  with_config(language_only(1), () => {
+    Peers.troubles = [Trouble { call: "GET /login", delay: 5s }]
+    patrol = start_command("once bank")
+    wait(1s)
+    write_file("bank/state/ledger.json", `{"pool":{"accounts":{"ann":{"failed_sign_ins":2}}}}`)
+    expect patrol.wait_for_exit(1m) == 3 and patrol.stderr().contains("ledger.json")
+    expect Peers.sign_ins.is_empty()
+  })
+}
+
 test "a sign-in that works clears the count" {
   with_config(language_only(1), () => {
     for _ in 0..3 {
