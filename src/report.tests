@@ -91,3 +91,44 @@ test "passwords and cookies go to the site and nowhere else" {
     expect count_writes_containing("remembered") > 0
   })
 }
+
+test "an outage of signing in is still reported once the users are out of attempts" {
+  with_config(language_only(3), () => {
+    Peers.troubles = [Trouble { call: "POST /login", status: 500 }]
+    for _ in 0..7 { expect run_command("once bank").exit_code == 1 }
+
+    expected = """
+      Journeys
+        language: NO USER is fit for it
+          last result at TIME
+          so far: 0 passed, 6 site failures, 0 spoiled users, 1 without a user
+          unresolved, at TIME: SITE FAILURE as cy, at "send the password": got status 500
+      Users
+        ann: OUT OF SIGN-IN ATTEMPTS; 2 of 2 sign-in attempts used
+        bob: OUT OF SIGN-IN ATTEMPTS; 2 of 2 sign-in attempts used
+        cy: OUT OF SIGN-IN ATTEMPTS; 2 of 2 sign-in attempts used
+      The site is failing.
+      """
+    expect without_times(report_now().stdout) == "{expected}\n"
+    expect ["ann", "bob", "cy"].all(user => Peers.attempts_by(user) == 2)
+
+    Peers.troubles = []
+    expect run_command("restore bank ann bob cy").exit_code == 0
+    expect report_now().exit_code == 1
+    expect run_command("once bank").exit_code == 0
+  })
+}
+
+test "an outage of undoing is still reported once no user is clean" {
+  with_config(language_only(3), () => {
+    Peers.troubles = ["en", "fr", "de"].map(language => {
+      Trouble { call: "POST /preferences language={language}", status: 500, is_ignored: true }
+    })
+
+    for _ in 0..3 { expect run_command("once bank").exit_code == 1 }
+
+    fourth = run_command("once bank")
+    expect fourth.stdout.contains("language: NO USER is fit for it")
+    expect fourth.exit_code == 1 and fourth.stdout.ends_with("The site is failing.\n")
+  })
+}
