@@ -21,6 +21,11 @@ pub fn health(plan: Config, saved: Saved, now: Moment) -> Health {
     }
   }
 
+  // The site is said to be failing for just as long as a journey has an unresolved failure.
+  claim (result is :site_failing) == any journey in plan.journeys {
+    saved.histories.get(journey.name) is some(history) and history.unresolved_failure() is not none
+  }
+
   if plan.journeys.any(journey => is_failing(saved.histories.get(journey.name))) {
     return :site_failing
   }
@@ -38,7 +43,7 @@ pub fn health(plan: Config, saved: Saved, now: Moment) -> Health {
 }
 
 fn is_failing(history: read History?) -> Bool {
-  history is some(known) and known.latest.outcome.blames_site()
+  history is some(known) and known.unresolved_failure() is not none
 }
 
 // An old pass says nothing about the site today. This allows for two slow rounds.

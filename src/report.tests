@@ -132,3 +132,51 @@ test "an outage of undoing is still reported once no user is clean" {
     expect fourth.exit_code == 1 and fourth.stdout.ends_with("The site is failing.\n")
   })
 }
+
+table Fault        | call: Str                       | status: Int {
+  none_at_all      | "none"                          | 200
+  sign_in_broken   | "POST /login"                   | 500
+  everyone_refused | "POST /login"                   | 401
+  cy_refused       | "POST /login user=cy"           | 401
+  undo_broken      | "POST /preferences language=de" | 500
+  accounts_broken  | "GET /api/accounts"             | 500
+}
+
+type Event = walk(Fault, times: Times) | restore | hour_passes
+type Times = Int where 1 <= it <= 3
+type Events = List<Event> where it.size <= 6
+
+test "the site is failing from a journey's failure until its next pass" (events: Events) {
+  set_time_limit(120s)
+  with_config(bank.example(), () => {
+    var failing = Set<Text>()
+    for event in events {
+      match event {
+        :walk(fault, times) => for _ in 0..times {
+          Peers.troubles = [Trouble { call: fault.call, status: fault.status, is_ignored: true }]
+          output = run_command("once bank").stdout
+          for line in output.lines().filter(line => line.starts_with("2027-")) {
+            match line.words().list() {
+              [_, journey, "SITE", ..] => failing.add(journey)
+              [_, journey, "passed", ..] => failing.swap_remove(journey)
+              else => {}
+            }
+          }
+        }
+        :restore => expect run_command("restore bank ann bob cy").exit_code == 0
+        :hour_passes => wait(1h)
+      }
+
+      report = report_now()
+      expect (report.exit_code == 1) == (not failing.is_empty())
+      expect report.stdout.ends_with("The site is failing.\n") == (not failing.is_empty())
+
+      // Each failing journey shows its failure once, as its latest result or below that.
+      shown = report.stdout.lines().count(line => {
+        line.contains("SITE FAILURE") and not line.starts_with("    earlier, at")
+      })
+
+      expect shown == failing.size
+    }
+  })
+}

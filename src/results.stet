@@ -54,7 +54,18 @@ pub data History {
 
 pub History is Json
 
+pub fn History.unresolved_failure(self) -> Result? {
+  if @latest.outcome.blames_site() { @latest } else { none }
+}
+
 pub fn History.add(edit self, take newest: Result) {
+  // A site failure stands until a later one takes its place, or the journey passes.
+  claim match (old newest).outcome {
+    :site_failure(_, _) | :all_turned_away(_, _, _) => @unresolved_failure() == old newest
+    :passed(_) => @unresolved_failure() is none
+    :spoiled_user(_, _) | :no_user => @unresolved_failure() == (old self).unresolved_failure()
+  }
+
   match newest.outcome {
     :passed(_) => @passes += 1
     :site_failure(_, _) | :all_turned_away(_, _, _) => @site_failures += 1
