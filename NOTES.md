@@ -23,6 +23,8 @@
 5. The report names the first step that broke, and doesn't blame the site for a spoiled user, or a
    user for a broken site.
 6. Passwords and session cookies go to the site and nowhere else.
+7. Once a journey has had a site failure, the report says that the site is failing until that journey
+   passes.
 
 ## Other rules
 - Every journey is first walked as the patrol starts. One never overlaps itself, and the turns that
@@ -41,6 +43,10 @@
 - A cleanup isn't retried if its journey has left the config, no longer suits the user or needs a
   value that wasn't remembered.
 - A 307 or 308 in answer to a write breaks the step, and so does a redirect to another origin.
+- In state that doesn't say whether a site failure was resolved, it's resolved only if the journey's
+  latest result is a pass.
+- A journey that has left the config isn't reported. Its unresolved failure counts again if it comes
+  back under the same name.
 - A result is overdue after twice the sum of `every`, `timeout` and `settle`.
 - A broken step is described in the script's words, and never with a value from the site.
   Remembered values are saved in the state, which only its owner can read.

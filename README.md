@@ -29,10 +29,14 @@ Ctrl-C, the next patrol does the cleanup.
 | Exit code | Meaning |
 |-|-|
 | 0 | All is well |
-| 1 | A journey's latest result is a site failure |
+| 1 | A journey has an unresolved site failure |
 | 2 | The command or the config is wrong, or another patrol is using FOLDER |
 | 3 | The state couldn't be read or saved, or the output was lost |
 | 4 | No site failure is known, but a user needs attention or a journey has no recent pass |
+
+A journey's latest site failure is **unresolved** until that journey passes. Nothing else resolves
+it, so an outage is still reported after the users have run out. Below a later result, the report
+shows the failure as `unresolved, at …`, or as `earlier, at …` once it's resolved.
 
 ## When a user needs attention
 - `SPOILED`: the site turned it away, by one of your `spoiled_if` checks.
@@ -85,9 +89,12 @@ Proved:
 - A step that's marked as a change only runs after its cleanup was handed to the ledger. A cleanup
   is only marked as confirmed after its `confirm` steps have passed.
 - The report's verdict is only "all is well" if every journey's latest walk passed.
+- A site failure that's added to a journey's history is unresolved until a pass is added. The verdict
+  is "the site is failing" exactly when a journey in the config has an unresolved failure.
 
 Only tested, against a fake bank with lost and late replies, kills, power cuts and a failing disk:
-- That the ledger keeps those counts, loans and cleanups through a crash and between tasks.
+- That the ledger keeps those counts, loans, cleanups and histories through a crash and between
+  tasks, and that each result goes to its own journey's history.
 - That changes are really undone, and that waiting for `settle` keeps late requests in order.
 - HTTP, cookies, reading pages, the config's checks, the timetable, who gets the blame and the rest
   of the report.

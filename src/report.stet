@@ -114,7 +114,8 @@ fn journey_lines(plan: Config, journey: Journey, history: History, now: Moment) 
     "    so far: {totals.join(", ")}",
   ]
   if history.latest_site_failure is some(failure) and not latest.outcome.blames_site() {
-    lines.push("    earlier, at {time.format_ms(failure.at)}: {failure.describe()}")
+    standing = if history.unresolved_failure() is none { "earlier" } else { "unresolved" }
+    lines.push("    {standing}, at {time.format_ms(failure.at)}: {failure.describe()}")
   }
 
   lines

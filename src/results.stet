@@ -46,6 +46,7 @@ pub fn Result.describe(self) -> Text {
 pub data History {
   latest: Result,
   latest_site_failure: Result? = none,
+  is_failure_resolved: Bool = false,
   passes: Size = 0,
   site_failures: Size = 0,
   spoiled_users: Size = 0,
@@ -54,8 +55,10 @@ pub data History {
 
 pub History is Json
 
+// The latest site failure, unless the journey has passed since.
 pub fn History.unresolved_failure(self) -> Result? {
-  if @latest.outcome.blames_site() { @latest } else { none }
+  // An older ledger lacks `is_failure_resolved`, and there only the latest result can tell.
+  if @is_failure_resolved or @latest.outcome is :passed(_) { none } else { @latest_site_failure }
 }
 
 pub fn History.add(edit self, take newest: Result) {
@@ -71,6 +74,12 @@ pub fn History.add(edit self, take newest: Result) {
     :site_failure(_, _) | :all_turned_away(_, _, _) => @site_failures += 1
     :spoiled_user(_, _) => @spoiled_users += 1
     :no_user => @without_user += 1
+  }
+
+  @is_failure_resolved = match newest.outcome {
+    :passed(_) => true
+    :site_failure(_, _) | :all_turned_away(_, _, _) => false
+    :spoiled_user(_, _) | :no_user => @unresolved_failure() is none
   }
 
   if newest.outcome.blames_site() { @latest_site_failure = newest }
