@@ -45,6 +45,27 @@ test "a site that refuses everyone is blamed, and no user is set aside" {
   })
 }
 
+fn with_lockout_count(config: Str, count: Int) -> Text {
+  replace_first(config, `"lockout_count": 3`, "\"lockout_count\": {count}")
+}
+
+test "the last user isn't blamed for an outage that has turned the others away" {
+  with_config(with_lockout_count(language_only(3), 4), () => {
+    Peers.troubles = [Trouble { call: "POST /login", status: 401 }]
+    for _ in 0..4 {
+      expect once()[0].starts_with("language: SITE FAILURE as both")
+    }
+
+    fifth = run_command("once bank")
+    expect news(fifth.stdout) == ["language: SITE FAILURE as ann, {wrong_password}"]
+    expect fifth.stdout.contains("so far: 0 passed, 5 site failures, 0 spoiled users")
+    expect fifth.exit_code == 1 and not fifth.stdout.contains("SPOILED")
+
+    expect once() == ["language: NO USER is fit for it"]
+    expect ["ann", "bob", "cy"].all(user => Peers.attempts_by(user) == 3)
+  })
+}
+
 test "two spoiled users don't get the site blamed, once a third is known to work" {
   with_config(language_only(3), () => {
     for _ in 0..3 { _ = once() }
