@@ -66,6 +66,68 @@ test "the last user isn't blamed for an outage that has turned the others away" 
   })
 }
 
+// Ways for the site to treat every user alike. Some share just a step, and some just a reason.
+table Weather    | call: Str          | status: Int | is_refusal: Bool | broke: Str? {
+  fine           | "none"             | 200         | false            | none
+  broken         | "POST /login"      | 500         | false            | `at "send the password": got status 500`
+  refusing       | "POST /login"      | 401         | true             | wrong_password
+  locking        | "POST /login"      | 403         | true             | `at "send the password": locked`
+  refusing_later | "GET /preferences" | 401         | true             | `at "open preferences": wrong password`
+}
+
+fn config_for_weather(user_count: Int, lockout_count: Int) -> Text {
+  with_lockout_count(language_only(user_count), lockout_count)
+    .replace(`{ "contains": ["account is locked"] }`, `{ "status": 403 }`)
+    .replace(`"already in Welsh"`, `"wrong password": { "status": 401 }, "already in Welsh"`)
+}
+
+// What a round has to say, from how many users are fit and what the unresolved failure is.
+fn expected_blame(weather: Weather, fit_users: Int, unresolved: Str?) -> Str {
+  if fit_users == 0 { return "NO USER" }
+  if weather.broke is none { return "passed" }
+  is_known_outage = fit_users > 1 or unresolved == weather.broke
+  if weather.is_refusal and not is_known_outage { "SPOILED USER" } else { "SITE FAILURE" }
+}
+
+type Few = Int where 1 <= it <= 3
+type Spells = List<(Weather, Few)> where it.size <= 5
+
+test "a user is only blamed if nothing shows that the site is at fault" (
+  user_count: Few,
+  attempts: Few,
+  spells: Spells,
+) {
+  set_time_limit(120s)
+  with_config(config_for_weather(user_count, attempts + 1), () => {
+    users = ["ann", "bob", "cy"].first_items(user_count)
+    var unresolved: Text? = none, spoiled = Set<Text>(), failures = Map<Text, Int>()
+    for (weather, rounds) in spells {
+      Peers.troubles = [Trouble { call: weather.call, status: weather.status }]
+      for _ in 0..rounds {
+        fit = users.filter(user => not spoiled.has(user) and (failures.get(user) else 0) < attempts)
+        blame = expected_blame(weather, fit.size, unresolved)
+        Peers.sign_ins = []
+        output = run_command("once bank").stdout
+        lines = news(output)
+        expect lines.size == 1 and lines[0].starts_with("language: {blame}")
+
+        if blame == "SPOILED USER" { spoiled.add(fit[0]) }
+        if blame is "passed" | "SITE FAILURE" { unresolved = weather.broke }
+        for user in users {
+          expect output.contains("  {user}: SPOILED") == spoiled.has(user)
+        }
+
+        // Whoever got the blame, nobody reaches the lockout count.
+        for user in Peers.sign_ins {
+          if weather.call == "POST /login" { failures.increment(user) } else { failures[user] = 0 }
+        }
+
+        expect failures.all((_, count) => count <= attempts)
+      }
+    }
+  })
+}
+
 test "two spoiled users don't get the site blamed, once a third is known to work" {
   with_config(language_only(3), () => {
     for _ in 0..3 { _ = once() }
