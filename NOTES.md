@@ -11,8 +11,10 @@
   failures.
 - **Who is to blame when the site turns a user away?** The patrol walks the journey again with a
   second user. If that one is turned away at the same step for the same reason, it's a site failure
-  and neither is set aside. Otherwise, or with no second user, the first is spoiled. So two users
-  whose passwords expire together can look like a site failure.
+  and neither is set aside. Otherwise the first is spoiled. So two users whose passwords expire
+  together can look like a site failure. With no second user, the patrol guesses, as README.md says.
+- **Should a retried cleanup get that guess too?** The patrol keeps it for walks. So a user who is
+  turned away while signing in for a retried cleanup is spoiled, even during a known outage.
 
 ## Rules that must always hold
 1. The patrol never locks a test user out. It stops one attempt short of the lockout count, and a
@@ -21,7 +23,7 @@
 3. A test user isn't used again until the site has shown that its changes are undone.
 4. A journey's changes are undone even if it breaks, times out or the patrol is killed.
 5. The report names the first step that broke, and doesn't blame the site for a spoiled user, or a
-   user for a broken site.
+   user for a broken site, as far as a second user or the journey's unresolved failure can tell.
 6. Passwords and session cookies go to the site and nowhere else.
 7. Once a journey has had a site failure, the report says that the site is failing until that journey
    passes.
@@ -39,7 +41,6 @@
 - `undo` goes on past a step that breaks, and skips the steps that need that one's values.
 - A step that breaks in a journey's cleanup or in signing out is a site failure too. A retried
   cleanup isn't counted among the journey's results.
-- A user who is turned away while signing in for a retried cleanup is spoiled, with no second opinion.
 - A cleanup isn't retried if its journey has left the config, no longer suits the user or needs a
   value that wasn't remembered.
 - A 307 or 308 in answer to a write breaks the step, and so does a redirect to another origin.

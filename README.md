@@ -46,6 +46,18 @@ shows the failure as `unresolved, at …`, or as `earlier, at …` once it's res
 For the first two, mend the user, **clear the site's count of its failed sign-ins** (signing in by
 hand usually does), and then `restore` it. Add `--cleaned` if you've also undone its change yourself.
 
+## Who gets the blame
+When a user is turned away, the patrol tries a second. If that one is turned away at the same step
+for the same reason, it's a site failure, and neither is set aside.
+
+With no second user to try, the patrol **guesses**. It's a site failure if the journey has an
+unresolved failure at the same step for the same reason, and otherwise the user is spoiled. The guess
+can be wrong both ways:
+- A user who really is spoiled in that way keeps the site reported as failing, even after it has
+  recovered, until you mend the user or another one passes. Its failed sign-ins count as usual.
+- A good user is set aside if the outage begins, or changes its step or reason, when the journey has
+  only that user left. So give each journey at least two.
+
 ## patrol.json
 [example/patrol.json](example/patrol.json) is a whole one.
 

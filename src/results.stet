@@ -26,6 +26,18 @@ pub fn weigh(first: Outcome, second: Outcome) -> List<Outcome> {
   }
 }
 
+// With no second user to ask, this guesses that a refusal is the site's if it repeats the journey's
+// unresolved failure.
+pub fn weigh_alone(user: Str, refusal: Break, unresolved: Result?) -> Outcome {
+  if unresolved?.outcome is some(:site_failure(_, earlier) | :all_turned_away(_, _, earlier))
+      and earlier.step == refusal.step
+      and earlier.reason == refusal.reason {
+    :site_failure(user, refusal)
+  } else {
+    :spoiled_user(user, refusal)
+  }
+}
+
 pub table Outcome.blames_site(self) -> Bool {
   :site_failure(_, _) or :all_turned_away(_, _, _) => true
   :passed(_) or :spoiled_user(_, _) or :no_user    => false

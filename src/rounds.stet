@@ -46,11 +46,15 @@ fn time_to_next_turn(elapsed: Duration, period: Duration) -> Duration {
 fn walk_round(patrol: Patrol, journey: Journey) {
   candidates = patrol.plan.users_for(journey)
   first = walk_with_one_of(patrol, journey, candidates, :longest_rested) else return
-  :spoiled_user(suspect, _) = first else return record(patrol, journey, first)
+  :spoiled_user(suspect, refusal) = first else return record(patrol, journey, first)
 
   others = candidates.filter(user => user != suspect)
   second = walk_with_one_of(patrol, journey, others, :most_trusted) else return
-  if second is :no_user { return record(patrol, journey, first) }
+  if second is :no_user {
+    unresolved = patrol.book.read().histories.get(journey.name)?.unresolved_failure()
+    return record(patrol, journey, results.weigh_alone(suspect, refusal, unresolved))
+  }
+
   for outcome in results.weigh(first, second) { record(patrol, journey, outcome) }
 }
 

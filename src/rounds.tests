@@ -66,6 +66,45 @@ test "the last user isn't blamed for an outage that has turned the others away" 
   })
 }
 
+test "a lone user is spoiled by a refusal that repeats a resolved failure" {
+  with_config(language_only(2), () => {
+    refusing = Trouble { call: "POST /login", status: 401 }
+    Peers.troubles = [refusing]
+    expect once() == ["language: SITE FAILURE as both ann and bob, {wrong_password}"]
+
+    Peers.troubles = [Trouble { ..refusing, call: "POST /login user=ann" }]
+    expect once() == ["language: SPOILED USER ann, {wrong_password}", "language: passed as bob"]
+
+    Peers.troubles = [refusing]
+    expect once() == ["language: SPOILED USER bob, {wrong_password}"]
+    expect run_command("report bank").exit_code == 4
+  })
+}
+
+test "a lone user is given the benefit of the doubt each time, but no extra attempts" {
+  with_config(with_lockout_count(language_only(2), 4), () => {
+    Peers.troubles = [Trouble { call: "POST /login", status: 401 }]
+    for _ in 0..3 { _ = once() }
+    expect run_command("restore bank bob").exit_code == 0
+    for _ in 0..3 {
+      expect once() == ["language: SITE FAILURE as bob, {wrong_password}"]
+    }
+
+    expect once() == ["language: NO USER is fit for it"]
+    expect Peers.attempts_by("ann") == 3 and Peers.attempts_by("bob") == 6
+  })
+}
+
+test "another journey's failure doesn't excuse a lone user" {
+  with_config(language_only(2), () => {
+    Peers.troubles = [Trouble { call: "POST /login", status: 401 }]
+    expect once() == ["language: SITE FAILURE as both ann and bob, {wrong_password}"]
+
+    write_file("bank/patrol.json", bank.example())
+    expect once().has("balance: SPOILED USER cy, {wrong_password}")
+  })
+}
+
 // Ways for the site to treat every user alike. Some share just a step, and some just a reason.
 table Weather    | call: Str          | status: Int | is_refusal: Bool | broke: Str? {
   fine           | "none"             | 200         | false            | none
