@@ -1,6 +1,7 @@
 // These tests run the real main against the fake bank, and read its report.
 import server/scenarios {
-  CommandResult, Peers, checkpoint, count_writes_containing, run_command, wait, write_file,
+  CommandResult, Peers, checkpoint, count_writes_containing, power_loss, run_command, wait,
+  write_file,
 }
 import ./bank { Bank, Trouble, language_only, with_config }
 
@@ -142,7 +143,7 @@ table Fault        | call: Str                       | status: Int {
   accounts_broken  | "GET /api/accounts"             | 500
 }
 
-type Event = walk(Fault, times: Times) | restore | hour_passes
+type Event = walk(Fault, times: Times) | restore | hour_passes | power_fails
 type Times = Int where 1 <= it <= 3
 type Events = List<Event> where it.size <= 6
 
@@ -165,6 +166,7 @@ test "the site is failing from a journey's failure until its next pass" (events:
         }
         :restore => expect run_command("restore bank ann bob cy").exit_code == 0
         :hour_passes => wait(1h)
+        :power_fails => power_loss()
       }
 
       report = report_now()
