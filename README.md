@@ -21,7 +21,7 @@ the first broken step, and keeps site failures apart from spoiled users.
 FOLDER holds patrol.json, and passwords.json, which maps each user's name to its password. Both are
 read at the start, so restart the patrol after you edit them. It keeps what it knows in FOLDER/state.
 **Keep that folder, and give each test user to just one FOLDER,** since the counts of failed sign-ins
-are there.
+are there. A patrol can't read state that a newer one has saved, so stop it before you upgrade.
 
 Ctrl-C or SIGTERM lets the walks that have begun finish and clean up. After a kill or a second
 Ctrl-C, the next patrol does the cleanup.
@@ -54,9 +54,10 @@ With no second user to try, the patrol **guesses**. It's a site failure if the j
 unresolved failure at the same step for the same reason, and otherwise the user is spoiled. The guess
 can be wrong both ways:
 - A user who really is spoiled in that way keeps the site reported as failing, even after it has
-  recovered, until you mend the user or another one passes. Its failed sign-ins count as usual.
-- A good user is set aside if the outage begins, or changes its step or reason, when the journey has
-  only that user left. So give each journey at least two.
+  recovered. That lasts until the journey passes, with that user mended or with another. The user's
+  failed sign-ins count as usual.
+- A good user is set aside if the site starts to turn everyone away, or does so in a new way, when
+  the journey has only that user left. So give each journey at least two.
 
 ## patrol.json
 [example/patrol.json](example/patrol.json) is a whole one.
