@@ -72,6 +72,17 @@ test "a damaged ledger stops the patrol before it sends anything" {
   })
 }
 
+test "a change that's left behind is reported, whatever name the ledger has for its user" {
+  with_config(bank.example(), () => {
+    write_file(
+      "bank/state/ledger.json",
+      `{"pool":{"accounts":{"":{"debt":{"journey":"language","remembered":{}}}}}}`,
+    )
+    run = report_now()
+    expect run.exit_code == 4 and run.stdout.contains("\n  : NOT CLEANED UP after language\n")
+  })
+}
+
 test "passwords and cookies go to the site and nowhere else" {
   with_config(bank.example(), () => {
     since = checkpoint()
