@@ -1,4 +1,6 @@
 // Says how the site and the test users are, from the ledger.
+must only panic explicitly
+
 import printf
 import time
 import ./accounts { Account }
