@@ -4,7 +4,7 @@ must only panic explicitly
 import printf
 import time
 import ./accounts { Account }
-import ./config { Config }
+import ./config { Config, LockoutCount }
 import ./ledger { Saved }
 import ./results { History, Result }
 import ./scripts { Journey }
@@ -55,7 +55,7 @@ fn is_overdue(plan: Config, journey: Journey, latest: Result, now: Moment) -> Bo
 
 // A user who has left the config is still listed while a change of ours is left behind.
 fn listed_users(plan: Config, saved: Saved) -> List<Text> {
-  var users = Set.of(plan.users.map(user => copy user.name))
+  var users: Set<Text> = Set.of(plan.users.map(user => copy user.name))
   for user, account in saved.pool.accounts {
     if account.debt is not none { users.add(user) }
   }
@@ -123,7 +123,7 @@ fn journey_lines(plan: Config, journey: Journey, history: History, now: Moment) 
   lines
 }
 
-fn user_line(account: Account, lockout_count: Int) -> Text {
+fn user_line(account: Account, lockout_count: LockoutCount) -> Text {
   var facts = troubles(account, lockout_count)
   if account.holder is some(journey) { facts.push("in use by {journey}") }
   if facts.is_empty() { facts.push("ready") }
