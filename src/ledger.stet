@@ -12,7 +12,7 @@ pub data Saved { pool: Pool = Pool.new(), histories: Map<Text, History> = Map() 
 
 pub Saved is Json { is_saved = true }
 
-pub type Ledger { folder: Path, lockout_count: Int }
+pub type Ledger { folder: Path, pub readonly lockout_count: Int }
 
 // The right to act as a user. It can't be copied, and only the pool's lending makes one.
 pub unique type Loan { pub readonly user: Text }
@@ -34,6 +34,12 @@ pub fn Ledger.lock_for_patrol(self) -> io.Lock {
 
 // A damaged ledger is a failure, since starting afresh would forget the failed sign-ins.
 pub fn Ledger.read(self) -> Saved {
+  claim if succeeds {
+    any io.read(path, _) returned contents {
+      path == @file() and json.means_as_saved(json.unmarked(contents), result)
+    } or io.read failed io.Error { reason: :missing, .. }
+  }
+
   contents = tasks.uncanceled(
     forever,
     () => io.read(@file()),
@@ -42,6 +48,13 @@ pub fn Ledger.read(self) -> Saved {
   }
 
   json.decode_saved<Saved>(contents)
+}
+
+fn Ledger.save(self, saved: Saved) {
+  claim before io.save_private(path, contents) { path == @file() and json.spells(contents, saved) }
+  claim if succeeds { io.save_private returned _ }
+
+  io.save_private(@file(), json.encode(saved))
 }
 
 // A stop signal doesn't interrupt this, so its caller always learns what was saved.
@@ -58,12 +71,33 @@ fn Ledger.change_now<R: Owned, E>(self, apply: fn(edit Saved) -> R fails E) -> R
   _lock = io.lock("{@folder}/ledger.lock")
   var saved = @read()
   answer = apply(edit saved)
-  io.save_private(@file(), json.encode(saved))
+  @save(saved)
   answer
 }
 
 fn Ledger.change_account<R: Owned, E>(self, user: Str, apply: fn(edit Account) -> R fails E) -> R {
   @change(saved => saved.pool.edit_account(user, apply))
+}
+
+// Whether the latest save was of what was last read, with at most this user's account changed.
+pub spec fn has_saved_only(book: Ledger, user: Str) -> Bool {
+  last Ledger.read(source) returned was
+    and last Ledger.save(target, now) returned _
+    and source == book
+    and target == book
+    and identical(now.histories, was.histories)
+    and every other: Text {
+      other == user or identical(now.pool.account(other), was.pool.account(other))
+    }
+}
+
+// The user's account in the latest read and in the latest save, or a new one if there was none.
+pub spec fn as_read(user: Str) -> Account {
+  if last Ledger.read returned was { was.pool.account(user) } else { Account.new() }
+}
+
+pub spec fn as_saved(user: Str) -> Account {
+  if last Ledger.save(_, now) returned _ { now.pool.account(user) } else { Account.new() }
 }
 
 data NoneReady { is_any_on_loan: Bool }
@@ -120,11 +154,21 @@ pub fn Ledger.give_back(self, take loan: Loan) {
 pub fn Ledger.begin_sign_in(self, loan: Loan) -> Bool {
   claim if succeeds { io.save_private returned _ }
   claim if succeeds and result { Account.begin_sign_in returned true }
+  claim if succeeds {
+    failures = as_read(loan.user).failed_sign_ins
+    has_saved_only(self, loan.user)
+      and result == (failures + 1 < @lockout_count)
+      and as_saved(loan.user).failed_sign_ins == failures + if result { 1 } else { 0 }
+  }
 
   @change_account(loan.user, account => account.begin_sign_in(@lockout_count))
 }
 
 pub fn Ledger.confirm_sign_in(self, loan: Loan) {
+  claim if succeeds {
+    has_saved_only(self, loan.user) and as_saved(loan.user).failed_sign_ins == 0
+  }
+
   @change_account(loan.user, account => account.confirm_sign_in())
 }
 

@@ -28,9 +28,18 @@ pub fn sign_in(
     any Ledger.begin_sign_in(_, counted) returned true { counted.user == sender }
   }
 
+  // What's on the disk by then has this attempt, and is still short of the lockout count.
+  claim before send_password(_, _, _, sender) {
+    failures = ledger.as_saved(sender).failed_sign_ins
+    ledger.has_saved_only(book, sender)
+      and failures == ledger.as_read(sender).failed_sign_ins + 1
+      and failures < book.lockout_count
+  }
+
   // The count is only cleared once the password's step and all that follow it have passed.
-  claim before Ledger.confirm_sign_in(_, _) {
-    send_password returned _
+  claim before Ledger.confirm_sign_in(_, cleared) {
+    last send_password(_, _, _, sender) returned _
+      and sender == cleared.user
       and last Session.run_all(_, steps) returned _
       and identical(steps, script.after)
   }
