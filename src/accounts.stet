@@ -98,7 +98,8 @@ pub fn Account.restore(edit self) {
 pub type Fate = accepted | refused | lost | accepted_in_silence | refused_in_silence
 
 // This is only here for its claim. It plays any sign-ins against a site that counts refusals in a
-// row, and returns whether the site ever locks the user out.
+// row, and returns whether the site ever locks the user out. The claims on `sign_in`, on the ledger
+// and in main.stet say that the real patrol only takes these steps.
 pub fn is_ever_locked_out(fates: [Fate], lockout_count: Int) -> Bool {
   claim not result
 

@@ -193,6 +193,22 @@ pub data OnLoan { user: Text, journey: Text }
 // Takes the operator's word that the users are mended. Changes none of them if any is on loan,
 // since a sign-in that's under way has to stay counted.
 pub fn Ledger.restore(self, users: [Text], are_cleaned: Bool) {
+  claim if succeeds { Ledger.save returned _ }
+  claim before Ledger.save(_, now) {
+    last Ledger.read returned was and identical(now.histories, was.histories) and every user: Text {
+      before_restore = was.pool.account(user)
+      after_restore = now.pool.account(user)
+      if users.has(user) {
+        before_restore.holder is none
+          and after_restore.failed_sign_ins == 0
+          and after_restore.spoiled is none
+          and identical(after_restore.debt, if are_cleaned { none } else { before_restore.debt })
+      } else {
+        identical(after_restore, before_restore)
+      }
+    }
+  }
+
   io.make_private_folders(@folder)
   @change(
     saved => for user in users {

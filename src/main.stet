@@ -11,6 +11,7 @@ import settings
 import sockets
 import system
 import web
+import ./accounts { Account }
 import ./config { Config }
 import ./ledger { Ledger }
 import ./mistakes
@@ -19,6 +20,26 @@ import ./rounds
 import ./sessions { Site }
 import ./signing_in { Passwords }
 import ./walks { Patrol }
+
+// These rules are about the whole program, so a command that's added later has to keep them too.
+
+// The ledger has one way to the disk, and a password has one way to the site.
+claim never uses files except [files.read, Ledger.save, io.lock, io.make_private_folders]
+claim never uses signing_in.send_password except [signing_in.sign_in]
+claim never uses signing_in.sign_in except [Patrol.sign_in]
+
+// No save forgets a failed sign-in, unless that user has signed in or the operator says so.
+claim before Ledger.save(_, now) inside Ledger.change_now {
+  last Ledger.read returned was
+    and (Account.confirm_sign_in called or Account.restore called or every user: Text {
+      now.pool.account(user).failed_sign_ins >= was.pool.account(user).failed_sign_ins
+    })
+}
+
+claim never uses Account.confirm_sign_in except [Ledger.confirm_sign_in]
+claim never uses Ledger.confirm_sign_in except [signing_in.sign_in]
+claim never uses Account.restore except [Ledger.restore]
+claim never uses Ledger.restore except [restore]
 
 // Walks scripted journeys through a site with a pool of test users.
 type Command =
@@ -79,7 +100,7 @@ fn load_patrol(folder: Path) -> Patrol {
     if not passwords.has(user.name) { fail refusal("passwords.json has none for {user.name}") }
   }
 
-  Patrol { site: load_site(plan), passwords, book: open_ledger(folder, plan), plan }
+  Patrol(plan, load_site(plan), passwords, open_ledger(folder, plan))
 }
 
 fn check(patrol: Patrol) -> u8 {

@@ -47,6 +47,11 @@ pub fn Session.run_all(edit self, steps: [Step]) {
 
 // Fails with a Break unless the step passes. Only the request's body can see `secrets`.
 pub fn Session.run(edit self, step: Step, secrets: Values = Map()) {
+  // A body goes out once, so that one counted attempt is never two to the site.
+  claim before Http.send(_, _, request) {
+    request.max_redirects == 0 and (request.body is :empty or Http.send never called)
+  }
+
   page = @load(step, secrets)
   for reason, check in step.spoiled_if {
     if check.mismatch(page, @values) is none {

@@ -8,7 +8,24 @@ import ./sessions { Break, Session, Site }
 import ./signing_in { Passwords }
 import ./templates { Values }
 
-pub data Patrol { plan: Config, site: Site, passwords: Passwords, book: Ledger }
+pub type Patrol {
+  pub readonly plan: Config,
+  pub readonly site: Site,
+  passwords: Passwords,
+  pub readonly book: Ledger,
+}
+  claim @book.lockout_count == @plan.lockout_count
+
+pub fn Patrol.new(
+  take plan: Config,
+  take site: Site,
+  take passwords: Passwords,
+  take book: Ledger,
+) -> Patrol {
+  proved require book.lockout_count == plan.lockout_count
+
+  Patrol { plan, site, passwords, book }
+}
 
 // Returns the first step that broke. It only fails if the ledger does, and then keeps the loan open
 // for the next patrol to recover.
@@ -84,6 +101,11 @@ fn cleanup_of(journey: Journey) -> read Cleanup {
 }
 
 fn Patrol.sign_in(self, edit session: Session, loan: Loan) {
+  // The attempt is counted for the user on loan, against the operator's lockout count.
+  claim before signing_in.sign_in(_, _, _, book, counted) {
+    counted.user == loan.user and book.lockout_count == @plan.lockout_count
+  }
+
   signing_in.sign_in(edit session, @plan.sign_in, @passwords, @book, loan)
 }
 
