@@ -35,6 +35,8 @@ pub fn Account.has_attempt_left(self, lockout_count: Int) -> Bool {
 }
 
 pub fn Account.can_sign_in(self, lockout_count: Int) -> Bool {
+  claim result == (@spoiled is none and @failed_sign_ins + 1 < lockout_count)
+
   @spoiled is none and @has_attempt_left(lockout_count)
 }
 
@@ -82,7 +84,11 @@ pub fn Account.begin_sign_in(edit self, lockout_count: Int) -> Bool {
 
 pub fn Account.confirm_sign_in(edit self) { @failed_sign_ins = 0 }
 
-pub fn Account.owe(edit self, take debt: Debt) { @debt = debt }
+pub fn Account.owe(edit self, take debt: Debt) {
+  claim identical(@debt, old debt)
+
+  @debt = debt
+}
 
 pub fn Account.confirm_cleanup(edit self) { @debt = none }
 

@@ -110,6 +110,21 @@ pub fn Ledger.borrow(
   journey: Str,
   preference: Preference = :longest_rested,
 ) -> Loan? {
+  // The loan is of the candidate that the pool chose, who was ready and is saved as the journey's.
+  claim if succeeds and result is some(loan) {
+    last Pool.lend returned chosen
+      and chosen == loan.user
+      and candidates.has(loan.user)
+      and as_read(loan.user).is_ready(@lockout_count)
+      and has_saved_only(self, loan.user)
+      and as_saved(loan.user).holder == journey
+  }
+
+  // A user that the pool has chosen is never left without its loan.
+  claim if succeeds and result is none {
+    Pool.lend never returned some(_) and Ledger.save never called
+  }
+
   while not tasks.is_canceled() {
     user = @change(saved => {
       saved.pool.lend(candidates, journey, @lockout_count, Clock.now(), preference) else {
@@ -132,6 +147,16 @@ pub fn Ledger.borrow(
 
 // Returns none unless the user has a change left behind, is free and may sign in.
 pub fn Ledger.borrow_for_cleanup(self, user: Str) -> (Loan, Debt)? {
+  claim if succeeds {
+    was = as_read(user)
+    has_saved_only(self, user)
+      and (result is not none)
+        == (was.holder is none and was.debt is not none and was.can_sign_in(@lockout_count))
+      and if result is some((loan, debt)) {
+        loan.user == user and identical(was.debt, debt) and as_saved(user).holder == debt.journey
+      }
+  }
+
   debt = try @change_account(user, account => account.lend_for_cleanup(@lockout_count))
   (Loan { user }, debt)
 }
@@ -146,6 +171,10 @@ pub fn Ledger.end_abandoned_loans(self) {
 }
 
 pub fn Ledger.give_back(self, take loan: Loan) {
+  claim if succeeds {
+    has_saved_only(self, old loan.user) and as_saved(old loan.user).holder is none
+  }
+
   @change_account(loan.user, account => account.give_back())
   user_returned.wake_all()
 }
@@ -173,10 +202,18 @@ pub fn Ledger.confirm_sign_in(self, loan: Loan) {
 }
 
 pub fn Ledger.owe(self, loan: Loan, debt: Debt) {
+  claim if succeeds {
+    has_saved_only(self, loan.user) and identical(as_saved(loan.user).debt, debt)
+  }
+
   @change_account(loan.user, account => account.owe(debt))
 }
 
 pub fn Ledger.confirm_cleanup(self, loan: Loan) {
+  claim if succeeds {
+    has_saved_only(self, loan.user) and as_saved(loan.user).debt is none
+  }
+
   @change_account(loan.user, account => account.confirm_cleanup())
 }
 

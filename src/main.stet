@@ -41,6 +41,29 @@ claim never uses Ledger.confirm_sign_in except [signing_in.sign_in]
 claim never uses Account.restore except [Ledger.restore]
 claim never uses Ledger.restore except [restore]
 
+// No save forgets a change, unless it was seen to be undone or the operator says so.
+claim before Ledger.save(_, now) inside Ledger.change_now {
+  last Ledger.read returned was
+    and (Account.confirm_cleanup called or every user: Text {
+      was.pool.account(user).debt is none or now.pool.account(user).debt is not none
+    })
+}
+
+claim never uses Account.confirm_cleanup except [Ledger.confirm_cleanup, Ledger.restore]
+claim never uses Ledger.confirm_cleanup except [Patrol.clean_up]
+
+// No save takes a user from its journey, unless that has given it back or was killed.
+claim before Ledger.save(_, now) inside Ledger.change_now {
+  last Ledger.read returned was
+    and (Account.give_back called or every user: Text {
+      was.pool.account(user).holder is none
+        or now.pool.account(user).holder == was.pool.account(user).holder
+    })
+}
+
+claim never uses Account.give_back except [Ledger.give_back, Ledger.end_abandoned_loans]
+claim never uses Ledger.end_abandoned_loans except [rounds.recover]
+
 // Walks scripted journeys through a site with a pool of test users.
 type Command =
   | check(folder: cli.File)  // look for mistakes in patrol.json and passwords.json
