@@ -42,6 +42,8 @@ pub fn Config.users_for(self, journey: Journey) -> List<Text> {
     any user in @users { user.name == name and user.suits(journey) }
   }
 
+  claim every user in @users { not user.suits(journey) or result.has(user.name) }
+
   @users.filter(user => user.suits(journey)).map(user => copy user.name)
 }
 

@@ -57,7 +57,11 @@ fn is_allowed_header(name: Str) -> Bool {
   web.is_valid_token(name) and name.lower_ascii() is not ("host" | "cookie" | "connection")
 }
 
-pub fn Step.makes_change(self) -> Bool { @changes else (not @method.only_reads()) }
+pub fn Step.makes_change(self) -> Bool {
+  claim result == (@changes == true or (@changes is none and @method is not (:get | :head)))
+
+  @changes else (not @method.only_reads())
+}
 
 pub fn Step.body_names(self) -> List<Text> {
   if @form is some(fields) { return fields.values().flat_map(field => field.names()) }

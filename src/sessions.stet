@@ -4,7 +4,7 @@ import tasks
 import url
 import web
 import ./cookies { Jar }
-import ./pages { Page }
+import ./pages { Check, Page }
 import ./scripts { Step }
 import ./templates { Values }
 
@@ -42,6 +42,14 @@ fn Site.origin(self) -> Text {
 }
 
 pub fn Session.run_all(edit self, steps: [Step]) {
+  claim if succeeds {
+    Session.run.calls.size == steps.size and Session.run never failed
+  }
+
+  claim before Session.run(_, step, _) {
+    identical(steps.get(Session.run.calls.size), step) and Session.run never failed
+  }
+
   for step in steps { @run(step) }
 }
 
@@ -50,6 +58,15 @@ pub fn Session.run(edit self, step: Step, secrets: Values = Map()) {
   // A body goes out once, so that one counted attempt is never two to the site.
   claim before Http.send(_, _, request) {
     request.max_redirects == 0 and (request.body is :empty or Http.send never called)
+  }
+
+  // A step only passes if the page that it loaded has what it expects.
+  claim if succeeds {
+    last Session.load returned page
+      and last Check.mismatch(check, checked, _) returned none
+      and identical(check, step.expected)
+      and identical(checked, page)
+      and (step.expected.status is not none or 200 <= page.status <= 299)
   }
 
   page = @load(step, secrets)
@@ -81,6 +98,8 @@ fn Session.time_left(self) -> Duration {
 
 // Waits until the site can no longer act on any request that this session has sent.
 pub fn Session.settle(edit self) {
+  claim if old @is_unsettled { wait_out(@site.settle) called }
+
   if @is_unsettled { wait_out(@site.settle) }
   @is_unsettled = false
 }

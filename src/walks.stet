@@ -30,6 +30,17 @@ pub fn Patrol.new(
 // Returns the first step that broke. It only fails if the ledger does, and then keeps the loan open
 // for the next patrol to recover.
 pub fn Patrol.walk(self, journey: Journey, take loan: Loan) -> Break? {
+  claim if succeeds { last Patrol.follow returned broke and result == broke }
+
+  // The user isn't given back until the walk is over and the site has settled.
+  claim before Ledger.give_back(_, returned_loan) {
+    returned_loan.user == old loan.user
+      and Patrol.follow returned _
+      and after Patrol.follow returned _ { Session.settle returned _ }
+  }
+
+  claim if succeeds { Ledger.give_back returned _ }
+
   @in_session(loan, (session, held) => @follow(edit session, journey, held))
 }
 
@@ -73,6 +84,31 @@ fn Patrol.in_session<R: Owned, E>(
 }
 
 fn Patrol.follow(self, edit session: Session, journey: Journey, loan: Loan) -> Break? {
+  // Whether the journey passes, breaks or times out, its change is cleaned up with no deadline.
+  claim if succeeds { Ledger.owe never returned _ or Patrol.clean_up returned _ }
+  claim before Patrol.clean_up(_, cleaner, cleanup, debt, held) {
+    cleaner.deadline is none
+      and held.user == loan.user
+      and identical(journey.cleanup, cleanup)
+      and any Ledger.owe(_, _, owed) returned _ { identical(owed, debt) }
+  }
+
+  // A break in signing in or in the journey is reported, whatever breaks after it.
+  claim if succeeds {
+    every Patrol.sign_in failed problem { problem is Break(broke) and result == broke }
+  }
+
+  claim if succeeds {
+    every Patrol.take_steps failed problem { problem is Break(broke) and result == broke }
+  }
+
+  // A walk only passes if the user signed in, took the journey's steps and was left clean.
+  claim if succeeds and result is none {
+    Patrol.sign_in returned _
+      and Patrol.take_steps returned _
+      and every Patrol.clean_up returned cleaning { cleaning.is_confirmed }
+  }
+
   session.deadline = Clock.monotonic() + journey.timeout.length
   @sign_in(edit session, loan) catch Break(refusal) { return refusal }
 
@@ -106,6 +142,8 @@ fn Patrol.sign_in(self, edit session: Session, loan: Loan) {
     counted.user == loan.user and book.lockout_count == @plan.lockout_count
   }
 
+  claim Ledger.owe never called
+
   signing_in.sign_in(edit session, @plan.sign_in, @passwords, @book, loan)
 }
 
@@ -115,8 +153,32 @@ fn Patrol.take_steps(self, edit session: Session, journey: Journey, loan: Loan, 
 
   // Nothing is changed until the ledger has what's needed to undo it.
   claim before Session.run(_, step, _) { not step.makes_change() or Ledger.owe returned _ }
+  claim before Ledger.owe(book, held, owed) {
+    book == @book
+      and held.user == loan.user
+      and owed.journey == journey.name
+      and last remember returned values
+      and identical(owed.remembered, values)
+      and every Session.run(_, step, _) returned _ { not step.makes_change() }
+  }
+
+  // However this ends, the caller has the debt that the ledger has.
+  claim every Ledger.owe(_, _, owed) returned _ { identical(debt, owed) }
+  claim (debt is not none) == (Ledger.owe returned _)
+
+  // The steps run in order, and end at the first that breaks.
+  claim before Session.run(_, step, _) {
+    identical(journey.steps.get(Session.run.calls.size), step) and Session.run never failed
+  }
+
+  claim if succeeds {
+    Session.run.calls.size == journey.steps.size and Session.run never failed
+  }
 
   for step in journey.steps {
+    invariant debt is not none
+      or every Session.run(_, done, _) returned _ { not done.makes_change() }
+
     if step.makes_change() and debt is none {
       session.check_time(step)
       owed = Debt { journey: journey.name, remembered: remember(journey, session.values) }
@@ -145,9 +207,17 @@ fn Patrol.clean_up(
   debt: Debt,
   loan: Loan,
 ) -> Cleaning {
-  claim before Ledger.confirm_cleanup(_, _) {
-    last Session.run_all(_, steps) returned _ and identical(steps, cleanup.confirm)
+  claim before Ledger.confirm_cleanup(_, cleaned) {
+    cleaned.user == loan.user
+      and last Session.run_all(_, steps) returned _
+      and identical(steps, cleanup.confirm)
   }
+
+  // The steps that confirm come after the undoing, and after any of it that may still be on its
+  // way.
+  claim before Session.run_all(reader, _) { undo returned _ and not reader.is_unsettled }
+  claim if succeeds { result.is_confirmed == (Ledger.confirm_cleanup returned _) }
+  claim if succeeds { result.is_confirmed or result.broke is not none }
 
   for name, value in debt.remembered { session.values[name] = value }
   in_undo = undo(edit session, cleanup.undo)
