@@ -110,11 +110,12 @@ pub fn Ledger.borrow(
   journey: Str,
   preference: Preference = :longest_rested,
 ) -> Loan? {
-  // The loan is of the candidate that the pool chose, who was ready and is saved as the journey's.
+  claim if succeeds and result is some(loan) { candidates.has(loan.user) }
+
+  // The loan is of the user that the pool chose, who was ready and is saved as the journey's.
   claim if succeeds and result is some(loan) {
     last Pool.lend returned chosen
       and chosen == loan.user
-      and candidates.has(loan.user)
       and as_read(loan.user).is_ready(@lockout_count)
       and has_saved_only(self, loan.user)
       and as_saved(loan.user).holder == journey
@@ -218,6 +219,10 @@ pub fn Ledger.confirm_cleanup(self, loan: Loan) {
 }
 
 pub fn Ledger.set_aside(self, user: Str, reason: Str) {
+  claim if succeeds {
+    has_saved_only(self, user) and as_saved(user).spoiled == reason
+  }
+
   @change_account(user, account => account.set_aside(reason))
 }
 

@@ -64,6 +64,18 @@ claim before Ledger.save(_, now) inside Ledger.change_now {
 claim never uses Account.give_back except [Ledger.give_back, Ledger.end_abandoned_loans]
 claim never uses Ledger.end_abandoned_loans except [rounds.recover]
 
+// No save sets a user aside or takes one back, except for a refusal or at the operator's word.
+claim before Ledger.save(_, now) inside Ledger.change_now {
+  last Ledger.read returned was
+    and (Account.set_aside called or Account.restore called or every user: Text {
+      now.pool.account(user).spoiled == was.pool.account(user).spoiled
+    })
+}
+
+claim never uses Account.set_aside except [Ledger.set_aside]
+claim never uses Ledger.set_aside except [rounds.record, Patrol.retry_cleanup]
+claim never uses rounds.record except [rounds.walk_round]
+
 // Walks scripted journeys through a site with a pool of test users.
 type Command =
   | check(folder: cli.File)  // look for mistakes in patrol.json and passwords.json

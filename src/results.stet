@@ -10,6 +10,13 @@ pub type Outcome =
   | no_user
 
 pub fn outcome_of(user: Str, broke: Break?) -> Outcome {
+  claim match result {
+    :passed(walker) => walker == user and broke is none
+    :site_failure(walker, found) => walker == user and broke == found and not found.is_spoiled
+    :spoiled_user(walker, found) => walker == user and broke == found and found.is_spoiled
+    :all_turned_away(_, _, _) | :no_user => false
+  }
+
   found = broke else return :passed(user)
   if found.is_spoiled { :spoiled_user(user, found) } else { :site_failure(user, found) }
 }
@@ -17,6 +24,14 @@ pub fn outcome_of(user: Str, broke: Break?) -> Outcome {
 // A site that refuses everyone looks like a spoiled user, until a second is refused in the same
 // way. Returns what to record for two walks, of which the second followed a spoiled user's.
 pub fn weigh(first: Outcome, second: Outcome) -> List<Outcome> {
+  claim if first is :spoiled_user(user, refusal)
+      and second is :spoiled_user(other, again)
+      and refusal == again {
+    result == [:all_turned_away(user, other, refusal)]
+  } else {
+    result == [first, second]
+  }
+
   if first is :spoiled_user(user, refusal)
       and second is :spoiled_user(other, again)
       and refusal == again {
@@ -26,9 +41,25 @@ pub fn weigh(first: Outcome, second: Outcome) -> List<Outcome> {
   }
 }
 
+// Whether a site failure was at this refusal's step, and for its reason.
+pub spec fn is_repeat(refusal: Break, failure: Result?) -> Bool {
+  match failure?.outcome {
+    some(:site_failure(_, broke) | :all_turned_away(_, _, broke)) =>
+      (broke.step, broke.reason) == (refusal.step, refusal.reason)
+    else => false
+  }
+}
+
 // With no second user to ask, this guesses that a refusal is the site's if it repeats the journey's
 // unresolved failure.
 pub fn weigh_alone(user: Str, refusal: Break, unresolved: Result?) -> Outcome {
+  claim result
+    == if is_repeat(refusal, unresolved) {
+      Outcome.site_failure(user, refusal)
+    } else {
+      Outcome.spoiled_user(user, refusal)
+    }
+
   if unresolved?.outcome is some(:site_failure(_, earlier) | :all_turned_away(_, _, earlier))
       and earlier.step == refusal.step
       and earlier.reason == refusal.reason {

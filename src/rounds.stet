@@ -3,9 +3,11 @@ import io
 import printf
 import tasks
 import time
+import ./ledger { Ledger }
 import ./pool { Preference }
 import ./results { Outcome, Result }
 import ./scripts { Journey }
+import ./sessions { Break }
 import ./walks { Patrol }
 
 // Walks all the journeys at the same time.
@@ -42,8 +44,82 @@ fn time_to_next_turn(elapsed: Duration, period: Duration) -> Duration {
   period - (elapsed - elapsed.round_down(period))
 }
 
+spec fn was_turned_away(user: Text, refusal: Break) -> Bool {
+  walk_with_one_of returned some(Outcome.spoiled_user(user, refusal))
+}
+
+// Whether the ledger, as last read, has an unresolved failure of the journey that's like this one.
+spec fn is_known_outage(journey: Journey, refusal: Break) -> Bool {
+  last Ledger.read returned saved
+    and saved.histories.get(journey.name) is some(history)
+    and results.is_repeat(refusal, history.unresolved_failure())
+}
+
+// Whether a recorded outcome is the walk's own, or puts that walk's refusal down to the site.
+spec fn accounts_for(recorded: Outcome, walked: Outcome?) -> Bool {
+  walked == recorded or match recorded {
+    :site_failure(user, refusal) => walked == Outcome.spoiled_user(user, refusal)
+    :all_turned_away(first, second, refusal) => walked is some(:spoiled_user(user, again))
+      and again == refusal
+      and (user == first or user == second)
+    else => false
+  }
+}
+
 // After a spoiled user, a second walk finds out how the site itself is.
 fn walk_round(patrol: Patrol, journey: Journey) {
+  // A user is only blamed if it was turned away, and no other user was turned away in the same way.
+  claim before record(_, _, outcome) {
+    if outcome is :spoiled_user(user, refusal) {
+      was_turned_away(user, refusal) and every walk_with_one_of returned walked {
+        if walked is some(:spoiled_user(other, again)) { other == user or again != refusal }
+      }
+    }
+  }
+
+  // It isn't blamed until a second was asked for, nor alone for what the site is known to be doing.
+  claim before record(_, _, outcome) {
+    if outcome is :spoiled_user(_, refusal) {
+      walk_with_one_of.calls.size == 2
+        and (walk_with_one_of never returned some(:no_user)
+          or not is_known_outage(journey, refusal))
+    }
+  }
+
+  // Any user who suits the journey may be the second, except the one who was turned away.
+  claim before walk_with_one_of(_, _, asked, _) {
+    every user: Text {
+      asked.has(user)
+        == (patrol.plan.users_for(journey).has(user)
+          and walk_with_one_of never returned some(:spoiled_user(user, _)))
+    }
+  }
+
+  // The site is only blamed if a step broke, two users were turned away alike, or a lone user's
+  // refusal repeats the unresolved failure.
+  claim before record(_, _, outcome) {
+    match outcome {
+      :site_failure(user, broke) if broke.is_spoiled => was_turned_away(user, broke)
+        and last walk_with_one_of returned some(:no_user)
+        and is_known_outage(journey, broke)
+      :all_turned_away(user, other, refusal) =>
+        user != other and was_turned_away(user, refusal) and was_turned_away(other, refusal)
+      else => walk_with_one_of returned some(outcome)
+    }
+  }
+
+  // Unless the patrol is stopped, each walk is recorded, and under its own journey.
+  claim before walk_with_one_of(_, walked, _, _) { identical(walked, journey) }
+  claim before record(_, recorded, _) { identical(recorded, journey) }
+  claim if succeeds and walk_with_one_of never returned none {
+    after walk_with_one_of returned walked {
+      walked is some(:no_user)
+        or any record(_, _, outcome) returned _ { accounts_for(outcome, walked) }
+    }
+  }
+
+  claim if succeeds and walk_with_one_of never returned none { record returned _ }
+
   candidates = patrol.plan.users_for(journey)
   first = walk_with_one_of(patrol, journey, candidates, :longest_rested) else return
   :spoiled_user(suspect, refusal) = first else return record(patrol, journey, first)
@@ -65,6 +141,18 @@ fn walk_with_one_of(
   candidates: [Text],
   preference: Preference,
 ) -> Outcome? {
+  claim if succeeds and result is some(outcome) {
+    match outcome {
+      :passed(user) | :site_failure(user, _) | :spoiled_user(user, _) => candidates.has(user)
+        and last Patrol.walk(_, walked, loan) returned broke
+        and identical(walked, journey)
+        and loan.user == user
+        and outcome == results.outcome_of(user, broke)
+      :no_user => Patrol.walk never called and Ledger.borrow returned none
+      :all_turned_away(_, _, _) => false
+    }
+  }
+
   loan = patrol.book.borrow(candidates, journey.name, preference)
     else return if tasks.is_canceled() { none } else { Outcome.no_user }
   user = copy loan.user
@@ -72,6 +160,13 @@ fn walk_with_one_of(
 }
 
 fn record(patrol: Patrol, journey: Journey, outcome: Outcome) {
+  // A user is set aside for its own "spoiled user" result, and for no other.
+  claim before Ledger.set_aside(_, user, _) {
+    outcome is :spoiled_user(blamed, _) and blamed == user
+  }
+
+  claim if succeeds and outcome is :spoiled_user(_, _) { Ledger.set_aside returned _ }
+
   if outcome is :spoiled_user(user, broke) { patrol.book.set_aside(user, "{broke}") }
   newest = Result { at: Clock.now(), outcome }
   patrol.book.record(journey.name, newest)

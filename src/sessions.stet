@@ -69,6 +69,16 @@ pub fn Session.run(edit self, step: Step, secrets: Values = Map()) {
       and (step.expected.status is not none or 200 <= page.status <= 299)
   }
 
+  // Only one of the step's `spoiled_if` checks can put the blame on the user.
+  claim if fails Break(broke) {
+    broke.step == step.name
+      and if broke.is_spoiled {
+        last Session.load returned page
+          and step.spoiled_if.get(broke.reason) is some(check)
+          and check.mismatch(page, @values) is none
+      }
+  }
+
   page = @load(step, secrets)
   for reason, check in step.spoiled_if {
     if check.mismatch(page, @values) is none {
@@ -84,6 +94,10 @@ pub fn Session.run(edit self, step: Step, secrets: Values = Map()) {
   for name, source in step.capture {
     @values[name] = page.find(source) else fail broken(step, "found no value for {name}")
   }
+}
+
+spec fn is_site_break(broke: Break, step: Step) -> Bool {
+  broke.step == step.name and not broke.is_spoiled
 }
 
 fn broken(step: Step, reason: Str) -> Break { Break { step: step.name, reason } }
@@ -110,6 +124,7 @@ pub fn wait_out(delay: Duration) { _ = tasks.uncanceled(forever, () => tasks.sle
 fn Session.load(edit self, step: Step, secrets: Values) -> Page {
   // A redirect never repeats a request's body, which would be a second sign-in.
   claim Session.send_first.calls.size <= 1
+  claim if fails Break(broke) { is_site_break(broke, step) }
 
   var response = @send_first(step, secrets), redirects = 0
   expects_redirect = step.expected.status is some(300..=399)
@@ -128,6 +143,8 @@ fn Session.load(edit self, step: Step, secrets: Values) -> Page {
 }
 
 fn Session.send_first(edit self, step: Step, secrets: Values) -> web.Response {
+  claim if fails Break(broke) { is_site_break(broke, step) }
+
   address = if step.path.whole_value(@values) is some(link) {
     @resolve(step, link.as_text())
   } else {
@@ -165,6 +182,8 @@ fn Session.resolve(self, step: Step, link: Str) -> Text {
 }
 
 fn Session.send(edit self, step: Step, address: Str, method: Str, body: web.Body) -> web.Response {
+  claim if fails Break(broke) { is_site_break(broke, step) }
+
   @check_time(step)
   target = @site.address.path_to(address) else fail broken(step, "it was sent away from the site")
   path = Str(target).cut('?').0

@@ -46,6 +46,12 @@ pub fn Patrol.walk(self, journey: Journey, take loan: Loan) -> Break? {
 
 // Tries a cleanup again, in a new session. Returns whether it was confirmed.
 pub fn Patrol.retry_cleanup(self, take loan: Loan, debt: Debt) -> Bool {
+  // Here a user is only set aside if the site turns it away as it signs in.
+  claim before Ledger.set_aside(_, user, _) {
+    user == old loan.user
+      and any Patrol.sign_in failed problem { problem is Break(refusal) and refusal.is_spoiled }
+  }
+
   @in_session(loan, (session, held) => {
     cleanup = @plan.cleanup_for(held.user, debt) else {
       @book.owe(held, Debt { ..debt, problem: "patrol.json no longer has a cleanup that fits" })
