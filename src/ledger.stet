@@ -227,6 +227,20 @@ pub fn Ledger.set_aside(self, user: Str, reason: Str) {
 }
 
 pub fn Ledger.record(self, journey: Str, newest: Result) {
+  claim if succeeds { Ledger.save returned _ }
+
+  // The result goes to its own journey's history, and nothing else changes.
+  claim before Ledger.save(book, now) {
+    book == self
+      and last Ledger.read returned was
+      and now.histories.get(journey) is some(history)
+      and history.follows(was.histories.get(journey) else History { latest: newest }, newest)
+      and identical(now.pool, was.pool)
+      and every other: Text {
+        other == journey or now.histories.get(other) == was.histories.get(other)
+      }
+  }
+
   @change(saved => saved.histories.get_or_insert(journey, History { latest: newest }).add(newest))
 }
 

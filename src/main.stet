@@ -16,6 +16,7 @@ import ./config { Config }
 import ./ledger { Ledger }
 import ./mistakes
 import ./report
+import ./results { History }
 import ./rounds
 import ./sessions { Site }
 import ./signing_in { Passwords }
@@ -75,6 +76,14 @@ claim before Ledger.save(_, now) inside Ledger.change_now {
 claim never uses Account.set_aside except [Ledger.set_aside]
 claim never uses Ledger.set_aside except [rounds.record, Patrol.retry_cleanup]
 claim never uses rounds.record except [rounds.walk_round]
+
+// No save changes a history, except to add the result of a round.
+claim before Ledger.save(_, now) inside Ledger.change_now {
+  last Ledger.read returned was and (History.add called or identical(now.histories, was.histories))
+}
+
+claim never uses History.add except [Ledger.record]
+claim never uses Ledger.record except [rounds.record]
 
 // Walks scripted journeys through a site with a pool of test users.
 type Command =

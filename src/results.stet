@@ -104,7 +104,32 @@ pub fn History.unresolved_failure(self) -> Result? {
   if @is_failure_resolved or @latest.outcome is :passed(_) { none } else { @latest_site_failure }
 }
 
+// Whether this is `earlier` with one more result.
+pub spec fn History.follows(self, earlier: History, newest: Result) -> Bool {
+  outcome = newest.outcome
+  is_site_failure = outcome is :site_failure(_, _) | :all_turned_away(_, _, _)
+  @latest == newest
+    and @unresolved_failure()
+      == if is_site_failure {
+        some(newest)
+      } else if outcome is :passed(_) {
+        none
+      } else {
+        earlier.unresolved_failure()
+      }
+    and @passes == earlier.passes + one_if(outcome is :passed(_))
+    and @site_failures == earlier.site_failures + one_if(is_site_failure)
+    and @spoiled_users == earlier.spoiled_users + one_if(outcome is :spoiled_user(_, _))
+    and @without_user == earlier.without_user + one_if(outcome is :no_user)
+}
+
+spec fn one_if(counts: Bool) -> Int {
+  if counts { 1 } else { 0 }
+}
+
 pub fn History.add(edit self, take newest: Result) {
+  claim @follows(old self, old newest)
+
   // A site failure stands until a later one takes its place, or the journey passes.
   claim match (old newest).outcome {
     :site_failure(_, _) | :all_turned_away(_, _, _) => @unresolved_failure() == old newest

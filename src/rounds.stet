@@ -167,6 +167,16 @@ fn record(patrol: Patrol, journey: Journey, outcome: Outcome) {
 
   claim if succeeds and outcome is :spoiled_user(_, _) { Ledger.set_aside returned _ }
 
+  // The outcome is saved once, as this journey's.
+  claim before Ledger.record(book, name, newest) {
+    book == patrol.book
+      and name == journey.name
+      and newest.outcome == outcome
+      and Ledger.record never called
+  }
+
+  claim if succeeds { Ledger.record returned _ }
+
   if outcome is :spoiled_user(user, broke) { patrol.book.set_aside(user, "{broke}") }
   newest = Result { at: Clock.now(), outcome }
   patrol.book.record(journey.name, newest)
