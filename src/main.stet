@@ -165,6 +165,17 @@ fn on_duty<E>(patrol: Patrol, work: fn(Patrol) fails E) {
 }
 
 fn print_report(plan: Config, book: Ledger) -> u8 {
+  // The exit code is the verdict on the ledger as it was just read.
+  claim if succeeds {
+    last Ledger.read returned saved
+      and last Clock.now returned now
+      and result == match report.health(plan, saved, now) {
+        :well => 0
+        :site_failing => 1
+        :needs_attention => 4
+      }
+  }
+
   saved = book.read()
   now = Clock.now()
   io.write_stdout(report.text(plan, saved, now))

@@ -15,6 +15,24 @@ pub table Health  | exit_code: u8 | summary: Str {
   needs_attention | 4             | "No site failure is known, but the patrol needs attention."
 }
 
+spec fn has_recent_pass(plan: Config, saved: Saved, journey: Journey, now: Moment) -> Bool {
+  round = journey.every.length + journey.timeout.length + plan.settle.length
+  saved.histories.get(journey.name) is some(history)
+    and history.latest.outcome is :passed(_)
+    and now - history.latest.at <= round * 2
+}
+
+// Whether no walk is on its way to undo the user's change, or one has tried and failed.
+spec fn is_left_changed(account: Account) -> Bool {
+  account.debt is some(debt) and (account.holder is none or debt.problem is not none)
+}
+
+spec fn is_sound(account: Account, lockout_count: Int) -> Bool {
+  account.spoiled is none
+    and not is_left_changed(account)
+    and (account.holder is not none or account.failed_sign_ins < lockout_count - 1)
+}
+
 pub fn health(plan: Config, saved: Saved, now: Moment) -> Health {
   // All is never said to be well unless each journey's latest walk passed.
   claim if result is :well {
@@ -22,6 +40,20 @@ pub fn health(plan: Config, saved: Saved, now: Moment) -> Health {
       saved.histories.get(journey.name) is some(history) and history.latest.outcome is :passed(_)
     }
   }
+
+  // Nor while a user is spoiled, or anyone is left changed, even one who has left the config.
+  claim if result is :well {
+    every user in plan.users { saved.pool.account(user.name).spoiled is none }
+      and every user: Text { not is_left_changed(saved.pool.account(user)) }
+  }
+
+  // It's said exactly when the passes are recent, and the users that the report lists are sound.
+  claim (result is :well)
+    == (every journey in plan.journeys { has_recent_pass(plan, saved, journey, now) }
+      and every user in plan.users { is_sound(saved.pool.account(user.name), plan.lockout_count) }
+      and every _, account in saved.pool.accounts {
+        account.debt is none or is_sound(account, plan.lockout_count)
+      })
 
   // The site is said to be failing for just as long as a journey has an unresolved failure.
   claim (result is :site_failing) == any journey in plan.journeys {
@@ -55,8 +87,19 @@ fn is_overdue(plan: Config, journey: Journey, latest: Result, now: Moment) -> Bo
 
 // A user who has left the config is still listed while a change of ours is left behind.
 fn listed_users(plan: Config, saved: Saved) -> List<Text> {
+  claim every name: Text {
+    result.has(name)
+      == (saved.pool.account(name).debt is not none or any user in plan.users { user.name == name })
+  }
+
   var users: Set<Text> = Set.of(plan.users.map(user => copy user.name))
   for user, account in saved.pool.accounts {
+    invariant every name: Text {
+      users.has(name)
+        == ((saved.pool.account(name).debt is not none and not _rest.has(name))
+          or any listed in plan.users { listed.name == name })
+    }
+
     if account.debt is not none { users.add(user) }
   }
 
@@ -65,6 +108,8 @@ fn listed_users(plan: Config, saved: Saved) -> List<Text> {
 
 // A user on loan has a counted sign-in or a debt as a matter of course, so those aren't troubles.
 fn troubles(account: Account, lockout_count: Int) -> List<Text> {
+  claim result.is_empty() == is_sound(account, lockout_count)
+
   var found = List<Text>()
   if account.spoiled is some(reason) { found.push("SPOILED, {reason}") }
   if account.debt is some(debt) {
