@@ -48,7 +48,8 @@
   latest result is a pass.
 - A journey that has left the config isn't reported. Its unresolved failure counts again if it comes
   back under the same name.
-- A result is overdue after twice the sum of `every`, `timeout` and `settle`.
+- A result is overdue after twice the sum of `every`, `timeout` and `settle`. So is one that's dated
+  further ahead than that, as after the clock is put back.
 - A broken step is described in the script's words, and never with a value from the site.
   Remembered values are saved in the state, which only its owner can read.
 - The state knows a user by its exact name, and keeps its count if it leaves the config.

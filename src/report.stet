@@ -20,6 +20,7 @@ spec fn has_recent_pass(plan: Config, saved: Saved, journey: Journey, now: Momen
   saved.histories.get(journey.name) is some(history)
     and history.latest.outcome is :passed(_)
     and now - history.latest.at <= round * 2
+    and history.latest.at - now <= round * 2
 }
 
 // Whether no walk is on its way to undo the user's change, or one has tried and failed.
@@ -80,9 +81,10 @@ fn is_failing(history: read History?) -> Bool {
   history is some(known) and known.unresolved_failure() is not none
 }
 
-// An old pass says nothing about the site today. This allows for two slow rounds.
+// An old pass says nothing about the site today. This allows for two slow rounds. A result
+// that's dated further ahead than that came from a wrong clock, and may be of any age.
 fn is_overdue(plan: Config, journey: Journey, latest: Result, now: Moment) -> Bool {
-  now - latest.at > (journey.every.length + journey.timeout.length + plan.settle.length) * 2
+  (now - latest.at).abs() > (journey.every.length + journey.timeout.length + plan.settle.length) * 2
 }
 
 // A user who has left the config is still listed while a change of ours is left behind.

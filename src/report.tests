@@ -1,7 +1,7 @@
 // These tests run the real main against the fake bank, and read its report.
 import server/scenarios {
-  CommandResult, Peers, checkpoint, count_writes_containing, power_loss, run_command, wait,
-  write_file,
+  CommandResult, Peers, checkpoint, count_writes_containing, move_clock, power_loss, run_command,
+  wait, write_file,
 }
 import ./bank { Bank, Trouble, language_only, with_config }
 
@@ -52,6 +52,21 @@ test "all is only well while the passes are recent" {
 
     wait(4m)
     expect report_now().exit_code == 4 and report_now().stdout.count("OVERDUE") == 1
+  })
+}
+
+test "a pass isn't recent if it's dated far ahead, by a clock that has since been put right" {
+  with_config(bank.example(), () => {
+    move_clock(365 * 24h)
+    expect run_command("once bank").exit_code == 0
+
+    // A small correction doesn't matter.
+    move_clock(-1m)
+    expect report_now().exit_code == 0
+
+    move_clock(-364 * 24h)
+    expect report_now().exit_code == 4 and report_now().stdout.count("OVERDUE") == 2
+    expect run_command("once bank").exit_code == 0
   })
 }
 
