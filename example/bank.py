@@ -1,12 +1,14 @@
-"""A toy bank to try the patrol on: python3 bank.py [PORT] [SECONDS]
+"""A toy bank to try the patrol on: python3 bank.py [PORT] [SECONDS] [PEM]
 
 It listens on the loopback address, and stops by itself after SECONDS (an hour by default). Any
 user's password is their name and "-secret", and three wrong ones in a row lock the user out.
+Given a PEM file with a certificate and its key, it serves https.
 
 GET /toy/state shows its customers, and POST /toy/stall makes it slow to confirm a change to Welsh.
 """
 import json
 import secrets
+import ssl
 import sys
 import threading
 import time
@@ -91,5 +93,9 @@ class Bank(BaseHTTPRequestHandler):
 
 ThreadingHTTPServer.request_queue_size = 1024
 server = ThreadingHTTPServer(("127.0.0.1", int(sys.argv[1]) if sys.argv[1:] else 8642), Bank)
+if sys.argv[3:]:
+    tls = ssl.SSLContext(ssl.PROTOCOL_TLS_SERVER)
+    tls.load_cert_chain(sys.argv[3])
+    server.socket = tls.wrap_socket(server.socket, server_side=True)
 threading.Thread(target=server.serve_forever, daemon=True).start()
 time.sleep(int(sys.argv[2]) if sys.argv[2:] else 3600)

@@ -18,7 +18,7 @@ import ./mistakes
 import ./report
 import ./results { History }
 import ./rounds
-import ./sessions { Site }
+import ./sessions { Session, Site }
 import ./signing_in { Passwords }
 import ./walks { Patrol }
 
@@ -28,6 +28,10 @@ import ./walks { Patrol }
 claim never uses files except [files.read, Ledger.save, io.lock, io.make_private_folders]
 claim never uses signing_in.send_password except [signing_in.sign_in]
 claim never uses signing_in.sign_in except [Patrol.sign_in]
+
+// Every request is a session's, and so goes to its site, directly and by the system's own roots.
+claim never uses network except [Session.send, client.new_pool]
+claim never uses web.Client.send except [Session.send]
 
 // No save forgets a failed sign-in, unless that user has signed in or the operator says so.
 claim before Ledger.save(_, now) inside Ledger.change_now {

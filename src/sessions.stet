@@ -182,6 +182,12 @@ fn Session.resolve(self, step: Step, link: Str) -> Text {
 }
 
 fn Session.send(edit self, step: Step, address: Str, method: Str, body: web.Body) -> web.Response {
+  // With no `network` of its own, a client has no proxy, and refuses an untrusted certificate.
+  claim before web.Client.send(caller, _, request) {
+    caller.site == (old self).site.address and caller.network is none and request.max_redirects == 0
+  }
+
+  claim never uses network except [web.Client.send]
   claim if fails Break(broke) { is_site_break(broke, step) }
 
   @check_time(step)

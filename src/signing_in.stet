@@ -28,6 +28,8 @@ pub fn sign_in(
     any Ledger.begin_sign_in(_, counted) returned true { counted.user == sender }
   }
 
+  claim before send_password(_, step, _, _) { identical(step, script.submit) }
+
   // What's on the disk by then has this attempt, and is still short of the lockout count.
   claim before send_password(_, _, _, sender) {
     failures = ledger.as_saved(sender).failed_sign_ins
@@ -55,6 +57,16 @@ pub fn sign_in(
 }
 
 fn send_password(edit session: Session, submit: Step, passwords: Passwords, user: Str) {
+  // The step gets this user's password, and nobody else's.
+  claim Session.run.calls.size <= 1
+  claim before Session.run(_, step, secrets) {
+    identical(step, submit) and every _, secret in secrets {
+      secret is :text(sent) and passwords.by_user.get(user) == sent
+    }
+  }
+
+  claim if succeeds { Session.run returned _ }
+
   password = passwords.by_user.get(user) else panic("the patrol only starts with every password")
   session.run(submit, secrets: Map.of_pairs([("password", Value.text(password))]))
 }
