@@ -68,6 +68,11 @@ fn Ledger.change<R: Owned, E>(self, apply: fn(edit Saved) -> R fails E) -> R {
 
 // Saves nothing if `apply` fails.
 fn Ledger.change_now<R: Owned, E>(self, apply: fn(edit Saved) -> R fails E) -> R {
+  // Another command's save between this read and this save would be lost.
+  claim before Ledger.read(_) {
+    any io.lock(_, _, is_shared) returned _ { not is_shared }
+  }
+
   _lock = io.lock("{@folder}/ledger.lock")
   var saved = @read()
   answer = apply(edit saved)

@@ -1,7 +1,8 @@
 // These tests run the real main against the fake bank, and look at who gets the blame.
+import sim
 import server/scenarios {
-  CommandResult, HostProcess, Peers, becomes_true, power_loss, run_command, set_disk_fault,
-  set_peer, start_command, wait, write_file,
+  CommandResult, HostProcess, Peers, becomes_true, check_concurrent, power_loss, run_command,
+  set_disk_fault, set_peer, start_command, wait, write_file,
 }
 import ./bank { Bank, Trouble, language_only, replace_first, with_config }
 
@@ -325,5 +326,43 @@ test "nobody is restored if one of the users is unknown or in use" {
     expect run_command("restore bank ann dee")
       == CommandResult { exit_code: 2, stderr: "patrol: no user is named dee\n" }
     expect patrol.wait_for_exit(1m) == 4 and patrol.stdout().contains("ann: SPOILED")
+  })
+}
+
+test "two restores at once don't undo each other" {
+  with_config(language_only(2), () => {
+    write_file(
+      "bank/state/ledger.json",
+      `{"pool":{"accounts":{"ann":{"spoiled":"locked"},"bob":{"spoiled":"locked"}}}}`,
+    )
+    check_concurrent("restore bank ann", "restore bank bob", reads: ["report bank"])
+  })
+}
+
+test "a restore during a walk doesn't lose another user's failed sign-in" {
+  set_time_limit(120s)
+  with_config(language_only(1), () => {
+    Peers.troubles = [Trouble { call: "POST /login", status: 400 }]
+    simulate(only: [], () => {
+      sim.set_max_delay(1s)
+      commands = [start_command("once bank"), start_command("restore bank bob")]
+      expect commands[0].wait_for_exit(5m) == 1 and commands[1].wait_for_exit(5m) == 0
+    })
+
+    expect Peers.attempts_by("ann") == 1
+    expect run_command("report bank").stdout
+      .contains("  ann: ready; 1 of 2 sign-in attempts used\n")
+  })
+}
+
+test "a journey that's stopped while it waits for its user records nothing" {
+  with_config(one_user_for_both(), () => {
+    Peers.troubles = [Trouble { call: "GET /login", delay: 5s }]
+    patrol = start_command("run bank")
+    wait(1s)
+    expect run_command("report bank").stdout.contains("  cy: in use by ")
+    stop(patrol)
+    expect news(patrol.stdout()).size == 1 and patrol.stdout().contains("passed as cy")
+    expect run_command("report bank").stdout.count("not walked yet") == 1
   })
 }
