@@ -219,6 +219,12 @@ fn Patrol.clean_up(
       and identical(steps, cleanup.confirm)
   }
 
+  // Undoing starts from the values as they were before the change.
+  claim before undo(undoer, steps) {
+    identical(steps, cleanup.undo)
+      and every name, value in debt.remembered { undoer.values.get(name) == value }
+  }
+
   // The steps that confirm come after the undoing, and after any of it that may still be on its
   // way.
   claim before Session.run_all(reader, _) { undo returned _ and not reader.is_unsettled }

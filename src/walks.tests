@@ -52,6 +52,40 @@ test "the first broken step is reported, though the cleanup breaks too" {
   })
 }
 
+test "a break in undoing comes before one in signing out, which is a site failure too" {
+  with_config(language_only(1), () => {
+    signing_out = Trouble { call: "POST /logout", status: 500 }
+    Peers.troubles = [signing_out, Trouble { call: "POST /preferences language=en", status: 400 }]
+    expect once().contains(`SITE FAILURE as ann, at "put the language back": got status 400`)
+
+    Peers.troubles = [signing_out]
+    expect once().contains(`SITE FAILURE as ann, at "sign out": got status 500`)
+  })
+}
+
+test "the first undo that breaks is the one that's reported" {
+  undo_twice = `"undo": [{ "name": "first", "path": "/a" }, { "name": "second", "path": "/b" },`
+  with_config(replace_first(language_only(1), `"undo": [`, undo_twice), () => {
+    expect once().contains(`at "first": got status 400`) and Peers.is_clean()
+  })
+}
+
+test "an undo puts back what was remembered, though the journey has captured it again" {
+  name = `"name": "choose Welsh",`
+  recapturing = name + `"capture": { "language": { "field": "language" } },`
+  with_config(replace_first(language_only(1), name, recapturing), () => {
+    expect once().contains("language: passed as ann") and Peers.is_clean()
+  })
+}
+
+test "a journey's timeout covers signing in, and running out of time before it costs no attempt" {
+  with_config(replace_first(language_only(1), `"20s"`, `"5s"`), () => {
+    Peers.troubles = [Trouble { call: "GET /login", delay: 8s }]
+    expect once().contains(`at "open the sign-in page": the journey timed out`)
+    expect Peers.sign_ins.is_empty() and run_command("report bank").stdout.contains("ann: ready\n")
+  })
+}
+
 test "an undo that has nothing to undo doesn't stop the others" {
   undo_payee = `
     "undo": [
@@ -152,6 +186,33 @@ test "a user stays out of use if its cleanup has left the config" {
     write_file("bank/patrol.json", replace_first(language_only(1), `"language"`, `"renamed"`))
     expect once().contains("renamed: NO USER")
     expect Peers.attempts_by("ann") == 1
+  })
+}
+
+test "a cleanup isn't retried if it no longer suits its user, or needs what wasn't remembered" {
+  with_config(language_only(1), () => {
+    kill_after_the_change()
+    edited = each(
+      replace_first(language_only(2), `["chosen"`, `["online"`),
+      replace_first(language_only(2), `"remember": [`, `"remember": ["user", `),
+    )
+    write_file("bank/patrol.json", edited)
+    output = run_command("once bank").stdout
+    expect output.contains(
+      "ann: NOT CLEANED UP after language, patrol.json no longer has a cleanup"
+    )
+    expect Peers.attempts_by("ann") == 1
+  })
+}
+
+test "a user who is turned away from a retried cleanup is set aside, and isn't tried again" {
+  with_config(language_only(1), () => {
+    kill_after_the_change()
+    Peers.customers["ann"].password = "changed"
+    for _ in 0..2 { expect once().contains("language: NO USER") }
+    expect run_command("report bank").stdout
+      .contains(`ann: SPOILED, at "send the password": wrong password; NOT CLEANED UP`)
+    expect Peers.attempts_by("ann") == 1 + 1
   })
 }
 
