@@ -86,3 +86,61 @@ test "a write that may still take effect leaves the session unsettled" {
   expect not visit(`[{"name":"a","path":"/a"}]`, [doubtful]).session.is_unsettled
   expect not visit(post, [each(reply(200), reply(401))]).session.is_unsettled
 }
+
+test "just the statuses that leave a write in doubt unsettle the session" {
+  for status in 200..=599 {
+    is_doubtful = status is 202 | 408 | 499 or status >= 500
+    expect visit(post, [reply(u16(status))]).session.is_unsettled == is_doubtful
+  }
+}
+
+test "a GET that changes something is a write, and so is a POST that says that it doesn't" {
+  step = each(
+    `[{"name":"a","path":"/a","changes":true}]`,
+    `[{"name":"a","method":"POST","path":"/a","changes":false}]`,
+  )
+  expect visit(step, [:timed_out]).session.is_unsettled
+}
+
+test "a secret goes in the body, and the session doesn't keep it" {
+  step = json.decode<Step>(`{"name":"a","method":"POST","path":"/a","form":{"p":"{{password}}"}}`)
+  var http = web.FakeHttp { replies: [reply(200)] }, session = new_session()
+  with Http = edit http {
+    session.run(step, secrets: Map.of_pairs([("password", Value.text("hunter2"))]))
+  }
+
+  expect http.sent[0].body == "p=hunter2".bytes
+  expect session.values == new_session().values
+}
+
+table Piece | text: Str {
+  https     | "https:"
+  http      | "http:"
+  slash     | "/"
+  slashes   | "//"
+  backslash | "\\"
+  bank      | "bank.example"
+  origin    | "https://bank.example"
+  evil      | "evil.example"
+  at        | "@"
+  dot       | "."
+  port      | ":8443"
+  query     | "?"
+  fragment  | "#"
+  escape    | "%2f"
+  tab       | "\t"
+}
+
+type Pieces = List<Piece> where it.size <= 6
+
+test "no link or redirect leads a request away from the site" (pieces: Pieces, is_redirect: Bool) {
+  steps = `
+    [{"name":"a","path":"/a","capture":{"next":{"header":"location"}}},
+    {"name":"b","method":"POST","path":"{{next}}","form":{"u":"{{user}}"}}]
+    `
+  address = pieces.map(piece => piece.text).join("")
+  first = reply(if is_redirect { 302 } else { 200 }, [("location", address), ("set-cookie", "s=1")])
+  for sent in visit(steps, [first, reply(200)]).http.sent {
+    expect sent.url.starts_with("https://bank.example/")
+  }
+}
