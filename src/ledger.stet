@@ -84,9 +84,10 @@ fn Ledger.change_account<R: Owned, E>(self, user: Str, apply: fn(edit Account) -
   @change(saved => saved.pool.edit_account(user, apply))
 }
 
-// Whether the latest save was of what was last read, with at most this user's account changed.
+// Whether there was one save, of what was last read, with at most this user's account changed.
 pub spec fn has_saved_only(book: Ledger, user: Str) -> Bool {
-  last Ledger.read(source) returned was
+  Ledger.save.calls.size == 1
+    and last Ledger.read(source) returned was
     and last Ledger.save(target, now) returned _
     and source == book
     and target == book
@@ -232,7 +233,7 @@ pub fn Ledger.set_aside(self, user: Str, reason: Str) {
 }
 
 pub fn Ledger.record(self, journey: Str, newest: Result) {
-  claim if succeeds { Ledger.save returned _ }
+  claim if succeeds { Ledger.save returned _ and Ledger.save.calls.size == 1 }
 
   // The result goes to its own journey's history, and nothing else changes.
   claim before Ledger.save(book, now) {

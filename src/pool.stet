@@ -9,7 +9,18 @@ pub Pool is Json
 
 pub fn Pool.new() -> Pool { Pool {} }
 
-pub fn Pool.account(self, user: Str) -> Account { @accounts.get(user) else Account.new() }
+pub fn Pool.account(self, user: Str) -> Account {
+  claim if @accounts.get(user) is some(known) {
+    identical(result, known)
+  } else {
+    result.failed_sign_ins == 0
+      and result.holder is none
+      and result.debt is none
+      and result.spoiled is none
+  }
+
+  @accounts.get(user) else Account.new()
+}
 
 pub fn Pool.edit_account<R: Owned, E>(
   edit self,
