@@ -15,6 +15,11 @@
   together can look like a site failure. With no second user, the patrol guesses, as README.md says.
 - **Should a retried cleanup get that guess too?** The patrol keeps it for walks. So a user who is
   turned away while signing in for a retried cleanup is spoiled, even during a known outage.
+- **Should the report notice that the patrol was killed?** It can't tell a dead patrol's loan from a
+  live one's. So a user that a kill left changed shows as "in use", and all can be well until a pass
+  is overdue.
+- **Should an `http://` site be refused?** The patrol allows one, as the toy bank needs, and then
+  sends passwords unencrypted.
 
 ## Rules that must always hold
 1. The patrol never locks a test user out. It stops one attempt short of the lockout count, and a
@@ -24,9 +29,11 @@
 4. A journey's changes are undone even if it breaks, times out or the patrol is killed.
 5. The report names the first step that broke, and doesn't blame the site for a spoiled user, or a
    user for a broken site, as far as a second user or the journey's unresolved failure can tell.
-6. Passwords and session cookies go to the site and nowhere else.
+6. Passwords and session cookies go to the site and nowhere else. An https site whose certificate
+   isn't trusted is sent nothing.
 7. Once a journey has had a site failure, the report says that the site is failing until that journey
    passes.
+8. The report never says that all is well while a user needs attention or a pass is overdue.
 
 ## Other rules
 - Every journey is first walked as the patrol starts. One never overlaps itself, and the turns that

@@ -64,7 +64,7 @@ can be wrong both ways:
 
 | Key | Meaning |
 |-|-|
-| `site` | The site's address, with no path. No request goes anywhere else |
+| `site` | The site's address, with no path. No request goes anywhere else. With https, its certificate has to be trusted by the system's roots, or by those in the file that `SSL_CERT_FILE` names |
 | `lockout_count` | How many failed sign-ins in a row lock a user |
 | `request_timeout` | The limit for each request. It's `10s` by default |
 | `settle` | The longest that the site may take to act on a request that it didn't answer (`30s`) |
@@ -92,27 +92,67 @@ A check may have a `status`, lists of text that the page `contains` and `lacks`,
 a 3xx. `{{user}}` is the user's name.
 
 ## What's proved, and what's tested
-Proved:
-- The counting of sign-ins never lets a site reach its lockout count, whichever sign-ins are refused,
-  lost or unanswered, if the site takes them in order and a success clears its count.
-- A sign-in runs its password step at most once, and only after a save of the ledger for that attempt
-  has succeeded. It only clears the count once that step and those after it have passed.
-- The pool only lends a journey a user who is free, has no cleanup outstanding, isn't spoiled and has
-  an attempt left. It lends one whenever there is one, and leaves the other users as they were.
-- A step that's marked as a change only runs after its cleanup was handed to the ledger. A cleanup
-  is only marked as confirmed after its `confirm` steps have passed.
-- The report's verdict is only "all is well" if every journey's latest walk passed.
-- A site failure that's added to a journey's history is unresolved until a pass is added. The verdict
-  is "the site is failing" exactly when a journey in the config has an unresolved failure.
+The proofs are about what each run reads from the ledger, saves to it and sends. They hold for calls
+that finish, and don't say that a walk ever starts or succeeds. The rules that cover every command
+are at the top of src/main.stet.
 
-Only tested, against a fake bank with lost and late replies, kills, power cuts and a failing disk:
-- That the ledger keeps those counts, loans, cleanups and histories through a crash and between
-  tasks, and that each result goes to its own journey's history.
-- That changes are really undone, and that waiting for `settle` keeps late requests in order.
-- HTTP, cookies, reading pages, the config's checks, the timetable, who gets the blame and the rest
-  of the report.
-- That passwords and cookies stay out of the output and the state.
+**Lockouts**
+- Proved: a password is only sent after the ledger was saved with one more failure for that user,
+  still short of `lockout_count`. It's that user's password, and it's sent once, with no retry or
+  redirect repeating it. No save lowers a count, except once that user's `submit` and `after` steps
+  have passed, or for a user named to `restore`, who can't be on loan.
+- Proved of a model: counting in that way never lets a site reach its lockout count, whichever
+  sign-ins are refused, lost or unanswered, if it takes them in order and a success clears its count.
+- Only tested: that waiting for `settle` keeps them in order, that `{{user}}` is the user who was
+  counted, and that a config is refused if another step looks like a sign-in.
 
-The scripts in test/ run the built program against the toy bank, with up to 200 journeys at once and
-1,000 users. That it only connects to the config's site, and only writes in FOLDER/state, is checked
-at run time.
+**Loans**
+- Proved: a journey's loan is of the user that the pool chose, who suits it, was free, had no cleanup
+  outstanding, wasn't spoiled and had an attempt left. The pool chooses one whenever there is one.
+  The loan is saved, and no save ends it except to give the user back, or as a new patrol starts. A
+  walk gives its user back after its cleanup.
+- Only tested: waiting for a user who is on loan, and which of the ready users is chosen.
+
+**Cleanups**
+- Proved: a journey's step that's marked as a change only runs after its cleanup was saved for that
+  user. Whether the journey then passes, breaks or times out, the cleanup starts from the saved
+  values, free of the journey's timeout, unless the ledger fails. No save forgets it until its
+  `confirm` steps have passed, or the operator says `--cleaned`.
+- Only tested: which values are remembered, running the `undo` steps, that changes are really undone,
+  and that a cleanup is retried after a failure or a kill.
+
+**Blame**
+- Proved: a journey's steps run in order, and a break in signing in or in those steps is the one
+  that's reported. A walk only passes if those passed and its cleanup was confirmed.
+- Proved: a user is only turned away by a page that matches a `spoiled_if` check, and a round is
+  weighed as "Who gets the blame" says. No user is blamed for a refusal that another got in the same
+  round. Unless the patrol is stopped or fails, each walk is accounted for in a result.
+- Proved: a user is set aside for its own "spoiled user" result, or for being turned away as it signs
+  in for a retried cleanup, and for nothing else.
+- Only tested: whether a page matches a check, and which break is reported from a cleanup or from
+  signing out.
+
+**The report**
+- Proved: each result is saved to its own journey's history, and nothing else changes a history. A
+  site failure is unresolved until that journey passes. The verdict is "the site is failing" exactly
+  when a journey in the config has an unresolved failure.
+- Proved: it's "all is well" exactly when every journey's latest result is a pass that isn't overdue,
+  and no listed user is spoiled, out of attempts or not cleaned up. The exit code is that verdict.
+  A user on loan may be partway through a sign-in or a change, which doesn't count against it. So
+  after a kill, all can still be "well" until a pass is overdue.
+- Only tested: the report's text.
+
+**Passwords and cookies**
+- Proved: every request is made by a client for its session's site, with no proxy and no roots of its
+  own. Only src/signing_in.stet can look a password up, and it only gives it to the `submit` step.
+- Only tested: that links and redirects can't lead away from the site, that passwords and cookies
+  stay out of the output and the state, and, over real https, that a site gets no password if its
+  certificate has an unknown signer, is for another host or has expired.
+- Checked at run time: that the patrol only connects to the config's site, and only writes in
+  FOLDER/state.
+
+It's only tested that a save lasts through a crash, and that tasks and commands take turns at the
+ledger. So are HTTP, cookies, reading pages, the config's checks and the timetable. The tests use a
+fake bank with lost and late replies, kills, power cuts and a failing disk. The scripts in test/ run
+the built program against the toy bank, with up to 200 journeys at once and 1,000 users.
+test/https.sh is skipped on a machine without openssl.
