@@ -144,7 +144,7 @@ are at the top of src/main.stet.
 
 **Passwords and cookies**
 - Proved: every request is made by a client for its session's site, with no proxy and no roots of its
-  own. Only src/signing_in.stet can look a password up, and it only gives it to the `submit` step.
+  own. The passwords are private to src/signing_in.stet, whose sign-in gives one to `submit`.
 - Only tested: that links and redirects can't lead away from the site, that passwords and cookies
   stay out of the output and the state, and, over real https, that a site gets no password if its
   certificate has an unknown signer, is for another host or has expired.

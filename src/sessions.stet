@@ -42,6 +42,7 @@ fn Site.origin(self) -> Text {
 }
 
 pub fn Session.run_all(edit self, steps: [Step]) {
+  claim every Session.run failed broke { fails Break(first) and first == broke }
   claim if succeeds {
     Session.run.calls.size == steps.size and Session.run never failed
   }

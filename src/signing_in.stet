@@ -3,7 +3,7 @@ import io
 import settings
 import ./ledger { Ledger, Loan }
 import ./scripts { SignIn, Step }
-import ./sessions { Session }
+import ./sessions { Break, Session }
 import ./templates { Value }
 
 pub type Passwords { by_user: Map<Text, Text> }
@@ -22,6 +22,9 @@ pub fn sign_in(
   book: Ledger,
   loan: Loan,
 ) {
+  // A step that breaks ends the attempt, and is what it fails with.
+  claim every Session.run failed broke { fails Break(first) and first == broke }
+
   // The password is sent at most once, and only after the attempt was saved as a failure.
   claim send_password.calls.size <= 1
   claim before send_password(_, _, _, sender) {

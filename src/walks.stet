@@ -173,6 +173,7 @@ fn Patrol.take_steps(self, edit session: Session, journey: Journey, loan: Loan, 
   claim (debt is not none) == (Ledger.owe returned _)
 
   // The steps run in order, and end at the first that breaks.
+  claim every Session.run failed broke { fails Break(first) and first == broke }
   claim before Session.run(_, step, _) {
     identical(journey.steps.get(Session.run.calls.size), step) and Session.run never failed
   }
