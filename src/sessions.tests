@@ -144,3 +144,24 @@ test "no link or redirect leads a request away from the site" (pieces: Pieces, i
     expect sent.url.starts_with("https://bank.example/")
   }
 }
+
+// Captures a value from the page, and returns the form that sends it back.
+fn sent_back(source: Str, take page: web.SendResult) -> Text {
+  steps = `
+    [{"name":"a","path":"/a","capture":{"v":SOURCE}},
+    {"name":"b","method":"POST","path":"/b","form":{"v":"{{v}}"}}]
+    `
+  visit(steps.replace("SOURCE", source), [page, reply(200)]).http.sent[1].body.utf8_lossy()
+}
+
+fn field_sent_back(page: Str) -> Text { sent_back(`{"field":"v"}`, reply(200, body: page)) }
+
+test "a field is sent back with all the values that a browser would submit" {
+  box = `<input type=checkbox name=v checked`
+  expect field_sent_back("{box} value=mail>{box} value=sms>") == "v=mail&v=sms"
+  expect field_sent_back("{box} value=true><input type=hidden name=v value=false>")
+    == "v=true&v=false"
+  expect field_sent_back(`<select name=v multiple><option selected>a<option selected>b</select>`)
+    == "v=a&v=b"
+  expect field_sent_back(`<select name=v multiple><option>a<option>b</select>`) == ""
+}
