@@ -1,0 +1,108 @@
+// These tests run the real main against a site with one preference, which it can show in many ways.
+import url
+import server/scenarios { FakeResponse, PeerRequest, Peers, peer_address, run_command }
+import ./bank { with_config }
+
+with scenarios, Peers = Profile {}
+
+const config = `
+  {"site": "SITE", "lockout_count": 3, "users": [{"name": "ann"}],
+   "sign_in": {"submit": {
+     "name": "sign in", "method": "POST", "path": "/login",
+     "form": {"user": "{{user}}", "password": "{{password}}"}, "expect": {"contains": ["Welcome"]}}},
+   "journeys": [{"name": "alerts", "every": "1m",
+     "steps": [
+       {"name": "open", "path": "/alerts", "capture": {"v": {"field": "v"}}},
+       {"name": "change", "method": "POST", "path": "/alerts", "form": {"v": "test"}}],
+     "cleanup": {"remember": ["v"],
+       "undo": [{"name": "put back", "method": "POST", "path": "/alerts", "form": {"v": "{{v}}"}}],
+       "confirm": [{"name": "read", "path": "/alerts", "expect": {"fields": {"v": "{{v}}"}}}]}}]}
+  `
+
+table Choice | text: Str {
+  mail       | "mail"
+  sms        | "sms"
+  trial      | "test"
+}
+
+table Widget      | holds_several: Bool | can_be_empty: Bool {
+  text_box        | false               | false
+  text_boxes      | true                | false
+  radio_buttons   | false               | true
+  menu            | false               | false
+  list_box        | true                | true
+  checkboxes      | true                | true
+  after_fallback  | true                | true
+  before_fallback | true                | true
+}
+
+// Frameworks send this beside their checkboxes, so that a form with none ticked still has the name.
+const fallback = `<input type=hidden name=v value=off>`
+
+shared data Profile {
+  widget: Widget = :text_box,
+  chosen: List<Text> = [],
+  ignores_undo: Bool = false,
+  writes: Int = 0,
+}
+
+Profile is Peers {
+  fn respond(edit self, request: PeerRequest) -> FakeResponse {
+    if request.route[1] == "login" { return FakeResponse { body: "Welcome" } }
+    if request.route[0] == "POST" {
+      @writes += 1
+      if @writes == 1 or not @ignores_undo {
+        sent = url.parse_query(request.body).map(param => copy param.value)
+        @chosen = sent.filter(value => value != "off")
+      }
+    }
+
+    FakeResponse { body: "<form>{@controls()}</form>" }
+  }
+}
+
+fn Profile.controls(self) -> Text {
+  boxes = @offer(`<input type=checkbox name=v`, "checked")
+  options = @offer("<option", "selected")
+  match @widget {
+    :text_box | :text_boxes => @chosen.map(value => "<input name=v value=\"{value}\">").join("")
+    :radio_buttons => @offer(`<input type=radio name=v`, "checked")
+    :menu => "<select name=v>{options}</select>"
+    :list_box => "<select name=v multiple>{options}</select>"
+    :checkboxes => boxes
+    :after_fallback => fallback + boxes
+    :before_fallback => boxes + fallback
+  }
+}
+
+fn Profile.offer(self, tag: Str, mark: Str) -> Text {
+  Choice.all
+    .map(choice => {
+      "{tag} value=\"{choice.text}\" {if @chosen.has(choice.text) { mark } else { "" }}>"
+    })
+    .join("")
+}
+
+type Picks = List<Choice> where it.size <= 3
+
+test "a preference is put back as it was, and is only called clean if it is" (
+  widget: Widget,
+  picks: Picks,
+  ignores_undo: Bool,
+) {
+  set_time_limit(120s)
+  var original = Choice.all.filter(choice => picks.has(choice)).map(choice => copy choice.text)
+  if original.is_empty() and not widget.can_be_empty { original = ["mail"] }
+  if not widget.holds_several { original.truncate(1) }
+
+  with_config(config.replace("SITE", peer_address("bank")), () => {
+    Peers.widget = widget
+    Peers.chosen = original
+    Peers.ignores_undo = ignores_undo
+    report = run_command("once bank").stdout
+    is_as_it_was = Peers.chosen == original
+
+    expect Peers.writes == 2 and (is_as_it_was or ignores_undo)
+    expect report.contains("ann: ready\n") == is_as_it_was
+  })
+}
