@@ -91,6 +91,9 @@ A check may have a `status`, lists of text that the page `contains` and `lacks`,
 `json` paths and of form `fields`. Cookies are kept, and redirects are followed unless a step expects
 a 3xx. `{{user}}` is the user's name.
 
+A `field` is read from the last form that has it. One with several values, such as a group of
+checkboxes, is sent back whole by a `form`, and elsewhere reads as `mail,sms`.
+
 ## What's proved, and what's tested
 The proofs are about what each run reads from the ledger, saves to it and sends. They hold for calls
 that finish, and don't say that a walk ever starts or succeeds. The rules that cover every command

@@ -2,37 +2,76 @@
 import html
 import ./templates { Value }
 
-// Returns what a browser would submit under this name, or none if the page has no such field. If it
-// would submit several values, as for a checkbox that follows a hidden field, this is the last.
+// A browser submits only one of the radio buttons or buttons that share a name.
+type Kind = hidden | exclusive | plain
+
+data Entry { kind: Kind, value: Text }
+
+// Returns what a browser would submit under this name, from the last form that has such a field.
 pub fn field_value(page: Str, name: Str) -> Value? {
-  var found: Value? = none, tokens = html.tokenizer(page)
+  var entries: List<Entry>? = none, is_new_form = true, tokens = html.tokenizer(page)
   while tokens.next() is some(token) {
+    if token is :end("form") { is_new_form = true }
     :start(tag) = token else continue
+    if tag.name == "form" { is_new_form = true }
     if tag.get("name") != name { continue }
 
-    match tag.name {
-      "input" => found = input_value(tag) else found else Value.unchecked
-      "select" => if selected_option(edit tokens) is some(option) { found = Value.text(option) }
-      "textarea" => found = Value.text(textarea_value(edit tokens))
-      else => {}
+    added = read_control(tag, edit tokens) else continue
+    var kept = if is_new_form { List<Entry>() } else { entries.take() else [] }
+    if added is [Entry { kind: :exclusive, .. }] {
+      kept.retain(entry => entry.kind is not :exclusive)
     }
+
+    kept.append(added)
+    entries = kept
+    is_new_form = false
   }
 
-  found
+  value_of(try entries)
 }
 
-// Returns none for a checkbox or a radio button that's off.
-fn input_value(input: html.Tag) -> Value? {
-  kind = (input.get("type") else "text").lower_ascii()
-  if kind != "checkbox" and kind != "radio" { return Value.text(input.get("value") else "") }
-  if input.get("checked") is none { return none }
-  Value.text(input.get("value") else "on")
+fn value_of(entries: [Entry]) -> Value {
+  if entries.is_empty() { return :unchecked }
+  if entries is [only] { return Value.text(only.value) }
+
+  // A hidden field beside a checkbox only stands in for it while it's off.
+  var shown = entries.filter(entry => entry.kind is not :hidden)
+  if shown.is_empty() {
+    shown = entries
+    shown.dedup()
+  }
+
+  :several(shown.map(entry => copy entry.value).join(","), entries.map(entry => copy entry.value))
+}
+
+// Returns none if the tag doesn't start a form control.
+fn read_control(tag: html.Tag, edit tokens: html.Tokenizer) -> List<Entry>? {
+  match tag.name {
+    "input" => input_entries(tag)
+    "select" => selected_options(tag, edit tokens).map(value => Entry { kind: :plain, value })
+    "textarea" => some([Entry { kind: :plain, value: textarea_value(edit tokens) }])
+    else => none
+  }
+}
+
+fn input_entries(input: html.Tag) -> List<Entry> {
+  input_type = (input.get("type") else "text").lower_ascii()
+  is_switch = input_type is "checkbox" | "radio"
+  if is_switch and input.get("checked") is none { return [] }
+
+  kind: Kind = match input_type {
+    "hidden" => :hidden
+    "radio" | "submit" | "image" | "button" | "reset" => :exclusive
+    else => :plain
+  }
+
+  [Entry { kind, value: input.get("value") else if is_switch { "on" } else { "" } }]
 }
 
 data Choice { value: Text?, label: Text = "", is_selected: Bool }
 
-// Reads up to the end of a select element. A browser chooses the first option if none is selected.
-fn selected_option(edit tokens: html.Tokenizer) -> Text? {
+// Reads up to the end of a select element.
+fn selected_options(select: html.Tag, edit tokens: html.Tokenizer) -> List<Text> {
   var choices = List<Choice>()
   while tokens.next() is some(token) {
     match token {
@@ -46,8 +85,17 @@ fn selected_option(edit tokens: html.Tokenizer) -> Text? {
     }
   }
 
-  chosen = try (choices.last_where(choice => choice.is_selected) else choices.first())
-  chosen.value else chosen.label.words().list().join(" ")
+  // A menu has just one choice, which is its first option if none is selected.
+  selected = choices.filter(choice => choice.is_selected)
+  chosen = if select.get("multiple") is not none {
+    selected[..]
+  } else if selected.is_empty() {
+    choices.first_items(1)
+  } else {
+    selected.last_items(1)
+  }
+
+  chosen.map(choice => choice.value else choice.label.words().list().join(" "))
 }
 
 fn textarea_value(edit tokens: html.Tokenizer) -> Text {
@@ -66,6 +114,20 @@ expect field_value(`<input type=CHECKBOX name=alerts checked>`, "alerts") == :te
 
 expect field_value(`<input type=hidden name=a value=0><input type=checkbox name=a value=1>`, "a")
   == :text("0")
+
+expect field_value(`<input type=hidden name=a value=0><input type=checkbox name=a checked>`, "a")
+  == :several("on", ["0", "on"])
+
+expect field_value(`<input name=a value=x><input name=a value=y>`, "a")?.as_text() == "x,y"
+expect field_value(`<input type=hidden name=a value=t>`.repeat(2), "a")?.as_text() == "t"
+
+expect field_value(`<input type=submit name=a value=x><input type=submit name=a value=y>`, "a")
+  == :text("y")
+
+expect field_value(
+  `<form><input name=a value=x></form><form><input name=a value=y></form><form>`,
+  "a",
+) == :text("y")
 
 expect field_value(
   `<input type=radio name=a value=x checked><input type=radio name=a value=y>`,

@@ -6,7 +6,7 @@ import web
 import ./cookies { Jar }
 import ./pages { Check, Page }
 import ./scripts { Step }
-import ./templates { Values }
+import ./templates { Value, Values }
 
 const max_redirects = 20  // This is where browsers give up.
 
@@ -170,8 +170,8 @@ fn Session.send_first(edit self, step: Step, secrets: Values) -> web.Response {
 fn encode_form(fields: Map<Text, templates.Template>, values: Values) -> Text {
   var form = ""
   for name, field in fields {
-    if field.whole_value(values) is some(:unchecked) { continue }
-    url.add_param(edit form, name, field.fill(values))
+    value = field.whole_value(values) else Value.text(field.fill(values))
+    for text in value.in_form() { url.add_param(edit form, name, text) }
   }
 
   form

@@ -4,8 +4,9 @@ import json { Json }
 // A value keeps the form in which the site gave it, so that a cleanup can put it back unchanged.
 pub type Value =
   | text(Text)
-  | json(Text)  // Any JSON but a string, as it's written.
-  | unchecked   // A checkbox that's off, which a form leaves out.
+  | json(Text)                                  // Any JSON but a string, as it's written.
+  | unchecked                                   // A checkbox that's off, which a form leaves out.
+  | several(text: Text, submitted: List<Text>)  // A field that a form submits more than once.
 
 pub Value is Json
 
@@ -13,8 +14,17 @@ pub type Values = Map<Text, Value>
 
 pub fn Value.as_text(self) -> Str {
   match self {
-    :text(text) | :json(text) => text
+    :text(text) | :json(text) | :several(text, _) => text
     :unchecked => ""
+  }
+}
+
+// What a form submits for a field that's to have this value.
+pub fn Value.in_form(self) -> List<Text> {
+  match self {
+    :text(text) | :json(text) => [text]
+    :unchecked => []
+    :several(_, submitted) => submitted
   }
 }
 
