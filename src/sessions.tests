@@ -165,3 +165,8 @@ test "a field is sent back with all the values that a browser would submit" {
     == "v=a&v=b"
   expect field_sent_back(`<select name=v multiple><option>a<option>b</select>`) == ""
 }
+
+test "text from an HTML page is sent back as the page shows it" {
+  page = reply(200, [("content-type", "text/html")], "<b>O&#39;Neil &amp; Co</b>")
+  expect url.find_param(sent_back(`{"between":["<b>","</b>"]}`, page), "v") == "O'Neil & Co"
+}
