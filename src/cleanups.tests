@@ -12,20 +12,24 @@ const config = `
      "form": {"user": "{{user}}", "password": "{{password}}"}, "expect": {"contains": ["Welcome"]}}},
    "journeys": [{"name": "alerts", "every": "1m",
      "steps": [
-       {"name": "open", "path": "/alerts", "capture": {"v": {"field": "v"}}},
+       {"name": "open", "path": "/alerts", "capture": {"v": SOURCE}},
        {"name": "change", "method": "POST", "path": "/alerts", "form": {"v": "test"}}],
      "cleanup": {"remember": ["v"],
        "undo": [{"name": "put back", "method": "POST", "path": "/alerts", "form": {"v": "{{v}}"}}],
-       "confirm": [{"name": "read", "path": "/alerts", "expect": {"fields": {"v": "{{v}}"}}}]}}]}
+       "confirm": [{"name": "read", "path": "/alerts", "expect": CHECK}]}}]}
   `
 
 table Choice | text: Str {
   mail       | "mail"
   sms        | "sms"
   trial      | "test"
+  punctuated | `O'Neil & "Co" </b>`
+  escaped    | "&amp;"
+  accented   | "Zoë"
 }
 
 table Widget      | holds_several: Bool | can_be_empty: Bool {
+  bold_text       | false               | false
   text_box        | false               | false
   text_boxes      | true                | false
   radio_buttons   | false               | true
@@ -34,6 +38,19 @@ table Widget      | holds_several: Bool | can_be_empty: Bool {
   checkboxes      | true                | true
   after_fallback  | true                | true
   before_fallback | true                | true
+}
+
+fn config_for(widget: Widget) -> Text {
+  (source, check) = match widget {
+    :bold_text => (`{"between": ["<b>", "</b>"]}`, `{"contains": ["<b>{{v}}</b>"]}`)
+    else => (`{"field": "v"}`, `{"fields": {"v": "{{v}}"}}`)
+  }
+
+  config.replace("SITE", peer_address("bank")).replace("SOURCE", source).replace("CHECK", check)
+}
+
+fn escape(text: Str) -> Text {
+  text.replace("&", "&amp;").replace("<", "&lt;").replace(`"`, "&quot;").replace("'", "&#39;")
 }
 
 // Frameworks send this beside their checkboxes, so that a form with none ticked still has the name.
@@ -57,7 +74,7 @@ Profile is Peers {
       }
     }
 
-    FakeResponse { body: "<form>{@controls()}</form>" }
+    FakeResponse { headers: [("content-type", "text/html")], body: "<form>{@controls()}</form>" }
   }
 }
 
@@ -65,7 +82,9 @@ fn Profile.controls(self) -> Text {
   boxes = @offer(`<input type=checkbox name=v`, "checked")
   options = @offer("<option", "selected")
   match @widget {
-    :text_box | :text_boxes => @chosen.map(value => "<input name=v value=\"{value}\">").join("")
+    :bold_text => "<b>{escape(@chosen.join(""))}</b>"
+    :text_box | :text_boxes =>
+      @chosen.map(value => "<input name=v value=\"{escape(value)}\">").join("")
     :radio_buttons => @offer(`<input type=radio name=v`, "checked")
     :menu => "<select name=v>{options}</select>"
     :list_box => "<select name=v multiple>{options}</select>"
@@ -78,24 +97,26 @@ fn Profile.controls(self) -> Text {
 fn Profile.offer(self, tag: Str, mark: Str) -> Text {
   Choice.all
     .map(choice => {
-      "{tag} value=\"{choice.text}\" {if @chosen.has(choice.text) { mark } else { "" }}>"
+      "{tag} value=\"{escape(choice.text)}\" {if @chosen.has(choice.text) { mark } else { "" }}>"
     })
     .join("")
 }
 
-type Picks = List<Choice> where it.size <= 3
+// Nothing, each choice alone and some together, as far as the widget can hold them.
+fn holdings(widget: Widget) -> List<List<Text>> {
+  texts = Choice.all.map(choice => copy choice.text)
+  var all = texts.map(text => List.filled(1, text))
+  if widget.can_be_empty { all.push([]) }
+  if widget.holds_several { all += [copy texts[..2], copy texts[1..3], texts] }
+  all
+}
 
-test "a preference is put back as it was, and is only called clean if it is" (
-  widget: Widget,
-  picks: Picks,
-  ignores_undo: Bool,
-) {
+test "a preference is put back as it was, and is only called clean if it is" {
   set_time_limit(120s)
-  var original = Choice.all.filter(choice => picks.has(choice)).map(choice => copy choice.text)
-  if original.is_empty() and not widget.can_be_empty { original = ["mail"] }
-  if not widget.holds_several { original.truncate(1) }
-
-  with_config(config.replace("SITE", peer_address("bank")), () => {
+  widget = each(Widget.all)
+  original = each(holdings(widget))
+  ignores_undo = each(false, true)
+  with_config(config_for(widget), () => {
     Peers.widget = widget
     Peers.chosen = original
     Peers.ignores_undo = ignores_undo
