@@ -77,9 +77,17 @@ pub fn Page.find(self, source: Source) -> Value? {
     :between(opening, closing) => {
       (_, some(rest)) = @body.cut_text(opening) else return none
       (inside, some(_)) = rest.cut_text(closing) else return none
-      Value.text(inside)
+
+      // This way of decoding spares a link's `&copy=2`.
+      Value.text(if @is_markup() { html.unescape_attribute(inside) } else { inside })
     }
   }
+}
+
+// A page that doesn't give its type is taken for HTML.
+fn Page.is_markup(self) -> Bool {
+  media_type = (@headers.get("content-type") else "text/html").cut(';').0.trim().lower_ascii()
+  media_type.ends_with("html") or media_type.ends_with("xml")
 }
 
 fn Page.json_value(self, path: Str) -> Value? {

@@ -38,6 +38,19 @@ test "values are found in JSON, headers and text" {
   expect page.find(:between("]", "[")) is none
 }
 
+fn between_quotes(media_type: Str, body: Str) -> Value? {
+  headers = web.Headers.of([("content-type", media_type)])
+  Page { status: 200, headers, body }.find(:between("'", "'"))
+}
+
+test "character references are only decoded in HTML and XML" {
+  link = "'/a?b=1&amp;c=2&copy=3'"
+  expect between_quotes(each("Text/HTML; charset=utf-8", "application/xml"), link)
+    == :text("/a?b=1&c=2&copy=3")
+  expect between_quotes(each("text/plain", "application/json"), link)
+    == :text("/a?b=1&amp;c=2&copy=3")
+}
+
 test "no body makes a search panic" (body: Text, name: Text) {
   page = Page { status: 200, body }
   _ = page.find(each(Source.json(name), Source.field(name), Source.between(name, name)))
