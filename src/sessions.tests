@@ -170,3 +170,9 @@ test "text from an HTML page is sent back as the page shows it" {
   page = reply(200, [("content-type", "text/html")], "<b>O&#39;Neil &amp; Co</b>")
   expect url.find_param(sent_back(`{"between":["<b>","</b>"]}`, page), "v") == "O'Neil & Co"
 }
+
+test "a value that isn't UTF-8 isn't sent back garbled" {
+  steps = `[{"name":"a","path":"/a","capture":{"v":{"field":"v"}}}]`
+  page = web.Response { status: 200, body: concat(["<input name=v value=Zo", [u8(0xeb)], ">"]) }
+  expect visit(steps, [:response(page)]).broke?.reason == "the value for v isn't UTF-8"
+}
