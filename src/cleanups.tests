@@ -60,6 +60,7 @@ shared data Profile {
   widget: Widget = :text_box,
   chosen: List<Text> = [],
   ignores_undo: Bool = false,
+  is_latin1: Bool = false,
   writes: Int = 0,
 }
 
@@ -74,8 +75,16 @@ Profile is Peers {
       }
     }
 
-    FakeResponse { headers: [("content-type", "text/html")], body: "<form>{@controls()}</form>" }
+    body = "<form>{@controls()}</form>"
+    binary_body = if @is_latin1 { some(to_latin1(body)) } else { none }
+    FakeResponse { headers: [("content-type", "text/html")], body, binary_body }
   }
+}
+
+fn to_latin1(page: Str) -> List<u8> {
+  page.char_list().flat_map(c => {
+    if u8.of(Int(c)) is some(byte) { List.filled(1, byte) } else { "&#{Int(c)};".into_bytes() }
+  })
 }
 
 fn Profile.controls(self) -> Text {
@@ -125,5 +134,19 @@ test "a preference is put back as it was, and is only called clean if it is" {
 
     expect Peers.writes == 2 and (is_as_it_was or ignores_undo)
     expect report.contains("ann: ready\n") == is_as_it_was
+  })
+}
+
+test "a preference is left alone just if it can't be read" {
+  widget = each(Widget.all)
+  original = each("mail", "Zoë")
+  with_config(config_for(widget), () => {
+    Peers.widget = widget
+    Peers.chosen = [original]
+    Peers.is_latin1 = true
+    is_well = run_command("once bank").exit_code == 0
+
+    expect Peers.chosen == [original]
+    expect is_well == (original == "mail") and is_well == (Peers.writes > 0)
   })
 }
