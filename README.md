@@ -93,7 +93,8 @@ a 3xx. `{{user}}` is the user's name.
 
 A `field` is read from the last form that has it. One with several values, such as a group of
 checkboxes, is sent back whole by a `form`, and elsewhere reads as `mail,sms`. In HTML and XML,
-`between` decodes references such as `&amp;`.
+`between` decodes references such as `&amp;`. Pages are read as UTF-8, and capturing a value that
+isn't breaks the step.
 
 ## What's proved, and what's tested
 The proofs are about what each run reads from the ledger, saves to it and sends. They hold for calls

@@ -8,7 +8,12 @@ import web
 import ./forms
 import ./templates { Template, Value, Values }
 
-pub data Page { status: u16, headers: web.Headers = web.Headers {}, body: Text }
+pub data Page {
+  status: u16,
+  headers: web.Headers = web.Headers {},
+  body: Text,
+  is_utf8: Bool = true,
+}
 
 pub type Status = u16 where 200 <= it <= 599
 
@@ -82,6 +87,11 @@ pub fn Page.find(self, source: Source) -> Value? {
       Value.text(if @is_markup() { html.unescape_attribute(inside) } else { inside })
     }
   }
+}
+
+// Whether the value has U+FFFD in place of bytes of this page, and so can't be sent back as it was.
+pub fn Page.has_garbled(self, value: Value) -> Bool {
+  not @is_utf8 and value.in_form().any(text => text.contains("\u{fffd}"))
 }
 
 // A page that doesn't give its type is taken for HTML.

@@ -93,7 +93,9 @@ pub fn Session.run(edit self, step: Step, secrets: Values = Map()) {
 
   if step.expected.mismatch(page, @values) is some(reason) { fail broken(step, reason) }
   for name, source in step.capture {
-    @values[name] = page.find(source) else fail broken(step, "found no value for {name}")
+    value = page.find(source) else fail broken(step, "found no value for {name}")
+    if page.has_garbled(value) { fail broken(step, "the value for {name} isn't UTF-8") }
+    @values[name] = value
   }
 }
 
@@ -140,7 +142,12 @@ fn Session.load(edit self, step: Step, secrets: Values) -> Page {
     response = @send(step, @resolve(step, location), "GET", :empty)
   }
 
-  Page { status: response.status, headers: response.headers, body: response.lossy_text() }
+  Page {
+    status: response.status,
+    headers: response.headers,
+    body: response.lossy_text(),
+    is_utf8: response.body.utf8() is not none,
+  }
 }
 
 fn Session.send_first(edit self, step: Step, secrets: Values) -> web.Response {
