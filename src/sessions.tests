@@ -176,3 +176,7 @@ test "a value that isn't UTF-8 isn't sent back garbled" {
   page = web.Response { status: 200, body: concat(["<input name=v value=Zo", [u8(0xeb)], ">"]) }
   expect visit(steps, [:response(page)]).broke?.reason == "the value for v isn't UTF-8"
 }
+
+test "a null isn't sent in a form as the word null" {
+  expect sent_back(`{"json":"v"}`, reply(200, body: `{"v":null}`)) == "v="
+}
