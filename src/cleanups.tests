@@ -1,4 +1,5 @@
 // These tests run the real main against a site with one preference, which it can show in many ways.
+import json
 import url
 import server/scenarios { FakeResponse, PeerRequest, Peers, peer_address, run_command }
 import ./bank { with_config }
@@ -30,6 +31,7 @@ table Choice | text: Str {
 
 table Widget      | holds_several: Bool | can_be_empty: Bool {
   bold_text       | false               | false
+  json_value      | false               | true
   text_box        | false               | false
   text_boxes      | true                | false
   radio_buttons   | false               | true
@@ -43,6 +45,7 @@ table Widget      | holds_several: Bool | can_be_empty: Bool {
 fn config_for(widget: Widget) -> Text {
   (source, check) = match widget {
     :bold_text => (`{"between": ["<b>", "</b>"]}`, `{"contains": ["<b>{{v}}</b>"]}`)
+    :json_value => (`{"json": "v"}`, `{"json": {"v": "{{v}}"}}`)
     else => (`{"field": "v"}`, `{"fields": {"v": "{{v}}"}}`)
   }
 
@@ -71,13 +74,14 @@ Profile is Peers {
       @writes += 1
       if @writes == 1 or not @ignores_undo {
         sent = url.parse_query(request.body).map(param => copy param.value)
-        @chosen = sent.filter(value => value != "off")
+        @chosen = sent.filter(value => value is not ("off" | ""))
       }
     }
 
-    body = "<form>{@controls()}</form>"
+    body = @page()
     binary_body = if @is_latin1 { some(to_latin1(body)) } else { none }
-    FakeResponse { headers: [("content-type", "text/html")], body, binary_body }
+    media_type = if @widget is :json_value { "application/json" } else { "text/html" }
+    FakeResponse { headers: [("content-type", media_type)], body, binary_body }
   }
 }
 
@@ -87,11 +91,12 @@ fn to_latin1(page: Str) -> List<u8> {
   })
 }
 
-fn Profile.controls(self) -> Text {
+fn Profile.page(self) -> Text {
   boxes = @offer(`<input type=checkbox name=v`, "checked")
   options = @offer("<option", "selected")
   match @widget {
     :bold_text => "<b>{escape(@chosen.join(""))}</b>"
+    :json_value => "\{\"v\":{json.encode(@chosen.first().map(value => copy value))}\}"
     :text_box | :text_boxes =>
       @chosen.map(value => "<input name=v value=\"{escape(value)}\">").join("")
     :radio_buttons => @offer(`<input type=radio name=v`, "checked")
