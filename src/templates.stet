@@ -22,6 +22,7 @@ pub fn Value.as_text(self) -> Str {
 // What a form submits for a field that's to have this value.
 pub fn Value.in_form(self) -> List<Text> {
   match self {
+    :json("null") => [""]
     :text(text) | :json(text) => [text]
     :unchecked => []
     :several(_, submitted) => submitted
