@@ -130,6 +130,17 @@ test "the password isn't sent if the ledger loses its last attempt during a walk
   })
 }
 
+test "a sign-in isn't seen to succeed by finding a blank value on the page" {
+  config = language_only(1)
+    .replace(`"name": "ann"`, `"name": "ann", "values": {"nickname": ""}`)
+    .replace(`Welcome, {{user}}`, `{{nickname}}`)
+  with_config(config, () => {
+    Peers.troubles = [Trouble { call: "POST /login", status: 200, is_ignored: true }]
+    _ = once()
+    expect run_command("report bank").stdout.contains("ann: ready; 1 of 2 sign-in attempts used")
+  })
+}
+
 test "a sign-in that works clears the count" {
   with_config(language_only(1), () => {
     for _ in 0..3 {
