@@ -22,6 +22,17 @@ test "a mismatch is described without any value" {
   expect mismatch(`{"fields":{"a":""}}`, "") == "the page has no field a"
 }
 
+test "no check that may confirm a sign-in or a cleanup passes a blank page" {
+  texts = ["", " ", "a", `{{v}}`, ` {{v}}{{v}}`, `a{{v}}`]
+  shape =
+    each(`{"contains":["T"]}`, `{"json":{"a":"T"}}`, `{"fields":{"a":"T"}}`, `{"lacks":["T"]}`)
+  check = json.decode<Check>(shape.replace("T", each(texts)))
+  values: Values = Map.of_pairs([("v", each(Value.text(""), Value.text(" "), Value.unchecked))])
+  if check.looks_for_content() {
+    expect check.mismatch(Page { status: 200, body: "    " }, values) is not none
+  }
+}
+
 test "values are found in JSON, headers and text" {
   page = Page {
     status: 200,
