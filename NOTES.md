@@ -50,6 +50,7 @@
   cleanup isn't counted among the journey's results.
 - A cleanup isn't retried if its journey has left the config, no longer suits the user or needs a
   value that wasn't remembered.
+- A check fails if one of its `contains` texts is blank once it's filled, since any page has that.
 - A form sends a captured JSON null as an empty field.
 - A 307 or 308 in answer to a write breaks the step, and so does a redirect to another origin.
 - In state that doesn't say whether a site failure was resolved, it's resolved only if the journey's

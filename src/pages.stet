@@ -45,7 +45,12 @@ pub fn Check.mismatch(self, page: Page, values: Values) -> Text? {
   }
 
   for wanted in @contains {
-    if not page.shows(wanted.fill(values)) { return "the page lacks \"{wanted}\"" }
+    text = wanted.fill(values)
+    if text.is_blank() {
+      return "\"{wanted}\" is blank, so there's nothing to look for"
+    }
+
+    if not page.shows(text) { return "the page lacks \"{wanted}\"" }
   }
 
   for unwanted in @lacks {
