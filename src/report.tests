@@ -1,7 +1,7 @@
 // These tests run the real main against the fake bank, and read its report.
 import server/scenarios {
   CommandResult, Peers, checkpoint, count_writes_containing, move_clock, power_loss, run_command,
-  wait, write_file,
+  becomes_true, start_command, wait, write_file,
 }
 import ./bank { Bank, Trouble, language_only, with_config }
 
@@ -76,6 +76,21 @@ test "a user whose sign-ins went unanswered is out of attempts, and isn't called
     for _ in 0..2 { expect run_command("once bank").exit_code == 1 }
     expect report_now().stdout
       .contains("ann: OUT OF SIGN-IN ATTEMPTS; 2 of 2 sign-in attempts used")
+  })
+}
+
+test "a change that a killed patrol left behind is reported at once" {
+  with_config(language_only(1), () => {
+    expect run_command("once bank").exit_code == 0
+    Peers.troubles = [Trouble { call: "POST /preferences", delay: 5s }]
+    patrol = start_command("run bank")
+    expect becomes_true(5s, () => not Peers.is_clean())
+    expect report_now().exit_code == 0 and report_now().stdout.contains("ann: in use by language\n")
+
+    patrol.signal(:kill)
+    _ = patrol.wait_for_exit(1s)
+    expect report_now().stdout.contains("ann: NOT CLEANED UP after language\n")
+    expect report_now().exit_code == 4
   })
 }
 
