@@ -3,7 +3,7 @@ import server/scenarios {
   CommandResult, Peers, checkpoint, count_writes_containing, move_clock, power_loss, run_command,
   becomes_true, start_command, wait, write_file,
 }
-import ./bank { Bank, Trouble, language_only, with_config }
+import ./bank { Bank, Trouble, language_only, replace_first, with_config }
 
 with scenarios, Peers = Bank {}
 
@@ -91,6 +91,26 @@ test "a change that a killed patrol left behind is reported at once" {
     _ = patrol.wait_for_exit(1s)
     expect report_now().stdout.contains("ann: NOT CLEANED UP after language\n")
     expect report_now().exit_code == 4
+  })
+}
+
+test "wherever a patrol is killed, all is only well if its user is clean and can sign in" {
+  set_time_limit(120s)
+  with_config(replace_first(language_only(1), `"lockout_count": 3`, `"lockout_count": 2`), () => {
+    expect run_command("once bank").exit_code == 0
+
+    // Each call takes a second, so there's a kill during every one.
+    Peers.troubles = [Trouble { call: "", delay: 1s }]
+    patrol = start_command("once bank")
+    wait(500ms + 1s * each(0..12))
+    patrol.signal(:kill)
+    _ = patrol.wait_for_exit(1s)
+
+    if report_now().exit_code == 0 {
+      expect Peers.is_clean()
+      Peers.troubles = []
+      expect run_command("once bank").exit_code == 0
+    }
   })
 }
 
