@@ -15,9 +15,6 @@
   together can look like a site failure. With no second user, the patrol guesses, as README.md says.
 - **Should a retried cleanup get that guess too?** The patrol keeps it for walks. So a user who is
   turned away while signing in for a retried cleanup is spoiled, even during a known outage.
-- **Should the report notice that the patrol was killed?** It can't tell a dead patrol's loan from a
-  live one's. So a user that a kill left changed shows as "in use", and all can be well until a pass
-  is overdue.
 - **Should an `http://` site be refused?** The patrol allows one, as the toy bank needs, and then
   sends passwords unencrypted.
 
@@ -62,5 +59,6 @@
 - A broken step is described in the script's words, and never with a value from the site.
   Remembered values are saved in the state, which only its owner can read.
 - The state knows a user by its exact name, and keeps its count if it leaves the config.
-- A user who is on loan can't be restored.
+- A user who is on loan can't be restored. A killed patrol's loans last until the next one starts,
+  though the report leaves them out.
 - If the state can't be saved, or the output is lost, the patrol starts no more walks and exits.

@@ -143,8 +143,8 @@ are at the top of src/main.stet.
   when a journey in the config has an unresolved failure.
 - Proved: it's "all is well" exactly when every journey's latest result is a pass that isn't overdue,
   and no listed user is spoiled, out of attempts or not cleaned up. The exit code is that verdict.
-  A user on loan may be partway through a sign-in or a change, which doesn't count against it. So
-  after a kill, all can still be "well" until a pass is overdue.
+  A user on loan may be partway through a sign-in or a change, which doesn't count against it. But
+  a user is only taken to be on loan while a patrol has the folder's lock.
 - Only tested: the report's text.
 
 **Passwords and cookies**

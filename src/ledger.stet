@@ -26,10 +26,13 @@ pub fn Ledger.new(folder: Path, lockout_count: Int) -> Ledger { Ledger { folder,
 
 pub fn Ledger.file(self) -> Path { "{@folder}/ledger.json" }
 
-// Keeps a second patrol out, which would take the first one's loans for abandoned.
+fn Ledger.patrol_lock_file(self) -> Path { "{@folder}/patrol.lock" }
+
+// Keeps a second patrol out, which would take the first one's loans for abandoned. It waits a
+// little, since a report may have the lock for the time of one read.
 pub fn Ledger.lock_for_patrol(self) -> io.Lock {
   io.make_private_folders(@folder)
-  io.lock("{@folder}/patrol.lock", 0s)
+  io.lock(@patrol_lock_file(), 2s)
 }
 
 // A damaged ledger is a failure, since starting afresh would forget the failed sign-ins.
@@ -48,6 +51,37 @@ pub fn Ledger.read(self) -> Saved {
   }
 
   json.decode_saved<Saved>(contents)
+}
+
+// Reads the ledger, without the loans of a patrol that's no longer running.
+pub fn Ledger.survey(self) -> Saved {
+  claim Ledger.save never called
+
+  // A user is only shown on loan if a patrol has the lock, and nothing else is left out.
+  claim if succeeds {
+    last Ledger.read returned was
+      and identical(result.histories, was.histories)
+      and every user: Text {
+        shown = result.pool.account(user)
+        known = was.pool.account(user)
+        shown.failed_sign_ins == known.failed_sign_ins
+          and shown.spoiled == known.spoiled
+          and identical(shown.debt, known.debt)
+          and shown.holder
+            == if io.lock failed io.Error { reason: :busy, .. } { known.holder } else { none }
+      }
+  }
+
+  saved = @read()
+  if not saved.pool.has_loans() { return saved }
+  _lock = io.lock(@patrol_lock_file(), 0s, shared: true) catch io.Error { reason: :busy, .. } {
+    return saved
+  }
+
+  // The patrol may have finished its walks since the first read.
+  var left = @read()
+  left.pool.end_loans()
+  left
 }
 
 fn Ledger.save(self, saved: Saved) {
@@ -169,13 +203,7 @@ pub fn Ledger.borrow_for_cleanup(self, user: Str) -> (Loan, Debt)? {
 }
 
 // Ends the loans of a patrol that was killed. Their debts and failed sign-ins stay.
-pub fn Ledger.end_abandoned_loans(self) {
-  @change(
-    saved => for user in saved.pool.accounts.keys() {
-      saved.pool.edit_account(user, account => account.give_back())
-    }
-  )
-}
+pub fn Ledger.end_abandoned_loans(self) { @change(saved => saved.pool.end_loans()) }
 
 pub fn Ledger.give_back(self, take loan: Loan) {
   claim if succeeds {

@@ -15,6 +15,7 @@ import ./accounts { Account }
 import ./config { Config }
 import ./ledger { Ledger }
 import ./mistakes
+import ./pool { Pool }
 import ./report
 import ./results { History }
 import ./rounds
@@ -66,7 +67,8 @@ claim before Ledger.save(_, now) inside Ledger.change_now {
     })
 }
 
-claim never uses Account.give_back except [Ledger.give_back, Ledger.end_abandoned_loans]
+claim never uses Account.give_back except [Ledger.give_back, Pool.end_loans]
+claim never uses Pool.end_loans except [Ledger.end_abandoned_loans, Ledger.survey]
 claim never uses Ledger.end_abandoned_loans except [rounds.recover]
 
 // No save sets a user aside or takes one back, except for a refusal or at the operator's word.
@@ -171,7 +173,7 @@ fn on_duty<E>(patrol: Patrol, work: fn(Patrol) fails E) {
 fn print_report(plan: Config, book: Ledger) -> u8 {
   // The exit code is the verdict on the ledger as it was just read.
   claim if succeeds {
-    last Ledger.read returned saved
+    last Ledger.survey returned saved
       and last Clock.now returned now
       and result == match report.health(plan, saved, now) {
         :well => 0
@@ -180,7 +182,7 @@ fn print_report(plan: Config, book: Ledger) -> u8 {
       }
   }
 
-  saved = book.read()
+  saved = book.survey()
   now = Clock.now()
   io.write_stdout(report.text(plan, saved, now))
   report.health(plan, saved, now).exit_code

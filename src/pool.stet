@@ -30,6 +30,25 @@ pub fn Pool.edit_account<R: Owned, E>(
   change(edit @accounts.get_or_insert(user, Account.new()))
 }
 
+pub fn Pool.has_loans(self) -> Bool {
+  claim result == any _, account in @accounts { account.holder is not none }
+
+  @accounts.any((_, account) => account.holder is not none)
+}
+
+pub fn Pool.end_loans(edit self) {
+  claim every user: Text {
+    was = (old self).account(user)
+    now = @account(user)
+    now.holder is none
+      and now.failed_sign_ins == was.failed_sign_ins
+      and now.spoiled == was.spoiled
+      and identical(now.debt, was.debt)
+  }
+
+  for _, edit account in @accounts { account.give_back() }
+}
+
 // Users normally take turns. For a second opinion, the best is the one who signed in most lately.
 pub type Preference = longest_rested | most_trusted
 

@@ -1,4 +1,5 @@
 // These tests run the real main against the fake bank, and read its report.
+import sim
 import server/scenarios {
   CommandResult, Peers, checkpoint, count_writes_containing, move_clock, power_loss, run_command,
   becomes_true, start_command, wait, write_file,
@@ -111,6 +112,18 @@ test "wherever a patrol is killed, all is only well if its user is clean and can
       Peers.troubles = []
       expect run_command("once bank").exit_code == 0
     }
+  })
+}
+
+test "a report doesn't keep a patrol from starting" {
+  set_time_limit(120s)
+  with_config(language_only(1), () => {
+    write_file("bank/state/ledger.json", `{"pool":{"accounts":{"ann":{"holder":"language"}}}}`)
+    simulate(only: [], () => {
+      sim.set_max_delay(100ms)
+      commands = [start_command("report bank"), start_command("once bank")]
+      expect commands[0].wait_for_exit(5m) == 4 and commands[1].wait_for_exit(5m) == 0
+    })
   })
 }
 

@@ -191,7 +191,7 @@ fn announce(journey: Str, news: Str) {
 
 // Finishes what the last patrol left undone.
 fn recover(patrol: Patrol) {
-  if patrol.book.read().pool.accounts.any((_, account) => account.holder is not none) {
+  if patrol.book.read().pool.has_loans() {
     // It was killed, so the site may still act on its last requests.
     if tasks.sleep(patrol.site.settle) is not :woke { return }
     patrol.book.end_abandoned_loans()
