@@ -39,6 +39,7 @@ test "a config that can't be read is refused" {
 // Each is a text in the example, what replaces it, and part of the message.
 const unsafe_edits: List<(Text, Text, Text)> = [
   (`"bob"`, `"Ann"`, "two users are named Ann"),
+  (`"name": "bob"`, `"name": "émile"}, {"name": "Émile"`, "two users are named Émile"),
   (`"balance"`, `"language"`, "two journeys are named language"),
   (`"name": "bob"`, `"name": "bob", "values": {"user": "ann"}`, "a value can't be named user"),
   (`"capture": { "id"`, `"capture": { "user"`, "a value can't be named user"),

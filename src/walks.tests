@@ -1,4 +1,5 @@
 // These tests run the real main against the fake bank, one round at a time.
+import json
 import server/scenarios {
   Behavior, Peers, becomes_true, checkpoint, consistently, run_command, set_peer_behavior,
   start_command, wait, write_file,
@@ -116,6 +117,28 @@ test "sign-ins that aren't seen to succeed stop one short of the lockout count" 
     for _ in 0..2 { expect once().contains(`at "send the password"`) }
     expect once().contains("language: NO USER")
     expect Peers.attempts_by("ann") == 2
+  })
+}
+
+// Makes these the users who suit the journey.
+fn set_users(names: [Text]) {
+  users = names.map(name => "\{\"name\": \"{name}\", \"tags\": [\"chosen\"]\}").join(", ")
+  ann = `{ "name": "ann", "tags": ["chosen"] }`
+  write_file("bank/patrol.json", replace_first(language_only(1), ann, users))
+  passwords = Map.of(names + ["bob", "cy"], name => (copy name, "{name}-secret"))
+  write_file("bank/passwords.json", json.encode(passwords))
+}
+
+test "a user's failed sign-ins aren't forgotten when its name is spelled another way" {
+  with_config(language_only(1), () => {
+    Peers.troubles = [Trouble { call: "POST /login", status: 400, is_ignored: true }]
+    for _ in 0..2 { _ = once() }
+    set_users(["Ann"])
+    refused = run_command("once bank")
+    expect refused.exit_code == 2 and refused.stderr.contains("the state knows Ann as ann")
+
+    expect run_command("restore bank ann").exit_code == 0
+    expect once().contains("SITE FAILURE as Ann")
   })
 }
 
