@@ -142,6 +142,30 @@ test "a user's failed sign-ins aren't forgotten when its name is spelled another
   })
 }
 
+table Spelling | text: Str {
+  lower        | "zoé"
+  upper        | "ZOÉ"
+  padded       | "zoé "
+  decomposed   | "zoe\u{301}"
+}
+
+type Spellings = List<Spelling> where 1 <= it.size <= 2
+type Edits = List<Spellings> where it.size <= 4
+
+test "however a user is spelled from run to run, it's never locked out" (edits: Edits) {
+  set_time_limit(120s)
+  with_config(language_only(1), () => {
+    Peers.troubles = [Trouble { call: "POST /login", status: 400, is_ignored: true }]
+    since = checkpoint()
+    for spellings in edits {
+      set_users(spellings.map(spelling => copy spelling.text))
+      for _ in 0..2 { _ = once() }
+    }
+
+    expect since.outgoing_calls("POST").size <= 2
+  })
+}
+
 test "the password isn't sent if the ledger loses its last attempt during a walk" {
   with_config(language_only(1), () => {
     Peers.troubles = [Trouble { call: "GET /login", delay: 5s }]
