@@ -58,7 +58,9 @@
   further ahead than that, as after the clock is put back.
 - A broken step is described in the script's words, and never with a value from the site.
   Remembered values are saved in the state, which only its owner can read.
-- The state knows a user by its exact name, and keeps its count if it leaves the config.
+- The state knows a user by its exact name, and keeps its count if it leaves the config. The patrol
+  won't start if it has a count, a change or a refusal under another spelling of a user's name, which
+  differs only in case, in space at either end or in how an accent is typed.
 - A user who is on loan can't be restored. A killed patrol's loans last until the next one starts,
   though the report leaves them out.
 - If the state can't be saved, or the output is lost, the patrol starts no more walks and exits.

@@ -166,6 +166,9 @@ fn on_duty<E>(patrol: Patrol, work: fn(Patrol) fails E) {
     fail refusal("another patrol is using this folder")
   }
 
+  reasons = mistakes.find_respelled(patrol.plan, patrol.book.read().pool)
+  if not reasons.is_empty() { fail Refusal { reasons } }
+
   (_, received) = sockets.until_signal([:int, :term, :hup], forever, () => work(patrol))
   if received is some(signal) { Signals.exit_with_signal(signal) }
 }

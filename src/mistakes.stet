@@ -1,6 +1,8 @@
 // Finds the mistakes in a config that would lock a user out, leave a change behind or stop a script
 // for want of a value. The patrol doesn't start while there are any.
+import unicode
 import ./config { Config, User }
+import ./pool { Pool }
 import ./scripts { Cleanup, Journey, SignIn, Step }
 import ./templates
 
@@ -17,6 +19,23 @@ pub fn find(plan: Config) -> List<Text> {
   review.found.keys()
 }
 
+// Finds the users whose failed sign-ins, change or refusal the state has under another spelling.
+pub fn find_respelled(plan: Config, known: Pool) -> List<Text> {
+  listed = Map.of(plan.users, user => (unicode.name_key(user.name), copy user.name))
+  var found = List<Text>()
+  for name, account in known.accounts {
+    if account.failed_sign_ins == 0 and account.debt is none and account.spoiled is none {
+      continue
+    }
+
+    if listed.get(unicode.name_key(name)) is some(spelling) and spelling != name {
+      found.push("the state knows {spelling} as {name}, so spell it that way, or restore {name}")
+    }
+  }
+
+  found
+}
+
 fn Review.demand(edit self, holds: Bool, mistake: Str) {
   if not holds { @found.add(mistake) }
 }
@@ -25,7 +44,7 @@ fn Review.demand(edit self, holds: Bool, mistake: Str) {
 fn Review.distinct(edit self, kind: Str, names: [Text]) {
   var seen = Set<Text>()
   for name in names {
-    @demand(seen.add(name.trim().lower_ascii()), "two {kind} are named {name}")
+    @demand(seen.add(unicode.name_key(name)), "two {kind} are named {name}")
   }
 }
 
