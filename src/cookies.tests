@@ -32,3 +32,8 @@ test "no header makes the jar panic" (header: Text, path: Text) {
   jar.store(header, path, noon)
   _ = jar.header(path, noon)
 }
+
+test "a cookie is deleted by a date that a browser would read" {
+  date = each("Thu, 01-Jan-70 00:00:01 GMT", "Thu, 01 Jan 1970 00:00:00 UTC")
+  expect jar_with(["a=1", "a=deleted; expires={date}"]).header("/bank", noon) is none
+}
