@@ -37,3 +37,20 @@ test "a cookie is deleted by a date that a browser would read" {
   date = each("Thu, 01-Jan-70 00:00:01 GMT", "Thu, 01 Jan 1970 00:00:00 UTC")
   expect jar_with(["a=1", "a=deleted; expires={date}"]).header("/bank", noon) is none
 }
+
+type Seconds = Int where 0 <= it <= 3_000_000_000  // This ends before two-digit years wrap.
+
+test "a cookie expires at its date, however that's written" (seconds: Seconds) {
+  end = Moment.from_seconds(seconds)
+  standard = time.format_http(end)
+  [weekday, day, month, year, clock, _] = standard.words().list() else panic("it has six parts")
+  date = each(
+    standard,
+    "{weekday} {day}-{month}-{year} {clock} GMT",
+    "{weekday} {day}-{month}-{year.last_bytes(2)} {clock} GMT",
+    "{day.trim_prefix("0")} {month.upper_ascii()} {year} {clock} +0000",
+    "{weekday.trim_suffix(",")} {month} {day} {clock} UTC {year}",
+  )
+  jar = jar_with(["a=1; Expires={date}"])
+  expect jar.header("/bank", end - 1s) == "a=1" and jar.header("/bank", end) is none
+}
