@@ -49,11 +49,46 @@ fn parse(header: Str, request_path: Str, now: Moment) -> Cookie? {
     setting = given.trim()
     match key.trim().lower_ascii() {
       "path" if setting.starts_with("/") => path = setting
-      "expires" => by_date = time.parse_http(setting, now)
+      "expires" => by_date = parse_date(setting)
       "max-age" => by_age = setting.to_int().map(seconds => now + Duration.from_seconds(seconds))
       else => {}
     }
   }
 
   Cookie { name: name.trim(), value: value.trim(), path, expires: by_age else by_date }
+}
+
+const date_separators = ascii_set(" \t,-/")
+
+// Like a browser (RFC 6265, 5.1.1), this picks out the parts, and ignores the time zone.
+fn parse_date(text: Str) -> Moment? {
+  var clock: time.TimeOfDay? = none, month: Int? = none, numbers = List<Int>()
+  for word in text.split_in(date_separators) {
+    if word.to_int() is some(number) { numbers.push(number) }
+    clock = clock else parse_clock(word)
+    month = month else month_number(word)
+  }
+
+  [day, written_year, ..] = numbers else return none
+  year = match written_year {
+    0..=69 => written_year + 2000
+    70..=99 => written_year + 1900
+    else => written_year
+  }
+
+  date = try time.Date.of(year, try month, day)
+  date.start_of_day() + Duration.from_ms((try clock).ms_since_midnight())
+}
+
+fn parse_clock(word: Str) -> time.TimeOfDay? {
+  [some(hour), some(minute), some(second)] =
+    word.split(':').map(part => part.to_int()) else return none
+  time.TimeOfDay.of(hour, minute, second)
+}
+
+fn month_number(word: Str) -> Int? {
+  at = try time.month_names.find_where(
+    name => name.first_bytes(3).equals_no_case_ascii(word.first_bytes(3))
+  )
+  at + 1
 }

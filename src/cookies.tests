@@ -30,6 +30,7 @@ test "any age is understood" (seconds: Int) {
 test "no header makes the jar panic" (header: Text, path: Text) {
   var jar = Jar.new()
   jar.store(header, path, noon)
+  jar.store("a=1; Expires={header}", path, noon)
   _ = jar.header(path, noon)
 }
 
