@@ -121,9 +121,9 @@ are at the top of src/main.stet.
 **Cleanups**
 - Proved: a journey's step that's marked as a change only runs after its cleanup was saved for that
   user. Whether the journey then passes, breaks or times out, the cleanup starts from the saved
-  values, free of the journey's timeout, unless the ledger fails. No save forgets it until its
-  `confirm` steps have passed, or the operator says `--cleaned`.
-- Only tested: which values are remembered, running the `undo` steps, that changes are really undone,
+  values, free of the journey's timeout, unless the ledger fails. A cleanup that fails keeps those
+  values. No save forgets it until its `confirm` steps have passed, or the operator says `--cleaned`.
+- Only tested: which values are remembered and how they're read, running the `undo` steps, that changes are really undone,
   and that a cleanup is retried after a failure or a kill.
 
 **Blame**

@@ -195,6 +195,9 @@ fn Session.send(edit self, step: Step, address: Str, method: Str, body: web.Body
     caller.site == (old self).site.address and caller.network is none and request.max_redirects == 0
   }
 
+  // The client is never told that it may send a lost request again.
+  claim before web.Client.send(_, _, request) { request.effect is :once }
+
   claim never uses network except [web.Client.send]
   claim if fails Break(broke) { is_site_break(broke, step) }
 

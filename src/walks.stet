@@ -44,12 +44,25 @@ pub fn Patrol.walk(self, journey: Journey, take loan: Loan) -> Break? {
   @in_session(loan, (session, held) => @follow(edit session, journey, held))
 }
 
+spec fn is_same_change(debt: Debt, other: Debt) -> Bool {
+  debt.journey == other.journey and identical(debt.remembered, other.remembered)
+}
+
 // Tries a cleanup again, in a new session. Returns whether it was confirmed.
 pub fn Patrol.retry_cleanup(self, take loan: Loan, debt: Debt) -> Bool {
   // Here a user is only set aside if the site turns it away as it signs in.
   claim before Ledger.set_aside(_, user, _) {
     user == old loan.user
       and any Patrol.sign_in failed problem { problem is Break(refusal) and refusal.is_spoiled }
+  }
+
+  // It's the saved change that's undone, or kept for another try.
+  claim before Patrol.clean_up(_, _, _, undone, held) {
+    held.user == old loan.user and identical(undone, debt)
+  }
+
+  claim before Ledger.owe(_, held, kept) {
+    held.user == old loan.user and is_same_change(kept, debt)
   }
 
   @in_session(loan, (session, held) => {
@@ -219,6 +232,9 @@ fn Patrol.clean_up(
       and last Session.run_all(_, steps) returned _
       and identical(steps, cleanup.confirm)
   }
+
+  // A failed cleanup keeps what the next one needs.
+  claim before Ledger.owe(_, held, kept) { held.user == loan.user and is_same_change(kept, debt) }
 
   // Undoing starts from the values as they were before the change.
   claim before undo(undoer, steps) {
