@@ -13,10 +13,28 @@
   second user. If that one is turned away at the same step for the same reason, it's a site failure
   and neither is set aside. Otherwise the first is spoiled. So two users whose passwords expire
   together can look like a site failure. With no second user, the patrol guesses, as README.md says.
+- **Should one journey's refusals count as evidence for another?** They don't, as the guess was
+  specified. So journeys that share users can use up each other's second opinions. If the site
+  refuses everyone, three journeys on two users (`lockout_count` 3) set both aside as spoiled. With
+  two on two and a count of 2, no site failure is reported at all, and the exit code is 4. The other
+  way is to blame the site when another user's latest sign-in was refused alike.
 - **Should a retried cleanup get that guess too?** The patrol keeps it for walks. So a user who is
   turned away while signing in for a retried cleanup is spoiled, even during a known outage.
 - **Should an `http://` site be refused?** The patrol allows one, as the toy bank needs, and then
-  sends passwords unencrypted.
+  sends passwords unencrypted. It could allow that only for a loopback address.
+- **Should the config's checks ask more of a `confirm`?** The patrol believes any that passes. So a
+  change is taken for undone if `contains` finds "en" inside "Preferences", if a lost session lands
+  on a sign-in page with a field of the same name, or if a later form has such a field. It could
+  refuse a bare placeholder, a redirect and a name that two forms share, and some good scripts too.
+- **Should a script be able to test a wrong password?** A step is only refused as a sign-in if it
+  sends `{{user}}` to `submit`'s exact path. One that spells out a user's name, or the path in
+  another way, isn't counted and can lock that user out. Refusing every body sent there would rule
+  out a site with one endpoint.
+- **Should a blank value in a path break its step?** It's sent, so `DELETE /payees/{{id}}` can become
+  `DELETE /payees/`.
+- **Does the site need more of a browser than this?** Forms are sent as UTF-8, with LF for a text
+  area's line breaks. A step breaks if its page is over 16 MiB, or comes over https with neither a
+  length nor a clean close, since that one may be cut short.
 
 ## Rules that must always hold
 1. The patrol never locks a test user out. It stops one attempt short of the lockout count, and a
@@ -59,8 +77,8 @@
 - A broken step is described in the script's words, and never with a value from the site.
   Remembered values are saved in the state, which only its owner can read.
 - The state knows a user by its exact name, and keeps its count if it leaves the config. The patrol
-  won't start if it has a count, a change or a refusal under another spelling of a user's name, which
-  differs only in case, in space at either end or in how an accent is typed.
+  won't start if it has a count, a change or a refusal under another spelling of a user's name,
+  which differs only in case, in space at either end or in how an accent is typed.
 - A user who is on loan can't be restored. A killed patrol's loans last until the next one starts,
   though the report leaves them out.
 - If the state can't be saved, or the output is lost, the patrol starts no more walks and exits.

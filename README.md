@@ -57,7 +57,8 @@ can be wrong both ways:
   recovered. That lasts until the journey passes, with that user mended or with another. The user's
   failed sign-ins count as usual.
 - A good user is set aside if the site starts to turn everyone away, or does so in a new way, when
-  the journey has only that user left. So give each journey at least two.
+  the journey has only that user left. So give each journey at least two. Journeys that share users
+  use up each other's attempts, so they need more.
 
 ## patrol.json
 [example/patrol.json](example/patrol.json) is a whole one.
@@ -77,6 +78,8 @@ can be wrong both ways:
 A journey that changes something needs a `cleanup`. There, `remember` names captured values to save
 before the first change, the `undo` steps put things back, and the `confirm` steps read them again.
 A cleanup can use the remembered values, the user's, sign_in's and those that it captures itself.
+**The patrol believes your checks.** Have `confirm` look for the whole value, and for something that
+only the signed-in page has. Have `sign_in` look for something that a refusal can't have.
 
 | A step's key | Meaning |
 |-|-|
@@ -109,7 +112,9 @@ are at the top of src/main.stet.
 - Proved of a model: counting in that way never lets a site reach its lockout count, whichever
   sign-ins are refused, lost or unanswered, if it takes them in order and a success clears its count.
 - Only tested: that waiting for `settle` keeps them in order, that `{{user}}` is the user who was
-  counted, and that a config is refused if another step looks like a sign-in.
+  counted, that two spellings of a name aren't counted apart, and that a config is refused if
+  another step sends `{{user}}` to `submit`'s path. A sign-in that a script makes in any other way
+  isn't counted.
 
 **Loans**
 - Proved: a journey's loan is of the user that the pool chose, who suits it, was free, had no cleanup
