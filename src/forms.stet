@@ -48,7 +48,7 @@ fn value_of(entries: [Entry]) -> Value {
 fn read_control(tag: html.Tag, edit tokens: html.Tokenizer) -> List<Entry>? {
   match tag.name {
     "input" => input_entries(tag)
-    "select" => selected_options(tag, edit tokens).map(value => Entry { kind: :plain, value })
+    "select" => (try selected_options(tag, edit tokens)).map(value => Entry { kind: :plain, value })
     "textarea" => some([Entry { kind: :plain, value: textarea_value(edit tokens) }])
     else => none
   }
@@ -70,8 +70,8 @@ fn input_entries(input: html.Tag) -> List<Entry> {
 
 data Choice { value: Text?, label: Text = "", is_selected: Bool }
 
-// Reads up to the end of a select element.
-fn selected_options(select: html.Tag, edit tokens: html.Tokenizer) -> List<Text> {
+// Reads up to the end of a select element. Returns none if it has no options, as on a broken page.
+fn selected_options(select: html.Tag, edit tokens: html.Tokenizer) -> List<Text>? {
   var choices = List<Choice>()
   while tokens.next() is some(token) {
     match token {
@@ -84,6 +84,8 @@ fn selected_options(select: html.Tag, edit tokens: html.Tokenizer) -> List<Text>
       else => {}
     }
   }
+
+  if choices.is_empty() { return none }
 
   // A menu has just one choice, which is its first option if none is selected.
   selected = choices.filter(choice => choice.is_selected)
@@ -109,6 +111,7 @@ fn textarea_value(edit tokens: html.Tokenizer) -> Text {
 expect field_value(`<input type=hidden name=csrf value="a&amp;b">`, "csrf") == :text("a&b")
 expect field_value(`<input name=nickname>`, "nickname") == :text("")
 expect field_value(`<a name=csrf><!-- <input name=csrf value=old> -->`, "csrf") is none
+expect field_value(`<select name=a></select>`, "a") is none
 expect field_value(`<input type=checkbox name=alerts>`, "alerts") == :unchecked
 expect field_value(`<input type=CHECKBOX name=alerts checked>`, "alerts") == :text("on")
 
