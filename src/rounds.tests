@@ -1,4 +1,5 @@
 // These tests run the real main against the fake bank, and look at who gets the blame.
+import json
 import sim
 import server/scenarios {
   CommandResult, HostProcess, Peers, becomes_true, check_concurrent, power_loss, run_command,
@@ -96,13 +97,38 @@ test "a lone user is given the benefit of the doubt each time, but no extra atte
   })
 }
 
-test "another journey's failure doesn't excuse a lone user" {
+test "another journey's users count as a second opinion, after a restart too" {
   with_config(language_only(2), () => {
     Peers.troubles = [Trouble { call: "POST /login", status: 401 }]
     expect once() == ["language: SITE FAILURE as both ann and bob, {wrong_password}"]
 
     write_file("bank/patrol.json", bank.example())
-    expect once().has("balance: SPOILED USER cy, {wrong_password}")
+    expect once().has("balance: SITE FAILURE as cy, {wrong_password}")
+  })
+}
+
+// Writes a config in which every user suits every journey.
+fn share_users(journey_count: Int, user_count: Int, lockout_count: Int) {
+  names = List.filled_by(user_count, number => "user{number}")
+  users = names.map(name => `{"name": "NAME"}`.replace("NAME", name))
+  journeys = List.filled_by(journey_count, number => {
+    `{"name": "NAME", "every": "1m"}`.replace("NAME", "journey{number}")
+  })
+
+  var config = json.decode<json.Tree>(with_lockout_count(bank.example(), lockout_count))
+  _ = config.put("users", json.decode<json.Tree>("[{users.join(",")}]"))
+  _ = config.put("journeys", json.decode<json.Tree>("[{journeys.join(",")}]"))
+  write_file("bank/patrol.json", config.json())
+  write_file("bank/passwords.json", json.encode(Map.of(names, name => (copy name, "secret"))))
+}
+
+test "an outage isn't blamed on users that journeys share" {
+  (journey_count, user_count, lockout_count) = each((2, 2, 2), (3, 2, 3), (10, 5, 3))
+  with_config(bank.example(), () => {
+    share_users(journey_count, user_count, lockout_count)
+    Peers.troubles = [Trouble { call: "POST /login", status: 401, is_ignored: true }]
+    run = run_command("once bank")
+    expect run.exit_code == 1 and not run.stdout.contains("SPOILED")
   })
 }
 
