@@ -2,8 +2,8 @@
 import json
 import sim
 import server/scenarios {
-  CommandResult, HostProcess, Peers, becomes_true, check_concurrent, power_loss, run_command,
-  set_disk_fault, set_peer, start_command, wait, write_file,
+  CommandResult, HostProcess, Peers, becomes_true, check_concurrent, checkpoint, power_loss,
+  run_command, set_disk_fault, set_peer, start_command, wait, write_file,
 }
 import ./bank { Bank, Trouble, language_only, replace_first, with_config }
 
@@ -122,13 +122,69 @@ fn share_users(journey_count: Int, user_count: Int, lockout_count: Int) {
   write_file("bank/passwords.json", json.encode(Map.of(names, name => (copy name, "secret"))))
 }
 
+fn expect_outage_blamed_on_site() {
+  Peers.troubles = [Trouble { call: "POST /login", status: 401, is_ignored: true }]
+  run = run_command("once bank")
+  expect run.exit_code == 1 and not run.stdout.contains("SPOILED")
+}
+
 test "an outage isn't blamed on users that journeys share" {
   (journey_count, user_count, lockout_count) = each((2, 2, 2), (3, 2, 3), (10, 5, 3))
   with_config(bank.example(), () => {
     share_users(journey_count, user_count, lockout_count)
+    expect_outage_blamed_on_site()
+  })
+}
+
+test "however journeys share users, an outage spoils nobody and locks nobody out" {
+  set_time_limit(120s)
+  (journey_count, user_count, lockout_count) = (each(1..=5), each(2..=4), each(2..=4))
+  with_config(bank.example(), () => {
+    share_users(journey_count, user_count, lockout_count)
+    since = checkpoint()
+    for _ in 0..2 { expect_outage_blamed_on_site() }
+    for number in 0..user_count {
+      sent = since.outgoing_calls("POST").count(call => call.body.contains("user=user{number}&"))
+      expect sent < lockout_count
+    }
+  })
+}
+
+test "journeys that share users find an outage in any order" {
+  set_time_limit(120s)
+  with_config(bank.example(), () => {
+    share_users(journey_count: 3, user_count: 2, lockout_count: 2)
+    simulate(only: [], () => {
+      sim.set_max_delay(100ms)
+      expect_outage_blamed_on_site()
+    })
+  })
+}
+
+test "a user who is turned away from a retried cleanup counts as a second opinion" {
+  with_config(language_only(2), () => {
+    Peers.troubles = [Trouble { call: "POST /preferences language=en", is_ignored: true }]
+    _ = once()
     Peers.troubles = [Trouble { call: "POST /login", status: 401, is_ignored: true }]
-    run = run_command("once bank")
-    expect run.exit_code == 1 and not run.stdout.contains("SPOILED")
+    expect once().has("language: SITE FAILURE as bob, {wrong_password}")
+  })
+}
+
+test "a refusal after signing in isn't taken for one in signing in, though its step has that name" {
+  config = bank.example()
+    .replace(`"open preferences"`, `"send the password"`)
+    .replace(`"already in Welsh"`, `"wrong password": { "status": 401 }, "already in Welsh"`)
+    .replace(`"needs": ["online"]`, `"needs": ["chosen"]`)
+  with_config(replace_first(config, `["online"`, `["chosen"`), () => {
+    // ann signs in, then cy is turned away, and then ann is.
+    Peers.troubles = [
+      Trouble { call: "POST /login user=cy", status: 401, delay: 2s, is_ignored: true },
+      Trouble { call: "GET /preferences", status: 401, delay: 4s },
+    ]
+    expect once() == [
+      "balance: SPOILED USER cy, {wrong_password}",
+      "language: SPOILED USER ann, {wrong_password}",
+    ]
   })
 }
 
@@ -147,11 +203,24 @@ fn config_for_weather(user_count: Int, lockout_count: Int) -> Text {
     .replace(`"already in Welsh"`, `"wrong password": { "status": 401 }, "already in Welsh"`)
 }
 
-// What a round has to say, from how many users are fit and what the unresolved failure is.
-fn expected_blame(weather: Weather, fit_users: Int, unresolved: Str?) -> Str {
-  if fit_users == 0 { return "NO USER" }
+// The users who were turned away in signing in, and how, since anyone last signed in.
+data Witnesses { refused: Set<(Text, Weather)> = Set() }
+
+fn Witnesses.watch(edit self, user: Str, weather: Weather) {
+  if weather.call != "POST /login" {
+    @refused = Set()
+  } else if weather.is_refusal {
+    @refused.add((copy user, weather))
+  }
+}
+
+// What a round has to say, from who is fit, the journey's unresolved failure and the witnesses.
+fn expected_blame(weather: Weather, fit: [Str], unresolved: Str?, witnesses: Witnesses) -> Str {
+  if fit.is_empty() { return "NO USER" }
   if weather.broke is none { return "passed" }
-  is_known_outage = fit_users > 1 or unresolved == weather.broke
+  is_known_outage = fit.size > 1
+    or unresolved == weather.broke
+    or witnesses.refused.any(((user, met)) => user != fit[0] and met == weather)
   if weather.is_refusal and not is_known_outage { "SPOILED USER" } else { "SITE FAILURE" }
 }
 
@@ -167,11 +236,12 @@ test "a user is only blamed if nothing shows that the site is at fault" (
   with_config(config_for_weather(user_count, attempts + 1), () => {
     users = ["ann", "bob", "cy"].first_items(user_count)
     var unresolved: Text? = none, spoiled = Set<Text>(), failures = Map<Text, Int>()
+    var witnesses = Witnesses {}
     for (weather, rounds) in spells {
       Peers.troubles = [Trouble { call: weather.call, status: weather.status }]
       for _ in 0..rounds {
         fit = users.filter(user => not spoiled.has(user) and (failures.get(user) else 0) < attempts)
-        blame = expected_blame(weather, fit.size, unresolved)
+        blame = expected_blame(weather, fit, unresolved, witnesses)
         Peers.sign_ins = []
         output = run_command("once bank").stdout
         lines = news(output)
@@ -185,11 +255,46 @@ test "a user is only blamed if nothing shows that the site is at fault" (
 
         // Whoever got the blame, nobody reaches the lockout count.
         for user in Peers.sign_ins {
+          witnesses.watch(user, weather)
           if weather.call == "POST /login" { failures.increment(user) } else { failures[user] = 0 }
         }
 
         expect failures.all((_, count) => count <= attempts)
       }
+    }
+  })
+}
+
+type Walker = ann | bob | cy
+type Turns = List<(Walker, Weather)> where it.size <= 8
+
+// Each user has a journey to itself, so there's never a second to try. It's restored for each turn.
+test "a lone user is only blamed if no other journey shows that the site is at fault" (
+  turns: Turns,
+) {
+  set_time_limit(120s)
+  config = config_for_weather(1, 3)
+  with_config(config, () => {
+    var unresolved = Map<Text, Text?>(), witnesses = Witnesses {}
+    for (walker, weather) in turns {
+      user = walker.name
+      own = config
+        .replace(`"chosen"`, `"online"`)
+        .replace("\"{user}\", \"tags\": [", "\"{user}\", \"tags\": [\"own\", ")
+        .replace(`"needs": ["online"]`, `"needs": ["own"]`)
+        .replace(`"name": "language"`, "\"name\": \"{user}'s\"")
+      write_file("bank/patrol.json", own)
+      expect run_command("restore bank {user}").exit_code == 0
+
+      Peers.troubles = [Trouble { call: weather.call, status: weather.status }]
+      edit failure = unresolved.get_or_insert(user, none)
+      blame = expected_blame(weather, [user], failure, witnesses)
+      output = run_command("once bank").stdout
+      expect news(output)[0].starts_with("{user}'s: {blame}")
+      expect output.contains("  {user}: SPOILED") == (blame == "SPOILED USER")
+
+      if blame != "SPOILED USER" { failure = weather.broke }
+      witnesses.watch(user, weather)
     }
   })
 }
