@@ -13,11 +13,6 @@
   second user. If that one is turned away at the same step for the same reason, it's a site failure
   and neither is set aside. Otherwise the first is spoiled. So two users whose passwords expire
   together can look like a site failure. With no second user, the patrol guesses, as README.md says.
-- **Should one journey's refusals count as evidence for another?** They don't, as the guess was
-  specified. So journeys that share users can use up each other's second opinions. If the site
-  refuses everyone, three journeys on two users (`lockout_count` 3) set both aside as spoiled. With
-  two on two and a count of 2, no site failure is reported at all, and the exit code is 4. The other
-  way is to blame the site when another user's latest sign-in was refused alike.
 - **Should a retried cleanup get that guess too?** The patrol keeps it for walks. So a user who is
   turned away while signing in for a retried cleanup is spoiled, even during a known outage.
 - **Should an `http://` site be refused?** The patrol allows one, as the toy bank needs, and then
@@ -43,7 +38,8 @@
 3. A test user isn't used again until the site has shown that its changes are undone.
 4. A journey's changes are undone even if it breaks, times out or the patrol is killed.
 5. The report names the first step that broke, and doesn't blame the site for a spoiled user, or a
-   user for a broken site, as far as a second user or the journey's unresolved failure can tell.
+   user for a broken site, as far as a second user, another journey's refusal in signing in or the
+   journey's unresolved failure can tell.
 6. Passwords and session cookies go to the site and nowhere else. An https site whose certificate
    isn't trusted is sent nothing.
 7. Once a journey has had a site failure, the report says that the site is failing until that journey
@@ -70,6 +66,7 @@
 - A 307 or 308 in answer to a write breaks the step, and so does a redirect to another origin.
 - In state that doesn't say whether a site failure was resolved, it's resolved only if the journey's
   latest result is a pass.
+- State that an older patrol saved has no refusals to count as another journey's second opinion.
 - A journey that has left the config isn't reported. Its unresolved failure counts again if it comes
   back under the same name.
 - A result is overdue after twice the sum of `every`, `timeout` and `settle`. So is one that's dated

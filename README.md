@@ -50,15 +50,20 @@ hand usually does), and then `restore` it. Add `--cleaned` if you've also undone
 When a user is turned away, the patrol tries a second. If that one is turned away at the same step
 for the same reason, it's a site failure, and neither is set aside.
 
-With no second user to try, the patrol **guesses**. It's a site failure if the journey has an
-unresolved failure at the same step for the same reason, and otherwise the user is spoiled. The guess
-can be wrong both ways:
+With no second user to try, the patrol **guesses**. The user is spoiled, unless one of these makes it
+a site failure:
+- The journey has an unresolved failure at the same step for the same reason.
+- The refusal was in signing in, another user was turned away at that step for that reason, in any
+  journey or retried cleanup, and nobody has signed in since. A restart or a `restore` doesn't
+  change that.
+
+Failed sign-ins count as usual, whoever gets the blame. The guess can be wrong both ways:
 - A user who really is spoiled in that way keeps the site reported as failing, even after it has
-  recovered. That lasts until the journey passes, with that user mended or with another. The user's
-  failed sign-ins count as usual.
-- A good user is set aside if the site starts to turn everyone away, or does so in a new way, when
-  the journey has only that user left. So give each journey at least two. Journeys that share users
-  use up each other's attempts, so they need more.
+  recovered. That lasts until the journey passes, with that user mended or with another. So two
+  users whose passwords expire together can look like an outage.
+- A good user is set aside if it's the first that an outage turns away, and its journey has no other
+  left. It stays so when others follow. So give each journey at least two. Only refusals in signing
+  in are shared between journeys, and only within one FOLDER.
 
 ## patrol.json
 [example/patrol.json](example/patrol.json) is a whole one.
@@ -137,6 +142,8 @@ are at the top of src/main.stet.
 - Proved: a user is only turned away by a page that matches a `spoiled_if` check, and a round is
   weighed as "Who gets the blame" says. No user is blamed for a refusal that another got in the same
   round. Unless the patrol is stopped or fails, each walk is accounted for in a result.
+- Proved: a refusal in signing in is saved as a second opinion, unless the ledger fails. A sign-in
+  that works clears those, and nothing else changes them.
 - Proved: a user is set aside for its own "spoiled user" result, or for being turned away as it signs
   in for a retried cleanup, and for nothing else.
 - Only tested: whether a page matches a check, and which break is reported from a cleanup or from

@@ -6,11 +6,18 @@ import semaphore
 import tasks
 import ./accounts { Account, Debt }
 import ./pool { Pool, Preference }
-import ./results { History, Result }
+import ./results { History, Result, Witness }
+import ./sessions { Break }
 
-pub data Saved { pool: Pool = Pool.new(), histories: Map<Text, History> = Map() }
+pub data Saved {
+  pool: Pool = Pool.new(),
+  histories: Map<Text, History> = Map(),
+  witnesses: List<Witness> = [],  // since anyone last signed in
+}
 
 pub Saved is Json { is_saved = true }
+
+fn Saved.add_witness(edit self, take witness: Witness) { _ = @witnesses.push_unique(witness) }
 
 pub type Ledger { folder: Path, pub readonly lockout_count: Int }
 
@@ -118,7 +125,7 @@ fn Ledger.change_account<R: Owned, E>(self, user: Str, apply: fn(edit Account) -
   @change(saved => saved.pool.edit_account(user, apply))
 }
 
-// Whether there was one save, of what was last read, with at most this user's account changed.
+// Whether there was one save, of what was last read, with no history or other account changed.
 pub spec fn has_saved_only(book: Ledger, user: Str) -> Bool {
   Ledger.save.calls.size == 1
     and last Ledger.read(source) returned was
@@ -233,7 +240,26 @@ pub fn Ledger.confirm_sign_in(self, loan: Loan) {
     has_saved_only(self, loan.user) and as_saved(loan.user).failed_sign_ins == 0
   }
 
-  @change_account(loan.user, account => account.confirm_sign_in())
+  // The site lets users in, so the refusals before now no longer speak against it.
+  claim before Ledger.save(_, now) { now.witnesses.is_empty() }
+
+  @change(saved => {
+    saved.pool.edit_account(loan.user, account => account.confirm_sign_in())
+    saved.witnesses.clear()
+  })
+}
+
+pub fn Ledger.add_witness(self, loan: Loan, refusal: Break) {
+  claim if succeeds { Ledger.save returned _ }
+  claim before Ledger.save(book, now) {
+    book == self and last Ledger.read returned was and every witness: Witness {
+      now.witnesses.has(witness)
+        == (was.witnesses.has(witness)
+          or (witness.user == loan.user and witness.refusal == refusal))
+    }
+  }
+
+  @change(saved => saved.add_witness(Witness { user: loan.user, refusal }))
 }
 
 pub fn Ledger.owe(self, loan: Loan, debt: Debt) {

@@ -13,7 +13,7 @@ import system
 import web
 import ./accounts { Account }
 import ./config { Config }
-import ./ledger { Ledger }
+import ./ledger { Ledger, Saved }
 import ./mistakes
 import ./pool { Pool }
 import ./report
@@ -90,6 +90,17 @@ claim before Ledger.save(_, now) inside Ledger.change_now {
 
 claim never uses History.add except [Ledger.record]
 claim never uses Ledger.record except [rounds.record]
+
+// No save changes the witnesses, unless a user was turned away in signing in, or has signed in.
+claim before Ledger.save(_, now) inside Ledger.change_now {
+  last Ledger.read returned was
+    and (Account.confirm_sign_in called
+      or Saved.add_witness called
+      or now.witnesses == was.witnesses)
+}
+
+claim never uses Saved.add_witness except [Ledger.add_witness]
+claim never uses Ledger.add_witness except [Patrol.sign_in]
 
 // Walks scripted journeys through a site with a pool of test users.
 type Command =

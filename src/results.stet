@@ -1,5 +1,6 @@
 // How each walk went, and who is to blame.
 import json { Json }
+import unicode
 import ./sessions { Break }
 
 pub type Outcome =
@@ -26,7 +27,7 @@ pub fn outcome_of(user: Str, broke: Break?) -> Outcome {
 pub fn weigh(first: Outcome, second: Outcome) -> List<Outcome> {
   claim if first is :spoiled_user(user, refusal)
       and second is :spoiled_user(other, again)
-      and refusal == again {
+      and refusal.is_like(again) {
     result == [:all_turned_away(user, other, refusal)]
   } else {
     result == [first, second]
@@ -34,7 +35,7 @@ pub fn weigh(first: Outcome, second: Outcome) -> List<Outcome> {
 
   if first is :spoiled_user(user, refusal)
       and second is :spoiled_user(other, again)
-      and refusal == again {
+      and refusal.is_like(again) {
     [:all_turned_away(user, other, refusal)]
   } else {
     [first, second]
@@ -50,19 +51,42 @@ pub spec fn is_repeat(refusal: Break, failure: Result?) -> Bool {
   }
 }
 
+// A user who was turned away in signing in.
+pub data Witness { user: Text, refusal: Break }
+
+pub Witness is Json
+
+// Whether this refusal was in signing in, and another user was turned away in the same way.
+pub spec fn is_witnessed(user: Str, refusal: Break, witnesses: [Witness]) -> Bool {
+  refusal.is_in_sign_in and any witness in witnesses {
+    unicode.name_key(witness.user) != unicode.name_key(user)
+      and (witness.refusal.step, witness.refusal.reason) == (refusal.step, refusal.reason)
+  }
+}
+
 // With no second user to ask, this guesses that a refusal is the site's if it repeats the journey's
-// unresolved failure.
-pub fn weigh_alone(user: Str, refusal: Break, unresolved: Result?) -> Outcome {
+// unresolved failure, or another user's refusal in signing in.
+pub fn weigh_alone(
+  user: Str,
+  refusal: Break,
+  unresolved: Result?,
+  witnesses: [Witness],
+) -> Outcome {
   claim result
-    == if is_repeat(refusal, unresolved) {
+    == if is_repeat(refusal, unresolved) or is_witnessed(user, refusal, witnesses) {
       Outcome.site_failure(user, refusal)
     } else {
       Outcome.spoiled_user(user, refusal)
     }
 
-  if unresolved?.outcome is some(:site_failure(_, earlier) | :all_turned_away(_, _, earlier))
-      and earlier.step == refusal.step
-      and earlier.reason == refusal.reason {
+  repeats_failure = unresolved?.outcome
+      is some(:site_failure(_, earlier) | :all_turned_away(_, _, earlier))
+    and earlier.is_like(refusal)
+  has_witness = refusal.is_in_sign_in and witnesses.any(witness => {
+    witness.refusal.is_like(refusal) and unicode.name_key(witness.user) != unicode.name_key(user)
+  })
+
+  if repeats_failure or has_witness {
     :site_failure(user, refusal)
   } else {
     :spoiled_user(user, refusal)

@@ -48,11 +48,13 @@ spec fn was_turned_away(user: Text, refusal: Break) -> Bool {
   walk_with_one_of returned some(Outcome.spoiled_user(user, refusal))
 }
 
-// Whether the ledger, as last read, has an unresolved failure of the journey that's like this one.
-spec fn is_known_outage(journey: Journey, refusal: Break) -> Bool {
+// Whether the ledger, as last read, has a witness to this refusal, or an unresolved failure of the
+// journey that's like it.
+spec fn is_known_outage(journey: Journey, user: Text, refusal: Break) -> Bool {
   last Ledger.read returned saved
-    and saved.histories.get(journey.name) is some(history)
-    and results.is_repeat(refusal, history.unresolved_failure())
+    and (results.is_witnessed(user, refusal, saved.witnesses)
+      or (saved.histories.get(journey.name) is some(history)
+        and results.is_repeat(refusal, history.unresolved_failure())))
 }
 
 // Whether a recorded outcome is the walk's own, or puts that walk's refusal down to the site.
@@ -60,7 +62,7 @@ spec fn accounts_for(recorded: Outcome, walked: Outcome?) -> Bool {
   walked == recorded or match recorded {
     :site_failure(user, refusal) => walked == Outcome.spoiled_user(user, refusal)
     :all_turned_away(first, second, refusal) => walked is some(:spoiled_user(user, again))
-      and again == refusal
+      and again.is_like(refusal)
       and (user == first or user == second)
     else => false
   }
@@ -72,17 +74,19 @@ fn walk_round(patrol: Patrol, journey: Journey) {
   claim before record(_, _, outcome) {
     if outcome is :spoiled_user(user, refusal) {
       was_turned_away(user, refusal) and every walk_with_one_of returned walked {
-        if walked is some(:spoiled_user(other, again)) { other == user or again != refusal }
+        if walked is some(:spoiled_user(other, again)) {
+          other == user or not again.is_like(refusal)
+        }
       }
     }
   }
 
   // It isn't blamed until a second was asked for, nor alone for what the site is known to be doing.
   claim before record(_, _, outcome) {
-    if outcome is :spoiled_user(_, refusal) {
+    if outcome is :spoiled_user(user, refusal) {
       walk_with_one_of.calls.size == 2
         and (walk_with_one_of never returned some(:no_user)
-          or not is_known_outage(journey, refusal))
+          or not is_known_outage(journey, user, refusal))
     }
   }
 
@@ -96,14 +100,19 @@ fn walk_round(patrol: Patrol, journey: Journey) {
   }
 
   // The site is only blamed if a step broke, two users were turned away alike, or a lone user's
-  // refusal repeats the unresolved failure.
+  // refusal repeats a witness's or the unresolved failure.
   claim before record(_, _, outcome) {
     match outcome {
       :site_failure(user, broke) if broke.is_spoiled => was_turned_away(user, broke)
         and last walk_with_one_of returned some(:no_user)
-        and is_known_outage(journey, broke)
-      :all_turned_away(user, other, refusal) =>
-        user != other and was_turned_away(user, refusal) and was_turned_away(other, refusal)
+        and is_known_outage(journey, user, broke)
+      :all_turned_away(user, other, refusal) => user != other
+        and was_turned_away(user, refusal)
+        and any walk_with_one_of returned walked {
+          walked is some(:spoiled_user(second, again))
+            and second == other
+            and again.is_like(refusal)
+        }
       else => walk_with_one_of returned some(outcome)
     }
   }
@@ -127,8 +136,10 @@ fn walk_round(patrol: Patrol, journey: Journey) {
   others = candidates.filter(user => user != suspect)
   second = walk_with_one_of(patrol, journey, others, :most_trusted) else return
   if second is :no_user {
-    unresolved = patrol.book.read().histories.get(journey.name)?.unresolved_failure()
-    return record(patrol, journey, results.weigh_alone(suspect, refusal, unresolved))
+    saved = patrol.book.read()
+    unresolved = saved.histories.get(journey.name)?.unresolved_failure()
+    outcome = results.weigh_alone(suspect, refusal, unresolved, saved.witnesses)
+    return record(patrol, journey, outcome)
   }
 
   for outcome in results.weigh(first, second) { record(patrol, journey, outcome) }

@@ -13,10 +13,16 @@ const max_redirects = 20  // This is where browsers give up.
 pub data Site { address: web.Site, request_timeout: Duration, settle: Duration }
 
 // A step that broke. `is_spoiled` means that the page matched one of the step's `spoiled_if`
-// checks.
-pub data Break { step: Text, reason: Text, is_spoiled: Bool = false }
+// checks. A journey's step may have the same name as one of sign_in's, so `is_in_sign_in` says.
+pub data Break { step: Text, reason: Text, is_spoiled: Bool = false, is_in_sign_in: Bool = false }
 
 pub Break is Json
+
+pub fn Break.is_like(self, other: Break) -> Bool {
+  claim result == ((@step, @reason) == (other.step, other.reason))
+
+  @step == other.step and @reason == other.reason
+}
 
 pub Break is Shown {
   fn text(self) -> Text { "at \"{@step}\": {@reason}" }

@@ -163,7 +163,30 @@ fn Patrol.sign_in(self, edit session: Session, loan: Loan) {
 
   claim Ledger.owe never called
 
-  signing_in.sign_in(edit session, @plan.sign_in, @passwords, @book, loan)
+  // It fails with the step that broke, marked as sign_in's.
+  claim if succeeds { signing_in.sign_in returned _ }
+  claim if fails Break(marked) {
+    any signing_in.sign_in failed problem {
+      problem is Break(broke) and marked == Break { ..broke, is_in_sign_in: true }
+    }
+  }
+
+  // A user is a witness just if it's turned away here.
+  claim if fails Break(broke) and broke.is_spoiled {
+    any Ledger.add_witness(_, _, refusal) returned _ { refusal == broke }
+  }
+
+  claim before Ledger.add_witness(book, held, refusal) {
+    book == @book and held.user == loan.user and refusal.is_spoiled and signing_in.sign_in failed _
+  }
+
+  signing_in.sign_in(edit session, @plan.sign_in, @passwords, @book, loan) catch Break(broke) {
+    marked = Break { ..broke, is_in_sign_in: true }
+
+    // This is saved during the loan, so a journey that's waiting for the user will see it.
+    if marked.is_spoiled { @book.add_witness(loan, marked) }
+    fail marked
+  }
 }
 
 // Sets `debt` once something may have been changed.
