@@ -263,14 +263,34 @@ test "a cleanup isn't retried if it no longer suits its user, or needs what wasn
   })
 }
 
-test "a user who is turned away from a retried cleanup is set aside, and isn't tried again" {
+fn fail_the_undo() {
+  Peers.troubles = [
+    Trouble { call: "POST /preferences language=en", status: 500, is_ignored: true },
+  ]
+  expect once().contains(`as ann, at "put the language back": got status 500`)
+}
+
+test "a cleanup is still retried after an outage has turned its user away" {
+  with_config(replace_first(language_only(3), `"lockout_count": 3`, `"lockout_count": 6`), () => {
+    fail_the_undo()
+    Peers.troubles = [Trouble { call: "POST /login", status: 401, is_ignored: true }]
+    for _ in 0..2 { _ = once() }
+
+    Peers.troubles = []
+    expect once().contains("cleanup for ann confirmed")
+    expect Peers.is_clean() and run_command("report bank").exit_code == 0
+  })
+}
+
+test "a user who is turned away from a retried cleanup is tried while it has attempts" {
   with_config(language_only(1), () => {
     kill_after_the_change()
     Peers.customers["ann"].password = "changed"
-    for _ in 0..2 { expect once().contains("language: NO USER") }
-    expect run_command("report bank").stdout
-      .contains(`ann: SPOILED, at "send the password": wrong password; NOT CLEANED UP`)
-    expect Peers.attempts_by("ann") == 1 + 1
+    for _ in 0..4 { expect once().contains("language: NO USER") }
+    expect run_command("report bank").stdout.contains(
+      `ann: NOT CLEANED UP after language, at "send the password": wrong password; OUT OF SIGN-IN`
+    )
+    expect Peers.attempts_by("ann") == 1 + 2
   })
 }
 
