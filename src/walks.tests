@@ -294,6 +294,57 @@ test "a user who is turned away from a retried cleanup is tried while it has att
   })
 }
 
+// What a sign-in can meet at each of its steps.
+table Obstacle   | call: Str          | status: Int | is_counted: Bool | broke: Str {
+  no_page        | "GET /login"       | 500         | false            | `at "open the sign-in page": got status 500`
+  barred         | "GET /login"       | 403         | true             | `at "open the sign-in page": barred`
+  broken         | "POST /login"      | 500         | true             | `at "send the password": got status 500`
+  wrong_password | "POST /login"      | 401         | true             | `at "send the password": wrong password`
+  frozen         | "GET /preferences" | 403         | true             | `at "look around": frozen`
+}
+
+fn config_for_obstacles() -> Text {
+  looking = `
+    {"name": "look around", "path": "/preferences", "expect": {"contains": ["csrf"]},
+     "spoiled_if": {"frozen": {"status": 403}}}
+    `
+  language_only(1)
+    .replace(`"lockout_count": 3`, `"lockout_count": 4`)
+    .replace(
+      `"/login", "capture"`,
+      `"/login", "spoiled_if": {"barred": {"status": 403}}, "capture"`,
+    )
+    .replace(`"submit":`, "\"after\": [{looking}], \"submit\":")
+}
+
+type Obstacles = List<Obstacle> where it.size <= 5
+
+test "whatever its sign-ins meet, a cleanup is retried just while its user has attempts" (
+  obstacles: Obstacles,
+) {
+  set_time_limit(120s)
+  with_config(config_for_obstacles(), () => {
+    fail_the_undo()
+    var used = 0, problem = ""
+    for obstacle in obstacles {
+      Peers.troubles = [Trouble { call: obstacle.call, status: obstacle.status }]
+      output = run_command("once bank").stdout
+      expect output.contains("cleanup for ann still not confirmed") == (used < 3)
+      if used < 3 {
+        problem = obstacle.broke
+        if obstacle.is_counted { used += 1 }
+      }
+
+      expect output.contains("  ann: NOT CLEANED UP after language, {problem}")
+      expect output.contains("; {used} of 3 sign-in attempts used") == (used > 0)
+    }
+
+    Peers.troubles = []
+    _ = once()
+    expect Peers.is_clean() == (used < 3)
+  })
+}
+
 test "a change that reaches the site after its error is still undone" {
   with_config(language_only(1), () => {
     set_peer_behavior("bank", Behavior { path: "/preferences", response: :slow(8s) })
