@@ -13,8 +13,6 @@
   second user. If that one is turned away at the same step for the same reason, it's a site failure
   and neither is set aside. Otherwise the first is spoiled. So two users whose passwords expire
   together can look like a site failure. With no second user, the patrol guesses, as README.md says.
-- **Should a retried cleanup get that guess too?** The patrol keeps it for walks. So a user who is
-  turned away while signing in for a retried cleanup is spoiled, even during a known outage.
 - **Should an `http://` site be refused?** The patrol allows one, as the toy bank needs, and then
   sends passwords unencrypted. It could allow that only for a loopback address.
 - **Should the config's checks ask more of a `confirm`?** The patrol believes any that passes. So a
@@ -59,6 +57,8 @@
 - `undo` goes on past a step that breaks, and skips the steps that need that one's values.
 - A step that breaks in a journey's cleanup or in signing out is a site failure too. A retried
   cleanup isn't counted among the journey's results.
+- A refusal in a retried cleanup's sign-in uses an attempt even if it came before the password was
+  sent. In a walk, such a refusal uses none.
 - A cleanup isn't retried if its journey has left the config, no longer suits the user or needs a
   value that wasn't remembered.
 - A check fails if one of its `contains` texts is blank once it's filled, since any page has that.

@@ -42,6 +42,7 @@ shows the failure as `unresolved, at …`, or as `earlier, at …` once it's res
 - `SPOILED`: the site turned it away, by one of your `spoiled_if` checks.
 - `OUT OF SIGN-IN ATTEMPTS`: one more failure would lock it. Unanswered sign-ins count.
 - `NOT CLEANED UP`: its change may still be there. The patrol retries while the user can sign in.
+  If it's turned away as it signs in for that, it uses an attempt, and isn't set aside.
 
 For the first two, mend the user, **clear the site's count of its failed sign-ins** (signing in by
 hand usually does), and then `restore` it. Add `--cleaned` if you've also undone its change yourself.
@@ -134,7 +135,7 @@ are at the top of src/main.stet.
   values, free of the journey's timeout, unless the ledger fails. A cleanup that fails keeps those
   values. No save forgets it until its `confirm` steps have passed, or the operator says `--cleaned`.
 - Only tested: which values are remembered and how they're read, running the `undo` steps, that changes are really undone,
-  and that a cleanup is retried after a failure or a kill.
+  and that a cleanup is retried after a failure, a refusal or a kill.
 
 **Blame**
 - Proved: a journey's steps run in order, and a break in signing in or in those steps is the one
@@ -144,8 +145,7 @@ are at the top of src/main.stet.
   round. Unless the patrol is stopped or fails, each walk is accounted for in a result.
 - Proved: a refusal in signing in is saved as a second opinion, unless the ledger fails. A sign-in
   that works clears those, and nothing else changes them.
-- Proved: a user is set aside for its own "spoiled user" result, or for being turned away as it signs
-  in for a retried cleanup, and for nothing else.
+- Proved: a user is set aside for its own "spoiled user" result, and for nothing else.
 - Only tested: whether a page matches a check, and which break is reported from a cleanup or from
   signing out.
 

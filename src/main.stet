@@ -80,7 +80,7 @@ claim before Ledger.save(_, now) inside Ledger.change_now {
 }
 
 claim never uses Account.set_aside except [Ledger.set_aside]
-claim never uses Ledger.set_aside except [rounds.record, Patrol.retry_cleanup]
+claim never uses Ledger.set_aside except [rounds.record]
 claim never uses rounds.record except [rounds.walk_round]
 
 // No save changes a history, except to add the result of a round.

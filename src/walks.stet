@@ -50,12 +50,6 @@ spec fn is_same_change(debt: Debt, other: Debt) -> Bool {
 
 // Tries a cleanup again, in a new session. Returns whether it was confirmed.
 pub fn Patrol.retry_cleanup(self, take loan: Loan, debt: Debt) -> Bool {
-  // Here a user is only set aside if the site turns it away as it signs in.
-  claim before Ledger.set_aside(_, user, _) {
-    user == old loan.user
-      and any Patrol.sign_in failed problem { problem is Break(refusal) and refusal.is_spoiled }
-  }
-
   // It's the saved change that's undone, or kept for another try.
   claim before Patrol.clean_up(_, _, _, undone, held) {
     held.user == old loan.user and identical(undone, debt)
@@ -71,9 +65,11 @@ pub fn Patrol.retry_cleanup(self, take loan: Loan, debt: Debt) -> Bool {
       return false
     }
 
+    failures = @failed_sign_ins(held)
     @sign_in(edit session, held) catch Break(refusal) {
+      // A refusal that came before the password hasn't been counted yet.
+      if refusal.is_spoiled and @failed_sign_ins(held) == failures { _ = @book.begin_sign_in(held) }
       @book.owe(held, Debt { ..debt, problem: "{refusal}" })
-      if refusal.is_spoiled { @book.set_aside(held.user, "{refusal}") }
       return false
     }
 
@@ -83,6 +79,10 @@ pub fn Patrol.retry_cleanup(self, take loan: Loan, debt: Debt) -> Bool {
     _ = break_in(() => session.run_all(@plan.sign_out))
     is_confirmed
   })
+}
+
+fn Patrol.failed_sign_ins(self, loan: Loan) -> Int {
+  @book.read().pool.account(loan.user).failed_sign_ins
 }
 
 // Does some work as the user, and gives the user back. A stop signal waits for this, since cutting
