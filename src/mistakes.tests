@@ -67,3 +67,67 @@ test "a site with one endpoint can still be asked for other things" {
     `
   expect_accepted(config_with(by_json, balance))
 }
+
+table Submit  | request: Str {
+  form        | by_form
+  nested_json | `"path": "/Login/?a=1", "json": {"u": "{{user}}", "a": [{"pw": "{{password}}"}]}`
+  two_fields  | `"path": "/login", "form": {"u": "{{user}}", "p": "{{password}}", "pw": "{{password}}"}`
+}
+
+// Where STEP is, outside sign_in.
+table Place | script: Str {
+  journey   | `"steps": [STEP]`
+  undo      | `"steps": [CHANGE], "cleanup": {"undo": [STEP], "confirm": [READ]}`
+  confirm   | `"steps": [CHANGE], "cleanup": {"undo": [CHANGE], "confirm": [STEP]}`
+  sign_out  | `"steps": []}], "sign_out": [STEP, {"name": "leave", "path": "/out"`
+}
+
+fn Place.script_with(self, step: Str) -> Text {
+  @script
+    .replace("STEP", step)
+    .replace("CHANGE", `{"name": "change", "method": "POST", "path": "/a"}`)
+    .replace("READ", `{"name": "read", "path": "/a", "expect": {"contains": ["a"]}}`)
+}
+
+table Target | path: Str       | is_submits: Bool {
+  same       | "/login"        | true
+  capitals   | "/LOGIN"        | true
+  slash      | "/login/"       | true
+  query      | "/login/?to=/a" | true
+  fragment   | "/login#top"    | true
+  escaped    | "/l%6Fgin"      | true
+  padded     | "/login "       | true
+  longer     | "/logins"       | false
+  below      | "/login/help"   | false
+  in_query   | "/?to=/login"   | false
+}
+
+table Body    | text: Str                                     | signs_in: Bool {
+  own_name    | `"form": {"u": "{{user}}@bank"}`              | true
+  nested_name | `"json": [{"u": ["{{user}}"]}]`               | true
+  form        | `"form": {"u": "bob", "pw": ""}`              | true
+  json        | `"json": {"pw": 1234}`                        | true
+  nested      | `"json": {"a": [1, {"b": {"pw": ["nope"]}}]}` | true
+  longer_name | `"form": {"pwd": "a"}`                        | false
+  as_value    | `"json": {"a": ["pw"], "u": "pw"}`            | false
+  no_body     | `"headers": {"pw": "{{user}}"}`               | false
+}
+
+test "a step is refused just if it sends a user or a password to where submit does" {
+  set_time_limit(120s)
+  (submit, place) = (each(Submit.all), each(Place.all))
+  with_config(
+    "",
+    () => for target in Target.all {
+      for body in Body.all {
+        step = mistype("\"path\": \"{target.path}\", {body.text}")
+          .replace(`"status": 401`, `"contains": ["no"]`)
+        write_file("bank/patrol.json", config_with(submit.request, place.script_with(step)))
+        run = run_command("check bank")
+        is_sign_in = target.is_submits and body.signs_in
+        expect run.exit_code == if is_sign_in { 2 } else { 0 }
+        expect run.stderr.contains("step mistype: this looks like a sign-in") == is_sign_in
+      }
+    },
+  )
+}
