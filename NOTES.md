@@ -19,10 +19,6 @@
   change is taken for undone if `contains` finds "en" inside "Preferences", if a lost session lands
   on a sign-in page with a field of the same name, or if a later form has such a field. It could
   refuse a bare placeholder, a redirect and a name that two forms share, and some good scripts too.
-- **Should a script be able to test a wrong password?** A step is only refused as a sign-in if it
-  sends `{{user}}` to `submit`'s exact path. One that spells out a user's name, or the path in
-  another way, isn't counted and can lock that user out. Refusing every body sent there would rule
-  out a site with one endpoint.
 - **Should a blank value in a path break its step?** It's sent, so `DELETE /payees/{{id}}` can become
   `DELETE /payees/`.
 - **Does the site need more of a browser than this?** Forms are sent as UTF-8, with LF for a text
@@ -61,6 +57,7 @@
   sent. In a walk, such a refusal uses none.
 - A cleanup isn't retried if its journey has left the config, no longer suits the user or needs a
   value that wasn't remembered.
+- In looking for a step that signs in, a path's fragment and its percent escapes make no difference.
 - A check fails if one of its `contains` texts is blank once it's filled, since any page has that.
 - A form sends a captured JSON null as an empty field.
 - A 307 or 308 in answer to a write breaks the step, and so does a redirect to another origin.

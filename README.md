@@ -87,6 +87,14 @@ A cleanup can use the remembered values, the user's, sign_in's and those that it
 **The patrol believes your checks.** Have `confirm` look for the whole value, and for something that
 only the signed-in page has. Have `sign_in` look for something that a refusal can't have.
 
+Only `sign_in` is counted, so a script can't test a wrong password. Any other step is a mistake if it
+goes to `submit`'s path, ignoring query, case and a final slash, and its form or JSON has `{{user}}`
+or, at any depth, a field with the name of the one that's just `{{password}}` in `submit`. **That
+doesn't find every sign-in,** and one that it misses can lock a user out. It misses one that:
+- goes to another path, or reaches that one through a link, a placeholder or a redirect
+- has the password in a header, in the query or in a field that's named otherwise, even just in case
+- spells out a user's name, if no field of `submit` is just `{{password}}`
+
 | A step's key | Meaning |
 |-|-|
 | `name`, `method`, `path`, `headers` | The method is GET by default. A path that's one placeholder is followed as a link |
@@ -119,7 +127,7 @@ are at the top of src/main.stet.
   sign-ins are refused, lost or unanswered, if it takes them in order and a success clears its count.
 - Only tested: that waiting for `settle` keeps them in order, that `{{user}}` is the user who was
   counted, that two spellings of a name aren't counted apart, and that a config is refused if
-  another step sends `{{user}}` to `submit`'s path. A sign-in that a script makes in any other way
+  another step looks like a sign-in, as above. A sign-in that a script makes in any other way
   isn't counted.
 
 **Loans**

@@ -122,15 +122,25 @@ fn Review.journey(edit self, plan: Config, journey: Journey) {
 
   for step in later_steps {
     @demand(
-      not (sends_user(step) and route(step) == route(plan.sign_in.submit)),
+      not looks_like_sign_in(step, plan.sign_in.submit),
       "{place}, step {step.name}: this looks like a sign-in, and only sign_in's are counted",
     )
   }
 }
 
+// The path alone doesn't tell, since a site may have one endpoint for everything.
+fn looks_like_sign_in(step: Step, submit: Step) -> Bool {
+  if route(step) != route(submit) { return false }
+  password_fields = submit.body_fields().filter(field => field.value?.whole_name() == "password")
+  sends_user(step)
+    or step.body_fields().any(field => password_fields.any(secret => secret.name == field.name))
+}
+
+// A step's path, without the differences in spelling that a site may ignore.
 fn route(step: Step) -> Text {
-  path = "{step.path}"
-  path.cut('?').0
+  written = "{step.path}"
+  path = written.trim().cut('#').0.cut('?').0.trim_suffix("/")
+  unicode.lower(path.percent_decode() else path)
 }
 
 // Returns the values that all of a journey's users have, or none if no user suits it.

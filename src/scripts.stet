@@ -3,7 +3,7 @@ import json { Json }
 import time
 import web
 import ./pages { Check, Source }
-import ./templates { Template }
+import ./templates { Field, Template }
 
 pub type Name = Text
   where not it.is_blank() and it.chars.all(c => not c.is_unsafe_to_print()),
@@ -67,6 +67,12 @@ pub fn Step.body_names(self) -> List<Text> {
   if @form is some(fields) { return fields.values().flat_map(field => field.names()) }
   tree = @json else return []
   templates.json_names(tree) else panic("a step's JSON only has templates")
+}
+
+pub fn Step.body_fields(self) -> List<Field> {
+  if @form is some(fields) { return fields.map((name, value) => Field { name, value }) }
+  tree = @json else return []
+  templates.json_fields(tree)
 }
 
 // The placeholders everywhere but in the body.

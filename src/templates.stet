@@ -111,6 +111,31 @@ pub fn json_names(tree: json.Tree) -> List<Text>? {
   names
 }
 
+// A field of a request's body. Its value is none if that's JSON other than a string.
+pub data Field { name: Text, value: Template? }
+
+// Returns the members of a document's objects, at any depth.
+pub fn json_fields(tree: json.Tree) -> List<Field> {
+  match tree {
+    :list(items) => items.flat_map(item => json_fields(item))
+    :object(members) => {
+      var fields = List<Field>()
+      for at, name in members.value.names {
+        member = members.value.values[at]
+        fields.push(Field {
+          name,
+          value: if member is :text(text) { Template.read(text) } else { none },
+        })
+
+        fields.append(json_fields(member))
+      }
+
+      fields
+    }
+    :null | :bool(_) | :number(_) | :text(_) => []
+  }
+}
+
 // A string that's one placeholder becomes whatever JSON was captured, such as true or 12.
 pub fn fill_json(tree: json.Tree, values: Values) -> Text {
   match tree {
