@@ -65,17 +65,33 @@ shared data Profile {
   ignores_undo: Bool = false,
   is_latin1: Bool = false,
   writes: Int = 0,
+  detour: List<Text> = [],  // where each request after the change is redirected, in turn
+  detour_status: Int = 302,
+  hops: Int = 0,
+  decoy: Text? = none,  // the page at the end of the detour, if that's another
 }
 
 Profile is Peers {
   fn respond(edit self, request: PeerRequest) -> FakeResponse {
-    if request.route[1] == "login" { return FakeResponse { body: "Welcome" } }
+    if request.route == ["POST", "login"] { return FakeResponse { body: "Welcome" } }
+    has_changed = @writes > 0
     if request.route[0] == "POST" {
       @writes += 1
       if @writes == 1 or not @ignores_undo {
         sent = url.parse_query(request.body).map(param => copy param.value)
         @chosen = sent.filter(value => value is not ("off" | ""))
       }
+    }
+
+    if has_changed {
+      if @detour.get(@hops) is some(location) {
+        @hops += 1
+        status = if request.route[0] == "POST" { 303 } else { @detour_status }
+        return FakeResponse { status, headers: [("location", location)] }
+      }
+
+      @hops = 0
+      if @decoy is some(body) { return FakeResponse { body } }
     }
 
     body = @page()
@@ -153,5 +169,24 @@ test "a preference is left alone just if it can't be read" {
 
     expect Peers.chosen == [original]
     expect is_well == (original == "mail") and is_well == (Peers.writes > 0)
+  })
+}
+
+const redirected = `ann: NOT CLEANED UP after alerts, at "read": was redirected to another page`
+
+test "a user isn't called clean on the word of a sign-in page" {
+  with_config(config_for(:text_box), () => {
+    Peers.chosen = ["mail"]
+    Peers.ignores_undo = true
+    Peers.detour = ["/login"]
+    Peers.decoy = "Sign in <input name=v value=mail>"
+    run = run_command("once bank")
+    expect Peers.chosen == ["test"]
+    expect run.exit_code == 1 and run.stdout.contains(redirected)
+
+    Peers.ignores_undo = false
+    Peers.detour = []
+    Peers.decoy = none
+    expect run_command("once bank").exit_code == 0 and Peers.chosen == ["mail"]
   })
 }

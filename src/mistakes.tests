@@ -131,3 +131,23 @@ test "a step is refused just if it sends a user or a password to where submit do
     },
   )
 }
+
+fn config_confirming(texts: Str) -> Text {
+  script = `
+    "steps": [
+      {"name": "open", "path": "/prefs", "capture": {"lang": {"field": "lang"}}},
+      {"name": "choose", "method": "POST", "path": "/prefs", "form": {"lang": "cy"}}],
+    "cleanup": {"remember": ["lang"],
+      "undo": [{"name": "put back", "method": "POST", "path": "/prefs", "form": {"lang": "{{lang}}"}}],
+      "confirm": [{"name": "reread", "path": "/prefs", "expect": {"contains": [TEXTS]}}]}
+    `
+  config_with(by_form, script.replace("TEXTS", texts))
+}
+
+test "confirm can't look for a remembered value with nothing around it" {
+  expect_refused_by_every_command(config_confirming(`"Preferences", "{{lang}}"`), "reread")
+}
+
+test "confirm can look for the user's name, and for a remembered value in its place" {
+  expect_accepted(config_confirming(`"{{user}}", "Language: {{lang}}."`))
+}
