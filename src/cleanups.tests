@@ -190,3 +190,40 @@ test "a user isn't called clean on the word of a sign-in page" {
     expect run_command("once bank").exit_code == 0 and Peers.chosen == ["mail"]
   })
 }
+
+table Location | text: Str           | is_asked_for: Bool {
+  same         | "/alerts"           | true
+  with_query   | "/alerts?to=/login" | true
+  fragment     | "/alerts#top"       | true
+  escaped      | "/%61lerts"         | true
+  sign_in      | "/login?to=/alerts" | false
+  home         | "/"                 | false
+  slash        | "/alerts/"          | false
+  capitals     | "/Alerts"           | false
+  longer       | "/alerts2"          | false
+}
+
+type Detour = List<Location> where it.size <= 3
+type Redirect = Int where it is 301 | 302 | 303 | 307 | 308
+
+test "wherever redirects lead, only the page that confirm asked for can show a user to be clean" (
+  widget: Widget,
+  detour: Detour,
+  status: Redirect,
+  ignores_undo: Bool,
+) {
+  set_time_limit(120s)
+  with_config(config_for(widget), () => {
+    Peers.widget = widget
+    Peers.chosen = ["mail"]
+    Peers.ignores_undo = ignores_undo
+    Peers.detour = detour.map(location => copy location.text)
+    Peers.detour_status = status
+    ends_elsewhere = detour.last() is some(last) and not last.is_asked_for
+    if ends_elsewhere { Peers.decoy = Peers.page() }
+
+    report = run_command("once bank").stdout
+    expect report.contains("ann: ready\n") == (Peers.chosen == ["mail"] and not ends_elsewhere)
+    expect report.contains(redirected) == ends_elsewhere
+  })
+}

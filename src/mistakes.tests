@@ -151,3 +151,21 @@ test "confirm can't look for a remembered value with nothing around it" {
 test "confirm can look for the user's name, and for a remembered value in its place" {
   expect_accepted(config_confirming(`"{{user}}", "Language: {{lang}}."`))
 }
+
+table Wanted  | text: Str              | is_bare: Bool {
+  remembered  | `"{{lang}}"`           | true
+  after_text  | `"Language: {{lang}}"` | false
+  before_text | `"{{lang}}</b>"`       | false
+  users_own   | `"{{user}}"`           | false
+  just_text   | `"lang"`               | false
+}
+
+test "confirm is refused just if one of its texts is only a remembered value" {
+  wanted = [each(Wanted.all), each(Wanted.all)]
+  text = config_confirming(wanted.map(one => one.text).join(", "))
+  if wanted.any(one => one.is_bare) {
+    expect_refused_by_every_command(text, "reread")
+  } else {
+    expect_accepted(text)
+  }
+}
