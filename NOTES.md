@@ -15,10 +15,6 @@
   together can look like a site failure. With no second user, the patrol guesses, as README.md says.
 - **Should an `http://` site be refused?** The patrol allows one, as the toy bank needs, and then
   sends passwords unencrypted. It could allow that only for a loopback address.
-- **Should the config's checks ask more of a `confirm`?** The patrol believes any that passes. So a
-  change is taken for undone if `contains` finds "en" inside "Preferences", if a lost session lands
-  on a sign-in page with a field of the same name, or if a later form has such a field. It could
-  refuse a bare placeholder, a redirect and a name that two forms share, and some good scripts too.
 - **Should a blank value in a path break its step?** It's sent, so `DELETE /payees/{{id}}` can become
   `DELETE /payees/`.
 - **Does the site need more of a browser than this?** Forms are sent as UTF-8, with LF for a text
@@ -29,7 +25,8 @@
 1. The patrol never locks a test user out. It stops one attempt short of the lockout count, and a
    sign-in that wasn't seen to succeed counts as a failure, even across a crash.
 2. A test user belongs to one journey at a time.
-3. A test user isn't used again until the site has shown that its changes are undone.
+3. A test user isn't used again until the site has shown that its changes are undone, on a page that
+   `confirm` asked for.
 4. A journey's changes are undone even if it breaks, times out or the patrol is killed.
 5. The report names the first step that broke, and doesn't blame the site for a spoiled user, or a
    user for a broken site, as far as a second user, another journey's refusal in signing in or the
@@ -58,6 +55,8 @@
 - A cleanup isn't retried if its journey has left the config, no longer suits the user or needs a
   value that wasn't remembered.
 - In looking for a step that signs in, a path's fragment and its percent escapes make no difference.
+- To `confirm`, a path in another case or with a final slash is another page. One that only differs
+  in its percent escapes is the same.
 - A check fails if one of its `contains` texts is blank once it's filled, since any page has that.
 - A form sends a captured JSON null as an empty field.
 - A 307 or 308 in answer to a write breaks the step, and so does a redirect to another origin.

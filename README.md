@@ -84,8 +84,17 @@ Failed sign-ins count as usual, whoever gets the blame. The guess can be wrong b
 A journey that changes something needs a `cleanup`. There, `remember` names captured values to save
 before the first change, the `undo` steps put things back, and the `confirm` steps read them again.
 A cleanup can use the remembered values, the user's, sign_in's and those that it captures itself.
-**The patrol believes your checks.** Have `confirm` look for the whole value, and for something that
-only the signed-in page has. Have `sign_in` look for something that a refusal can't have.
+A `confirm` step breaks if redirects end on another path than it asked for, ignoring the query. It's
+a mistake for one of its `contains` texts to be only a remembered value, as "en" is in "Preferences".
+
+**Beyond that, the patrol believes your checks.** A change is still taken for undone if:
+- a sign-in page with the same field is served at `confirm`'s own path, or differs only in its query
+- `confirm` follows a link that leads to such a page, as a relative one can once the session is lost
+- the text around a value is too little, as `Language: {{lang}}` finds "en" in "Language: en-GB"
+- a later form on the page has a field of the same name
+
+So have `confirm` look for the whole value, and for something that only the signed-in page has. Have
+`sign_in` look for something that a refusal can't have.
 
 Only `sign_in` is counted, so a script can't test a wrong password. Any other step is a mistake if it
 goes to `submit`'s path, ignoring query, case and a final slash, and its form or JSON has `{{user}}`
@@ -142,8 +151,10 @@ are at the top of src/main.stet.
   user. Whether the journey then passes, breaks or times out, the cleanup starts from the saved
   values, free of the journey's timeout, unless the ledger fails. A cleanup that fails keeps those
   values. No save forgets it until its `confirm` steps have passed, or the operator says `--cleaned`.
-- Only tested: which values are remembered and how they're read, running the `undo` steps, that changes are really undone,
-  and that a cleanup is retried after a failure, a refusal or a kill.
+  Such a step only passes if its last request went to the path that it asked for.
+- Only tested: whether two addresses have the same path, which values are remembered and how they're
+  read, running the `undo` steps, that changes are really undone, and that a cleanup is retried after
+  a failure, a refusal or a kill.
 
 **Blame**
 - Proved: a journey's steps run in order, and a break in signing in or in those steps is the one

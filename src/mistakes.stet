@@ -177,6 +177,13 @@ fn Review.cleanup(edit self, place: Str, cleanup: Cleanup, own: Set<Text>, signe
       step.expected.looks_for_content(),
       "{here}: confirm has to expect contains, json or fields",
     )
+    for name in step.expected.contains.filter_map(wanted => wanted.whole_name()) {
+      @demand(
+        not remembered.has(name),
+        "{here}: {name} alone may be found anywhere in a page, so add the text around it",
+      )
+    }
+
     for name in step.expected.names() {
       @demand(
         remembered.has(name) or own.has(name),

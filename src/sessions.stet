@@ -47,21 +47,24 @@ fn Site.origin(self) -> Text {
   home.trim_suffix("/")
 }
 
-pub fn Session.run_all(edit self, steps: [Step]) {
+pub fn Session.run_all(edit self, steps: [Step], must_stay: Bool = false) {
   claim every Session.run failed broke { fails Break(first) and first == broke }
   claim if succeeds {
     Session.run.calls.size == steps.size and Session.run never failed
   }
 
-  claim before Session.run(_, step, _) {
-    identical(steps.get(Session.run.calls.size), step) and Session.run never failed
+  claim before Session.run(_, step, _, stays) {
+    identical(steps.get(Session.run.calls.size), step)
+      and stays == must_stay
+      and Session.run never failed
   }
 
-  for step in steps { @run(step) }
+  for step in steps { @run(step, must_stay: must_stay) }
 }
 
-// Fails with a Break unless the step passes. Only the request's body can see `secrets`.
-pub fn Session.run(edit self, step: Step, secrets: Values = Map()) {
+// Fails with a Break unless the step passes. Only the request's body can see `secrets`. With
+// `must_stay`, any redirects have to end on the path that the step asked for.
+pub fn Session.run(edit self, step: Step, secrets: Values = Map(), must_stay: Bool = false) {
   // A body goes out once, so that one counted attempt is never two to the site.
   claim before Http.send(_, _, request) {
     request.max_redirects == 0 and (request.body is :empty or Http.send never called)
@@ -69,7 +72,8 @@ pub fn Session.run(edit self, step: Step, secrets: Values = Map()) {
 
   // A step only passes if the page that it loaded has what it expects.
   claim if succeeds {
-    last Session.load returned page
+    last Session.load(_, _, _, stays) returned page
+      and stays == must_stay
       and last Check.mismatch(check, checked, _) returned none
       and identical(check, step.expected)
       and identical(checked, page)
@@ -86,7 +90,7 @@ pub fn Session.run(edit self, step: Step, secrets: Values = Map()) {
       }
   }
 
-  page = @load(step, secrets)
+  page = @load(step, secrets, must_stay)
   for reason, check in step.spoiled_if {
     if check.mismatch(page, @values) is none {
       fail Break { step: step.name, reason, is_spoiled: true }
@@ -130,14 +134,24 @@ pub fn Session.settle(edit self) {
 pub fn wait_out(delay: Duration) { _ = tasks.uncanceled(forever, () => tasks.sleep(delay)) }
 
 // Sends the step's request and follows its redirects, unless a redirect is what it expects.
-fn Session.load(edit self, step: Step, secrets: Values) -> Page {
+fn Session.load(edit self, step: Step, secrets: Values, must_stay: Bool) -> Page {
   // A redirect never repeats a request's body, which would be a second sign-in.
   claim Session.send_first.calls.size <= 1
   claim if fails Break(broke) { is_site_break(broke, step) }
 
-  var response = @send_first(step, secrets), redirects = 0
+  // A step that must stay only gets a page from the path that it asked for.
+  claim if succeeds and must_stay {
+    last Session.address_for returned asked
+      and last Session.send(_, _, answered, _, _) returned _
+      and is_same_path(asked, answered)
+  }
+
+  address = @address_for(step)
+  var response = @send_first(step, address, secrets), redirects = 0
   expects_redirect = step.expected.status is some(300..=399)
   while not expects_redirect and response.status is 301 | 302 | 303 | 307 | 308 {
+    invariant last Session.send(_, _, answered, _, _) returned _ and answered == @address
+
     if response.status >= 307 and redirects == 0 and not step.method.only_reads() {
       fail broken(step, "status {response.status} asks for the request again, which isn't safe")
     }
@@ -148,6 +162,10 @@ fn Session.load(edit self, step: Step, secrets: Values) -> Page {
     response = @send(step, @resolve(step, location), "GET", :empty)
   }
 
+  if must_stay and not is_same_path(address, @address) {
+    fail broken(step, "was redirected to another page")
+  }
+
   Page {
     status: response.status,
     headers: response.headers,
@@ -156,15 +174,22 @@ fn Session.load(edit self, step: Step, secrets: Values) -> Page {
   }
 }
 
-fn Session.send_first(edit self, step: Step, secrets: Values) -> web.Response {
-  claim if fails Break(broke) { is_site_break(broke, step) }
+fn is_same_path(address: Str, other: Str) -> Bool { segments(address) == segments(other) }
 
-  address = if step.path.whole_value(@values) is some(link) {
-    @resolve(step, link.as_text())
-  } else {
-    path = step.path.fill_escaped(@values, text => text.percent_encode())
-    url.repair(@site.origin() + path) else fail broken(step, "its path isn't valid")
-  }
+// A site may escape other characters than the patrol does.
+fn segments(address: Str) -> List<Text> {
+  parts = url.parse(address) else panic("a request was sent to this address")
+  parts.path.trim_prefix("/").split('/').map(segment => segment.percent_decode() else segment)
+}
+
+fn Session.address_for(self, step: Step) -> Text {
+  if step.path.whole_value(@values) is some(link) { return @resolve(step, link.as_text()) }
+  path = step.path.fill_escaped(@values, text => text.percent_encode())
+  url.repair(@site.origin() + path) else fail broken(step, "its path isn't valid")
+}
+
+fn Session.send_first(edit self, step: Step, address: Str, secrets: Values) -> web.Response {
+  claim if fails Break(broke) { is_site_break(broke, step) }
 
   var values = copy @values
   for name, secret in secrets { values[name] = secret }
@@ -205,6 +230,7 @@ fn Session.send(edit self, step: Step, address: Str, method: Str, body: web.Body
   claim before web.Client.send(_, _, request) { request.effect is :once }
 
   claim never uses network except [web.Client.send]
+  claim if succeeds { @address == address }
   claim if fails Break(broke) { is_site_break(broke, step) }
 
   @check_time(step)

@@ -45,7 +45,7 @@ pub fn sign_in(
   claim before Ledger.confirm_sign_in(_, cleared) {
     last send_password(_, _, _, sender) returned _
       and sender == cleared.user
-      and last Session.run_all(_, steps) returned _
+      and last Session.run_all(_, steps, _) returned _
       and identical(steps, script.after)
   }
 
@@ -62,7 +62,7 @@ pub fn sign_in(
 fn send_password(edit session: Session, submit: Step, passwords: Passwords, user: Str) {
   // The step gets this user's password, and nobody else's.
   claim Session.run.calls.size <= 1
-  claim before Session.run(_, step, secrets) {
+  claim before Session.run(_, step, secrets, _) {
     identical(step, submit) and every _, secret in secrets {
       secret is :text(sent) and passwords.by_user.get(user) == sent
     }

@@ -194,14 +194,14 @@ fn Patrol.take_steps(self, edit session: Session, journey: Journey, loan: Loan, 
   proved require debt is none
 
   // Nothing is changed until the ledger has what's needed to undo it.
-  claim before Session.run(_, step, _) { not step.makes_change() or Ledger.owe returned _ }
+  claim before Session.run(_, step, _, _) { not step.makes_change() or Ledger.owe returned _ }
   claim before Ledger.owe(book, held, owed) {
     book == @book
       and held.user == loan.user
       and owed.journey == journey.name
       and last remember returned values
       and identical(owed.remembered, values)
-      and every Session.run(_, step, _) returned _ { not step.makes_change() }
+      and every Session.run(_, step, _, _) returned _ { not step.makes_change() }
   }
 
   // However this ends, the caller has the debt that the ledger has.
@@ -210,7 +210,7 @@ fn Patrol.take_steps(self, edit session: Session, journey: Journey, loan: Loan, 
 
   // The steps run in order, and end at the first that breaks.
   claim every Session.run failed broke { fails Break(first) and first == broke }
-  claim before Session.run(_, step, _) {
+  claim before Session.run(_, step, _, _) {
     identical(journey.steps.get(Session.run.calls.size), step) and Session.run never failed
   }
 
@@ -220,7 +220,7 @@ fn Patrol.take_steps(self, edit session: Session, journey: Journey, loan: Loan, 
 
   for step in journey.steps {
     invariant debt is not none
-      or every Session.run(_, done, _) returned _ { not done.makes_change() }
+      or every Session.run(_, done, _, _) returned _ { not done.makes_change() }
 
     if step.makes_change() and debt is none {
       session.check_time(step)
@@ -252,8 +252,9 @@ fn Patrol.clean_up(
 ) -> Cleaning {
   claim before Ledger.confirm_cleanup(_, cleaned) {
     cleaned.user == loan.user
-      and last Session.run_all(_, steps) returned _
+      and last Session.run_all(_, steps, must_stay) returned _
       and identical(steps, cleanup.confirm)
+      and must_stay
   }
 
   // A failed cleanup keeps what the next one needs.
@@ -267,7 +268,7 @@ fn Patrol.clean_up(
 
   // The steps that confirm come after the undoing, and after any of it that may still be on its
   // way.
-  claim before Session.run_all(reader, _) { undo returned _ and not reader.is_unsettled }
+  claim before Session.run_all(reader, _, _) { undo returned _ and not reader.is_unsettled }
   claim if succeeds { result.is_confirmed == (Ledger.confirm_cleanup returned _) }
   claim if succeeds { result.is_confirmed or result.broke is not none }
 
@@ -275,7 +276,7 @@ fn Patrol.clean_up(
   in_undo = undo(edit session, cleanup.undo)
 
   session.settle()
-  session.run_all(cleanup.confirm) catch in_confirm {
+  session.run_all(cleanup.confirm, must_stay: true) catch in_confirm {
     broke = in_undo else in_confirm
     @book.owe(loan, Debt { ..debt, problem: "{broke}" })
     return Cleaning { is_confirmed: false, broke }
