@@ -180,3 +180,12 @@ test "a value that isn't UTF-8 isn't sent back garbled" {
 test "a null isn't sent in a form as the word null" {
   expect sent_back(`{"json":"v"}`, reply(200, body: `{"v":null}`)) == "v="
 }
+
+test "a write isn't sent with a blank id in its path" {
+  steps = `
+    [{"name":"a","path":"/a","capture":{"id":{"json":"id"}}},
+    {"name":"b","method":"DELETE","path":"/payees/{{id}}"}]
+    `
+  Visit { http, broke, .. } = visit(steps, [reply(200, body: `{"id":""}`), reply(200)])
+  expect broke == Break { step: "b", reason: "id is blank" } and http.sent.size == 1
+}
