@@ -189,3 +189,43 @@ test "a write isn't sent with a blank id in its path" {
   Visit { http, broke, .. } = visit(steps, [reply(200, body: `{"id":""}`), reply(200)])
   expect broke == Break { step: "b", reason: "id is blank" } and http.sent.size == 1
 }
+
+table Spot    | path: Str                | needs_value: Bool {
+  at_end      | `/a/{{v}}`               | true
+  in_middle   | `/a/{{v}}/b`             | true
+  in_segment  | `/a/b-{{v}}`             | true
+  second      | `/{{user}}/{{v}}`        | true
+  before_mark | `/a/{{v}}?b={{alerts}}`  | true
+  in_query    | `/a?b={{v}}`             | false
+  far_in      | `/a?b={{user}}&c=/{{v}}` | false
+  as_link     | `{{v}}`                  | false
+}
+
+table Captured | value: Value | is_blank: Bool {
+  empty        | :text("")    | true
+  spaces       | :text("  ")  | true
+  unticked     | :unchecked   | true
+  zero         | :json("0")   | false
+  word         | :text("b")   | false
+  mark         | :text("?")   | false
+}
+
+test "a request is sent just if no value that says where it goes is blank" {
+  (spot, captured) = (each(Spot.all), each(Captured.all))
+  step = json.decode<Step>(
+    `{"name":"a","method":"METHOD","path":"PATH"}`
+      .replace("PATH", spot.path)
+      .replace("METHOD", each("GET", "DELETE"))
+  )
+  var http = web.FakeHttp { replies: [reply(200)] }, session = new_session(), broke: Break? = none
+  session.values["v"] = captured.value
+  with Http = edit http {
+    session.run(step) catch e { broke = e }
+  }
+
+  if spot.needs_value and captured.is_blank {
+    expect broke == Break { step: "a", reason: "v is blank" } and http.sent.is_empty()
+  } else {
+    expect broke is none and http.sent.size == 1
+  }
+}

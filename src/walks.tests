@@ -188,6 +188,19 @@ test "a sign-in isn't seen to succeed by finding a blank value on the page" {
   })
 }
 
+test "a request that isn't sent for a blank value costs no attempt, and leaves nothing to undo" {
+  (step, path) = each(("send the password", "/login"), ("choose Welsh", "/preferences"))
+  config = language_only(1).replace(`"name": "ann"`, `"name": "ann", "values": {"id": ""}`)
+  (before, some(rest)) = config.cut_text(step) else panic("the config has that step")
+  with_config(before + step + replace_first(rest, path, path + `{{id}}`), () => {
+    since = checkpoint()
+    output = run_command("once bank").stdout
+    expect output.contains("SITE FAILURE as ann, at \"{step}\": id is blank")
+    expect output.contains("ann: ready\n")
+    expect since.outgoing_calls("POST").all(call => not call.body.contains("language"))
+  })
+}
+
 test "a sign-in that works clears the count" {
   with_config(language_only(1), () => {
     for _ in 0..3 {
