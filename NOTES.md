@@ -15,8 +15,6 @@
   together can look like a site failure. With no second user, the patrol guesses, as README.md says.
 - **Should an `http://` site be refused?** The patrol allows one, as the toy bank needs, and then
   sends passwords unencrypted. It could allow that only for a loopback address.
-- **Should a blank value in a path break its step?** It's sent, so `DELETE /payees/{{id}}` can become
-  `DELETE /payees/`.
 - **Does the site need more of a browser than this?** Forms are sent as UTF-8, with LF for a text
   area's line breaks. A step breaks if its page is over 16 MiB, or comes over https with neither a
   length nor a clean close, since that one may be cut short.
@@ -57,8 +55,10 @@
 - In looking for a step that signs in, a path's fragment and its percent escapes make no difference.
 - To `confirm`, a path in another case or with a final slash is another page. One that only differs
   in its percent escapes is the same.
+- A value that's only space is blank too. A step that isn't sent for a blank in its path uses no
+  sign-in attempt, and if it's the journey's first change, there's nothing to clean up.
 - A check fails if one of its `contains` texts is blank once it's filled, since any page has that.
-- A form sends a captured JSON null as an empty field.
+- A form sends a captured JSON null as an empty field. In a path it's the word `null`.
 - A 307 or 308 in answer to a write breaks the step, and so does a redirect to another origin.
 - In state that doesn't say whether a site failure was resolved, it's resolved only if the journey's
   latest result is a pass.

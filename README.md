@@ -106,7 +106,7 @@ doesn't find every sign-in,** and one that it misses can lock a user out. It mis
 
 | A step's key | Meaning |
 |-|-|
-| `name`, `method`, `path`, `headers` | The method is GET by default. A path that's one placeholder is followed as a link |
+| `name`, `method`, `path`, `headers` | The method is GET by default. A path that's one placeholder is followed as a link. In any other, a blank value before the `?` breaks the step, and nothing is sent |
 | `form` or `json` | The body. In `json`, a string that's one placeholder keeps its captured type |
 | `changes` | Whether it changes something. By default, all but a GET or a HEAD do |
 | `expect` | A check that has to pass. Without a `status`, any 2xx will do |

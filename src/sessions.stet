@@ -115,7 +115,24 @@ spec fn is_site_break(broke: Break, step: Step) -> Bool {
 
 fn broken(step: Step, reason: Str) -> Break { Break { step: step.name, reason } }
 
-pub fn Session.check_time(self, step: Step) {
+// Fails for a step that `run` would break without sending, for want of time or of a value. Call it
+// before saving anything that only a request would make necessary.
+pub fn Session.check_ready(self, step: Step) {
+  @check_time(step)
+  @check_path(step)
+}
+
+// With a blank id, /payees/{{id}} would be /payees/, which may mean every payee.
+fn Session.check_path(self, step: Step) {
+  if step.path.whole_name() is not none { return }
+  for name in step.path.names_before("?") {
+    if templates.look_up(@values, name).as_text().is_blank() {
+      fail broken(step, "{name} is blank")
+    }
+  }
+}
+
+fn Session.check_time(self, step: Step) {
   if @time_left() <= 0s { fail broken(step, "the journey timed out") }
 }
 
@@ -183,6 +200,7 @@ fn segments(address: Str) -> List<Text> {
 }
 
 fn Session.address_for(self, step: Step) -> Text {
+  @check_path(step)
   if step.path.whole_value(@values) is some(link) { return @resolve(step, link.as_text()) }
   path = step.path.fill_escaped(@values, text => text.percent_encode())
   url.repair(@site.origin() + path) else fail broken(step, "its path isn't valid")

@@ -50,7 +50,7 @@ pub fn sign_in(
   }
 
   session.run_all(script.before)
-  session.check_time(script.submit)
+  session.check_ready(script.submit)
 
   // A user is only lent with an attempt left, so one without means that someone edited the file.
   if not book.begin_sign_in(loan) { fail io.error(book.file(), :changed) }

@@ -71,6 +71,16 @@ pub fn Template.names(self) -> List<Text> {
   names
 }
 
+pub fn Template.names_before(self, mark: Str) -> List<Text> {
+  var names = List<Text>()
+  for at in 1..@pieces.size by 2 {
+    if @pieces[at - 1].contains(mark) { break }
+    names.push(@pieces[at])
+  }
+
+  names
+}
+
 // Returns the name, if this template is one placeholder and nothing else.
 pub fn Template.whole_name(self) -> Str? {
   ["", name, ""] = @pieces else return none
@@ -94,7 +104,7 @@ pub fn Template.fill_escaped(self, values: Values, escape: fn(Str) -> Text) -> T
   filled
 }
 
-fn look_up(values: Values, name: Str) -> Value {
+pub fn look_up(values: Values, name: Str) -> Value {
   values.get(name) else panic("a script is only run if each of its placeholders will have a value")
 }
 

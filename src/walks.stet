@@ -223,7 +223,7 @@ fn Patrol.take_steps(self, edit session: Session, journey: Journey, loan: Loan, 
       or every Session.run(_, done, _, _) returned _ { not done.makes_change() }
 
     if step.makes_change() and debt is none {
-      session.check_time(step)
+      session.check_ready(step)
       owed = Debt { journey: journey.name, remembered: remember(journey, session.values) }
       @book.owe(loan, owed)
       debt = owed
