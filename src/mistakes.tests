@@ -169,3 +169,24 @@ test "confirm is refused just if one of its texts is only a remembered value" {
     expect_accepted(text)
   }
 }
+
+fn config_at(site: Str, allow_http: Bool? = none) -> Text {
+  setting = if allow_http is some(allowed) { ", \"allow_http\": {allowed}" } else { "" }
+  config_with(by_form, `"steps": [{"name": "open", "path": "/home"}]`)
+    .replace(`"https://bank.example"`, "\"{site}\"{setting}")
+}
+
+fn expect_refused_as_unencrypted(text: Str) {
+  with_config(
+    text,
+    () => for command in ["check bank", "once bank", "run bank"] {
+      run = run_command(command)
+      expect run.exit_code == 2 and run.stdout.is_empty() and run.stderr.contains("allow_http")
+    },
+  )
+}
+
+test "passwords don't cross the network unencrypted, unless the config allows that" {
+  expect_refused_as_unencrypted(config_at("http://bank.example"))
+  expect_accepted(config_at("http://bank.example", allow_http: true))
+}
