@@ -190,3 +190,35 @@ test "passwords don't cross the network unencrypted, unless the config allows th
   expect_refused_as_unencrypted(config_at("http://bank.example"))
   expect_accepted(config_at("http://bank.example", allow_http: true))
 }
+
+table Host     | text: Str           | is_this_machine: Bool {
+  by_name      | "localhost"         | true
+  capitals     | "LocalHost"         | true
+  usual        | "127.0.0.1"         | true
+  lowest       | "127.0.0.0"         | true
+  highest      | "127.255.255.255"   | true
+  ipv6         | "[::1]"             | true
+  ipv6_in_full | "[0:0:0:0:0:0:0:1]" | true
+  bank         | "bank.example"      | false
+  like_address | "127.0.0.1.example" | false
+  like_name    | "localhost.example" | false
+  below_name   | "bank.localhost"    | false
+  in_dns       | "localhost."        | false
+  just_under   | "126.255.255.255"   | false
+  just_over    | "128.0.0.0"         | false
+  private      | "10.0.0.1"          | false
+  other_ipv6   | "[::2]"             | false
+  tunneled     | "[2002:7f00:1::]"   | false
+}
+
+test "a site is accepted just if it's encrypted, on this machine or allowed" {
+  set_time_limit(120s)
+  (scheme, host) = (each("http", "HTTP", "https"), each(Host.all))
+  allow_http = each(none, some(false), some(true))
+  text = config_at("{scheme}://{host.text}{each("", ":8642")}", allow_http)
+  if scheme == "https" or host.is_this_machine or allow_http == true {
+    expect_accepted(text)
+  } else {
+    expect_refused_as_unencrypted(text)
+  }
+}
