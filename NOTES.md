@@ -13,8 +13,6 @@
   second user. If that one is turned away at the same step for the same reason, it's a site failure
   and neither is set aside. Otherwise the first is spoiled. So two users whose passwords expire
   together can look like a site failure. With no second user, the patrol guesses, as README.md says.
-- **Should an `http://` site be refused?** The patrol allows one, as the toy bank needs, and then
-  sends passwords unencrypted. It could allow that only for a loopback address.
 - **Does the site need more of a browser than this?** Forms are sent as UTF-8, with LF for a text
   area's line breaks. A step breaks if its page is over 16 MiB, or comes over https with neither a
   length nor a clean close, since that one may be cut short.
@@ -30,7 +28,7 @@
    user for a broken site, as far as a second user, another journey's refusal in signing in or the
    journey's unresolved failure can tell.
 6. Passwords and session cookies go to the site and nowhere else. An https site whose certificate
-   isn't trusted is sent nothing.
+   isn't trusted is sent nothing, and nor is an http site on another machine, without `allow_http`.
 7. Once a journey has had a site failure, the report says that the site is failing until that journey
    passes.
 8. The report never says that all is well while a user needs attention or a pass is overdue.
@@ -57,6 +55,7 @@
   in its percent escapes is the same.
 - A value that's only space is blank too. A step that isn't sent for a blank in its path uses no
   sign-in attempt, and if it's the journey's first change, there's nothing to clean up.
+- `report` and `restore` send nothing, so they don't refuse an `http://` site.
 - A check fails if one of its `contains` texts is blank once it's filled, since any page has that.
 - A form sends a captured JSON null as an empty field. In a path it's the word `null`.
 - A 307 or 308 in answer to a write breaks the step, and so does a redirect to another origin.

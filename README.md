@@ -72,6 +72,7 @@ Failed sign-ins count as usual, whoever gets the blame. The guess can be wrong b
 | Key | Meaning |
 |-|-|
 | `site` | The site's address, with no path. No request goes anywhere else. With https, its certificate has to be trusted by the system's roots, or by those in the file that `SSL_CERT_FILE` names |
+| `allow_http` | Unless it's `true`, an `http://` site has to be `localhost`, `[::1]` or in 127.0.0.0/8, since passwords go to it unencrypted |
 | `lockout_count` | How many failed sign-ins in a row lock a user |
 | `request_timeout` | The limit for each request. It's `10s` by default |
 | `settle` | The longest that the site may take to act on a request that it didn't answer (`30s`) |
@@ -181,9 +182,10 @@ are at the top of src/main.stet.
 **Passwords and cookies**
 - Proved: every request is made by a client for its session's site, with no proxy and no roots of its
   own. The passwords are private to src/signing_in.stet, whose sign-in gives one to `submit`.
-- Only tested: that links and redirects can't lead away from the site, that passwords and cookies
-  stay out of the output and the state, and, over real https, that a site gets no password if its
-  certificate has an unknown signer, is for another host or has expired.
+- Only tested: which `http://` sites are refused, that links and redirects can't lead away from the
+  site, that passwords and cookies stay out of the output and the state, and, over real https, that
+  a site gets no password if its certificate has an unknown signer, is for another host or has
+  expired.
 - Checked at run time: that the patrol only connects to the config's site, and only writes in
   FOLDER/state.
 

@@ -25,6 +25,7 @@ pub fn User.own_values(self) -> Values {
 
 pub data Config is Json {
   site: system.Setting,
+  allow_http: Bool = false,  // even if the site isn't on this machine
   lockout_count: LockoutCount,
   request_timeout: Period = Period.of(10s),
   settle: Period = Period.of(30s),  // how long the site may still act on an unanswered request

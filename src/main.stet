@@ -143,11 +143,19 @@ fn load_site(plan: Config) -> Site {
   address = settings.parse_url(plan.site) else fail invalid
   if Str(address).trim_suffix("/").count("/") > 2 or Str(address).contains("?") { fail invalid }
 
-  Site {
+  site = Site {
     address: web.origin_site(address) catch _ { fail invalid },
     request_timeout: plan.request_timeout.length,
     settle: plan.settle.length,
   }
+
+  if site.is_exposed() and not plan.allow_http {
+    fail refusal(
+      `site would be sent passwords unencrypted, so use https, or set "allow_http": true`
+    )
+  }
+
+  site
 }
 
 fn open_ledger(folder: Path, plan: Config) -> Ledger {

@@ -1,4 +1,5 @@
 // One user's visit to the site: its cookies, the values that it has captured, and its requests.
+import addr
 import json { Json }
 import tasks
 import url
@@ -45,6 +46,23 @@ pub fn Session.new(take site: Site, take values: Values) -> Session {
 fn Site.origin(self) -> Text {
   home = @address.address_of("/") else panic("a site has an address")
   home.trim_suffix("/")
+}
+
+// Whether its requests would cross a network unencrypted.
+pub fn Site.is_exposed(self) -> Bool {
+  origin = @origin()
+  parts = url.parse(origin) else panic("a site's origin is a URL")
+  host = parts.raw_host else panic("a site has a host")
+  parts.normalized_scheme() != "https" and not is_this_machine(host)
+}
+
+// An address's `scope` won't do, since that takes a tunnel to 127.0.0.1 for loopback too.
+fn is_this_machine(host: Str) -> Bool {
+  match addr.parse(host.trim_prefix("[").trim_suffix("]")) {
+    some(:v4(bits)) => bits >> 24 == 127
+    some(:v6(high, low)) => high == 0 and low == 1
+    none => host.equals_no_case_ascii("localhost")
+  }
 }
 
 pub fn Session.run_all(edit self, steps: [Step], must_stay: Bool = false) {
