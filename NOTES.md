@@ -1,21 +1,7 @@
 # Notes
 
 ## Open questions
-- **Does the site forget failed sign-ins after a while?** The patrol supposes not, and that only a
-  successful sign-in clears the count. So a long outage of signing in uses up every user's attempts,
-  and someone has to restore them afterward.
-- **Is a sign-in that couldn't even connect "unanswered"?** The patrol says yes, and counts it.
-- **How late can the site act on a request that it didn't answer?** The operator says, in `settle`.
-  If the site acts later than that, a change could outlive its cleanup.
-- **Does anyone else sign in as the test users?** The patrol supposes not. It can't count their
-  failures.
-- **Who is to blame when the site turns a user away?** The patrol walks the journey again with a
-  second user. If that one is turned away at the same step for the same reason, it's a site failure
-  and neither is set aside. Otherwise the first is spoiled. So two users whose passwords expire
-  together can look like a site failure. With no second user, the patrol guesses, as README.md says.
-- **Does the site need more of a browser than this?** Forms are sent as UTF-8, with LF for a text
-  area's line breaks. A step breaks if its page is over 16 MiB, or comes over https with neither a
-  length nor a clean close, since that one may be cut short.
+None.
 
 ## Rules that must always hold
 1. The patrol never locks a test user out. It stops one attempt short of the lockout count, and a
@@ -34,6 +20,18 @@
 8. The report never says that all is well while a user needs attention or a pass is overdue.
 
 ## Other rules
+- Only a successful sign-in or a `restore` clears a user's count, and time doesn't. So a long outage
+  of signing in uses up every user's attempts, and someone has to restore them afterward. A cleanup
+  that was being retried waits for that too.
+- A sign-in that couldn't even connect counts as unanswered.
+- Nobody else may sign in as the test users, since the patrol can't count their failures.
+- The patrol takes `settle` at its word. If the site acts later than that on a request that it didn't
+  answer, a change could outlive its cleanup.
+- A user who is turned away is spoiled if the second user's walk ends in any other way. If both are
+  turned away alike it's a site failure, even if their passwords just expired together.
+- Forms are sent as UTF-8, with LF for a text area's line breaks.
+- A step breaks if its page is over 16 MiB, or comes over https with neither a length nor a clean
+  close, since that one may be cut short.
 - Every journey is first walked as the patrol starts. One never overlaps itself, and the turns that
   it misses are skipped.
 - A journey takes the suitable user who has rested longest. It waits while one is on loan, and
