@@ -204,6 +204,7 @@ table Host     | text: Str           | is_this_machine: Bool {
   like_name    | "localhost.example" | false
   below_name   | "bank.localhost"    | false
   in_dns       | "localhost."        | false
+  like_number  | "-.4"               | false
   just_under   | "126.255.255.255"   | false
   just_over    | "128.0.0.0"         | false
   private      | "10.0.0.1"          | false

@@ -50,15 +50,13 @@ fn Site.origin(self) -> Text {
 
 // Whether its requests would cross a network unencrypted.
 pub fn Site.is_exposed(self) -> Bool {
-  origin = @origin()
-  parts = url.parse(origin) else panic("a site's origin is a URL")
-  host = parts.raw_host else panic("a site has a host")
-  parts.normalized_scheme() != "https" and not is_this_machine(host)
+  destination = @address.destination() else return true
+  not destination.tls and not is_this_machine(destination.host)
 }
 
 // An address's `scope` won't do, since that takes a tunnel to 127.0.0.1 for loopback too.
 fn is_this_machine(host: Str) -> Bool {
-  match addr.parse(host.trim_prefix("[").trim_suffix("]")) {
+  match addr.parse(host) {
     some(:v4(bits)) => bits >> 24 == 127
     some(:v6(high, low)) => high == 0 and low == 1
     none => host.equals_no_case_ascii("localhost")
