@@ -107,6 +107,13 @@ test "another journey's users count as a second opinion, after a restart too" {
   })
 }
 
+test "a user isn't its own second opinion under another spelling" {
+  refusal = Break { step: "a", reason: "b", is_spoiled: true, is_in_sign_in: true }
+  witnesses = [results.Witness { user: "ann", refusal }]
+  expect results.weigh_alone("Ann", refusal, none, witnesses) == :spoiled_user("Ann", refusal)
+  expect results.weigh_alone("bob", refusal, none, witnesses) == :site_failure("bob", refusal)
+}
+
 // Writes a config in which every user suits every journey.
 fn share_users(journey_count: Int, user_count: Int, lockout_count: Int) {
   names = List.filled_by(user_count, number => "user{number}")

@@ -49,6 +49,8 @@ pub fn sign_in(
       and identical(steps, script.after)
   }
 
+  claim if succeeds { Ledger.confirm_sign_in returned _ }
+
   session.run_all(script.before)
   session.check_ready(script.submit)
 
