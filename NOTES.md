@@ -5,24 +5,42 @@ None.
 
 ## Rules that must always hold
 1. The patrol never locks a test user out. It stops one attempt short of the lockout count, and a
-   sign-in that wasn't seen to succeed counts as a failure, even across a crash.
+   sign-in that wasn't seen to succeed counts as a failure, even across a crash. With
+   `failures_expire_after`, that holds for a site that forgets as it says, by a clock that doesn't
+   jump ahead.
 2. A test user belongs to one journey at a time.
 3. A test user isn't used again until the site has shown that its changes are undone, on a page that
    `confirm` asked for.
 4. A journey's changes are undone even if it breaks, times out or the patrol is killed.
 5. The report names the first step that broke, and doesn't blame the site for a spoiled user, or a
    user for a broken site, as far as a second user, another journey's refusal in signing in or the
-   journey's unresolved failure can tell.
+   journey's unresolved failure can tell. No second user is tried while backing off or for a paused
+   journey, and the refusal is then a site failure.
 6. Passwords and session cookies go to the site and nowhere else. An https site whose certificate
    isn't trusted is sent nothing, and nor is an http site on another machine, without `allow_http`.
 7. Once a journey has had a site failure, the report says that the site is failing until that journey
    passes.
-8. The report never says that all is well while a user needs attention or a pass is overdue.
+8. The report never says that all is well while a user needs attention, a pass is overdue, a journey
+   is paused or the patrol is backing off.
+9. While backing off, only one trial uses an attempt in each wait, even across kills.
+10. A journey never takes another user while `max_uncleaned` users have its change.
 
 ## Other rules
-- Only a successful sign-in or a `restore` clears a user's count, and time doesn't. So a long outage
-  of signing in uses up every user's attempts, and someone has to restore them afterward. A cleanup
-  that was being retried waits for that too.
+- Without `failures_expire_after`, only a successful sign-in or a `restore` clears a user's count. So
+  a long outage of signing in uses up every user's attempts, and someone has to restore them
+  afterward. A cleanup that was being retried waits for that too.
+- A sign-in that a kill cut short is a miss, whether or not it was a trial. It's taken to end as the
+  next patrol starts, so its wait runs from then. Until then, the report reckons as if one started now.
+- Misses are noted even without `back_off` and `failures_expire_after`, so those act on earlier misses
+  once they're set. The counts in state that an older patrol saved don't make it back off.
+- A wait's length comes from today's `first` and `longest`, and the number of trials that have missed.
+  A wait that's dated ahead, as after the clock is put back, starts again as the next patrol starts.
+- While backing off, a turn doesn't wait for a user who is on loan, and is skipped if none is ready.
+- Among retried cleanups, the trial goes to the user with the fewest failed sign-ins, and then the
+  longest rested. It's made at the usual time for a retry. A cleanup that waits prints nothing.
+- A change counts toward `max_uncleaned` while its cleanup is being retried, and as soon as its walk
+  is killed.
+- A null is a bad value for `back_off`, `failures_expire_after` and `max_uncleaned`.
 - A sign-in that couldn't even connect counts as unanswered.
 - Nobody else may sign in as the test users, since the patrol can't count their failures.
 - The patrol takes `settle` at its word. If the site acts later than that on a request that it didn't
