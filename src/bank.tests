@@ -1,6 +1,8 @@
 // A fake of the bank that example/patrol.json describes. It checks the patrol's rules at each call.
 import url
-import server/scenarios { FakeResponse, PeerRequest, Peers, peer_address, set_peer_deadline }
+import server/scenarios {
+  FakeResponse, HostProcess, PeerRequest, Peers, peer_address, run_command, set_peer_deadline,
+}
 import ./main
 
 const example_file: [u8] = embed "../example/patrol.json"
@@ -138,9 +140,34 @@ pub fn language_only(user_count: Int) -> Text {
   text
 }
 
+pub fn with_lockout_count(config: Str, count: Int) -> Text {
+  replace_first(config, `"lockout_count": 3`, "\"lockout_count\": {count}")
+}
+
 // Runs a scene on a machine that has this config in the folder bank.
 pub fn with_config(config: Str, scene: fn()) {
   set_peer_deadline("bank", 30s)
   files: [(Str, [u8])] = [("bank/patrol.json", config), ("bank/passwords.json", passwords_file)]
   scenarios.run(main.main, autostart: false, files: files, scene)
+}
+
+// Returns the lines of progress, without their times.
+pub fn news(output: Str) -> List<Text> {
+  output.lines()
+    .filter(line => line.starts_with("2027-"))
+    .map(line => copy (line.cut(' ').1 else ""))
+}
+
+pub fn once() -> List<Text> { news(run_command("once bank").stdout) }
+
+pub fn report() -> Text { run_command("report bank").stdout }
+
+pub fn stop(patrol: HostProcess) {
+  patrol.signal(:term)
+  expect patrol.wait_for_exit(5m) == 143
+}
+
+pub fn kill(patrol: HostProcess) {
+  patrol.signal(:kill)
+  expect patrol.wait_for_exit(1s) == 137
 }

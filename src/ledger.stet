@@ -7,17 +7,29 @@ import tasks
 import ./accounts { Account, Debt }
 import ./pool { Pool, Preference }
 import ./results { History, Result, Witness }
+import ./scripts { Journey }
 import ./sessions { Break }
 
 pub data Saved {
   pool: Pool = Pool.new(),
   histories: Map<Text, History> = Map(),
   witnesses: List<Witness> = [],  // since anyone last signed in
+  walking: Set<Text> = Set(),     // the users whose walks are under way
 }
 
 pub Saved is Json { is_saved = true }
 
 fn Saved.add_witness(edit self, take witness: Witness) { _ = @witnesses.push_unique(witness) }
+
+// If the journey is paused, returns how many users have its change.
+pub fn Saved.pause(self, journey: Journey) -> Int? {
+  limit = try journey.max_uncleaned()
+  uncleaned = @pool.changed_by(journey.name).count(user => not @walking.has(user))
+  if uncleaned >= limit { uncleaned } else { none }
+}
+
+// Whatever the last patrol had under way is over.
+fn Saved.take_over(edit self) { @walking.clear() }
 
 pub type Ledger { folder: Path, pub readonly lockout_count: Int }
 
@@ -87,6 +99,7 @@ pub fn Ledger.survey(self) -> Saved {
 
   // The patrol may have finished its walks since the first read.
   var left = @read()
+  left.take_over()
   left.pool.end_loans()
   left
 }
@@ -149,13 +162,19 @@ pub spec fn as_saved(user: Str) -> Account {
 
 data NoneReady { is_any_on_loan: Bool }
 
+// Why a journey may not take a user now.
+pub table Skip | reason: Str {
+  paused       | "paused"
+}
+
 // Waits for one of the candidates. Returns none if the task is canceled, or if none of them is
-// ready and none is out on loan.
+// ready and none is out on loan. Fails with a Skip if the journey may not take one.
 pub fn Ledger.borrow(
   self,
   candidates: [Text],
   journey: Str,
   preference: Preference = :longest_rested,
+  max_uncleaned: Int? = none,
 ) -> Loan? {
   claim if succeeds and result is some(loan) { candidates.has(loan.user) }
 
@@ -175,10 +194,17 @@ pub fn Ledger.borrow(
 
   while not tasks.is_canceled() {
     user = @change(saved => {
-      saved.pool.lend(candidates, journey, @lockout_count, Clock.now(), preference) else {
+      if max_uncleaned is some(limit) and saved.pool.changed_by(journey).size >= limit {
+        fail Skip.paused
+      }
+
+      chosen = saved.pool.lend(candidates, journey, @lockout_count, Clock.now(), preference) else {
         is_any_on_loan = candidates.any(name => saved.pool.account(name).holder is not none)
         fail NoneReady { is_any_on_loan }
       }
+
+      saved.walking.add(chosen)
+      chosen
     }) catch NoneReady(shortage) {
       if not shortage.is_any_on_loan { return none }
 
@@ -209,6 +235,9 @@ pub fn Ledger.borrow_for_cleanup(self, user: Str) -> (Loan, Debt)? {
   (Loan { user }, debt)
 }
 
+// A patrol calls this as it starts. The loans of one that was killed last a while longer.
+pub fn Ledger.take_over(self) { @change(saved => saved.take_over()) }
+
 // Ends the loans of a patrol that was killed. Their debts and failed sign-ins stay.
 pub fn Ledger.end_abandoned_loans(self) { @change(saved => saved.pool.end_loans()) }
 
@@ -217,7 +246,11 @@ pub fn Ledger.give_back(self, take loan: Loan) {
     has_saved_only(self, old loan.user) and as_saved(old loan.user).holder is none
   }
 
-  @change_account(loan.user, account => account.give_back())
+  @change(saved => {
+    saved.pool.edit_account(loan.user, account => account.give_back())
+    _ = saved.walking.swap_remove(loan.user)
+  })
+
   user_returned.wake_all()
 }
 

@@ -90,3 +90,13 @@ test "the site has to be an origin, and each user needs a password" {
       == CommandResult { exit_code: 2, stderr: "patrol: passwords.json has none for dee\n" }
   })
 }
+
+test "max_uncleaned is a whole number from 1" {
+  with_example(() => {
+    value = each("1", "1000", "0", "-1", "1.5", `"1"`, "null")
+    run = check_with(`"remember"`, "\"max_uncleaned\": {value}, \"remember\"")
+    is_good = value is "1" | "1000"
+    expect run.exit_code == if is_good { 0 } else { 2 }
+    expect is_good or run.stderr.contains("max_uncleaned")
+  })
+}

@@ -36,6 +36,13 @@ pub fn Pool.has_loans(self) -> Bool {
   @accounts.any((_, account) => account.holder is not none)
 }
 
+// The users who may have the journey's change, whether or not they're in the config.
+pub fn Pool.changed_by(self, journey: Str) -> List<Text> {
+  @accounts.filter_map((user, account) => {
+    if account.debt is some(debt) and debt.journey == journey { copy user } else { none }
+  })
+}
+
 pub fn Pool.end_loans(edit self) {
   claim every user: Text {
     was = (old self).account(user)

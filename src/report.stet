@@ -48,9 +48,11 @@ pub fn health(plan: Config, saved: Saved, now: Moment) -> Health {
       and every user: Text { not is_left_changed(saved.pool.account(user)) }
   }
 
-  // It's said exactly when the passes are recent, and the users that the report lists are sound.
+  // It's said exactly when the passes are recent, nothing is paused, and the users that the report
+  // lists are sound.
   claim (result is :well)
     == (every journey in plan.journeys { has_recent_pass(plan, saved, journey, now) }
+      and every journey in plan.journeys { saved.pause(journey) is none }
       and every user in plan.users { is_sound(saved.pool.account(user.name), plan.lockout_count) }
       and every _, account in saved.pool.accounts {
         account.debt is none or is_sound(account, plan.lockout_count)
@@ -74,7 +76,8 @@ pub fn health(plan: Config, saved: Saved, now: Moment) -> Health {
     troubles(saved.pool.account(user), plan.lockout_count).is_empty()
   })
 
-  if is_covered and is_pool_sound { :well } else { :needs_attention }
+  is_held_up = plan.journeys.any(journey => saved.pause(journey) is not none)
+  if is_covered and is_pool_sound and not is_held_up { :well } else { :needs_attention }
 }
 
 fn is_failing(history: read History?) -> Bool {
@@ -136,6 +139,10 @@ pub fn text(plan: Config, saved: Saved, now: Moment) -> Text {
       lines += journey_lines(plan, journey, history, now)
     } else {
       lines.push("  {journey.name}: not walked yet")
+    }
+
+    if saved.pause(journey) is some(uncleaned) {
+      lines.push("    PAUSED, with {uncleaned.with_noun("user", "users")} not cleaned up")
     }
   }
 

@@ -3,7 +3,7 @@ import io
 import printf
 import tasks
 import time
-import ./ledger { Ledger }
+import ./ledger { Ledger, Skip }
 import ./pool { Preference }
 import ./results { Outcome, Result }
 import ./scripts { Journey }
@@ -130,11 +130,19 @@ fn walk_round(patrol: Patrol, journey: Journey) {
   claim if succeeds and walk_with_one_of never returned none { record returned _ }
 
   candidates = patrol.plan.users_for(journey)
-  first = walk_with_one_of(patrol, journey, candidates, :longest_rested) else return
+  walked_first = walk_with_one_of(patrol, journey, candidates, :longest_rested) catch Skip(skip) {
+    return announce(journey.name, "skipped, {skip.reason}")
+  }
+
+  first = walked_first else return
   :spoiled_user(suspect, refusal) = first else return record(patrol, journey, first)
 
   others = candidates.filter(user => user != suspect)
-  second = walk_with_one_of(patrol, journey, others, :most_trusted) else return
+  walked_second = walk_with_one_of(patrol, journey, others, :most_trusted) catch Skip(_) {
+    return record(patrol, journey, :site_failure(suspect, refusal))
+  }
+
+  second = walked_second else return
   if second is :no_user {
     saved = patrol.book.read()
     unresolved = saved.histories.get(journey.name)?.unresolved_failure()
@@ -145,7 +153,8 @@ fn walk_round(patrol: Patrol, journey: Journey) {
   for outcome in results.weigh(first, second) { record(patrol, journey, outcome) }
 }
 
-// Returns none if the patrol was stopped while it waited for a user.
+// Returns none if the patrol was stopped while it waited for a user, and fails with a Skip if the
+// journey may not take one.
 fn walk_with_one_of(
   patrol: Patrol,
   journey: Journey,
@@ -164,7 +173,7 @@ fn walk_with_one_of(
     }
   }
 
-  loan = patrol.book.borrow(candidates, journey.name, preference)
+  loan = patrol.book.borrow(candidates, journey.name, preference, journey.max_uncleaned())
     else return if tasks.is_canceled() { none } else { Outcome.no_user }
   user = copy loan.user
   results.outcome_of(user, patrol.walk(journey, loan))
@@ -202,6 +211,7 @@ fn announce(journey: Str, news: Str) {
 
 // Finishes what the last patrol left undone.
 fn recover(patrol: Patrol) {
+  patrol.book.take_over()
   if patrol.book.read().pool.has_loans() {
     // It was killed, so the site may still act on its last requests.
     if tasks.sleep(patrol.site.settle) is not :woke { return }

@@ -2,21 +2,14 @@
 import json
 import sim
 import server/scenarios {
-  CommandResult, HostProcess, Peers, becomes_true, check_concurrent, checkpoint, power_loss,
-  run_command, set_disk_fault, set_peer, start_command, wait, write_file,
+  CommandResult, Peers, becomes_true, check_concurrent, checkpoint, power_loss, run_command,
+  set_disk_fault, set_peer, start_command, wait, write_file,
 }
-import ./bank { Bank, Trouble, language_only, replace_first, with_config }
+import ./bank {
+  Bank, Trouble, language_only, news, once, replace_first, stop, with_config, with_lockout_count,
+}
 
 with scenarios, Peers = Bank {}
-
-// Returns the lines of progress, without their times.
-fn news(output: Str) -> List<Text> {
-  output.lines()
-    .filter(line => line.starts_with("2027-"))
-    .map(line => copy (line.cut(' ').1 else ""))
-}
-
-fn once() -> List<Text> { news(run_command("once bank").stdout) }
 
 const wrong_password = `at "send the password": wrong password`
 
@@ -45,10 +38,6 @@ test "a site that refuses everyone is blamed, and no user is set aside" {
     Peers.troubles = []
     expect once() + once() == ["language: passed as ann", "language: passed as bob"]
   })
-}
-
-fn with_lockout_count(config: Str, count: Int) -> Text {
-  replace_first(config, `"lockout_count": 3`, "\"lockout_count\": {count}")
 }
 
 test "the last user isn't blamed for an outage that has turned the others away" {
@@ -328,11 +317,6 @@ test "a broken site spoils nobody" {
 expect time_to_next_turn(0s, 1m) == 1m
 expect time_to_next_turn(7s, 1m) == 53s
 expect time_to_next_turn(150s, 1m) == 30s
-
-fn stop(patrol: HostProcess) {
-  patrol.signal(:term)
-  expect patrol.wait_for_exit(5m) == 143
-}
 
 test "each journey keeps to its own timetable" {
   with_config(bank.example(), () => {

@@ -92,7 +92,16 @@ pub type Steps = List<Step> where not it.is_empty(), "needs at least one step"
 
 // `remember` names the values that are saved before the journey's first change. Only `confirm`
 // decides whether the user is clean, since `undo` may fail for a change that was never made.
-pub data Cleanup is Json { remember: List<Text> = [], undo: Steps, confirm: Steps }
+pub data Cleanup {
+  remember: List<Text> = [],
+  undo: Steps,
+  confirm: Steps,
+  max_uncleaned: MaxUncleaned? = none,  // how many users with this change pause the journey
+}
+
+pub Cleanup is Json { null_is_none = false }
+
+pub type MaxUncleaned = Int where it >= 1
 
 pub data Journey is Json {
   name: Name,
@@ -102,3 +111,5 @@ pub data Journey is Json {
   steps: List<Step> = [],
   cleanup: Cleanup? = none,
 }
+
+pub fn Journey.max_uncleaned(self) -> Int? { try (try @cleanup).max_uncleaned }
