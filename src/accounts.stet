@@ -16,9 +16,12 @@ pub type Account {
   pub readonly debt: Debt? = none,
   pub readonly spoiled: Text? = none,  // what the site said is wrong with the user
   pub readonly lent_at: Moment = Moment.epoch(),
+  pub readonly missed_at: Moment? = none,  // when the latest of those sign-ins ended, if it's known
 }
   // Nothing else makes the patrol forget a failed sign-in, a change or a journey's hold.
-  claim every method except [confirm_sign_in, restore] { @failed_sign_ins >= old @failed_sign_ins }
+  claim every method except [confirm_sign_in, restore, expire] {
+    @failed_sign_ins >= old @failed_sign_ins
+  }
   claim every method except [confirm_cleanup] {
     if old @debt is not none { @debt is not none }
   }
@@ -79,10 +82,29 @@ pub fn Account.begin_sign_in(edit self, lockout_count: Int) -> Bool {
 
   if not @has_attempt_left(lockout_count) { return false }
   @failed_sign_ins += 1
+  @missed_at = none
   true
 }
 
-pub fn Account.confirm_sign_in(edit self) { @failed_sign_ins = 0 }
+pub fn Account.confirm_sign_in(edit self) {
+  @failed_sign_ins = 0
+  @missed_at = none
+}
+
+// No sign-in is under way, so one whose end isn't known has ended by now.
+pub fn Account.date_miss(edit self, now: Moment) {
+  if @failed_sign_ins > 0 and @missed_at is none { @missed_at = now }
+}
+
+// When the count returns to 0, if that's known. It lasts for `lifetime` after the latest miss.
+pub fn Account.expiry(self, lifetime: Duration?) -> Moment? { (try @missed_at) + (try lifetime) }
+
+pub fn Account.expire(edit self, lifetime: Duration?, now: Moment) {
+  if @expiry(lifetime) is some(due) and due <= now {
+    @failed_sign_ins = 0
+    @missed_at = none
+  }
+}
 
 pub fn Account.owe(edit self, take debt: Debt) {
   claim identical(@debt, old debt)
@@ -97,6 +119,7 @@ pub fn Account.set_aside(edit self, reason: Str) { @spoiled = reason }
 // The operator has mended the user, and cleared the site's count of its failed sign-ins.
 pub fn Account.restore(edit self) {
   @failed_sign_ins = 0
+  @missed_at = none
   @spoiled = none
 }
 

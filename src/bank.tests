@@ -1,4 +1,5 @@
 // A fake of the bank that example/patrol.json describes. It checks the patrol's rules at each call.
+import time
 import url
 import server/scenarios {
   FakeResponse, HostProcess, PeerRequest, Peers, peer_address, run_command, set_peer_deadline,
@@ -19,7 +20,8 @@ pub data Customer {
   password: Text,
   language: Text,
   refusals: Int = 0,
-  session: Text? = none,  // the latest
+  refused_at: Moment = Moment.epoch(),  // the latest time
+  session: Text? = none,                // the latest
 }
 
 // What goes wrong with the calls whose method, path and body start with `call`.
@@ -38,6 +40,7 @@ pub shared data Bank {
   sessions: Map<Text, Text> = Map(),
   sign_ins: List<Text> = [],  // the user of each attempt
   troubles: List<Trouble> = [],
+  forgets_after: Duration = forever,  // since a customer's latest refusal
 }
 
 pub fn Bank.is_clean(self) -> Bool {
@@ -110,6 +113,8 @@ fn Bank.sign_in(edit self, request: PeerRequest) -> FakeResponse {
   @sign_ins.push(user)
   edit customer = @customers.get(user) else panic("only test users sign in")
   if field(request, "password") != customer.password {
+    if request.at - customer.refused_at >= @forgets_after { customer.refusals = 0 }
+    customer.refused_at = request.at
     customer.refusals += 1
     expect customer.refusals < 3  // Nobody is ever locked out.
     return FakeResponse { status: 401 }
@@ -144,6 +149,10 @@ pub fn with_lockout_count(config: Str, count: Int) -> Text {
   replace_first(config, `"lockout_count": 3`, "\"lockout_count\": {count}")
 }
 
+pub fn with_setting(config: Str, setting: Str) -> Text {
+  replace_first(config, `"users"`, "{setting}, \"users\"")
+}
+
 // Runs a scene on a machine that has this config in the folder bank.
 pub fn with_config(config: Str, scene: fn()) {
   set_peer_deadline("bank", 30s)
@@ -161,6 +170,13 @@ pub fn news(output: Str) -> List<Text> {
 pub fn once() -> List<Text> { news(run_command("once bank").stdout) }
 
 pub fn report() -> Text { run_command("report bank").stdout }
+
+// Whether the report has this text and then a time that's `delay` from now, to within a second.
+pub fn reports_time(text: Str, delay: Duration) -> Bool {
+  shown = report()
+  rest = shown.cut_text(text).1 else return false
+  time.parse(rest.first_bytes(24)) is some(due) and (due - Clock.now() - delay).abs() < 1s
+}
 
 pub fn stop(patrol: HostProcess) {
   patrol.signal(:term)

@@ -23,17 +23,25 @@ pub fn User.own_values(self) -> Values {
   own
 }
 
-pub data Config is Json {
+pub data Config {
   site: system.Setting,
   allow_http: Bool = false,  // even if the site isn't on this machine
   lockout_count: LockoutCount,
   request_timeout: Period = Period.of(10s),
   settle: Period = Period.of(30s),  // how long the site may still act on an unanswered request
   retry_cleanup_every: Period = Period.of(5m),
+  failures_expire_after: Period? = none,
   users: List<User>,
   sign_in: SignIn,
   sign_out: List<Step> = [],
   journeys: List<Journey>,
+}
+
+pub Config is Json { null_is_none = false }
+
+// How long a count lasts after its latest miss, which the site may have acted on late.
+pub fn Config.failure_lifetime(self) -> Duration? {
+  (try @failures_expire_after).length + @settle.length
 }
 
 pub fn Config.user(self, name: Str) -> read User? { @users.first_where(user => user.name == name) }

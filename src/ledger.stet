@@ -29,9 +29,16 @@ pub fn Saved.pause(self, journey: Journey) -> Int? {
 }
 
 // Whatever the last patrol had under way is over.
-fn Saved.take_over(edit self) { @walking.clear() }
+fn Saved.take_over(edit self, now: Moment) {
+  @walking.clear()
+  @pool.date_misses(now)
+}
 
-pub type Ledger { folder: Path, pub readonly lockout_count: Int }
+pub type Ledger {
+  folder: Path,
+  pub readonly lockout_count: Int,
+  pub readonly failure_lifetime: Duration?,
+}
 
 // The right to act as a user. It can't be copied, and only the pool's lending makes one.
 pub unique type Loan { pub readonly user: Text }
@@ -41,7 +48,9 @@ pub shared port Turns = semaphore.Semaphore
 
 const user_returned = tasks.Notify.new()
 
-pub fn Ledger.new(folder: Path, lockout_count: Int) -> Ledger { Ledger { folder, lockout_count } }
+pub fn Ledger.new(folder: Path, lockout_count: Int, failure_lifetime: Duration? = none) -> Ledger {
+  Ledger { folder, lockout_count, failure_lifetime }
+}
 
 pub fn Ledger.file(self) -> Path { "{@folder}/ledger.json" }
 
@@ -54,8 +63,15 @@ pub fn Ledger.lock_for_patrol(self) -> io.Lock {
   io.lock(@patrol_lock_file(), 2s)
 }
 
-// A damaged ledger is a failure, since starting afresh would forget the failed sign-ins.
+// Leaves out the counts that have expired, so that no reader has to allow for them.
 pub fn Ledger.read(self) -> Saved {
+  var saved = @load()
+  saved.pool.expire(@failure_lifetime, Clock.now())
+  saved
+}
+
+// A damaged ledger is a failure, since starting afresh would forget the failed sign-ins.
+fn Ledger.load(self) -> Saved {
   claim if succeeds {
     any io.read(path, _) returned contents {
       path == @file() and json.means_as_saved(json.unmarked(contents), result)
@@ -99,7 +115,7 @@ pub fn Ledger.survey(self) -> Saved {
 
   // The patrol may have finished its walks since the first read.
   var left = @read()
-  left.take_over()
+  left.walking.clear()
   left.pool.end_loans()
   left
 }
@@ -236,7 +252,7 @@ pub fn Ledger.borrow_for_cleanup(self, user: Str) -> (Loan, Debt)? {
 }
 
 // A patrol calls this as it starts. The loans of one that was killed last a while longer.
-pub fn Ledger.take_over(self) { @change(saved => saved.take_over()) }
+pub fn Ledger.take_over(self) { @change(saved => saved.take_over(Clock.now())) }
 
 // Ends the loans of a patrol that was killed. Their debts and failed sign-ins stay.
 pub fn Ledger.end_abandoned_loans(self) { @change(saved => saved.pool.end_loans()) }
@@ -280,6 +296,11 @@ pub fn Ledger.confirm_sign_in(self, loan: Loan) {
     saved.pool.edit_account(loan.user, account => account.confirm_sign_in())
     saved.witnesses.clear()
   })
+}
+
+// Ends a sign-in that was counted, and didn't succeed.
+pub fn Ledger.record_miss(self, loan: Loan) {
+  @change_account(loan.user, account => account.date_miss(Clock.now()))
 }
 
 pub fn Ledger.add_witness(self, loan: Loan, refusal: Break) {

@@ -159,7 +159,7 @@ fn load_site(plan: Config) -> Site {
 }
 
 fn open_ledger(folder: Path, plan: Config) -> Ledger {
-  Ledger("{folder}/state", plan.lockout_count)
+  Ledger("{folder}/state", plan.lockout_count, plan.failure_lifetime())
 }
 
 fn load_patrol(folder: Path) -> Patrol {

@@ -100,3 +100,13 @@ test "max_uncleaned is a whole number from 1" {
     expect is_good or run.stderr.contains("max_uncleaned")
   })
 }
+
+test "failures_expire_after is a length of time" {
+  with_example(() => {
+    value = each(`"30m"`, `"0s"`, `"-1m"`, `"soon"`, "30", "null")
+    run = check_with(`"users"`, "\"failures_expire_after\": {value}, \"users\"")
+    is_good = value == `"30m"`
+    expect run.exit_code == if is_good { 0 } else { 2 }
+    expect is_good or run.stderr.contains("failures_expire_after")
+  })
+}

@@ -56,6 +56,14 @@ pub fn Pool.end_loans(edit self) {
   for _, edit account in @accounts { account.give_back() }
 }
 
+pub fn Pool.date_misses(edit self, now: Moment) {
+  for _, edit account in @accounts { account.date_miss(now) }
+}
+
+pub fn Pool.expire(edit self, lifetime: Duration?, now: Moment) {
+  for _, edit account in @accounts { account.expire(lifetime, now) }
+}
+
 // Users normally take turns. For a second opinion, the best is the one who signed in most lately.
 pub type Preference = longest_rested | most_trusted
 

@@ -4,7 +4,7 @@ must only panic explicitly
 import printf
 import time
 import ./accounts { Account }
-import ./config { Config, LockoutCount }
+import ./config { Config }
 import ./ledger { Saved }
 import ./results { History, Result }
 import ./scripts { Journey }
@@ -72,9 +72,8 @@ pub fn health(plan: Config, saved: Saved, now: Moment) -> Health {
     history.latest.outcome is :passed(_) and not is_overdue(plan, journey, history.latest, now)
   })
 
-  is_pool_sound = listed_users(plan, saved).all(user => {
-    troubles(saved.pool.account(user), plan.lockout_count).is_empty()
-  })
+  is_pool_sound =
+    listed_users(plan, saved).all(user => { troubles(plan, saved.pool.account(user)).is_empty() })
 
   is_held_up = plan.journeys.any(journey => saved.pause(journey) is not none)
   if is_covered and is_pool_sound and not is_held_up { :well } else { :needs_attention }
@@ -112,8 +111,8 @@ fn listed_users(plan: Config, saved: Saved) -> List<Text> {
 }
 
 // A user on loan has a counted sign-in or a debt as a matter of course, so those aren't troubles.
-fn troubles(account: Account, lockout_count: Int) -> List<Text> {
-  claim result.is_empty() == is_sound(account, lockout_count)
+fn troubles(plan: Config, account: Account) -> List<Text> {
+  claim result.is_empty() == is_sound(account, plan.lockout_count)
 
   var found = List<Text>()
   if account.spoiled is some(reason) { found.push("SPOILED, {reason}") }
@@ -125,8 +124,9 @@ fn troubles(account: Account, lockout_count: Int) -> List<Text> {
     }
   }
 
-  if account.holder is none and not account.has_attempt_left(lockout_count) {
-    found.push("OUT OF SIGN-IN ATTEMPTS")
+  if account.holder is none and not account.has_attempt_left(plan.lockout_count) {
+    until = account.expiry(plan.failure_lifetime()).map(due => " until {time.format_ms(due)}")
+    found.push("OUT OF SIGN-IN ATTEMPTS{until else ""}")
   }
 
   found
@@ -148,7 +148,7 @@ pub fn text(plan: Config, saved: Saved, now: Moment) -> Text {
 
   lines.push("Users")
   for user in listed_users(plan, saved) {
-    lines.push("  {user}: {user_line(saved.pool.account(user), plan.lockout_count)}")
+    lines.push("  {user}: {user_line(plan, saved.pool.account(user))}")
   }
 
   lines.push(health(plan, saved, now).summary)
@@ -177,12 +177,12 @@ fn journey_lines(plan: Config, journey: Journey, history: History, now: Moment) 
   lines
 }
 
-fn user_line(account: Account, lockout_count: LockoutCount) -> Text {
-  var facts = troubles(account, lockout_count)
+fn user_line(plan: Config, account: Account) -> Text {
+  var facts = troubles(plan, account)
   if account.holder is some(journey) { facts.push("in use by {journey}") }
   if facts.is_empty() { facts.push("ready") }
   if account.failed_sign_ins > 0 {
-    facts.push("{account.failed_sign_ins} of {lockout_count - 1} sign-in attempts used")
+    facts.push("{account.failed_sign_ins} of {plan.lockout_count - 1} sign-in attempts used")
   }
 
   facts.join("; ")

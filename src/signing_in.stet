@@ -14,13 +14,15 @@ pub fn Passwords.load(file: Path) -> Passwords {
 
 pub fn Passwords.has(self, user: Str) -> Bool { @by_user.has(user) }
 
-// Fails with a Break unless the site shows that the user is signed in.
+// Fails with a Break unless the site shows that the user is signed in. With `is_retry`, a refusal
+// uses an attempt even if it comes before the password, or the retries would have no end.
 pub fn sign_in(
   edit session: Session,
   script: SignIn,
   passwords: Passwords,
   book: Ledger,
   loan: Loan,
+  is_retry: Bool,
 ) {
   // A step that breaks ends the attempt, and is what it fails with.
   claim every Session.run failed broke { fails Break(first) and first == broke }
@@ -51,13 +53,23 @@ pub fn sign_in(
 
   claim if succeeds { Ledger.confirm_sign_in returned _ }
 
-  session.run_all(script.before)
+  session.run_all(script.before) catch broke {
+    if is_retry and broke.is_spoiled and book.begin_sign_in(loan) { book.record_miss(loan) }
+    fail broke
+  }
+
   session.check_ready(script.submit)
 
   // A user is only lent with an attempt left, so one without means that someone edited the file.
   if not book.begin_sign_in(loan) { fail io.error(book.file(), :changed) }
-  send_password(edit session, script.submit, passwords, loan.user)
-  session.run_all(script.after)
+  {
+    send_password(edit session, script.submit, passwords, loan.user)
+    session.run_all(script.after)
+  } catch broke {
+    book.record_miss(loan)
+    fail broke
+  }
+
   book.confirm_sign_in(loan)
 }
 

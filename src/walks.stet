@@ -65,10 +65,7 @@ pub fn Patrol.retry_cleanup(self, take loan: Loan, debt: Debt) -> Bool {
       return false
     }
 
-    failures = @failed_sign_ins(held)
-    @sign_in(edit session, held) catch Break(refusal) {
-      // A refusal that came before the password hasn't been counted yet.
-      if refusal.is_spoiled and @failed_sign_ins(held) == failures { _ = @book.begin_sign_in(held) }
+    @sign_in(edit session, held, is_retry: true) catch Break(refusal) {
       @book.owe(held, Debt { ..debt, problem: "{refusal}" })
       return false
     }
@@ -79,10 +76,6 @@ pub fn Patrol.retry_cleanup(self, take loan: Loan, debt: Debt) -> Bool {
     _ = break_in(() => session.run_all(@plan.sign_out))
     is_confirmed
   })
-}
-
-fn Patrol.failed_sign_ins(self, loan: Loan) -> Int {
-  @book.read().pool.account(loan.user).failed_sign_ins
 }
 
 // Does some work as the user, and gives the user back. A stop signal waits for this, since cutting
@@ -155,9 +148,9 @@ fn cleanup_of(journey: Journey) -> read Cleanup {
   journey.cleanup else panic("a journey that changes something has a cleanup")
 }
 
-fn Patrol.sign_in(self, edit session: Session, loan: Loan) {
+fn Patrol.sign_in(self, edit session: Session, loan: Loan, is_retry: Bool = false) {
   // The attempt is counted for the user on loan, against the operator's lockout count.
-  claim before signing_in.sign_in(_, _, _, book, counted) {
+  claim before signing_in.sign_in(_, _, _, book, counted, _) {
     counted.user == loan.user and book.lockout_count == @plan.lockout_count
   }
 
@@ -180,7 +173,14 @@ fn Patrol.sign_in(self, edit session: Session, loan: Loan) {
     book == @book and held.user == loan.user and refusal.is_spoiled and signing_in.sign_in failed _
   }
 
-  signing_in.sign_in(edit session, @plan.sign_in, @passwords, @book, loan) catch Break(broke) {
+  signing_in.sign_in(
+    edit session,
+    @plan.sign_in,
+    @passwords,
+    @book,
+    loan,
+    is_retry,
+  ) catch Break(broke) {
     marked = Break { ..broke, is_in_sign_in: true }
 
     // This is saved during the loan, so a journey that's waiting for the user will see it.
