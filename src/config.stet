@@ -2,6 +2,7 @@
 import json { Json }
 import system
 import ./accounts { Debt }
+import ./outages { BackOff }
 import ./scripts { Cleanup, Journey, Name, Period, SignIn, Step }
 import ./templates { Value, Values }
 
@@ -30,6 +31,7 @@ pub data Config {
   request_timeout: Period = Period.of(10s),
   settle: Period = Period.of(30s),  // how long the site may still act on an unanswered request
   retry_cleanup_every: Period = Period.of(5m),
+  back_off: BackOff? = none,
   failures_expire_after: Period? = none,
   users: List<User>,
   sign_in: SignIn,

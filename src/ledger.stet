@@ -5,6 +5,7 @@ import json { Json }
 import semaphore
 import tasks
 import ./accounts { Account, Debt }
+import ./outages { BackOff, Outage }
 import ./pool { Pool, Preference }
 import ./results { History, Result, Witness }
 import ./scripts { Journey }
@@ -15,6 +16,7 @@ pub data Saved {
   histories: Map<Text, History> = Map(),
   witnesses: List<Witness> = [],  // since anyone last signed in
   walking: Set<Text> = Set(),     // the users whose walks are under way
+  outage: Outage = Outage.new(),
 }
 
 pub Saved is Json { is_saved = true }
@@ -32,6 +34,7 @@ pub fn Saved.pause(self, journey: Journey) -> Int? {
 fn Saved.take_over(edit self, now: Moment) {
   @walking.clear()
   @pool.date_misses(now)
+  @outage.take_over()
 }
 
 pub type Ledger {
@@ -181,6 +184,7 @@ data NoneReady { is_any_on_loan: Bool }
 // Why a journey may not take a user now.
 pub table Skip | reason: Str {
   paused       | "paused"
+  backing_off  | "backing off"
 }
 
 // Waits for one of the candidates. Returns none if the task is canceled, or if none of them is
@@ -191,6 +195,7 @@ pub fn Ledger.borrow(
   journey: Str,
   preference: Preference = :longest_rested,
   max_uncleaned: Int? = none,
+  back_off: BackOff? = none,
 ) -> Loan? {
   claim if succeeds and result is some(loan) { candidates.has(loan.user) }
 
@@ -214,11 +219,21 @@ pub fn Ledger.borrow(
         fail Skip.paused
       }
 
-      chosen = saved.pool.lend(candidates, journey, @lockout_count, Clock.now(), preference) else {
+      now = Clock.now()
+      is_trial = saved.outage.next_trial(back_off) is not none
+      is_second_opinion = preference is :most_trusted
+      if is_trial and (is_second_opinion or not saved.outage.allows_trial(back_off, now)) {
+        fail Skip.backing_off
+      }
+
+      order = if is_trial { Preference.fewest_failures } else { preference }
+      chosen = saved.pool.lend(candidates, journey, @lockout_count, now, order) else {
+        if is_trial { fail Skip.backing_off }
         is_any_on_loan = candidates.any(name => saved.pool.account(name).holder is not none)
         fail NoneReady { is_any_on_loan }
       }
 
+      if is_trial { saved.outage.begin_trial(chosen) }
       saved.walking.add(chosen)
       chosen
     }) catch NoneReady(shortage) {
@@ -264,7 +279,8 @@ pub fn Ledger.give_back(self, take loan: Loan) {
 
   @change(saved => {
     saved.pool.edit_account(loan.user, account => account.give_back())
-    _ = saved.walking.swap_remove(loan.user)
+    saved.walking.swap_remove(loan.user)
+    saved.outage.release(loan.user)
   })
 
   user_returned.wake_all()
@@ -295,12 +311,17 @@ pub fn Ledger.confirm_sign_in(self, loan: Loan) {
   @change(saved => {
     saved.pool.edit_account(loan.user, account => account.confirm_sign_in())
     saved.witnesses.clear()
+    saved.outage.end()
   })
 }
 
 // Ends a sign-in that was counted, and didn't succeed.
 pub fn Ledger.record_miss(self, loan: Loan) {
-  @change_account(loan.user, account => account.date_miss(Clock.now()))
+  @change(saved => {
+    now = Clock.now()
+    saved.pool.edit_account(loan.user, account => account.date_miss(now))
+    saved.outage.miss(loan.user, now)
+  })
 }
 
 pub fn Ledger.add_witness(self, loan: Loan, refusal: Break) {
@@ -380,13 +401,15 @@ pub fn Ledger.restore(self, users: [Text], are_cleaned: Bool) {
   }
 
   io.make_private_folders(@folder)
-  @change(
-    saved => for user in users {
+  @change(saved => {
+    for user in users {
       saved.pool.edit_account(user, account => {
         if account.holder is some(journey) { fail OnLoan { user, journey } }
         account.restore()
         if are_cleaned { account.confirm_cleanup() }
       })
     }
-  )
+
+    saved.outage.end()
+  })
 }

@@ -110,3 +110,25 @@ test "failures_expire_after is a length of time" {
     expect is_good or run.stderr.contains("failures_expire_after")
   })
 }
+
+// Each is a value for back_off, and the key that's named as the mistake.
+const bad_back_offs: List<(Text, Text)> = [
+  (`{"first": "5m", "longest": "90s"}`, "longest"),
+  (`{"first": "5m"}`, "longest"),
+  (`{"longest": "1h"}`, "first"),
+  (`{"first": "0s", "longest": "1h"}`, "first"),
+  (`{"first": "5m", "longest": 3600}`, "longest"),
+  (`"5m"`, "back_off"),
+  ("null", "back_off"),
+]
+
+test "back_off needs both of its lengths, in order" {
+  with_example(() => {
+    good = `"back_off": {"first": "1h", "longest": "60m"}, "users"`
+    expect check_with(`"users"`, good).exit_code == 0
+    for (value, key) in bad_back_offs {
+      run = check_with(`"users"`, "\"back_off\": {value}, \"users\"")
+      expect run.exit_code == 2 and run.stderr.contains(key)
+    }
+  })
+}

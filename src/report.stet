@@ -48,11 +48,12 @@ pub fn health(plan: Config, saved: Saved, now: Moment) -> Health {
       and every user: Text { not is_left_changed(saved.pool.account(user)) }
   }
 
-  // It's said exactly when the passes are recent, nothing is paused, and the users that the report
+  // It's said exactly when the passes are recent, nothing is held up, and the users that the report
   // lists are sound.
   claim (result is :well)
     == (every journey in plan.journeys { has_recent_pass(plan, saved, journey, now) }
       and every journey in plan.journeys { saved.pause(journey) is none }
+      and (plan.back_off is none or saved.outage.wait is none)
       and every user in plan.users { is_sound(saved.pool.account(user.name), plan.lockout_count) }
       and every _, account in saved.pool.accounts {
         account.debt is none or is_sound(account, plan.lockout_count)
@@ -75,7 +76,8 @@ pub fn health(plan: Config, saved: Saved, now: Moment) -> Health {
   is_pool_sound =
     listed_users(plan, saved).all(user => { troubles(plan, saved.pool.account(user)).is_empty() })
 
-  is_held_up = plan.journeys.any(journey => saved.pause(journey) is not none)
+  is_held_up = saved.outage.next_trial(plan.back_off) is not none
+    or plan.journeys.any(journey => saved.pause(journey) is not none)
   if is_covered and is_pool_sound and not is_held_up { :well } else { :needs_attention }
 }
 
@@ -149,6 +151,10 @@ pub fn text(plan: Config, saved: Saved, now: Moment) -> Text {
   lines.push("Users")
   for user in listed_users(plan, saved) {
     lines.push("  {user}: {user_line(plan, saved.pool.account(user))}")
+  }
+
+  if saved.outage.next_trial(plan.back_off) is some(due) {
+    lines.push("Backing off; the next trial is due at {time.format_ms(due)}")
   }
 
   lines.push(health(plan, saved, now).summary)

@@ -173,8 +173,13 @@ fn walk_with_one_of(
     }
   }
 
-  loan = patrol.book.borrow(candidates, journey.name, preference, journey.max_uncleaned())
-    else return if tasks.is_canceled() { none } else { Outcome.no_user }
+  loan = patrol.book.borrow(
+    candidates,
+    journey.name,
+    preference,
+    journey.max_uncleaned(),
+    patrol.plan.back_off,
+  ) else return if tasks.is_canceled() { none } else { Outcome.no_user }
   user = copy loan.user
   results.outcome_of(user, patrol.walk(journey, loan))
 }

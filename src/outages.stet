@@ -1,0 +1,58 @@
+// Says when the patrol backs off from signing in, and when it may make a trial.
+import json { Json }
+import ./scripts { Period }
+
+// The operator's setting.
+pub data BackOff is Json { first: Period, longest: Period }
+  where first.length <= longest.length, "back_off's longest can't be shorter than its first"
+
+pub data Wait { since: Moment, missed_trials: Size = 0 }
+
+pub fn Wait.end(self, setting: BackOff) -> Moment {
+  // After 60 doublings, even a microsecond is as long as a Duration can be.
+  doubled = setting.first.length * (1 << min(@missed_trials, 60))
+  @since + min(doubled, setting.longest.length)
+}
+
+// The misses since anyone last signed in. They're noted whether or not the patrol is to back off.
+pub type Outage {
+  pub readonly has_miss: Bool = false,
+  pub readonly wait: Wait? = none,   // from the second miss on
+  pub readonly trial: Text? = none,  // the user who is making one
+}
+
+pub Outage is Json
+
+pub fn Outage.new() -> Outage { Outage {} }
+
+// When the next trial is due, if the patrol is backing off.
+pub fn Outage.next_trial(self, setting: BackOff?) -> Moment? { (try @wait).end(try setting) }
+
+pub fn Outage.allows_trial(self, setting: BackOff?, now: Moment) -> Bool {
+  @trial is none and @next_trial(setting) is some(due) and due <= now
+}
+
+pub fn Outage.begin_trial(edit self, user: Str) { @trial = user }
+
+// If the user's trial is still open, it has used no attempt, and so the next one is due.
+pub fn Outage.release(edit self, user: Str) {
+  if @trial == user { @trial = none }
+}
+
+pub fn Outage.miss(edit self, user: Str, now: Moment) {
+  match @wait {
+    none => if @has_miss { @wait = Wait { since: now } }
+    some(ended) => if @trial == user {
+      @wait = Wait { since: now, missed_trials: ended.missed_trials + 1 }
+      @trial = none
+    }
+  }
+
+  @has_miss = true
+}
+
+// Someone has signed in, or the operator has restored a user.
+pub fn Outage.end(edit self) { self = Outage.new() }
+
+// Whatever the last patrol had under way is over.
+pub fn Outage.take_over(edit self) { @trial = none }

@@ -1,0 +1,191 @@
+// These tests run the real main against the fake bank, with `back_off`.
+import sim
+import server/scenarios { Peers, checkpoint, run_command, start_command, wait, write_file }
+import ./bank {
+  Bank, Trouble, language_only, news, once, report, reports_time, stop, with_config,
+  with_lockout_count, with_setting,
+}
+
+with scenarios, Peers = Bank {}
+
+fn backing_off(config: Str) -> Text {
+  with_setting(config, `"back_off": {"first": "5m", "longest": "15m"}`)
+}
+
+const refusing = Trouble { call: "POST /login", status: 400, is_ignored: true }
+const skipped = "language: skipped, backing off"
+
+fn missed_as(user: Str) -> Text {
+  "language: SITE FAILURE as {user}, at \"send the password\": got status 400"
+}
+
+fn is_trial_due_in(delay: Duration) -> Bool {
+  reports_time("\nBacking off; the next trial is due at ", delay)
+}
+
+fn is_backing_off() -> Bool { report().contains("Backing off") }
+
+fn miss_twice() {
+  Peers.troubles = [refusing]
+  for _ in 0..2 { _ = once() }
+}
+
+test "after two misses, each trial that misses doubles the wait, until one signs in" {
+  with_config(backing_off(with_lockout_count(language_only(3), 4)), () => {
+    miss_twice()
+    for (pause, user) in [(5m, "cy"), (10m, "ann"), (15m, "bob"), (15m, "cy")] {
+      expect is_trial_due_in(pause)
+      wait(pause - 2s)
+      since = checkpoint()
+      expect once() == [skipped] and since.outgoing_calls("GET").is_empty()
+      wait(2s)
+      expect once() == [missed_as(user)]
+    }
+
+    expect report().contains("so far: 0 passed, 6 site failures, 0 spoiled users, 0 without a user")
+    expect report().ends_with("Z\nThe site is failing.\n")
+
+    Peers.troubles = []
+    wait(15m)
+    expect once() == ["language: passed as ann"] and not is_backing_off()
+    miss_twice()
+    expect is_trial_due_in(5m)
+  })
+}
+
+test "a sign-in that works, or a restore, forgets the misses" {
+  with_config(backing_off(with_lockout_count(language_only(3), 9)), () => {
+    Peers.troubles = [refusing]
+    _ = once()
+    Peers.troubles = []
+    expect run_command(each("once bank", "restore bank cy")).exit_code == 0
+
+    Peers.troubles = [refusing]
+    _ = once()
+    expect not is_backing_off()
+    _ = once()
+    expect is_backing_off()
+    expect run_command("restore bank cy").exit_code == 0 and not is_backing_off()
+  })
+}
+
+test "without the key the patrol doesn't back off, whatever the state holds" {
+  with_config(backing_off(language_only(3)), () => {
+    miss_twice()
+    write_file("bank/patrol.json", language_only(3))
+    expect not is_backing_off() and once() == [missed_as("cy")]
+  })
+}
+
+test "a trial goes to the user with the fewest failed sign-ins, though another has rested longer" {
+  with_config(backing_off(with_lockout_count(language_only(2), 9)), () => {
+    Peers.troubles = [Trouble { ..refusing, call: "POST /login user=ann" }]
+    for _ in 0..3 { _ = once() }
+    Peers.troubles = [refusing]
+    expect once() == [missed_as("bob")]
+    wait(5m)
+    expect once() == [missed_as("bob")]
+  })
+}
+
+test "a trial that uses no attempt leaves the next one due, and blames no user" {
+  config = backing_off(language_only(3)).replace(
+    `"/login", "capture"`,
+    `"/login", "spoiled_if": {"barred": {"status": 403}}, "capture"`,
+  )
+  with_config(config, () => {
+    miss_twice()
+    wait(4m + 30s)
+    Peers.troubles = [Trouble { call: "GET /login", status: each(403, 503) }]
+    patrol = start_command("run bank")
+    wait(2m + 10s)
+    stop(patrol)
+    lines = news(patrol.stdout())
+    expect lines.size == 3 and lines[0] == skipped
+    expect lines[1..].all(line => line.starts_with(`language: SITE FAILURE as cy, at "open the`))
+  })
+}
+
+test "a turn is skipped if a trial is due and no user is ready for it" {
+  with_config(backing_off(language_only(1)), () => {
+    miss_twice()
+    wait(6m)
+    expect once() == [skipped] and is_trial_due_in(-1m)
+  })
+}
+
+test "no second user is tried while backing off, and nobody is set aside" {
+  with_config(backing_off(language_only(3)), () => {
+    Peers.troubles = [refusing]
+    _ = once()
+    for user in ["bob", "cy"] {
+      Peers.customers[user].password = "changed"
+      Peers.troubles = []
+      expect once()
+        == ["language: SITE FAILURE as {user}, at \"send the password\": wrong password"]
+      wait(5m)
+    }
+
+    expect Peers.sign_ins == ["bob", "cy"] and not report().contains("SPOILED")
+  })
+}
+
+test "a trial that signs in and is then turned away gets its second opinion" {
+  with_config(backing_off(language_only(3)), () => {
+    miss_twice()
+    wait(5m)
+    Peers.troubles = []
+    Peers.customers["cy"].language = "cy"
+    expect once() == [
+      `language: SPOILED USER cy, at "open preferences": already in Welsh`,
+      "language: passed as bob",
+    ]
+  })
+}
+
+// Four journeys that only sign in, and share the three users.
+fn crowded() -> Text {
+  journeys = ["a", "b", "c", "d"].map(name => `{"name": "X", "every": "1m"}`.replace("X", name))
+  (settings, _) = bank.example().cut_text(`"journeys"`)
+  backing_off("{settings}\"journeys\": [{journeys.join(", ")}]\}")
+}
+
+test "walks that have a user carry on, and one that's waiting for a user is skipped" {
+  with_config(crowded(), () => {
+    is_let_in = each(false, true)
+    slow = Trouble { call: "POST /login user=cy", delay: 8s }
+    Peers.troubles = [
+      if is_let_in { slow } else { Trouble { ..slow, status: 400 } },
+      Trouble { ..refusing, status: 500 },
+    ]
+    patrol = start_command("once bank")
+    wait(10s)
+    expect news(patrol.stdout()).count(line => line.ends_with("skipped, backing off")) == 1
+    expect Peers.sign_ins == ["cy"]
+    expect if is_let_in { not is_backing_off() } else { is_trial_due_in(5m - 10s) }
+    expect patrol.wait_for_exit(1m) == 1
+  })
+}
+
+test "only one of the journeys that are due together makes the trial, in any order" {
+  set_time_limit(120s)
+  with_config(crowded(), () => {
+    Peers.troubles = [Trouble { ..refusing, status: 500 }]
+    _ = once()
+    wait(5m)
+    since = checkpoint()
+    lines = simulate(only: [], () => {
+      sim.set_max_delay(100ms)
+      once()
+    })
+
+    expect since.outgoing_calls("POST").size == 1
+    expect lines.count(line => line.ends_with("skipped, backing off")) == 3
+  })
+}
+
+test "a wait is never longer than longest, however many trials have missed" {
+  setting = BackOff { first: Period.of(each(1us, 5m)), longest: Period.of(1h) }
+  since = Moment.epoch()
+  expect Wait { since, missed_trials: each(59, 60, 64, 1_000_000) }.end(setting) == since + 1h
+}
