@@ -34,7 +34,7 @@ pub fn Saved.pause(self, journey: Journey) -> Int? {
 fn Saved.take_over(edit self, now: Moment) {
   @walking.clear()
   @pool.date_misses(now)
-  @outage.take_over()
+  @outage.take_over(now)
 }
 
 pub type Ledger {
@@ -91,7 +91,8 @@ fn Ledger.load(self) -> Saved {
   json.decode_saved<Saved>(contents)
 }
 
-// Reads the ledger, without the loans of a patrol that's no longer running.
+// Reads the ledger, without the loans of a patrol that's no longer running, whose unfinished
+// sign-ins are misses.
 pub fn Ledger.survey(self) -> Saved {
   claim Ledger.save never called
 
@@ -119,6 +120,7 @@ pub fn Ledger.survey(self) -> Saved {
   // The patrol may have finished its walks since the first read.
   var left = @read()
   left.walking.clear()
+  left.outage.take_over(Clock.now())
   left.pool.end_loans()
   left
 }
@@ -297,7 +299,12 @@ pub fn Ledger.begin_sign_in(self, loan: Loan) -> Bool {
       and as_saved(loan.user).failed_sign_ins == failures + if result { 1 } else { 0 }
   }
 
-  @change_account(loan.user, account => account.begin_sign_in(@lockout_count))
+  @change(saved => {
+    is_counted =
+      saved.pool.edit_account(loan.user, account => account.begin_sign_in(@lockout_count))
+    if is_counted { saved.outage.begin_attempt(loan.user) }
+    is_counted
+  })
 }
 
 pub fn Ledger.confirm_sign_in(self, loan: Loan) {
@@ -311,7 +318,7 @@ pub fn Ledger.confirm_sign_in(self, loan: Loan) {
   @change(saved => {
     saved.pool.edit_account(loan.user, account => account.confirm_sign_in())
     saved.witnesses.clear()
-    saved.outage.end()
+    saved.outage.succeed(loan.user)
   })
 }
 
@@ -410,6 +417,6 @@ pub fn Ledger.restore(self, users: [Text], are_cleaned: Bool) {
       })
     }
 
-    saved.outage.end()
+    saved.outage = Outage.new()
   })
 }

@@ -17,8 +17,9 @@ pub fn Wait.end(self, setting: BackOff) -> Moment {
 // The misses since anyone last signed in. They're noted whether or not the patrol is to back off.
 pub type Outage {
   pub readonly has_miss: Bool = false,
-  pub readonly wait: Wait? = none,   // from the second miss on
-  pub readonly trial: Text? = none,  // the user who is making one
+  pub readonly wait: Wait? = none,             // from the second miss on
+  pub readonly trial: Text? = none,            // the user who is making one
+  pub readonly signing_in: Set<Text> = Set(),  // the users with an attempt that hasn't ended
 }
 
 pub Outage is Json
@@ -39,7 +40,10 @@ pub fn Outage.release(edit self, user: Str) {
   if @trial == user { @trial = none }
 }
 
+pub fn Outage.begin_attempt(edit self, user: Str) { @signing_in.add(user) }
+
 pub fn Outage.miss(edit self, user: Str, now: Moment) {
+  @signing_in.swap_remove(user)
   match @wait {
     none => if @has_miss { @wait = Wait { since: now } }
     some(ended) => if @trial == user {
@@ -51,8 +55,19 @@ pub fn Outage.miss(edit self, user: Str, now: Moment) {
   @has_miss = true
 }
 
-// Someone has signed in, or the operator has restored a user.
-pub fn Outage.end(edit self) { self = Outage.new() }
+// The other attempts that are under way may still miss.
+pub fn Outage.succeed(edit self, user: Str) {
+  @signing_in.swap_remove(user)
+  @has_miss = false
+  @wait = none
+  @trial = none
+}
 
-// Whatever the last patrol had under way is over.
-pub fn Outage.take_over(edit self) { @trial = none }
+// The attempts that the last patrol had under way are misses. When it was killed isn't known.
+pub fn Outage.take_over(edit self, now: Moment) {
+  for user in @signing_in.keys() { @miss(user, now) }
+  @trial = none
+
+  // A clock that was years ahead would otherwise stop the patrol for years.
+  if edit @wait is some(current) { current.since = min(current.since, now) }
+}

@@ -1,8 +1,10 @@
 // These tests run the real main against the fake bank, with `back_off`.
 import sim
-import server/scenarios { Peers, checkpoint, run_command, start_command, wait, write_file }
+import server/scenarios {
+  Peers, checkpoint, move_clock, power_loss, run_command, start_command, wait, write_file,
+}
 import ./bank {
-  Bank, Trouble, language_only, news, once, report, reports_time, stop, with_config,
+  Bank, Trouble, kill, language_only, news, once, report, reports_time, stop, with_config,
   with_lockout_count, with_setting,
 }
 
@@ -140,6 +142,71 @@ test "a trial that signs in and is then turned away gets its second opinion" {
       `language: SPOILED USER cy, at "open preferences": already in Welsh`,
       "language: passed as bob",
     ]
+  })
+}
+
+// Kills a patrol while it waits for the answer to a call.
+fn kill_during(call: Str) {
+  Peers.troubles = [Trouble { ..refusing, call, delay: 8s }]
+  patrol = start_command("run bank")
+  wait(1s)
+  if each(false, true) { power_loss() } else { kill(patrol) }
+  Peers.troubles = [refusing]
+}
+
+test "a trial that's killed with its attempt counted doubles the wait, once" {
+  with_config(backing_off(language_only(3)), () => {
+    miss_twice()
+    wait(5m)
+    kill_during("POST /login")
+    expect is_trial_due_in(10m)
+
+    // This one is killed as it waits for the site to settle.
+    kill_during("none")
+    expect once() == [skipped] and is_trial_due_in(10m - 31s)
+    wait(10m - 31s)
+    expect once() == [missed_as("ann")] and is_trial_due_in(15m)
+  })
+}
+
+test "a trial that's killed before its attempt leaves the next one due" {
+  with_config(backing_off(language_only(3)), () => {
+    miss_twice()
+    wait(5m)
+    kill_during("GET /login")
+    expect once() == [missed_as("cy")] and is_trial_due_in(10m)
+  })
+}
+
+test "any sign-in that's killed is a miss, and all isn't well while backing off" {
+  with_config(backing_off(language_only(3)), () => {
+    _ = once()
+    kill_during("POST /login")
+    expect run_command("report bank").exit_code == 0
+
+    Peers.troubles = [Trouble { ..refusing, delay: 8s }]
+    patrol = start_command("once bank")
+    wait(31s)
+    kill(patrol)
+    expect is_trial_due_in(5m) and run_command("report bank").exit_code == 4
+    expect once() == [skipped]
+  })
+}
+
+test "a restore forgets a sign-in that was killed before it" {
+  with_config(backing_off(language_only(3)), () => {
+    kill_during("POST /login")
+    expect run_command("restore bank cy").exit_code == 0
+    expect once() == [missed_as("bob")] and not is_backing_off()
+  })
+}
+
+test "a wait that's dated far ahead starts again with the next patrol" {
+  with_config(backing_off(language_only(3)), () => {
+    move_clock(200 * 24h)
+    miss_twice()
+    move_clock(-200 * 24h)
+    expect once() == [skipped] and is_trial_due_in(5m)
   })
 }
 
