@@ -72,6 +72,8 @@ pub fn Account.lend_for_cleanup(edit self, lockout_count: Int) -> Debt? {
   debt
 }
 
+pub fn Account.end_rest(edit self, now: Moment) { @lent_at = now }
+
 pub fn Account.give_back(edit self) { @holder = none }
 
 // Counts a sign-in as failed before it's sent, so that it stays counted whatever happens next.

@@ -153,6 +153,16 @@ pub fn with_setting(config: Str, setting: Str) -> Text {
   replace_first(config, `"users"`, "{setting}, \"users\"")
 }
 
+pub fn limited(config: Str, max_uncleaned: Int) -> Text {
+  replace_first(config, `"remember"`, "\"max_uncleaned\": {max_uncleaned}, \"remember\"")
+}
+
+pub fn broken_undo() -> List<Trouble> {
+  ["en", "fr", "de"].map(language => {
+    Trouble { call: "POST /preferences language={language}", status: 500, is_ignored: true }
+  })
+}
+
 // Runs a scene on a machine that has this config in the folder bank.
 pub fn with_config(config: Str, scene: fn()) {
   set_peer_deadline("bank", 30s)

@@ -5,6 +5,7 @@ import json { Json }
 import semaphore
 import tasks
 import ./accounts { Account, Debt }
+import ./config { Config }
 import ./outages { BackOff, Outage }
 import ./pool { Pool, Preference }
 import ./results { History, Result, Witness }
@@ -28,6 +29,12 @@ pub fn Saved.pause(self, journey: Journey) -> Int? {
   limit = try journey.max_uncleaned()
   uncleaned = @pool.changed_by(journey.name).count(user => not @walking.has(user))
   if uncleaned >= limit { uncleaned } else { none }
+}
+
+// Whether a journey that isn't paused has a ready user.
+fn Saved.can_walk(self, plan: Config) -> Bool {
+  ready = plan.users.filter(user => @pool.account(user.name).is_ready(plan.lockout_count))
+  plan.journeys.any(journey => ready.any(user => user.suits(journey)) and @pause(journey) is none)
 }
 
 // Whatever the last patrol had under way is over.
@@ -222,7 +229,7 @@ pub fn Ledger.borrow(
       }
 
       now = Clock.now()
-      is_trial = saved.outage.next_trial(back_off) is not none
+      is_trial = saved.outage.is_backing_off(back_off)
       is_second_opinion = preference is :most_trusted
       if is_trial and (is_second_opinion or not saved.outage.allows_trial(back_off, now)) {
         fail Skip.backing_off
@@ -252,8 +259,9 @@ pub fn Ledger.borrow(
   none
 }
 
-// Returns none unless the user has a change left behind, is free and may sign in.
-pub fn Ledger.borrow_for_cleanup(self, user: Str) -> (Loan, Debt)? {
+// Returns none unless the user has a change left behind, is free and may sign in. Fails with a
+// Skip while backing off, unless this can be the trial.
+pub fn Ledger.borrow_for_cleanup(self, plan: Config, user: Str) -> (Loan, Debt)? {
   claim if succeeds {
     was = as_read(user)
     has_saved_only(self, user)
@@ -264,7 +272,24 @@ pub fn Ledger.borrow_for_cleanup(self, user: Str) -> (Loan, Debt)? {
       }
   }
 
-  debt = try @change_account(user, account => account.lend_for_cleanup(@lockout_count))
+  debt = try @change(saved => {
+    now = Clock.now()
+    is_trial = saved.outage.is_backing_off(plan.back_off)
+    if is_trial and (not saved.outage.allows_trial(plan.back_off, now) or saved.can_walk(plan)) {
+      fail Skip.backing_off
+    }
+
+    owed = saved.pool.edit_account(user, account => account.lend_for_cleanup(@lockout_count))
+    if is_trial and owed is not none {
+      saved.outage.begin_trial(user)
+
+      // Or one user whose password is wrong could make every trial.
+      saved.pool.edit_account(user, account => account.end_rest(now))
+    }
+
+    owed
+  })
+
   (Loan { user }, debt)
 }
 

@@ -26,6 +26,10 @@ pub Outage is Json
 
 pub fn Outage.new() -> Outage { Outage {} }
 
+pub fn Outage.is_backing_off(self, setting: BackOff?) -> Bool {
+  setting is not none and @wait is not none
+}
+
 // When the next trial is due, if the patrol is backing off.
 pub fn Outage.next_trial(self, setting: BackOff?) -> Moment? { (try @wait).end(try setting) }
 

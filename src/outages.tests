@@ -4,8 +4,8 @@ import server/scenarios {
   Peers, checkpoint, move_clock, power_loss, run_command, start_command, wait, write_file,
 }
 import ./bank {
-  Bank, Trouble, kill, language_only, news, once, report, reports_time, stop, with_config,
-  with_lockout_count, with_setting,
+  Bank, Trouble, broken_undo, kill, language_only, limited, news, once, report, reports_time, stop,
+  with_config, with_lockout_count, with_setting,
 }
 
 with scenarios, Peers = Bank {}
@@ -142,6 +142,68 @@ test "a trial that signs in and is then turned away gets its second opinion" {
       `language: SPOILED USER cy, at "open preferences": already in Welsh`,
       "language: passed as bob",
     ]
+  })
+}
+
+fn leave_changed(user_count: Int) {
+  Peers.troubles = broken_undo()
+  for _ in 0..user_count { _ = once() }
+}
+
+fn unconfirmed(user: Str) -> Text { "language: cleanup for {user} still not confirmed" }
+
+test "a retried cleanup's miss counts, and it waits while a journey can make the trial" {
+  with_config(backing_off(with_lockout_count(language_only(2), 9)), () => {
+    leave_changed(1)
+    Peers.troubles = [refusing]
+    expect once() == [unconfirmed("ann"), missed_as("bob")]
+    expect once() == [skipped]
+    wait(5m)
+    expect once() == [missed_as("bob")]
+
+    Peers.troubles = []
+    wait(10m)
+    expect once() == ["language: passed as bob"]
+    expect once()[0] == "language: cleanup for ann confirmed"
+  })
+}
+
+test "a retried cleanup makes the trial if the journey with a ready user is paused" {
+  with_config(backing_off(limited(with_lockout_count(language_only(2), 9), 1)), () => {
+    leave_changed(1)
+    miss_twice()
+    expect once() == ["language: skipped, paused"]
+    wait(5m)
+    expect once() == [unconfirmed("ann"), "language: skipped, paused"] and is_trial_due_in(10m)
+  })
+}
+
+test "retried cleanups take turns at the trial, and all follow one that signs in" {
+  config = backing_off(with_lockout_count(language_only(3), 9))
+  with_config(each(config, with_setting(config, `"failures_expire_after": "1m"`)), () => {
+    leave_changed(3)
+    Peers.troubles = [refusing]
+    _ = once()
+    for user in ["ann", "bob", "cy", "ann"] {
+      wait(15m)
+      expect once() == [unconfirmed(user), skipped]
+    }
+
+    Peers.troubles = []
+    wait(15m)
+    expect once()[0] == "language: cleanup for bob confirmed" and Peers.is_clean()
+  })
+}
+
+test "a cleanup that can't be retried doesn't keep another from making the trial" {
+  config = backing_off(with_lockout_count(language_only(2), 9))
+  with_config(config, () => {
+    leave_changed(2)
+    miss_twice()
+    write_file("bank/patrol.json", bank.replace_first(config, `["chosen"`, `["online"`))
+    Peers.troubles = []
+    wait(5m)
+    expect once()[0] == "language: cleanup for bob confirmed"
   })
 }
 

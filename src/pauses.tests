@@ -3,20 +3,11 @@ import server/scenarios {
   Peers, becomes_true, checkpoint, run_command, start_command, wait, write_file,
 }
 import ./bank {
-  Bank, Trouble, kill, language_only, news, once, replace_first, report, stop, with_config,
+  Bank, Trouble, broken_undo, kill, language_only, limited, news, once, replace_first, report, stop,
+  with_config,
 }
 
 with scenarios, Peers = Bank {}
-
-fn limited(config: Str, max_uncleaned: Int) -> Text {
-  replace_first(config, `"remember"`, "\"max_uncleaned\": {max_uncleaned}, \"remember\"")
-}
-
-fn break_the_undo() {
-  Peers.troubles = ["en", "fr", "de"].map(language => {
-    Trouble { call: "POST /preferences language={language}", status: 500, is_ignored: true }
-  })
-}
 
 fn changed_users() -> Int {
   Peers.customers.count((_, customer) => customer.language == "cy")
@@ -27,7 +18,7 @@ const paused = "\n    PAUSED, with 1 user not cleaned up\n"
 test "a broken undo only changes so many users, and the journey resumes by itself" {
   max_uncleaned = each(1, 2)
   with_config(limited(bank.example(), max_uncleaned), () => {
-    break_the_undo()
+    Peers.troubles = broken_undo()
     patrol = start_command("run bank")
     wait(12m + 10s)
     expect changed_users() == max_uncleaned
@@ -46,7 +37,7 @@ test "a broken undo only changes so many users, and the journey resumes by itsel
 
 test "a change pauses its journey after its user has left the config, but not without the key" {
   with_config(limited(language_only(3), 1), () => {
-    break_the_undo()
+    Peers.troubles = broken_undo()
     _ = once()
     Peers.troubles = []
     without_ann = replace_first(language_only(3), `{ "name": "ann", "tags": ["chosen"] },`, "")
@@ -62,7 +53,7 @@ test "a change pauses its journey after its user has left the config, but not wi
 
 test "a walk doesn't pause its journey until it ends, even once its cleanup has failed" {
   with_config(limited(language_only(1), 1), () => {
-    break_the_undo()
+    Peers.troubles = broken_undo()
     Peers.troubles.push(Trouble { call: "POST /logout", delay: 5s })
     patrol = start_command("once bank")
     wait(1s)
@@ -101,7 +92,7 @@ test "no second user is tried for a journey that its first has paused" {
     `"name": "choose Welsh", "spoiled_if": {"frozen": {"status": 403}},`,
   )
   with_config(config, () => {
-    break_the_undo()
+    Peers.troubles = broken_undo()
     Peers.troubles.push(Trouble { call: "POST /preferences language=cy", status: 403 })
     expect once() == [`language: SITE FAILURE as ann, at "choose Welsh": frozen`]
     expect Peers.sign_ins == ["ann"] and not report().contains("SPOILED")

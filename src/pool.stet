@@ -68,7 +68,7 @@ pub fn Pool.expire(edit self, lifetime: Duration?, now: Moment) {
 // A trial goes to the one who can best spare an attempt.
 pub type Preference = longest_rested | most_trusted | fewest_failures
 
-fn rank(account: Account, preference: Preference) -> (Int, Int) {
+pub fn rank(account: Account, preference: Preference) -> (Int, Int) {
   match preference {
     :longest_rested => (0, account.lent_at.ms())
     :most_trusted => (account.failed_sign_ins, -account.lent_at.ms())

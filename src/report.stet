@@ -76,7 +76,7 @@ pub fn health(plan: Config, saved: Saved, now: Moment) -> Health {
   is_pool_sound =
     listed_users(plan, saved).all(user => { troubles(plan, saved.pool.account(user)).is_empty() })
 
-  is_held_up = saved.outage.next_trial(plan.back_off) is not none
+  is_held_up = saved.outage.is_backing_off(plan.back_off)
     or plan.journeys.any(journey => saved.pause(journey) is not none)
   if is_covered and is_pool_sound and not is_held_up { :well } else { :needs_attention }
 }

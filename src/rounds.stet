@@ -4,7 +4,7 @@ import printf
 import tasks
 import time
 import ./ledger { Ledger, Skip }
-import ./pool { Preference }
+import ./pool { Pool, Preference }
 import ./results { Outcome, Result }
 import ./scripts { Journey }
 import ./sessions { Break }
@@ -227,15 +227,41 @@ fn recover(patrol: Patrol) {
 }
 
 fn retry_cleanups(patrol: Patrol) {
-  known = patrol.book.read().pool
-  waiting = patrol.plan.users.filter(user => {
-    account = known.account(user.name)
+  saved = patrol.book.read()
+  var waiting = patrol.plan.users.map(user => copy user.name).filter(user => {
+    account = saved.pool.account(user)
     account.debt is not none and account.holder is none
   })
 
-  _ = tasks.map(waiting, user => {
-    (loan, debt) = patrol.book.borrow_for_cleanup(user.name) else return
-    verdict = if patrol.retry_cleanup(loan, debt) { "confirmed" } else { "still not confirmed" }
-    announce(debt.journey, "cleanup for {user.name} {verdict}")
+  // One goes first, as the trial, and the others only follow if it signs in.
+  if saved.outage.is_backing_off(patrol.plan.back_off) {
+    first = best_for_trial(patrol, saved.pool, waiting) else return
+    retry_cleanup(patrol, first)
+    if tasks.is_canceled() or patrol.book.read().outage.is_backing_off(patrol.plan.back_off) {
+      return
+    }
+
+    waiting.retain(user => user != first)
+  }
+
+  _ = tasks.map(waiting, user => retry_cleanup(patrol, user))
+}
+
+// Leaves out the users whose cleanups would never get as far as signing in.
+fn best_for_trial(patrol: Patrol, known: Pool, waiting: [Text]) -> Text? {
+  able = waiting.filter(user => {
+    account = known.account(user)
+    account.can_sign_in(patrol.plan.lockout_count)
+      and account.debt is some(debt)
+      and patrol.plan.cleanup_for(user, debt) is not none
   })
+
+  copy try able.min_by(user => pool.rank(known.account(user), :fewest_failures))
+}
+
+fn retry_cleanup(patrol: Patrol, user: Str) {
+  lent = patrol.book.borrow_for_cleanup(patrol.plan, user) catch Skip(_) { return }
+  (loan, debt) = take lent else return
+  verdict = if patrol.retry_cleanup(loan, debt) { "confirmed" } else { "still not confirmed" }
+  announce(debt.journey, "cleanup for {user} {verdict}")
 }
