@@ -1,4 +1,4 @@
-// These tests run the real main on ledgers that don't say whether a site failure was resolved.
+// These tests run the real main on ledgers that older patrols saved.
 import server/scenarios { CommandResult, run_command, write_file }
 import ./main
 
@@ -171,4 +171,131 @@ test "running out of users isn't a site failure" {
     No site failure is known, but the patrol needs attention.
     """
   with_ledger(["home"], "1m", out_of_attempts, histories, () => expect_report(4, expected))
+}
+
+const changing_journey = `
+  {"name": "NAME", "every": "1m",
+   "steps": [
+     {"name": "open", "path": "/NAME", "capture": {"was": {"field": "v"}}},
+     {"name": "change", "method": "POST", "path": "/NAME", "form": {"v": "x"}}],
+   "cleanup": {"remember": ["was"], "max_uncleaned": LIMIT,
+     "undo": [{"name": "undo", "method": "POST", "path": "/NAME", "form": {"v": "{{was}}"}}],
+     "confirm": [{"name": "confirm", "path": "/NAME", "expect": {"fields": {"v": "{{was}}"}}}]}}
+  `
+
+// Writes a config with three users, `back_off` and `failures_expire_after`. Only home is read-only.
+fn use_all_settings(journeys: [Str], max_uncleaned: Int) {
+  scripts = journeys.map(name => {
+    script = if name == "home" { journey } else { changing_journey }
+    script.replace("NAME", name).replace("PERIOD", "1m").replace("LIMIT", "{max_uncleaned}")
+  })
+
+  settings = `"back_off": {"first": "5m", "longest": "1h"}, "failures_expire_after": "30m"`
+  edited = config.replace(`{"name": "bob"}]`, `{"name": "bob"}, {"name": "cy"}], ` + settings)
+  write_file("p/patrol.json", edited.replace("JOURNEYS", scripts.join(", ")))
+  write_file("p/passwords.json", `{"ann":"a","bob":"b","cy":"c"}`)
+}
+
+fn left_changed(user: Str, name: Str) -> Text {
+  account = `
+    "USER": {"failed_sign_ins": 0, "lent_at": "2026-01-05T09:00:00.123Z", "debt": {
+      "journey": "NAME", "remembered": {"was": {"text": "en"}},
+      "problem": "at \"undo\": got status 500"}}
+    `
+  account.replace("USER", user).replace("NAME", name)
+}
+
+fn failing(name: Str, user: Str, step: Str, count: Int) -> Text {
+  failure = `
+    {"at": "2026-01-05T09:00:00.123Z", "outcome": {"site_failure":
+      ["USER", {"step": "STEP", "reason": "got status 500", "is_spoiled": false}]}}
+    `
+  history = `
+    "NAME": {"latest": FAILURE, "latest_site_failure": FAILURE, "is_failure_resolved": false,
+      "passes": 0, "site_failures": COUNT, "spoiled_users": 0, "without_user": 0}
+    `
+  history
+    .replace("FAILURE", failure.replace("USER", user).replace("STEP", step))
+    .replace("NAME", name)
+    .replace("COUNT", "{count}")
+}
+
+test "a config may have all three settings" {
+  with_ledger([], "1m", "", "", () => {
+    use_all_settings(["language", "home"], 1)
+    expect run_command("check p")
+      == CommandResult { stdout: "2 journeys and 3 users, with no mistakes\n" }
+  })
+}
+
+test "only a journey's own changes pause it, until the operator has cleaned one" {
+  accounts = [("ann", "language"), ("bob", "alerts"), ("zed", "language")].map(
+    ((user, name)) => left_changed(user, name)
+  )
+  histories = [failing("language", "ann", "undo", 2), failing("alerts", "bob", "undo", 1)]
+  expected = """
+    Journeys
+      language: SITE FAILURE as ann, at "undo": got status 500
+        last result at 2026-01-05T09:00:00.123Z, and the next is OVERDUE
+        so far: 0 passed, 2 site failures, 0 spoiled users, 0 without a user
+        PAUSED, with 2 users not cleaned up
+      alerts: SITE FAILURE as bob, at "undo": got status 500
+        last result at 2026-01-05T09:00:00.123Z, and the next is OVERDUE
+        so far: 0 passed, 1 site failure, 0 spoiled users, 0 without a user
+      home: not walked yet
+    Users
+      ann: NOT CLEANED UP after language, at "undo": got status 500
+      bob: NOT CLEANED UP after alerts, at "undo": got status 500
+      cy: ready
+      zed: NOT CLEANED UP after language, at "undo": got status 500
+    The site is failing.
+    """
+  with_ledger([], "1m", accounts.join(", "), histories.join(", "), () => {
+    use_all_settings(["language", "alerts", "home"], 2)
+    expect_report(1, expected)
+    expect run_command("restore p zed --cleaned") == CommandResult { stdout: "restored 1 user\n" }
+    rest = expected.lines().filter(line => not line.contains("PAUSED") and not line.contains("zed"))
+    expect_report(1, rest.join("\n"))
+  })
+}
+
+test "a change that an older patrol was killed with pauses its journey" {
+  accounts = `
+    "ann": {"failed_sign_ins": 0, "lent_at": "2026-01-05T09:00:00.123Z", "holder": "language",
+      "debt": {"journey": "language", "remembered": {"was": {"text": "en"}}}}
+    `
+  expected = """
+    Journeys
+      language: not walked yet
+        PAUSED, with 1 user not cleaned up
+    Users
+      ann: NOT CLEANED UP after language
+      bob: ready
+      cy: ready
+    No site failure is known, but the patrol needs attention.
+    """
+  with_ledger([], "1m", accounts, "", () => {
+    use_all_settings(["language"], 1)
+    expect_report(4, expected)
+  })
+}
+
+test "old counts have no known expiry, and don't make the patrol back off" {
+  accounts =
+    out_of_attempts + `, "cy": {"failed_sign_ins": 1, "lent_at": "2026-01-05T09:00:00.123Z"}`
+  expected = """
+    Journeys
+      home: SITE FAILURE as bob, at "sign in": got status 500
+        last result at 2026-01-05T09:00:00.123Z, and the next is OVERDUE
+        so far: 0 passed, 5 site failures, 0 spoiled users, 0 without a user
+    Users
+      ann: OUT OF SIGN-IN ATTEMPTS; 2 of 2 sign-in attempts used
+      bob: OUT OF SIGN-IN ATTEMPTS; 2 of 2 sign-in attempts used
+      cy: ready; 1 of 2 sign-in attempts used
+    The site is failing.
+    """
+  with_ledger([], "1m", accounts, failing("home", "bob", "sign in", 5), () => {
+    use_all_settings(["home"], 1)
+    expect_report(1, expected)
+  })
 }
