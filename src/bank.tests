@@ -39,6 +39,7 @@ pub shared data Bank {
   ),
   sessions: Map<Text, Text> = Map(),
   sign_ins: List<Text> = [],  // the user of each attempt
+  refusal_times: List<Moment> = [],
   troubles: List<Trouble> = [],
   forgets_after: Duration = forever,  // since a customer's latest refusal
 }
@@ -116,6 +117,7 @@ fn Bank.sign_in(edit self, request: PeerRequest) -> FakeResponse {
     if request.at - customer.refused_at >= @forgets_after { customer.refusals = 0 }
     customer.refused_at = request.at
     customer.refusals += 1
+    @refusal_times.push(request.at)
     expect customer.refusals < 3  // Nobody is ever locked out.
     return FakeResponse { status: 401 }
   }
@@ -143,6 +145,13 @@ pub fn language_only(user_count: Int) -> Text {
   var text = replace_first("{first}]\}", `"needs": ["online"]`, `"needs": ["chosen"]`)
   for _ in 0..user_count { text = replace_first(text, `["online"`, `["chosen"`) }
   text
+}
+
+// The example with four journeys that only sign in, and share the three users.
+pub fn crowded() -> Text {
+  journeys = ["a", "b", "c", "d"].map(name => `{"name": "X", "every": "1m"}`.replace("X", name))
+  (settings, _) = example().cut_text(`"journeys"`)
+  "{settings}\"journeys\": [{journeys.join(", ")}]\}"
 }
 
 pub fn with_lockout_count(config: Str, count: Int) -> Text {

@@ -272,15 +272,8 @@ test "a wait that's dated far ahead starts again with the next patrol" {
   })
 }
 
-// Four journeys that only sign in, and share the three users.
-fn crowded() -> Text {
-  journeys = ["a", "b", "c", "d"].map(name => `{"name": "X", "every": "1m"}`.replace("X", name))
-  (settings, _) = bank.example().cut_text(`"journeys"`)
-  backing_off("{settings}\"journeys\": [{journeys.join(", ")}]\}")
-}
-
 test "walks that have a user carry on, and one that's waiting for a user is skipped" {
-  with_config(crowded(), () => {
+  with_config(backing_off(bank.crowded()), () => {
     is_let_in = each(false, true)
     slow = Trouble { call: "POST /login user=cy", delay: 8s }
     Peers.troubles = [
@@ -298,7 +291,7 @@ test "walks that have a user carry on, and one that's waiting for a user is skip
 
 test "only one of the journeys that are due together makes the trial, in any order" {
   set_time_limit(120s)
-  with_config(crowded(), () => {
+  with_config(backing_off(bank.crowded()), () => {
     Peers.troubles = [Trouble { ..refusing, status: 500 }]
     _ = once()
     wait(5m)
