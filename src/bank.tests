@@ -39,7 +39,6 @@ pub shared data Bank {
   ),
   sessions: Map<Text, Text> = Map(),
   sign_ins: List<Text> = [],  // the user of each attempt
-  refusal_times: List<Moment> = [],
   troubles: List<Trouble> = [],
   forgets_after: Duration = forever,  // since a customer's latest refusal
 }
@@ -117,7 +116,6 @@ fn Bank.sign_in(edit self, request: PeerRequest) -> FakeResponse {
     if request.at - customer.refused_at >= @forgets_after { customer.refusals = 0 }
     customer.refused_at = request.at
     customer.refusals += 1
-    @refusal_times.push(request.at)
     expect customer.refusals < 3  // Nobody is ever locked out.
     return FakeResponse { status: 401 }
   }

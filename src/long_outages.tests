@@ -1,7 +1,7 @@
 // These tests run the real main through drawn outages, with `back_off`, `failures_expire_after` and
 // `max_uncleaned` together.
 import server/scenarios {
-  PeerResponse, Peers, power_loss, run_command, set_peer, start_command, wait,
+  PeerResponse, Peers, checkpoint, power_loss, run_command, set_peer, start_command, wait,
 }
 import ./bank {
   Bank, Trouble, crowded, kill, language_only, limited, news, stop, with_config, with_setting,
@@ -125,7 +125,7 @@ fn Model.once(edit self, minutes: Int, weather: Weather) {
 
 type Few = Int where 1 <= it <= 4
 type Minutes = Int where 0 <= it <= 8
-type Spells = List<(Weather, Few, Minutes)> where it.size <= 7
+type Spells = List<(Weather, Few, Minutes)> where 4 <= it.size <= 8
 
 test "each round does as a slow model says" (
   backs_off: Bool,
@@ -161,15 +161,22 @@ table Answer | response: PeerResponse {
   late       | :late(29s)
 }
 
-// How long each patrol runs for, in steps of 4 s, and whether the power then fails.
-type Lives = List<(u8, Bool)> where it.size <= 4
+// A patrol runs until it has sent a password, and is killed some seconds later.
+type Seconds = Int where 0 <= it <= 60
+data Life { answer: Answer, lingers: Seconds, is_power_lost: Bool }
+type Lives = List<Life> where 2 <= it.size <= 5
 
-fn run_and_kill(lives: Lives) {
-  for (steps, is_power_lost) in lives {
-    patrol = start_command("run bank")
-    wait(4s * Int(steps) + 1s)
-    if is_power_lost { power_loss() } else { kill(patrol) }
+fn run_and_kill(life: Life) {
+  set_peer("bank", life.answer.response)
+  since = checkpoint()
+  patrol = start_command("run bank")
+  for _ in 0..15 * 60 {
+    if not since.outgoing_calls("POST").is_empty() { break }
+    wait(1s)
   }
+
+  wait(1s * life.lingers)
+  if life.is_power_lost { power_loss() } else { kill(patrol) }
 }
 
 // Signing in is one request, and nobody is spoiled if it's refused.
@@ -181,9 +188,8 @@ fn with_bare_sign_in(config: Str) -> Text {
     .replace("401", "418")
 }
 
-fn refuse_everyone(answer: Answer) {
+fn refuse_everyone() {
   for _, edit customer in Peers.customers { customer.password = "changed" }
-  set_peer("bank", answer.response)
 }
 
 fn expect_recovery() {
@@ -196,22 +202,18 @@ fn expect_recovery() {
   expect run_command("report bank").exit_code == 0
 }
 
-test "through any kills, only one trial uses an attempt in each wait" (
-  answer: Answer,
-  lives: Lives,
-) {
+test "through any kills, only one trial uses an attempt in each wait" (lives: Lives) {
   set_time_limit(120s)
   with_config(with_setting(with_setting(with_bare_sign_in(crowded()), back_off), expiry), () => {
-    refuse_everyone(answer)
+    refuse_everyone()
     expect run_command("once bank").stdout.contains("Backing off")
-    before_trials = Peers.refusal_times.size
-    run_and_kill(lives)
-    wait(30s)
-
-    var latest = Peers.refusal_times[1], pause = 2m
-    for at in Peers.refusal_times[before_trials..] {
-      expect at - latest >= pause
-      latest = at
+    var latest = Clock.now() - 1s, pause = 2m
+    for life in lives {
+      since = checkpoint()
+      run_and_kill(life)
+      sent_at = Clock.now() - 1s * life.lingers
+      expect since.outgoing_calls("POST").size == 1 and sent_at - latest >= pause - 1s
+      latest = sent_at
       pause = min(pause * 2, 7m)
     }
 
@@ -219,16 +221,26 @@ test "through any kills, only one trial uses an attempt in each wait" (
   })
 }
 
-// The bank does the checking.
-test "through any kills, a site that forgets as the config says locks nobody out" (
-  answer: Answer,
-  lives: Lives,
-) {
+// The bank does the checking, in this test and the next.
+test "a refusal that the site counts late has been forgotten before the next attempt" {
+  config = with_bare_sign_in(language_only(1)).replace(`"every": "1m"`, `"every": "10s"`)
+  with_config(with_setting(config, expiry), () => {
+    refuse_everyone()
+    set_peer("bank", :late(29s))
+    _ = start_command("run bank")
+    wait(2m)
+    set_peer("bank", :ok)
+    wait(10m)
+    expect Peers.attempts_by("ann") == 4
+  })
+}
+
+test "through any kills, a site that forgets as the config says locks nobody out" (lives: Lives) {
   set_time_limit(120s)
   config = with_bare_sign_in(language_only(1)).replace(`"every": "1m"`, `"every": "10s"`)
   with_config(with_setting(config, expiry), () => {
-    refuse_everyone(answer)
-    run_and_kill(lives)
+    refuse_everyone()
+    for life in lives { run_and_kill(life) }
     expect_recovery()
   })
 }
@@ -239,7 +251,7 @@ test "through any kills, a broken undo never leaves more than max_uncleaned chan
   set_time_limit(120s)
   with_config(limited(bank.example(), 2), () => {
     Peers.troubles = bank.broken_undo() + [Trouble { call: "POST /preferences", delay: 6s }]
-    run_and_kill(lives)
+    for life in lives { run_and_kill(life) }
     expect Peers.customers.count((_, customer) => customer.language == "cy") <= 2
   })
 }
