@@ -22,6 +22,7 @@ pub type Account {
   claim every method except [confirm_sign_in, restore, expire] {
     @failed_sign_ins >= old @failed_sign_ins
   }
+  claim every method except [date_miss] { @missed_at is none or @missed_at == old @missed_at }
   claim every method except [confirm_cleanup] {
     if old @debt is not none { @debt is not none }
   }
@@ -81,6 +82,7 @@ pub fn Account.give_back(edit self) { @holder = none }
 pub fn Account.begin_sign_in(edit self, lockout_count: Int) -> Bool {
   claim result == (old @failed_sign_ins + 1 < lockout_count)
   claim @failed_sign_ins == old @failed_sign_ins + if result { 1 } else { 0 }
+  claim if result { @missed_at is none }
 
   if not @has_attempt_left(lockout_count) { return false }
   @failed_sign_ins += 1
@@ -101,7 +103,18 @@ pub fn Account.date_miss(edit self, now: Moment) {
 // When the count returns to 0, if that's known. It lasts for `lifetime` after the latest miss.
 pub fn Account.expiry(self, lifetime: Duration?) -> Moment? { (try @missed_at) + (try lifetime) }
 
+// Whether this is `earlier`, but with no count just if that has lasted its lifetime.
+pub spec fn Account.is_aged_from(self, earlier: Account, lifetime: Duration?, now: Moment) -> Bool {
+  if earlier.missed_at is some(ended) and lifetime is some(length) and ended + length <= now {
+    identical(self, Account { ..earlier, failed_sign_ins: 0, missed_at: none })
+  } else {
+    identical(self, earlier)
+  }
+}
+
 pub fn Account.expire(edit self, lifetime: Duration?, now: Moment) {
+  claim @is_aged_from(old self, lifetime, now)
+
   if @expiry(lifetime) is some(due) and due <= now {
     @failed_sign_ins = 0
     @missed_at = none
@@ -128,26 +141,59 @@ pub fn Account.restore(edit self) {
 // What can become of a sign-in. The patrol can't tell the last three apart.
 pub type Fate = accepted | refused | lost | accepted_in_silence | refused_in_silence
 
+pub data Attempt {
+  fate: Fate,
+  gap: Span,     // since the one before
+  length: Span,  // until it's seen to end, or after a kill, until the next patrol starts
+  lag: Span,     // until the site acts on it
+}
+
+pub type Span = Duration where it >= 0s
+
 // This is only here for its claim. It plays any sign-ins against a site that counts refusals in a
-// row, and returns whether the site ever locks the user out. The claims on `sign_in`, on the ledger
-// and in main.stet say that the real patrol only takes these steps.
-pub fn is_ever_locked_out(fates: [Fate], lockout_count: Int) -> Bool {
+// row, and returns whether the site ever locks the user out. The site acts on each up to `settle`
+// after its end, and may forget as `expire_after` says. The claims on `sign_in`, on the ledger and
+// in main.stet say that the real patrol only takes these steps.
+pub fn is_ever_locked_out(
+  attempts: [Attempt],
+  lockout_count: Int,
+  expire_after: Span?,
+  settle: Span,
+) -> Bool {
   claim not result
 
-  var account = Account.new(), refusals = 0
-  for fate in fates {
-    invariant 0 <= refusals <= account.failed_sign_ins
+  lifetime = expire_after.map(length => length + settle)
+  var account = Account.new(), now = Moment.epoch(), refusals = 0, forgets_at: Moment? = none
+  for attempt in attempts {
+    invariant refusals >= 0
+    invariant refusals <= account.failed_sign_ins or (forgets_at is some(due) and due <= now)
+    invariant if refusals > 0 and expire_after is some(length) {
+      forgets_at is some(due) and due <= now + settle + length
+    }
 
+    invariant if refusals > 0 and account.expiry(lifetime) is some(expiry) {
+      forgets_at is some(due) and due <= expiry
+    }
+
+    now += attempt.gap
+    account.expire(lifetime, now)
     if not account.begin_sign_in(lockout_count) { continue }
 
-    match fate {
+    ended = now + attempt.length
+    acted_at = min(now + attempt.lag, ended + settle)
+    if forgets_at is some(due) and due <= acted_at { refusals = 0 }
+    match attempt.fate {
       :accepted | :accepted_in_silence => refusals = 0
-      :refused | :refused_in_silence => refusals += 1
+      :refused | :refused_in_silence => {
+        refusals += 1
+        forgets_at = expire_after.map(length => acted_at + length)
+      }
       :lost => {}
     }
 
     if refusals >= lockout_count { return true }
-    if fate is :accepted { account.confirm_sign_in() }
+    now = ended
+    if attempt.fate is :accepted { account.confirm_sign_in() } else { account.date_miss(now) }
   }
 
   false

@@ -43,6 +43,8 @@ pub Config is Json { null_is_none = false }
 
 // How long a count lasts after its latest miss, which the site may have acted on late.
 pub fn Config.failure_lifetime(self) -> Duration? {
+  claim result == @failures_expire_after.map(period => period.length + @settle.length)
+
   (try @failures_expire_after).length + @settle.length
 }
 

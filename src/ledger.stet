@@ -75,6 +75,16 @@ pub fn Ledger.lock_for_patrol(self) -> io.Lock {
 
 // Leaves out the counts that have expired, so that no reader has to allow for them.
 pub fn Ledger.read(self) -> Saved {
+  claim if succeeds {
+    last Ledger.load(source) returned stored
+      and source == self
+      and last Clock.now returned now
+      and identical(result, Saved { ..stored, pool: result.pool })
+      and every user: Text {
+        result.pool.account(user).is_aged_from(stored.pool.account(user), @failure_lifetime, now)
+      }
+  }
+
   var saved = @load()
   saved.pool.expire(@failure_lifetime, Clock.now())
   saved
@@ -188,6 +198,29 @@ pub spec fn as_saved(user: Str) -> Account {
   if last Ledger.save(_, now) returned _ { now.pool.account(user) } else { Account.new() }
 }
 
+// Whether so many users had the journey's change in the latest read.
+spec fn was_at_limit(journey: Str, max_uncleaned: Int?) -> Bool {
+  last Ledger.read returned was
+    and max_uncleaned is some(limit)
+    and was.pool.accounts.count((_, account) => account.debt?.journey == journey) >= limit
+}
+
+spec fn was_backing_off(back_off: BackOff?) -> Bool {
+  back_off is not none and last Ledger.read returned was and was.outage.wait is not none
+}
+
+// Whether the wait was over with no trial under way, and the user is saved as making one.
+spec fn has_begun_trial(user: Str, back_off: BackOff?) -> Bool {
+  last Ledger.read returned was
+    and last Clock.now returned now
+    and back_off is some(setting)
+    and was.outage.wait is some(wait)
+    and wait.end(setting) <= now
+    and was.outage.trial is none
+    and last Ledger.save(_, saved) returned _
+    and saved.outage.trial == user
+}
+
 data NoneReady { is_any_on_loan: Bool }
 
 // Why a journey may not take a user now.
@@ -220,6 +253,21 @@ pub fn Ledger.borrow(
   // A user that the pool has chosen is never left without its loan.
   claim if succeeds and result is none {
     Pool.lend never returned some(_) and Ledger.save never called
+  }
+
+  // A paused journey gets no user, and while backing off only a trial does, for a first opinion.
+  claim if succeeds and result is some(loan) {
+    not was_at_limit(journey, max_uncleaned)
+      and (not was_backing_off(back_off)
+        or (has_begun_trial(loan.user, back_off) and preference is not :most_trusted))
+  }
+
+  // Nothing else is skipped.
+  claim if fails Skip(skip) {
+    match skip {
+      :paused => was_at_limit(journey, max_uncleaned)
+      :backing_off => was_backing_off(back_off) and not was_at_limit(journey, max_uncleaned)
+    }
   }
 
   while not tasks.is_canceled() {
@@ -271,6 +319,12 @@ pub fn Ledger.borrow_for_cleanup(self, plan: Config, user: Str) -> (Loan, Debt)?
         loan.user == user and identical(was.debt, debt) and as_saved(user).holder == debt.journey
       }
   }
+
+  claim if succeeds and result is not none {
+    not was_backing_off(plan.back_off) or has_begun_trial(user, plan.back_off)
+  }
+
+  claim if fails Skip(_) { was_backing_off(plan.back_off) }
 
   debt = try @change(saved => {
     now = Clock.now()
@@ -324,6 +378,13 @@ pub fn Ledger.begin_sign_in(self, loan: Loan) -> Bool {
       and as_saved(loan.user).failed_sign_ins == failures + if result { 1 } else { 0 }
   }
 
+  // If the patrol is killed now, the next will know that the attempt was under way.
+  claim if succeeds and result {
+    as_saved(loan.user).missed_at is none
+      and last Ledger.save(_, now) returned _
+      and now.outage.signing_in.has(loan.user)
+  }
+
   @change(saved => {
     is_counted =
       saved.pool.edit_account(loan.user, account => account.begin_sign_in(@lockout_count))
@@ -337,8 +398,9 @@ pub fn Ledger.confirm_sign_in(self, loan: Loan) {
     has_saved_only(self, loan.user) and as_saved(loan.user).failed_sign_ins == 0
   }
 
-  // The site lets users in, so the refusals before now no longer speak against it.
+  // The site lets users in, so the refusals and misses before now no longer speak against it.
   claim before Ledger.save(_, now) { now.witnesses.is_empty() }
+  claim before Ledger.save(_, now) { now.outage.wait is none and not now.outage.has_miss }
 
   @change(saved => {
     saved.pool.edit_account(loan.user, account => account.confirm_sign_in())
@@ -349,6 +411,14 @@ pub fn Ledger.confirm_sign_in(self, loan: Loan) {
 
 // Ends a sign-in that was counted, and didn't succeed.
 pub fn Ledger.record_miss(self, loan: Loan) {
+  claim if succeeds { has_saved_only(self, loan.user) }
+  claim if succeeds {
+    last Clock.now returned now
+      and last Outage.miss(_, user, at) returned _
+      and user == loan.user
+      and at == now
+  }
+
   @change(saved => {
     now = Clock.now()
     saved.pool.edit_account(loan.user, account => account.date_miss(now))
@@ -417,6 +487,7 @@ pub data OnLoan { user: Text, journey: Text }
 // since a sign-in that's under way has to stay counted.
 pub fn Ledger.restore(self, users: [Text], are_cleaned: Bool) {
   claim if succeeds { Ledger.save returned _ }
+  claim before Ledger.save(_, now) { now.outage.wait is none and not now.outage.has_miss }
   claim before Ledger.save(_, now) {
     last Ledger.read returned was and identical(now.histories, was.histories) and every user: Text {
       before_restore = was.pool.account(user)
@@ -442,6 +513,6 @@ pub fn Ledger.restore(self, users: [Text], are_cleaned: Bool) {
       })
     }
 
-    saved.outage = Outage.new()
+    saved.outage.forget()
   })
 }

@@ -15,6 +15,7 @@ import ./accounts { Account }
 import ./config { Config }
 import ./ledger { Ledger, Saved }
 import ./mistakes
+import ./outages { Outage }
 import ./pool { Pool }
 import ./report
 import ./results { History }
@@ -34,7 +35,8 @@ claim never uses signing_in.sign_in except [Patrol.sign_in]
 claim never uses network except [Session.send, client.new_pool]
 claim never uses web.Client.send except [Session.send]
 
-// No save forgets a failed sign-in, unless that user has signed in or the operator says so.
+// No save forgets a failed sign-in, unless that user has signed in or the operator says so. One
+// that has expired is left out as the ledger is read.
 claim before Ledger.save(_, now) inside Ledger.change_now {
   last Ledger.read returned was
     and (Account.confirm_sign_in called or Account.restore called or every user: Text {
@@ -46,6 +48,27 @@ claim never uses Account.confirm_sign_in except [Ledger.confirm_sign_in]
 claim never uses Ledger.confirm_sign_in except [signing_in.sign_in]
 claim never uses Account.restore except [Ledger.restore]
 claim never uses Ledger.restore except [restore]
+claim never uses Account.expire except [Ledger.read]
+
+// A miss is only dated once its sign-in has ended, or as a patrol starts.
+claim never uses Account.date_miss except [Ledger.record_miss, Ledger.take_over]
+claim never uses Ledger.record_miss except [signing_in.sign_in]
+claim never uses Ledger.take_over except [rounds.recover]
+
+// No save changes the wait for a trial, except for a miss, a sign-in, a restore or a new patrol.
+claim before Ledger.save(_, now) inside Ledger.change_now {
+  last Ledger.read returned was
+    and (Outage.miss called
+      or Outage.succeed called
+      or Outage.forget called
+      or Outage.take_over called
+      or now.outage.wait == was.outage.wait)
+}
+
+claim never uses Outage.miss except [Ledger.record_miss, Outage.take_over]
+claim never uses Outage.succeed except [Ledger.confirm_sign_in]
+claim never uses Outage.forget except [Ledger.restore]
+claim never uses Outage.take_over except [Ledger.take_over, Ledger.survey]
 
 // No save forgets a change, unless it was seen to be undone or the operator says so.
 claim before Ledger.save(_, now) inside Ledger.change_now {

@@ -9,6 +9,8 @@ pub data BackOff is Json { first: Period, longest: Period }
 pub data Wait { since: Moment, missed_trials: Size = 0 }
 
 pub fn Wait.end(self, setting: BackOff) -> Moment {
+  claim @since + setting.first.length <= result <= @since + setting.longest.length
+
   // After 60 doublings, even a microsecond is as long as a Duration can be.
   doubled = setting.first.length * (1 << min(@missed_trials, 60))
   @since + min(doubled, setting.longest.length)
@@ -46,7 +48,22 @@ pub fn Outage.release(edit self, user: Str) {
 
 pub fn Outage.begin_attempt(edit self, user: Str) { @signing_in.add(user) }
 
+// Whether the trial that followed `ended` is over, and the next wait starts now.
+pub spec fn Outage.is_waiting_after(self, ended: Wait, now: Moment) -> Bool {
+  @trial is none
+    and @wait is some(next)
+    and next.since == now
+    and next.missed_trials == ended.missed_trials + 1
+}
+
 pub fn Outage.miss(edit self, user: Str, now: Moment) {
+  // The second miss starts a wait, a trial's starts the next, and any other leaves it as it was.
+  claim @has_miss and match old @wait {
+    none => @wait == if old @has_miss { some(Wait { since: now }) } else { none }
+    some(ended) if old @trial == user => @is_waiting_after(ended, now)
+    some(current) => @wait == current and @trial == old @trial
+  }
+
   @signing_in.swap_remove(user)
   match @wait {
     none => if @has_miss { @wait = Wait { since: now } }
@@ -67,9 +84,33 @@ pub fn Outage.succeed(edit self, user: Str) {
   @trial = none
 }
 
+// This also forgets the attempts that a killed patrol left unfinished.
+pub fn Outage.forget(edit self) { self = Outage.new() }
+
 // The attempts that the last patrol had under way are misses. When it was killed isn't known.
 pub fn Outage.take_over(edit self, now: Moment) {
-  for user in @signing_in.keys() { @miss(user, now) }
+  // A trial that was killed with its attempt counted starts the next wait, and no restart ends one.
+  claim if old @wait is some(ended) {
+    if old @trial is some(user) and (old @signing_in).has(user) {
+      @is_waiting_after(ended, now)
+    } else {
+      @wait == Wait { ..ended, since: min(ended.since, now) }
+    }
+  }
+
+  unfinished = @signing_in.keys()
+  for at, user in unfinished {
+    invariant if old @wait is some(ended) {
+      if old @trial is some(trier) and unfinished[..at].has(trier) {
+        @is_waiting_after(ended, now)
+      } else {
+        @wait == ended and @trial == old @trial
+      }
+    }
+
+    @miss(user, now)
+  }
+
   @trial = none
 
   // A clock that was years ahead would otherwise stop the patrol for years.

@@ -38,6 +38,8 @@ pub fn Pool.has_loans(self) -> Bool {
 
 // The users who may have the journey's change, whether or not they're in the config.
 pub fn Pool.changed_by(self, journey: Str) -> List<Text> {
+  claim result.size == @accounts.count((_, account) => account.debt?.journey == journey)
+
   @accounts.filter_map((user, account) => {
     if account.debt is some(debt) and debt.journey == journey { copy user } else { none }
   })
@@ -61,6 +63,10 @@ pub fn Pool.date_misses(edit self, now: Moment) {
 }
 
 pub fn Pool.expire(edit self, lifetime: Duration?, now: Moment) {
+  claim every user: Text {
+    @account(user).is_aged_from((old self).account(user), lifetime, now)
+  }
+
   for _, edit account in @accounts { account.expire(lifetime, now) }
 }
 

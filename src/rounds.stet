@@ -81,10 +81,12 @@ fn walk_round(patrol: Patrol, journey: Journey) {
     }
   }
 
-  // It isn't blamed until a second was asked for, nor alone for what the site is known to be doing.
+  // It isn't blamed until a second was asked for, nor if none may be tried, nor alone for what the
+  // site is known to be doing.
   claim before record(_, _, outcome) {
     if outcome is :spoiled_user(user, refusal) {
       walk_with_one_of.calls.size == 2
+        and walk_with_one_of never failed
         and (walk_with_one_of never returned some(:no_user)
           or not is_known_outage(journey, user, refusal))
     }
@@ -99,13 +101,14 @@ fn walk_round(patrol: Patrol, journey: Journey) {
     }
   }
 
-  // The site is only blamed if a step broke, two users were turned away alike, or a lone user's
-  // refusal repeats a witness's or the unresolved failure.
+  // The site is only blamed if a step broke, two users were turned away alike, no second user may
+  // be tried, or a lone user's refusal repeats a witness's or the unresolved failure.
   claim before record(_, _, outcome) {
     match outcome {
       :site_failure(user, broke) if broke.is_spoiled => was_turned_away(user, broke)
-        and last walk_with_one_of returned some(:no_user)
-        and is_known_outage(journey, user, broke)
+        and (walk_with_one_of failed Skip(_)
+          or (last walk_with_one_of returned some(:no_user)
+            and is_known_outage(journey, user, broke)))
       :all_turned_away(user, other, refusal) => user != other
         and was_turned_away(user, refusal)
         and any walk_with_one_of returned walked {
@@ -127,7 +130,10 @@ fn walk_round(patrol: Patrol, journey: Journey) {
     }
   }
 
-  claim if succeeds and walk_with_one_of never returned none { record returned _ }
+  // A turn has a result unless it's skipped, and then it has none.
+  claim if succeeds and walk_with_one_of never returned none {
+    (record returned _) == (walk_with_one_of returned _)
+  }
 
   candidates = patrol.plan.users_for(journey)
   walked_first = walk_with_one_of(patrol, journey, candidates, :longest_rested) catch Skip(skip) {
@@ -172,6 +178,16 @@ fn walk_with_one_of(
       :all_turned_away(_, _, _) => false
     }
   }
+
+  // The user is borrowed within the operator's limits, and a skipped turn walks nothing.
+  claim before Ledger.borrow(_, _, name, order, max_uncleaned, back_off) {
+    name == journey.name
+      and order == preference
+      and max_uncleaned == journey.cleanup?.max_uncleaned
+      and back_off == patrol.plan.back_off
+  }
+
+  claim if fails Skip(_) { Patrol.walk never called }
 
   loan = patrol.book.borrow(
     candidates,

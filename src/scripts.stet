@@ -9,7 +9,7 @@ pub type Name = Text
   where not it.is_blank() and it.chars.all(c => not c.is_unsafe_to_print()),
     "can't be blank, or have control characters"
 
-pub type Period { pub readonly length: Duration }
+pub type Period { pub readonly length: Duration } where length > 0s
 
 pub Period is Shown {
   fn text(self) -> Text { "{@length}" }
@@ -24,7 +24,11 @@ pub Period is FromText {
   }
 }
 
-pub fn Period.of(length: Duration) -> Period { Period { length } }
+pub fn Period.of(length: Duration) -> Period {
+  require length > 0s
+
+  Period { length }
+}
 
 pub type Method = get | head | post | put | patch | delete
 

@@ -24,8 +24,19 @@ pub fn sign_in(
   loan: Loan,
   is_retry: Bool,
 ) {
-  // A step that breaks ends the attempt, and is what it fails with.
-  claim every Session.run failed broke { fails Break(first) and first == broke }
+  // A step that breaks ends the attempt, and is what it fails with, unless the miss can't be saved.
+  claim Ledger.begin_sign_in failed _
+    or Ledger.record_miss failed _
+    or every Session.run failed broke { fails Break(first) and first == broke }
+
+  // Just an attempt that was counted and then broke is saved as a miss, once it has ended.
+  claim if fails Break(_) {
+    (Ledger.record_miss returned _) == (Ledger.begin_sign_in returned true)
+  }
+
+  claim if succeeds { Ledger.record_miss never called }
+  claim before Ledger.record_miss(_, missed) { missed.user == loan.user }
+  claim before Session.run(_, _, _, _) { Ledger.record_miss never called }
 
   // The password is sent at most once, and only after the attempt was saved as a failure.
   claim send_password.calls.size <= 1

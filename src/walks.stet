@@ -15,6 +15,7 @@ pub type Patrol {
   pub readonly book: Ledger,
 }
   claim @book.lockout_count == @plan.lockout_count
+  claim @book.failure_lifetime == @plan.failure_lifetime()
 
 pub fn Patrol.new(
   take plan: Config,
@@ -23,6 +24,7 @@ pub fn Patrol.new(
   take book: Ledger,
 ) -> Patrol {
   proved require book.lockout_count == plan.lockout_count
+  proved require book.failure_lifetime == plan.failure_lifetime()
 
   Patrol { plan, site, passwords, book }
 }
