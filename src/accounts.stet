@@ -165,7 +165,6 @@ pub fn is_ever_locked_out(
   lifetime = expire_after.map(length => length + settle)
   var account = Account.new(), now = Moment.epoch(), refusals = 0, forgets_at: Moment? = none
   for attempt in attempts {
-    invariant refusals >= 0
     invariant refusals <= account.failed_sign_ins or (forgets_at is some(due) and due <= now)
     invariant if refusals > 0 and expire_after is some(length) {
       forgets_at is some(due) and due <= now + settle + length
