@@ -52,8 +52,8 @@ None.
   close, since that one may be cut short.
 - Every journey is first walked as the patrol starts. One never overlaps itself, and the turns that
   it misses are skipped.
-- A journey takes the suitable user who has rested longest. It waits while one is on loan, and
-  otherwise its result is "no user".
+- Unless it's paused or the patrol is backing off, a journey takes the suitable user who has rested
+  longest. It waits while one is on loan, and otherwise its result is "no user".
 - `timeout` covers signing in and the journey's steps. A cleanup and signing out have only
   `request_timeout`.
 - After a write gets no answer, a 202, a 408, a 499 or a 5xx, the patrol waits for `settle` before
@@ -85,8 +85,8 @@ None.
 - A broken step is described in the script's words, and never with a value from the site.
   Remembered values are saved in the state, which only its owner can read.
 - The state knows a user by its exact name, and keeps its count if it leaves the config. The patrol
-  won't start if it has a count, a change or a refusal under another spelling of a user's name,
-  which differs only in case, in space at either end or in how an accent is typed.
+  won't start if it has an unexpired count, a change or a refusal under another spelling of a user's
+  name, which differs only in case, in space at either end or in how an accent is typed.
 - A user who is on loan can't be restored. A killed patrol's loans last until the next one starts,
   though the report leaves them out.
 - If the state can't be saved, or the output is lost, the patrol starts no more walks and exits.

@@ -32,7 +32,7 @@ Ctrl-C, the next patrol does the cleanup.
 | 1 | A journey has an unresolved site failure |
 | 2 | The command or the config is wrong, or another patrol is using FOLDER |
 | 3 | The state couldn't be read or saved, or the output was lost |
-| 4 | No site failure is known, but a user needs attention or a journey has no recent pass |
+| 4 | No site failure is known, but a user needs attention, a journey is paused or has no recent pass, or the patrol is backing off |
 
 A journey's latest site failure is **unresolved** until that journey passes. Nothing else resolves
 it, so an outage is still reported after the users have run out. Below a later result, the report
@@ -40,19 +40,60 @@ shows the failure as `unresolved, at …`, or as `earlier, at …` once it's res
 
 ## When a user needs attention
 - `SPOILED`: the site turned it away, by one of your `spoiled_if` checks.
-- `OUT OF SIGN-IN ATTEMPTS`: one more failure would lock it. Unanswered sign-ins count.
+- `OUT OF SIGN-IN ATTEMPTS`: one more failure would lock it. Unanswered sign-ins count. If
+  `until TIME` follows, its count expires then, and you needn't do anything.
 - `NOT CLEANED UP`: its change may still be there. The patrol retries while the user can sign in.
   If it's turned away as it signs in for that, it uses an attempt, and isn't set aside.
 
 For the first two, mend the user, **clear the site's count of its failed sign-ins** (signing in by
 hand usually does), and then `restore` it. Add `--cleaned` if you've also undone its change yourself.
 
+## Riding out an outage
+By default, an outage of signing in uses up every attempt in minutes, and a broken undo changes every
+user. Three settings prevent that. Without its key each is off, whatever the state holds.
+
+**`"back_off": {"first": "5m", "longest": "1h"}`.** A *miss* is a sign-in that uses an attempt and
+doesn't succeed. After two, by any users, with no successful sign-in between, the patrol backs off.
+Walks that have a user carry on, other turns are skipped, and retried cleanups wait. After `first`,
+the next journey that's due and has a ready user makes one trial, as the one with the fewest failed
+sign-ins, and then the longest rested. A retried cleanup only makes it if no unpaused journey has a
+ready user. A trial that misses, or is killed with its attempt counted, doubles the wait, up to
+`longest`. One that uses no attempt leaves the next due. Any successful sign-in ends backing off, and
+so does `restore`. A restart doesn't.
+
+Make `first` about as long as a short outage, and `longest` as late as you can bear to hear of a
+recovery. Three users with a `lockout_count` of 3 have four trials, which with these values come
+after 5, 15, 35 and 75 minutes. Journeys that are due together don't take turns at the trial, so one
+that can never sign in may keep making it. Give each journey at least two users.
+
+**`"failures_expire_after": "30m"`** is for a site that forgets a user's failed sign-ins that long
+after the latest. The patrol's count returns to 0 once that long, plus `settle`, has passed since the
+user's latest miss ended. In old state or after a kill, time runs from when the next patrol starts. A
+spoiled user stays spoiled, and an outstanding cleanup is retried again. With `back_off` too, the
+patrol rides out an outage of any length.
+
+Take the value from the site's own policy, and round it up. **A value that's too short can lock a user
+out,** as can any value for a site that doesn't forget. **So can a clock that jumps ahead,** since
+counts then expire early. If in doubt, leave it out.
+
+**`"max_uncleaned": 1`,** in a journey's `cleanup`, pauses the journey while that many users or more
+have its change outstanding, even users who've left the config. Its walk doesn't count until it ends.
+Its cleanups are still retried, and it resumes by itself, or after `restore --cleaned`. Keep the sum
+over the journeys that share users below the number of those users, so that the read-only journeys
+still have one. 1 does the least harm, and 2 keeps a journey going past one stuck user.
+
+A skipped turn sends nothing, and isn't a result. `run` and `once` print `skipped, paused` or else
+`skipped, backing off`. The report says `PAUSED` under the journey, and when the next trial is due.
+
 ## Who gets the blame
 When a user is turned away, the patrol tries a second. If that one is turned away at the same step
 for the same reason, it's a site failure, and neither is set aside.
 
-With no second user to try, the patrol **guesses**. The user is spoiled, unless one of these makes it
-a site failure:
+No second user is tried while backing off, or for a paused journey. The refusal is then a site
+failure, and nobody is set aside.
+
+Otherwise, with no second user to try, the patrol **guesses**. The user is spoiled, unless one of
+these makes it a site failure:
 - The journey has an unresolved failure at the same step for the same reason.
 - The refusal was in signing in, another user was turned away at that step for that reason, in any
   journey or retried cleanup, and nobody has signed in since. A restart or a `restore` doesn't
@@ -77,6 +118,7 @@ Failed sign-ins count as usual, whoever gets the blame. The guess can be wrong b
 | `request_timeout` | The limit for each request. It's `10s` by default |
 | `settle` | The longest that the site may take to act on a request that it didn't answer (`30s`) |
 | `retry_cleanup_every` | How often a failed cleanup is tried again, in a new session (`5m`) |
+| `back_off`, `failures_expire_after` | See "Riding out an outage", which also has a cleanup's `max_uncleaned` |
 | `users` | Each has a `name`, and may have `tags` and `values` of its own for scripts to use |
 | `sign_in` | The step `submit`, which alone may use `{{password}}`, and any steps `before` and `after` it. Together they're one attempt |
 | `sign_out` | Steps to end each session with |
@@ -132,9 +174,12 @@ are at the top of src/main.stet.
 - Proved: a password is only sent after the ledger was saved with one more failure for that user,
   still short of `lockout_count`. It's that user's password, and it's sent once, with no retry or
   redirect repeating it. No save lowers a count, except once that user's `submit` and `after` steps
-  have passed, or for a user named to `restore`, who can't be on loan.
+  have passed, for a user named to `restore`, who can't be on loan, or by expiry. A count expires just
+  when `failures_expire_after` and `settle` have passed since its latest miss was dated. Each attempt
+  erases that date, which is only set once a sign-in has ended or as a patrol starts.
 - Proved of a model: counting in that way never lets a site reach its lockout count, whichever
-  sign-ins are refused, lost or unanswered, if it takes them in order and a success clears its count.
+  sign-ins are refused, lost or unanswered, if it takes them in order and within `settle`, a success
+  clears its count, it forgets as the config says and the clock is right.
 - Only tested: that waiting for `settle` keeps them in order, that `{{user}}` is the user who was
   counted, that two spellings of a name aren't counted apart, and that a config is refused if
   another step looks like a sign-in, as above. A sign-in that a script makes in any other way
@@ -146,6 +191,18 @@ are at the top of src/main.stet.
   The loan is saved, and no save ends it except to give the user back, or as a new patrol starts. A
   walk gives its user back after its cleanup.
 - Only tested: waiting for a user who is on loan, and which of the ready users is chosen.
+
+**Backing off and pausing**
+- Proved: a journey isn't lent a user for a walk while `max_uncleaned` users have its change. While
+  backing off, a user is only lent once the wait is over and no trial is under way, is saved as the
+  trial's, and is never a second opinion. A turn is only skipped if its journey is at its limit or the
+  patrol is backing off, and then it walks nothing and has no result.
+- Proved: each counted sign-in that breaks is noted as a miss, unless the ledger fails. The second
+  starts a wait. A trial that misses, or was killed with its attempt counted, starts the next, and no
+  other miss changes it. A wait lasts from `first` to `longest`. A sign-in that works and a `restore`
+  end backing off, and nothing else does.
+- Only tested: that a wait doubles, that a trial is made when it's due, which user or cleanup makes
+  it, that other killed sign-ins are misses, and that all of this adds up to one attempt in each wait.
 
 **Cleanups**
 - Proved: a journey's step that's marked as a change only runs after its cleanup was saved for that
@@ -174,10 +231,11 @@ are at the top of src/main.stet.
   site failure is unresolved until that journey passes. The verdict is "the site is failing" exactly
   when a journey in the config has an unresolved failure.
 - Proved: it's "all is well" exactly when every journey's latest result is a pass that isn't overdue,
-  and no listed user is spoiled, out of attempts or not cleaned up. The exit code is that verdict.
+  no listed user is spoiled, out of attempts or not cleaned up, no journey is shown as paused and the
+  patrol isn't backing off. The exit code is that verdict.
   A user on loan may be partway through a sign-in or a change, which doesn't count against it. But
   a user is only taken to be on loan while a patrol has the folder's lock.
-- Only tested: the report's text.
+- Only tested: the report's text, and which journeys it shows as paused.
 
 **Passwords and cookies**
 - Proved: every request is made by a client for its session's site, with no proxy and no roots of its
@@ -191,6 +249,7 @@ are at the top of src/main.stet.
 
 It's only tested that a save lasts through a crash, and that tasks and commands take turns at the
 ledger. So are HTTP, cookies, reading pages, the config's checks and the timetable. The tests use a
-fake bank with lost and late replies, kills, power cuts and a failing disk. The scripts in test/ run
-the built program against the toy bank, with up to 200 journeys at once and 1,000 users.
+fake bank with lost and late replies, kills, power cuts and a failing disk, and a slow model of the
+three settings for outages. The scripts in test/ run the built program through an outage, and against
+the toy bank, with up to 200 journeys at once and 1,000 users.
 test/https.sh is skipped on a machine without openssl.
