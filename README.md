@@ -69,8 +69,7 @@ that can never sign in may keep making it. Give each journey at least two users.
 **`"failures_expire_after": "30m"`** is for a site that forgets a user's failed sign-ins that long
 after the latest. The patrol's count returns to 0 once that long, plus `settle`, has passed since the
 user's latest miss ended. In old state or after a kill, time runs from when the next patrol starts. A
-spoiled user stays spoiled, and an outstanding cleanup is retried again. With `back_off` too, the
-patrol rides out an outage of any length.
+spoiled user stays spoiled, and an outstanding cleanup is retried again.
 
 Take the value from the site's own policy, and round it up. **A value that's too short can lock a user
 out,** as can any value for a site that doesn't forget. **So can a clock that jumps ahead,** since

@@ -348,7 +348,11 @@ pub fn Ledger.borrow_for_cleanup(self, plan: Config, user: Str) -> (Loan, Debt)?
 }
 
 // A patrol calls this as it starts. The loans of one that was killed last a while longer.
-pub fn Ledger.take_over(self) { @change(saved => saved.take_over(Clock.now())) }
+pub fn Ledger.take_over(self) {
+  claim if succeeds { Outage.take_over returned _ and Ledger.save returned _ }
+
+  @change(saved => saved.take_over(Clock.now()))
+}
 
 // Ends the loans of a patrol that was killed. Their debts and failed sign-ins stay.
 pub fn Ledger.end_abandoned_loans(self) { @change(saved => saved.pool.end_loans()) }

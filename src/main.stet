@@ -55,14 +55,14 @@ claim never uses Account.date_miss except [Ledger.record_miss, Ledger.take_over]
 claim never uses Ledger.record_miss except [signing_in.sign_in]
 claim never uses Ledger.take_over except [rounds.recover]
 
-// No save changes the wait for a trial, except for a miss, a sign-in, a restore or a new patrol.
+// No save changes the misses or the wait, except for a miss, a sign-in, a restore or a new patrol.
 claim before Ledger.save(_, now) inside Ledger.change_now {
   last Ledger.read returned was
     and (Outage.miss called
       or Outage.succeed called
       or Outage.forget called
       or Outage.take_over called
-      or now.outage.wait == was.outage.wait)
+      or (now.outage.wait == was.outage.wait and now.outage.has_miss == was.outage.has_miss))
 }
 
 claim never uses Outage.miss except [Ledger.record_miss, Outage.take_over]

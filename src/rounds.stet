@@ -12,12 +12,16 @@ import ./walks { Patrol }
 
 // Walks all the journeys at the same time.
 pub fn walk_each(patrol: Patrol) {
+  claim before walk_round(_, _) { recover returned _ }
+
   recover(patrol)
   _ = tasks.map(patrol.plan.journeys, journey => walk_round(patrol, journey))
 }
 
 // Runs until it's canceled, or the ledger fails.
 pub fn keep_walking(patrol: Patrol) {
+  claim before keep_to_timetable(_, _) { recover returned _ }
+
   recover(patrol)
   _ = tasks.all(
     () => tasks.map(patrol.plan.journeys, journey => keep_to_timetable(patrol, journey)),
@@ -99,6 +103,11 @@ fn walk_round(patrol: Patrol, journey: Journey) {
         == (patrol.plan.users_for(journey).has(user)
           and walk_with_one_of never returned some(:spoiled_user(user, _)))
     }
+  }
+
+  // The second is asked for as a second opinion, which is never a trial.
+  claim before walk_with_one_of(_, _, _, preference) {
+    (preference is :most_trusted) == (walk_with_one_of returned _)
   }
 
   // The site is only blamed if a step broke, two users were turned away alike, no second user may
@@ -232,6 +241,9 @@ fn announce(journey: Str, news: Str) {
 
 // Finishes what the last patrol left undone.
 fn recover(patrol: Patrol) {
+  claim if succeeds { Ledger.take_over returned _ }
+  claim before retry_cleanups(_) { Ledger.take_over returned _ }
+
   patrol.book.take_over()
   if patrol.book.read().pool.has_loans() {
     // It was killed, so the site may still act on its last requests.
