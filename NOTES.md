@@ -1,7 +1,11 @@
 # Notes
 
 ## Open questions
-None.
+- Should `tries` give way to rules 1 and 9 as it does? Each further try of `submit` uses an attempt
+  and waits for `settle`, and none is made while backing off. So a password may get fewer tries than
+  the config allows, and with a `timeout` shorter than `settle`, it usually gets one.
+- Does the site count a write in sign_in's `after`, such as a PIN, toward a lockout? It may, so a
+  further try of one is treated as a further try of `submit` is.
 
 ## Rules that must always hold
 1. The patrol never locks a test user out. It stops one attempt short of the lockout count, and a
@@ -24,6 +28,8 @@ None.
    is paused or the patrol is backing off.
 9. While backing off, only one trial uses an attempt in each wait, even across kills.
 10. A journey never takes another user while `max_uncleaned` users have its change.
+11. No step is sent more often than its `tries` allow, which is once in a config that has none.
+12. Only a blip has a step sent again.
 
 ## Other rules
 - Without `failures_expire_after`, only a successful sign-in or a `restore` clears a user's count. So
@@ -59,6 +65,14 @@ None.
 - After a write gets no answer, a 202, a 408, a 499 or a 5xx, the patrol waits for `settle` before
   it undoes, confirms or gives back the user. It also waits as it starts, if the last patrol was
   killed with a user on loan.
+- The wait before a further try is a second. If a write is in doubt, it's also at least `settle` in a
+  cleanup, and before a try that uses an attempt, which mustn't overtake the one before it.
+- A try that uses an attempt and meets a blip is a miss at once, even if the next try signs in.
+- A step isn't sent again if the wait would use up the journey's `timeout`. It breaks at once, with
+  its last try's reason.
+- A page that's cut off or stalls is a blip, whatever its status. An untrusted certificate, or
+  another fault of TLS that won't pass by itself, isn't.
+- A further try has the cookies that the last one got, but follows the same link with the same values.
 - `undo` goes on past a step that breaks, and skips the steps that need that one's values.
 - A step that breaks in a journey's cleanup or in signing out is a site failure too. A retried
   cleanup isn't counted among the journey's results.
@@ -89,4 +103,6 @@ None.
   name, which differs only in case, in space at either end or in how an accent is typed.
 - A user who is on loan can't be restored. A killed patrol's loans last until the next one starts,
   though the report leaves them out.
-- If the state can't be saved, or the output is lost, the patrol starts no more walks and exits.
+- If the state can't be saved, or the output is lost, the patrol starts no more walks and exits. But
+  a "trying again" line that can't be written promptly is just dropped, so that it never keeps a walk
+  from its cleanup.
