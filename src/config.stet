@@ -3,7 +3,7 @@ import json { Json }
 import system
 import ./accounts { Debt }
 import ./outages { BackOff }
-import ./scripts { Cleanup, Journey, Name, Period, SignIn, Step }
+import ./scripts { Cleanup, Journey, Name, Period, SignIn, Step, Tries }
 import ./templates { Value, Values }
 
 // With a count of 1, stopping one attempt short would leave none.
@@ -31,6 +31,7 @@ pub data Config {
   request_timeout: Period = Period.of(10s),
   settle: Period = Period.of(30s),  // how long the site may still act on an unanswered request
   retry_cleanup_every: Period = Period.of(5m),
+  tries: Tries = 1,
   back_off: BackOff? = none,
   failures_expire_after: Period? = none,
   users: List<User>,

@@ -132,3 +132,35 @@ test "back_off needs both of its lengths, in order" {
     }
   })
 }
+
+// Each is a text in the example that `tries` can go before: at the top, and in each kind of step.
+const places_for_tries: List<Text> = [
+  `"users"`,
+  `"name": "open the sign-in page"`,
+  `"name": "send the password"`,
+  `"name": "sign out"`,
+  `"name": "list accounts"`,
+  `"name": "choose Welsh"`,
+  `"name": "put the language back"`,
+  `"name": "read the language"`,
+]
+
+test "tries is a whole number from 1 to 5, in the config and in any step" {
+  with_example(() => {
+    place = each(places_for_tries)
+    for value in ["1", "2", "3", "5", "0", "6", "-1", "2.5", `"2"`, "true", "[2]", "null"] {
+      run = check_with(place, "\"tries\": {value}, {place}")
+      if value is "1" | "2" | "3" | "5" {
+        expect run == CommandResult { stdout: "2 journeys and 3 users, with no mistakes\n" }
+      } else {
+        expect run.exit_code == 2 and run.stdout.is_empty() and run.stderr.contains("tries")
+      }
+    }
+  })
+}
+
+test "a step's other optional keys can still be null" {
+  with_example(() => {
+    expect check_with(`"sign out"`, `"sign out", "form": null, "changes": null`).exit_code == 0
+  })
+}

@@ -184,14 +184,15 @@ const changing_journey = `
   `
 
 // Writes a config with three users, `back_off` and `failures_expire_after`. Only home is read-only.
-fn use_all_settings(journeys: [Str], max_uncleaned: Int) {
+fn use_all_settings(journeys: [Str], max_uncleaned: Int, others: Str = "") {
   scripts = journeys.map(name => {
     script = if name == "home" { journey } else { changing_journey }
     script.replace("NAME", name).replace("PERIOD", "1m").replace("LIMIT", "{max_uncleaned}")
   })
 
   settings = `"back_off": {"first": "5m", "longest": "1h"}, "failures_expire_after": "30m"`
-  edited = config.replace(`{"name": "bob"}]`, `{"name": "bob"}, {"name": "cy"}], ` + settings)
+  edited =
+    config.replace(`{"name": "bob"}]`, `{"name": "bob"}, {"name": "cy"}], ` + others + settings)
   write_file("p/patrol.json", edited.replace("JOURNEYS", scripts.join(", ")))
   write_file("p/passwords.json", `{"ann":"a","bob":"b","cy":"c"}`)
 }
@@ -251,7 +252,7 @@ test "only a journey's own changes pause it, until the operator has cleaned one"
     The site is failing.
     """
   with_ledger([], "1m", accounts.join(", "), histories.join(", "), () => {
-    use_all_settings(["language", "alerts", "home"], 2)
+    use_all_settings(["language", "alerts", "home"], 2, others: each("", `"tries": 2, `))
     expect_report(1, expected)
     expect run_command("restore p zed --cleaned") == CommandResult { stdout: "restored 1 user\n" }
     rest = expected.lines().filter(line => not line.contains("PAUSED") and not line.contains("zed"))

@@ -36,6 +36,8 @@ pub Method is Json { casing = :upper }
 
 pub fn Method.only_reads(self) -> Bool { self is :get | :head }
 
+pub type Tries = Int where 1 <= it <= 5
+
 pub data Step {
   name: Name,
   method: Method = :get,
@@ -47,13 +49,15 @@ pub data Step {
   expected: Check = Check {},
   capture: Map<Text, Source> = Map(),
   spoiled_if: Map<Name, Check> = Map(),  // by what each check shows to be wrong with the user
+  tries: Tries?? = none,  // Doubly optional, to refuse a null here and not in the other keys.
 }
   where form is none or json is none, "can't have both a form and json",
     (form is none and json is none) or not method.only_reads(),
     "can't have a body, since it's a GET or a HEAD",
     headers.keys().all(header => is_allowed_header(header)), "has a header that can't be set",
     not (json is some(tree) and templates.json_names(tree) is none),
-    "has an unfinished placeholder in its JSON"
+    "has an unfinished placeholder in its JSON",
+    tries is not some(none), "can't have a null for tries"
 
 pub Step is Json { expected as "expect" }
 
