@@ -30,6 +30,7 @@ pub data Trouble {
   status: Int? = none,       // to answer with, where 0 hangs up
   delay: Duration = 0s,      // before the answer
   is_ignored: Bool = false,  // the work isn't done
+  times: Int? = none,        // how many more calls it's for, if not all
 }
 
 pub shared data Bank {
@@ -39,6 +40,7 @@ pub shared data Bank {
   ),
   sessions: Map<Text, Text> = Map(),
   sign_ins: List<Text> = [],  // the user of each attempt
+  calls: List<(Text, Moment)> = [],
   troubles: List<Trouble> = [],
   forgets_after: Duration = forever,  // since a customer's latest refusal
 }
@@ -49,11 +51,19 @@ pub fn Bank.is_clean(self) -> Bool {
 
 pub fn Bank.attempts_by(self, user: Str) -> Int { @sign_ins.count(name => name == user) }
 
+// When it got each of the calls that start with this.
+pub fn Bank.times_of(self, start: Str) -> List<Moment> {
+  @calls.filter(((call, _)) => call.starts_with(start)).map(((_, at)) => at)
+}
+
 pub Bank is Peers {
   fn respond(edit self, request: PeerRequest) -> FakeResponse {
     call = "{request.route[0]} /{request.route[1..].join("/")} {request.body}"
-    trouble = copy @troubles.first_where(each_one => call.starts_with(each_one.call))
+    @calls.push((copy call, request.at))
+    at = @troubles.find_where(each_one => call.starts_with(each_one.call) and each_one.times != 0)
       else return @serve(request)
+    trouble = copy @troubles[at]
+    @troubles[at].times = trouble.times.map(times => times - 1)
     response = if trouble.is_ignored { FakeResponse {} } else { @serve(request) }
     answer = if trouble.status is some(status) { FakeResponse { status } } else { response }
     FakeResponse { ..answer, delay_ms: trouble.delay.ms() }
@@ -158,6 +168,12 @@ pub fn with_lockout_count(config: Str, count: Int) -> Text {
 
 pub fn with_setting(config: Str, setting: Str) -> Text {
   replace_first(config, `"users"`, "{setting}, \"users\"")
+}
+
+pub fn with_tries(config: Str, tries: Int) -> Text { with_setting(config, "\"tries\": {tries}") }
+
+pub fn with_own_tries(config: Str, step: Str, tries: Int) -> Text {
+  replace_first(config, "\"{step}\"", "\"{step}\", \"tries\": {tries}")
 }
 
 pub fn limited(config: Str, max_uncleaned: Int) -> Text {

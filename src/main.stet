@@ -170,6 +170,7 @@ fn load_site(plan: Config) -> Site {
     address: web.origin_site(address) catch _ { fail invalid },
     request_timeout: plan.request_timeout.length,
     settle: plan.settle.length,
+    tries: plan.tries,
   }
 
   if site.is_exposed() and not plan.allow_http {

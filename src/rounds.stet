@@ -1,10 +1,8 @@
 // Keeps the timetable: finds a user for each journey that's due, walks it, and says how it went.
-import io
-import printf
 import tasks
-import time
 import ./ledger { Ledger, Skip }
 import ./pool { Pool, Preference }
+import ./progress { announce }
 import ./results { Outcome, Result }
 import ./scripts { Journey }
 import ./sessions { Break }
@@ -231,12 +229,6 @@ fn record(patrol: Patrol, journey: Journey, outcome: Outcome) {
   newest = Result { at: Clock.now(), outcome }
   patrol.book.record(journey.name, newest)
   announce(journey.name, newest.describe())
-}
-
-// Unlike a print, this doesn't hold up the other journeys while nobody is reading.
-fn announce(journey: Str, news: Str) {
-  line = printf.replace_control_chars("{time.format_ms(Clock.now())} {journey}: {news}")
-  as_cleanup(() => io.write_stdout("{line}\n"))
 }
 
 // Finishes what the last patrol left undone.

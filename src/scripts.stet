@@ -71,6 +71,18 @@ pub fn Step.makes_change(self) -> Bool {
   @changes else (not @method.only_reads())
 }
 
+// Whether the site may do more for it than answer, though the script says that nothing changes.
+pub fn Step.is_write(self) -> Bool { @makes_change() or not @method.only_reads() }
+
+// The part of a walk that a step is in.
+pub type Stage = sign_in | journey | undo | confirm | sign_out
+
+// How often it may be sent, given the config's `tries`.
+pub fn Step.max_tries(self, stage: Stage, usual: Tries) -> Tries {
+  if @tries is some(some(own)) { return own }
+  if stage is :sign_in | :sign_out or not @makes_change() { usual } else { 1 }
+}
+
 pub fn Step.body_names(self) -> List<Text> {
   if @form is some(fields) { return fields.values().flat_map(field => field.names()) }
   tree = @json else return []

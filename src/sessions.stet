@@ -6,12 +6,14 @@ import url
 import web
 import ./cookies { Jar }
 import ./pages { Check, Page }
-import ./scripts { Step }
+import ./progress
+import ./scripts { Stage, Step, Tries }
 import ./templates { Value, Values }
 
 const max_redirects = 20  // This is where browsers give up.
+const pause_after_blip = 1s
 
-pub data Site { address: web.Site, request_timeout: Duration, settle: Duration }
+pub data Site { address: web.Site, request_timeout: Duration, settle: Duration, tries: Tries = 1 }
 
 // A step that broke. `is_spoiled` means that the page matched one of the step's `spoiled_if`
 // checks. A journey's step may have the same name as one of sign_in's, so `is_in_sign_in` says.
@@ -31,16 +33,18 @@ pub Break is Shown {
 
 pub type Session {
   site: Site,
+  journey: Text,
   jar: Jar,
   pub values: Values,
   pub deadline: MonotonicTime? = none,
   address: Text,  // of the latest page, which links and redirects are relative to
   pub readonly is_unsettled: Bool = false,  // the site may still act on a request that has ended
+  met_blip: Bool = false,  // in the last request of the latest try, whose page may yet pass
 }
 
-pub fn Session.new(take site: Site, take values: Values) -> Session {
+pub fn Session.new(take site: Site, take journey: Text, take values: Values) -> Session {
   address = site.origin()
-  Session { site, jar: Jar.new(), values, address }
+  Session { site, journey, jar: Jar.new(), values, address }
 }
 
 fn Site.origin(self) -> Text {
@@ -63,24 +67,72 @@ fn is_this_machine(host: Str) -> Bool {
   }
 }
 
-pub fn Session.run_all(edit self, steps: [Step], must_stay: Bool = false) {
+pub fn Session.run_all(edit self, steps: [Step], stage: Stage) {
   claim every Session.run failed broke { fails Break(first) and first == broke }
   claim if succeeds {
     Session.run.calls.size == steps.size and Session.run never failed
   }
 
-  claim before Session.run(_, step, _, stays) {
+  claim before Session.run(_, step, part) {
     identical(steps.get(Session.run.calls.size), step)
-      and stays == must_stay
+      and part == stage
       and Session.run never failed
   }
 
-  for step in steps { @run(step, must_stay: must_stay) }
+  for step in steps { @run(step, stage) }
+}
+
+// Sends the step again after each blip, while it has tries. Fails with its last try's Break.
+pub fn Session.run(edit self, step: Step, stage: Stage) {
+  var retries = @retries_for(step, stage, must_settle: stage is :undo | :confirm)
+  loop {
+    broke = break_in(() => @run_once(step, must_stay: stage is :confirm)) else return
+    if not @prepare_retry(edit retries, broke) { fail broke }
+    @announce_retry(step)
+  }
+}
+
+pub fn break_in<E>(steps: fn() fails Break | E) -> Break? fails E {
+  steps() catch Break(broke) { return broke }
+  none
+}
+
+// The further tries that a step has, and what its first request is made from.
+pub type Retries { pub readonly left: Size, must_settle: Bool, address: Text, values: Values }
+
+// Call this before the first try. With `must_settle`, no try overtakes a write that's in doubt.
+pub fn Session.retries_for(self, step: Step, stage: Stage, must_settle: Bool) -> Retries {
+  left = step.max_tries(stage, @site.tries) - 1
+  Retries { left, must_settle, address: @address, values: @values }
+}
+
+// Returns false if the try that just broke is to be the last. Otherwise it waits for the next.
+pub fn Session.prepare_retry(edit self, edit retries: Retries, broke: Break) -> Bool {
+  if retries.left == 0 or not @met_blip or broke.is_spoiled { return false }
+  settles = retries.must_settle and @is_unsettled
+  pause = if settles { max(pause_after_blip, @site.settle) } else { pause_after_blip }
+  if @time_left() <= pause { return false }
+
+  wait_out(pause)
+  if settles { @is_unsettled = false }
+  if @time_left() <= 0s { return false }
+
+  // The try that broke may have followed a redirect, or captured some of its values.
+  @address = retries.address
+  @values = retries.values
+  retries.left -= 1
+  true
+}
+
+pub fn Session.announce_retry(self, step: Step) {
+  user = templates.look_up(@values, "user")
+  news = "trying \"{step.name}\" again as {user.as_text()}"
+  progress.mention(@journey, news, patience: min(1s, @time_left()))
 }
 
 // Fails with a Break unless the step passes. Only the request's body can see `secrets`. With
 // `must_stay`, any redirects have to end on the path that the step asked for.
-pub fn Session.run(edit self, step: Step, secrets: Values = Map(), must_stay: Bool = false) {
+pub fn Session.run_once(edit self, step: Step, secrets: Values = Map(), must_stay: Bool = false) {
   // A body goes out once, so that one counted attempt is never two to the site.
   claim before Http.send(_, _, request) {
     request.max_redirects == 0 and (request.body is :empty or Http.send never called)
@@ -106,6 +158,7 @@ pub fn Session.run(edit self, step: Step, secrets: Values = Map(), must_stay: Bo
       }
   }
 
+  @met_blip = false
   page = @load(step, secrets, must_stay)
   for reason, check in step.spoiled_if {
     if check.mismatch(page, @values) is none {
@@ -288,9 +341,8 @@ fn Session.send(edit self, step: Step, address: Str, method: Str, body: web.Body
   }
 
   outcome = web.Client { site: @site.address }.send(target, request)
-  if may_act_later(outcome) and (step.makes_change() or not step.method.only_reads()) {
-    @is_unsettled = true
-  }
+  if may_act_later(outcome) and step.is_write() { @is_unsettled = true }
+  @met_blip = is_blip(outcome)
 
   :response(response) = outcome else {
     @check_time(step)
@@ -308,6 +360,18 @@ fn may_act_later(outcome: web.SendResult) -> Bool {
     :response(response) => response.status is 202 | 408 | 499..=599
     :not_sent(_) | :invalid(_) => false
     :too_large(_, _) | :truncated(_, _) | :lost(_) | :timed_out | :canceled(_) => true
+  }
+}
+
+fn is_blip(outcome: web.SendResult) -> Bool {
+  match outcome {
+    :response(response) => response.status is 502..=504
+    :not_sent(cause) => not cause.is_lasting()
+    :lost(_) | :timed_out => true
+    :truncated(_, :ended_early | :stream_reset(_) | :bad_headers | :unmarked_end) => true
+    :truncated(_, :timed_out | :stalled | :out_of_time) => true
+    :truncated(status, _) | :too_large(status, _) => status is 502..=504
+    :invalid(_) | :canceled(_) => false
   }
 }
 

@@ -1,8 +1,11 @@
+import system { FakeStdout }
 import ./templates { Value }
+
+with Stdout = FakeStdout.new()
 
 fn new_session() -> Session {
   site = Site { address: web.site("https://bank.example"), request_timeout: 5s, settle: 30s }
-  Session(site, Map.of_pairs([("user", Value.text("a/b c")), ("alerts", Value.unchecked)]))
+  Session(site, "home", Map.of_pairs([("user", Value.text("a/b c")), ("alerts", Value.unchecked)]))
 }
 
 fn reply(status: u16, headers: [(Str, Str)] = [], body: Str = "") -> web.SendResult {
@@ -15,7 +18,7 @@ fn visit(steps_json: Str, take replies: List<web.SendResult>) -> Visit {
   steps = json.decode<List<Step>>(steps_json)
   var http = web.FakeHttp { replies }, session = new_session(), broke: Break? = none
   with Http = edit http {
-    session.run_all(steps) catch e { broke = e }
+    session.run_all(steps, :journey) catch e { broke = e }
   }
 
   Visit { session, http, broke }
@@ -106,7 +109,7 @@ test "a secret goes in the body, and the session doesn't keep it" {
   step = json.decode<Step>(`{"name":"a","method":"POST","path":"/a","form":{"p":"{{password}}"}}`)
   var http = web.FakeHttp { replies: [reply(200)] }, session = new_session()
   with Http = edit http {
-    session.run(step, secrets: Map.of_pairs([("password", Value.text("hunter2"))]))
+    session.run_once(step, secrets: Map.of_pairs([("password", Value.text("hunter2"))]))
   }
 
   expect http.sent[0].body == "p=hunter2".bytes
@@ -220,7 +223,7 @@ test "a request is sent just if no value that says where it goes is blank" {
   var http = web.FakeHttp { replies: [reply(200)] }, session = new_session(), broke: Break? = none
   session.values["v"] = captured.value
   with Http = edit http {
-    session.run(step) catch e { broke = e }
+    session.run(step, :journey) catch e { broke = e }
   }
 
   if spot.needs_value and captured.is_blank {
@@ -228,4 +231,103 @@ test "a request is sent just if no value that says where it goes is blank" {
   } else {
     expect broke is none and http.sent.size == 1
   }
+}
+
+const twice = `[{"name":"a","path":"/a","tries":2,"spoiled_if":{"frozen":{"contains":["ice"]}}}]`
+
+test "just a 502, a 503 or a 504 has a step sent again, unless the user is at fault" {
+  for status in 200..=599 {
+    expected = if status is 502 | 503 | 504 { 2 } else { 1 }
+    expect visit(twice, [reply(u16(status)), reply(200)]).http.sent.size == expected
+    expect visit(twice, [reply(u16(status), body: "ice"), reply(200)]).http.sent.size == 1
+  }
+}
+
+table Mishap    | outcome: web.SendResult             | is_blip: Bool {
+  not_listening | :not_sent(:refused(:not_listening)) | true
+  no_name       | :not_sent(:refused(:lookup_failed)) | true
+  slow_to_open  | :not_sent(:timed_out)               | true
+  shut_out      | :not_sent(:peer_closed)             | true
+  hung_up       | :lost(:no_response)                 | true
+  silent        | :timed_out                          | true
+  cut_off       | :truncated(200, :ended_early)       | true
+  stalled       | :truncated(200, :timed_out)         | true
+  huge_error    | :too_large(503, :body)              | true
+  huge          | :too_large(200, :body)              | false
+  damaged       | :truncated(200, :bad_gzip)          | false
+  badly_framed  | :truncated(200, :bad_framing)       | false
+  no_cipher     | :not_sent(:tls_mismatch)            | false
+  invalid       | :invalid("a header")                | false
+}
+
+test "a step is sent again for trouble with the connection, in its own request or a redirect" {
+  mishap = each(Mishap.all)
+  redirects = List.filled(each(0, 1), reply(302, [("location", "/b")]))
+  Visit { http, broke, .. } = visit(twice, redirects + [mishap.outcome, reply(200)])
+  expect (broke is none) == mishap.is_blip
+  expect http.sent[redirects.size + 1..].map(sent => copy sent.url)
+    == if mishap.is_blip { ["https://bank.example/a"] } else { [] }
+}
+
+test "a step breaks with its last try's reason" {
+  expect visit(twice, [:timed_out, reply(502), reply(200)]).broke?.reason == "got status 502"
+  expect visit(twice, [reply(503), reply(403, body: "ice")]).broke
+    == Break { step: "a", reason: "frozen", is_spoiled: true }
+}
+
+test "a 503 that passes its step is no blip, and isn't held against the next step" {
+  steps = `
+    [{"name":"a","path":"/a","tries":2,"expect":{"status":503}},
+    {"name":"b","path":"/{{alerts}}/b","tries":2}]
+    `
+  start = Clock.monotonic()
+  Visit { http, broke, .. } = visit(steps, [reply(503), reply(503)])
+  expect http.sent.size == 1 and broke?.reason == "alerts is blank"
+  expect Clock.monotonic() - start < 1s
+}
+
+test "a further try follows the same link with the same values, and has the newest cookies" {
+  steps = `
+    [{"name":"a","path":"/list/a","capture":{"next":{"header":"link"}}},
+    {"name":"b","path":"{{next}}","tries":2,"expect":{"status":503},
+     "capture":{"next":{"header":"link"},"t":{"json":"t"}}}]
+    `
+  moved = reply(302, [("location", "/down/now"), ("set-cookie", "s=1; Path=/")])
+  replies = [reply(200, [("link", "more/b")]), moved, reply(503, [("link", "/other")])]
+  sent = visit(steps, replies).http.sent
+  expect sent.size == 4 and sent[3].url == "https://bank.example/list/more/b"
+  expect sent[3].header("cookie") == "s=1"
+}
+
+table Kind     | keys: Str                         | changes: Bool {
+  get          | `"method":"GET"`                  | false
+  changing_get | `"changes":true`                  | true
+  post         | `"method":"POST"`                 | true
+  reading_post | `"method":"POST","changes":false` | false
+}
+
+test "a step has its own tries, or else the config's if that covers it, or else one" {
+  (kind, stage, own) = (each(Kind.all), each(Stage.all), each(none, some(1), some(5)))
+  keys = if own is some(tries) { "{kind.keys},\"tries\":{tries}" } else { copy kind.keys }
+  step = json.decode<Step>(`{"name":"a","path":"/a",KEYS}`.replace("KEYS", keys))
+  var http = web.FakeHttp { replies: List.filled(9, reply(503)) }, session = new_session()
+  session.site.tries = 3
+  with Http = edit http {
+    expect session.run(step, stage) fails Break { reason: "got status 503", .. }
+  }
+
+  is_covered = not kind.changes or stage is :sign_in | :sign_out
+  expect http.sent.size == (own else if is_covered { 3 } else { 1 })
+}
+
+test "a confirm step is sent again if it's redirected to a 503, and still has to stay on its page" {
+  step = json.decode<Step>(`{"name":"a","path":"/a","tries":3}`)
+  moved = reply(302, [("location", "/b")])
+  var http = web.FakeHttp { replies: [moved, reply(503), moved, reply(200)] }
+  var session = new_session()
+  with Http = edit http {
+    expect session.run(step, :confirm) fails Break { reason: "was redirected to another page", .. }
+  }
+
+  expect http.sent.size == 4
 }

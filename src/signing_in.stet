@@ -36,7 +36,7 @@ pub fn sign_in(
 
   claim if succeeds { Ledger.record_miss never called }
   claim before Ledger.record_miss(_, missed) { missed.user == loan.user }
-  claim before Session.run(_, _, _, _) { Ledger.record_miss never called }
+  claim before Session.run_once(_, _, _, _) { Ledger.record_miss never called }
 
   // The password is sent at most once, and only after the attempt was saved as a failure.
   claim send_password.calls.size <= 1
@@ -64,7 +64,7 @@ pub fn sign_in(
 
   claim if succeeds { Ledger.confirm_sign_in returned _ }
 
-  session.run_all(script.before) catch broke {
+  session.run_all(script.before, :sign_in) catch broke {
     if is_retry and broke.is_spoiled and book.begin_sign_in(loan) { book.record_miss(loan) }
     fail broke
   }
@@ -75,7 +75,7 @@ pub fn sign_in(
   if not book.begin_sign_in(loan) { fail io.error(book.file(), :changed) }
   {
     send_password(edit session, script.submit, passwords, loan.user)
-    session.run_all(script.after)
+    for step in script.after { session.run_once(step) }
   } catch broke {
     book.record_miss(loan)
     fail broke
@@ -86,15 +86,15 @@ pub fn sign_in(
 
 fn send_password(edit session: Session, submit: Step, passwords: Passwords, user: Str) {
   // The step gets this user's password, and nobody else's.
-  claim Session.run.calls.size <= 1
-  claim before Session.run(_, step, secrets, _) {
+  claim Session.run_once.calls.size <= 1
+  claim before Session.run_once(_, step, secrets, _) {
     identical(step, submit) and every _, secret in secrets {
       secret is :text(sent) and passwords.by_user.get(user) == sent
     }
   }
 
-  claim if succeeds { Session.run returned _ }
+  claim if succeeds { Session.run_once returned _ }
 
   password = passwords.by_user.get(user) else panic("the patrol only starts with every password")
-  session.run(submit, secrets: Map.of_pairs([("password", Value.text(password))]))
+  session.run_once(submit, secrets: Map.of_pairs([("password", Value.text(password))]))
 }

@@ -4,7 +4,7 @@ import ./accounts { Debt }
 import ./config { Config }
 import ./ledger { Ledger, Loan }
 import ./scripts { Cleanup, Journey, Step }
-import ./sessions { Break, Session, Site }
+import ./sessions { Break, Session, Site, break_in }
 import ./signing_in { Passwords }
 import ./templates { Values }
 
@@ -43,7 +43,7 @@ pub fn Patrol.walk(self, journey: Journey, take loan: Loan) -> Break? {
 
   claim if succeeds { Ledger.give_back returned _ }
 
-  @in_session(loan, (session, held) => @follow(edit session, journey, held))
+  @in_session(journey.name, loan, (session, held) => @follow(edit session, journey, held))
 }
 
 spec fn is_same_change(debt: Debt, other: Debt) -> Bool {
@@ -61,7 +61,7 @@ pub fn Patrol.retry_cleanup(self, take loan: Loan, debt: Debt) -> Bool {
     held.user == old loan.user and is_same_change(kept, debt)
   }
 
-  @in_session(loan, (session, held) => {
+  @in_session(debt.journey, loan, (session, held) => {
     cleanup = @plan.cleanup_for(held.user, debt) else {
       @book.owe(held, Debt { ..debt, problem: "patrol.json no longer has a cleanup that fits" })
       return false
@@ -75,7 +75,7 @@ pub fn Patrol.retry_cleanup(self, take loan: Loan, debt: Debt) -> Bool {
     is_confirmed = @clean_up(edit session, cleanup, debt, held).is_confirmed
 
     // The journeys report on signing out, so a failure here needs no report of its own.
-    _ = break_in(() => session.run_all(@plan.sign_out))
+    _ = break_in(() => session.run_all(@plan.sign_out, :sign_out))
     is_confirmed
   })
 }
@@ -84,11 +84,12 @@ pub fn Patrol.retry_cleanup(self, take loan: Loan, debt: Debt) -> Bool {
 // it short would waste a sign-in attempt or leave a change behind.
 fn Patrol.in_session<R: Owned, E>(
   self,
+  journey: Str,
   take loan: Loan,
   work: fn(edit Session, Loan) -> R fails E,
 ) -> R {
   user = @plan.user(loan.user) else panic("only the config's users are lent")
-  var session = Session(@site, user.own_values())
+  var session = Session(@site, journey, user.own_values())
   answer = tasks.uncanceled(forever, () => work(edit session, loan))
 
   // A request that arrived late would otherwise land in the user's next journey.
@@ -137,13 +138,8 @@ fn Patrol.follow(self, edit session: Session, journey: Journey, loan: Loan) -> B
     none
   }
 
-  in_sign_out = break_in(() => session.run_all(@plan.sign_out))
+  in_sign_out = break_in(() => session.run_all(@plan.sign_out, :sign_out))
   in_journey else in_cleanup else in_sign_out
-}
-
-fn break_in<E>(steps: fn() fails Break | E) -> Break? fails E {
-  steps() catch Break(broke) { return broke }
-  none
 }
 
 fn cleanup_of(journey: Journey) -> read Cleanup {
@@ -196,14 +192,14 @@ fn Patrol.take_steps(self, edit session: Session, journey: Journey, loan: Loan, 
   proved require debt is none
 
   // Nothing is changed until the ledger has what's needed to undo it.
-  claim before Session.run(_, step, _, _) { not step.makes_change() or Ledger.owe returned _ }
+  claim before Session.run(_, step, _) { not step.makes_change() or Ledger.owe returned _ }
   claim before Ledger.owe(book, held, owed) {
     book == @book
       and held.user == loan.user
       and owed.journey == journey.name
       and last remember returned values
       and identical(owed.remembered, values)
-      and every Session.run(_, step, _, _) returned _ { not step.makes_change() }
+      and every Session.run(_, step, _) returned _ { not step.makes_change() }
   }
 
   // However this ends, the caller has the debt that the ledger has.
@@ -212,7 +208,7 @@ fn Patrol.take_steps(self, edit session: Session, journey: Journey, loan: Loan, 
 
   // The steps run in order, and end at the first that breaks.
   claim every Session.run failed broke { fails Break(first) and first == broke }
-  claim before Session.run(_, step, _, _) {
+  claim before Session.run(_, step, _) {
     identical(journey.steps.get(Session.run.calls.size), step) and Session.run never failed
   }
 
@@ -222,7 +218,7 @@ fn Patrol.take_steps(self, edit session: Session, journey: Journey, loan: Loan, 
 
   for step in journey.steps {
     invariant debt is not none
-      or every Session.run(_, done, _, _) returned _ { not done.makes_change() }
+      or every Session.run(_, done, _) returned _ { not done.makes_change() }
 
     if step.makes_change() and debt is none {
       session.check_ready(step)
@@ -231,7 +227,7 @@ fn Patrol.take_steps(self, edit session: Session, journey: Journey, loan: Loan, 
       debt = owed
     }
 
-    session.run(step)
+    session.run(step, :journey)
   }
 }
 
@@ -254,9 +250,9 @@ fn Patrol.clean_up(
 ) -> Cleaning {
   claim before Ledger.confirm_cleanup(_, cleaned) {
     cleaned.user == loan.user
-      and last Session.run_all(_, steps, must_stay) returned _
+      and last Session.run_all(_, steps, stage) returned _
       and identical(steps, cleanup.confirm)
-      and must_stay
+      and stage is :confirm
   }
 
   // A failed cleanup keeps what the next one needs.
@@ -278,7 +274,7 @@ fn Patrol.clean_up(
   in_undo = undo(edit session, cleanup.undo)
 
   session.settle()
-  session.run_all(cleanup.confirm, must_stay: true) catch in_confirm {
+  session.run_all(cleanup.confirm, :confirm) catch in_confirm {
     broke = in_undo else in_confirm
     @book.owe(loan, Debt { ..debt, problem: "{broke}" })
     return Cleaning { is_confirmed: false, broke }
@@ -300,7 +296,7 @@ fn undo(edit session: Session, steps: [Step]) -> Break? {
 
     // A change that timed out could otherwise arrive after its undo.
     session.settle()
-    if break_in(() => session.run(step)) is some(broke) {
+    if break_in(() => session.run(step, :undo)) is some(broke) {
       first_break = first_break else broke
       missing.extend(step.capture.keys())
     } else {
