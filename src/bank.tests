@@ -176,6 +176,15 @@ pub fn with_own_tries(config: Str, step: Str, tries: Int) -> Text {
   replace_first(config, "\"{step}\"", "\"{step}\", \"tries\": {tries}")
 }
 
+// Signing in is one request, and nobody is spoiled if it's refused.
+pub fn with_bare_sign_in(config: Str) -> Text {
+  config.lines()
+    .filter(line => not line.contains("open the sign-in page"))
+    .join("\n")
+    .replace(`"{{password}}", "csrf": "{{csrf}}"`, `"{{password}}", "csrf": "csrf-guest"`)
+    .replace("401", "418")
+}
+
 pub fn limited(config: Str, max_uncleaned: Int) -> Text {
   replace_first(config, `"remember"`, "\"max_uncleaned\": {max_uncleaned}, \"remember\"")
 }

@@ -1,8 +1,8 @@
 // These tests run the real main against the fake bank, with `tries`.
 import server/scenarios { Peers, becomes_true, run_command, set_peer, start_command, wait }
 import ./bank {
-  Bank, Trouble, broken_undo, language_only, news, once, replace_first, report, stop, with_config,
-  with_own_tries, with_tries,
+  Bank, Trouble, broken_undo, kill, language_only, news, once, replace_first, report, stop,
+  with_config, with_lockout_count, with_own_tries, with_setting, with_tries,
 }
 
 with scenarios, Peers = Bank {}
@@ -132,5 +132,116 @@ test "a change is undone though the output is lost before a further try" {
     patrol.close_output()
     expect patrol.wait_for_exit(50s) == 3
     expect Peers.is_clean() and report().contains("ann: ready\n")
+  })
+}
+
+const password = "send the password"
+const back_off = `"back_off": {"first": "5m", "longest": "15m"}`
+
+// The journey has time to wait for `settle` before each try.
+fn patient(tries: Int, lockout_count: Int) -> Text {
+  config = replace_first(language_only(1), `"20s"`, `"5m"`)
+  with_lockout_count(with_tries(config, tries), lockout_count)
+}
+
+fn has_used(attempts: Int) -> Bool { report().contains("; {attempts} of ") }
+
+test "a password is sent again once the site has settled, and its success clears the count" {
+  with_config(patient(2, 3), () => {
+    Peers.troubles = [blip(each("POST /login", "GET /home"))]
+    expect once() == [again(password), passed] and report().contains("ann: ready\n")
+    expect gap("POST /login") >= 30s and Peers.times_of("GET /login").size == 1
+  })
+}
+
+test "each try of a password uses an attempt, and they stop one short of the lockout count" {
+  (tries, lockout_count) = (each(1, 2, 5), each(2, 3, 9))
+  with_config(patient(tries, lockout_count), () => {
+    Peers.troubles = [blip("POST /login", times: none)]
+    sent = min(tries, lockout_count - 1)
+    expect once() == List.filled(sent - 1, again(password)) + [failed(password)]
+    expect Peers.times_of("POST /login").size == sent and has_used(sent)
+  })
+}
+
+test "a password isn't sent again if the site can't settle within the journey's timeout" {
+  with_config(with_tries(language_only(1), 2), () => {
+    Peers.troubles = [blip("POST /login")]
+    expect once() == [failed(password)] and has_used(1)
+  })
+}
+
+test "a password that couldn't be sent is tried again in a second, and still uses an attempt" {
+  with_config(with_tries(bank.with_bare_sign_in(language_only(1)), 5), () => {
+    set_peer("bank", :down)
+    start = Clock.now()
+    expect once()[0] == again(password) and has_used(2)
+    expect 1s <= Clock.now() - start < 5s
+  })
+}
+
+test "a wrong password isn't sent again, though a blip hid its first refusal" {
+  with_config(patient(5, 3), () => {
+    Peers.customers["ann"].password = "changed"
+    Peers.troubles = [Trouble { call: "POST /login", status: 504, times: 1 }]
+    expect once()
+      == [again(password), "language: SPOILED USER ann, at \"{password}\": wrong password"]
+    expect Peers.attempts_by("ann") == 2 and has_used(2)
+  })
+}
+
+test "a further try is counted before it's sent, so a kill doesn't lose it" {
+  with_config(patient(5, 3), () => {
+    Peers.customers["ann"].password = "changed"
+    Peers.troubles = [Trouble { call: "POST /login", status: 504, delay: 5s }]
+    patrol = start_command("once bank")
+    expect becomes_true(1m, () => Peers.attempts_by("ann") == 2)
+    kill(patrol)
+    expect once() == ["language: NO USER is fit for it"]
+  })
+}
+
+test "a step after the password is sent again alone, and uses an attempt just if it's a write" {
+  (method, sent, used) = each(("GET", 5, 1), ("POST", 2, 2))
+  step = `{"name": "PIN", "method": "METHOD", "path": "/pin", "expect": {"contains": ["a"]}}`
+  after = "\"after\": [{step.replace("METHOD", method)}], \"submit\""
+  with_config(replace_first(patient(5, 3), `"submit"`, after), () => {
+    Peers.troubles = [blip("{method} /pin", times: none)]
+    expect once() == List.filled(sent - 1, again("PIN")) + [failed("PIN")]
+    expect Peers.times_of("{method} /pin").size == sent and has_used(used)
+    expect Peers.sign_ins == ["ann"]
+  })
+}
+
+test "two tries of a password that miss start backing off, and a trial has only one" {
+  with_config(with_setting(patient(5, 9), back_off), () => {
+    Peers.troubles = [blip("POST /login", times: none)]
+    expect once() == [again(password), failed(password)]
+    expect once() == ["language: skipped, backing off"]
+
+    wait(5m)
+    Peers.troubles.push(blip("GET /login"))
+    expect once() == [again("open the sign-in page"), failed(password)] and has_used(3)
+    wait(9m)
+    expect once() == ["language: skipped, backing off"]
+  })
+}
+
+test "walks that miss together don't try their passwords again while backing off" {
+  with_config(with_setting(with_tries(with_lockout_count(bank.crowded(), 9), 5), back_off), () => {
+    Peers.troubles = [blip("POST /login", times: none)]
+    expect not once().any(line => line.contains("again"))
+    expect Peers.times_of("POST /login").size == 3
+  })
+}
+
+test "a retried cleanup's password is counted for each try too" {
+  with_config(patient(5, 4), () => {
+    Peers.troubles = broken_undo()
+    _ = once()
+    Peers.troubles = [blip("POST /login", times: none)]
+    expect once()[..3]
+      == [again(password), again(password), "language: cleanup for ann still not confirmed"]
+    expect Peers.times_of("POST /login").size == 1 + 3 and has_used(3)
   })
 }

@@ -372,13 +372,14 @@ pub fn Ledger.give_back(self, take loan: Loan) {
 }
 
 // Returns true once the attempt is on the disk as a failure, or false if the user has none left.
-pub fn Ledger.begin_sign_in(self, loan: Loan) -> Bool {
+// A further try passes `back_off`, and then also gets false while the patrol is backing off.
+pub fn Ledger.begin_sign_in(self, loan: Loan, back_off: BackOff? = none) -> Bool {
   claim if succeeds { io.save_private returned _ }
   claim if succeeds and result { Account.begin_sign_in returned true }
   claim if succeeds {
     failures = as_read(loan.user).failed_sign_ins
     has_saved_only(self, loan.user)
-      and result == (failures + 1 < @lockout_count)
+      and result == (failures + 1 < @lockout_count and not was_backing_off(back_off))
       and as_saved(loan.user).failed_sign_ins == failures + if result { 1 } else { 0 }
   }
 
@@ -390,6 +391,7 @@ pub fn Ledger.begin_sign_in(self, loan: Loan) -> Bool {
   }
 
   @change(saved => {
+    if saved.outage.is_backing_off(back_off) { return false }
     is_counted =
       saved.pool.edit_account(loan.user, account => account.begin_sign_in(@lockout_count))
     if is_counted { saved.outage.begin_attempt(loan.user) }

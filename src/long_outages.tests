@@ -4,7 +4,8 @@ import server/scenarios {
   PeerResponse, Peers, checkpoint, power_loss, run_command, set_peer, start_command, wait,
 }
 import ./bank {
-  Bank, Trouble, crowded, kill, language_only, limited, news, stop, with_config, with_setting,
+  Bank, Trouble, crowded, kill, language_only, limited, news, stop, with_bare_sign_in, with_config,
+  with_setting,
 }
 
 with scenarios, Peers = Bank { forgets_after: 9m + 30s }
@@ -177,15 +178,6 @@ fn run_and_kill(life: Life) {
 
   wait(1s * life.lingers)
   if life.is_power_lost { power_loss() } else { kill(patrol) }
-}
-
-// Signing in is one request, and nobody is spoiled if it's refused.
-fn with_bare_sign_in(config: Str) -> Text {
-  config.lines()
-    .filter(line => not line.contains("open the sign-in page"))
-    .join("\n")
-    .replace(`"{{password}}", "csrf": "{{csrf}}"`, `"{{password}}", "csrf": "csrf-guest"`)
-    .replace("401", "418")
 }
 
 fn refuse_everyone() {

@@ -2,8 +2,9 @@
 import io
 import settings
 import ./ledger { Ledger, Loan }
+import ./outages { BackOff }
 import ./scripts { SignIn, Step }
-import ./sessions { Break, Session }
+import ./sessions { Break, Session, break_in }
 import ./templates { Value }
 
 pub type Passwords { by_user: Map<Text, Text> }
@@ -22,6 +23,7 @@ pub fn sign_in(
   passwords: Passwords,
   book: Ledger,
   loan: Loan,
+  back_off: BackOff?,
   is_retry: Bool,
 ) {
   // A step that breaks ends the attempt, and is what it fails with, unless the miss can't be saved.
@@ -73,15 +75,45 @@ pub fn sign_in(
 
   // A user is only lent with an attempt left, so one without means that someone edited the file.
   if not book.begin_sign_in(loan) { fail io.error(book.file(), :changed) }
-  {
-    send_password(edit session, script.submit, passwords, loan.user)
-    for step in script.after { session.run_once(step) }
-  } catch broke {
-    book.record_miss(loan)
-    fail broke
+  run_counted(edit session, script.submit, passwords, book, loan, back_off)
+  for step in script.after {
+    // A write may hold a second secret, such as a PIN, whose refusals the site counts too.
+    if step.is_write() {
+      run_counted(edit session, step, none, book, loan, back_off)
+    } else {
+      session.run(step, :sign_in) catch broke {
+        book.record_miss(loan)
+        fail broke
+      }
+    }
   }
 
   book.confirm_sign_in(loan)
+}
+
+// Runs a step that the site may count as a failed sign-in, in an attempt that has begun. Each try
+// that breaks is a miss, and a further one needs an attempt of its own.
+fn run_counted(
+  edit session: Session,
+  step: Step,
+  passwords: read Passwords?,
+  book: Ledger,
+  loan: Loan,
+  back_off: BackOff?,
+) {
+  // A refusal that arrived after the next try's success would be on the site's count but not ours.
+  var retries = session.retries_for(step, :sign_in, must_settle: true)
+  loop {
+    broke = break_in(() => match passwords {
+      some(known) => send_password(edit session, step, known, loan.user)
+      none => session.run_once(step)
+    }) else return
+
+    book.record_miss(loan)
+    if not session.prepare_retry(edit retries, broke) { fail broke }
+    if not book.begin_sign_in(loan, back_off) { fail broke }
+    session.announce_retry(step)
+  }
 }
 
 fn send_password(edit session: Session, submit: Step, passwords: Passwords, user: Str) {

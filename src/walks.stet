@@ -148,8 +148,10 @@ fn cleanup_of(journey: Journey) -> read Cleanup {
 
 fn Patrol.sign_in(self, edit session: Session, loan: Loan, is_retry: Bool = false) {
   // The attempt is counted for the user on loan, against the operator's lockout count.
-  claim before signing_in.sign_in(_, _, _, book, counted, _) {
-    counted.user == loan.user and book.lockout_count == @plan.lockout_count
+  claim before signing_in.sign_in(_, _, _, book, counted, back_off, _) {
+    counted.user == loan.user
+      and book.lockout_count == @plan.lockout_count
+      and back_off == @plan.back_off
   }
 
   claim Ledger.owe never called
@@ -177,6 +179,7 @@ fn Patrol.sign_in(self, edit session: Session, loan: Loan, is_retry: Bool = fals
     @passwords,
     @book,
     loan,
+    @plan.back_off,
     is_retry,
   ) catch Break(broke) {
     marked = Break { ..broke, is_in_sign_in: true }
