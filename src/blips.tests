@@ -4,6 +4,7 @@ import ./bank {
   Bank, Trouble, broken_undo, kill, language_only, news, once, replace_first, report, stop,
   with_config, with_lockout_count, with_own_tries, with_setting, with_tries,
 }
+import ./scripts { Tries }
 
 with scenarios, Peers = Bank {}
 
@@ -243,5 +244,65 @@ test "a retried cleanup's password is counted for each try too" {
     expect once()[..3]
       == [again(password), again(password), "language: cleanup for ann still not confirmed"]
     expect Peers.times_of("POST /login").size == 1 + 3 and has_used(3)
+  })
+}
+
+table Target | call: Str {
+  page       | "GET /login"
+  submit     | "POST /login"
+  landing    | "GET /home"
+  form       | "GET /preferences"
+  change     | "POST /preferences language=cy"
+  accounts   | "GET /api"
+  leaving    | "POST /logout"
+}
+
+table Fault | status: Int? | delay: Duration {
+  hang_up   | 0            | 0s
+  gateway   | 502          | 0s
+  crash     | 500          | 0s
+  silence   | none         | 11s
+}
+
+data Spell { target: Target, fault: Fault, times: Tries, is_ignored: Bool }
+type Spells = List<Spell> where 1 <= it.size <= 4
+type Seconds = Int where 0 <= it <= 90
+
+// The bank checks that nobody is locked out, and that no journey finds another's change.
+test "whatever blips two journeys meet before a kill, no user is locked out or left changed" (
+  spells: Spells,
+  tries: Tries,
+  is_cy_refused: Bool,
+  life: Seconds,
+) {
+  set_time_limit(120s)
+  with_config(with_tries(replace_first(bank.example(), `"20s"`, `"5m"`), tries), () => {
+    if is_cy_refused { Peers.customers["cy"].password = "changed" }
+    Peers.troubles = spells.map(spell => Trouble {
+      call: spell.target.call,
+      status: spell.fault.status,
+      delay: spell.fault.delay,
+      is_ignored: spell.is_ignored,
+      times: spell.times,
+    })
+
+    patrol = start_command("run bank")
+    wait(1s * life)
+    kill(patrol)
+    Peers.troubles = []
+    for _ in 0..2 { _ = once() }
+    expect Peers.is_clean() or report().contains("OUT OF SIGN-IN ATTEMPTS")
+  })
+}
+
+test "whatever fails, further tries of a wrong password never lock the user out" {
+  set_time_limit(120s)
+  with_config(patient(5, 3), () => {
+    Peers.customers["ann"].password = "changed"
+    Peers.troubles = [Trouble { call: "POST /login", status: 504 }]
+    _ = simulate(() => once())
+    _ = once()
+    wait(1m)
+    expect Peers.attempts_by("ann") <= 2
   })
 }

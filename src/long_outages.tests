@@ -7,6 +7,7 @@ import ./bank {
   Bank, Trouble, crowded, kill, language_only, limited, news, stop, with_bare_sign_in, with_config,
   with_setting,
 }
+import ./scripts { Tries }
 
 with scenarios, Peers = Bank { forgets_after: 9m + 30s }
 
@@ -194,9 +195,10 @@ fn expect_recovery() {
   expect run_command("report bank").exit_code == 0
 }
 
-test "through any kills, only one trial uses an attempt in each wait" (lives: Lives) {
+test "through any kills, only one trial uses an attempt in each wait" (lives: Lives, tries: Tries) {
   set_time_limit(120s)
-  with_config(with_setting(with_setting(with_bare_sign_in(crowded()), back_off), expiry), () => {
+  config = bank.with_tries(with_bare_sign_in(crowded()), tries)
+  with_config(with_setting(with_setting(config, back_off), expiry), () => {
     refuse_everyone()
     expect run_command("once bank").stdout.contains("Backing off")
     var latest = Clock.now() - 1s, pause = 2m
