@@ -35,6 +35,10 @@ claim never uses signing_in.sign_in except [Patrol.sign_in]
 claim never uses network except [Session.send, client.new_pool]
 claim never uses web.Client.send except [Session.send]
 
+// Every request is one of a step's tries, which are limited in just two places.
+claim never uses Session.send except [Session.run_once]
+claim never uses Session.run_once except [Session.run, signing_in.run_counted]
+
 // No save forgets a failed sign-in, unless that user has signed in or the operator says so. One
 // that has expired is left out as the ledger is read.
 claim before Ledger.save(_, now) inside Ledger.change_now {

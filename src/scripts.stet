@@ -79,6 +79,12 @@ pub type Stage = sign_in | journey | undo | confirm | sign_out
 
 // How often it may be sent, given the config's `tries`.
 pub fn Step.max_tries(self, stage: Stage, usual: Tries) -> Tries {
+  claim match @tries {
+    some(some(own)) => result == own
+    _ if stage is :journey | :undo | :confirm and @makes_change() => result == 1
+    else => result == usual
+  }
+
   if @tries is some(some(own)) { return own }
   if stage is :sign_in | :sign_out or not @makes_change() { usual } else { 1 }
 }

@@ -32,7 +32,7 @@ pub Break is Shown {
 }
 
 pub type Session {
-  site: Site,
+  pub readonly site: Site,
   journey: Text,
   jar: Jar,
   pub values: Values,
@@ -84,6 +84,24 @@ pub fn Session.run_all(edit self, steps: [Step], stage: Stage) {
 
 // Sends the step again after each blip, while it has tries. Fails with its last try's Break.
 pub fn Session.run(edit self, step: Step, stage: Stage) {
+  claim Session.run_once.calls.size <= step.max_tries(stage, (old self).site.tries)
+
+  // A further try follows a blip, and the wait after it.
+  claim before Session.run_once(_, sent, _, must_stay) {
+    identical(sent, step)
+      and must_stay == (stage is :confirm)
+      and (Session.run_once never called
+        or (was_blip() and last Session.prepare_retry returned true))
+  }
+
+  claim before Session.prepare_retry(_, _, broke) { Session.run_once failed broke }
+
+  // It ends as its last try did.
+  claim succeeds == (Session.run_once returned _)
+  claim if fails Break(broke) {
+    last Session.prepare_retry(_, _, latest) returned false and latest == broke
+  }
+
   var retries = @retries_for(step, stage, must_settle: stage is :undo | :confirm)
   loop {
     broke = break_in(() => @run_once(step, must_stay: stage is :confirm)) else return
@@ -108,6 +126,28 @@ pub fn Session.retries_for(self, step: Step, stage: Stage, must_settle: Bool) ->
 
 // Returns false if the try that just broke is to be the last. Otherwise it waits for the next.
 pub fn Session.prepare_retry(edit self, edit retries: Retries, broke: Break) -> Bool {
+  // Only a blip has a step sent again, and that uses up a try.
+  claim if result {
+    old @met_blip and not broke.is_spoiled and retries.left == old retries.left - 1
+  }
+
+  claim if result {
+    any wait_out(pause) returned _ { pause >= 1s }
+  }
+
+  claim if result and old retries.must_settle and old @is_unsettled {
+    any wait_out(pause) returned _ { pause >= @site.settle }
+  }
+
+  // With no deadline, a blip always gets the tries that are left.
+  claim if old @met_blip
+      and not broke.is_spoiled
+      and old retries.left > 0
+      and @deadline is none
+      and @site.settle < forever {
+    result
+  }
+
   if retries.left == 0 or not @met_blip or broke.is_spoiled { return false }
   settles = retries.must_settle and @is_unsettled
   pause = if settles { max(pause_after_blip, @site.settle) } else { pause_after_blip }
@@ -137,6 +177,9 @@ pub fn Session.run_once(edit self, step: Step, secrets: Values = Map(), must_sta
   claim before Http.send(_, _, request) {
     request.max_redirects == 0 and (request.body is :empty or Http.send never called)
   }
+
+  // It has only met a blip if its own last request did.
+  claim if @met_blip { was_blip() }
 
   // A step only passes if the page that it loaded has what it expects.
   claim if succeeds {
@@ -177,6 +220,8 @@ pub fn Session.run_once(edit self, step: Step, secrets: Values = Map(), must_sta
     @values[name] = value
   }
 }
+
+pub spec fn was_blip() -> Bool { last web.Client.send returned outcome and is_blip(outcome) }
 
 spec fn is_site_break(broke: Break, step: Step) -> Bool {
   broke.step == step.name and not broke.is_spoiled
@@ -223,6 +268,7 @@ pub fn wait_out(delay: Duration) { _ = tasks.uncanceled(forever, () => tasks.sle
 fn Session.load(edit self, step: Step, secrets: Values, must_stay: Bool) -> Page {
   // A redirect never repeats a request's body, which would be a second sign-in.
   claim Session.send_first.calls.size <= 1
+  claim if @met_blip and not old @met_blip { was_blip() }
   claim if fails Break(broke) { is_site_break(broke, step) }
 
   // A step that must stay only gets a page from the path that it asked for.
@@ -237,6 +283,7 @@ fn Session.load(edit self, step: Step, secrets: Values, must_stay: Bool) -> Page
   expects_redirect = step.expected.status is some(300..=399)
   while not expects_redirect and response.status is 301 | 302 | 303 | 307 | 308 {
     invariant last Session.send(_, _, answered, _, _) returned _ and answered == @address
+    invariant if @met_blip { was_blip() and response.status is 502..=504 }
 
     if response.status >= 307 and redirects == 0 and not step.method.only_reads() {
       fail broken(step, "status {response.status} asks for the request again, which isn't safe")
@@ -276,6 +323,8 @@ fn Session.address_for(self, step: Step) -> Text {
 }
 
 fn Session.send_first(edit self, step: Step, address: Str, secrets: Values) -> web.Response {
+  claim if @met_blip and (succeeds or not old @met_blip) { was_blip() }
+  claim if succeeds { @met_blip == (result.status is 502..=504) }
   claim if fails Break(broke) { is_site_break(broke, step) }
 
   var values = copy @values
@@ -317,6 +366,8 @@ fn Session.send(edit self, step: Step, address: Str, method: Str, body: web.Body
   claim before web.Client.send(_, _, request) { request.effect is :once }
 
   claim never uses network except [web.Client.send]
+  claim if @met_blip and (succeeds or not old @met_blip) { was_blip() }
+  claim if succeeds { @met_blip == (result.status is 502..=504) }
   claim if succeeds { @address == address }
   claim if fails Break(broke) { is_site_break(broke, step) }
 
@@ -364,6 +415,8 @@ fn may_act_later(outcome: web.SendResult) -> Bool {
 }
 
 fn is_blip(outcome: web.SendResult) -> Bool {
+  claim if outcome is :response(response) { result == (response.status is 502 | 503 | 504) }
+
   match outcome {
     :response(response) => response.status is 502..=504
     :not_sent(cause) => not cause.is_lasting()

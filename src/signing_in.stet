@@ -31,19 +31,25 @@ pub fn sign_in(
     or Ledger.record_miss failed _
     or every Session.run failed broke { fails Break(first) and first == broke }
 
-  // Just an attempt that was counted and then broke is saved as a miss, once it has ended.
-  claim if fails Break(_) {
-    (Ledger.record_miss returned _) == (Ledger.begin_sign_in returned true)
+  claim every run_counted failed problem {
+    if problem is Break(broke) { fails Break(first) and first == broke }
   }
 
-  claim if succeeds { Ledger.record_miss never called }
+  // Each attempt that was counted is saved as a miss, but for the one that signs in.
+  claim if fails Break(_) { Ledger.record_miss.calls.size == attempts() }
+  claim if succeeds { Ledger.record_miss.calls.size == attempts() - 1 }
   claim before Ledger.record_miss(_, missed) { missed.user == loan.user }
-  claim before Session.run_once(_, _, _, _) { Ledger.record_miss never called }
 
-  // The password is sent at most once, and only after the attempt was saved as a failure.
-  claim send_password.calls.size <= 1
+  // After a miss, nothing is sent until another attempt has been counted.
+  claim before Session.run_once(_, _, _, _) {
+    Ledger.record_miss never called or attempts() == Ledger.record_miss.calls.size + 1
+  }
+
+  // Each time that the password is sent, another attempt has been saved as a failure.
   claim before send_password(_, _, _, sender) {
-    any Ledger.begin_sign_in(_, counted) returned true { counted.user == sender }
+    send_password.calls.size < attempts()
+      and last Ledger.begin_sign_in(_, counted) returned true
+      and counted.user == sender
   }
 
   claim before send_password(_, step, _, _) { identical(step, script.submit) }
@@ -51,7 +57,8 @@ pub fn sign_in(
   // What's on the disk by then has this attempt, and is still short of the lockout count.
   claim before send_password(_, _, _, sender) {
     failures = ledger.as_saved(sender).failed_sign_ins
-    ledger.has_saved_only(book, sender)
+    last Ledger.save(target, _) returned _
+      and target == book
       and failures == ledger.as_read(sender).failed_sign_ins + 1
       and failures < book.lockout_count
   }
@@ -60,7 +67,7 @@ pub fn sign_in(
   claim before Ledger.confirm_sign_in(_, cleared) {
     last send_password(_, _, _, sender) returned _
       and sender == cleared.user
-      and last Session.run_all(_, steps, _) returned _
+      and last run_after(_, steps, _, _, _) returned _
       and identical(steps, script.after)
   }
 
@@ -76,7 +83,39 @@ pub fn sign_in(
   // A user is only lent with an attempt left, so one without means that someone edited the file.
   if not book.begin_sign_in(loan) { fail io.error(book.file(), :changed) }
   run_counted(edit session, script.submit, passwords, book, loan, back_off)
-  for step in script.after {
+  run_after(edit session, script.after, book, loan, back_off)
+  book.confirm_sign_in(loan)
+}
+
+spec fn attempts() -> Int {
+  Ledger.begin_sign_in.calls.count(call => call.result == true)
+}
+
+// Runs the steps that follow the password, in the attempt that sent it.
+fn run_after(edit session: Session, steps: [Step], book: Ledger, loan: Loan, back_off: BackOff?) {
+  // The steps run in order, and end at the first that breaks.
+  claim Ledger.record_miss failed _
+    or every Session.run failed broke { fails Break(first) and first == broke }
+  claim every run_counted failed problem {
+    if problem is Break(broke) { fails Break(first) and first == broke }
+  }
+
+  claim if succeeds {
+    run_counted.calls.size + Session.run.calls.size == steps.size
+      and run_counted never failed
+      and Session.run never failed
+  }
+
+  claim before run_counted(_, step, _, _, _, _) {
+    identical(steps.get(run_counted.calls.size + Session.run.calls.size), step)
+  }
+
+  claim before Session.run(_, step, _) {
+    identical(steps.get(run_counted.calls.size + Session.run.calls.size), step)
+      and not step.is_write()
+  }
+
+  for step in steps {
     // A write may hold a second secret, such as a PIN, whose refusals the site counts too.
     if step.is_write() {
       run_counted(edit session, step, none, book, loan, back_off)
@@ -87,8 +126,6 @@ pub fn sign_in(
       }
     }
   }
-
-  book.confirm_sign_in(loan)
 }
 
 // Runs a step that the site may count as a failed sign-in, in an attempt that has begun. Each try
@@ -101,9 +138,39 @@ fn run_counted(
   loan: Loan,
   back_off: BackOff?,
 ) {
+  claim Session.run_once.calls.size <= step.max_tries(:sign_in, (old session).site.tries)
+
+  // A further try follows a blip, overtakes no write, and has been counted.
+  claim before Session.run_once(sender, sent, _, _) {
+    identical(sent, step)
+      and (Session.run_once never called
+        or (sessions.was_blip()
+          and last Session.prepare_retry returned true
+          and not sender.is_unsettled
+          and last Ledger.begin_sign_in(_, _, setting) returned true
+          and setting == back_off))
+  }
+
+  // It ends as its last try did.
+  claim if succeeds { last Session.run_once returned _ }
+  claim if fails Break(broke) {
+    Session.run_once never returned _
+      and last Session.prepare_retry(_, _, latest) returned _
+      and latest == broke
+  }
+
+  claim before Session.prepare_retry(_, _, broke) { Session.run_once failed broke }
+
   // A refusal that arrived after the next try's success would be on the site's count but not ours.
   var retries = session.retries_for(step, :sign_in, must_settle: true)
   loop {
+    invariant Session.run_once never called
+      or (sessions.was_blip()
+        and last Session.prepare_retry returned true
+        and not session.is_unsettled
+        and last Ledger.begin_sign_in(_, _, setting) returned true
+        and setting == back_off)
+
     broke = break_in(() => match passwords {
       some(known) => send_password(edit session, step, known, loan.user)
       none => session.run_once(step)
