@@ -70,8 +70,9 @@
 - A try that uses an attempt and meets a blip is a miss at once, even if the next try signs in.
 - A step isn't sent again if the wait would use up the journey's `timeout`. It breaks at once, with
   its last try's reason.
-- A page that's cut off or stalls is a blip, whatever its status. An untrusted certificate, or
-  another fault of TLS that won't pass by itself, isn't.
+- A page that's cut off or stalls is a blip, whatever its status. So are headers that can't be read,
+  which look the same as ones that were cut off. An untrusted certificate, or another fault of TLS
+  that won't pass by itself, isn't.
 - A further try has the cookies that the last one got, but follows the same link with the same values.
 - `undo` goes on past a step that breaks, and skips the steps that need that one's values.
 - A step that breaks in a journey's cleanup or in signing out is a site failure too. A retried

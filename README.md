@@ -48,6 +48,34 @@ shows the failure as `unresolved, at …`, or as `earlier, at …` once it's res
 For the first two, mend the user, **clear the site's count of its failed sign-ins** (signing in by
 hand usually does), and then `restore` it. Add `--cleaned` if you've also undone its change yourself.
 
+## Trying a step again
+By default, one lost request is a site failure. With **`"tries": 2`** in the config, a step that meets
+a *blip* may be sent up to that many times before it breaks. It's a whole number from 1 to 5. It
+covers the steps of signing in and out, and every other step that changes nothing, in cleanups too.
+The rest have one try. Any step may have a `tries` of its own, which applies instead.
+
+A blip is one of these, in the step's request or in a redirect that it follows:
+- The patrol can't connect, the connection is lost, or `request_timeout` passes.
+- The status is 502, 503 or 504, and the page neither passes the step nor matches a `spoiled_if`.
+
+The patrol waits at least a second, prints `TIME JOURNEY: trying "STEP" again as USER`, and sends the
+step from its first request, in the same session. That line isn't a result. If the try passes, the
+blip is no failure, and the report doesn't show it. A step that isn't sent again breaks with its last
+try's reason. The journey's `timeout` covers the tries and the waits.
+
+**A password may get fewer tries,** since the site may have counted the one that met the blip. For
+`submit`, and for any step in `after` that changes something or isn't a GET or a HEAD:
+- Each try uses a sign-in attempt, and is a miss if it breaks. So an outage uses attempts up faster.
+- No further try is made without an attempt left, or while backing off. A trial gets one.
+- If the site may still act on the last try, the wait is `settle`. So make `timeout` longer than
+  `request_timeout` and `settle` together. The defaults are, but the example's `20s` isn't.
+
+**Only give a change its own `tries` if it's safe to make twice,** as setting a language is, and adding
+a payee isn't. The try that met the blip may have worked, or may arrive after the next. The same goes
+for a step whose token only works once. If its second try is refused with a page that matches a
+`spoiled_if`, the user is turned away as usual, so give such a step `"tries": 1`. In a cleanup, a write
+that's in doubt has `settle` to arrive before the next try.
+
 ## Riding out an outage
 By default, an outage of signing in uses up every attempt in minutes, and a broken undo changes every
 user. Three settings prevent that. Without its key each is off, whatever the state holds.
@@ -117,9 +145,10 @@ Failed sign-ins count as usual, whoever gets the blame. The guess can be wrong b
 | `request_timeout` | The limit for each request. It's `10s` by default |
 | `settle` | The longest that the site may take to act on a request that it didn't answer (`30s`) |
 | `retry_cleanup_every` | How often a failed cleanup is tried again, in a new session (`5m`) |
+| `tries` | How often a step may be sent if it meets blips (`1`). See "Trying a step again" |
 | `back_off`, `failures_expire_after` | See "Riding out an outage", which also has a cleanup's `max_uncleaned` |
 | `users` | Each has a `name`, and may have `tags` and `values` of its own for scripts to use |
-| `sign_in` | The step `submit`, which alone may use `{{password}}`, and any steps `before` and `after` it. Together they're one attempt |
+| `sign_in` | The step `submit`, which alone may use `{{password}}`, and any steps `before` and `after` it. Together they're one attempt, and a further try may be another |
 | `sign_out` | Steps to end each session with |
 | `journeys` | Each has a `name`, `every`, a `timeout` (`1m`), the tags that its user `needs`, its `steps` and a `cleanup` |
 
@@ -151,6 +180,7 @@ doesn't find every sign-in,** and one that it misses can lock a user out. It mis
 | `name`, `method`, `path`, `headers` | The method is GET by default. A path that's one placeholder is followed as a link. In any other, a blank value before the `?` breaks the step, and nothing is sent |
 | `form` or `json` | The body. In `json`, a string that's one placeholder keeps its captured type |
 | `changes` | Whether it changes something. By default, all but a GET or a HEAD do |
+| `tries` | How often it may be sent, in place of what the config's `tries` gives it |
 | `expect` | A check that has to pass. Without a `status`, any 2xx will do |
 | `capture` | Values for later `{{placeholders}}`. Each is `{"json": "accounts.0.id"}`, `{"field": "csrf"}`, `{"header": "etag"}` or `{"between": ["<b>", "</b>"]}` |
 | `spoiled_if` | Checks, by name, that show that the user is at fault |
@@ -170,12 +200,12 @@ that finish, and don't say that a walk ever starts or succeeds. The rules that c
 are at the top of src/main.stet.
 
 **Lockouts**
-- Proved: a password is only sent after the ledger was saved with one more failure for that user,
-  still short of `lockout_count`. It's that user's password, and it's sent once, with no retry or
-  redirect repeating it. No save lowers a count, except once that user's `submit` and `after` steps
-  have passed, for a user named to `restore`, who can't be on loan, or by expiry. A count expires just
-  when `failures_expire_after` and `settle` have passed since its latest miss was dated. Each attempt
-  erases that date, which is only set once a sign-in has ended or as a patrol starts.
+- Proved: each time that a password is sent, the ledger was first saved with one more failure for
+  that user, still short of `lockout_count`. It's that user's password, and neither the HTTP client
+  nor a redirect repeats it. No save lowers a count, except once that user's `submit` and `after`
+  steps have passed, for a user named to `restore`, who can't be on loan, or by expiry. A count
+  expires just when `failures_expire_after` and `settle` have passed since its latest miss was dated.
+  Each attempt erases that date, which is only set once an attempt has ended or as a patrol starts.
 - Proved of a model: counting in that way never lets a site reach its lockout count, whichever
   sign-ins are refused, lost or unanswered, if it takes them in order and within `settle`, a success
   clears its count, it forgets as the config says and the clock is right.
@@ -183,6 +213,17 @@ are at the top of src/main.stet.
   counted, that two spellings of a name aren't counted apart, and that a config is refused if
   another step looks like a sign-in, as above. A sign-in that a script makes in any other way
   isn't counted.
+
+**Tries**
+- Proved: each time that a step is run, it has no more tries than its own `tries`, or else the
+  session's if that covers it, or else one. A further try only follows a request that's classed as a
+  blip, in a try that broke without turning the user away, and a wait of at least a second. Of whole
+  responses, just a 502, a 503 and a 504 are classed so.
+- Proved: a further try of `submit`, or of a write in `after`, is counted as an attempt first, which
+  is refused while backing off. If a write is in doubt, it first waits for `settle`.
+- Only tested: that a session gets the config's `tries`, and each step is run as part of signing in,
+  of signing out or of neither. So are which faults of a connection are blips, that a further try is
+  made and is the same request, that it keeps within `timeout`, and the line that's printed.
 
 **Loans**
 - Proved: a journey's loan is of the user that the pool chose, who suits it, was free, had no cleanup
@@ -196,7 +237,7 @@ are at the top of src/main.stet.
   backing off, a user is only lent once the wait is over and no trial is under way, is saved as the
   trial's, and is never a second opinion. A turn is only skipped if its journey is at its limit or the
   patrol is backing off, and then it walks nothing and has no result.
-- Proved: each counted sign-in that breaks is noted as a miss, unless the ledger fails. The second
+- Proved: each counted attempt that breaks is noted as a miss, unless the ledger fails. The second
   starts a wait. A trial that misses, or was killed with its attempt counted, starts the next, and no
   other miss changes it. A wait lasts from `first` to `longest`. A sign-in that works and a `restore`
   end backing off, and nothing else does.
@@ -249,6 +290,6 @@ are at the top of src/main.stet.
 It's only tested that a save lasts through a crash, and that tasks and commands take turns at the
 ledger. So are HTTP, cookies, reading pages, the config's checks and the timetable. The tests use a
 fake bank with lost and late replies, kills, power cuts and a failing disk, and a slow model of the
-three settings for outages. The scripts in test/ run the built program through an outage, and against
-the toy bank, with up to 200 journeys at once and 1,000 users.
+three settings for outages. The scripts in test/ run the built program through an outage and real
+blips, and against the toy bank, with up to 200 journeys at once and 1,000 users.
 test/https.sh is skipped on a machine without openssl.
