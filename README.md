@@ -70,11 +70,11 @@ try's reason. The journey's `timeout` covers the tries and the waits.
 - If the site may still act on the last try, the wait is `settle`. So make `timeout` longer than
   `request_timeout` and `settle` together. The defaults are, but the example's `20s` isn't.
 
-**Only give a change its own `tries` if it's safe to make twice,** as setting a language is, and adding
-a payee isn't. The try that met the blip may have worked, or may arrive after the next. The same goes
-for a step whose token only works once. If its second try is refused with a page that matches a
-`spoiled_if`, the user is turned away as usual, so give such a step `"tries": 1`. In a cleanup, a write
-that's in doubt has `settle` to arrive before the next try.
+**Only give a change its own `tries` if it's safe to make twice,** as setting a language is, and
+adding a payee isn't. The try that met the blip may have worked, or may arrive after the next. The
+same goes for a step whose token only works once. If its second try is refused with a page that
+matches a `spoiled_if`, the user is turned away as usual, so give such a step `"tries": 1`. In a
+cleanup, a write that's in doubt has `settle` to arrive before the next try.
 
 ## Riding out an outage
 By default, an outage of signing in uses up every attempt in minutes, and a broken undo changes every
@@ -216,14 +216,14 @@ are at the top of src/main.stet.
 
 **Tries**
 - Proved: each time that a step is run, it has no more tries than its own `tries`, or else the
-  session's if that covers it, or else one. A further try only follows a request that's classed as a
+  config's if that covers it, or else one. A further try only follows a request that's classed as a
   blip, in a try that broke without turning the user away, and a wait of at least a second. Of whole
   responses, just a 502, a 503 and a 504 are classed so.
 - Proved: a further try of `submit`, or of a write in `after`, is counted as an attempt first, which
   is refused while backing off. If a write is in doubt, it first waits for `settle`.
-- Only tested: that a session gets the config's `tries`, and each step is run as part of signing in,
-  of signing out or of neither. So are which faults of a connection are blips, that a further try is
-  made and is the same request, that it keeps within `timeout`, and the line that's printed.
+- Only tested: that the config's `tries` reaches that code, and each step is run as part of signing
+  in, of signing out or of neither. So are which faults of a connection are blips, that a further
+  try is made and is the same request, that it keeps within `timeout`, and the line that's printed.
 
 **Loans**
 - Proved: a journey's loan is of the user that the pool chose, who suits it, was free, had no cleanup

@@ -72,7 +72,11 @@ pub fn Step.makes_change(self) -> Bool {
 }
 
 // Whether the site may do more for it than answer, though the script says that nothing changes.
-pub fn Step.is_write(self) -> Bool { @makes_change() or not @method.only_reads() }
+pub fn Step.is_write(self) -> Bool {
+  claim result == (@changes == true or @method is not (:get | :head))
+
+  @makes_change() or not @method.only_reads()
+}
 
 // The part of a walk that a step is in.
 pub type Stage = sign_in | journey | undo | confirm | sign_out
