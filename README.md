@@ -195,48 +195,59 @@ checkboxes, is sent back whole by a `form`, and elsewhere reads as `mail,sms`. I
 isn't breaks the step.
 
 ## What's proved, and what's tested
-The proofs are about what each run reads from the ledger, saves to it and sends. They hold for calls
-that finish, and don't say that a walk ever starts or succeeds. The rules that cover every command
-are at the top of src/main.stet.
+The proofs are about what each run sends, and what it reads from and saves to the *ledger*, which is
+its file in FOLDER/state. They hold for calls that finish, and don't say that a walk ever starts or
+succeeds. The rules that cover every command are at the top of src/main.stet.
+
+Two things that many of these rules rest on are only tested:
+- **Whether a page matches a check.** That decides whether a user has signed in, is clean or is turned
+  away. `lacks` can miss text that's there, if JSON escapes it or the page isn't UTF-8.
+- **Waiting for the site:** which writes it may still act on, and that a wait for `settle` or before a
+  further try lasts as long as it should.
 
 **Lockouts**
-- Proved: each time that a password is sent, the ledger was first saved with one more failure for
-  that user, still short of `lockout_count`. It's that user's password, and neither the HTTP client
-  nor a redirect repeats it. No save lowers a count, except once that user's `submit` and `after`
-  steps have passed, for a user named to `restore`, who can't be on loan, or by expiry. A count
-  expires just when `failures_expire_after` and `settle` have passed since its latest miss was dated.
-  Each attempt erases that date, which is only set once an attempt has ended or as a patrol starts.
-- Proved of a model: counting in that way never lets a site reach its lockout count, whichever
-  sign-ins are refused, lost or unanswered, if it takes them in order and within `settle`, a success
-  clears its count, it forgets as the config says and the clock is right.
-- Only tested: that waiting for `settle` keeps them in order, that `{{user}}` is the user who was
+- Proved: before a user's password is sent, one more failure is saved for that user, still short of
+  `lockout_count`. Neither the HTTP client nor a redirect sends it again.
+- Proved: a count only falls when that user's `submit` and `after` steps have passed, when it expires,
+  or when you `restore` the user, who can't be on loan.
+- Proved: a count expires once `failures_expire_after` and `settle` have passed since the latest miss.
+  That time runs from the end of the attempt, or if that isn't known, from the next patrol's start.
+- Proved of a model: counting in that way never locks a user out, whichever sign-ins are refused, lost
+  or unanswered. The model's site counts at most one failure for each attempt, and takes attempts in
+  order and within `settle`. A success clears its count, it forgets as the config says, and the clock
+  is right.
+- Only tested: that waiting for `settle` keeps attempts in order, that `{{user}}` is the user who was
   counted, that two spellings of a name aren't counted apart, and that a config is refused if
-  another step looks like a sign-in, as above. A sign-in that a script makes in any other way
-  isn't counted.
+  another step looks like a sign-in, as above.
+- **Not covered, and able to lock a user out:** any other request that the site counts. A step in
+  `before` that breaks uses no attempt in a walk, even if it sends a PIN. Nor does a further try of a
+  read in `after`, or a sign-in that a script makes in another way.
 
 **Tries**
 - Proved: each time that a step is run, it has no more tries than its own `tries`, or else the
-  config's if that covers it, or else one. A further try only follows a request that's classed as a
-  blip, in a try that broke without turning the user away, and a wait of at least a second. Of whole
-  responses, just a 502, a 503 and a 504 are classed so.
-- Proved: a further try of `submit`, or of a write in `after`, is counted as an attempt first, which
-  is refused while backing off. If a write is in doubt, it first waits for `settle`.
+  config's if that covers it, or else one.
+- Proved: a step is only sent again after a blip and a wait of at least a second, and never once it
+  has passed or turned the user away. A whole response is only a blip if it's a 502, a 503 or a 504.
+- Proved: a further try of `submit`, or of a write in `after`, uses an attempt, and isn't made while
+  backing off. If the site may still act on a write, it first waits for `settle`.
 - Only tested: that the config's `tries` reaches that code, and each step is run as part of signing
   in, of signing out or of neither. So are which faults of a connection are blips, that a further
   try is made and is the same request, that it keeps within `timeout`, and the line that's printed.
 
 **Loans**
-- Proved: a journey's loan is of the user that the pool chose, who suits it, was free, had no cleanup
-  outstanding, wasn't spoiled and had an attempt left. The pool chooses one whenever there is one.
-  The loan is saved, and no save ends it except to give the user back, or as a new patrol starts. A
-  walk gives its user back after its cleanup.
-- Only tested: waiting for a user who is on loan, and which of the ready users is chosen.
+- Proved: a walk only gets a user who suits its journey, is free, has no cleanup outstanding, isn't
+  spoiled and has an attempt left. The pool chooses one whenever there is one.
+- Proved: the loan is saved, and lasts until the user is given back or a new patrol starts. A walk
+  gives its user back after its cleanup.
+- Only tested: waiting for a user who is on loan, and which of the ready users is chosen. Nothing
+  shows that journeys which wait for the same user all get a turn.
 
 **Backing off and pausing**
-- Proved: a journey isn't lent a user for a walk while `max_uncleaned` users have its change. While
-  backing off, a user is only lent once the wait is over and no trial is under way, is saved as the
-  trial's, and is never a second opinion. A turn is only skipped if its journey is at its limit or the
-  patrol is backing off, and then it walks nothing and has no result.
+- Proved: a journey isn't lent a user for a walk while `max_uncleaned` users have its change.
+- Proved: while backing off, a user is only lent for a trial, once the wait is over and no other trial
+  is under way. No second user is tried after a refusal.
+- Proved: a turn is only skipped if its journey is paused or the patrol is backing off. It then walks
+  nothing, and has no result.
 - Proved: each counted attempt that breaks is noted as a miss, unless the ledger fails. The second
   starts a wait. A trial that misses, or was killed with its attempt counted, starts the next, and no
   other miss changes it. A wait lasts from `first` to `longest`. A sign-in that works and a `restore`
@@ -257,14 +268,14 @@ are at the top of src/main.stet.
 **Blame**
 - Proved: a journey's steps run in order, and a break in signing in or in those steps is the one
   that's reported. A walk only passes if those passed and its cleanup was confirmed.
-- Proved: a user is only turned away by a page that matches a `spoiled_if` check, and a round is
-  weighed as "Who gets the blame" says. No user is blamed for a refusal that another got in the same
-  round. Unless the patrol is stopped or fails, each walk is accounted for in a result.
-- Proved: a refusal in signing in is saved as a second opinion, unless the ledger fails. A sign-in
-  that works clears those, and nothing else changes them.
+- Proved: a user is only turned away by a page that matches a `spoiled_if` check, and the blame then
+  goes as "Who gets the blame" says. No user is blamed for a refusal that another got in the same turn.
+- Proved: each walk is accounted for in a result, unless the patrol is stopped or fails. Then even a
+  walk that finished with a site failure may have none.
+- Proved: a refusal in signing in is saved, to compare later ones with, unless the ledger fails. A
+  sign-in that works clears those, and nothing else changes them.
 - Proved: a user is set aside for its own "spoiled user" result, and for nothing else.
-- Only tested: whether a page matches a check, and which break is reported from a cleanup or from
-  signing out.
+- Only tested: which break is reported from a cleanup or from signing out.
 
 **The report**
 - Proved: each result is saved to its own journey's history, and nothing else changes a history. A
