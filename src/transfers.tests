@@ -1,6 +1,8 @@
 // These tests run the real main against a site where an undo isn't safe to repeat.
-import server/scenarios { FakeResponse, PeerRequest, Peers, peer_address, start_command, wait }
-import ./bank { news, stop, with_config }
+import server/scenarios {
+  FakeResponse, PeerRequest, Peers, peer_address, run_command, start_command, wait,
+}
+import ./bank { kill, news, stop, with_config }
 
 with scenarios, Peers = Savings {}
 
@@ -23,12 +25,20 @@ const outline = `
 fn config() -> Text { outline.replace("SITE", peer_address("bank")) }
 
 // What goes wrong in one session.
-type Fault = fine | one_read_fails
+type Fault =
+  | fine
+  | sign_in_fails
+  | move_back_fails
+  | tidy_fails
+  | one_read_fails
+  | every_read_fails
+  | killed_in_read
 
 shared data Savings {
   balance: Int = 100,
   faults: List<Fault> = [],       // for each session in turn
   visits: List<List<Text>> = [],  // the paths that each session asked for
+  is_stalling: Bool = false,
 }
 
 Savings is Peers {
@@ -38,6 +48,14 @@ Savings is Peers {
     fault = @faults.get(@visits.size - 1) else Fault.fine
     is_first_read = @visits[@visits.size - 1].count(asked => asked == "compare") == 1
     match (path[..], fault) {
+      ("login", :sign_in_fails)
+        | ("back", :move_back_fails)
+        | ("tidy", :tidy_fails)
+        | ("compare", :every_read_fails) => return FakeResponse { status: 400 }
+      ("compare", :killed_in_read) => {
+        @is_stalling = true
+        return FakeResponse { delay_ms: 9000 }
+      }
       ("login", _) => return FakeResponse { body: "Welcome" }
       ("compare", :one_read_fails) if is_first_read => return FakeResponse { status: 503 }
       ("in", _) => @balance += 1
@@ -60,5 +78,62 @@ test "an undo that worked isn't sent again because confirm met a 503" {
       `savings: SITE FAILURE as ann, at "compare": got status 503`,
       "savings: cleanup for ann confirmed",
     ]
+  })
+}
+
+// A slow model of the sessions, from the ticket's words.
+data Model { surplus: Int = 0, is_owed: Bool = false, has_undone: Bool = false }
+
+// Returns the paths that the next session asks for.
+fn Model.visit(edit self, fault: Fault) -> List<Text> {
+  var paths = List<Text>()
+  if fault is :sign_in_fails { return paths }
+  if not @is_owed {
+    paths += ["open", "in"]
+    self = Model { surplus: 1, is_owed: true }
+  } else if @has_undone {
+    @compare(fault, edit paths)
+    if not @is_owed or fault is :killed_in_read { return paths }
+  }
+
+  paths += ["back", "tidy"]
+  if fault is not :move_back_fails { @surplus -= 1 }
+  if fault is not (:move_back_fails | :tidy_fails) { @has_undone = true }
+  @compare(fault, edit paths)
+  paths
+}
+
+fn Model.compare(edit self, fault: Fault, edit paths: List<Text>) {
+  is_answered = match fault {
+    :every_read_fails | :killed_in_read => false
+    :one_read_fails => paths.has("compare")
+    else => true
+  }
+
+  paths.push("compare")
+  if is_answered and @surplus == 0 { @is_owed = false }
+}
+
+type Faults = List<Fault> where 2 <= it.size <= 6
+
+test "through any faults and kills, confirm goes first just once the whole undo has passed" (
+  faults: Faults,
+) {
+  set_time_limit(120s)
+  with_config(config(), () => {
+    Peers.faults = faults
+    while Peers.visits.size < faults.size {
+      patrol = start_command("once bank")
+      while patrol.wait_for_exit(2s) is none {
+        if Peers.is_stalling {
+          kill(patrol)
+          Peers.is_stalling = false
+        }
+      }
+    }
+
+    var model = Model {}
+    for at, paths in Peers.visits { expect paths == model.visit(faults.get(at) else Fault.fine) }
+    expect run_command("report bank").stdout.contains("ann: NOT CLEANED UP") == model.is_owed
   })
 }
