@@ -28,7 +28,8 @@
    is paused or the patrol is backing off.
 9. While backing off, only one trial uses an attempt in each wait, even across kills.
 10. A journey never takes another user while `max_uncleaned` users have its change.
-11. No step is sent more often than its `tries` allow, which is once in a config that has none.
+11. Each time that a step is run, it's sent no more often than its `tries` allow, which is once in a
+    config that has none.
 12. Only a blip has a step sent again.
 
 ## Other rules
@@ -75,6 +76,9 @@
   that won't pass by itself, isn't.
 - A further try has the cookies that the last one got, but follows the same link with the same values.
 - `undo` goes on past a step that breaks, and skips the steps that need that one's values.
+- An undo has passed if all of its steps did in one session, and stays so if a later one breaks. State
+  that an older patrol saved doesn't say, so its cleanups undo first.
+- A `confirm` that goes first and breaks isn't reported, and the undo gets none of its values.
 - A step that breaks in a journey's cleanup or in signing out is a site failure too. A retried
   cleanup isn't counted among the journey's results.
 - A refusal in a retried cleanup's sign-in uses an attempt even if it came before the password was

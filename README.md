@@ -158,7 +158,12 @@ A cleanup can use the remembered values, the user's, sign_in's and those that it
 A `confirm` step breaks if redirects end on another path than it asked for, ignoring the query. It's
 a mistake for one of its `contains` texts to be only a remembered value, as "en" is in "Preferences".
 
-**Beyond that, the patrol believes your checks.** A change is still taken for undone if:
+Once all of a cleanup's `undo` steps have passed, each retry runs `confirm` first, even after a
+restart, and sends no undo if that passes. Otherwise it undoes and confirms again. So **an undo must
+be safe to send repeatedly, even for a change that was never made.** Setting a language back is, and
+a transfer isn't: if `confirm` breaks in a retry too, each retry from then on moves more money.
+
+**The patrol believes your checks.** A change is still taken for undone if:
 - a sign-in page with the same field is served at `confirm`'s own path, or differs only in its query
 - `confirm` follows a link that leads to such a page, as a relative one can once the session is lost
 - the text around a value is too little, as `Language: {{lang}}` finds "en" in "Language: en-GB"
@@ -261,8 +266,10 @@ Two things that many of these rules rest on are only tested:
   values, free of the journey's timeout, unless the ledger fails. A cleanup that fails keeps those
   values. No save forgets it until its `confirm` steps have passed, or the operator says `--cleaned`.
   Such a step only passes if its last request went to the path that it asked for.
+- Proved: a cleanup saves that its undo has passed just if it has, and before `confirm` starts. A
+  retry of one that's saved so only undoes again after `confirm` has broken in that retry.
 - Only tested: whether two addresses have the same path, which values are remembered and how they're
-  read, running the `undo` steps, that changes are really undone, and that a cleanup is retried after
+  read, running the `undo` steps and telling whether all passed, that changes are really undone, and that a cleanup is retried after
   a failure, a refusal or a kill.
 
 **Blame**

@@ -6,7 +6,8 @@ import ./templates { Values }
 pub data Debt {
   journey: Text,
   remembered: Values,
-  problem: Text? = none,  // why the latest cleanup failed
+  problem: Text? = none,          // why the latest cleanup failed
+  has_undo_passed: Bool = false,  // every step of it, in one session
 }
 
 pub type Account {

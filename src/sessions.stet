@@ -82,6 +82,17 @@ pub fn Session.run_all(edit self, steps: [Step], stage: Stage) {
   for step in steps { @run(step, stage) }
 }
 
+// Returns whether the steps pass. If they don't, later steps have the values and follow the links
+// that they would have without them.
+pub fn Session.try_all(edit self, steps: [Step], stage: Stage) -> Bool {
+  address = copy @address
+  values = copy @values
+  if break_in(() => @run_all(steps, stage)) is none { return true }
+  @address = address
+  @values = values
+  false
+}
+
 // Sends the step again after each blip, while it has tries. Fails with its last try's Break.
 pub fn Session.run(edit self, step: Step, stage: Stage) {
   claim Session.run_once.calls.size <= step.max_tries(stage, (old self).site.tries)

@@ -1,6 +1,6 @@
 // These tests run the real main against a site where an undo isn't safe to repeat.
 import server/scenarios {
-  FakeResponse, PeerRequest, Peers, peer_address, run_command, start_command, wait,
+  FakeResponse, PeerRequest, Peers, peer_address, run_command, start_command, wait, write_file,
 }
 import ./bank { kill, news, stop, with_config }
 
@@ -56,7 +56,7 @@ Savings is Peers {
         @is_stalling = true
         return FakeResponse { delay_ms: 9000 }
       }
-      ("login", _) => return FakeResponse { body: "Welcome" }
+      ("login", _) => return FakeResponse { body: "Welcome, go back!" }
       ("compare", :one_read_fails) if is_first_read => return FakeResponse { status: 503 }
       ("in", _) => @balance += 1
       ("back", _) => @balance -= 1
@@ -78,6 +78,50 @@ test "an undo that worked isn't sent again because confirm met a 503" {
       `savings: SITE FAILURE as ann, at "compare": got status 503`,
       "savings: cleanup for ann confirmed",
     ]
+  })
+}
+
+test "an undo isn't led astray by a confirm that went first" {
+  // The undo follows a link that's relative to the sign-in page. The first step of confirm is in
+  // another folder, and captures another value under the link's name.
+  look = `
+    {"name": "look", "path": "/a/b", "expect": {"contains": ["savings"]},
+     "capture": {"next": {"json": "savings"}}}
+    `
+  script = config()
+    .replace(`["Welcome"]}`, `["Welcome"]}, "capture": {"next": {"between": ["go ", "!"]}}`)
+    .replace(`"/back"`, `"{{next}}"`)
+    .replace(`"confirm": [`, "\"confirm\": [{look}, ")
+  with_config(script, () => {
+    Peers.faults = [:every_read_fails, :every_read_fails]
+    for _ in 0..2 { _ = run_command("once bank") }
+    expect Peers.visits[1] == ["a/b", "compare", "back", "tidy", "a/b", "compare"]
+  })
+}
+
+test "confirm can't need a value from the undo, which it may run without" {
+  script = config()
+    .replace(`"/back"`, `"/back", "capture": {"list": {"json": "list"}}`)
+    .replace(`"/compare"`, `"/lists/{{list}}"`)
+  with_config(script, () => {
+    run = run_command("check bank")
+    expect run.exit_code == 2 and run.stderr.contains("step compare: list has no value yet")
+  })
+}
+
+test "a change that an older patrol saved is undone before it's confirmed" {
+  older = `
+    {"pool": {"accounts": {"ann": {"failed_sign_ins": 0, "lent_at": "2026-01-05T09:00:00.123Z",
+      "debt": {"journey": "savings", "remembered": {"was": {"text": "100"}},
+        "problem": "at \"compare\": got status 503"}}}}}
+    `
+  with_config(bank.limited(config(), 1), () => {
+    write_file("bank/state/ledger.json", older)
+    expect bank.report().contains("    PAUSED, with 1 user not cleaned up\n")
+    expect bank.report().contains(`ann: NOT CLEANED UP after savings, at "compare": got status 503`)
+    Peers.balance = 101
+    expect bank.once()[0] == "savings: cleanup for ann confirmed"
+    expect Peers.visits[0] == ["back", "tidy", "compare"]
   })
 }
 

@@ -202,6 +202,7 @@ fn Patrol.take_steps(self, edit session: Session, journey: Journey, loan: Loan, 
       and owed.journey == journey.name
       and last remember returned values
       and identical(owed.remembered, values)
+      and not owed.has_undo_passed
       and every Session.run(_, step, _) returned _ { not step.makes_change() }
   }
 
@@ -267,19 +268,46 @@ fn Patrol.clean_up(
       and every name, value in debt.remembered { undoer.values.get(name) == value }
   }
 
-  // The steps that confirm come after the undoing, and after any of it that may still be on its
-  // way.
-  claim before Session.run_all(reader, _, _) { undo returned _ and not reader.is_unsettled }
+  // The steps that confirm come after the undoing, in this session or an earlier one, and after any
+  // of it that may still be on its way.
+  claim before Session.run_all(reader, _, _) {
+    (undo returned _ or debt.has_undo_passed) and not reader.is_unsettled
+  }
+
+  // An undo that has passed is only sent again if the site has just failed to confirm it.
+  claim before undo(_, _) { not debt.has_undo_passed or Session.run_all failed _ }
+
+  // The ledger says that it has passed just if it has, and says so before `confirm` starts.
+  claim before Ledger.owe(_, _, kept) {
+    kept.has_undo_passed == (debt.has_undo_passed or undo returned none)
+  }
+
+  claim before Session.run_all(_, _, _) {
+    debt.has_undo_passed or undo never returned none or Ledger.owe returned _
+  }
+
   claim if succeeds { result.is_confirmed == (Ledger.confirm_cleanup returned _) }
   claim if succeeds { result.is_confirmed or result.broke is not none }
 
   for name, value in debt.remembered { session.values[name] = value }
+  if debt.has_undo_passed {
+    session.settle()
+    if session.try_all(cleanup.confirm, :confirm) {
+      @book.confirm_cleanup(loan)
+      return Cleaning { is_confirmed: true, broke: none }
+    }
+  }
+
   in_undo = undo(edit session, cleanup.undo)
+
+  // This is saved at once, since the patrol may be killed while it confirms.
+  owed = Debt { ..debt, has_undo_passed: debt.has_undo_passed or in_undo is none }
+  if owed.has_undo_passed != debt.has_undo_passed { @book.owe(loan, owed) }
 
   session.settle()
   session.run_all(cleanup.confirm, :confirm) catch in_confirm {
     broke = in_undo else in_confirm
-    @book.owe(loan, Debt { ..debt, problem: "{broke}" })
+    @book.owe(loan, Debt { ..owed, problem: "{broke}" })
     return Cleaning { is_confirmed: false, broke }
   }
 
