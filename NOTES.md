@@ -1,11 +1,7 @@
 # Notes
 
 ## Open questions
-- Should `tries` give way to rules 1 and 9 as it does? Each further try of `submit` uses an attempt
-  and waits for `settle`, and none is made while backing off. So a password may get fewer tries than
-  the config allows, and with a `timeout` shorter than `settle`, it usually gets one.
-- Does the site count a write in sign_in's `after`, such as a PIN, toward a lockout? It may, so a
-  further try of one is treated as a further try of `submit` is.
+None.
 
 ## Rules that must always hold
 1. The patrol never locks a test user out. It stops one attempt short of the lockout count, and a
@@ -68,6 +64,8 @@
   killed with a user on loan.
 - The wait before a further try is a second. If a write is in doubt, it's also at least `settle` in a
   cleanup, and before a try that uses an attempt, which mustn't overtake the one before it.
+- `tries` gives way to rules 1 and 9, so a password may get fewer than the config allows. A write in
+  sign_in's `after`, such as a PIN, is treated as `submit` is, since the site may count it.
 - A try that uses an attempt and meets a blip is a miss at once, even if the next try signs in.
 - A step isn't sent again if the wait would use up the journey's `timeout`. It breaks at once, with
   its last try's reason.
