@@ -36,6 +36,7 @@ table Widget      | holds_several: Bool | can_be_empty: Bool {
   text_boxes      | true                | false
   radio_buttons   | false               | true
   menu            | false               | false
+  prompting_menu  | false               | true
   list_box        | true                | true
   checkboxes      | true                | true
   after_fallback  | true                | true
@@ -64,6 +65,7 @@ shared data Profile {
   chosen: List<Text> = [],
   ignores_undo: Bool = false,
   is_latin1: Bool = false,
+  clutter: Text = "",  // after the widget
   writes: Int = 0,
   detour: List<Text> = [],  // where each request after the change is redirected, in turn
   detour_status: Int = 302,
@@ -94,7 +96,7 @@ Profile is Peers {
       if @decoy is some(body) { return FakeResponse { body } }
     }
 
-    body = @page()
+    body = @page() + @clutter
     binary_body = if @is_latin1 { some(to_latin1(body)) } else { none }
     media_type = if @widget is :json_value { "application/json" } else { "text/html" }
     FakeResponse { headers: [("content-type", media_type)], body, binary_body }
@@ -117,6 +119,7 @@ fn Profile.page(self) -> Text {
       @chosen.map(value => "<input name=v value=\"{escape(value)}\">").join("")
     :radio_buttons => @offer(`<input type=radio name=v`, "checked")
     :menu => "<select name=v>{options}</select>"
+    :prompting_menu => "<select name=v><option disabled selected>Choose one{options}</select>"
     :list_box => "<select name=v multiple>{options}</select>"
     :checkboxes => boxes
     :after_fallback => fallback + boxes
@@ -155,6 +158,19 @@ test "a preference is put back as it was, and is only called clean if it is" {
 
     expect Peers.writes == 2 and (is_as_it_was or ignores_undo)
     expect report.contains("ann: ready\n") == is_as_it_was
+  })
+}
+
+test "a preference isn't overwritten from a control that a browser wouldn't submit" {
+  with_config(config_for(:text_box), () => {
+    Peers.chosen = ["Ann"]
+    Peers.clutter = each(
+      `<template><form><input name=v value=""></form></template>`,
+      `<input name=v value=daily disabled>`,
+      `<fieldset disabled><input name=v value=daily></fieldset>`,
+    )
+    expect run_command("once bank").exit_code == 0
+    expect Peers.chosen == ["Ann"]
   })
 }
 
