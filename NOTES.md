@@ -50,6 +50,9 @@ None.
   answer, a change could outlive its cleanup.
 - A user who is turned away is spoiled if the second user's walk ends in any other way. If both are
   turned away alike it's a site failure, even if their passwords just expired together.
+- As in a browser, a fieldset doesn't disable the legend that it starts with, an option in a disabled
+  group is disabled, and a menu with nothing selected has its first enabled option.
+- Only fields leave templates out. `contains`, `lacks` and `between` read the whole page.
 - Forms are sent as UTF-8, with LF for a text area's line breaks.
 - A step breaks if its page is over 16 MiB, or comes over https with neither a length nor a clean
   close, since that one may be cut short.

@@ -194,7 +194,9 @@ A check may have a `status`, lists of text that the page `contains` and `lacks`,
 `json` paths and of form `fields`. Cookies are kept, and redirects are followed unless a step expects
 a 3xx. `{{user}}` is the user's name.
 
-A `field` is read from the last form that has it. One with several values, such as a group of
+A `field` is read from the last form that has it, and never from a `<template>`. A disabled control,
+or one in a disabled fieldset, only counts if no enabled one on the page has its name. A disabled
+option gives no value, like an unticked checkbox. A field with several values, such as a group of
 checkboxes, is sent back whole by a `form`, and elsewhere reads as `mail,sms`. In HTML and XML,
 `between` decodes references such as `&amp;`. Pages are read as UTF-8, and capturing a value that
 isn't breaks the step.

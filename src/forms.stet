@@ -8,13 +8,23 @@ type Kind = hidden | exclusive | plain
 data Entry { kind: Kind, value: Text }
 
 // Returns what a browser would submit under this name, from the last form that has such a field.
+// Disabled controls only count if the page has no enabled one with the name.
 pub fn field_value(page: Str, name: Str) -> Value? {
   var entries: List<Entry>? = none, is_new_form = true, tokens = html.tokenizer(page)
-  while tokens.next() is some(token) {
+  var fieldsets = Fieldsets {}, has_enabled = false
+  while next_token(edit tokens) is some(token) {
+    fieldsets.follow(token)
     if token is :end("form") { is_new_form = true }
     :start(tag) = token else continue
     if tag.name == "form" { is_new_form = true }
-    if tag.get("name") != name { continue }
+    if tag.get("name") != name or tag.name is not ("input" | "select" | "textarea") { continue }
+
+    if is_disabled(tag) or fieldsets.are_disabling() {
+      if has_enabled { continue }
+    } else if not has_enabled {
+      has_enabled = true
+      entries = none
+    }
 
     added = read_control(tag, edit tokens) else continue
     var kept = if is_new_form { List<Entry>() } else { entries.take() else [] }
@@ -28,6 +38,50 @@ pub fn field_value(page: Str, name: Str) -> Value? {
   }
 
   value_of(try entries)
+}
+
+// Passes over templates, with all that's in them.
+fn next_token(edit tokens: html.Tokenizer) -> html.Token? {
+  var depth = 0
+  loop {
+    token = try tokens.next()
+    match token {
+      // Only in SVG and MathML does a final slash close an element.
+      :start(tag) if tag.name == "template" and not (tag.foreign and tag.is_self_closing) =>
+        depth += 1
+      :end("template") if depth > 0 => depth -= 1
+      else => if depth == 0 { return token }
+    }
+  }
+}
+
+fn is_disabled(tag: html.Tag) -> Bool { tag.get("disabled") is not none }
+
+// A fieldset doesn't disable the legend that it starts with, though an outer one does.
+type Place = start | legend | body
+data Fieldset { is_disabled: Bool, is_outer_disabling: Bool, place: Place = :start }
+
+// The ones that are open, outermost first.
+data Fieldsets { open: List<Fieldset> = [] }
+
+fn Fieldsets.follow(edit self, token: html.Token) {
+  if edit @open.last() is some(inner) {
+    match (inner.place, token) {
+      (:start, :start(tag)) => inner.place = if tag.name == "legend" { :legend } else { :body }
+      (:legend, :end("legend")) => inner.place = :body
+      else => {}
+    }
+  }
+
+  if token is :end("fieldset") { _ = @open.pop() }
+  if token is :start(tag) and tag.name == "fieldset" {
+    @open.push(Fieldset { is_disabled: is_disabled(tag), is_outer_disabling: @are_disabling() })
+  }
+}
+
+fn Fieldsets.are_disabling(self) -> Bool {
+  inner = @open.last() else return false
+  inner.is_outer_disabling or (inner.is_disabled and inner.place is not :legend)
 }
 
 fn value_of(entries: [Entry]) -> Value {
@@ -68,17 +122,20 @@ fn input_entries(input: html.Tag) -> List<Entry> {
   [Entry { kind, value: input.get("value") else if is_switch { "on" } else { "" } }]
 }
 
-data Choice { value: Text?, label: Text = "", is_selected: Bool }
+data Choice { value: Text?, label: Text = "", is_selected: Bool, is_disabled: Bool }
 
 // Reads up to the end of a select element. Returns none if it has no options, as on a broken page.
 fn selected_options(select: html.Tag, edit tokens: html.Tokenizer) -> List<Text>? {
-  var choices = List<Choice>()
-  while tokens.next() is some(token) {
+  var choices = List<Choice>(), is_group_disabled = false
+  while next_token(edit tokens) is some(token) {
     match token {
       :start(tag) if tag.name == "option" => choices.push(Choice {
         value: tag.get("value"),
         is_selected: tag.get("selected") is not none,
+        is_disabled: is_group_disabled or is_disabled(tag),
       })
+      :start(tag) if tag.name == "optgroup" => is_group_disabled = is_disabled(tag)
+      :end("optgroup") => is_group_disabled = false
       :text(text) if not choices.is_empty() => choices[choices.size - 1].label.add(text)
       :end("select") => break
       else => {}
@@ -87,17 +144,20 @@ fn selected_options(select: html.Tag, edit tokens: html.Tokenizer) -> List<Text>
 
   if choices.is_empty() { return none }
 
-  // A menu has just one choice, which is its first option if none is selected.
+  // A menu has just one choice, which is its first enabled option if none is selected.
   selected = choices.filter(choice => choice.is_selected)
+  enabled = choices.filter(choice => not choice.is_disabled)
   chosen = if select.get("multiple") is not none {
     selected[..]
   } else if selected.is_empty() {
-    choices.first_items(1)
+    enabled.first_items(1)
   } else {
     selected.last_items(1)
   }
 
-  chosen.map(choice => choice.value else choice.label.words().list().join(" "))
+  chosen
+    .filter(choice => not choice.is_disabled)
+    .map(choice => choice.value else choice.label.words().list().join(" "))
 }
 
 fn textarea_value(edit tokens: html.Tokenizer) -> Text {

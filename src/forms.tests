@@ -109,3 +109,17 @@ test "a field has what a browser would submit, or failing that, what it shows di
   text = page.map(form => "<form>{markup(form)}</form>").join("")
   expect field_value(text, "x")?.in_form() == expected
 }
+
+test "a template only hides what's inside it" {
+  before = each("</template>", "<svg><template/></svg>", "<template/><input name=x></template>")
+  expect field_value("{before}<input name=x value=Ann>", "x") == :text("Ann")
+}
+
+test "only the legend that a disabled fieldset starts with is enabled" {
+  page = `
+    <fieldset disabled>
+      <legend><input name=x value=a></legend><legend><input name=x value=b></legend>
+    </fieldset>
+    `
+  expect field_value(page, "x") == :text("a")
+}
