@@ -66,3 +66,68 @@ test "no body makes a search panic" (body: Text, name: Text) {
   page = Page { status: 200, body }
   _ = page.find(each(Source.json(name), Source.field(name), Source.between(name, name)))
 }
+
+// The ways in which JSON may write a character.
+type Escape = least | lower_hex | upper_hex | slash
+
+fn in_json(c: Char, escape: Escape) -> Text {
+  code = Int(c)
+  units: List<Int> = if code < 0x10000 {
+    [code]
+  } else {
+    [0xd800 + (code - 0x10000) / 1024, 0xdc00 + code % 1024]
+  }
+
+  match escape {
+    :slash if c == '/' => `\/`
+    :least | :slash => json.quote("{c}").slice(1, json.quote("{c}").size - 1) else panic("quoted")
+    :lower_hex => units.map(unit => "\\u{unit.hex(4)}").join("")
+    :upper_hex => units.map(unit => "\\u{unit.hex(4).upper_ascii()}").join("")
+  }
+}
+
+fn in_html(text: Str) -> Text { text.replace("&", "&amp;").replace(`"`, "&quot;") }
+
+type Carrier = bare_json | in_script | in_attribute | html_in_json
+
+fn page_with(text: Str, escapes: [Escape], carrier: Carrier) -> Text {
+  var string = ""
+  for at, c in (if carrier is :html_in_json { in_html(text) } else { copy text }).char_list() {
+    string.add(in_json(c, escapes[at % escapes.size]))
+  }
+
+  document = "\{\"names\": [\"{string}\"]\}"
+  match carrier {
+    :bare_json | :html_in_json => document
+    :in_script => "<p>C:\\users\\</p><script>show({document})</script>"
+    :in_attribute => "<div data-props=\"{in_html(document)}\">"
+  }
+}
+
+// Whether a check with just this key passes, for a text that's filled in.
+fn passes(key: Str, text: Str, page: Page) -> Bool {
+  check = json.decode<Check>(`{"KEY": ["{{v}}"]}`.replace("KEY", key))
+  check.mismatch(page, Map.of_pairs([("v", Value.text(text))])) is none
+}
+
+type Escapes = List<Escape> where 1 <= it.size <= 5
+
+test "text is found as it reads and as it's written, however JSON escapes it" (
+  drawn: Text,
+  escapes: Escapes,
+  carrier: Carrier,
+) {
+  text = each("a{drawn}", "A/B & \"Zoë\" 😀\n\\u0026 {drawn}")
+  page = Page { status: 200, body: page_with(text, escapes, carrier) }
+  for wanted in [text, copy page.body] {
+    expect passes("contains", wanted, page) and not passes("lacks", wanted, page)
+  }
+
+  expect passes("lacks", "{text}?", page) and not passes("contains", "{text}?", page)
+}
+
+test "a page that isn't UTF-8 can only be seen to lack ASCII text" (drawn: Text, is_utf8: Bool) {
+  text = "absent {drawn}"
+  page = Page { status: 200, body: "Zo\u{fffd}", is_utf8 }
+  expect passes("lacks", text, page) == (is_utf8 or text.is_ascii())
+}
