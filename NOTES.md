@@ -92,6 +92,8 @@ None.
 - A value that's only space is blank too. A step that isn't sent for a blank in its path uses no
   sign-in attempt, and if it's the journey's first change, there's nothing to clean up.
 - `report` and `restore` send nothing, so they don't refuse an `http://` site.
+- `contains` and `lacks` see through JSON's escapes on a page of any type, as in an HTML page's script.
+  `between` captures them as they're written.
 - A check fails if one of its `contains` texts is blank once it's filled, since any page has that.
 - A form sends a captured JSON null as an empty field. In a path it's the word `null`.
 - A 307 or 308 in answer to a write breaks the step, and so does a redirect to another origin.

@@ -194,6 +194,10 @@ A check may have a `status`, lists of text that the page `contains` and `lacks`,
 `json` paths and of form `fields`. Cookies are kept, and redirects are followed unless a step expects
 a 3xx. `{{user}}` is the user's name.
 
+`contains` and `lacks` look for text as the page writes it, and through HTML's references and JSON's
+escapes. **On a page that isn't valid UTF-8, a `lacks` with non-ASCII text never passes,** since the
+patrol can't tell that the text is gone. So for such a site, have it look for ASCII text.
+
 A `field` is read from the last form that has it, and never from a `<template>`. A disabled control,
 or one in a disabled fieldset, only counts if no enabled one on the page has its name. A disabled
 option gives no value, like an unticked checkbox. A field with several values, such as a group of
@@ -208,7 +212,7 @@ succeeds. The rules that cover every command are at the top of src/main.stet.
 
 Two things that many of these rules rest on are only tested:
 - **Whether a page matches a check.** That decides whether a user has signed in, is clean or is turned
-  away. `lacks` can miss text that's there, if JSON escapes it or the page isn't UTF-8.
+  away.
 - **Waiting for the site:** which writes it may still act on, and that a wait for `settle` or before a
   further try lasts as long as it should.
 

@@ -54,7 +54,11 @@ pub fn Check.mismatch(self, page: Page, values: Values) -> Text? {
   }
 
   for unwanted in @lacks {
-    if page.shows(unwanted.fill(values)) { return "the page has \"{unwanted}\"" }
+    text = unwanted.fill(values)
+    if page.shows(text) { return "the page has \"{unwanted}\"" }
+    if not page.is_utf8 and not text.is_ascii() {
+      return "the page isn't UTF-8, so it may have \"{unwanted}\""
+    }
   }
 
   for path, wanted in @json {
@@ -70,8 +74,43 @@ pub fn Check.mismatch(self, page: Page, values: Values) -> Text? {
   none
 }
 
+// A page may have JSON in its HTML, or HTML in its JSON, whatever its type says.
 fn Page.shows(self, text: Str) -> Bool {
-  @body.contains(text) or html.unescape(@body).contains(text)
+  if @body.contains(text) { return true }
+  as_html = html.unescape(@body)
+  if as_html.contains(text) { return true }
+  if not as_html.has('\\') { return false }
+
+  as_json = unescape_json(@body)
+  as_json.contains(text)
+    or html.unescape(as_json).contains(text)
+    or unescape_json(as_html).contains(text)
+}
+
+// Decodes JSON's escapes wherever they are, and leaves any other backslash as it is.
+fn unescape_json(text: Str) -> Text {
+  var plain = "", rest = text
+  while rest.find('\\') is some(at) {
+    plain.add(rest[..at])
+    rest = rest[at..]
+    escape = rest.first_bytes(escape_size(rest))
+    decoded = json.unquote("\"{escape}\"")
+    plain.add(decoded else escape)
+    rest = rest[escape.size..]
+  }
+
+  plain + rest
+}
+
+// A run of \u escapes counts as one, since a character may need two of them.
+fn escape_size(text: [u8]) -> Int {
+  var size = 0
+  while text[size..].starts_with(`\u`)
+      and text.slice(size + 2, size + 6)?.parse_digits(16) is not none {
+    size += 6
+  }
+
+  max(size, 2)
 }
 
 // Where in a response a value is found.

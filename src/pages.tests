@@ -131,3 +131,13 @@ test "a page that isn't UTF-8 can only be seen to lack ASCII text" (drawn: Text,
   page = Page { status: 200, body: "Zo\u{fffd}", is_utf8 }
   expect passes("lacks", text, page) == (is_utf8 or text.is_ascii())
 }
+
+test "a backslash that JSON has escaped doesn't start an escape" {
+  expect passes("lacks", "A&B", Page { status: 200, body: `["A\\u0026B"]` })
+}
+
+test "text is still found among escapes that are broken" {
+  junk = each(`\`, `\u`, `\u00`, `\u00zz`, `\ud83d`, `\ë`, `\u0ëë`, `\x`)
+  page = Page { status: 200, body: junk + ` "Zo\u00eb" ` + junk }
+  expect passes("contains", "Zoë", page) and passes("lacks", "Zoe", page)
+}
