@@ -27,6 +27,7 @@ None.
 11. Each time that a step is run, it's sent no more often than its `tries` allow, which is once in a
     config that has none.
 12. Only a blip has a step sent again.
+13. No waiting journey is passed over forever.
 
 ## Other rules
 - Without `failures_expire_after`, only a successful sign-in or a `restore` clears a user's count. So
@@ -60,6 +61,7 @@ None.
   it misses are skipped.
 - Unless it's paused or the patrol is backing off, a journey takes the suitable user who has rested
   longest. It waits while one is on loan, and otherwise its result is "no user".
+- A journey that asks for a second user after a refusal goes to the back of the line.
 - `timeout` covers signing in and the journey's steps. A cleanup and signing out have only
   `request_timeout`.
 - After a write gets no answer, a 202, a 408, a 499 or a 5xx, the patrol waits for `settle` before

@@ -2,7 +2,8 @@
 
 Walks scripted HTTP journeys through a banking site on a timetable, several at once. Each borrows a
 test user, signs in, takes its steps, undoes its changes and gives the user back. The report shows
-the first broken step, and keeps site failures apart from spoiled users.
+the first broken step, and keeps site failures apart from spoiled users. A freed user goes to the
+journey that has waited longest, among those that may take it.
 
 ## Try it
 `stet build` writes the program to tmp/main. The folder example/ has a config and a toy bank.
@@ -250,8 +251,8 @@ Two things that many of these rules rest on are only tested:
   spoiled and has an attempt left. The pool chooses one whenever there is one.
 - Proved: the loan is saved, and lasts until the user is given back or a new patrol starts. A walk
   gives its user back after its cleanup.
-- Only tested: waiting for a user who is on loan, and which of the ready users is chosen. Nothing
-  shows that journeys which wait for the same user all get a turn.
+- Only tested: waiting for a user who is on loan, that the journey which has waited longest gets it,
+  and which of the ready users is chosen.
 
 **Backing off and pausing**
 - Proved: a journey isn't lent a user for a walk while `max_uncleaned` users have its change.

@@ -11,6 +11,7 @@ import ./pool { Pool, Preference }
 import ./results { History, Result, Witness }
 import ./scripts { Journey }
 import ./sessions { Break }
+import ./waiting { Place, Waiting }
 
 pub data Saved {
   pool: Pool = Pool.new(),
@@ -221,7 +222,8 @@ spec fn has_begun_trial(user: Str, back_off: BackOff?) -> Bool {
     and saved.outage.trial == user
 }
 
-data NoneReady { is_any_on_loan: Bool }
+// Why a journey has no user yet.
+type Shortage = none_fit | on_loan | behind(journey: Text)
 
 // Why a journey may not take a user now.
 pub table Skip | reason: Str {
@@ -229,8 +231,8 @@ pub table Skip | reason: Str {
   backing_off  | "backing off"
 }
 
-// Waits for one of the candidates. Returns none if the task is canceled, or if none of them is
-// ready and none is out on loan. Fails with a Skip if the journey may not take one.
+// Waits in line for one of the candidates. Returns none if the task is canceled, or if none of them
+// is ready and none is out on loan. Fails with a Skip if the journey may not take one.
 pub fn Ledger.borrow(
   self,
   candidates: [Text],
@@ -270,6 +272,7 @@ pub fn Ledger.borrow(
     }
   }
 
+  var place: Place? = none
   while not tasks.is_canceled() {
     user = @change(saved => {
       if max_uncleaned is some(limit) and saved.pool.changed_by(journey).size >= limit {
@@ -283,21 +286,32 @@ pub fn Ledger.borrow(
         fail Skip.backing_off
       }
 
+      ready = candidates.filter(name => saved.pool.account(name).is_ready(@lockout_count))
+      if not is_trial and Waiting.first_ahead(journey, ready) is some(earlier) {
+        fail Shortage.behind(earlier)
+      }
+
       order = if is_trial { Preference.fewest_failures } else { preference }
       chosen = saved.pool.lend(candidates, journey, @lockout_count, now, order) else {
         if is_trial { fail Skip.backing_off }
         is_any_on_loan = candidates.any(name => saved.pool.account(name).holder is not none)
-        fail NoneReady { is_any_on_loan }
+        fail if is_any_on_loan { Shortage.on_loan } else { Shortage.none_fit }
       }
 
       if is_trial { saved.outage.begin_trial(chosen) }
       saved.walking.add(chosen)
       chosen
-    }) catch NoneReady(shortage) {
-      if not shortage.is_any_on_loan { return none }
+    }) catch Shortage(shortage) {
+      if shortage is :none_fit { return none }
+      if place is none { place = Waiting.join(journey, candidates) }
 
       // Another process may restore a user, and that wakes nobody.
-      _ = user_returned.wait(1s)
+      if shortage is :behind(earlier) {
+        waiting.let_go_first(earlier, patience: 1s)
+      } else {
+        _ = user_returned.wait(1s)
+      }
+
       continue
     }
 

@@ -1,6 +1,8 @@
 import system { FakeDisk }
 
-with Fs, Disk, FileInfo, FileControl = FakeDisk.new(), Turns = semaphore.Semaphore.new(1)
+with Fs, Disk, FileInfo, FileControl = FakeDisk.new(),
+  Turns = semaphore.Semaphore.new(1),
+  Waiting = waiting.Line.new()
 
 fn new_ledger() -> Ledger {
   io.make_folders("state")

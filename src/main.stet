@@ -22,6 +22,7 @@ import ./results { History }
 import ./rounds
 import ./sessions { Session, Site }
 import ./signing_in { Passwords }
+import ./waiting
 import ./walks { Patrol }
 
 // These rules are about the whole program, so a command that's added later has to keep them too.
@@ -280,7 +281,9 @@ fn run(command: Command) -> u8 {
 
 fn run_with_providers(command: Command) -> u8 {
   // The HTTP client would log each failed call, which the results already show.
-  with Http = client.new_pool(quiet: true), ledger.Turns = semaphore.Semaphore.new(1) {
+  with Http = client.new_pool(quiet: true),
+      ledger.Turns = semaphore.Semaphore.new(1),
+      waiting.Waiting = waiting.Line.new() {
     run(command)
   }
 }
