@@ -1,6 +1,6 @@
 // These tests run the real main against the fake bank, and look at which journeys get a turn.
 import server/scenarios { Peers, start_command, wait }
-import ./bank { Bank, Trouble, news, stop, with_config }
+import ./bank { Bank, Trouble, news, stop, with_config, with_setting }
 
 with scenarios, Peers = Bank {}
 
@@ -23,5 +23,21 @@ test "twelve journeys that are too many for their one user get it in turn" {
     lines = news(patrol.stdout())
     counts = journeys.map(((name, _, _)) => lines.count(line => line == "{name}: passed as cy"))
     expect counts.all(count => count >= 3 and counts.all(other => other <= count + 1))
+  })
+}
+
+test "a journey whose users can't sign in doesn't make every trial" {
+  settings = `"back_off": {"first": "5m", "longest": "1h"}, "failures_expire_after": "30m"`
+  config = with_journeys([("often", "1m", "online"), ("seldom", "5m", "mobile")])
+  with_config(with_setting(config.replace(`"online", "mobile"`, `"mobile"`), settings), () => {
+    Peers.forgets_after = 30m
+    Peers.troubles = [Trouble { call: "POST /login user=ann", delay: 1s }]  // cy signs in first.
+    for user in ["ann", "bob"] { Peers.customers[user].password = "expired" }
+    patrol = start_command("run bank")
+    for _ in 0..18 { wait(10m) }  // A longer wait would jump over turns.
+    stop(patrol)
+    turns = news(patrol.stdout()).filter(line => line.starts_with("seldom"))
+    skips = turns.split_where(line => line == "seldom: passed as cy")
+    expect turns.size >= 36 and skips.all(run => run.size <= 3)
   })
 }
