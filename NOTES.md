@@ -40,6 +40,11 @@ None.
 - A wait's length comes from today's `first` and `longest`, and the number of trials that have missed.
   A wait that's dated ahead, as after the clock is put back, starts again as the next patrol starts.
 - While backing off, a turn doesn't wait for a user who is on loan, and is skipped if none is ready.
+- A journey that skipped makes its trial as the wait ends, or within a second of getting a ready user.
+  That stands in for the turn that it skipped, and doesn't move its next. The others that skipped wait
+  for their next turns, even if the trial signs in.
+- For the trial, a result that's dated ahead, as after the clock is put back, counts as older than any
+  that isn't, by rule 13.
 - Among retried cleanups, the trial goes to the user with the fewest failed sign-ins, and then the
   longest rested. It's made at the usual time for a retry. A cleanup that waits prints nothing.
 - A change counts toward `max_uncleaned` while its cleanup is being retried, and as soon as its walk

@@ -84,16 +84,19 @@ user. Three settings prevent that. Without its key each is off, whatever the sta
 **`"back_off": {"first": "5m", "longest": "1h"}`.** A *miss* is a sign-in that uses an attempt and
 doesn't succeed. After two, by any users, with no successful sign-in between, the patrol backs off.
 Walks that have a user carry on, other turns are skipped, and retried cleanups wait. After `first`,
-the next journey that's due and has a ready user makes one trial, as the one with the fewest failed
-sign-ins, and then the longest rested. A retried cleanup only makes it if no unpaused journey has a
-ready user. A trial that misses, or is killed with its attempt counted, doubles the wait, up to
-`longest`. One that uses no attempt leaves the next due. Any successful sign-in ends backing off, and
-so does `restore`. A restart doesn't.
+one journey makes a trial. A trial that misses, or is killed with its attempt counted, doubles the
+wait, up to `longest`. One that uses no attempt leaves the next due. Any successful sign-in ends
+backing off, and so does `restore`. A restart doesn't.
+
+A journey can make the trial if it's due, or if it skipped its last turn, and then it doesn't wait
+for its next. Of those that are unpaused and have a ready user, the one whose latest result is oldest
+makes it, in `once` too. No result counts as oldest, and ties go by the config's order. It takes the
+user with the fewest failed sign-ins, and then the longest rested. A retried cleanup only makes the
+trial if no unpaused journey has a ready user.
 
 Make `first` about as long as a short outage, and `longest` as late as you can bear to hear of a
 recovery. Three users with a `lockout_count` of 3 have four trials, which with these values come
-after 5, 15, 35 and 75 minutes. Journeys that are due together don't take turns at the trial, so one
-that can never sign in may keep making it. Give each journey at least two users.
+after 5, 15, 35 and 75 minutes. Give each journey at least two users.
 
 **`"failures_expire_after": "30m"`** is for a site that forgets a user's failed sign-ins that long
 after the latest. The patrol's count returns to 0 once that long, plus `settle`, has passed since the
@@ -264,8 +267,9 @@ Two things that many of these rules rest on are only tested:
   starts a wait. A trial that misses, or was killed with its attempt counted, starts the next, and no
   other miss changes it. A wait lasts from `first` to `longest`. A sign-in that works and a `restore`
   end backing off, and nothing else does.
-- Only tested: that a wait doubles, that a trial is made when it's due, which user or cleanup makes
-  it, that other killed sign-ins are misses, and that all of this adds up to one attempt in each wait.
+- Only tested: that a wait doubles, that a trial is made when it's due, which journey, user or
+  cleanup makes it, that other killed sign-ins are misses, and that all of this adds up to one attempt
+  in each wait.
 
 **Cleanups**
 - Proved: a journey's step that's marked as a change only runs after its cleanup was saved for that

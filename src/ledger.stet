@@ -11,6 +11,7 @@ import ./pool { Pool, Preference }
 import ./results { History, Result, Witness }
 import ./scripts { Journey }
 import ./sessions { Break }
+import ./timetable { Schedule }
 import ./waiting { Place, Waiting }
 
 pub data Saved {
@@ -32,10 +33,27 @@ pub fn Saved.pause(self, journey: Journey) -> Int? {
   if uncleaned >= limit { uncleaned } else { none }
 }
 
-// Whether a journey that isn't paused has a ready user.
-fn Saved.can_walk(self, plan: Config) -> Bool {
+// The journeys that aren't paused and have a ready user, in the config's order.
+fn Saved.walkable(self, plan: Config) -> List<Text> {
   ready = plan.users.filter(user => @pool.account(user.name).is_ready(plan.lockout_count))
-  plan.journeys.any(journey => ready.any(user => user.suits(journey)) and @pause(journey) is none)
+  plan.journeys.filter_map(journey => {
+    can_walk = ready.any(user => user.suits(journey)) and @pause(journey) is none
+    if can_walk { copy journey.name } else { none }
+  })
+}
+
+// The journey that's to make a trial now, if one is allowed.
+pub fn Saved.trial_maker(self, plan: Config, now: Moment) -> Text? {
+  if not @outage.allows_trial(plan.back_off, now) { return none }
+  contenders = Schedule.contenders(Clock.monotonic())
+  able = @walkable(plan).filter(journey => contenders.has(journey))
+  copy try able.min_by(journey => recency(@histories.get(journey)?.latest.at, now))
+}
+
+// A result that's dated ahead came from a wrong clock, and would otherwise never be the oldest.
+fn recency(latest: Moment?, now: Moment) -> (Int, Moment) {
+  at = latest else return (0, now)
+  (if at > now { 1 } else { 2 }, at)
 }
 
 // Whatever the last patrol had under way is over.
@@ -200,10 +218,10 @@ pub spec fn as_saved(user: Str) -> Account {
 }
 
 // Whether so many users had the journey's change in the latest read.
-spec fn was_at_limit(journey: Str, max_uncleaned: Int?) -> Bool {
+spec fn was_at_limit(journey: Journey) -> Bool {
   last Ledger.read returned was
-    and max_uncleaned is some(limit)
-    and was.pool.accounts.count((_, account) => account.debt?.journey == journey) >= limit
+    and journey.cleanup?.max_uncleaned is some(limit)
+    and was.pool.accounts.count((_, account) => account.debt?.journey == journey.name) >= limit
 }
 
 spec fn was_backing_off(back_off: BackOff?) -> Bool {
@@ -235,11 +253,10 @@ pub table Skip | reason: Str {
 // is ready and none is out on loan. Fails with a Skip if the journey may not take one.
 pub fn Ledger.borrow(
   self,
+  plan: Config,
+  journey: Journey,
   candidates: [Text],
-  journey: Str,
-  preference: Preference = :longest_rested,
-  max_uncleaned: Int? = none,
-  back_off: BackOff? = none,
+  preference: Preference,
 ) -> Loan? {
   claim if succeeds and result is some(loan) { candidates.has(loan.user) }
 
@@ -249,7 +266,7 @@ pub fn Ledger.borrow(
       and chosen == loan.user
       and as_read(loan.user).is_ready(@lockout_count)
       and has_saved_only(self, loan.user)
-      and as_saved(loan.user).holder == journey
+      and as_saved(loan.user).holder == journey.name
   }
 
   // A user that the pool has chosen is never left without its loan.
@@ -259,40 +276,41 @@ pub fn Ledger.borrow(
 
   // A paused journey gets no user, and while backing off only a trial does, for a first opinion.
   claim if succeeds and result is some(loan) {
-    not was_at_limit(journey, max_uncleaned)
-      and (not was_backing_off(back_off)
-        or (has_begun_trial(loan.user, back_off) and preference is not :most_trusted))
+    not was_at_limit(journey)
+      and (not was_backing_off(plan.back_off)
+        or (has_begun_trial(loan.user, plan.back_off) and preference is not :most_trusted))
   }
 
   // Nothing else is skipped.
   claim if fails Skip(skip) {
     match skip {
-      :paused => was_at_limit(journey, max_uncleaned)
-      :backing_off => was_backing_off(back_off) and not was_at_limit(journey, max_uncleaned)
+      :paused => was_at_limit(journey)
+      :backing_off => was_backing_off(plan.back_off) and not was_at_limit(journey)
     }
   }
 
   var place: Place? = none
   while not tasks.is_canceled() {
     user = @change(saved => {
-      if max_uncleaned is some(limit) and saved.pool.changed_by(journey).size >= limit {
+      if journey.max_uncleaned() is some(limit)
+          and saved.pool.changed_by(journey.name).size >= limit {
         fail Skip.paused
       }
 
       now = Clock.now()
-      is_trial = saved.outage.is_backing_off(back_off)
+      is_trial = saved.outage.is_backing_off(plan.back_off)
       is_second_opinion = preference is :most_trusted
-      if is_trial and (is_second_opinion or not saved.outage.allows_trial(back_off, now)) {
+      if is_trial and (is_second_opinion or saved.trial_maker(plan, now) != journey.name) {
         fail Skip.backing_off
       }
 
       ready = candidates.filter(name => saved.pool.account(name).is_ready(@lockout_count))
-      if not is_trial and Waiting.first_ahead(journey, ready) is some(earlier) {
+      if not is_trial and Waiting.first_ahead(journey.name, ready) is some(earlier) {
         fail Shortage.behind(earlier)
       }
 
       order = if is_trial { Preference.fewest_failures } else { preference }
-      chosen = saved.pool.lend(candidates, journey, @lockout_count, now, order) else {
+      chosen = saved.pool.lend(candidates, journey.name, @lockout_count, now, order) else {
         if is_trial { fail Skip.backing_off }
         is_any_on_loan = candidates.any(name => saved.pool.account(name).holder is not none)
         fail if is_any_on_loan { Shortage.on_loan } else { Shortage.none_fit }
@@ -303,7 +321,7 @@ pub fn Ledger.borrow(
       chosen
     }) catch Shortage(shortage) {
       if shortage is :none_fit { return none }
-      if place is none { place = Waiting.join(journey, candidates) }
+      if place is none { place = Waiting.join(journey.name, candidates) }
 
       // Another process may restore a user, and that wakes nobody.
       if shortage is :behind(earlier) {
@@ -343,7 +361,9 @@ pub fn Ledger.borrow_for_cleanup(self, plan: Config, user: Str) -> (Loan, Debt)?
   debt = try @change(saved => {
     now = Clock.now()
     is_trial = saved.outage.is_backing_off(plan.back_off)
-    if is_trial and (not saved.outage.allows_trial(plan.back_off, now) or saved.can_walk(plan)) {
+    if is_trial
+        and (not saved.outage.allows_trial(plan.back_off, now)
+          or not saved.walkable(plan).is_empty()) {
       fail Skip.backing_off
     }
 

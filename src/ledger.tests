@@ -1,17 +1,27 @@
 import system { FakeDisk }
+import ./scripts { Period, SignIn }
 
 with Fs, Disk, FileInfo, FileControl = FakeDisk.new(),
   Turns = semaphore.Semaphore.new(1),
-  Waiting = waiting.Line.new()
+  Waiting = waiting.Line.new(),
+  Schedule = timetable.Timetable.new()
 
 fn new_ledger() -> Ledger {
   io.make_folders("state")
   Ledger("state", 3)
 }
 
+// Borrows for a journey that has no limits, and never backs off.
+fn Ledger.borrow_for(self, candidates: [Text], name: Str) -> Loan? {
+  journey = Journey { name, every: Period.of(1m) }
+  sign_in = json.decode<SignIn>(`{"submit": {"name": "sign in", "path": "/"}}`)
+  plan = Config { site: "", lockout_count: 3, users: [], sign_in, journeys: [journey] }
+  @borrow(plan, journey, candidates, :longest_rested)
+}
+
 test "what was saved outlasts a power loss" {
   ledger = new_ledger()
-  loan = ledger.borrow(["ann"], "a") else panic("ann is free")
+  loan = ledger.borrow_for(["ann"], "a") else panic("ann is free")
   expect ledger.begin_sign_in(loan) and ledger.begin_sign_in(loan)
   ledger.owe(loan, Debt { journey: "a", remembered: Map.of_pairs([("on", :json("true"))]) })
 
@@ -27,7 +37,7 @@ test "a damaged ledger isn't taken for an empty one" {
     "state/ledger.json",
     each("", `{"pool":`, `{"pool":{"accounts":{"ann":{"failed_sign_ins":-1}}}}`),
   )
-  expect ledger.borrow(["ann"], "a") fails json.Error { .. }
+  expect ledger.borrow_for(["ann"], "a") fails json.Error { .. }
 }
 
 shared port Holders = Tally { enter, leave }
@@ -40,7 +50,7 @@ fn Tally.leave(edit self, user: Str) { @users.swap_remove(user) }
 test "journeys that want the same users take turns" with Holders = Tally {} {
   ledger = new_ledger()
   simulate(only: [], () => tasks.each_index(5, journey => {
-    loan = ledger.borrow(["ann", "bob"], "{journey}") else panic("every user comes back")
+    loan = ledger.borrow_for(["ann", "bob"], "{journey}") else panic("every user comes back")
     expect Holders.enter(loan.user)
     _ = tasks.sleep(1s)
     Holders.leave(loan.user)
@@ -84,7 +94,7 @@ test "a user goes to the journey that has waited longest, of those that may take
       habit = habits[at]
       _ = tasks.sleep(500ms * habit.rests)
       Askers.ask("{at}", habit.suited.users)
-      loan = ledger.borrow(habit.suited.users, "{at}") else panic("every user comes back")
+      loan = ledger.borrow_for(habit.suited.users, "{at}") else panic("every user comes back")
       expect Askers.is_first_for("{at}", loan.user)
       _ = tasks.sleep(500ms * habit.keeps)
       ledger.give_back(loan)
@@ -94,13 +104,13 @@ test "a user goes to the journey that has waited longest, of those that may take
 
 test "a journey that waits doesn't keep a later one from a user that it can't take itself" {
   ledger = new_ledger()
-  held = ledger.borrow(["ann"], "a") else panic("ann is free")
+  held = ledger.borrow_for(["ann"], "a") else panic("ann is free")
   start = Clock.monotonic()
   _ = tasks.race(
-    () => ledger.borrow(["ann"], "b") catch _ { none },
+    () => ledger.borrow_for(["ann"], "b") catch _ { none },
     () => {
       _ = tasks.sleep(100ms)
-      expect (ledger.borrow(["ann", "bob"], "c") catch _ { none })?.user == "bob"
+      expect (ledger.borrow_for(["ann", "bob"], "c") catch _ { none })?.user == "bob"
     },
   )
 
@@ -108,5 +118,5 @@ test "a journey that waits doesn't keep a later one from a user that it can't ta
   ledger.give_back(held)
 
   // Nor does it once it has stopped waiting.
-  expect ledger.borrow(["ann"], "d")?.user == "ann"
+  expect ledger.borrow_for(["ann"], "d")?.user == "ann"
 }

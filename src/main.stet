@@ -22,6 +22,7 @@ import ./results { History }
 import ./rounds
 import ./sessions { Session, Site }
 import ./signing_in { Passwords }
+import ./timetable
 import ./waiting
 import ./walks { Patrol }
 
@@ -283,7 +284,8 @@ fn run_with_providers(command: Command) -> u8 {
   // The HTTP client would log each failed call, which the results already show.
   with Http = client.new_pool(quiet: true),
       ledger.Turns = semaphore.Semaphore.new(1),
-      waiting.Waiting = waiting.Line.new() {
+      waiting.Waiting = waiting.Line.new(),
+      timetable.Schedule = timetable.Timetable.new() {
     run(command)
   }
 }

@@ -103,7 +103,9 @@ test "a trial that uses no attempt leaves the next one due, and blames no user" 
     wait(2m + 10s)
     stop(patrol)
     lines = news(patrol.stdout())
-    expect lines.size == 3 and lines[0] == skipped
+
+    // It makes one as the wait ends, and one in each turn after that.
+    expect lines.size == 4 and lines[0] == skipped
     expect lines[1..].all(line => line.starts_with(`language: SITE FAILURE as cy, at "open the`))
   })
 }

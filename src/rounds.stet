@@ -6,36 +6,83 @@ import ./progress { announce }
 import ./results { Outcome, Result }
 import ./scripts { Journey }
 import ./sessions { Break }
+import ./timetable { Schedule }
 import ./walks { Patrol }
+
+const turn_ended = tasks.Notify.new()
 
 // Walks all the journeys at the same time.
 pub fn walk_each(patrol: Patrol) {
-  claim before walk_round(_, _) { recover returned _ }
+  claim before take_turn(_, _) { recover returned _ }
 
   recover(patrol)
-  _ = tasks.map(patrol.plan.journeys, journey => walk_round(patrol, journey))
+  make_all_due(patrol, Clock.monotonic())
+  _ = tasks.map(patrol.plan.journeys, journey => {
+    _ = take_turn(patrol, journey)
+    Schedule.set(journey.name, :served)
+  })
 }
 
 // Runs until it's canceled, or the ledger fails.
 pub fn keep_walking(patrol: Patrol) {
-  claim before keep_to_timetable(_, _) { recover returned _ }
+  claim before keep_to_timetable(_, _, _) { recover returned _ }
 
   recover(patrol)
+  start = Clock.monotonic()
+  make_all_due(patrol, start)
   _ = tasks.all(
-    () => tasks.map(patrol.plan.journeys, journey => keep_to_timetable(patrol, journey)),
+    () => tasks.map(patrol.plan.journeys, journey => keep_to_timetable(patrol, journey, start)),
     () => while tasks.sleep(patrol.plan.retry_cleanup_every.length) is :woke {
       retry_cleanups(patrol)
     },
+    () => if patrol.plan.back_off is not none { call_trials(patrol) },
   )
 }
 
-fn keep_to_timetable(patrol: Patrol, journey: Journey) {
-  start = Clock.monotonic()
-  loop {
-    walk_round(patrol, journey)
-    pause = time_to_next_turn(Clock.monotonic() - start, journey.every.length)
-    if tasks.sleep(pause) is not :woke { return }
+// This comes before any journey's task starts, or the first to start would make the trial.
+fn make_all_due(patrol: Patrol, start: MonotonicTime) {
+  for journey in patrol.plan.journeys { Schedule.set(journey.name, :due_from(start)) }
+}
+
+fn keep_to_timetable(patrol: Patrol, journey: Journey, start: MonotonicTime) {
+  while not tasks.is_canceled() {
+    is_skipped = not take_turn(patrol, journey)
+    now = Clock.monotonic()
+    pause = time_to_next_turn(now - start, journey.every.length)
+    Schedule.set(journey.name, if is_skipped { :skipped } else { :due_from(now + pause) })
+    turn_ended.wake_all()
+    timetable.rest(journey.name, pause)
   }
+}
+
+// Wakes a journey that has skipped its turn, once it's the one to make a trial.
+fn call_trials(patrol: Patrol) {
+  while not tasks.is_canceled() {
+    var pause = 1s  // Nothing says when a count expires, or a retried cleanup frees its user.
+    if Schedule.has_skips() {
+      saved = patrol.book.read()
+      now = Clock.now()
+      if saved.trial_maker(patrol.plan, now) is some(journey) { Schedule.call(journey) }
+      if saved.outage.next_trial(patrol.plan.back_off) is some(due) and due > now {
+        pause = min(pause, due - now)
+      }
+    }
+
+    _ = turn_ended.wait(pause)
+  }
+}
+
+// Returns false if the turn is skipped.
+fn take_turn(patrol: Patrol, journey: Journey) -> Bool {
+  claim before walk_round(_, walked) { identical(walked, journey) }
+  claim if succeeds { result == (walk_round returned _) }
+
+  walk_round(patrol, journey) catch Skip(skip) {
+    announce(journey.name, "skipped, {skip.reason}")
+    return false
+  }
+
+  true
 }
 
 // Turns don't drift, and those that a slow round missed are skipped.
@@ -138,16 +185,11 @@ fn walk_round(patrol: Patrol, journey: Journey) {
   }
 
   // A turn has a result unless it's skipped, and then it has none.
-  claim if succeeds and walk_with_one_of never returned none {
-    (record returned _) == (walk_with_one_of returned _)
-  }
+  claim if succeeds and walk_with_one_of never returned none { record returned _ }
+  claim if fails Skip(_) { walk_with_one_of never returned _ and record never called }
 
   candidates = patrol.plan.users_for(journey)
-  walked_first = walk_with_one_of(patrol, journey, candidates, :longest_rested) catch Skip(skip) {
-    return announce(journey.name, "skipped, {skip.reason}")
-  }
-
-  first = walked_first else return
+  first = walk_with_one_of(patrol, journey, candidates, :longest_rested) else return
   :spoiled_user(suspect, refusal) = first else return record(patrol, journey, first)
 
   others = candidates.filter(user => user != suspect)
@@ -187,22 +229,15 @@ fn walk_with_one_of(
   }
 
   // The user is borrowed within the operator's limits, and a skipped turn walks nothing.
-  claim before Ledger.borrow(_, _, name, order, max_uncleaned, back_off) {
-    name == journey.name
-      and order == preference
-      and max_uncleaned == journey.cleanup?.max_uncleaned
-      and back_off == patrol.plan.back_off
+  claim before Ledger.borrow(_, plan, borrower, _, order) {
+    identical(plan, patrol.plan) and identical(borrower, journey) and order == preference
   }
 
   claim if fails Skip(_) { Patrol.walk never called }
 
-  loan = patrol.book.borrow(
-    candidates,
-    journey.name,
-    preference,
-    journey.max_uncleaned(),
-    patrol.plan.back_off,
-  ) else return if tasks.is_canceled() { none } else { Outcome.no_user }
+  loan = patrol.book.borrow(patrol.plan, journey, candidates, preference)
+    else return if tasks.is_canceled() { none } else { Outcome.no_user }
+  Schedule.set(journey.name, :served)
   user = copy loan.user
   results.outcome_of(user, patrol.walk(journey, loan))
 }

@@ -1,4 +1,5 @@
 // These tests run the real main through an outage, and compare who makes each trial with a model.
+import sim
 import time
 import server/scenarios { Peers, run_command, start_command, wait, write_file }
 import ./bank { Bank, Trouble, stop, with_config, with_lockout_count, with_setting }
@@ -133,5 +134,28 @@ test "once gives the trial to the journey whose latest result is oldest" (script
   with_outage(scripts, pause: 67, () => {
     start = Clock.now()
     expect_events(run_command("once bank").stdout, start, modeled(scripts, 67, seconds: 1))
+  })
+}
+
+test "after a trial signs in, the other journeys that skipped wait for their turns, in any order" {
+  set_time_limit(120s)
+  scripts = Latest.all.map(latest => Script { minutes: 5, state: :able, latest }).reversed()
+  with_outage(scripts, pause: 67, () => {
+    expect bank.once().count(line => line.starts_with("3: SITE FAILURE")) == 1
+    Peers.troubles = []
+    patrol = simulate(only: [], () => {
+      sim.set_max_delay(100ms)
+      started = start_command("run bank")
+      wait(4m)
+      started
+    })
+
+    stop(patrol)
+    lines = bank.news(patrol.stdout())
+    expect lines.size == 5 and lines[..4].all(line => line.ends_with("skipped, backing off"))
+
+    // The bank refuses the journey's own step, once its user is in.
+    expect lines[4].starts_with(`2: SITE FAILURE as bob, at "change"`)
+      and not bank.report().contains("Backing off")
   })
 }
