@@ -174,12 +174,14 @@ fn walk_round(patrol: Patrol, journey: Journey) {
     }
   }
 
-  // Unless the patrol is stopped, each walk is recorded, and under its own journey.
+  // Even if the patrol is stopped, each walk is recorded, and under its own journey. No trouble with
+  // the output comes between.
+  claim announce never called
   claim before walk_with_one_of(_, walked, _, _) { identical(walked, journey) }
   claim before record(_, recorded, _) { identical(recorded, journey) }
-  claim if succeeds and walk_with_one_of never returned none {
+  claim if succeeds {
     after walk_with_one_of returned walked {
-      walked is some(:no_user)
+      walked is none | some(:no_user)
         or any record(_, _, outcome) returned _ { accounts_for(outcome, walked) }
     }
   }

@@ -1,7 +1,7 @@
 // These tests run the real main against the fake bank, and send it a stop signal.
 import unix
 import server/scenarios { HostProcess, Peers, run_command, start_command, wait }
-import ./bank { Bank, Trouble, language_only, news, with_config }
+import ./bank { Bank, Trouble, language_only, news, report, with_config, with_setting }
 
 with scenarios, Peers = Bank {}
 
@@ -31,5 +31,55 @@ test "a walk that ends long after a stop is printed and saved, with the refusal 
       `language: SITE FAILURE as bob, at "open preferences": got status 500`,
     ]
     expect run_command("report bank").exit_code == 1
+  })
+}
+
+const back_off = `"back_off": {"first": "5s", "longest": "5s"}`
+
+type Seconds = Int where 0 <= it <= 9
+type Fate = signs_in | is_refused | gets_error
+data Visitor { fate: Fate, delay: Seconds }
+
+fn Visitor.trouble(self, user: Str) -> Trouble {
+  status: Int? = match @fate {
+    :signs_in => none
+    :is_refused => 401
+    :gets_error => 500
+  }
+
+  Trouble { call: "POST /login user={user}", status, delay: 1s * @delay }
+}
+
+// The sum of the totals that the report gives for each journey.
+fn saved_results() -> Int {
+  totals = report().lines().filter(line => line.contains("so far: "))
+  totals.sum(line => line.words().filter_map(word => word.to_int()).sum())
+}
+
+test "whenever the stop comes, each walk is in a result that's printed and saved" (
+  ann: Visitor,
+  bob: Visitor,
+  cy: Visitor,
+  stop_after: Seconds,
+  stop: Stop,
+  is_once: Bool,
+  backs_off: Bool,
+) {
+  set_time_limit(120s)
+  config = each(language_only(3), bank.crowded())
+  with_config(if backs_off { with_setting(config, back_off) } else { config }, () => {
+    Peers.troubles = [ann.trouble("ann"), bob.trouble("bob"), cy.trouble("cy")]
+    patrol = start_command(if is_once { "once bank" } else { "run bank" })
+    wait(1s * stop_after + 500ms)
+    begun = Peers.times_of("GET /login").size
+    if patrol.exit_code() is none { expect_quiet_end(patrol, stop) }
+
+    results = news(patrol.stdout()).filter(line => not line.contains("skipped"))
+    walks = results.sum(line => {
+      if line.contains("NO USER") { 0 } else if line.contains("as both") { 2 } else { 1 }
+    })
+
+    expect walks == begun and Peers.times_of("GET /login").size == begun
+    expect saved_results() == results.size
   })
 }
