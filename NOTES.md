@@ -1,7 +1,9 @@
 # Notes
 
 ## Open questions
-None.
+- Who should get the blame for a refusal, if a stop signal comes before a second user is tried? No walk
+  begins after a stop, so the patrol guesses, as it does with no second user. That can set a good user
+  aside in an outage, where calling it a site failure could blame the site for a spoiled user.
 
 ## Rules that must always hold
 1. The patrol never locks a test user out. It stops one attempt short of the lockout count, and a
@@ -28,6 +30,7 @@ None.
     config that has none.
 12. Only a blip has a step sent again.
 13. No waiting journey is passed over forever.
+14. After one stop signal, every walk that finishes is printed and saved.
 
 ## Other rules
 - Without `failures_expire_after`, only a successful sign-in or a `restore` clears a user's count. So
@@ -121,3 +124,5 @@ None.
 - If the state can't be saved, or the output is lost, the patrol starts no more walks and exits. But
   a "trying again" line that can't be written promptly is just dropped, so that it never keeps a walk
   from its cleanup.
+- By rule 14, a patrol that's told to stop waits for its output's reader to take the last lines. Their
+  results are saved first, so a kill or a second Ctrl-C then loses only the lines.

@@ -24,8 +24,8 @@ read at the start, so restart the patrol after you edit them. It keeps what it k
 **Keep that folder, and give each test user to just one FOLDER,** since the counts of failed sign-ins
 are there. A patrol can't read state that a newer one has saved, so stop it before you upgrade.
 
-Ctrl-C or SIGTERM lets the walks that have begun finish and clean up. After a kill or a second
-Ctrl-C, the next patrol does the cleanup.
+Ctrl-C or SIGTERM lets the walks that have begun finish and clean up, however long that takes, and
+their results are saved and printed. After a kill or a second Ctrl-C, the next patrol does the cleanup.
 
 | Exit code | Meaning |
 |-|-|
@@ -123,8 +123,8 @@ for the same reason, it's a site failure, and neither is set aside.
 No second user is tried while backing off, or for a paused journey. The refusal is then a site
 failure, and nobody is set aside.
 
-Otherwise, with no second user to try, the patrol **guesses**. The user is spoiled, unless one of
-these makes it a site failure:
+Otherwise, with no second user to try, as after a stop signal, the patrol **guesses**. The user is
+spoiled, unless one of these makes it a site failure:
 - The journey has an unresolved failure at the same step for the same reason.
 - The refusal was in signing in, another user was turned away at that step for that reason, in any
   journey or retried cleanup, and nobody has signed in since. A restart or a `restore` doesn't
@@ -288,12 +288,13 @@ Two things that many of these rules rest on are only tested:
   that's reported. A walk only passes if those passed and its cleanup was confirmed.
 - Proved: a user is only turned away by a page that matches a `spoiled_if` check, and the blame then
   goes as "Who gets the blame" says. No user is blamed for a refusal that another got in the same turn.
-- Proved: each walk is accounted for in a result, unless the patrol is stopped or fails. Then even a
-  walk that finished with a site failure may have none.
+- Proved: each walk is accounted for in a result, even after a stop signal, unless the ledger fails. A
+  turn's results are saved before any of them is printed.
 - Proved: a refusal in signing in is saved, to compare later ones with, unless the ledger fails. A
   sign-in that works clears those, and nothing else changes them.
 - Proved: a user is set aside for its own "spoiled user" result, and for nothing else.
-- Only tested: which break is reported from a cleanup or from signing out.
+- Only tested: which break is reported from a cleanup or from signing out, that a stop lets the walks
+  finish, and that their results are printed.
 
 **The report**
 - Proved: each result is saved to its own journey's history, and nothing else changes a history. A

@@ -241,7 +241,7 @@ spec fn has_begun_trial(user: Str, back_off: BackOff?) -> Bool {
 }
 
 // Why a journey has no user yet.
-type Shortage = none_fit | on_loan | behind(journey: Text)
+type Shortage = none_fit | stopped | on_loan | behind(journey: Text)
 
 // Why a journey may not take a user now.
 pub table Skip | reason: Str {
@@ -290,7 +290,12 @@ pub fn Ledger.borrow(
   }
 
   var place: Place? = none
-  while not tasks.is_canceled() {
+  is_second_opinion = preference is :most_trusted
+  loop {
+    // Who is blamed for a refusal depends on whether its second opinion is skipped, even in a stop.
+    is_stopped = tasks.is_canceled()
+    if is_stopped and not is_second_opinion { return none }
+
     user = @change(saved => {
       if journey.max_uncleaned() is some(limit)
           and saved.pool.changed_by(journey.name).size >= limit {
@@ -299,11 +304,11 @@ pub fn Ledger.borrow(
 
       now = Clock.now()
       is_trial = saved.outage.is_backing_off(plan.back_off)
-      is_second_opinion = preference is :most_trusted
       if is_trial and (is_second_opinion or saved.trial_maker(plan, now) != journey.name) {
         fail Skip.backing_off
       }
 
+      if is_stopped { fail Shortage.stopped }
       ready = candidates.filter(name => saved.pool.account(name).is_ready(@lockout_count))
       if not is_trial and Waiting.first_ahead(journey.name, ready) is some(earlier) {
         fail Shortage.behind(earlier)
@@ -320,7 +325,7 @@ pub fn Ledger.borrow(
       saved.walking.add(chosen)
       chosen
     }) catch Shortage(shortage) {
-      if shortage is :none_fit { return none }
+      if shortage is :none_fit | :stopped { return none }
       if place is none { place = Waiting.join(journey.name, candidates) }
 
       // Another process may restore a user, and that wakes nobody.
@@ -335,8 +340,6 @@ pub fn Ledger.borrow(
 
     return Loan { user }
   }
-
-  none
 }
 
 // Returns none unless the user has a change left behind, is free and may sign in. Fails with a

@@ -77,11 +77,12 @@ fn take_turn(patrol: Patrol, journey: Journey) -> Bool {
   claim before walk_round(_, walked) { identical(walked, journey) }
   claim if succeeds { result == (walk_round returned _) }
 
-  walk_round(patrol, journey) catch Skip(skip) {
+  saved = walk_round(patrol, journey) catch Skip(skip) {
     announce(journey.name, "skipped, {skip.reason}")
     return false
   }
 
+  for newest in saved { announce(journey.name, newest.describe()) }
   true
 }
 
@@ -95,6 +96,11 @@ fn time_to_next_turn(elapsed: Duration, period: Duration) -> Duration {
 
 spec fn was_turned_away(user: Text, refusal: Break) -> Bool {
   walk_with_one_of returned some(Outcome.spoiled_user(user, refusal))
+}
+
+// Whether no user was fit, or the patrol was stopped before it got one.
+spec fn lacked_user() -> Bool {
+  last walk_with_one_of returned walked and walked is none | some(:no_user)
 }
 
 // Whether the ledger, as last read, has a witness to this refusal, or an unresolved failure of the
@@ -117,8 +123,9 @@ spec fn accounts_for(recorded: Outcome, walked: Outcome?) -> Bool {
   }
 }
 
-// After a spoiled user, a second walk finds out how the site itself is.
-fn walk_round(patrol: Patrol, journey: Journey) {
+// After a spoiled user, a second walk finds out how the site itself is. Returns the results that
+// it has saved, and fails with a Skip if the turn is skipped.
+fn walk_round(patrol: Patrol, journey: Journey) -> List<Result> {
   // A user is only blamed if it was turned away, and no other user was turned away in the same way.
   claim before record(_, _, outcome) {
     if outcome is :spoiled_user(user, refusal) {
@@ -136,8 +143,7 @@ fn walk_round(patrol: Patrol, journey: Journey) {
     if outcome is :spoiled_user(user, refusal) {
       walk_with_one_of.calls.size == 2
         and walk_with_one_of never failed
-        and (walk_with_one_of never returned some(:no_user)
-          or not is_known_outage(journey, user, refusal))
+        and (not lacked_user() or not is_known_outage(journey, user, refusal))
     }
   }
 
@@ -161,8 +167,7 @@ fn walk_round(patrol: Patrol, journey: Journey) {
     match outcome {
       :site_failure(user, broke) if broke.is_spoiled => was_turned_away(user, broke)
         and (walk_with_one_of failed Skip(_)
-          or (last walk_with_one_of returned some(:no_user)
-            and is_known_outage(journey, user, broke)))
+          or (lacked_user() and is_known_outage(journey, user, broke)))
       :all_turned_away(user, other, refusal) => user != other
         and was_turned_away(user, refusal)
         and any walk_with_one_of returned walked {
@@ -174,8 +179,8 @@ fn walk_round(patrol: Patrol, journey: Journey) {
     }
   }
 
-  // Even if the patrol is stopped, each walk is recorded, and under its own journey. No trouble with
-  // the output comes between.
+  // Even if the patrol is stopped, each walk is recorded, and under its own journey. No trouble
+  // with the output comes between.
   claim announce never called
   claim before walk_with_one_of(_, walked, _, _) { identical(walked, journey) }
   claim before record(_, recorded, _) { identical(recorded, journey) }
@@ -191,23 +196,24 @@ fn walk_round(patrol: Patrol, journey: Journey) {
   claim if fails Skip(_) { walk_with_one_of never returned _ and record never called }
 
   candidates = patrol.plan.users_for(journey)
-  first = walk_with_one_of(patrol, journey, candidates, :longest_rested) else return
-  :spoiled_user(suspect, refusal) = first else return record(patrol, journey, first)
+  first = walk_with_one_of(patrol, journey, candidates, :longest_rested) else return []
+  :spoiled_user(suspect, refusal) = first else return [record(patrol, journey, first)]
 
   others = candidates.filter(user => user != suspect)
   walked_second = walk_with_one_of(patrol, journey, others, :most_trusted) catch Skip(_) {
-    return record(patrol, journey, :site_failure(suspect, refusal))
+    return [record(patrol, journey, :site_failure(suspect, refusal))]
   }
 
-  second = walked_second else return
+  // After a stop no walk begins, so there's no second user to try.
+  second = walked_second else Outcome.no_user
   if second is :no_user {
     saved = patrol.book.read()
     unresolved = saved.histories.get(journey.name)?.unresolved_failure()
     outcome = results.weigh_alone(suspect, refusal, unresolved, saved.witnesses)
-    return record(patrol, journey, outcome)
+    return [record(patrol, journey, outcome)]
   }
 
-  for outcome in results.weigh(first, second) { record(patrol, journey, outcome) }
+  results.weigh(first, second).map(outcome => record(patrol, journey, outcome))
 }
 
 // Returns none if the patrol was stopped while it waited for a user, and fails with a Skip if the
@@ -244,7 +250,7 @@ fn walk_with_one_of(
   results.outcome_of(user, patrol.walk(journey, loan))
 }
 
-fn record(patrol: Patrol, journey: Journey, outcome: Outcome) {
+fn record(patrol: Patrol, journey: Journey, outcome: Outcome) -> Result {
   // A user is set aside for its own "spoiled user" result, and for no other.
   claim before Ledger.set_aside(_, user, _) {
     outcome is :spoiled_user(blamed, _) and blamed == user
@@ -265,7 +271,7 @@ fn record(patrol: Patrol, journey: Journey, outcome: Outcome) {
   if outcome is :spoiled_user(user, broke) { patrol.book.set_aside(user, "{broke}") }
   newest = Result { at: Clock.now(), outcome }
   patrol.book.record(journey.name, newest)
-  announce(journey.name, newest.describe())
+  newest
 }
 
 // Finishes what the last patrol left undone.

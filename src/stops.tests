@@ -36,6 +36,57 @@ test "a walk that ends long after a stop is printed and saved, with the refusal 
 
 const back_off = `"back_off": {"first": "5s", "longest": "5s"}`
 
+test "a refusal that a stop leaves without a second opinion is judged as a lone user's is" {
+  with_config(language_only(2), () => {
+    Peers.troubles = [Trouble { call: "POST /login", status: 401, delay: 8s }]
+    for line in ["SPOILED USER ann", "SITE FAILURE as bob"] {
+      patrol = start_command("run bank")
+      wait(1s)
+      expect_quiet_end(patrol, :term)
+      expect news(patrol.stdout()) == ["language: {line}, {wrong_password}"]
+    }
+
+    expect Peers.sign_ins == ["ann", "bob"] and saved_results() == 2
+  })
+}
+
+test "a stop doesn't get a user set aside while the patrol is backing off" {
+  with_config(with_setting(language_only(3), back_off), () => {
+    Peers.troubles = [Trouble { call: "POST /login", status: 400 }]
+    _ = bank.once()
+    Peers.troubles = [Trouble { call: "POST /login", status: 401, delay: 8s }]
+    patrol = start_command("run bank")
+    wait(1s)
+    expect_quiet_end(patrol, :term)
+    expect news(patrol.stdout()) == ["language: SITE FAILURE as bob, {wrong_password}"]
+  })
+}
+
+test "both results are saved though Ctrl-C has also ended the output's reader" {
+  with_config(language_only(2), () => {
+    Peers.customers["ann"].password = "changed"
+    Peers.troubles = [Trouble { call: "GET /preferences", status: 500, delay: 3s }]
+    patrol = start_command("run bank", has_piped_output: true)
+    wait(1s)
+    patrol.close_output()
+    patrol.signal(:int)
+    expect patrol.wait_for_exit(1m) == 130
+    expect run_command("report bank").exit_code == 1 and saved_results() == 2
+  })
+}
+
+test "a retried cleanup that ends long after a stop is printed" {
+  with_config(language_only(1), () => {
+    Peers.troubles = bank.broken_undo()
+    _ = bank.once()
+    Peers.troubles = [Trouble { call: "POST /preferences", delay: 8s }]
+    patrol = start_command("run bank")
+    wait(1s)
+    expect_quiet_end(patrol, :term)
+    expect news(patrol.stdout()) == ["language: cleanup for ann confirmed"]
+  })
+}
+
 type Seconds = Int where 0 <= it <= 9
 type Fate = signs_in | is_refused | gets_error
 data Visitor { fate: Fate, delay: Seconds }
