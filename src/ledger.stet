@@ -44,6 +44,8 @@ fn Saved.walkable(self, plan: Config) -> List<Text> {
 
 // The journey that's to make a trial now, if one is allowed.
 pub fn Saved.trial_maker(self, plan: Config, now: Moment) -> Text? {
+  claim result is none or @outage.allows_trial(plan.back_off, now)
+
   if not @outage.allows_trial(plan.back_off, now) { return none }
   contenders = Schedule.contenders(Clock.monotonic())
   able = @walkable(plan).filter(journey => contenders.has(journey))
@@ -309,7 +311,7 @@ pub fn Ledger.borrow(
       }
 
       if is_stopped { fail Shortage.stopped }
-      ready = candidates.filter(name => saved.pool.account(name).is_ready(@lockout_count))
+      ready = saved.pool.ready(candidates, @lockout_count)
       if not is_trial and Waiting.first_ahead(journey.name, ready) is some(earlier) {
         fail Shortage.behind(earlier)
       }
@@ -323,6 +325,7 @@ pub fn Ledger.borrow(
 
       if is_trial { saved.outage.begin_trial(chosen) }
       saved.walking.add(chosen)
+      prove not is_trial or saved.outage.trial == chosen
       chosen
     }) catch Shortage(shortage) {
       if shortage is :none_fit | :stopped { return none }

@@ -82,6 +82,10 @@ pub fn rank(account: Account, preference: Preference) -> (Int, Int) {
   }
 }
 
+pub fn Pool.ready(self, candidates: [Text], lockout_count: Int) -> List<Text> {
+  candidates.filter(user => @account(user).is_ready(lockout_count))
+}
+
 // Lends one of the candidates who are ready.
 pub fn Pool.lend(
   edit self,
@@ -106,7 +110,7 @@ pub fn Pool.lend(
     }
   }
 
-  ready = candidates.filter(user => @account(user).is_ready(lockout_count))
+  ready = @ready(candidates, lockout_count)
   chosen = copy try ready.min_by(user => rank(@account(user), preference))
   @accounts.get_or_insert(chosen, Account.new()).lend(journey, now)
   chosen
