@@ -243,6 +243,9 @@ fn walk_with_one_of(
 
   claim if fails Skip(_) { Patrol.walk never called }
 
+  // A stop never hides a walk.
+  claim if succeeds and result is none { Patrol.walk never called }
+
   loan = patrol.book.borrow(patrol.plan, journey, candidates, preference)
     else return if tasks.is_canceled() { none } else { Outcome.no_user }
   Schedule.set(journey.name, :served)

@@ -58,7 +58,9 @@ pub fn Patrol.retry_cleanup(self, take loan: Loan, debt: Debt) -> Bool {
   }
 
   claim before Ledger.owe(_, held, kept) {
-    held.user == old loan.user and is_same_change(kept, debt)
+    held.user == old loan.user
+      and is_same_change(kept, debt)
+      and kept.has_undo_passed == (debt.has_undo_passed or undo returned none)
   }
 
   @in_session(debt.journey, loan, (session, held) => {
