@@ -1,5 +1,7 @@
 # Reviews
 
+Bugs 1, 2, 3 and 5 have since been fixed, and a retry now runs `confirm` first once its undo has passed.
+
 ## 2027-01-07, of e6856e7
 I ran the built program against throwaway sites, with:
 - odd paths, redirects, cookies, headers, forms and JSON, and each bad value of `tries`

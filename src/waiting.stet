@@ -35,6 +35,7 @@ fn Line.first_ahead(self, journey: Str, users: [Text]) -> Text? {
   none
 }
 
+// Waits for that journey to leave the line.
 pub fn let_go_first(journey: Str, patience: Duration) {
   _ = line_moved.wait_until(patience, () => not Waiting.has(journey))
 }
