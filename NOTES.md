@@ -1,10 +1,5 @@
 # Notes
 
-## Open questions
-- Who should get the blame for a refusal, if a stop signal comes before a second user is tried? No walk
-  begins after a stop, so the patrol guesses, as it does with no second user. That can set a good user
-  aside in an outage, where calling it a site failure could blame the site for a spoiled user.
-
 ## Rules that must always hold
 1. The patrol never locks a test user out. It stops one attempt short of the lockout count, and a
    sign-in that wasn't seen to succeed counts as a failure, even across a crash. With
@@ -17,7 +12,8 @@
 5. The report names the first step that broke, and doesn't blame the site for a spoiled user, or a
    user for a broken site, as far as a second user, another journey's refusal in signing in or the
    journey's unresolved failure can tell. No second user is tried while backing off or for a paused
-   journey, and the refusal is then a site failure.
+   journey, and the refusal is then a site failure. After a stop signal, the patrol guesses as it
+   does with no second user.
 6. Passwords and session cookies go to the site and nowhere else. An https site whose certificate
    isn't trusted is sent nothing, and nor is an http site on another machine, without `allow_http`.
 7. Once a journey has had a site failure, the report says that the site is failing until that journey
