@@ -44,6 +44,14 @@ fn expect_refused_by_every_command(text: Str, step: Str) {
   })
 }
 
+test "check names a user who has no password" {
+  with_config(config_with(by_form, `"steps": [{"name": "open", "path": "/home"}]`), () => {
+    write_file("bank/passwords.json", `{"ann": "ann-pw"}`)
+    expect run_command("check bank")
+      == CommandResult { exit_code: 2, stderr: "patrol: passwords.json has none for bob\n" }
+  })
+}
+
 fn mistype(request: Str) -> Text {
   `{"name": "mistype", "method": "POST", "changes": false, REQUEST, "expect": {"status": 401}}`.replace(
     "REQUEST",

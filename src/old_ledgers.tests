@@ -1,5 +1,5 @@
 // These tests run the real main on ledgers that older patrols saved.
-import server/scenarios { CommandResult, run_command, write_file }
+import server/scenarios { CommandResult, read_file, run_command, write_file }
 import ./main
 
 with scenarios
@@ -48,6 +48,11 @@ fn with_ledger(journeys: [Str], period: Str, accounts: Str, histories: Str, scen
 
 fn expect_report(exit_code: u8, report: Str) {
   expect run_command("report p") == CommandResult { exit_code, stdout: "{report}\n" }
+}
+
+fn expect_refusal(command: Str, exit_code: u8, message: Str) {
+  run = run_command(command)
+  expect run.exit_code == exit_code and run.stdout.is_empty() and run.stderr.contains(message)
 }
 
 test "a failure that no user was left to retry is unresolved, even after a restore" {
@@ -184,10 +189,10 @@ const changing_journey = `
   `
 
 // Writes a config with three users, `back_off` and `failures_expire_after`. Only home is read-only.
-fn use_all_settings(journeys: [Str], max_uncleaned: Int, others: Str = "") {
+fn use_all_settings(journeys: [Str], max_uncleaned: Int, others: Str = "", period: Str = "1m") {
   scripts = journeys.map(name => {
     script = if name == "home" { journey } else { changing_journey }
-    script.replace("NAME", name).replace("PERIOD", "1m").replace("LIMIT", "{max_uncleaned}")
+    script.replace("NAME", name).replace("PERIOD", period).replace("LIMIT", "{max_uncleaned}")
   })
 
   settings = `"back_off": {"first": "5m", "longest": "1h"}, "failures_expire_after": "30m"`
@@ -298,5 +303,90 @@ test "old counts have no known expiry, and don't make the patrol back off" {
   with_ledger([], "1m", accounts, failing("home", "bob", "sign in", 5), () => {
     use_all_settings(["home"], 1)
     expect_report(1, expected)
+  })
+}
+
+const home_passed = `
+  "home": {
+    "latest": {"at": "2026-01-05T08:00:00.123Z", "outcome": {"passed": "ann"}},
+    "is_failure_resolved": true,
+    "passes": 3, "site_failures": 0, "spoiled_users": 0, "without_user": 0}
+  `
+
+// The report on `home_passed`, with these lines about its users.
+fn needing_attention(users: [Str]) -> Text {
+  """
+    Journeys
+      home: passed as ann
+        last result at 2026-01-05T08:00:00.123Z
+        so far: 3 passed, 0 site failures, 0 spoiled users, 0 without a user
+    Users
+    {users.join("\n")}
+    No site failure is known, but the patrol needs attention.
+    """
+}
+
+test "saved misses expire by their dates, and a restore ends a saved wait" {
+  accounts = `
+    "ann": {"failed_sign_ins": 2, "lent_at": "2026-01-05T09:00:00.123Z",
+      "missed_at": "2099-01-05T09:00:00.123Z"},
+    "bob": {"failed_sign_ins": 2, "lent_at": "2026-01-05T09:00:00.123Z",
+      "missed_at": "2026-01-05T09:00:00.123Z"},
+    "cy": {"failed_sign_ins": 1, "lent_at": "2026-01-05T09:00:00.123Z",
+      "missed_at": "2099-01-05T09:00:00.123Z"}
+    `
+  ledger = `
+    {"pool": {"accounts": {ACCOUNTS}}, "histories": {HISTORIES},
+     "outage": {"has_miss": true, "wait": {"since": "2026-01-05T09:00:00.123Z", "missed_trials": 2}}}
+    `
+  ann =
+    "  ann: OUT OF SIGN-IN ATTEMPTS until 2099-01-05T09:30:30.123Z; 2 of 2 sign-in attempts used"
+  with_ledger([], "1m", "", "", () => {
+    use_all_settings(["home"], 1, period: "36500d")
+    write_file(
+      "p/state/ledger.json",
+      ledger.replace("ACCOUNTS", accounts).replace("HISTORIES", home_passed),
+    )
+    expect_report(4, needing_attention([
+      ann,
+      "  bob: ready",
+      "  cy: ready; 1 of 2 sign-in attempts used",
+      "Backing off; the next trial is due at 2026-01-05T09:20:00.123Z",
+    ]))
+
+    expect run_command("restore p cy") == CommandResult { stdout: "restored 1 user\n" }
+    expect_report(4, needing_attention([ann, "  bob: ready", "  cy: ready"]))
+  })
+}
+
+test "a killed patrol's loan stops a restore, though the report leaves it out" {
+  accounts = `
+    "ann": {"failed_sign_ins": 2, "lent_at": "2026-01-05T09:00:00.123Z", "holder": "home"},
+    "bob": {"failed_sign_ins": 1, "lent_at": "2026-01-05T09:00:00.123Z",
+      "spoiled": "at \"sign in\": wrong password"}
+    `
+  with_ledger(["home"], "36500d", accounts, home_passed, () => {
+    expect_refusal("restore p bob ann", 2, "ann is in use by home")
+    expect_report(4, needing_attention([
+      "  ann: OUT OF SIGN-IN ATTEMPTS; 2 of 2 sign-in attempts used",
+      `  bob: SPOILED, at "sign in": wrong password; 1 of 2 sign-in attempts used`,
+    ]))
+  })
+}
+
+test "a patrol doesn't start if a saved count is under another spelling" {
+  accounts = `"ann": {"failed_sign_ins": 1, "lent_at": "2026-01-05T09:00:00.123Z"}`
+  with_ledger(["home"], "36500d", accounts, "", () => {
+    written = read_file("p/patrol.json") else panic("the config was written")
+    write_file("p/patrol.json", written.replace(`"ann"`, `"Ann"`))
+    write_file("p/passwords.json", `{"Ann": "Ann-pw", "bob": "bob-pw"}`)
+    expect_refusal("once p", 2, "the state knows Ann as ann")
+  })
+}
+
+test "a ledger that was cut short isn't reported on" {
+  with_ledger(["home"], "36500d", "", "", () => {
+    write_file("p/state/ledger.json", `{"pool": {"accounts": {"ann": {"failed_sign_ins": 2`)
+    expect_refusal("report p", 3, "damaged")
   })
 }
