@@ -11,7 +11,7 @@ import ./pool { Pool, Preference }
 import ./results { History, Result, Witness }
 import ./scripts { Journey }
 import ./sessions { Break }
-import ./timetable { Schedule }
+import ./trials
 import ./waiting { Place, Waiting }
 
 pub data Saved {
@@ -31,31 +31,6 @@ pub fn Saved.pause(self, journey: Journey) -> Int? {
   limit = try journey.max_uncleaned()
   uncleaned = @pool.changed_by(journey.name).count(user => not @walking.has(user))
   if uncleaned >= limit { uncleaned } else { none }
-}
-
-// The journeys that aren't paused and have a ready user, in the config's order.
-fn Saved.walkable(self, plan: Config) -> List<Text> {
-  ready = plan.users.filter(user => @pool.account(user.name).is_ready(plan.lockout_count))
-  plan.journeys.filter_map(journey => {
-    can_walk = ready.any(user => user.suits(journey)) and @pause(journey) is none
-    if can_walk { copy journey.name } else { none }
-  })
-}
-
-// The journey that's to make a trial now, if one is allowed.
-pub fn Saved.trial_maker(self, plan: Config, now: Moment) -> Text? {
-  claim result is none or @outage.allows_trial(plan.back_off, now)
-
-  if not @outage.allows_trial(plan.back_off, now) { return none }
-  contenders = Schedule.contenders(Clock.monotonic())
-  able = @walkable(plan).filter(journey => contenders.has(journey))
-  copy try able.min_by(journey => recency(@histories.get(journey)?.latest.at, now))
-}
-
-// A result that's dated ahead came from a wrong clock, and would otherwise never be the oldest.
-fn recency(latest: Moment?, now: Moment) -> (Int, Moment) {
-  at = latest else return (0, now)
-  (if at > now { 1 } else { 2 }, at)
 }
 
 // Whatever the last patrol had under way is over.
@@ -306,7 +281,8 @@ pub fn Ledger.borrow(
 
       now = Clock.now()
       is_trial = saved.outage.is_backing_off(plan.back_off)
-      if is_trial and (is_second_opinion or saved.trial_maker(plan, now) != journey.name) {
+      if is_trial
+          and (is_second_opinion or trials.choose_journey(saved, plan, now) != journey.name) {
         fail Skip.backing_off
       }
 
@@ -316,7 +292,7 @@ pub fn Ledger.borrow(
         fail Shortage.behind(earlier)
       }
 
-      order = if is_trial { Preference.fewest_failures } else { preference }
+      order = if is_trial { trials.preference } else { preference }
       chosen = saved.pool.lend(candidates, journey.name, @lockout_count, now, order) else {
         if is_trial { fail Skip.backing_off }
         is_any_on_loan = candidates.any(name => saved.pool.account(name).holder is not none)
@@ -367,11 +343,7 @@ pub fn Ledger.borrow_for_cleanup(self, plan: Config, user: Str) -> (Loan, Debt)?
   debt = try @change(saved => {
     now = Clock.now()
     is_trial = saved.outage.is_backing_off(plan.back_off)
-    if is_trial
-        and (not saved.outage.allows_trial(plan.back_off, now)
-          or not saved.walkable(plan).is_empty()) {
-      fail Skip.backing_off
-    }
+    if is_trial and not trials.is_left_to_cleanups(saved, plan, now) { fail Skip.backing_off }
 
     owed = saved.pool.edit_account(user, account => account.lend_for_cleanup(@lockout_count))
     if is_trial and owed is not none {

@@ -1,5 +1,6 @@
 import system { FakeDisk }
 import ./scripts { Period, SignIn }
+import ./timetable { Schedule }
 
 with Fs, Disk, FileInfo, FileControl = FakeDisk.new(),
   Turns = semaphore.Semaphore.new(1),

@@ -70,8 +70,7 @@ pub fn Pool.expire(edit self, lifetime: Duration?, now: Moment) {
   for _, edit account in @accounts { account.expire(lifetime, now) }
 }
 
-// Users normally take turns. For a second opinion, the best is the one who signed in most lately.
-// A trial goes to the one who can best spare an attempt.
+// An order in which to choose users. The most trusted is the one who signed in most lately.
 pub type Preference = longest_rested | most_trusted | fewest_failures
 
 pub fn rank(account: Account, preference: Preference) -> (Int, Int) {

@@ -1,12 +1,13 @@
 // Keeps the timetable: finds a user for each journey that's due, walks it, and says how it went.
 import tasks
 import ./ledger { Ledger, Skip }
-import ./pool { Pool, Preference }
+import ./pool { Preference }
 import ./progress { announce }
 import ./results { Outcome, Result }
 import ./scripts { Journey }
 import ./sessions { Break }
 import ./timetable { Schedule }
+import ./trials
 import ./walks { Patrol }
 
 const turn_ended = tasks.Notify.new()
@@ -62,7 +63,7 @@ fn call_trials(patrol: Patrol) {
     if Schedule.has_skips() {
       saved = patrol.book.read()
       now = Clock.now()
-      if saved.trial_maker(patrol.plan, now) is some(journey) { Schedule.call(journey) }
+      if trials.choose_journey(saved, patrol.plan, now) is some(journey) { Schedule.call(journey) }
       if saved.outage.next_trial(patrol.plan.back_off) is some(due) and due > now {
         pause = min(pause, due - now)
       }
@@ -301,7 +302,7 @@ fn retry_cleanups(patrol: Patrol) {
 
   // One goes first, as the trial, and the others only follow if it signs in.
   if saved.outage.is_backing_off(patrol.plan.back_off) {
-    first = best_for_trial(patrol, saved.pool, waiting) else return
+    first = trials.choose_cleanup(saved.pool, patrol.plan, waiting) else return
     retry_cleanup(patrol, first)
     if tasks.is_canceled() or patrol.book.read().outage.is_backing_off(patrol.plan.back_off) {
       return
@@ -311,18 +312,6 @@ fn retry_cleanups(patrol: Patrol) {
   }
 
   _ = tasks.map(waiting, user => retry_cleanup(patrol, user))
-}
-
-// Leaves out the users whose cleanups would never get as far as signing in.
-fn best_for_trial(patrol: Patrol, known: Pool, waiting: [Text]) -> Text? {
-  able = waiting.filter(user => {
-    account = known.account(user)
-    account.can_sign_in(patrol.plan.lockout_count)
-      and account.debt is some(debt)
-      and patrol.plan.cleanup_for(user, debt) is not none
-  })
-
-  copy try able.min_by(user => pool.rank(known.account(user), :fewest_failures))
 }
 
 fn retry_cleanup(patrol: Patrol, user: Str) {
