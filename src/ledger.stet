@@ -12,7 +12,9 @@ import ./results { History, Result, Witness }
 import ./scripts { Journey }
 import ./sessions { Break }
 import ./trials
-import ./waiting { Place, Waiting }
+import ./waiting { Delay, Place, Waiting }
+
+part lending
 
 pub data Saved {
   pool: Pool = Pool.new(),
@@ -25,13 +27,6 @@ pub data Saved {
 pub Saved is Json { is_saved = true }
 
 fn Saved.add_witness(edit self, take witness: Witness) { _ = @witnesses.push_unique(witness) }
-
-// If the journey is paused, returns how many users have its change.
-pub fn Saved.pause(self, journey: Journey) -> Int? {
-  limit = try journey.max_uncleaned()
-  uncleaned = @pool.changed_by(journey.name).count(user => not @walking.has(user))
-  if uncleaned >= limit { uncleaned } else { none }
-}
 
 // Whatever the last patrol had under way is over.
 fn Saved.take_over(edit self, now: Moment) {
@@ -46,13 +41,8 @@ pub type Ledger {
   pub readonly failure_lifetime: Duration?,
 }
 
-// The right to act as a user. It can't be copied, and only the pool's lending makes one.
-pub unique type Loan { pub readonly user: Text }
-
 // The file's lock serves its waiters in any order, so this process's tasks queue here first.
 pub shared port Turns = semaphore.Semaphore
-
-const user_returned = tasks.Notify.new()
 
 pub fn Ledger.new(folder: Path, lockout_count: Int, failure_lifetime: Duration? = none) -> Ledger {
   Ledger { folder, lockout_count, failure_lifetime }
@@ -145,17 +135,30 @@ fn Ledger.save(self, saved: Saved) {
   io.save_private(@file(), json.encode(saved))
 }
 
-// A stop signal doesn't interrupt this, so its caller always learns what was saved.
+// Saves nothing if `apply` fails.
 fn Ledger.change<R: Owned, E>(self, apply: fn(edit Saved) -> R fails E) -> R {
+  @change_if(_ => true, apply)
+}
+
+// Only saves if `is_change` says so of what `apply` returned. A stop signal doesn't interrupt this,
+// so its caller always learns what was saved.
+fn Ledger.change_if<R: Owned, E>(
+  self,
+  is_change: fn(R) -> Bool,
+  apply: fn(edit Saved) -> R fails E,
+) -> R {
   tasks.uncanceled(forever, () => {
-    semaphore.with_permit(Turns, () => @change_now(apply)) catch tasks.CancelReason(_) {
+    semaphore.with_permit(Turns, () => @change_now(is_change, apply)) catch tasks.CancelReason(_) {
       panic("nothing cancels this wait")
     }
   })
 }
 
-// Saves nothing if `apply` fails.
-fn Ledger.change_now<R: Owned, E>(self, apply: fn(edit Saved) -> R fails E) -> R {
+fn Ledger.change_now<R: Owned, E>(
+  self,
+  is_change: fn(R) -> Bool,
+  apply: fn(edit Saved) -> R fails E,
+) -> R {
   // Another command's save between this read and this save would be lost.
   claim before Ledger.read(_) {
     any io.lock(_, _, is_shared) returned _ { not is_shared }
@@ -164,7 +167,7 @@ fn Ledger.change_now<R: Owned, E>(self, apply: fn(edit Saved) -> R fails E) -> R
   _lock = io.lock("{@folder}/ledger.lock")
   var saved = @read()
   answer = apply(edit saved)
-  @save(saved)
+  if is_change(answer) { @save(saved) }
   answer
 }
 
@@ -194,169 +197,8 @@ pub spec fn as_saved(user: Str) -> Account {
   if last Ledger.save(_, now) returned _ { now.pool.account(user) } else { Account.new() }
 }
 
-// Whether so many users had the journey's change in the latest read.
-spec fn was_at_limit(journey: Journey) -> Bool {
-  last Ledger.read returned was
-    and journey.cleanup?.max_uncleaned is some(limit)
-    and was.pool.accounts.count((_, account) => account.debt?.journey == journey.name) >= limit
-}
-
 spec fn was_backing_off(back_off: BackOff?) -> Bool {
   back_off is not none and last Ledger.read returned was and was.outage.wait is not none
-}
-
-// Whether the wait was over with no trial under way, and the user is saved as making one.
-spec fn has_begun_trial(user: Str, back_off: BackOff?) -> Bool {
-  last Ledger.read returned was
-    and last Clock.now returned now
-    and back_off is some(setting)
-    and was.outage.wait is some(wait)
-    and wait.end(setting) <= now
-    and was.outage.trial is none
-    and last Ledger.save(_, saved) returned _
-    and saved.outage.trial == user
-}
-
-// Why a journey has no user yet.
-type Shortage = none_fit | stopped | on_loan | behind(journey: Text)
-
-// Why a journey may not take a user now.
-pub table Skip | reason: Str {
-  paused       | "paused"
-  backing_off  | "backing off"
-}
-
-// Waits in line for one of the candidates. Returns none if the task is canceled, or if none of them
-// is ready and none is out on loan. Fails with a Skip if the journey may not take one.
-pub fn Ledger.borrow(
-  self,
-  plan: Config,
-  journey: Journey,
-  candidates: [Text],
-  preference: Preference,
-) -> Loan? {
-  claim if succeeds and result is some(loan) { candidates.has(loan.user) }
-
-  // The loan is of the user that the pool chose, who was ready and is saved as the journey's.
-  claim if succeeds and result is some(loan) {
-    last Pool.lend returned chosen
-      and chosen == loan.user
-      and as_read(loan.user).is_ready(@lockout_count)
-      and has_saved_only(self, loan.user)
-      and as_saved(loan.user).holder == journey.name
-  }
-
-  // A user that the pool has chosen is never left without its loan.
-  claim if succeeds and result is none {
-    Pool.lend never returned some(_) and Ledger.save never called
-  }
-
-  // A paused journey gets no user, and while backing off only a trial does, for a first opinion.
-  claim if succeeds and result is some(loan) {
-    not was_at_limit(journey)
-      and (not was_backing_off(plan.back_off)
-        or (has_begun_trial(loan.user, plan.back_off) and preference is not :most_trusted))
-  }
-
-  // Nothing else is skipped.
-  claim if fails Skip(skip) {
-    match skip {
-      :paused => was_at_limit(journey)
-      :backing_off => was_backing_off(plan.back_off) and not was_at_limit(journey)
-    }
-  }
-
-  var place: Place? = none
-  is_second_opinion = preference is :most_trusted
-  loop {
-    // Who is blamed for a refusal depends on whether its second opinion is skipped, even in a stop.
-    is_stopped = tasks.is_canceled()
-    if is_stopped and not is_second_opinion { return none }
-
-    user = @change(saved => {
-      if journey.max_uncleaned() is some(limit)
-          and saved.pool.changed_by(journey.name).size >= limit {
-        fail Skip.paused
-      }
-
-      now = Clock.now()
-      is_trial = saved.outage.is_backing_off(plan.back_off)
-      if is_trial
-          and (is_second_opinion or trials.choose_journey(saved, plan, now) != journey.name) {
-        fail Skip.backing_off
-      }
-
-      if is_stopped { fail Shortage.stopped }
-      ready = saved.pool.ready(candidates, @lockout_count)
-      if not is_trial and Waiting.first_ahead(journey.name, ready) is some(earlier) {
-        fail Shortage.behind(earlier)
-      }
-
-      order = if is_trial { trials.preference } else { preference }
-      chosen = saved.pool.lend(candidates, journey.name, @lockout_count, now, order) else {
-        if is_trial { fail Skip.backing_off }
-        is_any_on_loan = candidates.any(name => saved.pool.account(name).holder is not none)
-        fail if is_any_on_loan { Shortage.on_loan } else { Shortage.none_fit }
-      }
-
-      if is_trial { saved.outage.begin_trial(chosen) }
-      saved.walking.add(chosen)
-      prove not is_trial or saved.outage.trial == chosen
-      chosen
-    }) catch Shortage(shortage) {
-      if shortage is :none_fit | :stopped { return none }
-      if place is none { place = Waiting.join(journey.name, candidates) }
-
-      // Another process may restore a user, and that wakes nobody.
-      if shortage is :behind(earlier) {
-        waiting.let_go_first(earlier, patience: 1s)
-      } else {
-        _ = user_returned.wait(1s)
-      }
-
-      continue
-    }
-
-    return Loan { user }
-  }
-}
-
-// Returns none unless the user has a change left behind, is free and may sign in. Fails with a
-// Skip while backing off, unless this can be the trial.
-pub fn Ledger.borrow_for_cleanup(self, plan: Config, user: Str) -> (Loan, Debt)? {
-  claim if succeeds {
-    was = as_read(user)
-    has_saved_only(self, user)
-      and (result is not none)
-        == (was.holder is none and was.debt is not none and was.can_sign_in(@lockout_count))
-      and if result is some((loan, debt)) {
-        loan.user == user and identical(was.debt, debt) and as_saved(user).holder == debt.journey
-      }
-  }
-
-  claim if succeeds and result is not none {
-    not was_backing_off(plan.back_off) or has_begun_trial(user, plan.back_off)
-  }
-
-  claim if fails Skip(_) { was_backing_off(plan.back_off) }
-
-  debt = try @change(saved => {
-    now = Clock.now()
-    is_trial = saved.outage.is_backing_off(plan.back_off)
-    if is_trial and not trials.is_left_to_cleanups(saved, plan, now) { fail Skip.backing_off }
-
-    owed = saved.pool.edit_account(user, account => account.lend_for_cleanup(@lockout_count))
-    if is_trial and owed is not none {
-      saved.outage.begin_trial(user)
-
-      // Or one user whose password is wrong could make every trial.
-      saved.pool.edit_account(user, account => account.end_rest(now))
-    }
-
-    owed
-  })
-
-  (Loan { user }, debt)
 }
 
 // A patrol calls this as it starts. The loans of one that was killed last a while longer.
@@ -364,23 +206,6 @@ pub fn Ledger.take_over(self) {
   claim if succeeds { Outage.take_over returned _ and Ledger.save returned _ }
 
   @change(saved => saved.take_over(Clock.now()))
-}
-
-// Ends the loans of a patrol that was killed. Their debts and failed sign-ins stay.
-pub fn Ledger.end_abandoned_loans(self) { @change(saved => saved.pool.end_loans()) }
-
-pub fn Ledger.give_back(self, take loan: Loan) {
-  claim if succeeds {
-    has_saved_only(self, old loan.user) and as_saved(old loan.user).holder is none
-  }
-
-  @change(saved => {
-    saved.pool.edit_account(loan.user, account => account.give_back())
-    saved.walking.swap_remove(loan.user)
-    saved.outage.release(loan.user)
-  })
-
-  user_returned.wake_all()
 }
 
 // Returns true once the attempt is on the disk as a failure, or false if the user has none left.

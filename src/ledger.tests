@@ -17,7 +17,7 @@ fn Ledger.borrow_for(self, candidates: [Text], name: Str) -> Loan? {
   journey = Journey { name, every: Period.of(1m) }
   sign_in = json.decode<SignIn>(`{"submit": {"name": "sign in", "path": "/"}}`)
   plan = Config { site: "", lockout_count: 3, users: [], sign_in, journeys: [journey] }
-  @borrow(plan, journey, candidates, :longest_rested)
+  @borrow(plan, journey, candidates, :first_walk)
 }
 
 test "what was saved outlasts a power loss" {

@@ -109,6 +109,12 @@ pub fn Pool.lend(
     }
   }
 
+  // A loan forgets nothing that's known against the user.
+  claim every user: Text {
+    was = (old self).account(user)
+    @account(user).failed_sign_ins == was.failed_sign_ins and @account(user).spoiled == was.spoiled
+  }
+
   ready = @ready(candidates, lockout_count)
   chosen = copy try ready.min_by(user => rank(@account(user), preference))
   @accounts.get_or_insert(chosen, Account.new()).lend(journey, now)

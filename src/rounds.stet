@@ -1,7 +1,6 @@
 // Keeps the timetable: finds a user for each journey that's due, walks it, and says how it went.
 import tasks
-import ./ledger { Ledger, Skip }
-import ./pool { Preference }
+import ./ledger { Ledger, Purpose, Skip }
 import ./progress { announce }
 import ./results { Outcome, Result }
 import ./scripts { Journey }
@@ -158,8 +157,8 @@ fn walk_round(patrol: Patrol, journey: Journey) -> List<Result> {
   }
 
   // The second is asked for as a second opinion, which is never a trial.
-  claim before walk_with_one_of(_, _, _, preference) {
-    (preference is :most_trusted) == (walk_with_one_of returned _)
+  claim before walk_with_one_of(_, _, _, purpose) {
+    (purpose is :second_opinion) == (walk_with_one_of returned _)
   }
 
   // The site is only blamed if a step broke, two users were turned away alike, no second user may
@@ -197,11 +196,11 @@ fn walk_round(patrol: Patrol, journey: Journey) -> List<Result> {
   claim if fails Skip(_) { walk_with_one_of never returned _ and record never called }
 
   candidates = patrol.plan.users_for(journey)
-  first = walk_with_one_of(patrol, journey, candidates, :longest_rested) else return []
+  first = walk_with_one_of(patrol, journey, candidates, :first_walk) else return []
   :spoiled_user(suspect, refusal) = first else return [record(patrol, journey, first)]
 
   others = candidates.filter(user => user != suspect)
-  walked_second = walk_with_one_of(patrol, journey, others, :most_trusted) catch Skip(_) {
+  walked_second = walk_with_one_of(patrol, journey, others, :second_opinion) catch Skip(_) {
     return [record(patrol, journey, :site_failure(suspect, refusal))]
   }
 
@@ -223,7 +222,7 @@ fn walk_with_one_of(
   patrol: Patrol,
   journey: Journey,
   candidates: [Text],
-  preference: Preference,
+  purpose: Purpose,
 ) -> Outcome? {
   claim if succeeds and result is some(outcome) {
     match outcome {
@@ -238,8 +237,8 @@ fn walk_with_one_of(
   }
 
   // The user is borrowed within the operator's limits, and a skipped turn walks nothing.
-  claim before Ledger.borrow(_, plan, borrower, _, order) {
-    identical(plan, patrol.plan) and identical(borrower, journey) and order == preference
+  claim before Ledger.borrow(_, plan, borrower, _, asked_for) {
+    identical(plan, patrol.plan) and identical(borrower, journey) and asked_for == purpose
   }
 
   claim if fails Skip(_) { Patrol.walk never called }
@@ -247,7 +246,7 @@ fn walk_with_one_of(
   // A stop never hides a walk.
   claim if succeeds and result is none { Patrol.walk never called }
 
-  loan = patrol.book.borrow(patrol.plan, journey, candidates, preference)
+  loan = patrol.book.borrow(patrol.plan, journey, candidates, purpose)
     else return if tasks.is_canceled() { none } else { Outcome.no_user }
   Schedule.set(journey.name, :served)
   user = copy loan.user

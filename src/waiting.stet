@@ -11,7 +11,12 @@ pub fn Line.new() -> Line { Line {} }
 // A journey is in the line for as long as it keeps this.
 pub unique type Place { journey: Text } cleanup Waiting.leave(journey)
 
+// Why a journey has to wait. Its users may be on loan, or another journey may have the first
+// choice.
+pub type Delay = on_loan | behind(journey: Text)
+
 const line_moved = tasks.Notify.new()
+const user_returned = tasks.Notify.new()
 
 fn Line.join(edit self, journey: Str, candidates: [Text]) -> Place {
   @waiters[journey] = Set.of(candidates)
@@ -35,7 +40,13 @@ fn Line.first_ahead(self, journey: Str, users: [Text]) -> Text? {
   none
 }
 
-// Waits for that journey to leave the line.
-pub fn let_go_first(journey: Str, patience: Duration) {
-  _ = line_moved.wait_until(patience, () => not Waiting.has(journey))
+// Returns when it's worth asking again.
+pub fn wait_out(delay: Delay) {
+  patience = 1s  // Another process may restore a user, and that wakes nobody.
+  match delay {
+    :on_loan => _ = user_returned.wait(patience)
+    :behind(earlier) => _ = line_moved.wait_until(patience, () => not Waiting.has(earlier))
+  }
 }
+
+pub fn wake_for_returned_user() { user_returned.wake_all() }
