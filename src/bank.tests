@@ -6,7 +6,6 @@ import server/scenarios {
 }
 import ./main
 
-const example_file: [u8] = embed "../example/patrol.json"
 const passwords_file: [u8] = embed "../example/passwords.json"
 
 // Each customer has their own, so that putting back the wrong one shows.
@@ -137,58 +136,6 @@ fn Bank.sign_in(edit self, request: PeerRequest) -> FakeResponse {
   FakeResponse { status: 303, headers: [("location", "/home"), ("set-cookie", "{cookie}; Path=/")] }
 }
 
-pub fn replace_first(text: Str, original: Str, replacement: Str) -> Text {
-  (before, some(after)) = text.cut_text(original) else panic("the config lacks that text")
-  before + replacement + after
-}
-
-pub fn example() -> Text {
-  text = example_file.utf8() else panic("the example is text")
-  replace_first(text, "http://127.0.0.1:8642", peer_address("bank"))
-}
-
-// The example with only its first journey, and only the first `user_count` users suited to it.
-pub fn language_only(user_count: Int) -> Text {
-  (first, _) = example().cut_text(",\n    \{\n      \"name\": \"balance\"")
-  var text = replace_first("{first}]\}", `"needs": ["online"]`, `"needs": ["chosen"]`)
-  for _ in 0..user_count { text = replace_first(text, `["online"`, `["chosen"`) }
-  text
-}
-
-// The example with four journeys that only sign in, and share the three users.
-pub fn crowded() -> Text {
-  journeys = ["a", "b", "c", "d"].map(name => `{"name": "X", "every": "1m"}`.replace("X", name))
-  (settings, _) = example().cut_text(`"journeys"`)
-  "{settings}\"journeys\": [{journeys.join(", ")}]\}"
-}
-
-pub fn with_lockout_count(config: Str, count: Int) -> Text {
-  replace_first(config, `"lockout_count": 3`, "\"lockout_count\": {count}")
-}
-
-pub fn with_setting(config: Str, setting: Str) -> Text {
-  replace_first(config, `"users"`, "{setting}, \"users\"")
-}
-
-pub fn with_tries(config: Str, tries: Int) -> Text { with_setting(config, "\"tries\": {tries}") }
-
-pub fn with_own_tries(config: Str, step: Str, tries: Int) -> Text {
-  replace_first(config, "\"{step}\"", "\"{step}\", \"tries\": {tries}")
-}
-
-// Signing in is one request, and nobody is spoiled if it's refused.
-pub fn with_bare_sign_in(config: Str) -> Text {
-  config.lines()
-    .filter(line => not line.contains("open the sign-in page"))
-    .join("\n")
-    .replace(`"{{password}}", "csrf": "{{csrf}}"`, `"{{password}}", "csrf": "csrf-guest"`)
-    .replace("401", "418")
-}
-
-pub fn limited(config: Str, max_uncleaned: Int) -> Text {
-  replace_first(config, `"remember"`, "\"max_uncleaned\": {max_uncleaned}, \"remember\"")
-}
-
 pub fn broken_undo() -> List<Trouble> {
   ["en", "fr", "de"].map(language => {
     Trouble { call: "POST /preferences language={language}", status: 500, is_ignored: true }
@@ -197,6 +144,7 @@ pub fn broken_undo() -> List<Trouble> {
 
 // Runs a scene on a machine that has this config in the folder bank.
 pub fn with_config(config: Str, scene: fn()) {
+  _ = peer_address("bank")  // This creates the peer, even for a config with another site.
   set_peer_deadline("bank", 30s)
   files: [(Str, [u8])] = [("bank/patrol.json", config), ("bank/passwords.json", passwords_file)]
   scenarios.run(main.main, autostart: false, files: files, scene)

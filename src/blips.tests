@@ -1,8 +1,9 @@
 // These tests run the real main against the fake bank, with `tries`.
 import server/scenarios { Peers, becomes_true, run_command, set_peer, start_command, wait }
-import ./bank {
-  Bank, Trouble, broken_undo, kill, language_only, news, once, replace_first, report, stop,
-  with_config, with_lockout_count, with_own_tries, with_setting, with_tries,
+import ./bank { Bank, Trouble, broken_undo, kill, news, once, report, stop, with_config }
+import ./configs {
+  crowded, example, language_only, replace_first, with_bare_sign_in, with_lockout_count,
+  with_own_tries, with_setting, with_tries,
 }
 import ./scripts { Tries }
 
@@ -173,7 +174,7 @@ test "a password isn't sent again if the site can't settle within the journey's 
 }
 
 test "a password that couldn't be sent is tried again in a second, and still uses an attempt" {
-  with_config(with_tries(bank.with_bare_sign_in(language_only(1)), 5), () => {
+  with_config(with_tries(with_bare_sign_in(language_only(1)), 5), () => {
     set_peer("bank", :down)
     start = Clock.now()
     expect once()[0] == again(password) and has_used(2)
@@ -229,7 +230,7 @@ test "two tries of a password that miss start backing off, and a trial has only 
 }
 
 test "walks that miss together don't try their passwords again while backing off" {
-  with_config(with_setting(with_tries(with_lockout_count(bank.crowded(), 9), 5), back_off), () => {
+  with_config(with_setting(with_tries(with_lockout_count(crowded(), 9), 5), back_off), () => {
     Peers.troubles = [blip("POST /login", times: none)]
     expect not once().any(line => line.contains("again"))
     expect Peers.times_of("POST /login").size == 3
@@ -276,7 +277,7 @@ test "whatever blips two journeys meet before a kill, no user is locked out or l
   life: Seconds,
 ) {
   set_time_limit(120s)
-  with_config(with_tries(replace_first(bank.example(), `"20s"`, `"5m"`), tries), () => {
+  with_config(with_tries(replace_first(example(), `"20s"`, `"5m"`), tries), () => {
     if is_cy_refused { Peers.customers["cy"].password = "changed" }
     Peers.troubles = spells.map(spell => Trouble {
       call: spell.target.call,

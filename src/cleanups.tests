@@ -1,23 +1,19 @@
 // These tests run the real main against a site with one preference, which it can show in many ways.
 import json
 import url
-import server/scenarios { FakeResponse, PeerRequest, Peers, peer_address, run_command }
+import server/scenarios { FakeResponse, PeerRequest, Peers, run_command }
 import ./bank { with_config }
+import ./configs { journey, small }
 
 with scenarios, Peers = Profile {}
 
-const config = `
-  {"site": "SITE", "lockout_count": 3, "users": [{"name": "ann"}],
-   "sign_in": {"submit": {
-     "name": "sign in", "method": "POST", "path": "/login",
-     "form": {"user": "{{user}}", "password": "{{password}}"}, "expect": {"contains": ["Welcome"]}}},
-   "journeys": [{"name": "alerts", "every": "1m",
-     "steps": [
-       {"name": "open", "path": "/alerts", "capture": {"v": SOURCE}},
-       {"name": "change", "method": "POST", "path": "/alerts", "form": {"v": "test"}}],
-     "cleanup": {"remember": ["v"],
-       "undo": [{"name": "put back", "method": "POST", "path": "/alerts", "form": {"v": "{{v}}"}}],
-       "confirm": [{"name": "read", "path": "/alerts", "expect": CHECK}]}}]}
+const script = `
+  "steps": [
+    {"name": "open", "path": "/alerts", "capture": {"v": SOURCE}},
+    {"name": "change", "method": "POST", "path": "/alerts", "form": {"v": "test"}}],
+  "cleanup": {"remember": ["v"],
+    "undo": [{"name": "put back", "method": "POST", "path": "/alerts", "form": {"v": "{{v}}"}}],
+    "confirm": [{"name": "read", "path": "/alerts", "expect": CHECK}]}
   `
 
 table Choice | text: Str {
@@ -50,7 +46,7 @@ fn config_for(widget: Widget) -> Text {
     else => (`{"field": "v"}`, `{"fields": {"v": "{{v}}"}}`)
   }
 
-  config.replace("SITE", peer_address("bank")).replace("SOURCE", source).replace("CHECK", check)
+  small([journey("alerts", script: script.replace("SOURCE", source).replace("CHECK", check))])
 }
 
 fn escape(text: Str) -> Text {

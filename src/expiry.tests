@@ -1,9 +1,7 @@
 // These tests run the real main against the fake bank, with `failures_expire_after`.
 import server/scenarios { Peers, run_command, start_command, wait, write_file }
-import ./bank {
-  Bank, Trouble, kill, language_only, news, once, report, reports_time, stop, with_config,
-  with_setting,
-}
+import ./bank { Bank, Trouble, kill, news, once, report, reports_time, stop, with_config }
+import ./configs { language_only, with_setting }
 
 with scenarios, Peers = Bank { forgets_after: 30m }
 

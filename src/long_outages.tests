@@ -3,9 +3,9 @@
 import server/scenarios {
   PeerResponse, Peers, checkpoint, power_loss, run_command, set_peer, start_command, wait,
 }
-import ./bank {
-  Bank, Trouble, crowded, kill, language_only, limited, news, stop, with_bare_sign_in, with_config,
-  with_setting,
+import ./bank { Bank, Trouble, broken_undo, kill, news, stop, with_config }
+import ./configs {
+  crowded, example, language_only, limited, with_bare_sign_in, with_setting, with_tries,
 }
 import ./scripts { Tries }
 
@@ -197,7 +197,7 @@ fn expect_recovery() {
 
 test "through any kills, only one trial uses an attempt in each wait" (lives: Lives, tries: Tries) {
   set_time_limit(120s)
-  config = bank.with_tries(with_bare_sign_in(crowded()), tries)
+  config = with_tries(with_bare_sign_in(crowded()), tries)
   with_config(with_setting(with_setting(config, back_off), expiry), () => {
     refuse_everyone()
     expect run_command("once bank").stdout.contains("Backing off")
@@ -243,8 +243,8 @@ test "through any kills, a broken undo never leaves more than max_uncleaned chan
   lives: Lives,
 ) {
   set_time_limit(120s)
-  with_config(limited(bank.example(), 2), () => {
-    Peers.troubles = bank.broken_undo() + [Trouble { call: "POST /preferences", delay: 6s }]
+  with_config(limited(example(), 2), () => {
+    Peers.troubles = broken_undo() + [Trouble { call: "POST /preferences", delay: 6s }]
     for life in lives { run_and_kill(life) }
     expect Peers.customers.count((_, customer) => customer.language == "cy") <= 2
   })

@@ -1,15 +1,16 @@
 // These tests run the real main on a simulated machine.
 import server/scenarios { CommandResult, run_command, write_file }
-import ./bank { replace_first }
+import ./bank { with_config }
+import ./configs { example, replace_first }
 
 with scenarios
 
 fn check_with(original: Str, replacement: Str) -> CommandResult {
-  write_file("bank/patrol.json", replace_first(bank.example(), original, replacement))
+  write_file("bank/patrol.json", replace_first(example(), original, replacement))
   run_command("check bank")
 }
 
-fn with_example(scene: fn()) { bank.with_config(bank.example(), scene) }
+fn with_example(scene: fn()) { with_config(example(), scene) }
 
 test "the example has no mistakes" {
   with_example(() => {

@@ -1,15 +1,9 @@
 // These tests run the real main's check on small configs.
 import server/scenarios { CommandResult, run_command, write_file }
-import ./main
+import ./bank { with_config }
+import ./configs { journey, small }
 
 with scenarios
-
-const outline = `
-  {"site": "https://bank.example", "lockout_count": 3, "users": [{"name": "ann"}, {"name": "bob"}],
-   "sign_in": {"submit": {"name": "sign in", "method": "POST", SUBMIT,
-     "expect": {"contains": ["Welcome"]}, "spoiled_if": {"wrong password": {"status": 401}}}},
-   "journeys": [{"name": "home", "every": "1m", SCRIPT}]}
-  `
 
 const by_form = `"path": "/login", "form": {"user": "{{user}}", "pw": "{{password}}"}`
 const by_json = `
@@ -17,15 +11,7 @@ const by_json = `
   `
 
 fn config_with(submit: Str, script: Str) -> Text {
-  outline.replace("SUBMIT", submit).replace("SCRIPT", script)
-}
-
-fn with_config(text: Str, scene: fn()) {
-  scenarios.run(main.main, autostart: false, () => {
-    write_file("bank/patrol.json", text)
-    write_file("bank/passwords.json", `{"ann":"a","bob":"b"}`)
-    scene()
-  })
+  small([journey("home", script: script)], ["ann", "bob"], "https://bank.example", submit)
 }
 
 fn expect_accepted(text: Str) {

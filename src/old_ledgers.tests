@@ -1,19 +1,16 @@
 // These tests run the real main on ledgers that older patrols saved.
-import server/scenarios { CommandResult, read_file, run_command, write_file }
-import ./main
+import server/scenarios { CommandResult, run_command, write_file }
+import ./bank { with_config }
+import ./configs { journey, small, with_setting }
 
 with scenarios
 
-const config = `
-  {"site": "http://127.0.0.1:9", "lockout_count": 3, "users": [{"name": "ann"}, {"name": "bob"}],
-   "sign_in": {"submit": {
-     "name": "sign in", "method": "POST", "path": "/login",
-     "form": {"user": "{{user}}", "password": "{{password}}"},
-     "expect": {"contains": ["Welcome"]}, "spoiled_if": {"wrong password": {"status": 401}}}},
-   "journeys": [JOURNEYS]}
-  `
+// Nothing listens at its site.
+fn config(journeys: [Text], users: [Str] = ["ann", "bob"]) -> Text {
+  small(journeys, users, site: "http://127.0.0.1:9")
+}
 
-const journey = `{"name": "NAME", "every": "PERIOD", "steps": [{"name": "open", "path": "/NAME"}]}`
+const reading = `"steps": [{"name": "open", "path": "/"}]`
 
 const out_of_attempts = `
   "ann": {"failed_sign_ins": 2, "lent_at": "2026-01-05T09:00:00.123Z"},
@@ -34,12 +31,9 @@ const home_passed_and_cards_ran_out = `
   `
 
 fn with_ledger(journeys: [Str], period: Str, accounts: Str, histories: Str, scene: fn()) {
-  scripts = journeys.map(name => journey.replace("NAME", name).replace("PERIOD", period))
-  scenarios.run(main.main, autostart: false, () => {
-    write_file("p/patrol.json", config.replace("JOURNEYS", scripts.join(", ")))
-    write_file("p/passwords.json", `{"ann":"a","bob":"b"}`)
+  with_config(config(journeys.map(name => journey(name, period, script: reading))), () => {
     write_file(
-      "p/state/ledger.json",
+      "bank/state/ledger.json",
       "\{\"pool\": \{\"accounts\": \{{accounts}\}\}, \"histories\": \{{histories}\}\}",
     )
     scene()
@@ -47,7 +41,7 @@ fn with_ledger(journeys: [Str], period: Str, accounts: Str, histories: Str, scen
 }
 
 fn expect_report(exit_code: u8, report: Str) {
-  expect run_command("report p") == CommandResult { exit_code, stdout: "{report}\n" }
+  expect run_command("report bank") == CommandResult { exit_code, stdout: "{report}\n" }
 }
 
 fn expect_refusal(command: Str, exit_code: u8, message: Str) {
@@ -76,7 +70,7 @@ test "a failure that no user was left to retry is unresolved, even after a resto
     """
   with_ledger(["home"], "1m", out_of_attempts, histories, () => {
     expect_report(1, expected)
-    expect run_command("restore p ann bob") == CommandResult { stdout: "restored 2 users\n" }
+    expect run_command("restore bank ann bob") == CommandResult { stdout: "restored 2 users\n" }
     expect_report(
       1,
       expected.replace("OUT OF SIGN-IN ATTEMPTS; 2 of 2 sign-in attempts used", "ready"),
@@ -152,7 +146,7 @@ test "the failure of a journey that has left the config doesn't count" {
 test "a failure that a pass resolved stays resolved when the users run out" {
   with_ledger(["home"], "1m", out_of_attempts, home_passed_and_cards_ran_out, () => {
     for _ in 0..2 {
-      run = run_command("once p")
+      run = run_command("once bank")
       expect run.exit_code == 4 and run.stdout.contains("  home: NO USER is fit for it\n")
       expect run.stdout.contains("    earlier, at 2026-01-05T09:03:00.123Z: SITE FAILURE as bob")
     }
@@ -178,28 +172,25 @@ test "running out of users isn't a site failure" {
   with_ledger(["home"], "1m", out_of_attempts, histories, () => expect_report(4, expected))
 }
 
-const changing_journey = `
-  {"name": "NAME", "every": "1m",
-   "steps": [
-     {"name": "open", "path": "/NAME", "capture": {"was": {"field": "v"}}},
-     {"name": "change", "method": "POST", "path": "/NAME", "form": {"v": "x"}}],
-   "cleanup": {"remember": ["was"], "max_uncleaned": LIMIT,
-     "undo": [{"name": "undo", "method": "POST", "path": "/NAME", "form": {"v": "{{was}}"}}],
-     "confirm": [{"name": "confirm", "path": "/NAME", "expect": {"fields": {"v": "{{was}}"}}}]}}
+const changing = `
+  "steps": [
+    {"name": "open", "path": "/", "capture": {"was": {"field": "v"}}},
+    {"name": "change", "method": "POST", "path": "/", "form": {"v": "x"}}],
+  "cleanup": {"remember": ["was"], "max_uncleaned": LIMIT,
+    "undo": [{"name": "undo", "method": "POST", "path": "/", "form": {"v": "{{was}}"}}],
+    "confirm": [{"name": "confirm", "path": "/", "expect": {"fields": {"v": "{{was}}"}}}]}
   `
 
 // Writes a config with three users, `back_off` and `failures_expire_after`. Only home is read-only.
-fn use_all_settings(journeys: [Str], max_uncleaned: Int, others: Str = "", period: Str = "1m") {
-  scripts = journeys.map(name => {
-    script = if name == "home" { journey } else { changing_journey }
-    script.replace("NAME", name).replace("PERIOD", period).replace("LIMIT", "{max_uncleaned}")
+fn use_all_settings(names: [Str], max_uncleaned: Int, others: Str = "", period: Str = "1m") {
+  journeys = names.map(name => {
+    script = if name == "home" { reading } else { changing }
+    journey(name, period, script: script.replace("LIMIT", "{max_uncleaned}"))
   })
 
   settings = `"back_off": {"first": "5m", "longest": "1h"}, "failures_expire_after": "30m"`
-  edited =
-    config.replace(`{"name": "bob"}]`, `{"name": "bob"}, {"name": "cy"}], ` + others + settings)
-  write_file("p/patrol.json", edited.replace("JOURNEYS", scripts.join(", ")))
-  write_file("p/passwords.json", `{"ann":"a","bob":"b","cy":"c"}`)
+  edited = with_setting(config(journeys, ["ann", "bob", "cy"]), others + settings)
+  write_file("bank/patrol.json", edited)
 }
 
 fn left_changed(user: Str, name: Str) -> Text {
@@ -229,7 +220,7 @@ fn failing(name: Str, user: Str, step: Str, count: Int) -> Text {
 test "a config may have all three settings" {
   with_ledger([], "1m", "", "", () => {
     use_all_settings(["language", "home"], 1)
-    expect run_command("check p")
+    expect run_command("check bank")
       == CommandResult { stdout: "2 journeys and 3 users, with no mistakes\n" }
   })
 }
@@ -259,7 +250,8 @@ test "only a journey's own changes pause it, until the operator has cleaned one"
   with_ledger([], "1m", accounts.join(", "), histories.join(", "), () => {
     use_all_settings(["language", "alerts", "home"], 2, others: each("", `"tries": 2, `))
     expect_report(1, expected)
-    expect run_command("restore p zed --cleaned") == CommandResult { stdout: "restored 1 user\n" }
+    expect run_command("restore bank zed --cleaned")
+      == CommandResult { stdout: "restored 1 user\n" }
     rest = expected.lines().filter(line => not line.contains("PAUSED") and not line.contains("zed"))
     expect_report(1, rest.join("\n"))
   })
@@ -344,7 +336,7 @@ test "saved misses expire by their dates, and a restore ends a saved wait" {
   with_ledger([], "1m", "", "", () => {
     use_all_settings(["home"], 1, period: "36500d")
     write_file(
-      "p/state/ledger.json",
+      "bank/state/ledger.json",
       ledger.replace("ACCOUNTS", accounts).replace("HISTORIES", home_passed),
     )
     expect_report(4, needing_attention([
@@ -354,7 +346,7 @@ test "saved misses expire by their dates, and a restore ends a saved wait" {
       "Backing off; the next trial is due at 2026-01-05T09:20:00.123Z",
     ]))
 
-    expect run_command("restore p cy") == CommandResult { stdout: "restored 1 user\n" }
+    expect run_command("restore bank cy") == CommandResult { stdout: "restored 1 user\n" }
     expect_report(4, needing_attention([ann, "  bob: ready", "  cy: ready"]))
   })
 }
@@ -366,7 +358,7 @@ test "a killed patrol's loan stops a restore, though the report leaves it out" {
       "spoiled": "at \"sign in\": wrong password"}
     `
   with_ledger(["home"], "36500d", accounts, home_passed, () => {
-    expect_refusal("restore p bob ann", 2, "ann is in use by home")
+    expect_refusal("restore bank bob ann", 2, "ann is in use by home")
     expect_report(4, needing_attention([
       "  ann: OUT OF SIGN-IN ATTEMPTS; 2 of 2 sign-in attempts used",
       `  bob: SPOILED, at "sign in": wrong password; 1 of 2 sign-in attempts used`,
@@ -377,16 +369,15 @@ test "a killed patrol's loan stops a restore, though the report leaves it out" {
 test "a patrol doesn't start if a saved count is under another spelling" {
   accounts = `"ann": {"failed_sign_ins": 1, "lent_at": "2026-01-05T09:00:00.123Z"}`
   with_ledger(["home"], "36500d", accounts, "", () => {
-    written = read_file("p/patrol.json") else panic("the config was written")
-    write_file("p/patrol.json", written.replace(`"ann"`, `"Ann"`))
-    write_file("p/passwords.json", `{"Ann": "Ann-pw", "bob": "bob-pw"}`)
-    expect_refusal("once p", 2, "the state knows Ann as ann")
+    write_file("bank/patrol.json", config([journey("home", script: reading)], ["Ann", "bob"]))
+    write_file("bank/passwords.json", `{"Ann": "Ann-pw", "bob": "bob-pw"}`)
+    expect_refusal("once bank", 2, "the state knows Ann as ann")
   })
 }
 
 test "a ledger that was cut short isn't reported on" {
   with_ledger(["home"], "36500d", "", "", () => {
-    write_file("p/state/ledger.json", `{"pool": {"accounts": {"ann": {"failed_sign_ins": 2`)
-    expect_refusal("report p", 3, "damaged")
+    write_file("bank/state/ledger.json", `{"pool": {"accounts": {"ann": {"failed_sign_ins": 2`)
+    expect_refusal("report bank", 3, "damaged")
   })
 }

@@ -4,8 +4,10 @@ import server/scenarios {
   Peers, checkpoint, move_clock, power_loss, run_command, start_command, wait, write_file,
 }
 import ./bank {
-  Bank, Trouble, broken_undo, kill, language_only, limited, news, once, report, reports_time, stop,
-  with_config, with_lockout_count, with_setting,
+  Bank, Trouble, broken_undo, kill, news, once, report, reports_time, stop, with_config,
+}
+import ./configs {
+  crowded, language_only, limited, replace_first, with_lockout_count, with_setting,
 }
 
 with scenarios, Peers = Bank {}
@@ -202,7 +204,7 @@ test "a cleanup that can't be retried doesn't keep another from making the trial
   with_config(config, () => {
     leave_changed(2)
     miss_twice()
-    write_file("bank/patrol.json", bank.replace_first(config, `["chosen"`, `["online"`))
+    write_file("bank/patrol.json", replace_first(config, `["chosen"`, `["online"`))
     Peers.troubles = []
     wait(5m)
     expect once()[0] == "language: cleanup for bob confirmed"
@@ -275,7 +277,7 @@ test "a wait that's dated far ahead starts again with the next patrol" {
 }
 
 test "walks that have a user carry on, and one that's waiting for a user is skipped" {
-  with_config(backing_off(bank.crowded()), () => {
+  with_config(backing_off(crowded()), () => {
     is_let_in = each(false, true)
     slow = Trouble { call: "POST /login user=cy", delay: 8s }
     Peers.troubles = [
@@ -293,7 +295,7 @@ test "walks that have a user carry on, and one that's waiting for a user is skip
 
 test "only one of the journeys that are due together makes the trial, in any order" {
   set_time_limit(120s)
-  with_config(backing_off(bank.crowded()), () => {
+  with_config(backing_off(crowded()), () => {
     Peers.troubles = [Trouble { ..refusing, status: 500 }]
     _ = once()
     wait(5m)

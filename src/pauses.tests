@@ -2,10 +2,8 @@
 import server/scenarios {
   Peers, becomes_true, checkpoint, run_command, start_command, wait, write_file,
 }
-import ./bank {
-  Bank, Trouble, broken_undo, kill, language_only, limited, news, once, replace_first, report, stop,
-  with_config,
-}
+import ./bank { Bank, Trouble, broken_undo, kill, news, once, report, stop, with_config }
+import ./configs { example, language_only, limited, replace_first }
 
 with scenarios, Peers = Bank {}
 
@@ -17,7 +15,7 @@ const paused = "\n    PAUSED, with 1 user not cleaned up\n"
 
 test "a broken undo only changes so many users, and the journey resumes by itself" {
   max_uncleaned = each(1, 2)
-  with_config(limited(bank.example(), max_uncleaned), () => {
+  with_config(limited(example(), max_uncleaned), () => {
     Peers.troubles = broken_undo()
     patrol = start_command("run bank")
     wait(12m + 10s)

@@ -1,20 +1,16 @@
 // These tests run the real main against a site whose cleanup is confirmed by `lacks`.
-import server/scenarios { FakeResponse, PeerRequest, Peers, peer_address, run_command }
+import server/scenarios { FakeResponse, PeerRequest, Peers, run_command }
 import ./bank { with_config }
+import ./configs { journey, small }
 
 with scenarios, Peers = Payees {}
 
-const config = `
-  {"site": "SITE", "lockout_count": 3, "users": [{"name": "ann"}],
-   "sign_in": {"submit": {
-     "name": "sign in", "method": "POST", "path": "/login",
-     "form": {"user": "{{user}}", "password": "{{password}}"}, "expect": {"contains": ["Welcome"]}}},
-   "journeys": [{"name": "payee", "every": "1m",
-     "steps": [{"name": "add", "method": "POST", "path": "/payees", "form": {"name": "PAYEE"}}],
-     "cleanup": {
-       "undo": [{"name": "remove", "method": "POST", "path": "/remove", "form": {"name": "PAYEE"}}],
-       "confirm": [{"name": "list", "path": "/payees",
-         "expect": {"contains": ["payees"], "lacks": ["PAYEE"]}}]}}]}
+const script = `
+  "steps": [{"name": "add", "method": "POST", "path": "/payees", "form": {"name": "PAYEE"}}],
+  "cleanup": {
+    "undo": [{"name": "remove", "method": "POST", "path": "/remove", "form": {"name": "PAYEE"}}],
+    "confirm": [{"name": "list", "path": "/payees",
+      "expect": {"contains": ["payees"], "lacks": ["PAYEE"]}}]}
   `
 
 // How the site writes the payee in its list, whatever it's sent.
@@ -38,7 +34,7 @@ const spellings: List<(Text, List<u8>)> = [
 
 test "a payee that's still listed isn't taken for removed, however it's written" {
   (payee, listed) = each(spellings)
-  with_config(config.replace("SITE", peer_address("bank")).replace("PAYEE", payee), () => {
+  with_config(small([journey("payee", script: script.replace("PAYEE", payee))]), () => {
     Peers.listed = listed
     run = run_command("once bank")
     expect run.exit_code == 1 and run.stdout.contains(`SITE FAILURE as ann, at "list"`)

@@ -1,10 +1,11 @@
 // These tests run the real main against the fake bank, and read its report.
 import sim
 import server/scenarios {
-  CommandResult, Peers, checkpoint, count_writes_containing, move_clock, power_loss, run_command,
-  becomes_true, start_command, wait, write_file,
+  CommandResult, Peers, becomes_true, checkpoint, count_writes_containing, move_clock, power_loss,
+  run_command, start_command, wait, write_file,
 }
-import ./bank { Bank, Trouble, language_only, replace_first, with_config }
+import ./bank { Bank, Trouble, with_config }
+import ./configs { example, language_only, replace_first }
 
 with scenarios, Peers = Bank {}
 
@@ -46,7 +47,7 @@ test "the report keeps site failures and spoiled users apart" {
 }
 
 test "all is only well while the passes are recent" {
-  with_config(bank.example(), () => {
+  with_config(example(), () => {
     expect report_now().exit_code == 4 and report_now().stdout.contains("balance: not walked yet")
     expect run_command("once bank").exit_code == 0
     expect report_now().exit_code == 0
@@ -57,7 +58,7 @@ test "all is only well while the passes are recent" {
 }
 
 test "a pass isn't recent if it's dated far ahead, by a clock that has since been put right" {
-  with_config(bank.example(), () => {
+  with_config(example(), () => {
     move_clock(365 * 24h)
     expect run_command("once bank").exit_code == 0
 
@@ -128,7 +129,7 @@ test "a report doesn't keep a patrol from starting" {
 }
 
 test "a damaged ledger stops the patrol before it sends anything" {
-  with_config(bank.example(), () => {
+  with_config(example(), () => {
     write_file("bank/state/ledger.json", "\{")
     run = run_command(each("once bank", "report bank"))
     expect run.exit_code == 3 and run.stderr.contains("is damaged") and Peers.sign_ins.is_empty()
@@ -136,7 +137,7 @@ test "a damaged ledger stops the patrol before it sends anything" {
 }
 
 test "a change that's left behind is reported, whatever name the ledger has for its user" {
-  with_config(bank.example(), () => {
+  with_config(example(), () => {
     write_file(
       "bank/state/ledger.json",
       `{"pool":{"accounts":{"":{"debt":{"journey":"language","remembered":{}}}}}}`,
@@ -147,7 +148,7 @@ test "a change that's left behind is reported, whatever name the ledger has for 
 }
 
 test "passwords and cookies go to the site and nowhere else" {
-  with_config(bank.example(), () => {
+  with_config(example(), () => {
     since = checkpoint()
     var printed = ""
     for call in ["none", "POST /login", "GET /home", "POST /preferences"] {
@@ -223,7 +224,7 @@ type Events = List<Event> where it.size <= 6
 
 test "the site is failing from a journey's failure until its next pass" (events: Events) {
   set_time_limit(120s)
-  with_config(bank.example(), () => {
+  with_config(example(), () => {
     var failing = Set<Text>()
     for event in events {
       match event {

@@ -5,8 +5,9 @@ import server/scenarios {
   CommandResult, Peers, becomes_true, check_concurrent, checkpoint, power_loss, run_command,
   set_disk_fault, set_peer, start_command, wait, write_file,
 }
-import ./bank {
-  Bank, Trouble, language_only, news, once, replace_first, stop, with_config, with_lockout_count,
+import ./bank { Bank, Trouble, news, once, stop, with_config }
+import ./configs {
+  example, journey, language_only, replace_first, with_journeys, with_lockout_count,
 }
 
 with scenarios, Peers = Bank {}
@@ -91,7 +92,7 @@ test "another journey's users count as a second opinion, after a restart too" {
     Peers.troubles = [Trouble { call: "POST /login", status: 401 }]
     expect once() == ["language: SITE FAILURE as both ann and bob, {wrong_password}"]
 
-    write_file("bank/patrol.json", bank.example())
+    write_file("bank/patrol.json", example())
     expect once().has("balance: SITE FAILURE as cy, {wrong_password}")
   })
 }
@@ -107,13 +108,9 @@ test "a user isn't its own second opinion under another spelling" {
 fn share_users(journey_count: Int, user_count: Int, lockout_count: Int) {
   names = List.filled_by(user_count, number => "user{number}")
   users = names.map(name => `{"name": "NAME"}`.replace("NAME", name))
-  journeys = List.filled_by(journey_count, number => {
-    `{"name": "NAME", "every": "1m"}`.replace("NAME", "journey{number}")
-  })
-
-  var config = json.decode<json.Tree>(with_lockout_count(bank.example(), lockout_count))
+  journeys = List.filled_by(journey_count, number => journey("journey{number}"))
+  var config = json.decode<json.Tree>(with_lockout_count(with_journeys(journeys), lockout_count))
   _ = config.put("users", json.decode<json.Tree>("[{users.join(",")}]"))
-  _ = config.put("journeys", json.decode<json.Tree>("[{journeys.join(",")}]"))
   write_file("bank/patrol.json", config.json())
   write_file("bank/passwords.json", json.encode(Map.of(names, name => (copy name, "secret"))))
 }
@@ -126,7 +123,7 @@ fn expect_outage_blamed_on_site() {
 
 test "an outage isn't blamed on users that journeys share" {
   (journey_count, user_count, lockout_count) = each((2, 2, 2), (3, 2, 3), (10, 5, 3))
-  with_config(bank.example(), () => {
+  with_config(example(), () => {
     share_users(journey_count, user_count, lockout_count)
     expect_outage_blamed_on_site()
   })
@@ -135,7 +132,7 @@ test "an outage isn't blamed on users that journeys share" {
 test "however journeys share users, an outage spoils nobody and locks nobody out" {
   set_time_limit(120s)
   (journey_count, user_count, lockout_count) = (each(1..=5), each(2..=4), each(2..=4))
-  with_config(bank.example(), () => {
+  with_config(example(), () => {
     share_users(journey_count, user_count, lockout_count)
     since = checkpoint()
     for _ in 0..2 { expect_outage_blamed_on_site() }
@@ -148,7 +145,7 @@ test "however journeys share users, an outage spoils nobody and locks nobody out
 
 test "journeys that share users find an outage in any order" {
   set_time_limit(120s)
-  with_config(bank.example(), () => {
+  with_config(example(), () => {
     share_users(journey_count: 3, user_count: 2, lockout_count: 2)
     simulate(only: [], () => {
       sim.set_max_delay(100ms)
@@ -167,7 +164,7 @@ test "a user who is turned away from a retried cleanup counts as a second opinio
 }
 
 test "a refusal after signing in isn't taken for one in signing in, though its step has that name" {
-  config = bank.example()
+  config = example()
     .replace(`"open preferences"`, `"send the password"`)
     .replace(`"already in Welsh"`, `"wrong password": { "status": 401 }, "already in Welsh"`)
     .replace(`"needs": ["online"]`, `"needs": ["chosen"]`)
@@ -319,7 +316,7 @@ expect time_to_next_turn(7s, 1m) == 53s
 expect time_to_next_turn(150s, 1m) == 30s
 
 test "each journey keeps to its own timetable" {
-  with_config(bank.example(), () => {
+  with_config(example(), () => {
     patrol = start_command("run bank")
     wait(5m + 30s)
     expect run_command("report bank").exit_code == 0
@@ -333,7 +330,7 @@ test "each journey keeps to its own timetable" {
 }
 
 test "a slow journey doesn't hold up the others" {
-  with_config(replace_first(bank.example(), `"settle": "30s"`, `"request_timeout": "1m"`), () => {
+  with_config(replace_first(example(), `"settle": "30s"`, `"request_timeout": "1m"`), () => {
     Peers.troubles = [Trouble { call: "GET /api/accounts", delay: 50s }]
     patrol = start_command("run bank")
     wait(5s)
@@ -379,7 +376,7 @@ test "nothing is sent while the ledger can't be saved" {
 
 // Both journeys want cy, and the fake bank checks that they never share it or find it changed.
 fn one_user_for_both() -> Text {
-  replace_first(bank.example(), `"needs": ["online"]`, `"needs": ["mobile"]`)
+  replace_first(example(), `"needs": ["online"]`, `"needs": ["mobile"]`)
 }
 
 test "journeys that need the same user take turns, in any order" {

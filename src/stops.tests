@@ -1,7 +1,8 @@
 // These tests run the real main against the fake bank, and send it a stop signal.
 import unix
 import server/scenarios { HostProcess, Peers, run_command, start_command, wait }
-import ./bank { Bank, Trouble, language_only, news, report, with_config, with_setting }
+import ./bank { Bank, Trouble, broken_undo, news, once, report, with_config }
+import ./configs { crowded, language_only, with_setting }
 
 with scenarios, Peers = Bank {}
 
@@ -53,7 +54,7 @@ test "a refusal that a stop leaves without a second opinion is judged as a lone 
 test "a stop doesn't get a user set aside while the patrol is backing off" {
   with_config(with_setting(language_only(3), back_off), () => {
     Peers.troubles = [Trouble { call: "POST /login", status: 400 }]
-    _ = bank.once()
+    _ = once()
     Peers.troubles = [Trouble { call: "POST /login", status: 401, delay: 8s }]
     patrol = start_command("run bank")
     wait(1s)
@@ -77,8 +78,8 @@ test "both results are saved though Ctrl-C has also ended the output's reader" {
 
 test "a retried cleanup that ends long after a stop is printed" {
   with_config(language_only(1), () => {
-    Peers.troubles = bank.broken_undo()
-    _ = bank.once()
+    Peers.troubles = broken_undo()
+    _ = once()
     Peers.troubles = [Trouble { call: "POST /preferences", delay: 8s }]
     patrol = start_command("run bank")
     wait(1s)
@@ -117,7 +118,7 @@ test "whenever the stop comes, each walk is in a result that's printed and saved
   backs_off: Bool,
 ) {
   set_time_limit(120s)
-  config = each(language_only(3), bank.crowded())
+  config = each(language_only(3), crowded())
   with_config(if backs_off { with_setting(config, back_off) } else { config }, () => {
     Peers.troubles = [ann.trouble("ann"), bob.trouble("bob"), cy.trouble("cy")]
     patrol = start_command(if is_once { "once bank" } else { "run bank" })

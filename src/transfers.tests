@@ -1,28 +1,26 @@
 // These tests run the real main against a site where an undo isn't safe to repeat.
 import server/scenarios {
-  FakeResponse, PeerRequest, Peers, peer_address, run_command, start_command, wait, write_file,
+  FakeResponse, PeerRequest, Peers, run_command, start_command, wait, write_file,
 }
-import ./bank { kill, news, stop, with_config }
+import ./bank { kill, news, once, report, stop, with_config }
+import ./configs { journey, limited, small, with_lockout_count }
 
 with scenarios, Peers = Savings {}
 
-const outline = `
-  {"site": "SITE", "lockout_count": 99, "users": [{"name": "ann"}],
-   "sign_in": {"submit": {
-     "name": "sign in", "method": "POST", "path": "/login",
-     "form": {"user": "{{user}}", "password": "{{password}}"}, "expect": {"contains": ["Welcome"]}}},
-   "journeys": [{"name": "savings", "every": "1h",
-     "steps": [
-       {"name": "open", "path": "/open", "capture": {"was": {"json": "savings"}}},
-       {"name": "move in", "method": "POST", "path": "/in"}],
-     "cleanup": {"remember": ["was"],
-       "undo": [
-         {"name": "move back", "method": "POST", "path": "/back"},
-         {"name": "tidy", "method": "POST", "path": "/tidy"}],
-       "confirm": [{"name": "compare", "path": "/compare", "expect": {"json": {"savings": "{{was}}"}}}]}}]}
+const transfer = `
+  "steps": [
+    {"name": "open", "path": "/open", "capture": {"was": {"json": "savings"}}},
+    {"name": "move in", "method": "POST", "path": "/in"}],
+  "cleanup": {"remember": ["was"],
+    "undo": [
+      {"name": "move back", "method": "POST", "path": "/back"},
+      {"name": "tidy", "method": "POST", "path": "/tidy"}],
+    "confirm": [{"name": "compare", "path": "/compare", "expect": {"json": {"savings": "{{was}}"}}}]}
   `
 
-fn config() -> Text { outline.replace("SITE", peer_address("bank")) }
+fn config() -> Text {
+  with_lockout_count(small([journey("savings", "1h", script: transfer)]), 99)
+}
 
 // What goes wrong in one session.
 type Fault =
@@ -115,12 +113,12 @@ test "a change that an older patrol saved is undone before it's confirmed" {
       "debt": {"journey": "savings", "remembered": {"was": {"text": "100"}},
         "problem": "at \"compare\": got status 503"}}}}}
     `
-  with_config(bank.limited(config(), 1), () => {
+  with_config(limited(config(), 1), () => {
     write_file("bank/state/ledger.json", older)
-    expect bank.report().contains("    PAUSED, with 1 user not cleaned up\n")
-    expect bank.report().contains(`ann: NOT CLEANED UP after savings, at "compare": got status 503`)
+    expect report().contains("    PAUSED, with 1 user not cleaned up\n")
+    expect report().contains(`ann: NOT CLEANED UP after savings, at "compare": got status 503`)
     Peers.balance = 101
-    expect bank.once()[0] == "savings: cleanup for ann confirmed"
+    expect once()[0] == "savings: cleanup for ann confirmed"
     expect Peers.visits[0] == ["back", "tidy", "compare"]
   })
 }

@@ -2,7 +2,8 @@
 import sim
 import time
 import server/scenarios { Peers, run_command, start_command, wait, write_file }
-import ./bank { Bank, Trouble, stop, with_config, with_lockout_count, with_setting }
+import ./bank { Bank, Trouble, news, once, report, stop, with_config }
+import ./configs { journey, with_journeys, with_lockout_count, with_setting }
 
 with scenarios,
   Peers = Bank { troubles: [Trouble { call: "POST /login", status: 400, is_ignored: true }] }
@@ -33,8 +34,7 @@ fn with_outage(scripts: [Script], pause: Int, scene: fn()) {
   var accounts: List<Text> = [`"cy": {"spoiled": "locked"}`]
   for at, script in scripts {
     tag = if script.state is :no_ready_user { "mobile" } else { "online" }
-    timetable = "\"every\": \"{script.minutes}m\", \"needs\": [\"{tag}\"]"
-    journeys.push("\{\"name\": \"{at}\", {timetable}, {cleanup}\}")
+    journeys.push(journey("{at}", "{script.minutes}m", needs: tag, script: cleanup))
     if script.state is :paused {
       accounts.push(`"goneN": {"debt": {"journey": "N", "remembered": {}}}`.replace("N", "{at}"))
     }
@@ -45,13 +45,12 @@ fn with_outage(scripts: [Script], pause: Int, scene: fn()) {
     }
   }
 
-  config = "{bank.example().cut_text(`"journeys"`).0}\"journeys\": [{journeys.join(", ")}]\}"
   back_off = `"back_off": {"first": "Ns", "longest": "Ns"}`.replace("N", "{pause}")
   ledger = `
     {"pool": {"accounts": {ACCOUNTS}}, "histories": {HISTORIES},
      "outage": {"has_miss": true, "wait": {"since": "2026-01-01T00:00:00Z"}}}
     `
-  with_config(with_setting(with_lockout_count(config, 99), back_off), () => {
+  with_config(with_setting(with_lockout_count(with_journeys(journeys), 99), back_off), () => {
     write_file(
       "bank/state/ledger.json",
       ledger.replace("ACCOUNTS", accounts.join(", ")).replace("HISTORIES", histories.join(", ")),
@@ -141,7 +140,7 @@ test "after a trial signs in, the other journeys that skipped wait for their tur
   set_time_limit(120s)
   scripts = Latest.all.map(latest => Script { minutes: 5, state: :able, latest }).reversed()
   with_outage(scripts, pause: 67, () => {
-    expect bank.once().count(line => line.starts_with("3: SITE FAILURE")) == 1
+    expect once().count(line => line.starts_with("3: SITE FAILURE")) == 1
     Peers.troubles = []
     patrol = simulate(only: [], () => {
       sim.set_max_delay(100ms)
@@ -151,11 +150,11 @@ test "after a trial signs in, the other journeys that skipped wait for their tur
     })
 
     stop(patrol)
-    lines = bank.news(patrol.stdout())
+    lines = news(patrol.stdout())
     expect lines.size == 5 and lines[..4].all(line => line.ends_with("skipped, backing off"))
 
     // The bank refuses the journey's own step, once its user is in.
     expect lines[4].starts_with(`2: SITE FAILURE as bob, at "change"`)
-      and not bank.report().contains("Backing off")
+      and not report().contains("Backing off")
   })
 }

@@ -1,34 +1,29 @@
 // These tests run the real main against the fake bank, and look at which journeys get a turn.
 import server/scenarios { Peers, start_command, wait }
-import ./bank { Bank, Trouble, news, stop, with_config, with_setting }
+import ./bank { Bank, Trouble, news, stop, with_config }
+import ./configs { journey, with_journeys, with_setting }
 
 with scenarios, Peers = Bank {}
 
-// The example, with journeys that only sign in. Each has a name, an `every` and the tag it needs.
-fn with_journeys(journeys: [(Text, Text, Text)]) -> Text {
-  scripts = journeys.map(((name, period, tag)) => {
-    "\{\"name\": \"{name}\", \"every\": \"{period}\", \"needs\": [\"{tag}\"]\}"
-  })
-
-  "{bank.example().cut_text(`"journeys"`).0}\"journeys\": [{scripts.join(", ")}]\}"
-}
-
 test "twelve journeys that are too many for their one user get it in turn" {
-  journeys: List<(Text, Text, Text)> = List.filled_by(12, at => ("j{at}", "10s", "mobile"))
-  with_config(with_journeys(journeys), () => {
+  names = List.filled_by(12, at => "j{at}")
+  with_config(with_journeys(names.map(name => journey(name, "10s", needs: "mobile"))), () => {
     Peers.troubles = [Trouble { call: "GET /login", delay: each(970ms, 1s, 2s) }]
     patrol = start_command("run bank")
     wait(75s)
     stop(patrol)
     lines = news(patrol.stdout())
-    counts = journeys.map(((name, _, _)) => lines.count(line => line == "{name}: passed as cy"))
+    counts = names.map(name => lines.count(line => line == "{name}: passed as cy"))
     expect counts.all(count => count >= 3 and counts.all(other => other <= count + 1))
   })
 }
 
 test "a journey whose users can't sign in doesn't make every trial" {
   settings = `"back_off": {"first": "5m", "longest": "1h"}, "failures_expire_after": "30m"`
-  config = with_journeys([("often", "1m", "online"), ("seldom", "5m", "mobile")])
+  config = with_journeys([
+    journey("often", "1m", needs: "online"),
+    journey("seldom", "5m", needs: "mobile"),
+  ])
   with_config(with_setting(config.replace(`"online", "mobile"`, `"mobile"`), settings), () => {
     Peers.forgets_after = 30m
     Peers.troubles = [Trouble { call: "POST /login user=ann", delay: 1s }]  // cy signs in first.

@@ -4,7 +4,8 @@ import server/scenarios {
   Behavior, Peers, becomes_true, checkpoint, consistently, run_command, set_peer_behavior,
   start_command, wait, write_file,
 }
-import ./bank { Bank, Trouble, language_only, replace_first, with_config }
+import ./bank { Bank, Trouble, with_config }
+import ./configs { example, language_only, replace_first }
 
 with scenarios, Peers = Bank {}
 
@@ -12,7 +13,7 @@ with scenarios, Peers = Bank {}
 fn once() -> Text { run_command("once bank").stdout.cut_text("Journeys\n").0 }
 
 test "each journey gets a suitable user, and leaves it clean and signed out" {
-  with_config(bank.example(), () => {
+  with_config(example(), () => {
     output = once()
     expect output.contains("language: passed as ann") and output.contains("balance: passed as cy")
     expect Peers.is_clean() and Peers.sessions.is_empty()
