@@ -136,6 +136,12 @@ fn Bank.sign_in(edit self, request: PeerRequest) -> FakeResponse {
   FakeResponse { status: 303, headers: [("location", "/home"), ("set-cookie", "{cookie}; Path=/")] }
 }
 
+// An outage of signing in. It matches no `spoiled_if`, and the bank counts no refusal.
+pub const refusing = Trouble { call: "POST /login", status: 400, is_ignored: true }
+
+// The bank says that it has put ann's language back, and hasn't.
+pub const pretended_undo = Trouble { call: "POST /preferences language=en", is_ignored: true }
+
 pub fn broken_undo() -> List<Trouble> {
   ["en", "fr", "de"].map(language => {
     Trouble { call: "POST /preferences language={language}", status: 500, is_ignored: true }
@@ -150,12 +156,22 @@ pub fn with_config(config: Str, scene: fn()) {
   scenarios.run(main.main, autostart: false, files: files, scene)
 }
 
-// Returns the lines of progress, without their times.
-pub fn news(output: Str) -> List<Text> {
-  output.lines()
-    .filter(line => line.starts_with("2027-"))
-    .map(line => copy (line.cut(' ').1 else ""))
+pub const wrong_password = `at "send the password": wrong password`
+
+// The line for a site failure in the example's first journey.
+pub fn failed(step: Str, reason: Str, user: Str = "ann") -> Text {
+  "language: SITE FAILURE as {user}, at \"{step}\": {reason}"
 }
+
+// Returns the lines of progress, each with its time.
+pub fn timed_news(output: Str) -> List<(Moment, Text)> {
+  output.lines().filter_map(line => {
+    (date, rest) = line.cut(' ')
+    (try time.parse(date), copy try rest)
+  })
+}
+
+pub fn news(output: Str) -> List<Text> { timed_news(output).map(((_, line)) => copy line) }
 
 pub fn once() -> List<Text> { news(run_command("once bank").stdout) }
 

@@ -1,9 +1,11 @@
 // These tests run the real main against the fake bank, with `tries`.
 import server/scenarios { Peers, becomes_true, run_command, set_peer, start_command, wait }
-import ./bank { Bank, Trouble, broken_undo, kill, news, once, report, stop, with_config }
+import ./bank {
+  Bank, Trouble, broken_undo, failed, kill, news, once, report, stop, with_config, wrong_password,
+}
 import ./configs {
-  crowded, example, language_only, replace_first, with_bare_sign_in, with_lockout_count,
-  with_own_tries, with_setting, with_tries,
+  crowded, example, language_only, replace_first, with_back_off, with_bare_sign_in,
+  with_lockout_count, with_own_tries, with_tries,
 }
 import ./scripts { Tries }
 
@@ -15,11 +17,9 @@ fn blip(call: Str, times: Int? = 1) -> Trouble {
   Trouble { call, status: 503, is_ignored: true, times }
 }
 
-fn again(step: Str) -> Text { "language: trying \"{step}\" again as ann" }
+fn blipped(step: Str) -> Text { failed(step, "got status 503") }
 
-fn failed(step: Str, reason: Str = "got status 503") -> Text {
-  "language: SITE FAILURE as ann, at \"{step}\": {reason}"
-}
+fn again(step: Str) -> Text { "language: trying \"{step}\" again as ann" }
 
 // The time between the first two such calls.
 fn gap(call: Str) -> Duration {
@@ -61,7 +61,7 @@ test "a step that keeps meeting blips breaks once its tries are used" {
   with_config(with_tries(language_only(1), tries), () => {
     Peers.troubles = [blip("GET /preferences", times: none)]
     expect once()
-      == List.filled(tries - 1, again("open preferences")) + [failed("open preferences")]
+      == List.filled(tries - 1, again("open preferences")) + [blipped("open preferences")]
     expect Peers.times_of("GET /preferences").size == tries
   })
 }
@@ -73,7 +73,7 @@ test "a change isn't sent again without tries of its own" {
   )
   with_config(with_tries(language_only(1), 5), () => {
     Peers.troubles = [blip(call)]
-    expect once() == [failed(step)] and Peers.times_of(call).size == 1
+    expect once() == [blipped(step)] and Peers.times_of(call).size == 1
   })
 }
 
@@ -138,7 +138,6 @@ test "a change is undone though the output is lost before a further try" {
 }
 
 const password = "send the password"
-const back_off = `"back_off": {"first": "5m", "longest": "15m"}`
 
 // The journey has time to wait for `settle` before each try.
 fn patient(tries: Int, lockout_count: Int) -> Text {
@@ -161,7 +160,7 @@ test "each try of a password uses an attempt, and they stop one short of the loc
   with_config(patient(tries, lockout_count), () => {
     Peers.troubles = [blip("POST /login", times: none)]
     sent = min(tries, lockout_count - 1)
-    expect once() == List.filled(sent - 1, again(password)) + [failed(password)]
+    expect once() == List.filled(sent - 1, again(password)) + [blipped(password)]
     expect Peers.times_of("POST /login").size == sent and has_used(sent)
   })
 }
@@ -169,7 +168,7 @@ test "each try of a password uses an attempt, and they stop one short of the loc
 test "a password isn't sent again if the site can't settle within the journey's timeout" {
   with_config(with_tries(language_only(1), 2), () => {
     Peers.troubles = [blip("POST /login")]
-    expect once() == [failed(password)] and has_used(1)
+    expect once() == [blipped(password)] and has_used(1)
   })
 }
 
@@ -186,8 +185,7 @@ test "a wrong password isn't sent again, though a blip hid its first refusal" {
   with_config(patient(5, 3), () => {
     Peers.customers["ann"].password = "changed"
     Peers.troubles = [Trouble { call: "POST /login", status: 504, times: 1 }]
-    expect once()
-      == [again(password), "language: SPOILED USER ann, at \"{password}\": wrong password"]
+    expect once() == [again(password), "language: SPOILED USER ann, {wrong_password}"]
     expect Peers.attempts_by("ann") == 2 and has_used(2)
   })
 }
@@ -209,28 +207,28 @@ test "a step after the password is sent again alone, and uses an attempt just if
   after = "\"after\": [{step.replace("METHOD", method)}], \"submit\""
   with_config(replace_first(patient(5, 3), `"submit"`, after), () => {
     Peers.troubles = [blip("{method} /pin", times: none)]
-    expect once() == List.filled(sent - 1, again("PIN")) + [failed("PIN")]
+    expect once() == List.filled(sent - 1, again("PIN")) + [blipped("PIN")]
     expect Peers.times_of("{method} /pin").size == sent and has_used(used)
     expect Peers.sign_ins == ["ann"]
   })
 }
 
 test "two tries of a password that miss start backing off, and a trial has only one" {
-  with_config(with_setting(patient(5, 9), back_off), () => {
+  with_config(with_back_off(patient(5, 9)), () => {
     Peers.troubles = [blip("POST /login", times: none)]
-    expect once() == [again(password), failed(password)]
+    expect once() == [again(password), blipped(password)]
     expect once() == ["language: skipped, backing off"]
 
     wait(5m)
     Peers.troubles.push(blip("GET /login"))
-    expect once() == [again("open the sign-in page"), failed(password)] and has_used(3)
+    expect once() == [again("open the sign-in page"), blipped(password)] and has_used(3)
     wait(9m)
     expect once() == ["language: skipped, backing off"]
   })
 }
 
 test "walks that miss together don't try their passwords again while backing off" {
-  with_config(with_setting(with_tries(with_lockout_count(crowded(), 9), 5), back_off), () => {
+  with_config(with_back_off(with_tries(with_lockout_count(crowded(), 9), 5)), () => {
     Peers.troubles = [blip("POST /login", times: none)]
     expect not once().any(line => line.contains("again"))
     expect Peers.times_of("POST /login").size == 3

@@ -69,6 +69,14 @@ pub fn with_setting(config: Str, setting: Str) -> Text {
   replace_first(config, `"users"`, "{setting}, \"users\"")
 }
 
+pub fn with_back_off(config: Str, first: Str = "5m", longest: Str = "15m") -> Text {
+  with_setting(config, "\"back_off\": \{\"first\": \"{first}\", \"longest\": \"{longest}\"\}")
+}
+
+pub fn with_expiry(config: Str, length: Str = "30m") -> Text {
+  with_setting(config, "\"failures_expire_after\": \"{length}\"")
+}
+
 pub fn with_tries(config: Str, tries: Int) -> Text { with_setting(config, "\"tries\": {tries}") }
 
 pub fn with_own_tries(config: Str, step: Str, tries: Int) -> Text {
@@ -82,6 +90,12 @@ pub fn with_bare_sign_in(config: Str) -> Text {
     .join("\n")
     .replace(`"{{password}}", "csrf": "{{csrf}}"`, `"{{password}}", "csrf": "csrf-guest"`)
     .replace("401", "418")
+}
+
+// A 403 for the sign-in page turns the user away, before any password is sent.
+pub fn with_barring(config: Str) -> Text {
+  barring = `"/login", "spoiled_if": {"barred": {"status": 403}}, "capture"`
+  replace_first(config, `"/login", "capture"`, barring)
 }
 
 pub fn limited(config: Str, max_uncleaned: Int) -> Text {

@@ -1,19 +1,19 @@
 // These tests run the real main against the fake bank, with `failures_expire_after`.
 import server/scenarios { Peers, run_command, start_command, wait, write_file }
-import ./bank { Bank, Trouble, kill, news, once, report, reports_time, stop, with_config }
-import ./configs { language_only, with_setting }
+import ./bank {
+  Bank, Trouble, kill, news, once, pretended_undo, refusing, report, reports_time, stop,
+  with_config, wrong_password,
+}
+import ./configs { language_only, with_barring, with_expiry }
 
 with scenarios, Peers = Bank { forgets_after: 30m }
 
-fn expiring(config: Str) -> Text { with_setting(config, `"failures_expire_after": "30m"`) }
-
 const lifetime = 30m + 30s  // with the example's `settle`
-const refusing = Trouble { call: "POST /login", status: 400, is_ignored: true }
 const out_for_good = "ann: OUT OF SIGN-IN ATTEMPTS; 2 of 2 sign-in attempts used\n"
 const out_until = "ann: OUT OF SIGN-IN ATTEMPTS until "
 
 test "a count expires after the end of its latest miss, with no patrol running" {
-  with_config(expiring(language_only(1)), () => {
+  with_config(with_expiry(language_only(1)), () => {
     Peers.troubles = [Trouble { ..refusing, delay: 8s }]
     _ = once()
     wait(20m)
@@ -30,7 +30,7 @@ test "a count expires after the end of its latest miss, with no patrol running" 
 }
 
 test "a count doesn't expire without the key, and a miss from then isn't taken for an older one" {
-  with_config(expiring(language_only(1)), () => {
+  with_config(with_expiry(language_only(1)), () => {
     Peers.troubles = [refusing]
     _ = once()
     write_file("bank/patrol.json", language_only(1))
@@ -38,13 +38,13 @@ test "a count doesn't expire without the key, and a miss from then isn't taken f
     _ = once()
     expect report().contains(out_for_good)
 
-    write_file("bank/patrol.json", expiring(language_only(1)))
+    write_file("bank/patrol.json", with_expiry(language_only(1)))
     expect reports_time(out_until, lifetime)
   })
 }
 
 test "in old state, time runs from when the next patrol starts, and not from later ones" {
-  with_config(expiring(language_only(1)), () => {
+  with_config(with_expiry(language_only(1)), () => {
     write_file("bank/state/ledger.json", `{"pool":{"accounts":{"ann":{"failed_sign_ins":2}}}}`)
     expect report().contains(out_for_good)
     for waited in [0m, 10m] {
@@ -56,7 +56,7 @@ test "in old state, time runs from when the next patrol starts, and not from lat
 }
 
 test "after a kill during a sign-in, time runs from when the next patrol starts" {
-  with_config(expiring(language_only(1)), () => {
+  with_config(with_expiry(language_only(1)), () => {
     Peers.troubles = [Trouble { ..refusing, delay: 8s }]
     _ = once()
     patrol = start_command("once bank")
@@ -72,18 +72,18 @@ test "after a kill during a sign-in, time runs from when the next patrol starts"
 }
 
 test "a spoiled user stays spoiled" {
-  with_config(expiring(language_only(1)), () => {
+  with_config(with_expiry(language_only(1)), () => {
     Peers.customers["ann"].password = "changed"
     _ = once()
     wait(lifetime)
     expect once() == ["language: NO USER is fit for it"]
-    expect report().contains(`ann: SPOILED, at "send the password": wrong password` + "\n")
+    expect report().contains("ann: SPOILED, {wrong_password}\n")
   })
 }
 
 test "a cleanup that ran out of attempts is retried again" {
-  with_config(expiring(language_only(1)), () => {
-    Peers.troubles = [Trouble { call: "POST /preferences language=en", is_ignored: true }]
+  with_config(with_expiry(language_only(1)), () => {
+    Peers.troubles = [pretended_undo]
     _ = once()
     Peers.troubles = [refusing]
     patrol = start_command("run bank")
@@ -98,12 +98,8 @@ test "a cleanup that ran out of attempts is retried again" {
 }
 
 test "a count that expires during a retried cleanup's sign-in doesn't change what that uses" {
-  config = expiring(language_only(1)).replace(
-    `"/login", "capture"`,
-    `"/login", "spoiled_if": {"barred": {"status": 403}}, "capture"`,
-  )
-  with_config(config, () => {
-    Peers.troubles = [Trouble { call: "POST /preferences language=en", is_ignored: true }]
+  with_config(with_barring(with_expiry(language_only(1))), () => {
+    Peers.troubles = [pretended_undo]
     _ = once()
     Peers.troubles = [refusing]
     _ = once()
@@ -118,10 +114,10 @@ test "a count that expires during a retried cleanup's sign-in doesn't change wha
 }
 
 test "a count that has expired doesn't stop a user from being spelled another way" {
-  with_config(expiring(language_only(1)), () => {
+  with_config(with_expiry(language_only(1)), () => {
     Peers.troubles = [refusing]
     _ = once()
-    write_file("bank/patrol.json", expiring(language_only(1)).replace(`"ann"`, `"Ann"`))
+    write_file("bank/patrol.json", with_expiry(language_only(1)).replace(`"ann"`, `"Ann"`))
     write_file("bank/passwords.json", `{"Ann": "a", "bob": "b", "cy": "c"}`)
     expect run_command("once bank").exit_code == 2
     wait(lifetime)

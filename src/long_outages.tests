@@ -5,15 +5,16 @@ import server/scenarios {
 }
 import ./bank { Bank, Trouble, broken_undo, kill, news, stop, with_config }
 import ./configs {
-  crowded, example, language_only, limited, with_bare_sign_in, with_setting, with_tries,
+  crowded, example, language_only, limited, with_back_off, with_bare_sign_in, with_expiry,
+  with_tries,
 }
 import ./scripts { Tries }
 
 with scenarios, Peers = Bank { forgets_after: 9m + 30s }
 
 // With the example's `settle`, a count lasts for 10 minutes.
-const expiry = `"failures_expire_after": "9m30s"`
-const back_off = `"back_off": {"first": "2m", "longest": "7m"}`
+fn with_short_expiry(config: Str) -> Text { with_expiry(config, "9m30s") }
+fn with_short_waits(config: Str) -> Text { with_back_off(config, "2m", "7m") }
 
 table Weather | calls: List<Text> {
   fine        | []
@@ -137,8 +138,8 @@ test "each round does as a slow model says" (
 ) {
   set_time_limit(120s)
   var config = limited(language_only(3), max_uncleaned)
-  if backs_off { config = with_setting(config, back_off) }
-  if expires { config = with_setting(config, expiry) }
+  if backs_off { config = with_short_waits(config) }
+  if expires { config = with_short_expiry(config) }
   with_config(config, () => {
     var model = Model { backs_off, expires, max_uncleaned }
     for (weather, rounds, minutes) in spells {
@@ -198,7 +199,7 @@ fn expect_recovery() {
 test "through any kills, only one trial uses an attempt in each wait" (lives: Lives, tries: Tries) {
   set_time_limit(120s)
   config = with_tries(with_bare_sign_in(crowded()), tries)
-  with_config(with_setting(with_setting(config, back_off), expiry), () => {
+  with_config(with_short_expiry(with_short_waits(config)), () => {
     refuse_everyone()
     expect run_command("once bank").stdout.contains("Backing off")
     var latest = Clock.now() - 1s, pause = 2m
@@ -218,7 +219,7 @@ test "through any kills, only one trial uses an attempt in each wait" (lives: Li
 // The bank does the checking, in this test and the next.
 test "a refusal that the site counts late has been forgotten before the next attempt" {
   config = with_bare_sign_in(language_only(1)).replace(`"every": "1m"`, `"every": "10s"`)
-  with_config(with_setting(config, expiry), () => {
+  with_config(with_short_expiry(config), () => {
     refuse_everyone()
     set_peer("bank", :late(29s))
     _ = start_command("run bank")
@@ -232,7 +233,7 @@ test "a refusal that the site counts late has been forgotten before the next att
 test "through any kills, a site that forgets as the config says locks nobody out" (lives: Lives) {
   set_time_limit(120s)
   config = with_bare_sign_in(language_only(1)).replace(`"every": "1m"`, `"every": "10s"`)
-  with_config(with_setting(config, expiry), () => {
+  with_config(with_short_expiry(config), () => {
     refuse_everyone()
     for life in lives { run_and_kill(life) }
     expect_recovery()

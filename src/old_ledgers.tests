@@ -1,7 +1,7 @@
 // These tests run the real main on ledgers that older patrols saved.
 import server/scenarios { CommandResult, run_command, write_file }
 import ./bank { with_config }
-import ./configs { journey, small, with_setting }
+import ./configs { journey, small, with_back_off, with_expiry, with_tries }
 
 with scenarios
 
@@ -182,15 +182,17 @@ const changing = `
   `
 
 // Writes a config with three users, `back_off` and `failures_expire_after`. Only home is read-only.
-fn use_all_settings(names: [Str], max_uncleaned: Int, others: Str = "", period: Str = "1m") {
+fn use_all_settings(names: [Str], max_uncleaned: Int, tries: Int? = none, period: Str = "1m") {
   journeys = names.map(name => {
     script = if name == "home" { reading } else { changing }
     journey(name, period, script: script.replace("LIMIT", "{max_uncleaned}"))
   })
 
-  settings = `"back_off": {"first": "5m", "longest": "1h"}, "failures_expire_after": "30m"`
-  edited = with_setting(config(journeys, ["ann", "bob", "cy"]), others + settings)
-  write_file("bank/patrol.json", edited)
+  edited = with_expiry(with_back_off(config(journeys, ["ann", "bob", "cy"]), "5m", "1h"))
+  write_file(
+    "bank/patrol.json",
+    if tries is some(count) { with_tries(edited, count) } else { edited },
+  )
 }
 
 fn left_changed(user: Str, name: Str) -> Text {
@@ -248,7 +250,7 @@ test "only a journey's own changes pause it, until the operator has cleaned one"
     The site is failing.
     """
   with_ledger([], "1m", accounts.join(", "), histories.join(", "), () => {
-    use_all_settings(["language", "alerts", "home"], 2, others: each("", `"tries": 2, `))
+    use_all_settings(["language", "alerts", "home"], 2, tries: each(none, some(2)))
     expect_report(1, expected)
     expect run_command("restore bank zed --cleaned")
       == CommandResult { stdout: "restored 1 user\n" }

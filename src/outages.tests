@@ -4,24 +4,19 @@ import server/scenarios {
   Peers, checkpoint, move_clock, power_loss, run_command, start_command, wait, write_file,
 }
 import ./bank {
-  Bank, Trouble, broken_undo, kill, news, once, report, reports_time, stop, with_config,
+  Bank, Trouble, broken_undo, failed, kill, news, once, refusing, report, reports_time, stop,
+  with_config, wrong_password,
 }
 import ./configs {
-  crowded, language_only, limited, replace_first, with_lockout_count, with_setting,
+  crowded, language_only, limited, replace_first, with_back_off, with_barring, with_expiry,
+  with_lockout_count,
 }
 
 with scenarios, Peers = Bank {}
 
-fn backing_off(config: Str) -> Text {
-  with_setting(config, `"back_off": {"first": "5m", "longest": "15m"}`)
-}
-
-const refusing = Trouble { call: "POST /login", status: 400, is_ignored: true }
 const skipped = "language: skipped, backing off"
 
-fn missed_as(user: Str) -> Text {
-  "language: SITE FAILURE as {user}, at \"send the password\": got status 400"
-}
+fn missed_as(user: Str) -> Text { failed("send the password", "got status 400", user) }
 
 fn is_trial_due_in(delay: Duration) -> Bool {
   reports_time("\nBacking off; the next trial is due at ", delay)
@@ -35,7 +30,7 @@ fn miss_twice() {
 }
 
 test "after two misses, each trial that misses doubles the wait, until one signs in" {
-  with_config(backing_off(with_lockout_count(language_only(3), 4)), () => {
+  with_config(with_back_off(with_lockout_count(language_only(3), 4)), () => {
     miss_twice()
     for (pause, user) in [(5m, "cy"), (10m, "ann"), (15m, "bob"), (15m, "cy")] {
       expect is_trial_due_in(pause)
@@ -58,7 +53,7 @@ test "after two misses, each trial that misses doubles the wait, until one signs
 }
 
 test "a sign-in that works, or a restore, forgets the misses" {
-  with_config(backing_off(with_lockout_count(language_only(3), 9)), () => {
+  with_config(with_back_off(with_lockout_count(language_only(3), 9)), () => {
     Peers.troubles = [refusing]
     _ = once()
     Peers.troubles = []
@@ -74,7 +69,7 @@ test "a sign-in that works, or a restore, forgets the misses" {
 }
 
 test "without the key the patrol doesn't back off, whatever the state holds" {
-  with_config(backing_off(language_only(3)), () => {
+  with_config(with_back_off(language_only(3)), () => {
     miss_twice()
     write_file("bank/patrol.json", language_only(3))
     expect not is_backing_off() and once() == [missed_as("cy")]
@@ -82,7 +77,7 @@ test "without the key the patrol doesn't back off, whatever the state holds" {
 }
 
 test "a trial goes to the user with the fewest failed sign-ins, though another has rested longer" {
-  with_config(backing_off(with_lockout_count(language_only(2), 9)), () => {
+  with_config(with_back_off(with_lockout_count(language_only(2), 9)), () => {
     Peers.troubles = [Trouble { ..refusing, call: "POST /login user=ann" }]
     for _ in 0..3 { _ = once() }
     Peers.troubles = [refusing]
@@ -93,11 +88,7 @@ test "a trial goes to the user with the fewest failed sign-ins, though another h
 }
 
 test "a trial that uses no attempt leaves the next one due, and blames no user" {
-  config = backing_off(language_only(3)).replace(
-    `"/login", "capture"`,
-    `"/login", "spoiled_if": {"barred": {"status": 403}}, "capture"`,
-  )
-  with_config(config, () => {
+  with_config(with_barring(with_back_off(language_only(3))), () => {
     miss_twice()
     wait(4m + 30s)
     Peers.troubles = [Trouble { call: "GET /login", status: each(403, 503) }]
@@ -113,7 +104,7 @@ test "a trial that uses no attempt leaves the next one due, and blames no user" 
 }
 
 test "a turn is skipped if a trial is due and no user is ready for it" {
-  with_config(backing_off(language_only(1)), () => {
+  with_config(with_back_off(language_only(1)), () => {
     miss_twice()
     wait(6m)
     expect once() == [skipped] and is_trial_due_in(-1m)
@@ -121,14 +112,13 @@ test "a turn is skipped if a trial is due and no user is ready for it" {
 }
 
 test "no second user is tried while backing off, and nobody is set aside" {
-  with_config(backing_off(language_only(3)), () => {
+  with_config(with_back_off(language_only(3)), () => {
     Peers.troubles = [refusing]
     _ = once()
     for user in ["bob", "cy"] {
       Peers.customers[user].password = "changed"
       Peers.troubles = []
-      expect once()
-        == ["language: SITE FAILURE as {user}, at \"send the password\": wrong password"]
+      expect once() == ["language: SITE FAILURE as {user}, {wrong_password}"]
       wait(5m)
     }
 
@@ -137,7 +127,7 @@ test "no second user is tried while backing off, and nobody is set aside" {
 }
 
 test "a trial that signs in and is then turned away gets its second opinion" {
-  with_config(backing_off(language_only(3)), () => {
+  with_config(with_back_off(language_only(3)), () => {
     miss_twice()
     wait(5m)
     Peers.troubles = []
@@ -157,7 +147,7 @@ fn leave_changed(user_count: Int) {
 fn unconfirmed(user: Str) -> Text { "language: cleanup for {user} still not confirmed" }
 
 test "a retried cleanup's miss counts, and it waits while a journey can make the trial" {
-  with_config(backing_off(with_lockout_count(language_only(2), 9)), () => {
+  with_config(with_back_off(with_lockout_count(language_only(2), 9)), () => {
     leave_changed(1)
     Peers.troubles = [refusing]
     expect once() == [unconfirmed("ann"), missed_as("bob")]
@@ -173,7 +163,7 @@ test "a retried cleanup's miss counts, and it waits while a journey can make the
 }
 
 test "a retried cleanup makes the trial if the journey with a ready user is paused" {
-  with_config(backing_off(limited(with_lockout_count(language_only(2), 9), 1)), () => {
+  with_config(with_back_off(limited(with_lockout_count(language_only(2), 9), 1)), () => {
     leave_changed(1)
     miss_twice()
     expect once() == ["language: skipped, paused"]
@@ -183,8 +173,8 @@ test "a retried cleanup makes the trial if the journey with a ready user is paus
 }
 
 test "retried cleanups take turns at the trial, and all follow one that signs in" {
-  config = backing_off(with_lockout_count(language_only(3), 9))
-  with_config(each(config, with_setting(config, `"failures_expire_after": "1m"`)), () => {
+  config = with_back_off(with_lockout_count(language_only(3), 9))
+  with_config(each(config, with_expiry(config, "1m")), () => {
     leave_changed(3)
     Peers.troubles = [refusing]
     _ = once()
@@ -200,7 +190,7 @@ test "retried cleanups take turns at the trial, and all follow one that signs in
 }
 
 test "a cleanup that can't be retried doesn't keep another from making the trial" {
-  config = backing_off(with_lockout_count(language_only(2), 9))
+  config = with_back_off(with_lockout_count(language_only(2), 9))
   with_config(config, () => {
     leave_changed(2)
     miss_twice()
@@ -221,7 +211,7 @@ fn kill_during(call: Str) {
 }
 
 test "a trial that's killed with its attempt counted doubles the wait, once" {
-  with_config(backing_off(language_only(3)), () => {
+  with_config(with_back_off(language_only(3)), () => {
     miss_twice()
     wait(5m)
     kill_during("POST /login")
@@ -236,7 +226,7 @@ test "a trial that's killed with its attempt counted doubles the wait, once" {
 }
 
 test "a trial that's killed before its attempt leaves the next one due" {
-  with_config(backing_off(language_only(3)), () => {
+  with_config(with_back_off(language_only(3)), () => {
     miss_twice()
     wait(5m)
     kill_during("GET /login")
@@ -245,7 +235,7 @@ test "a trial that's killed before its attempt leaves the next one due" {
 }
 
 test "any sign-in that's killed is a miss, and all isn't well while backing off" {
-  with_config(backing_off(language_only(3)), () => {
+  with_config(with_back_off(language_only(3)), () => {
     _ = once()
     kill_during("POST /login")
     expect run_command("report bank").exit_code == 0
@@ -260,7 +250,7 @@ test "any sign-in that's killed is a miss, and all isn't well while backing off"
 }
 
 test "a restore forgets a sign-in that was killed before it" {
-  with_config(backing_off(language_only(3)), () => {
+  with_config(with_back_off(language_only(3)), () => {
     kill_during("POST /login")
     expect run_command("restore bank cy").exit_code == 0
     expect once() == [missed_as("bob")] and not is_backing_off()
@@ -268,7 +258,7 @@ test "a restore forgets a sign-in that was killed before it" {
 }
 
 test "a wait that's dated far ahead starts again with the next patrol" {
-  with_config(backing_off(language_only(3)), () => {
+  with_config(with_back_off(language_only(3)), () => {
     move_clock(200 * 24h)
     miss_twice()
     move_clock(-200 * 24h)
@@ -277,7 +267,7 @@ test "a wait that's dated far ahead starts again with the next patrol" {
 }
 
 test "walks that have a user carry on, and one that's waiting for a user is skipped" {
-  with_config(backing_off(crowded()), () => {
+  with_config(with_back_off(crowded()), () => {
     is_let_in = each(false, true)
     slow = Trouble { call: "POST /login user=cy", delay: 8s }
     Peers.troubles = [
@@ -295,7 +285,7 @@ test "walks that have a user carry on, and one that's waiting for a user is skip
 
 test "only one of the journeys that are due together makes the trial, in any order" {
   set_time_limit(120s)
-  with_config(backing_off(crowded()), () => {
+  with_config(with_back_off(crowded()), () => {
     Peers.troubles = [Trouble { ..refusing, status: 500 }]
     _ = once()
     wait(5m)

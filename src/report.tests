@@ -4,15 +4,15 @@ import server/scenarios {
   CommandResult, Peers, becomes_true, checkpoint, count_writes_containing, move_clock, power_loss,
   run_command, start_command, wait, write_file,
 }
-import ./bank { Bank, Trouble, with_config }
-import ./configs { example, language_only, replace_first }
+import ./bank { Bank, Trouble, broken_undo, kill, once, report, with_config }
+import ./configs { example, language_only, with_lockout_count }
 
 with scenarios, Peers = Bank {}
 
 fn report_now() -> CommandResult { run_command("report bank") }
 
-fn without_times(report: Str) -> Text {
-  report.split(' ')
+fn without_times(text: Str) -> Text {
+  text.split(' ')
     .map(word => {
       if word.starts_with("2027-") { "TIME{word[24..]}" } else { copy word }
     })
@@ -27,7 +27,7 @@ test "the report keeps site failures and spoiled users apart" {
       Trouble { call: "POST /preferences language=de", status: 500, is_ignored: true },
     ]
     expect run_command("once bank").exit_code == 1
-    expect report_now().stdout.ends_with("The site is failing.\n")
+    expect report().ends_with("The site is failing.\n")
     expect run_command("once bank").exit_code == 4
 
     expected = """
@@ -42,18 +42,18 @@ test "the report keeps site failures and spoiled users apart" {
         cy: NOT CLEANED UP after language, at "put the language back": got status 500
       No site failure is known, but the patrol needs attention.
       """
-    expect without_times(report_now().stdout) == "{expected}\n"
+    expect without_times(report()) == "{expected}\n"
   })
 }
 
 test "all is only well while the passes are recent" {
   with_config(example(), () => {
-    expect report_now().exit_code == 4 and report_now().stdout.contains("balance: not walked yet")
+    expect report_now().exit_code == 4 and report().contains("balance: not walked yet")
     expect run_command("once bank").exit_code == 0
     expect report_now().exit_code == 0
 
     wait(4m)
-    expect report_now().exit_code == 4 and report_now().stdout.count("OVERDUE") == 1
+    expect report_now().exit_code == 4 and report().count("OVERDUE") == 1
   })
 }
 
@@ -67,7 +67,7 @@ test "a pass isn't recent if it's dated far ahead, by a clock that has since bee
     expect report_now().exit_code == 0
 
     move_clock(-364 * 24h)
-    expect report_now().exit_code == 4 and report_now().stdout.count("OVERDUE") == 2
+    expect report_now().exit_code == 4 and report().count("OVERDUE") == 2
     expect run_command("once bank").exit_code == 0
   })
 }
@@ -76,8 +76,7 @@ test "a user whose sign-ins went unanswered is out of attempts, and isn't called
   with_config(language_only(1), () => {
     Peers.troubles = [Trouble { call: "POST /login", status: 0 }]
     for _ in 0..2 { expect run_command("once bank").exit_code == 1 }
-    expect report_now().stdout
-      .contains("ann: OUT OF SIGN-IN ATTEMPTS; 2 of 2 sign-in attempts used")
+    expect report().contains("ann: OUT OF SIGN-IN ATTEMPTS; 2 of 2 sign-in attempts used")
   })
 }
 
@@ -87,26 +86,24 @@ test "a change that a killed patrol left behind is reported at once" {
     Peers.troubles = [Trouble { call: "POST /preferences", delay: 5s }]
     patrol = start_command("run bank")
     expect becomes_true(5s, () => not Peers.is_clean())
-    expect report_now().exit_code == 0 and report_now().stdout.contains("ann: in use by language\n")
+    expect report_now().exit_code == 0 and report().contains("ann: in use by language\n")
 
-    patrol.signal(:kill)
-    _ = patrol.wait_for_exit(1s)
-    expect report_now().stdout.contains("ann: NOT CLEANED UP after language\n")
+    kill(patrol)
+    expect report().contains("ann: NOT CLEANED UP after language\n")
     expect report_now().exit_code == 4
   })
 }
 
 test "wherever a patrol is killed, all is only well if its user is clean and can sign in" {
   set_time_limit(120s)
-  with_config(replace_first(language_only(1), `"lockout_count": 3`, `"lockout_count": 2`), () => {
+  with_config(with_lockout_count(language_only(1), 2), () => {
     expect run_command("once bank").exit_code == 0
 
     // Each call takes a second, so there's a kill during every one.
     Peers.troubles = [Trouble { call: "", delay: 1s }]
     patrol = start_command("once bank")
     wait(500ms + 1s * each(0..12))
-    patrol.signal(:kill)
-    _ = patrol.wait_for_exit(1s)
+    if patrol.exit_code() is none { kill(patrol) }
 
     if report_now().exit_code == 0 {
       expect Peers.is_clean()
@@ -185,7 +182,7 @@ test "an outage of signing in is still reported once the users are out of attemp
         cy: OUT OF SIGN-IN ATTEMPTS; 2 of 2 sign-in attempts used
       The site is failing.
       """
-    expect without_times(report_now().stdout) == "{expected}\n"
+    expect without_times(report()) == "{expected}\n"
     expect ["ann", "bob", "cy"].all(user => Peers.attempts_by(user) == 2)
 
     Peers.troubles = []
@@ -197,10 +194,7 @@ test "an outage of signing in is still reported once the users are out of attemp
 
 test "an outage of undoing is still reported once no user is clean" {
   with_config(language_only(3), () => {
-    Peers.troubles = ["en", "fr", "de"].map(language => {
-      Trouble { call: "POST /preferences language={language}", status: 500, is_ignored: true }
-    })
-
+    Peers.troubles = broken_undo()
     for _ in 0..3 { expect run_command("once bank").exit_code == 1 }
 
     fourth = run_command("once bank")
@@ -230,11 +224,10 @@ test "the site is failing from a journey's failure until its next pass" (events:
       match event {
         :walk(fault, times) => for _ in 0..times {
           Peers.troubles = [Trouble { call: fault.call, status: fault.status, is_ignored: true }]
-          output = run_command("once bank").stdout
-          for line in output.lines().filter(line => line.starts_with("2027-")) {
+          for line in once() {
             match line.words().list() {
-              [_, journey, "SITE", ..] => failing.add(journey)
-              [_, journey, "passed", ..] => failing.swap_remove(journey)
+              [journey, "SITE", ..] => failing.add(journey)
+              [journey, "passed", ..] => failing.swap_remove(journey)
               else => {}
             }
           }
@@ -244,12 +237,12 @@ test "the site is failing from a journey's failure until its next pass" (events:
         :power_fails => power_loss()
       }
 
-      report = report_now()
-      expect (report.exit_code == 1) == (not failing.is_empty())
-      expect report.stdout.ends_with("The site is failing.\n") == (not failing.is_empty())
+      run = report_now()
+      expect (run.exit_code == 1) == (not failing.is_empty())
+      expect run.stdout.ends_with("The site is failing.\n") == (not failing.is_empty())
 
       // Each failing journey shows its failure once, as its latest result or below that.
-      shown = report.stdout.lines().count(line => {
+      shown = run.stdout.lines().count(line => {
         line.contains("SITE FAILURE") and not line.starts_with("    earlier, at")
       })
 

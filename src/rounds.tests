@@ -5,14 +5,14 @@ import server/scenarios {
   CommandResult, Peers, becomes_true, check_concurrent, checkpoint, power_loss, run_command,
   set_disk_fault, set_peer, start_command, wait, write_file,
 }
-import ./bank { Bank, Trouble, news, once, stop, with_config }
+import ./bank {
+  Bank, Trouble, kill, news, once, pretended_undo, report, stop, with_config, wrong_password,
+}
 import ./configs {
   example, journey, language_only, replace_first, with_journeys, with_lockout_count,
 }
 
 with scenarios, Peers = Bank {}
-
-const wrong_password = `at "send the password": wrong password`
 
 test "a spoiled user is set aside, and another shows that the site works" {
   with_config(language_only(2), () => {
@@ -60,14 +60,14 @@ test "the last user isn't blamed for an outage that has turned the others away" 
 
 test "a lone user is spoiled by a refusal that repeats a resolved failure" {
   with_config(language_only(2), () => {
-    refusing = Trouble { call: "POST /login", status: 401 }
-    Peers.troubles = [refusing]
+    turning_away = Trouble { call: "POST /login", status: 401 }
+    Peers.troubles = [turning_away]
     expect once() == ["language: SITE FAILURE as both ann and bob, {wrong_password}"]
 
-    Peers.troubles = [Trouble { ..refusing, call: "POST /login user=ann" }]
+    Peers.troubles = [Trouble { ..turning_away, call: "POST /login user=ann" }]
     expect once() == ["language: SPOILED USER ann, {wrong_password}", "language: passed as bob"]
 
-    Peers.troubles = [refusing]
+    Peers.troubles = [turning_away]
     expect once() == ["language: SPOILED USER bob, {wrong_password}"]
     expect run_command("report bank").exit_code == 4
   })
@@ -156,7 +156,7 @@ test "journeys that share users find an outage in any order" {
 
 test "a user who is turned away from a retried cleanup counts as a second opinion" {
   with_config(language_only(2), () => {
-    Peers.troubles = [Trouble { call: "POST /preferences language=en", is_ignored: true }]
+    Peers.troubles = [pretended_undo]
     _ = once()
     Peers.troubles = [Trouble { call: "POST /login", status: 401, is_ignored: true }]
     expect once().has("language: SITE FAILURE as bob, {wrong_password}")
@@ -341,7 +341,7 @@ test "a slow journey doesn't hold up the others" {
 
 test "a cleanup that failed is tried again, and its user goes back to work" {
   with_config(language_only(1), () => {
-    Peers.troubles = [Trouble { call: "POST /preferences language=en", is_ignored: true }]
+    Peers.troubles = [pretended_undo]
     patrol = start_command("run bank")
     wait(90s)
     Peers.troubles = []
@@ -361,7 +361,7 @@ test "a stop signal waits for the cleanup" {
     patrol = start_command(each("run bank", "once bank"))
     expect becomes_true(5s, () => not Peers.is_clean())
     stop(patrol)
-    expect Peers.is_clean() and run_command("report bank").stdout.contains("ann: ready\n")
+    expect Peers.is_clean() and report().contains("ann: ready\n")
   })
 }
 
@@ -393,8 +393,7 @@ test "the rules hold on a flaky site, through a kill and a power loss" (percent:
     set_peer("bank", :flaky(Int(percent) % 40))
     first = start_command("run bank")
     wait(Duration.from_seconds(pause))
-    first.signal(:kill)
-    _ = first.wait_for_exit(1s)
+    kill(first)
 
     _ = start_command("run bank")
     wait(2m)
@@ -425,12 +424,12 @@ test "a running patrol takes back a user that has been restored" {
 
 test "a restored user still needs its cleanup, unless the operator has done that" {
   with_config(language_only(1), () => {
-    Peers.troubles = [Trouble { call: "POST /preferences language=en", is_ignored: true }]
+    Peers.troubles = [pretended_undo]
     _ = once()
     expect run_command("restore bank ann").exit_code == 0
-    expect run_command("report bank").stdout.contains("ann: NOT CLEANED UP")
+    expect report().contains("ann: NOT CLEANED UP")
     expect run_command("restore bank ann --cleaned").exit_code == 0
-    expect run_command("report bank").stdout.contains("ann: ready\n")
+    expect report().contains("ann: ready\n")
   })
 }
 
@@ -469,8 +468,7 @@ test "a restore during a walk doesn't lose another user's failed sign-in" {
     })
 
     expect Peers.attempts_by("ann") == 1
-    expect run_command("report bank").stdout
-      .contains("  ann: ready; 1 of 2 sign-in attempts used\n")
+    expect report().contains("  ann: ready; 1 of 2 sign-in attempts used\n")
   })
 }
 
@@ -479,9 +477,9 @@ test "a journey that's stopped while it waits for its user records nothing" {
     Peers.troubles = [Trouble { call: "GET /login", delay: 5s }]
     patrol = start_command("run bank")
     wait(1s)
-    expect run_command("report bank").stdout.contains("  cy: in use by ")
+    expect report().contains("  cy: in use by ")
     stop(patrol)
     expect news(patrol.stdout()).size == 1 and patrol.stdout().contains("passed as cy")
-    expect run_command("report bank").stdout.count("not walked yet") == 1
+    expect report().count("not walked yet") == 1
   })
 }

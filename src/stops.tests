@@ -1,8 +1,8 @@
 // These tests run the real main against the fake bank, and send it a stop signal.
 import unix
 import server/scenarios { HostProcess, Peers, run_command, start_command, wait }
-import ./bank { Bank, Trouble, broken_undo, news, once, report, with_config }
-import ./configs { crowded, language_only, with_setting }
+import ./bank { Bank, Trouble, broken_undo, news, once, report, with_config, wrong_password }
+import ./configs { crowded, language_only, with_back_off }
 
 with scenarios, Peers = Bank {}
 
@@ -11,8 +11,6 @@ table Stop | kind: unix.SignalKind | exit_code: Int {
   ctrl_c   | :int                  | 130
   hang_up  | :hup                  | 129
 }
-
-const wrong_password = `at "send the password": wrong password`
 
 fn expect_quiet_end(patrol: HostProcess, stop: Stop) {
   patrol.signal(stop.kind)
@@ -35,8 +33,6 @@ test "a walk that ends long after a stop is printed and saved, with the refusal 
   })
 }
 
-const back_off = `"back_off": {"first": "5s", "longest": "5s"}`
-
 test "a refusal that a stop leaves without a second opinion is judged as a lone user's is" {
   with_config(language_only(2), () => {
     Peers.troubles = [Trouble { call: "POST /login", status: 401, delay: 8s }]
@@ -52,7 +48,7 @@ test "a refusal that a stop leaves without a second opinion is judged as a lone 
 }
 
 test "a stop doesn't get a user set aside while the patrol is backing off" {
-  with_config(with_setting(language_only(3), back_off), () => {
+  with_config(with_back_off(language_only(3), "5s", "5s"), () => {
     Peers.troubles = [Trouble { call: "POST /login", status: 400 }]
     _ = once()
     Peers.troubles = [Trouble { call: "POST /login", status: 401, delay: 8s }]
@@ -119,7 +115,7 @@ test "whenever the stop comes, each walk is in a result that's printed and saved
 ) {
   set_time_limit(120s)
   config = each(language_only(3), crowded())
-  with_config(if backs_off { with_setting(config, back_off) } else { config }, () => {
+  with_config(if backs_off { with_back_off(config, "5s", "5s") } else { config }, () => {
     Peers.troubles = [ann.trouble("ann"), bob.trouble("bob"), cy.trouble("cy")]
     patrol = start_command(if is_once { "once bank" } else { "run bank" })
     wait(1s * stop_after + 500ms)

@@ -92,7 +92,7 @@ test "an undo isn't led astray by a confirm that went first" {
     .replace(`"confirm": [`, "\"confirm\": [{look}, ")
   with_config(script, () => {
     Peers.faults = [:every_read_fails, :every_read_fails]
-    for _ in 0..2 { _ = run_command("once bank") }
+    for _ in 0..2 { _ = once() }
     expect Peers.visits[1] == ["a/b", "compare", "back", "tidy", "a/b", "compare"]
   })
 }
@@ -176,6 +176,6 @@ test "through any faults and kills, confirm goes first just once the whole undo 
 
     var model = Model {}
     for at, paths in Peers.visits { expect paths == model.visit(faults.get(at) else Fault.fine) }
-    expect run_command("report bank").stdout.contains("ann: NOT CLEANED UP") == model.is_owed
+    expect report().contains("ann: NOT CLEANED UP") == model.is_owed
   })
 }

@@ -1,12 +1,10 @@
 // These tests run the real main through an outage, and compare who makes each trial with a model.
 import sim
-import time
 import server/scenarios { Peers, run_command, start_command, wait, write_file }
-import ./bank { Bank, Trouble, news, once, report, stop, with_config }
-import ./configs { journey, with_journeys, with_lockout_count, with_setting }
+import ./bank { Bank, news, once, refusing, report, stop, timed_news, with_config }
+import ./configs { journey, with_back_off, with_journeys, with_lockout_count }
 
-with scenarios,
-  Peers = Bank { troubles: [Trouble { call: "POST /login", status: 400, is_ignored: true }] }
+with scenarios, Peers = Bank { troubles: [refusing] }
 
 type State = able | also_able | no_ready_user | paused
 
@@ -45,12 +43,12 @@ fn with_outage(scripts: [Script], pause: Int, scene: fn()) {
     }
   }
 
-  back_off = `"back_off": {"first": "Ns", "longest": "Ns"}`.replace("N", "{pause}")
   ledger = `
     {"pool": {"accounts": {ACCOUNTS}}, "histories": {HISTORIES},
      "outage": {"has_miss": true, "wait": {"since": "2026-01-01T00:00:00Z"}}}
     `
-  with_config(with_setting(with_lockout_count(with_journeys(journeys), 99), back_off), () => {
+  config = with_lockout_count(with_journeys(journeys), 99)
+  with_config(with_back_off(config, "{pause}s", "{pause}s"), () => {
     write_file(
       "bank/state/ledger.json",
       ledger.replace("ACCOUNTS", accounts.join(", ")).replace("HISTORIES", histories.join(", ")),
@@ -95,13 +93,13 @@ fn modeled(scripts: [Script], pause: Int, seconds: Int) -> List<Event> {
 // Each trial takes a moment, so the later ones may be up to two seconds behind the model's.
 fn expect_events(output: Str, start: Moment, expected: [Event]) {
   var seen = List<Event>()
-  for line in output.lines().filter(line => line.starts_with("2027-")) {
-    [date, name, news, ..] = line.words().list() else panic("a line has a time and a journey")
-    expect news is "skipped," | "SITE"
+  for (at, line) in timed_news(output) {
+    [name, word, ..] = line.words().list() else panic("a line has a journey and its news")
+    expect word is "skipped," | "SITE"
     seen.push(Event {
       journey: name.trim_suffix(":").to_int() else panic("a journey has a number"),
-      second: ((time.parse(date) else panic("a line has a time")) - start).seconds(),
-      is_trial: news == "SITE",
+      second: (at - start).seconds(),
+      is_trial: word == "SITE",
     })
   }
 

@@ -1,7 +1,7 @@
 // These tests run the real main against the fake bank, and look at which journeys get a turn.
 import server/scenarios { Peers, start_command, wait }
 import ./bank { Bank, Trouble, news, stop, with_config }
-import ./configs { journey, with_journeys, with_setting }
+import ./configs { journey, with_back_off, with_expiry, with_journeys }
 
 with scenarios, Peers = Bank {}
 
@@ -19,12 +19,11 @@ test "twelve journeys that are too many for their one user get it in turn" {
 }
 
 test "a journey whose users can't sign in doesn't make every trial" {
-  settings = `"back_off": {"first": "5m", "longest": "1h"}, "failures_expire_after": "30m"`
   config = with_journeys([
     journey("often", "1m", needs: "online"),
     journey("seldom", "5m", needs: "mobile"),
-  ])
-  with_config(with_setting(config.replace(`"online", "mobile"`, `"mobile"`), settings), () => {
+  ]).replace(`"online", "mobile"`, `"mobile"`)
+  with_config(with_expiry(with_back_off(config, "5m", "1h")), () => {
     Peers.forgets_after = 30m
     Peers.troubles = [Trouble { call: "POST /login user=ann", delay: 1s }]  // cy signs in first.
     for user in ["ann", "bob"] { Peers.customers[user].password = "expired" }

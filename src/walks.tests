@@ -4,18 +4,17 @@ import server/scenarios {
   Behavior, Peers, becomes_true, checkpoint, consistently, run_command, set_peer_behavior,
   start_command, wait, write_file,
 }
-import ./bank { Bank, Trouble, with_config }
-import ./configs { example, language_only, replace_first }
+import ./bank {
+  Bank, Trouble, broken_undo, failed, kill, once, pretended_undo, refusing, report, with_config,
+  wrong_password,
+}
+import ./configs { example, language_only, replace_first, with_barring, with_lockout_count }
 
 with scenarios, Peers = Bank {}
 
-// Leaves out the report, which repeats earlier failures.
-fn once() -> Text { run_command("once bank").stdout.cut_text("Journeys\n").0 }
-
 test "each journey gets a suitable user, and leaves it clean and signed out" {
   with_config(example(), () => {
-    output = once()
-    expect output.contains("language: passed as ann") and output.contains("balance: passed as cy")
+    expect once().sorted() == ["balance: passed as cy", "language: passed as ann"]
     expect Peers.is_clean() and Peers.sessions.is_empty()
   })
 }
@@ -23,34 +22,33 @@ test "each journey gets a suitable user, and leaves it clean and signed out" {
 test "a change is undone when its journey times out" {
   with_config(replace_first(language_only(1), `"20s"`, `"5s"`), () => {
     Peers.troubles = [Trouble { call: "POST /preferences language=cy", delay: 8s }]
-    expect once().contains(`at "choose Welsh": the journey timed out`)
+    expect once() == [failed("choose Welsh", "the journey timed out")]
     expect Peers.is_clean()
 
     Peers.troubles = []
-    expect once().contains("language: passed as ann")
+    expect once() == ["language: passed as ann"]
   })
 }
 
 test "a user isn't used again if the site only pretends to undo a change" {
   with_config(language_only(1), () => {
-    Peers.troubles = [Trouble { call: "POST /preferences language=en", is_ignored: true }]
-    expect once().contains(`at "read the language": the field language isn't "{{language}}"`)
-    expect once().contains("language: NO USER")
+    Peers.troubles = [pretended_undo]
+    expect once() == [failed("read the language", `the field language isn't "{{language}}"`)]
+    expect once().has("language: NO USER is fit for it")
 
     Peers.troubles = []
-    output = once()
-    expect output.contains("cleanup for ann confirmed") and output.contains("passed as ann")
+    expect once() == ["language: cleanup for ann confirmed", "language: passed as ann"]
   })
 }
 
 test "the first broken step is reported, though the cleanup breaks too" {
   with_config(language_only(1), () => {
     Peers.troubles = [Trouble { call: "POST /preferences", status: 500, is_ignored: true }]
-    expect once().contains(`at "choose Welsh": got status 500`)
+    expect once() == [failed("choose Welsh", "got status 500")]
 
     // Nothing was changed, and the cleanup confirmed that.
     Peers.troubles = []
-    expect once().contains("language: passed as ann")
+    expect once() == ["language: passed as ann"]
   })
 }
 
@@ -58,17 +56,17 @@ test "a break in undoing comes before one in signing out, which is a site failur
   with_config(language_only(1), () => {
     signing_out = Trouble { call: "POST /logout", status: 500 }
     Peers.troubles = [signing_out, Trouble { call: "POST /preferences language=en", status: 400 }]
-    expect once().contains(`SITE FAILURE as ann, at "put the language back": got status 400`)
+    expect once() == [failed("put the language back", "got status 400")]
 
     Peers.troubles = [signing_out]
-    expect once().contains(`SITE FAILURE as ann, at "sign out": got status 500`)
+    expect once() == [failed("sign out", "got status 500")]
   })
 }
 
 test "the first undo that breaks is the one that's reported" {
   undo_twice = `"undo": [{ "name": "first", "path": "/a" }, { "name": "second", "path": "/b" },`
   with_config(replace_first(language_only(1), `"undo": [`, undo_twice), () => {
-    expect once().contains(`at "first": got status 400`) and Peers.is_clean()
+    expect once() == [failed("first", "got status 400")] and Peers.is_clean()
   })
 }
 
@@ -76,15 +74,15 @@ test "an undo puts back what was remembered, though the journey has captured it 
   name = `"name": "choose Welsh",`
   recapturing = name + `"capture": { "language": { "field": "language" } },`
   with_config(replace_first(language_only(1), name, recapturing), () => {
-    expect once().contains("language: passed as ann") and Peers.is_clean()
+    expect once() == ["language: passed as ann"] and Peers.is_clean()
   })
 }
 
 test "a journey's timeout covers signing in, and running out of time before it costs no attempt" {
   with_config(replace_first(language_only(1), `"20s"`, `"5s"`), () => {
     Peers.troubles = [Trouble { call: "GET /login", delay: 8s }]
-    expect once().contains(`at "open the sign-in page": the journey timed out`)
-    expect Peers.sign_ins.is_empty() and run_command("report bank").stdout.contains("ann: ready\n")
+    expect once() == [failed("open the sign-in page", "the journey timed out")]
+    expect Peers.sign_ins.is_empty() and report().contains("ann: ready\n")
   })
 }
 
@@ -97,7 +95,7 @@ test "an undo that has nothing to undo doesn't stop the others" {
   with_config(replace_first(language_only(1), `"undo": [`, undo_payee), () => {
     since = checkpoint()
     for _ in 0..2 {
-      expect once().contains(`as ann, at "find the payee": got status 400`)
+      expect once() == [failed("find the payee", "got status 400")]
     }
 
     expect Peers.is_clean() and since.outgoing_calls("DELETE").is_empty()
@@ -115,8 +113,8 @@ test "sign-ins that aren't seen to succeed stop one short of the lockout count" 
         Trouble { call: "GET /home", status: 500 },
       ),
     ]
-    for _ in 0..2 { expect once().contains(`at "send the password"`) }
-    expect once().contains("language: NO USER")
+    for _ in 0..2 { expect once()[0].contains(`at "send the password"`) }
+    expect once().has("language: NO USER is fit for it")
     expect Peers.attempts_by("ann") == 2
   })
 }
@@ -132,14 +130,14 @@ fn set_users(names: [Text]) {
 
 test "a user's failed sign-ins aren't forgotten when its name is spelled another way" {
   with_config(language_only(1), () => {
-    Peers.troubles = [Trouble { call: "POST /login", status: 400, is_ignored: true }]
+    Peers.troubles = [refusing]
     for _ in 0..2 { _ = once() }
     set_users(["Ann"])
     refused = run_command("once bank")
     expect refused.exit_code == 2 and refused.stderr.contains("the state knows Ann as ann")
 
     expect run_command("restore bank ann").exit_code == 0
-    expect once().contains("SITE FAILURE as Ann")
+    expect once()[0].contains("SITE FAILURE as Ann")
   })
 }
 
@@ -156,7 +154,7 @@ type Edits = List<Spellings> where it.size <= 4
 test "however a user is spelled from run to run, it's never locked out" (edits: Edits) {
   set_time_limit(120s)
   with_config(language_only(1), () => {
-    Peers.troubles = [Trouble { call: "POST /login", status: 400, is_ignored: true }]
+    Peers.troubles = [refusing]
     since = checkpoint()
     for spellings in edits {
       set_users(spellings.map(spelling => copy spelling.text))
@@ -185,7 +183,7 @@ test "a sign-in isn't seen to succeed by finding a blank value on the page" {
   with_config(config, () => {
     Peers.troubles = [Trouble { call: "POST /login", status: 200, is_ignored: true }]
     _ = once()
-    expect run_command("report bank").stdout.contains("ann: ready; 1 of 2 sign-in attempts used")
+    expect report().contains("ann: ready; 1 of 2 sign-in attempts used")
   })
 }
 
@@ -206,9 +204,9 @@ test "a sign-in that works clears the count" {
   with_config(language_only(1), () => {
     for _ in 0..3 {
       Peers.troubles = [Trouble { call: "POST /login", status: 0 }]
-      expect once().contains(`at "send the password"`)
+      expect once()[0].contains(`at "send the password"`)
       Peers.troubles = []
-      expect once().contains("language: passed as ann")
+      expect once() == ["language: passed as ann"]
     }
   })
 }
@@ -217,11 +215,11 @@ test "an outage that hides the sign-in page costs no attempts" {
   with_config(language_only(1), () => {
     Peers.troubles = [Trouble { call: "GET /login", status: 503 }]
     for _ in 0..3 {
-      expect once().contains(`at "open the sign-in page": got status 503`)
+      expect once() == [failed("open the sign-in page", "got status 503")]
     }
 
     Peers.troubles = []
-    expect once().contains("language: passed as ann")
+    expect once() == ["language: passed as ann"]
   })
 }
 
@@ -229,16 +227,14 @@ fn kill_after_the_change() {
   Peers.troubles = [Trouble { call: "POST /preferences", delay: 5s }]
   patrol = start_command("once bank")
   expect becomes_true(5s, () => not Peers.is_clean())
-  patrol.signal(:kill)
-  expect patrol.wait_for_exit(1s) == 137
+  kill(patrol)
   Peers.troubles = []
 }
 
 test "the next patrol undoes the change of one that was killed" {
   with_config(language_only(1), () => {
     kill_after_the_change()
-    output = once()
-    expect output.contains("cleanup for ann confirmed") and output.contains("passed as ann")
+    expect once() == ["language: cleanup for ann confirmed", "language: passed as ann"]
     expect Peers.is_clean()
   })
 }
@@ -247,7 +243,7 @@ test "cleanups stop one short of the lockout count too" {
   with_config(language_only(1), () => {
     kill_after_the_change()
     Peers.troubles = [Trouble { call: "POST /login", status: 0 }]
-    for _ in 0..4 { expect once().contains("language: NO USER") }
+    for _ in 0..4 { expect once().has("language: NO USER is fit for it") }
     expect Peers.attempts_by("ann") == 1 + 2
   })
 }
@@ -256,7 +252,7 @@ test "a user stays out of use if its cleanup has left the config" {
   with_config(language_only(1), () => {
     kill_after_the_change()
     write_file("bank/patrol.json", replace_first(language_only(1), `"language"`, `"renamed"`))
-    expect once().contains("renamed: NO USER")
+    expect once().has("renamed: NO USER is fit for it")
     expect Peers.attempts_by("ann") == 1
   })
 }
@@ -278,20 +274,18 @@ test "a cleanup isn't retried if it no longer suits its user, or needs what wasn
 }
 
 fn fail_the_undo() {
-  Peers.troubles = [
-    Trouble { call: "POST /preferences language=en", status: 500, is_ignored: true },
-  ]
-  expect once().contains(`as ann, at "put the language back": got status 500`)
+  Peers.troubles = broken_undo()
+  expect once() == [failed("put the language back", "got status 500")]
 }
 
 test "a cleanup is still retried after an outage has turned its user away" {
-  with_config(replace_first(language_only(3), `"lockout_count": 3`, `"lockout_count": 6`), () => {
+  with_config(with_lockout_count(language_only(3), 6), () => {
     fail_the_undo()
     Peers.troubles = [Trouble { call: "POST /login", status: 401, is_ignored: true }]
     for _ in 0..2 { _ = once() }
 
     Peers.troubles = []
-    expect once().contains("cleanup for ann confirmed")
+    expect once().has("language: cleanup for ann confirmed")
     expect Peers.is_clean() and run_command("report bank").exit_code == 0
   })
 }
@@ -300,21 +294,19 @@ test "a user who is turned away from a retried cleanup is tried while it has att
   with_config(language_only(1), () => {
     kill_after_the_change()
     Peers.customers["ann"].password = "changed"
-    for _ in 0..4 { expect once().contains("language: NO USER") }
-    expect run_command("report bank").stdout.contains(
-      `ann: NOT CLEANED UP after language, at "send the password": wrong password; OUT OF SIGN-IN`
-    )
+    for _ in 0..4 { expect once().has("language: NO USER is fit for it") }
+    expect report().contains("ann: NOT CLEANED UP after language, {wrong_password}; OUT OF SIGN-IN")
     expect Peers.attempts_by("ann") == 1 + 2
   })
 }
 
 // What a sign-in can meet at each of its steps.
-table Obstacle   | call: Str          | status: Int | is_counted: Bool | broke: Str {
-  no_page        | "GET /login"       | 500         | false            | `at "open the sign-in page": got status 500`
-  barred         | "GET /login"       | 403         | true             | `at "open the sign-in page": barred`
-  broken         | "POST /login"      | 500         | true             | `at "send the password": got status 500`
-  wrong_password | "POST /login"      | 401         | true             | `at "send the password": wrong password`
-  frozen         | "GET /preferences" | 403         | true             | `at "look around": frozen`
+table Obstacle | call: Str          | status: Int | is_counted: Bool | broke: Str {
+  no_page      | "GET /login"       | 500         | false            | `at "open the sign-in page": got status 500`
+  barred       | "GET /login"       | 403         | true             | `at "open the sign-in page": barred`
+  broken       | "POST /login"      | 500         | true             | `at "send the password": got status 500`
+  refused      | "POST /login"      | 401         | true             | wrong_password
+  frozen       | "GET /preferences" | 403         | true             | `at "look around": frozen`
 }
 
 fn config_for_obstacles() -> Text {
@@ -322,12 +314,7 @@ fn config_for_obstacles() -> Text {
     {"name": "look around", "path": "/preferences", "expect": {"contains": ["csrf"]},
      "spoiled_if": {"frozen": {"status": 403}}}
     `
-  language_only(1)
-    .replace(`"lockout_count": 3`, `"lockout_count": 4`)
-    .replace(
-      `"/login", "capture"`,
-      `"/login", "spoiled_if": {"barred": {"status": 403}}, "capture"`,
-    )
+  with_barring(with_lockout_count(language_only(1), 4))
     .replace(`"submit":`, "\"after\": [{looking}], \"submit\":")
 }
 
