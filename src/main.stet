@@ -17,6 +17,7 @@ import ./ledger { Ledger, Saved }
 import ./mistakes
 import ./outages { Outage }
 import ./pool { Pool }
+import ./recovery
 import ./report
 import ./results { History }
 import ./rounds
@@ -59,7 +60,7 @@ claim never uses Account.expire except [Ledger.read]
 // A miss is only dated once its sign-in has ended, or as a patrol starts.
 claim never uses Account.date_miss except [Ledger.record_miss, Ledger.take_over]
 claim never uses Ledger.record_miss except [signing_in.sign_in]
-claim never uses Ledger.take_over except [rounds.recover]
+claim never uses Ledger.take_over except [recovery.recover]
 
 // No save changes the misses or the wait, except for a miss, a sign-in, a restore or a new patrol.
 claim before Ledger.save(_, now) inside Ledger.change_now {
@@ -98,7 +99,7 @@ claim before Ledger.save(_, now) inside Ledger.change_now {
 
 claim never uses Account.give_back except [Ledger.give_back, Pool.end_loans]
 claim never uses Pool.end_loans except [Ledger.end_abandoned_loans, Ledger.survey]
-claim never uses Ledger.end_abandoned_loans except [rounds.recover]
+claim never uses Ledger.end_abandoned_loans except [recovery.recover]
 
 // No save sets a user aside or takes one back, except for a refusal or at the operator's word.
 claim before Ledger.save(_, now) inside Ledger.change_now {

@@ -2,6 +2,7 @@
 import tasks
 import ./ledger { Ledger, Purpose, Skip }
 import ./progress { announce }
+import ./recovery
 import ./results { Outcome, Result }
 import ./scripts { Journey }
 import ./sessions { Break }
@@ -13,9 +14,9 @@ const turn_ended = tasks.Notify.new()
 
 // Walks all the journeys at the same time.
 pub fn walk_each(patrol: Patrol) {
-  claim before take_turn(_, _) { recover returned _ }
+  claim before take_turn(_, _) { recovery.recover returned _ }
 
-  recover(patrol)
+  recovery.recover(patrol)
   make_all_due(patrol, Clock.monotonic())
   _ = tasks.map(patrol.plan.journeys, journey => {
     _ = take_turn(patrol, journey)
@@ -25,15 +26,15 @@ pub fn walk_each(patrol: Patrol) {
 
 // Runs until it's canceled, or the ledger fails.
 pub fn keep_walking(patrol: Patrol) {
-  claim before keep_to_timetable(_, _, _) { recover returned _ }
+  claim before keep_to_timetable(_, _, _) { recovery.recover returned _ }
 
-  recover(patrol)
+  recovery.recover(patrol)
   start = Clock.monotonic()
   make_all_due(patrol, start)
   _ = tasks.all(
     () => tasks.map(patrol.plan.journeys, journey => keep_to_timetable(patrol, journey, start)),
     () => while tasks.sleep(patrol.plan.retry_cleanup_every.length) is :woke {
-      retry_cleanups(patrol)
+      recovery.retry_cleanups(patrol)
     },
     () => if patrol.plan.back_off is not none { call_trials(patrol) },
   )
@@ -275,47 +276,4 @@ fn record(patrol: Patrol, journey: Journey, outcome: Outcome) -> Result {
   newest = Result { at: Clock.now(), outcome }
   patrol.book.record(journey.name, newest)
   newest
-}
-
-// Finishes what the last patrol left undone.
-fn recover(patrol: Patrol) {
-  claim if succeeds { Ledger.take_over returned _ }
-  claim before retry_cleanups(_) { Ledger.take_over returned _ }
-
-  patrol.book.take_over()
-  if patrol.book.read().pool.has_loans() {
-    // It was killed, so the site may still act on its last requests.
-    if tasks.sleep(patrol.site.settle) is not :woke { return }
-    patrol.book.end_abandoned_loans()
-  }
-
-  retry_cleanups(patrol)
-}
-
-fn retry_cleanups(patrol: Patrol) {
-  saved = patrol.book.read()
-  var waiting = patrol.plan.users.map(user => copy user.name).filter(user => {
-    account = saved.pool.account(user)
-    account.debt is not none and account.holder is none
-  })
-
-  // One goes first, as the trial, and the others only follow if it signs in.
-  if saved.outage.is_backing_off(patrol.plan.back_off) {
-    first = trials.choose_cleanup(saved.pool, patrol.plan, waiting) else return
-    retry_cleanup(patrol, first)
-    if tasks.is_canceled() or patrol.book.read().outage.is_backing_off(patrol.plan.back_off) {
-      return
-    }
-
-    waiting.retain(user => user != first)
-  }
-
-  _ = tasks.map(waiting, user => retry_cleanup(patrol, user))
-}
-
-fn retry_cleanup(patrol: Patrol, user: Str) {
-  lent = patrol.book.borrow_for_cleanup(patrol.plan, user) catch Skip(_) { return }
-  (loan, debt) = take lent else return
-  verdict = if patrol.retry_cleanup(loan, debt) { "confirmed" } else { "still not confirmed" }
-  announce(debt.journey, "cleanup for {user} {verdict}")
 }
