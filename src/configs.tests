@@ -21,6 +21,11 @@ pub fn language_only(user_count: Int) -> Text {
   text
 }
 
+// Both journeys want cy, and the fake bank checks that they never share it or find it changed.
+pub fn one_user_for_both() -> Text {
+  replace_first(example(), `"needs": ["online"]`, `"needs": ["mobile"]`)
+}
+
 // The example with other journeys, each written as JSON.
 pub fn with_journeys(journeys: [Text]) -> Text {
   (settings, _) = example().cut_text(`"journeys"`)

@@ -12,6 +12,7 @@ import sockets
 import system
 import web
 import ./accounts { Account }
+import ./blame
 import ./config { Config }
 import ./ledger { Ledger, Saved }
 import ./mistakes
@@ -110,8 +111,8 @@ claim before Ledger.save(_, now) inside Ledger.change_now {
 }
 
 claim never uses Account.set_aside except [Ledger.set_aside]
-claim never uses Ledger.set_aside except [rounds.record]
-claim never uses rounds.record except [rounds.walk_round]
+claim never uses Ledger.set_aside except [blame.record]
+claim never uses blame.record except [blame.walk_round]
 
 // No save changes a history, except to add the result of a round.
 claim before Ledger.save(_, now) inside Ledger.change_now {
@@ -119,7 +120,7 @@ claim before Ledger.save(_, now) inside Ledger.change_now {
 }
 
 claim never uses History.add except [Ledger.record]
-claim never uses Ledger.record except [rounds.record]
+claim never uses Ledger.record except [blame.record]
 
 // No save changes the witnesses, unless a user was turned away in signing in, or has signed in.
 claim before Ledger.save(_, now) inside Ledger.change_now {

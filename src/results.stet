@@ -1,6 +1,5 @@
-// How each walk went, and who is to blame.
+// How each walk went, and each journey's history of those results.
 import json { Json }
-import unicode
 import ./sessions { Break }
 
 pub type Outcome =
@@ -22,76 +21,10 @@ pub fn outcome_of(user: Str, broke: Break?) -> Outcome {
   if found.is_spoiled { :spoiled_user(user, found) } else { :site_failure(user, found) }
 }
 
-// A site that refuses everyone looks like a spoiled user, until a second is refused in the same
-// way. Returns what to record for two walks, of which the second followed a spoiled user's.
-pub fn weigh(first: Outcome, second: Outcome) -> List<Outcome> {
-  claim if first is :spoiled_user(user, refusal)
-      and second is :spoiled_user(other, again)
-      and refusal.is_like(again) {
-    result == [:all_turned_away(user, other, refusal)]
-  } else {
-    result == [first, second]
-  }
-
-  if first is :spoiled_user(user, refusal)
-      and second is :spoiled_user(other, again)
-      and refusal.is_like(again) {
-    [:all_turned_away(user, other, refusal)]
-  } else {
-    [first, second]
-  }
-}
-
-// Whether a site failure was at this refusal's step, and for its reason.
-pub spec fn is_repeat(refusal: Break, failure: Result?) -> Bool {
-  match failure?.outcome {
-    some(:site_failure(_, broke) | :all_turned_away(_, _, broke)) =>
-      (broke.step, broke.reason) == (refusal.step, refusal.reason)
-    else => false
-  }
-}
-
 // A user who was turned away in signing in.
 pub data Witness { user: Text, refusal: Break }
 
 pub Witness is Json
-
-// Whether this refusal was in signing in, and another user was turned away in the same way.
-pub spec fn is_witnessed(user: Str, refusal: Break, witnesses: [Witness]) -> Bool {
-  refusal.is_in_sign_in and any witness in witnesses {
-    unicode.name_key(witness.user) != unicode.name_key(user)
-      and (witness.refusal.step, witness.refusal.reason) == (refusal.step, refusal.reason)
-  }
-}
-
-// With no second user to ask, this guesses that a refusal is the site's if it repeats the journey's
-// unresolved failure, or another user's refusal in signing in.
-pub fn weigh_alone(
-  user: Str,
-  refusal: Break,
-  unresolved: Result?,
-  witnesses: [Witness],
-) -> Outcome {
-  claim result
-    == if is_repeat(refusal, unresolved) or is_witnessed(user, refusal, witnesses) {
-      Outcome.site_failure(user, refusal)
-    } else {
-      Outcome.spoiled_user(user, refusal)
-    }
-
-  repeats_failure = unresolved?.outcome
-      is some(:site_failure(_, earlier) | :all_turned_away(_, _, earlier))
-    and earlier.is_like(refusal)
-  has_witness = refusal.is_in_sign_in and witnesses.any(witness => {
-    witness.refusal.is_like(refusal) and unicode.name_key(witness.user) != unicode.name_key(user)
-  })
-
-  if repeats_failure or has_witness {
-    :site_failure(user, refusal)
-  } else {
-    :spoiled_user(user, refusal)
-  }
-}
 
 pub table Outcome.blames_site(self) -> Bool {
   :site_failure(_, _) or :all_turned_away(_, _, _) => true

@@ -1,20 +1,20 @@
 // These tests run the real main against the fake bank, and send it a stop signal.
 import unix
-import server/scenarios { HostProcess, Peers, run_command, start_command, wait }
-import ./bank { Bank, Trouble, broken_undo, news, once, report, with_config, wrong_password }
-import ./configs { crowded, language_only, with_back_off }
+import server/scenarios { HostProcess, Peers, becomes_true, run_command, start_command, wait }
+import ./bank { Bank, Trouble, broken_undo, news, once, report, stop, with_config, wrong_password }
+import ./configs { crowded, language_only, one_user_for_both, with_back_off }
 
 with scenarios, Peers = Bank {}
 
-table Stop | kind: unix.SignalKind | exit_code: Int {
-  term     | :term                 | 143
-  ctrl_c   | :int                  | 130
-  hang_up  | :hup                  | 129
+table Signal | kind: unix.SignalKind | exit_code: Int {
+  term       | :term                 | 143
+  ctrl_c     | :int                  | 130
+  hang_up    | :hup                  | 129
 }
 
-fn expect_quiet_end(patrol: HostProcess, stop: Stop) {
-  patrol.signal(stop.kind)
-  expect patrol.wait_for_exit(10m) == stop.exit_code
+fn expect_quiet_end(patrol: HostProcess, signal: Signal) {
+  patrol.signal(signal.kind)
+  expect patrol.wait_for_exit(10m) == signal.exit_code
   expect patrol.stderr() == ""
 }
 
@@ -24,7 +24,7 @@ test "a walk that ends long after a stop is printed and saved, with the refusal 
     Peers.troubles = [Trouble { call: "GET /preferences", status: 500, delay: each(3s, 8s) }]
     patrol = start_command(each("run bank", "once bank"))
     wait(1s)
-    expect_quiet_end(patrol, each(Stop.all))
+    expect_quiet_end(patrol, each(Signal.all))
     expect news(patrol.stdout()) == [
       "language: SPOILED USER ann, {wrong_password}",
       `language: SITE FAILURE as bob, at "open preferences": got status 500`,
@@ -109,7 +109,7 @@ test "whenever the stop comes, each walk is in a result that's printed and saved
   bob: Visitor,
   cy: Visitor,
   stop_after: Seconds,
-  stop: Stop,
+  signal: Signal,
   is_once: Bool,
   backs_off: Bool,
 ) {
@@ -120,7 +120,7 @@ test "whenever the stop comes, each walk is in a result that's printed and saved
     patrol = start_command(if is_once { "once bank" } else { "run bank" })
     wait(1s * stop_after + 500ms)
     begun = Peers.times_of("GET /login").size
-    if patrol.exit_code() is none { expect_quiet_end(patrol, stop) }
+    if patrol.exit_code() is none { expect_quiet_end(patrol, signal) }
 
     results = news(patrol.stdout()).filter(line => not line.contains("skipped"))
     walks = results.sum(line => {
@@ -129,5 +129,27 @@ test "whenever the stop comes, each walk is in a result that's printed and saved
 
     expect walks == begun and Peers.times_of("GET /login").size == begun
     expect saved_results() == results.size
+  })
+}
+
+test "a stop signal waits for the cleanup" {
+  with_config(language_only(1), () => {
+    Peers.troubles = [Trouble { call: "POST /preferences language=cy", delay: 15s }]
+    patrol = start_command(each("run bank", "once bank"))
+    expect becomes_true(5s, () => not Peers.is_clean())
+    stop(patrol)
+    expect Peers.is_clean() and report().contains("ann: ready\n")
+  })
+}
+
+test "a journey that's stopped while it waits for its user records nothing" {
+  with_config(one_user_for_both(), () => {
+    Peers.troubles = [Trouble { call: "GET /login", delay: 5s }]
+    patrol = start_command("run bank")
+    wait(1s)
+    expect report().contains("  cy: in use by ")
+    stop(patrol)
+    expect news(patrol.stdout()).size == 1 and patrol.stdout().contains("passed as cy")
+    expect report().count("not walked yet") == 1
   })
 }

@@ -123,7 +123,8 @@ test "a change that an older patrol saved is undone before it's confirmed" {
   })
 }
 
-// A slow model of the sessions, from the ticket's words.
+// A slow model of the sessions. Once every step of the undo has passed, a retry compares first, and
+// only undoes again if that doesn't confirm it.
 data Model { surplus: Int = 0, is_owed: Bool = false, has_undone: Bool = false }
 
 // Returns the paths that the next session asks for.

@@ -1,8 +1,8 @@
-// These tests run the real main through an outage, and compare who makes each trial with a model.
+// These tests run the real main through an outage, and look at who makes each trial.
 import sim
 import server/scenarios { Peers, run_command, start_command, wait, write_file }
-import ./bank { Bank, news, once, refusing, report, stop, timed_news, with_config }
-import ./configs { journey, with_back_off, with_journeys, with_lockout_count }
+import ./bank { Bank, Trouble, news, once, refusing, report, stop, timed_news, with_config }
+import ./configs { journey, with_back_off, with_expiry, with_journeys, with_lockout_count }
 
 with scenarios, Peers = Bank { troubles: [refusing] }
 
@@ -60,7 +60,8 @@ fn with_outage(scripts: [Script], pause: Int, scene: fn()) {
 // What a journey printed, and how many seconds after the start.
 data Event { journey: Int, second: Int, is_trial: Bool }
 
-// A slow model, from the ticket's words. The first trial is due at the start.
+// A slow model. Once a wait is over, the trial is made by the able journey whose latest result is
+// oldest, of those that are due or have skipped. The first trial is due at the start.
 fn modeled(scripts: [Script], pause: Int, seconds: Int) -> List<Event> {
   var events = List<Event>(), trial_due = 0, skipped = Set<Int>()
   var latest = scripts.map(script => Int(script.latest) - 10)
@@ -154,5 +155,23 @@ test "after a trial signs in, the other journeys that skipped wait for their tur
     // The bank refuses the journey's own step, once its user is in.
     expect lines[4].starts_with(`2: SITE FAILURE as bob, at "change"`)
       and not report().contains("Backing off")
+  })
+}
+
+test "a journey whose users can't sign in doesn't make every trial" {
+  config = with_journeys([
+    journey("often", "1m", needs: "online"),
+    journey("seldom", "5m", needs: "mobile"),
+  ]).replace(`"online", "mobile"`, `"mobile"`)
+  with_config(with_expiry(with_back_off(config, "5m", "1h")), () => {
+    Peers.forgets_after = 30m
+    Peers.troubles = [Trouble { call: "POST /login user=ann", delay: 1s }]  // cy signs in first.
+    for user in ["ann", "bob"] { Peers.customers[user].password = "expired" }
+    patrol = start_command("run bank")
+    for _ in 0..18 { wait(10m) }  // A longer wait would jump over turns.
+    stop(patrol)
+    turns = news(patrol.stdout()).filter(line => line.starts_with("seldom"))
+    skips = turns.split_where(line => line == "seldom: passed as cy")
+    expect turns.size >= 36 and skips.all(run => run.size <= 3)
   })
 }

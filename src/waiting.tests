@@ -1,7 +1,7 @@
-// These tests run the real main against the fake bank, and look at which journeys get a turn.
+// These tests run the real main against the fake bank, and look at how journeys wait for a user.
 import server/scenarios { Peers, start_command, wait }
-import ./bank { Bank, Trouble, news, stop, with_config }
-import ./configs { journey, with_back_off, with_expiry, with_journeys }
+import ./bank { Bank, Trouble, news, once, stop, with_config }
+import ./configs { journey, one_user_for_both, with_journeys }
 
 with scenarios, Peers = Bank {}
 
@@ -18,20 +18,10 @@ test "twelve journeys that are too many for their one user get it in turn" {
   })
 }
 
-test "a journey whose users can't sign in doesn't make every trial" {
-  config = with_journeys([
-    journey("often", "1m", needs: "online"),
-    journey("seldom", "5m", needs: "mobile"),
-  ]).replace(`"online", "mobile"`, `"mobile"`)
-  with_config(with_expiry(with_back_off(config, "5m", "1h")), () => {
-    Peers.forgets_after = 30m
-    Peers.troubles = [Trouble { call: "POST /login user=ann", delay: 1s }]  // cy signs in first.
-    for user in ["ann", "bob"] { Peers.customers[user].password = "expired" }
-    patrol = start_command("run bank")
-    for _ in 0..18 { wait(10m) }  // A longer wait would jump over turns.
-    stop(patrol)
-    turns = news(patrol.stdout()).filter(line => line.starts_with("seldom"))
-    skips = turns.split_where(line => line == "seldom: passed as cy")
-    expect turns.size >= 36 and skips.all(run => run.size <= 3)
+test "journeys that need the same user take turns, in any order" {
+  set_time_limit(120s)
+  with_config(one_user_for_both(), () => {
+    lines = simulate(only: [], () => once())
+    expect lines.sorted() == ["balance: passed as cy", "language: passed as cy"]
   })
 }

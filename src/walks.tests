@@ -1,14 +1,16 @@
 // These tests run the real main against the fake bank, one round at a time.
 import json
 import server/scenarios {
-  Behavior, Peers, becomes_true, checkpoint, consistently, run_command, set_peer_behavior,
-  start_command, wait, write_file,
+  Behavior, Peers, becomes_true, checkpoint, consistently, power_loss, run_command, set_disk_fault,
+  set_peer, set_peer_behavior, start_command, wait, write_file,
 }
 import ./bank {
-  Bank, Trouble, broken_undo, failed, kill, once, pretended_undo, refusing, report, with_config,
-  wrong_password,
+  Bank, Trouble, broken_undo, failed, kill, news, once, pretended_undo, refusing, report, stop,
+  with_config, wrong_password,
 }
-import ./configs { example, language_only, replace_first, with_barring, with_lockout_count }
+import ./configs {
+  example, language_only, one_user_for_both, replace_first, with_barring, with_lockout_count,
+}
 
 with scenarios, Peers = Bank {}
 
@@ -391,5 +393,51 @@ test "whatever fails, a wrong password never locks the user out" {
     for _ in 0..3 { _ = once() }
     wait(1m)
     expect Peers.attempts_by("ann") <= 2
+  })
+}
+
+test "a cleanup that failed is tried again, and its user goes back to work" {
+  with_config(language_only(1), () => {
+    Peers.troubles = [pretended_undo]
+    patrol = start_command("run bank")
+    wait(90s)
+    Peers.troubles = []
+    wait(5m)
+    stop(patrol)
+
+    lines = news(patrol.stdout())
+    expect lines[1] == "language: NO USER is fit for it"
+    expect lines.has("language: cleanup for ann confirmed")
+    expect lines.last() == "language: passed as ann" and Peers.is_clean()
+  })
+}
+
+test "nothing is sent while the ledger can't be saved" {
+  with_config(language_only(1), () => {
+    patrol = start_command("run bank")
+    wait(30s)
+    set_disk_fault(:full)
+    expect patrol.wait_for_exit(1m) == 3 and Peers.sign_ins.size == 1
+  })
+}
+
+test "the rules hold on a flaky site, through a kill and a power loss" (percent: u8, pause: u8) {
+  set_time_limit(120s)
+  with_config(replace_first(one_user_for_both(), `"1m"`, `"20s"`), () => {
+    set_peer("bank", :flaky(Int(percent) % 40))
+    first = start_command("run bank")
+    wait(Duration.from_seconds(pause))
+    kill(first)
+
+    _ = start_command("run bank")
+    wait(2m)
+    power_loss()
+
+    // A user can only be left changed if it has no attempts left to clean up with.
+    set_peer("bank", :ok)
+    output = run_command("once bank").stdout
+    wait(1m)
+    expect Peers.is_clean()
+      or (output.contains("NOT CLEANED UP") and output.contains("OUT OF SIGN-IN"))
   })
 }
