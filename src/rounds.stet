@@ -1,4 +1,5 @@
-// Keeps the timetable: finds a user for each journey that's due, walks it, and says how it went.
+// Runs a task for each journey, for one turn or until the patrol is stopped, and prints the
+// results.
 import tasks
 import ./blame
 import ./ledger { Skip }
@@ -9,14 +10,12 @@ import ./timetable { Schedule }
 import ./trials
 import ./walks { Patrol }
 
-const turn_ended = tasks.Notify.new()
-
 // Walks all the journeys at the same time.
 pub fn walk_each(patrol: Patrol) {
   claim before take_turn(_, _) { recovery.recover returned _ }
 
   recovery.recover(patrol)
-  make_all_due(patrol, Clock.monotonic())
+  _ = timetable.start(patrol.plan.journeys)
   _ = tasks.map(patrol.plan.journeys, journey => {
     _ = take_turn(patrol, journey)
     Schedule.set(journey.name, :served)
@@ -28,8 +27,7 @@ pub fn keep_walking(patrol: Patrol) {
   claim before keep_to_timetable(_, _, _) { recovery.recover returned _ }
 
   recovery.recover(patrol)
-  start = Clock.monotonic()
-  make_all_due(patrol, start)
+  start = timetable.start(patrol.plan.journeys)
   _ = tasks.all(
     () => tasks.map(patrol.plan.journeys, journey => keep_to_timetable(patrol, journey, start)),
     () => while tasks.sleep(patrol.plan.retry_cleanup_every.length) is :woke {
@@ -39,19 +37,10 @@ pub fn keep_walking(patrol: Patrol) {
   )
 }
 
-// This comes before any journey's task starts, or the first to start would make the trial.
-fn make_all_due(patrol: Patrol, start: MonotonicTime) {
-  for journey in patrol.plan.journeys { Schedule.set(journey.name, :due_from(start)) }
-}
-
 fn keep_to_timetable(patrol: Patrol, journey: Journey, start: MonotonicTime) {
   while not tasks.is_canceled() {
     is_skipped = not take_turn(patrol, journey)
-    now = Clock.monotonic()
-    pause = time_to_next_turn(now - start, journey.every.length)
-    Schedule.set(journey.name, if is_skipped { :skipped } else { :due_from(now + pause) })
-    turn_ended.wake_all()
-    timetable.rest(journey.name, pause)
+    timetable.wait_for_next_turn(journey, start, is_skipped)
   }
 }
 
@@ -68,7 +57,7 @@ fn call_trials(patrol: Patrol) {
       }
     }
 
-    _ = turn_ended.wait(pause)
+    timetable.wait_for_a_turn_to_end(pause)
   }
 }
 
@@ -84,12 +73,4 @@ fn take_turn(patrol: Patrol, journey: Journey) -> Bool {
 
   for newest in saved { announce(journey.name, newest.describe()) }
   true
-}
-
-// Turns don't drift, and those that a slow round missed are skipped.
-fn time_to_next_turn(elapsed: Duration, period: Duration) -> Duration {
-  require period > 0s
-  claim 0s < result <= period
-
-  period - (elapsed - elapsed.round_down(period))
 }

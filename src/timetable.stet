@@ -1,6 +1,7 @@
-// Which journeys are waiting for a walk, and so may make a trial. It ends with its patrol, so it
-// isn't saved.
+// When each journey's next turn is, and which are waiting for a walk and so may make a trial. It
+// ends with its patrol, so it isn't saved.
 import tasks
+import ./scripts { Journey }
 
 pub type Standing =
   | due_from(MonotonicTime)
@@ -15,6 +16,7 @@ pub shared port Schedule = Timetable { set, call, is_called, has_skips, contende
 pub fn Timetable.new() -> Timetable { Timetable {} }
 
 const journey_called = tasks.Notify.new()
+const turn_ended = tasks.Notify.new()
 
 fn Timetable.set(edit self, journey: Str, standing: Standing) { @standings[journey] = standing }
 
@@ -44,7 +46,29 @@ fn Timetable.contenders(self, now: MonotonicTime) -> Set<Text> {
   found
 }
 
-// Returns early if the journey is called, or the task is canceled.
-pub fn rest(journey: Str, pause: Duration) {
-  _ = journey_called.wait_until(pause, () => Schedule.is_called(journey))
+// Makes every journey due, and returns the time that their turns are counted from. Call it before
+// any journey's task starts, or the first to start would make the trial.
+pub fn start(journeys: [Journey]) -> MonotonicTime {
+  now = Clock.monotonic()
+  for journey in journeys { Schedule.set(journey.name, :due_from(now)) }
+  now
+}
+
+// Ends the journey's turn. Returns early if it's called to make a trial, or the task is canceled.
+pub fn wait_for_next_turn(journey: Journey, started: MonotonicTime, is_skipped: Bool) {
+  now = Clock.monotonic()
+  pause = time_to_next_turn(now - started, journey.every.length)
+  Schedule.set(journey.name, if is_skipped { :skipped } else { :due_from(now + pause) })
+  turn_ended.wake_all()
+  _ = journey_called.wait_until(pause, () => Schedule.is_called(journey.name))
+}
+
+pub fn wait_for_a_turn_to_end(patience: Duration) { _ = turn_ended.wait(patience) }
+
+// Turns don't drift, and those that a slow round missed are skipped.
+fn time_to_next_turn(elapsed: Duration, period: Duration) -> Duration {
+  require period > 0s
+  claim 0s < result <= period
+
+  period - (elapsed - elapsed.round_down(period))
 }
