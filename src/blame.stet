@@ -7,7 +7,7 @@ import ./progress { announce }
 import ./results { Outcome, Result, Witness }
 import ./scripts { Journey }
 import ./sessions { Break }
-import ./timetable { Schedule }
+import ./timetable { Timetable }
 import ./walks { Patrol }
 
 spec fn was_turned_away(user: Text, refusal: Break) -> Bool {
@@ -225,7 +225,7 @@ fn walk_with_one_of(
 
   loan = patrol.book.borrow(patrol.plan, journey, candidates, purpose)
     else return if tasks.is_canceled() { none } else { Outcome.no_user }
-  Schedule.set(journey.name, :served)
+  Timetable.set(journey.name, :served)
   user = copy loan.user
   results.outcome_of(user, patrol.walk(journey, loan))
 }

@@ -12,7 +12,7 @@ import ./results { History, Result, Witness }
 import ./scripts { Journey }
 import ./sessions { Break }
 import ./trials
-import ./waiting { Delay, Place, Waiting }
+import ./waiting { Delay, Line, Place }
 
 part lending
 
@@ -42,7 +42,7 @@ pub type Ledger {
 }
 
 // The file's lock serves its waiters in any order, so this process's tasks queue here first.
-pub shared port Turns = semaphore.Semaphore
+pub shared port LockQueue = semaphore.Semaphore
 
 pub fn Ledger.new(folder: Path, lockout_count: Int, failure_lifetime: Duration? = none) -> Ledger {
   Ledger { folder, lockout_count, failure_lifetime }
@@ -148,7 +148,10 @@ fn Ledger.change_if<R: Owned, E>(
   apply: fn(edit Saved) -> R fails E,
 ) -> R {
   tasks.uncanceled(forever, () => {
-    semaphore.with_permit(Turns, () => @change_now(is_change, apply)) catch tasks.CancelReason(_) {
+    semaphore.with_permit(
+      LockQueue,
+      () => @change_now(is_change, apply),
+    ) catch tasks.CancelReason(_) {
       panic("nothing cancels this wait")
     }
   })

@@ -1,11 +1,11 @@
 import system { FakeDisk }
 import ./scripts { Period, SignIn }
-import ./timetable { Schedule }
+import ./timetable { Timetable }
 
 with Fs, Disk, FileInfo, FileControl = FakeDisk.new(),
-  Turns = semaphore.Semaphore.new(1),
-  Waiting = waiting.Line.new(),
-  Schedule = timetable.Timetable.new()
+  LockQueue = semaphore.Semaphore.new(1),
+  Line = waiting.LineState.new(),
+  Timetable = timetable.TimetableState.new()
 
 fn new_ledger() -> Ledger {
   io.make_folders("state")

@@ -82,7 +82,7 @@ pub fn Ledger.borrow(
       :lent(user) => return Loan { user }
       :none_fit => return none
       :not_yet(delay) => {
-        if place is none { place = Waiting.join(journey.name, candidates) }
+        if place is none { place = Line.join(journey.name, candidates) }
         waiting.wait_out(delay)
       }
     }
@@ -155,7 +155,7 @@ fn Saved.lend_in_line(
   preference: Preference,
 ) -> Answer {
   ready = @pool.ready(candidates, lockout_count)
-  if Waiting.first_ahead(journey, ready) is some(earlier) { return :not_yet(:behind(earlier)) }
+  if Line.first_ahead(journey, ready) is some(earlier) { return :not_yet(:behind(earlier)) }
   if @pool.lend(candidates, journey, lockout_count, now, preference) is some(user) {
     return :lent(user)
   }

@@ -285,9 +285,9 @@ fn run(command: Command) -> u8 {
 fn run_with_providers(command: Command) -> u8 {
   // The HTTP client would log each failed call, which the results already show.
   with Http = client.new_pool(quiet: true),
-      ledger.Turns = semaphore.Semaphore.new(1),
-      waiting.Waiting = waiting.Line.new(),
-      timetable.Schedule = timetable.Timetable.new() {
+      ledger.LockQueue = semaphore.Semaphore.new(1),
+      waiting.Line = waiting.LineState.new(),
+      timetable.Timetable = timetable.TimetableState.new() {
     run(command)
   }
 }

@@ -6,7 +6,7 @@ import ./ledger { Skip }
 import ./progress { announce }
 import ./recovery
 import ./scripts { Journey }
-import ./timetable { Schedule }
+import ./timetable { Timetable }
 import ./trials
 import ./walks { Patrol }
 
@@ -18,7 +18,7 @@ pub fn walk_each(patrol: Patrol) {
   _ = timetable.start(patrol.plan.journeys)
   _ = tasks.map(patrol.plan.journeys, journey => {
     _ = take_turn(patrol, journey)
-    Schedule.set(journey.name, :served)
+    Timetable.set(journey.name, :served)
   })
 }
 
@@ -48,10 +48,10 @@ fn keep_to_timetable(patrol: Patrol, journey: Journey, start: MonotonicTime) {
 fn call_trials(patrol: Patrol) {
   while not tasks.is_canceled() {
     var pause = 1s  // Nothing says when a count expires, or a retried cleanup frees its user.
-    if Schedule.has_skips() {
+    if Timetable.has_skips() {
       saved = patrol.book.read()
       now = Clock.now()
-      if trials.choose_journey(saved, patrol.plan, now) is some(journey) { Schedule.call(journey) }
+      if trials.choose_journey(saved, patrol.plan, now) is some(journey) { Timetable.call(journey) }
       if saved.outage.next_trial(patrol.plan.back_off) is some(due) and due > now {
         pause = min(pause, due - now)
       }

@@ -9,29 +9,31 @@ pub type Standing =
   | called   // to make a trial, after it skipped
   | served   // It's being walked, or has no more turns.
 
-pub type Timetable { standings: Map<Text, Standing> = Map() }
+pub type TimetableState { standings: Map<Text, Standing> = Map() }
 
-pub shared port Schedule = Timetable { set, call, is_called, has_skips, contenders }
+pub shared port Timetable = TimetableState { set, call, is_called, has_skips, contenders }
 
-pub fn Timetable.new() -> Timetable { Timetable {} }
+pub fn TimetableState.new() -> TimetableState { TimetableState {} }
 
 const journey_called = tasks.Notify.new()
 const turn_ended = tasks.Notify.new()
 
-fn Timetable.set(edit self, journey: Str, standing: Standing) { @standings[journey] = standing }
+fn TimetableState.set(edit self, journey: Str, standing: Standing) {
+  @standings[journey] = standing
+}
 
 // A journey that's due needs no call, since it's about to ask for a user anyway.
-fn Timetable.call(edit self, journey: Str) {
+fn TimetableState.call(edit self, journey: Str) {
   if @standings.get(journey) is not some(:skipped) { return }
   @standings[journey] = :called
   journey_called.wake_all()
 }
 
-fn Timetable.is_called(self, journey: Str) -> Bool { @standings.get(journey) is some(:called) }
+fn TimetableState.is_called(self, journey: Str) -> Bool { @standings.get(journey) is some(:called) }
 
-fn Timetable.has_skips(self) -> Bool { @standings.any((_, standing) => standing is :skipped) }
+fn TimetableState.has_skips(self) -> Bool { @standings.any((_, standing) => standing is :skipped) }
 
-fn Timetable.contenders(self, now: MonotonicTime) -> Set<Text> {
+fn TimetableState.contenders(self, now: MonotonicTime) -> Set<Text> {
   var found = Set<Text>()
   for journey, standing in @standings {
     is_waiting = match standing {
@@ -50,7 +52,7 @@ fn Timetable.contenders(self, now: MonotonicTime) -> Set<Text> {
 // any journey's task starts, or the first to start would make the trial.
 pub fn start(journeys: [Journey]) -> MonotonicTime {
   now = Clock.monotonic()
-  for journey in journeys { Schedule.set(journey.name, :due_from(now)) }
+  for journey in journeys { Timetable.set(journey.name, :due_from(now)) }
   now
 }
 
@@ -58,9 +60,9 @@ pub fn start(journeys: [Journey]) -> MonotonicTime {
 pub fn wait_for_next_turn(journey: Journey, started: MonotonicTime, is_skipped: Bool) {
   now = Clock.monotonic()
   pause = time_to_next_turn(now - started, journey.every.length)
-  Schedule.set(journey.name, if is_skipped { :skipped } else { :due_from(now + pause) })
+  Timetable.set(journey.name, if is_skipped { :skipped } else { :due_from(now + pause) })
   turn_ended.wake_all()
-  _ = journey_called.wait_until(pause, () => Schedule.is_called(journey.name))
+  _ = journey_called.wait_until(pause, () => Timetable.is_called(journey.name))
 }
 
 pub fn wait_for_a_turn_to_end(patience: Duration) { _ = turn_ended.wait(patience) }

@@ -3,7 +3,7 @@
 import ./config { Config }
 import ./ledger { Saved }
 import ./pool { Pool, Preference }
-import ./timetable { Schedule }
+import ./timetable { Timetable }
 
 // A trial goes to the user who can best spare an attempt.
 pub const preference = Preference.fewest_failures
@@ -13,7 +13,7 @@ pub fn choose_journey(saved: Saved, plan: Config, now: Moment) -> Text? {
   claim result is none or saved.outage.allows_trial(plan.back_off, now)
 
   if not saved.outage.allows_trial(plan.back_off, now) { return none }
-  contenders = Schedule.contenders(Clock.monotonic())
+  contenders = Timetable.contenders(Clock.monotonic())
   able = walkable(saved, plan).filter(journey => contenders.has(journey))
   copy try able.min_by(journey => recency(saved.histories.get(journey)?.latest.at, now))
 }
