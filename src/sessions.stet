@@ -67,6 +67,17 @@ fn is_this_machine(host: Str) -> Bool {
   }
 }
 
+// What a step's request is made from, which is the latest page's address and the captured values.
+pub type Bookmark { address: Text, values: Values }
+
+pub fn Session.bookmark(self) -> Bookmark { Bookmark { address: @address, values: @values } }
+
+// Later steps have the values and follow the links that they would have there. Cookies are kept.
+pub fn Session.go_back(edit self, bookmark: Bookmark) {
+  @address = bookmark.address
+  @values = bookmark.values
+}
+
 pub fn Session.run_all(edit self, steps: [Step], stage: Stage) {
   claim every Session.run failed broke { fails Break(first) and first == broke }
   claim if succeeds {
@@ -80,17 +91,6 @@ pub fn Session.run_all(edit self, steps: [Step], stage: Stage) {
   }
 
   for step in steps { @run(step, stage) }
-}
-
-// Returns whether the steps pass. If they don't, later steps have the values and follow the links
-// that they would have without them.
-pub fn Session.try_all(edit self, steps: [Step], stage: Stage) -> Bool {
-  address = copy @address
-  values = copy @values
-  if break_in(() => @run_all(steps, stage)) is none { return true }
-  @address = address
-  @values = values
-  false
 }
 
 // Sends the step again after each blip, while it has tries. Fails with its last try's Break.
@@ -127,12 +127,12 @@ pub fn break_in<E>(steps: fn() fails Break | E) -> Break? fails E {
 }
 
 // The further tries that a step has, and what its first request is made from.
-pub type Retries { pub readonly left: Size, must_settle: Bool, address: Text, values: Values }
+pub type Retries { pub readonly left: Size, must_settle: Bool, start: Bookmark }
 
 // Call this before the first try. With `must_settle`, no try overtakes a write that's in doubt.
 pub fn Session.retries_for(self, step: Step, stage: Stage, must_settle: Bool) -> Retries {
   left = step.max_tries(stage, @site.tries) - 1
-  Retries { left, must_settle, address: @address, values: @values }
+  Retries { left, must_settle, start: @bookmark() }
 }
 
 // Returns false if the try that just broke is to be the last. Otherwise it waits for the next.
@@ -169,8 +169,7 @@ pub fn Session.prepare_retry(edit self, edit retries: Retries, broke: Break) -> 
   if @time_left() <= 0s { return false }
 
   // The try that broke may have followed a redirect, or captured some of its values.
-  @address = retries.address
-  @values = retries.values
+  @go_back(retries.start)
   retries.left -= 1
   true
 }

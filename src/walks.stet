@@ -293,11 +293,12 @@ fn Patrol.clean_up(
 
   for name, value in debt.remembered { session.values[name] = value }
   if debt.has_undo_passed {
-    session.settle()
-    if session.try_all(cleanup.confirm, :confirm) {
-      @book.confirm_cleanup(loan)
+    start = session.bookmark()
+    if @confirm(edit session, cleanup, loan) is none {
       return Cleaning { is_confirmed: true, broke: none }
     }
+
+    session.go_back(start)
   }
 
   in_undo = undo(edit session, cleanup.undo)
@@ -306,15 +307,20 @@ fn Patrol.clean_up(
   owed = Debt { ..debt, has_undo_passed: debt.has_undo_passed or in_undo is none }
   if owed.has_undo_passed != debt.has_undo_passed { @book.owe(loan, owed) }
 
-  session.settle()
-  session.run_all(cleanup.confirm, :confirm) catch in_confirm {
-    broke = in_undo else in_confirm
-    @book.owe(loan, Debt { ..owed, problem: "{broke}" })
-    return Cleaning { is_confirmed: false, broke }
-  }
+  in_confirm = @confirm(edit session, cleanup, loan)
+    else return Cleaning { is_confirmed: true, broke: in_undo }
+  broke = in_undo else in_confirm
+  @book.owe(loan, Debt { ..owed, problem: "{broke}" })
+  Cleaning { is_confirmed: false, broke }
+}
 
+// Takes the debt off the ledger if the site shows that the user is clean. Otherwise it returns the
+// step that broke.
+fn Patrol.confirm(self, edit session: Session, cleanup: Cleanup, loan: Loan) -> Break? {
+  session.settle()
+  session.run_all(cleanup.confirm, :confirm) catch broke { return broke }
   @book.confirm_cleanup(loan)
-  Cleaning { is_confirmed: true, broke: in_undo }
+  none
 }
 
 // Goes on past a step that breaks, which may be for a change that was never made, and only skips
