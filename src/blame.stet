@@ -2,11 +2,11 @@
 // records each walk's result.
 import tasks
 import unicode
+import ./breaks { Break }
 import ./ledger { Ledger, Purpose, Skip }
 import ./progress { announce }
 import ./results { Outcome, Result, Witness }
 import ./scripts { Journey }
-import ./sessions { Break }
 import ./timetable { Timetable }
 import ./walks { Patrol }
 

@@ -5,12 +5,12 @@ import json { Json }
 import semaphore
 import tasks
 import ./accounts { Account, Debt }
+import ./breaks { Break }
 import ./config { Config }
 import ./outages { BackOff, Outage }
 import ./pool { Pool, Preference }
 import ./results { History, Result, Witness }
 import ./scripts { Journey }
-import ./sessions { Break }
 import ./trials
 import ./waiting { Delay, Line, Place }
 

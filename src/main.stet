@@ -22,8 +22,9 @@ import ./recovery
 import ./report
 import ./results { History }
 import ./rounds
-import ./sessions { Session, Site }
+import ./sessions { Session }
 import ./signing_in { Passwords }
+import ./sites { Site }
 import ./timetable
 import ./waiting
 import ./walks { Patrol }

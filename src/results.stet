@@ -1,6 +1,6 @@
 // How each walk went, and each journey's history of those results.
 import json { Json }
-import ./sessions { Break }
+import ./breaks { Break }
 
 pub type Outcome =
   | passed(user: Text)

@@ -1,35 +1,18 @@
 // One user's visit to the site: its cookies, the values that it has captured, and its requests.
-import addr
-import json { Json }
 import tasks
 import url
 import web
+import ./breaks { Break, break_in }
 import ./cookies { Jar }
+import ./http_outcomes { is_blip, may_act_later, was_blip }
 import ./pages { Check, Page }
 import ./progress
-import ./scripts { Stage, Step, Tries }
+import ./scripts { Stage, Step }
+import ./sites { Site, is_same_path }
 import ./templates { Value, Values }
 
 const max_redirects = 20  // This is where browsers give up.
 const pause_after_blip = 1s
-
-pub data Site { address: web.Site, request_timeout: Duration, settle: Duration, tries: Tries = 1 }
-
-// A step that broke. `is_spoiled` means that the page matched one of the step's `spoiled_if`
-// checks. A journey's step may have the same name as one of sign_in's, so `is_in_sign_in` says.
-pub data Break { step: Text, reason: Text, is_spoiled: Bool = false, is_in_sign_in: Bool = false }
-
-pub Break is Json
-
-pub fn Break.is_like(self, other: Break) -> Bool {
-  claim result == ((@step, @reason) == (other.step, other.reason))
-
-  @step == other.step and @reason == other.reason
-}
-
-pub Break is Shown {
-  fn text(self) -> Text { "at \"{@step}\": {@reason}" }
-}
 
 pub type Session {
   pub readonly site: Site,
@@ -45,26 +28,6 @@ pub type Session {
 pub fn Session.new(take site: Site, take journey: Text, take values: Values) -> Session {
   address = site.origin()
   Session { site, journey, jar: Jar.new(), values, address }
-}
-
-fn Site.origin(self) -> Text {
-  home = @address.address_of("/") else panic("a site has an address")
-  home.trim_suffix("/")
-}
-
-// Whether its requests would cross a network unencrypted.
-pub fn Site.is_exposed(self) -> Bool {
-  destination = @address.destination() else return true
-  not destination.tls and not is_this_machine(destination.host)
-}
-
-// An address's `scope` won't do, since that takes a tunnel to 127.0.0.1 for loopback too.
-fn is_this_machine(host: Str) -> Bool {
-  match addr.parse(host) {
-    some(:v4(bits)) => bits >> 24 == 127
-    some(:v6(high, low)) => high == 0 and low == 1
-    none => host.equals_no_case_ascii("localhost")
-  }
 }
 
 // What a step's request is made from, which is the latest page's address and the captured values.
@@ -119,11 +82,6 @@ pub fn Session.run(edit self, step: Step, stage: Stage) {
     if not @prepare_retry(edit retries, broke) { fail broke }
     @announce_retry(step)
   }
-}
-
-pub fn break_in<E>(steps: fn() fails Break | E) -> Break? fails E {
-  steps() catch Break(broke) { return broke }
-  none
 }
 
 // The further tries that a step has, and what its first request is made from.
@@ -231,8 +189,6 @@ pub fn Session.run_once(edit self, step: Step, secrets: Values = Map(), must_sta
   }
 }
 
-pub spec fn was_blip() -> Bool { last web.Client.send returned outcome and is_blip(outcome) }
-
 spec fn is_site_break(broke: Break, step: Step) -> Bool {
   broke.step == step.name and not broke.is_spoiled
 }
@@ -317,14 +273,6 @@ fn Session.load(edit self, step: Step, secrets: Values, must_stay: Bool) -> Page
   }
 }
 
-fn is_same_path(address: Str, other: Str) -> Bool { segments(address) == segments(other) }
-
-// A site may escape other characters than the patrol does.
-fn segments(address: Str) -> List<Text> {
-  parts = url.parse(address) else panic("a request was sent to this address")
-  parts.path.trim_prefix("/").split('/').map(segment => segment.percent_decode() else segment)
-}
-
 fn Session.address_for(self, step: Step) -> Text {
   @check_path(step)
   if step.path.whole_value(@values) is some(link) { return @resolve(step, link.as_text()) }
@@ -407,41 +355,10 @@ fn Session.send(edit self, step: Step, address: Str, method: Str, body: web.Body
 
   :response(response) = outcome else {
     @check_time(step)
-    fail broken(step, describe(outcome))
+    fail broken(step, http_outcomes.describe(outcome))
   }
 
   @address = address
   for header in response.headers.all("set-cookie") { @jar.store(header, path, Clock.now()) }
   response
-}
-
-// A gateway can give up on a request that the site behind it is still working on.
-fn may_act_later(outcome: web.SendResult) -> Bool {
-  match outcome {
-    :response(response) => response.status is 202 | 408 | 499..=599
-    :not_sent(_) | :invalid(_) => false
-    :too_large(_, _) | :truncated(_, _) | :lost(_) | :timed_out | :canceled(_) => true
-  }
-}
-
-fn is_blip(outcome: web.SendResult) -> Bool {
-  claim if outcome is :response(response) { result == (response.status is 502 | 503 | 504) }
-
-  match outcome {
-    :response(response) => response.status is 502..=504
-    :not_sent(cause) => not cause.is_lasting()
-    :lost(_) | :timed_out => true
-    :truncated(_, :ended_early | :stream_reset(_) | :bad_headers | :unmarked_end) => true
-    :truncated(_, :timed_out | :stalled | :out_of_time) => true
-    :truncated(status, _) | :too_large(status, _) => status is 502..=504
-    :invalid(_) | :canceled(_) => false
-  }
-}
-
-fn describe(outcome: web.SendResult) -> Text {
-  match outcome {
-    :timed_out => "no answer in time"
-    :invalid(_) => "its path or headers can't be sent"  // The library's reason may quote a value.
-    else => outcome.describe()
-  }
 }

@@ -1,3 +1,4 @@
+import json
 import system { FakeStdout }
 import ./templates { Value }
 

@@ -1,10 +1,12 @@
 // The only module that can read a password, so every sign-in goes through its count.
 import io
 import settings
+import ./breaks { Break, break_in }
+import ./http_outcomes { was_blip }
 import ./ledger { Ledger, Loan }
 import ./outages { BackOff }
 import ./scripts { SignIn, Step }
-import ./sessions { Break, Session, break_in }
+import ./sessions { Session }
 import ./templates { Value }
 
 pub type Passwords { by_user: Map<Text, Text> }
@@ -144,7 +146,7 @@ fn run_counted(
   claim before Session.run_once(sender, sent, _, _) {
     identical(sent, step)
       and (Session.run_once never called
-        or (sessions.was_blip()
+        or (was_blip()
           and last Session.prepare_retry returned true
           and not sender.is_unsettled
           and last Ledger.begin_sign_in(_, _, setting) returned true
@@ -165,7 +167,7 @@ fn run_counted(
   var retries = session.retries_for(step, :sign_in, must_settle: true)
   loop {
     invariant Session.run_once never called
-      or (sessions.was_blip()
+      or (was_blip()
         and last Session.prepare_retry returned true
         and not session.is_unsettled
         and last Ledger.begin_sign_in(_, _, setting) returned true

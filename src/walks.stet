@@ -1,11 +1,13 @@
 // One journey with one user, from signing in to giving the user back.
 import tasks
 import ./accounts { Debt }
+import ./breaks { Break, break_in }
 import ./config { Config }
 import ./ledger { Ledger, Loan }
 import ./scripts { Cleanup, Journey, Step }
-import ./sessions { Break, Session, Site, break_in }
+import ./sessions { Session }
 import ./signing_in { Passwords }
+import ./sites { Site }
 import ./templates { Values }
 
 pub type Patrol {
