@@ -211,15 +211,20 @@ pub fn Ledger.take_over(self) {
   @change(saved => saved.take_over(Clock.now()))
 }
 
-// Returns true once the attempt is on the disk as a failure, or false if the user has none left.
-// A further try passes `back_off`, and then also gets false while the patrol is backing off.
-pub fn Ledger.begin_sign_in(self, loan: Loan, back_off: BackOff? = none) -> Bool {
+// A walk that has a user makes its first try whatever the outage, but no further one while the
+// patrol is backing off.
+pub type Try = first_try | further_try(back_off: BackOff?)
+
+// Returns true once the attempt is on the disk as a failure. Returns false if the user has none
+// left, or if this try may not be made.
+pub fn Ledger.begin_sign_in(self, loan: Loan, which: Try) -> Bool {
   claim if succeeds { io.save_private returned _ }
   claim if succeeds and result { Account.begin_sign_in returned true }
   claim if succeeds {
     failures = as_read(loan.user).failed_sign_ins
+    is_held_back = which is :further_try(back_off) and was_backing_off(back_off)
     has_saved_only(self, loan.user)
-      and result == (failures + 1 < @lockout_count and not was_backing_off(back_off))
+      and result == (failures + 1 < @lockout_count and not is_held_back)
       and as_saved(loan.user).failed_sign_ins == failures + if result { 1 } else { 0 }
   }
 
@@ -231,7 +236,7 @@ pub fn Ledger.begin_sign_in(self, loan: Loan, back_off: BackOff? = none) -> Bool
   }
 
   @change(saved => {
-    if saved.outage.is_backing_off(back_off) { return false }
+    if which is :further_try(back_off) and saved.outage.is_backing_off(back_off) { return false }
     is_counted =
       saved.pool.edit_account(loan.user, account => account.begin_sign_in(@lockout_count))
     if is_counted { saved.outage.begin_attempt(loan.user) }

@@ -23,11 +23,11 @@ fn Ledger.borrow_for(self, candidates: [Text], name: Str) -> Loan? {
 test "what was saved outlasts a power loss" {
   ledger = new_ledger()
   loan = ledger.borrow_for(["ann"], "a") else panic("ann is free")
-  expect ledger.begin_sign_in(loan) and ledger.begin_sign_in(loan)
+  expect ledger.begin_sign_in(loan, :first_try) and ledger.begin_sign_in(loan, :first_try)
   ledger.owe(loan, Debt { journey: "a", remembered: Map.of_pairs([("on", :json("true"))]) })
 
   Disk.restart(0)
-  expect not ledger.begin_sign_in(loan)
+  expect not ledger.begin_sign_in(loan, :first_try)
   account = ledger.read().pool.account("ann")
   expect account.holder == "a" and account.debt?.remembered.get("on") == :json("true")
 }

@@ -23,7 +23,7 @@ import ./report
 import ./results { History }
 import ./rounds
 import ./sessions { Session }
-import ./signing_in { Passwords }
+import ./signing_in { Applicant, Passwords }
 import ./sites { Site }
 import ./timetable
 import ./waiting
@@ -33,8 +33,8 @@ import ./walks { Patrol }
 
 // The ledger has one way to the disk, and a password has one way to the site.
 claim never uses files except [files.read, Ledger.save, io.lock, io.make_private_folders]
-claim never uses signing_in.send_password except [signing_in.sign_in]
-claim never uses signing_in.sign_in except [Patrol.sign_in]
+claim never uses signing_in.send_password except [Applicant.sign_in]
+claim never uses Applicant.sign_in except [Patrol.sign_in]
 
 // Every request is a session's, and so goes to its site, directly and by the system's own roots.
 claim never uses network except [Session.send, client.new_pool]
@@ -42,7 +42,7 @@ claim never uses web.Client.send except [Session.send]
 
 // Every request is one of a step's tries, which are limited in just two places.
 claim never uses Session.send except [Session.run_once]
-claim never uses Session.run_once except [Session.run, signing_in.run_counted]
+claim never uses Session.run_once except [Session.run, Applicant.run_counted]
 
 // No save forgets a failed sign-in, unless that user has signed in or the operator says so. One
 // that has expired is left out as the ledger is read.
@@ -54,14 +54,14 @@ claim before Ledger.save(_, now) inside Ledger.change_now {
 }
 
 claim never uses Account.confirm_sign_in except [Ledger.confirm_sign_in]
-claim never uses Ledger.confirm_sign_in except [signing_in.sign_in]
+claim never uses Ledger.confirm_sign_in except [Applicant.sign_in]
 claim never uses Account.restore except [Ledger.restore]
 claim never uses Ledger.restore except [restore]
 claim never uses Account.expire except [Ledger.read]
 
 // A miss is only dated once its sign-in has ended, or as a patrol starts.
 claim never uses Account.date_miss except [Ledger.record_miss, Ledger.take_over]
-claim never uses Ledger.record_miss except [signing_in.sign_in]
+claim never uses Ledger.record_miss except [Applicant.sign_in]
 claim never uses Ledger.take_over except [recovery.recover]
 
 // No save changes the misses or the wait, except for a miss, a sign-in, a restore or a new patrol.

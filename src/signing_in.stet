@@ -3,7 +3,7 @@ import io
 import settings
 import ./breaks { Break, break_in }
 import ./http_outcomes { was_blip }
-import ./ledger { Ledger, Loan }
+import ./ledger { Ledger, Loan, Try }
 import ./outages { BackOff }
 import ./scripts { SignIn, Step }
 import ./sessions { Session }
@@ -17,30 +17,30 @@ pub fn Passwords.load(file: Path) -> Passwords {
 
 pub fn Passwords.has(self, user: Str) -> Bool { @by_user.has(user) }
 
+// The user who is signing in, and where its attempts are counted.
+pub data Applicant {
+  loan: read Loan,
+  passwords: read Passwords,
+  book: read Ledger,
+  back_off: BackOff?,
+}
+
 // Fails with a Break unless the site shows that the user is signed in. With `is_retry`, a refusal
 // uses an attempt even if it comes before the password, or the retries would have no end.
-pub fn sign_in(
-  edit session: Session,
-  script: SignIn,
-  passwords: Passwords,
-  book: Ledger,
-  loan: Loan,
-  back_off: BackOff?,
-  is_retry: Bool,
-) {
+pub fn Applicant.sign_in(self, edit session: Session, script: SignIn, is_retry: Bool) {
   // A step that breaks ends the attempt, and is what it fails with, unless the miss can't be saved.
   claim Ledger.begin_sign_in failed _
     or Ledger.record_miss failed _
     or every Session.run failed broke { fails Break(first) and first == broke }
 
-  claim every run_counted failed problem {
+  claim every Applicant.run_counted failed problem {
     if problem is Break(broke) { fails Break(first) and first == broke }
   }
 
   // Each attempt that was counted is saved as a miss, but for the one that signs in.
   claim if fails Break(_) { Ledger.record_miss.calls.size == attempts() }
   claim if succeeds { Ledger.record_miss.calls.size == attempts() - 1 }
-  claim before Ledger.record_miss(_, missed) { missed.user == loan.user }
+  claim before Ledger.record_miss(_, missed) { missed.user == @loan.user }
 
   // After a miss, nothing is sent until another attempt has been counted.
   claim before Session.run_once(_, _, _, _) {
@@ -60,33 +60,36 @@ pub fn sign_in(
   claim before send_password(_, _, _, sender) {
     failures = ledger.as_saved(sender).failed_sign_ins
     last Ledger.save(target, _) returned _
-      and target == book
+      and target == @book
       and failures == ledger.as_read(sender).failed_sign_ins + 1
-      and failures < book.lockout_count
+      and failures < @book.lockout_count
   }
 
   // The count is only cleared once the password's step and all that follow it have passed.
   claim before Ledger.confirm_sign_in(_, cleared) {
     last send_password(_, _, _, sender) returned _
       and sender == cleared.user
-      and last run_after(_, steps, _, _, _) returned _
+      and last Applicant.run_after(_, _, steps) returned _
       and identical(steps, script.after)
   }
 
   claim if succeeds { Ledger.confirm_sign_in returned _ }
 
   session.run_all(script.before, :sign_in) catch broke {
-    if is_retry and broke.is_spoiled and book.begin_sign_in(loan) { book.record_miss(loan) }
+    if is_retry and broke.is_spoiled and @book.begin_sign_in(@loan, :first_try) {
+      @book.record_miss(@loan)
+    }
+
     fail broke
   }
 
   session.check_ready(script.submit)
 
   // A user is only lent with an attempt left, so one without means that someone edited the file.
-  if not book.begin_sign_in(loan) { fail io.error(book.file(), :changed) }
-  run_counted(edit session, script.submit, passwords, book, loan, back_off)
-  run_after(edit session, script.after, book, loan, back_off)
-  book.confirm_sign_in(loan)
+  if not @book.begin_sign_in(@loan, :first_try) { fail io.error(@book.file(), :changed) }
+  @run_counted(edit session, script.submit, :submit)
+  @run_after(edit session, script.after)
+  @book.confirm_sign_in(@loan)
 }
 
 spec fn attempts() -> Int {
@@ -94,52 +97,48 @@ spec fn attempts() -> Int {
 }
 
 // Runs the steps that follow the password, in the attempt that sent it.
-fn run_after(edit session: Session, steps: [Step], book: Ledger, loan: Loan, back_off: BackOff?) {
+fn Applicant.run_after(self, edit session: Session, steps: [Step]) {
   // The steps run in order, and end at the first that breaks.
   claim Ledger.record_miss failed _
     or every Session.run failed broke { fails Break(first) and first == broke }
-  claim every run_counted failed problem {
+  claim every Applicant.run_counted failed problem {
     if problem is Break(broke) { fails Break(first) and first == broke }
   }
 
   claim if succeeds {
-    run_counted.calls.size + Session.run.calls.size == steps.size
-      and run_counted never failed
+    Applicant.run_counted.calls.size + Session.run.calls.size == steps.size
+      and Applicant.run_counted never failed
       and Session.run never failed
   }
 
-  claim before run_counted(_, step, _, _, _, _) {
-    identical(steps.get(run_counted.calls.size + Session.run.calls.size), step)
+  claim before Applicant.run_counted(_, _, step, _) {
+    identical(steps.get(Applicant.run_counted.calls.size + Session.run.calls.size), step)
   }
 
   claim before Session.run(_, step, _) {
-    identical(steps.get(run_counted.calls.size + Session.run.calls.size), step)
+    identical(steps.get(Applicant.run_counted.calls.size + Session.run.calls.size), step)
       and not step.is_write()
   }
 
   for step in steps {
     // A write may hold a second secret, such as a PIN, whose refusals the site counts too.
     if step.is_write() {
-      run_counted(edit session, step, none, book, loan, back_off)
+      @run_counted(edit session, step, :later_write)
     } else {
       session.run(step, :sign_in) catch broke {
-        book.record_miss(loan)
+        @book.record_miss(@loan)
         fail broke
       }
     }
   }
 }
 
-// Runs a step that the site may count as a failed sign-in, in an attempt that has begun. Each try
-// that breaks is a miss, and a further one needs an attempt of its own.
-fn run_counted(
-  edit session: Session,
-  step: Step,
-  passwords: read Passwords?,
-  book: Ledger,
-  loan: Loan,
-  back_off: BackOff?,
-) {
+// The steps that the site may count as a failed sign-in.
+type Counted = submit | later_write
+
+// Runs such a step, in an attempt that has begun. Each try that breaks is a miss, and a further one
+// needs an attempt of its own.
+fn Applicant.run_counted(self, edit session: Session, step: Step, kind: Counted) {
   claim Session.run_once.calls.size <= step.max_tries(:sign_in, (old session).site.tries)
 
   // A further try follows a blip, overtakes no write, and has been counted.
@@ -149,8 +148,8 @@ fn run_counted(
         or (was_blip()
           and last Session.prepare_retry returned true
           and not sender.is_unsettled
-          and last Ledger.begin_sign_in(_, _, setting) returned true
-          and setting == back_off))
+          and last Ledger.begin_sign_in(_, _, which) returned true
+          and which == Try.further_try(@back_off)))
   }
 
   // It ends as its last try did.
@@ -170,17 +169,17 @@ fn run_counted(
       or (was_blip()
         and last Session.prepare_retry returned true
         and not session.is_unsettled
-        and last Ledger.begin_sign_in(_, _, setting) returned true
-        and setting == back_off)
+        and last Ledger.begin_sign_in(_, _, which) returned true
+        and which == Try.further_try(@back_off))
 
-    broke = break_in(() => match passwords {
-      some(known) => send_password(edit session, step, known, loan.user)
-      none => session.run_once(step)
+    broke = break_in(() => match kind {
+      :submit => send_password(edit session, step, @passwords, @loan.user)
+      :later_write => session.run_once(step)
     }) else return
 
-    book.record_miss(loan)
+    @book.record_miss(@loan)
     if not session.prepare_retry(edit retries, broke) { fail broke }
-    if not book.begin_sign_in(loan, back_off) { fail broke }
+    if not @book.begin_sign_in(@loan, :further_try(@back_off)) { fail broke }
     session.announce_retry(step)
   }
 }

@@ -6,7 +6,7 @@ import ./config { Config }
 import ./ledger { Ledger, Loan }
 import ./scripts { Cleanup, Journey, Step }
 import ./sessions { Session }
-import ./signing_in { Passwords }
+import ./signing_in { Applicant, Passwords }
 import ./sites { Site }
 import ./templates { Values }
 
@@ -152,18 +152,18 @@ fn cleanup_of(journey: Journey) -> read Cleanup {
 
 fn Patrol.sign_in(self, edit session: Session, loan: Loan, is_retry: Bool = false) {
   // The attempt is counted for the user on loan, against the operator's lockout count.
-  claim before signing_in.sign_in(_, _, _, book, counted, back_off, _) {
-    counted.user == loan.user
-      and book.lockout_count == @plan.lockout_count
-      and back_off == @plan.back_off
+  claim before Applicant.sign_in(counted, _, _, _) {
+    counted.loan.user == loan.user
+      and counted.book.lockout_count == @plan.lockout_count
+      and counted.back_off == @plan.back_off
   }
 
   claim Ledger.owe never called
 
   // It fails with the step that broke, marked as sign_in's.
-  claim if succeeds { signing_in.sign_in returned _ }
+  claim if succeeds { Applicant.sign_in returned _ }
   claim if fails Break(marked) {
-    any signing_in.sign_in failed problem {
+    any Applicant.sign_in failed problem {
       problem is Break(broke) and marked == Break { ..broke, is_in_sign_in: true }
     }
   }
@@ -174,18 +174,11 @@ fn Patrol.sign_in(self, edit session: Session, loan: Loan, is_retry: Bool = fals
   }
 
   claim before Ledger.add_witness(book, held, refusal) {
-    book == @book and held.user == loan.user and refusal.is_spoiled and signing_in.sign_in failed _
+    book == @book and held.user == loan.user and refusal.is_spoiled and Applicant.sign_in failed _
   }
 
-  signing_in.sign_in(
-    edit session,
-    @plan.sign_in,
-    @passwords,
-    @book,
-    loan,
-    @plan.back_off,
-    is_retry,
-  ) catch Break(broke) {
+  applicant = Applicant { loan, passwords: @passwords, book: @book, back_off: @plan.back_off }
+  applicant.sign_in(edit session, @plan.sign_in, is_retry) catch Break(broke) {
     marked = Break { ..broke, is_in_sign_in: true }
 
     // This is saved during the loan, so a journey that's waiting for the user will see it.
