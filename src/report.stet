@@ -35,21 +35,8 @@ spec fn is_sound(account: Account, lockout_count: Int) -> Bool {
 }
 
 pub fn health(plan: Config, saved: Saved, now: Moment) -> Health {
-  // All is never said to be well unless each journey's latest walk passed.
-  claim if result is :well {
-    every journey in plan.journeys {
-      saved.histories.get(journey.name) is some(history) and history.latest.outcome is :passed(_)
-    }
-  }
-
-  // Nor while a user is spoiled, or anyone is left changed, even one who has left the config.
-  claim if result is :well {
-    every user in plan.users { saved.pool.account(user.name).spoiled is none }
-      and every user: Text { not is_left_changed(saved.pool.account(user)) }
-  }
-
-  // It's said exactly when the passes are recent, nothing is held up, and the users that the report
-  // lists are sound.
+  // All is said to be well exactly when the passes are recent, nothing is held up, and the users
+  // are sound, including any who has left the config with a change.
   claim (result is :well)
     == (every journey in plan.journeys { has_recent_pass(plan, saved, journey, now) }
       and every journey in plan.journeys { saved.pause(journey) is none }

@@ -61,7 +61,8 @@ pub fn History.unresolved_failure(self) -> Result? {
   if @is_failure_resolved or @latest.outcome is :passed(_) { none } else { @latest_site_failure }
 }
 
-// Whether this is `earlier` with one more result.
+// Whether this is `earlier` with one more result. A site failure stands until a later one takes its
+// place, or the journey passes.
 pub spec fn History.follows(self, earlier: History, newest: Result) -> Bool {
   outcome = newest.outcome
   is_site_failure = outcome is :site_failure(_, _) | :all_turned_away(_, _, _)
@@ -86,13 +87,6 @@ spec fn one_if(counts: Bool) -> Int {
 
 pub fn History.add(edit self, take newest: Result) {
   claim @follows(old self, old newest)
-
-  // A site failure stands until a later one takes its place, or the journey passes.
-  claim match (old newest).outcome {
-    :site_failure(_, _) | :all_turned_away(_, _, _) => @unresolved_failure() == old newest
-    :passed(_) => @unresolved_failure() is none
-    :spoiled_user(_, _) | :no_user => @unresolved_failure() == (old self).unresolved_failure()
-  }
 
   match newest.outcome {
     :passed(_) => @passes += 1
