@@ -1,241 +1,89 @@
-// These tests run the real main against a site with one preference, which it can show in many ways.
-import json
-import url
-import server/scenarios { FakeResponse, PeerRequest, Peers, run_command }
-import ./bank { with_config }
-import ./configs { journey, small }
+// These tests run the real main against the fake bank, and look at the cleanup that ends a walk.
+// The other cleanups_*.tests are about what confirms one, retrying one and repeating its undo.
+import server/scenarios {
+  Behavior, Peers, becomes_true, checkpoint, consistently, set_peer_behavior, start_command, wait,
+}
+import ./bank { Bank, Trouble, failed, once, pretended_undo, with_config }
+import ./configs { language_only, replace_first }
 
-with scenarios, Peers = Profile {}
+with scenarios, Peers = Bank {}
 
-const script = `
-  "steps": [
-    {"name": "open", "path": "/alerts", "capture": {"v": SOURCE}},
-    {"name": "change", "method": "POST", "path": "/alerts", "form": {"v": "test"}}],
-  "cleanup": {"remember": ["v"],
-    "undo": [{"name": "put back", "method": "POST", "path": "/alerts", "form": {"v": "{{v}}"}}],
-    "confirm": [{"name": "read", "path": "/alerts", "expect": CHECK}]}
-  `
+test "a change is undone when its journey times out" {
+  with_config(replace_first(language_only(1), `"20s"`, `"5s"`), () => {
+    Peers.troubles = [Trouble { call: "POST /preferences language=cy", delay: 8s }]
+    expect once() == [failed("choose Welsh", "the journey timed out")]
+    expect Peers.is_clean()
 
-table Choice | text: Str {
-  mail       | "mail"
-  sms        | "sms"
-  trial      | "test"
-  punctuated | `O'Neil & "Co" </b>`
-  escaped    | "&amp;"
-  accented   | "Zoë"
+    Peers.troubles = []
+    expect once() == ["language: passed as ann"]
+  })
 }
 
-table Widget      | holds_several: Bool | can_be_empty: Bool {
-  bold_text       | false               | false
-  json_value      | false               | true
-  text_box        | false               | false
-  text_boxes      | true                | false
-  radio_buttons   | false               | true
-  menu            | false               | false
-  prompting_menu  | false               | true
-  list_box        | true                | true
-  checkboxes      | true                | true
-  after_fallback  | true                | true
-  before_fallback | true                | true
+test "a user isn't used again if the site only pretends to undo a change" {
+  with_config(language_only(1), () => {
+    Peers.troubles = [pretended_undo]
+    expect once() == [failed("read the language", `the field language isn't "{{language}}"`)]
+    expect once().has("language: NO USER is fit for it")
+
+    Peers.troubles = []
+    expect once() == ["language: cleanup for ann confirmed", "language: passed as ann"]
+  })
 }
 
-fn config_for(widget: Widget) -> Text {
-  (source, check) = match widget {
-    :bold_text => (`{"between": ["<b>", "</b>"]}`, `{"contains": ["<b>{{v}}</b>"]}`)
-    :json_value => (`{"json": "v"}`, `{"json": {"v": "{{v}}"}}`)
-    else => (`{"field": "v"}`, `{"fields": {"v": "{{v}}"}}`)
-  }
-
-  small([journey("alerts", script: script.replace("SOURCE", source).replace("CHECK", check))])
+test "the first undo that breaks is the one that's reported" {
+  undo_twice = `"undo": [{ "name": "first", "path": "/a" }, { "name": "second", "path": "/b" },`
+  with_config(replace_first(language_only(1), `"undo": [`, undo_twice), () => {
+    expect once() == [failed("first", "got status 400")] and Peers.is_clean()
+  })
 }
 
-fn escape(text: Str) -> Text {
-  text.replace("&", "&amp;").replace("<", "&lt;").replace(`"`, "&quot;").replace("'", "&#39;")
+test "an undo puts back what was remembered, though the journey has captured it again" {
+  name = `"name": "choose Welsh",`
+  recapturing = name + `"capture": { "language": { "field": "language" } },`
+  with_config(replace_first(language_only(1), name, recapturing), () => {
+    expect once() == ["language: passed as ann"] and Peers.is_clean()
+  })
 }
 
-// Frameworks send this beside their checkboxes, so that a form with none ticked still has the name.
-const fallback = `<input type=hidden name=v value=off>`
-
-shared data Profile {
-  widget: Widget = :text_box,
-  chosen: List<Text> = [],
-  ignores_undo: Bool = false,
-  is_latin1: Bool = false,
-  clutter: Text = "",  // after the widget
-  writes: Int = 0,
-  detour: List<Text> = [],  // where each request after the change is redirected, in turn
-  detour_status: Int = 302,
-  hops: Int = 0,
-  decoy: Text? = none,  // the page at the end of the detour, if that's another
-}
-
-Profile is Peers {
-  fn respond(edit self, request: PeerRequest) -> FakeResponse {
-    if request.route == ["POST", "login"] { return FakeResponse { body: "Welcome" } }
-    has_changed = @writes > 0
-    if request.route[0] == "POST" {
-      @writes += 1
-      if @writes == 1 or not @ignores_undo {
-        sent = url.parse_query(request.body).map(param => copy param.value)
-        @chosen = sent.filter(value => value is not ("off" | ""))
-      }
+test "an undo that has nothing to undo doesn't stop the others" {
+  undo_payee = `
+    "undo": [
+      { "name": "find the payee", "path": "/payees", "capture": { "payee": { "json": "id" } } },
+      { "name": "remove the payee", "method": "DELETE", "path": "/payees/{{payee}}" },
+    `
+  with_config(replace_first(language_only(1), `"undo": [`, undo_payee), () => {
+    since = checkpoint()
+    for _ in 0..2 {
+      expect once() == [failed("find the payee", "got status 400")]
     }
 
-    if has_changed {
-      if @detour.get(@hops) is some(location) {
-        @hops += 1
-        status = if request.route[0] == "POST" { 303 } else { @detour_status }
-        return FakeResponse { status, headers: [("location", location)] }
-      }
-
-      @hops = 0
-      if @decoy is some(body) { return FakeResponse { body } }
-    }
-
-    body = @page() + @clutter
-    binary_body = if @is_latin1 { some(to_latin1(body)) } else { none }
-    media_type = if @widget is :json_value { "application/json" } else { "text/html" }
-    FakeResponse { headers: [("content-type", media_type)], body, binary_body }
-  }
-}
-
-fn to_latin1(page: Str) -> List<u8> {
-  page.char_list().flat_map(c => {
-    if u8.of(Int(c)) is some(byte) { List.filled(1, byte) } else { "&#{Int(c)};".into_bytes() }
+    expect Peers.is_clean() and since.outgoing_calls("DELETE").is_empty()
   })
 }
 
-fn Profile.page(self) -> Text {
-  boxes = @offer(`<input type=checkbox name=v`, "checked")
-  options = @offer("<option", "selected")
-  match @widget {
-    :bold_text => "<b>{escape(@chosen.join(""))}</b>"
-    :json_value => "\{\"v\":{json.encode(@chosen.first().map(value => copy value))}\}"
-    :text_box | :text_boxes =>
-      @chosen.map(value => "<input name=v value=\"{escape(value)}\">").join("")
-    :radio_buttons => @offer(`<input type=radio name=v`, "checked")
-    :menu => "<select name=v>{options}</select>"
-    :prompting_menu => "<select name=v><option disabled selected>Choose one{options}</select>"
-    :list_box => "<select name=v multiple>{options}</select>"
-    :checkboxes => boxes
-    :after_fallback => fallback + boxes
-    :before_fallback => boxes + fallback
-  }
-}
+test "a change that reaches the site after its error is still undone" {
+  with_config(language_only(1), () => {
+    set_peer_behavior("bank", Behavior { path: "/preferences", response: :slow(8s) })
+    patrol = start_command("once bank")
+    wait(4s)
+    set_peer_behavior("bank", Behavior { path: "/preferences", response: :late(25s) })
+    wait(8s)
+    set_peer_behavior("bank", Behavior { path: "/preferences" })
 
-fn Profile.offer(self, tag: Str, mark: Str) -> Text {
-  Choice.all
-    .map(choice => {
-      "{tag} value=\"{escape(choice.text)}\" {if @chosen.has(choice.text) { mark } else { "" }}>"
-    })
-    .join("")
-}
-
-// Nothing, each choice alone and some together, as far as the widget can hold them.
-fn holdings(widget: Widget) -> List<List<Text>> {
-  texts = Choice.all.map(choice => copy choice.text)
-  var all = texts.map(text => List.filled(1, text))
-  if widget.can_be_empty { all.push([]) }
-  if widget.holds_several { all += [copy texts[..2], copy texts[1..3], texts] }
-  all
-}
-
-test "a preference is put back as it was, and is only called clean if it is" {
-  set_time_limit(120s)
-  widget = each(Widget.all)
-  original = each(holdings(widget))
-  ignores_undo = each(false, true)
-  with_config(config_for(widget), () => {
-    Peers.widget = widget
-    Peers.chosen = original
-    Peers.ignores_undo = ignores_undo
-    report = run_command("once bank").stdout
-    is_as_it_was = Peers.chosen == original
-
-    expect Peers.writes == 2 and (is_as_it_was or ignores_undo)
-    expect report.contains("ann: ready\n") == is_as_it_was
+    expect becomes_true(1m, () => not Peers.is_clean())
+    expect patrol.wait_for_exit(2m) is not none
+    expect patrol.stdout().contains(`at "choose Welsh": got status 500`)
+    expect Peers.is_clean()
   })
 }
 
-test "a preference isn't overwritten from a control that a browser wouldn't submit" {
-  with_config(config_for(:text_box), () => {
-    Peers.chosen = ["Ann"]
-    Peers.clutter = each(
-      `<template><form><input name=v value=""></form></template>`,
-      `<input name=v value=daily disabled>`,
-      `<fieldset disabled><input name=v value=daily></fieldset>`,
-    )
-    expect run_command("once bank").exit_code == 0
-    expect Peers.chosen == ["Ann"]
-  })
-}
-
-test "a preference is left alone just if it can't be read" {
-  widget = each(Widget.all)
-  original = each("mail", "Zoë")
-  with_config(config_for(widget), () => {
-    Peers.widget = widget
-    Peers.chosen = [original]
-    Peers.is_latin1 = true
-    is_well = run_command("once bank").exit_code == 0
-
-    expect Peers.chosen == [original]
-    expect is_well == (original == "mail") and is_well == (Peers.writes > 0)
-  })
-}
-
-const redirected = `ann: NOT CLEANED UP after alerts, at "read": was redirected to another page`
-
-test "a user isn't called clean on the word of a sign-in page" {
-  with_config(config_for(:text_box), () => {
-    Peers.chosen = ["mail"]
-    Peers.ignores_undo = true
-    Peers.detour = ["/login"]
-    Peers.decoy = "Sign in <input name=v value=mail>"
-    run = run_command("once bank")
-    expect Peers.chosen == ["test"]
-    expect run.exit_code == 1 and run.stdout.contains(redirected)
-
-    Peers.ignores_undo = false
-    Peers.detour = []
-    Peers.decoy = none
-    expect run_command("once bank").exit_code == 0 and Peers.chosen == ["mail"]
-  })
-}
-
-table Location | text: Str           | is_asked_for: Bool {
-  same         | "/alerts"           | true
-  with_query   | "/alerts?to=/login" | true
-  fragment     | "/alerts#top"       | true
-  escaped      | "/%61lerts"         | true
-  sign_in      | "/login?to=/alerts" | false
-  home         | "/"                 | false
-  slash        | "/alerts/"          | false
-  capitals     | "/Alerts"           | false
-  longer       | "/alerts2"          | false
-}
-
-type Detour = List<Location> where it.size <= 3
-type Redirect = Int where it is 301 | 302 | 303 | 307 | 308
-
-test "wherever redirects lead, only the page that confirm asked for can show a user to be clean" (
-  widget: Widget,
-  detour: Detour,
-  status: Redirect,
-  ignores_undo: Bool,
-) {
-  set_time_limit(120s)
-  with_config(config_for(widget), () => {
-    Peers.widget = widget
-    Peers.chosen = ["mail"]
-    Peers.ignores_undo = ignores_undo
-    Peers.detour = detour.map(location => copy location.text)
-    Peers.detour_status = status
-    ends_elsewhere = detour.last() is some(last) and not last.is_asked_for
-    if ends_elsewhere { Peers.decoy = Peers.page() }
-
-    report = run_command("once bank").stdout
-    expect report.contains("ann: ready\n") == (Peers.chosen == ["mail"] and not ends_elsewhere)
-    expect report.contains(redirected) == ends_elsewhere
+test "an undo that may be late isn't confirmed until the site has settled" {
+  with_config(language_only(1), () => {
+    Peers.troubles = [Trouble { call: "POST /preferences language=en", status: 504 }]
+    patrol = start_command("once bank")
+    wait(1s)
+    since = checkpoint()
+    expect consistently(28s, () => since.outgoing_calls("GET").is_empty())
+    expect patrol.wait_for_exit(5s) == 1 and patrol.stdout().contains("ann: ready\n")
   })
 }
