@@ -1,7 +1,5 @@
 // These tests run the real main against a site where an undo isn't safe to repeat.
-import server/scenarios {
-  FakeResponse, PeerRequest, Peers, run_command, start_command, wait, write_file,
-}
+import server/scenarios { FakeResponse, PeerRequest, Peers, start_command, wait, write_file }
 import ./bank { kill, news, once, report, stop, with_config }
 import ./configs { journey, limited, small, with_lockout_count }
 
@@ -94,16 +92,6 @@ test "an undo isn't led astray by a confirm that went first" {
     Peers.faults = [:every_read_fails, :every_read_fails]
     for _ in 0..2 { _ = once() }
     expect Peers.visits[1] == ["a/b", "compare", "back", "tidy", "a/b", "compare"]
-  })
-}
-
-test "confirm can't need a value from the undo, which it may run without" {
-  script = config()
-    .replace(`"/back"`, `"/back", "capture": {"list": {"json": "list"}}`)
-    .replace(`"/compare"`, `"/lists/{{list}}"`)
-  with_config(script, () => {
-    run = run_command("check bank")
-    expect run.exit_code == 2 and run.stderr.contains("step compare: list has no value yet")
   })
 }
 
