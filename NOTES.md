@@ -1,6 +1,8 @@
 # Notes
 
 ## Rules that must always hold
+README.md's warnings and known limits are the only exceptions to these.
+
 1. The patrol never locks a test user out. It stops one attempt short of the lockout count, and a
    sign-in that wasn't seen to succeed counts as a failure, even across a crash. With
    `failures_expire_after`, that holds for a site that forgets as it says, by a clock that doesn't
@@ -61,7 +63,7 @@
 - Forms are sent as UTF-8, with LF for a text area's line breaks.
 - A step breaks if its page is over 16 MiB, or comes over https with neither a length nor a clean
   close, since that one may be cut short.
-- Every journey is first walked as the patrol starts. One never overlaps itself, and the turns that
+- Every journey is first walked as the patrol starts, after any retried cleanups. One never overlaps itself, and the turns that
   it misses are skipped.
 - Unless it's paused or the patrol is backing off, a journey takes the suitable user who has rested
   longest. It waits while one is on loan, and otherwise its result is "no user".
@@ -78,10 +80,10 @@
 - A try that uses an attempt and meets a blip is a miss at once, even if the next try signs in.
 - A step isn't sent again if the wait would use up the journey's `timeout`. It breaks at once, with
   its last try's reason.
-- A page that's cut off or stalls is a blip, whatever its status. So are headers that can't be read,
+- A page that's seen to be cut off, or stalls, is a blip, whatever its status. So are headers that can't be read,
   which look the same as ones that were cut off. An untrusted certificate, or another fault of TLS
   that won't pass by itself, isn't.
-- A further try has the cookies that the last one got, but follows the same link with the same values.
+- A further try has the cookies of the last one's whole responses, but follows the same link with the same values.
 - `undo` goes on past a step that breaks, and skips the steps that need that one's values.
 - An undo has passed if all of its steps did in one session, and stays so if a later one breaks. State
   that an older patrol saved doesn't say, so its cleanups undo first.

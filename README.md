@@ -2,7 +2,8 @@
 
 The patrol tells a bank's web team whether signing in and changing preferences still work. It walks
 scripted journeys through the site on a timetable, as test users, and reports the first step that
-breaks. It undoes its own changes, and stops one attempt short of locking a user out.
+breaks. It cleans up after each journey, and stops signing a user in one attempt short of the site's
+lockout.
 
 A *journey* is a list of HTTP requests, called *steps*, such as "open preferences" and "choose
 Welsh". To *walk* one, the patrol borrows a test user, signs in, takes the steps, cleans up and
@@ -123,6 +124,40 @@ yourself.
 - **On a page that isn't valid UTF-8, a `lacks` with non-ASCII text never passes,** since the patrol
   can't tell that the text is gone. For such a site, have it look for ASCII text.
 
+## Known limits
+A change can be left behind in these ways.
+- A cleanup isn't retried if one of the journey's own steps got its user set aside, until you
+  `restore` it.
+- A relative link is followed from the latest page, not the one that had it, and `<base href>` is
+  ignored. So an undo that follows a remembered link can go astray.
+- Checks compare values as text. `null` passes for `"null"`, and a ticked box with an empty value
+  for an unticked one. `10.50` doesn't pass for `10.5`, nor an object with its keys reordered.
+- Over plain http, a page with no length that's cut off is taken as whole, so it can pass a `lacks`.
+- The state doesn't remember its site. If you edit `site`, outstanding undos go to the new one.
+
+The report can mislead in these ways.
+- For as long as `settle` after a restart, a killed patrol's users are shown as in use. That can
+  hide one that needs attention behind "All is well".
+- Two spoiled users can keep the site reported as failing, if a sound third is on loan at each turn.
+- With `back_off`, one wrong password can be reported as the site failing, if a waiting journey
+  takes that user before a second has been tried.
+- A user is set aside once the second user's walk ends, even if it has signed in or been restored
+  since.
+
+A session differs from a browser's in these ways.
+- It isn't signed out if a step in sign_in's `after` breaks.
+- It loses a cookie that has a Latin-1 byte, or comes with a page that's cut off. It ignores
+  `Domain`, so a cookie for another domain is sent back, and can replace or clear the session's own.
+- It can't read JSON that repeats a key, and doesn't fill a placeholder in a key of a `form` or
+  `json`.
+
+The patrol can be held up, or let a second one in.
+- A password that couldn't even connect uses an attempt. So with `tries`, an outage of two seconds
+  can put a user out of attempts.
+- As the patrol starts, no journey is walked until every retried cleanup has ended.
+- If nobody reads `run`'s output, a journey stops being walked once the pipe is full.
+- If you delete FOLDER/state/patrol.lock while a patrol runs, a second can start and take its users.
+
 ## What's proved, and what's only tested
 The proofs are about what the patrol sends and saves. They hold for calls that finish, and don't say
 that a walk ever starts or succeeds. Those that say something is saved assume that the disk works.
@@ -161,7 +196,8 @@ from a cleanup or from signing out, that a stop lets the walks finish, and that 
 in the config has had a site failure and no pass since. It says that all is well exactly when every
 journey's latest result is a recent pass, no user needs attention, no journey is shown as paused and
 the patrol isn't backing off. A sign-in or a change that's under way doesn't count against a user
-who is shown on loan. The report's text, and which journeys it shows as paused, are only tested.
+who is shown on loan, as a killed patrol's can be after a restart. The report's text, and which
+journeys it shows as paused, are only tested.
 
 **Further tries.** It's proved that a step has no more tries than it's allowed, and is only sent
 again after a *blip*, such as a lost connection or a 503, and a wait. A further try of `submit`, or

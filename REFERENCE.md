@@ -1,7 +1,7 @@
 # Reference
 
 This is the second half of [README.md](README.md), for when you write a config. Read the warnings
-there first.
+and the known limits there first.
 
 ## patrol.json
 [example/patrol.json](example/patrol.json) is a whole one. Beside it, passwords.json maps each
