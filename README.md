@@ -144,12 +144,12 @@ The report can mislead in these ways.
 - A user is set aside once the second user's walk ends, even if it has signed in or been restored
   since.
 
-A session differs from a browser's in these ways.
-- It isn't signed out if a step in sign_in's `after` breaks.
-- It loses a cookie that has a Latin-1 byte, or comes with a page that's cut off. It ignores
+Sessions and scripts have these gaps.
+- A session isn't signed out if a step in sign_in's `after` breaks.
+- A session loses a cookie that has a Latin-1 byte, or comes with a page that's cut off. It ignores
   `Domain`, so a cookie for another domain is sent back, and can replace or clear the session's own.
-- It can't read JSON that repeats a key, and doesn't fill a placeholder in a key of a `form` or
-  `json`.
+- JSON that repeats a key can't be read, and a placeholder in a key of a `form` or `json` isn't
+  filled.
 
 The patrol can be held up, or let a second one in.
 - A password that couldn't even connect uses an attempt. So with `tries`, an outage of two seconds
@@ -186,11 +186,12 @@ retry. It's only tested that the right values are remembered, that the `undo` st
 judged rightly and really undo the change, that two paths are compared rightly, and that a cleanup
 is retried.
 
-**Blame.** It's proved that steps run in order, that the first break in signing in or in the journey
-is the one reported, and that a walk only passes if those passed and its cleanup was confirmed. A
-user is only turned away by a `spoiled_if` check, and the blame then goes as REFERENCE.md says.
-Every walk is in a saved result, even after a stop signal. It's only tested which break is reported
-from a cleanup or from signing out, that a stop lets the walks finish, and that results are printed.
+**Blame.** It's proved that a journey's steps run in order, that the first break in signing in or in
+those steps is the one reported, and that a walk only passes if those passed and its cleanup was
+confirmed. A user is only turned away by a `spoiled_if` check, and the blame then goes as
+REFERENCE.md says. Every walk is in a saved result, even after a stop signal. It's only tested which
+break is reported from a cleanup or from signing out, that a stop lets the walks finish, and that
+results are printed.
 
 **The report.** It's proved that the exit code says that the site is failing exactly when a journey
 in the config has had a site failure and no pass since. It says that all is well exactly when every
@@ -214,11 +215,11 @@ killed sign-in other than a trial counts toward backing off, and that all this a
 attempt in each wait.
 
 **Passwords and cookies.** It's proved that every request is made by a client for its session's
-site, with no proxy and no roots of its own, and that only `submit` is given a password. It's
-checked at run time that the patrol only connects to that site, and only writes in FOLDER/state.
-It's only tested that links can't lead away from the site, that secrets stay out of the output and
-the state, which `http://` sites are refused, and that a site with a bad certificate gets no
-password.
+site, with no proxy and no roots of its own, and that the passwords are private to
+src/signing_in.stet, whose sign-in gives one to `submit`. It's checked at run time that the patrol
+only connects to that site, and only writes in FOLDER/state. It's only tested that links can't lead
+away from the site, that secrets stay out of the output and the state, which `http://` sites are
+refused, and that a site with a bad certificate gets no password.
 
 Everything else is only tested, including HTTP, cookies, the config's checks, the timetable, that a
 save lasts through a crash and that commands take turns at the state. The tests use a fake bank with
