@@ -117,7 +117,11 @@ fn Ledger.ask(
         saved.lend_in_line(journey.name, candidates, @lockout_count, now, purpose.preference)
       }
 
-      if answer is :lent(user) { saved.walking.add(user) }
+      if answer is :lent(user) {
+        saved.walking.add(user)
+        prove not saved.outage.is_backing_off(plan.back_off) or saved.outage.trial == user
+      }
+
       answer
     },
   )
